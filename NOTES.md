@@ -1,0 +1,13 @@
+# Notes
+
+## Open questions
+- May a panel take a grab that another holds? The spec says that a grab lasts "until it is released or its panel goes away", so the second grab is refused.
+- Does a grab end when its panel is wholly covered, or moved off the screen? Here only closing counts as going away, so it doesn't.
+
+## Rules that must always hold
+1. Once repainting finishes, the screen looks just as if every panel had been redrawn from back to front.
+2. Visible areas never overlap. Each pixel belongs to the topmost panel over it.
+3. No panel can draw outside its own visible area.
+4. A pointer event goes to the topmost panel under the pointer, unless a panel holds the grab.
+5. A grab receives every pointer event until it is released or its panel is closed.
+6. An owner is asked to redraw only what was uncovered or changed. Pixels that merely moved are copied.
