@@ -3,5 +3,7 @@
 pub module
 
 import ./rect
+import ./region
 
 pub type Rect = rect.Rect
+pub type Region = region.Region
