@@ -2,8 +2,13 @@
 
 pub module
 
+import ./framebuffer
 import ./rect
 import ./region
 
 pub type Rect = rect.Rect
 pub type Region = region.Region
+pub type Color = framebuffer.Color
+pub type Coordinate = framebuffer.Coordinate
+pub type Length = framebuffer.Length
+pub type Traffic = framebuffer.Traffic
