@@ -2,6 +2,7 @@
 
 pub module
 
+import ./canvas
 import ./framebuffer
 import ./rect
 import ./region
@@ -12,3 +13,4 @@ pub type Color = framebuffer.Color
 pub type Coordinate = framebuffer.Coordinate
 pub type Length = framebuffer.Length
 pub type Traffic = framebuffer.Traffic
+pub type Canvas = canvas.Canvas

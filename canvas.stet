@@ -1,0 +1,62 @@
+// What an owner draws on. Positions are from its panel's top left corner, and whatever falls
+// outside the area that's being repainted is dropped.
+
+import ./framebuffer { Color, Framebuffer }
+import ./rect { Rect }
+import ./region { Region }
+
+// A canvas is unique and borrows its damage, so an owner can't keep a copy of one, or trade it for
+// another screen's, to draw where it shouldn't.
+pub unique type Canvas {
+  // The whole panel, with its corner at the origin.
+  pub readonly bounds: Rect,
+  // The strips that have to be redrawn. No other pixel can be.
+  pub readonly damage: read Region,
+  // Where the panel's corner is on the screen.
+  screen_x: Int,
+  screen_y: Int,
+  frame: Framebuffer,
+}
+
+// Lets `draw` paint the damage of the panel that's at `place` on the screen. The damage is in the
+// panel's own positions.
+internal fn lend<E>(
+  edit frame: Framebuffer,
+  place: Rect,
+  damage: Region,
+  draw: fn(edit Canvas) fails E,
+) fails E {
+  var canvas = Canvas {
+    bounds: Rect(0, 0, place.width(), place.height()),
+    damage,
+    screen_x: place.left,
+    screen_y: place.top,
+    frame: replace(edit frame, Framebuffer(0, 0)),
+  }
+
+  draw(edit canvas) catch problem {
+    frame = take canvas.frame
+    fail problem
+  }
+
+  frame = take canvas.frame
+}
+
+// Whether drawing in this area would have any effect. An owner can use it to skip costly work.
+pub fn Canvas.needs(self, area: Rect) -> Bool { @damage.overlaps(area) }
+
+pub fn Canvas.fill(edit self, area: Rect, color: Color) {
+  for strip in @damage.bands_in(area.top, area.bottom) {
+    if not strip.overlaps(area) { continue }
+    @frame.fill(strip.intersection(area).shifted(@screen_x, @screen_y), color)
+  }
+}
+
+// Asks `color_at` for each damaged pixel of the area, and leaves it as it is if the answer is none.
+pub fn Canvas.shade(edit self, area: Rect, color_at: fn(Int, Int) -> Color?) {
+  (dx, dy) = (@screen_x, @screen_y)
+  for strip in @damage.bands_in(area.top, area.bottom) {
+    if not strip.overlaps(area) { continue }
+    @frame.shade(strip.intersection(area).shifted(dx, dy), (x, y) => color_at(x - dx, y - dy))
+  }
+}
