@@ -11,20 +11,13 @@ fn on_damaged_panel(draw: fn(edit Canvas)) -> List<Text> {
   rows(frame)
 }
 
-const plane = Rect {
-  left: Int.min_value(),
-  top: Int.min_value(),
-  right: Int.max_value(),
-  bottom: Int.max_value(),
-}
-
 test "filling everything fills only the damage" {
-  expect on_damaged_panel((edit canvas) => canvas.fill(plane, 1))
+  expect on_damaged_panel((edit canvas) => canvas.fill(rect.everywhere, 1))
     == ["......", "1111..", "1..1..", "1111..", "......"]
 }
 
 test "a shader is given the panel's own positions, and only damaged ones" {
-  picture = on_damaged_panel((edit canvas) => canvas.shade(plane, (x, y) => u32(x + y)))
+  picture = on_damaged_panel((edit canvas) => canvas.shade(rect.everywhere, (x, y) => u32(x + y)))
   expect picture == ["......", "2345..", "3..6..", "4567..", "......"]
 }
 

@@ -1,16 +1,147 @@
 // A window system in which overlapping panels share one framebuffer.
+//
+// No panel has a picture stored behind it. The screen keeps track of which pixels each panel shows,
+// and `repaint` asks the owners to draw those that were uncovered or have changed.
 
 pub module
 
 import ./canvas
-import ./framebuffer
+import ./framebuffer { Framebuffer }
 import ./rect
 import ./region
+import ./stack { Node, Stack }
 
-pub type Rect = rect.Rect
-pub type Region = region.Region
+pub type Canvas = canvas.Canvas
 pub type Color = framebuffer.Color
 pub type Coordinate = framebuffer.Coordinate
 pub type Length = framebuffer.Length
+pub type Panel = stack.Panel
+pub type Rect = rect.Rect
+pub type Region = region.Region
 pub type Traffic = framebuffer.Traffic
-pub type Canvas = canvas.Canvas
+
+// Why a call was refused. A call that's refused changes nothing.
+pub type Problem = closed | is_desktop | bad_frame
+
+Problem is Shown {
+  fn text(self) -> Text {
+    match self {
+      :closed => "the panel has been closed"
+      :is_desktop => "the desktop can't be moved, resized, stacked or closed"
+      :bad_frame =>
+        "a panel's position and size must fit in 32 bits, and its size can't be negative"
+    }
+  }
+}
+
+// A framebuffer and the panels on it. Each panel holds a Content, which is whatever its owner needs
+// in order to draw it.
+pub type Screen<Content: Owned> {
+  // The panel that fills the screen behind all the others.
+  pub readonly desktop: Panel,
+  stack: Stack,
+  contents: Map<Panel, Content>,
+  framebuffer: Framebuffer,
+}
+
+// The content and the background are the desktop's.
+pub fn Screen.new(
+  width: Length,
+  height: Length,
+  take content: Content,
+  background: Color = 0,
+) -> Screen<Content> {
+  panels = Stack(Rect(0, 0, width, height), background)
+  desktop = panels.layers[0].panel
+  var contents = Map<Panel, Content>()
+  contents[desktop] = content
+  Screen { desktop, stack: panels, contents, framebuffer: Framebuffer(width, height) }
+}
+
+// Opens a panel inside `parent`, in front of its other children. The frame is measured from the
+// parent's corner, and whatever sticks out of the parent is cut off.
+pub fn Screen.open(
+  edit self,
+  parent: Panel,
+  frame: Rect,
+  take content: Content,
+  background: Color = 0,
+) -> Panel fails Problem {
+  @check_open(parent)
+  check_frame(frame)
+  panel = @stack.open(parent, frame, background)
+  @contents[panel] = content
+  panel
+}
+
+// Closes a panel and all that's nested in it, and drops their contents.
+pub fn Screen.close(edit self, panel: Panel) fails Problem {
+  _ = @parent_of(panel)
+  for closed in @stack.close(panel) { _ = @contents.swap_remove(closed) }
+}
+
+pub fn Screen.is_open(self, panel: Panel) -> Bool { @stack.has(panel) }
+
+// Returns the content itself, to read or edit. After an edit that changes how the panel looks, call
+// `invalidate`.
+pub fn Screen.content(self, panel: Panel) -> edit Content fails Problem {
+  @contents.get(panel) else fail :closed
+}
+
+// Returns the pixels that a panel shows, measured from the screen's corner.
+pub fn Screen.visible(self, panel: Panel) -> Region fails Problem {
+  @check_open(panel)
+  @stack.node(panel).visible
+}
+
+// Says that part of a panel's picture has changed, or all of it if no area is given. The area is
+// measured from the panel's corner.
+pub fn Screen.invalidate(edit self, panel: Panel, area: Rect = rect.everywhere) fails Problem {
+  @check_open(panel)
+  @stack.invalidate(panel, area)
+}
+
+// Brings the framebuffer up to date. For each panel that has damage, it fills the damage with the
+// panel's background and calls `draw` once. If `draw` fails, the next repaint starts over with that
+// panel, and goes on to those that were left.
+pub fn Screen.repaint<Content: Owned, E>(edit self, draw: fn(Content, edit Canvas) fails E)
+    fails E {
+  @stack.repair((panel, node) => {
+    content = @contents.get(panel) else panic("an open panel has content")
+    damage = node.in_own_positions(node.damage)
+    canvas.lend(edit @framebuffer, node.bounds, damage, (edit surface) => {
+      surface.fill(surface.bounds, node.background)
+      draw(content, edit surface)
+    })
+  })
+}
+
+pub fn Screen.bounds(self) -> Rect { @framebuffer.bounds() }
+
+// Returns the framebuffer, row by row from the top.
+pub fn Screen.pixels(self) -> [Color] { @framebuffer.pixels }
+
+// Returns none for a position that's off the screen.
+pub fn Screen.pixel(self, x: Int, y: Int) -> Color? { @framebuffer.pixel(x, y) }
+
+// Counts the pixels that have been drawn and copied since the screen was made.
+pub fn Screen.traffic(self) -> Traffic { @framebuffer.traffic }
+
+fn Screen.check_open(self, panel: Panel) fails Problem {
+  if not @is_open(panel) { fail :closed }
+}
+
+fn Screen.parent_of(self, panel: Panel) -> Panel fails Problem {
+  @check_open(panel)
+  @stack.node(panel).parent else fail :is_desktop
+}
+
+fn check_frame(frame: Rect) fails Problem {
+  if not (is_span(frame.left, frame.right) and is_span(frame.top, frame.bottom)) { fail :bad_frame }
+}
+
+fn is_span(start: Int, end: Int) -> Bool {
+  Coordinate.of(start) is not none
+    and end.checked_sub(start) is some(size)
+    and Length.of(size) is not none
+}

@@ -5,6 +5,13 @@ pub data Rect { left: Int, top: Int, right: Int, bottom: Int }
 
 pub const nowhere = Rect { left: 0, top: 0, right: 0, bottom: 0 }
 
+pub const everywhere = Rect {
+  left: Int.min_value(),
+  top: Int.min_value(),
+  right: Int.max_value(),
+  bottom: Int.max_value(),
+}
+
 pub fn Rect.new(x: Int, y: Int, width: Int, height: Int) -> Rect {
   Rect { left: x, top: y, right: x + width, bottom: y + height }
 }

@@ -1,0 +1,96 @@
+// Each panel is a digit, and shows it in every pixel. The desktop is 0.
+fn draw_digit(digit: Int, edit surface: Canvas) { surface.fill(surface.bounds, u32(digit)) }
+
+fn picture(edit screen: Screen<Int>) -> List<Text> {
+  screen.repaint(draw_digit)
+  screen.pixels().chunks(screen.bounds().width()).map(row => row.map(color => "{color}").join(""))
+}
+
+// Repaints, and returns the strips that each panel was asked to draw.
+fn requests(edit screen: Screen<Int>) -> List<(Int, Rect)> {
+  var strips = List<(Int, Rect)>()
+  screen.repaint((digit, edit surface) => {
+    for strip in surface.damage.rects { strips.push((digit, strip)) }
+    draw_digit(digit, edit surface)
+  })
+
+  strips.sorted_by(((digit, _)) => digit)
+}
+
+test "a new panel is in front, and a child is cut off at its parent's edge" {
+  var screen = Screen(6, 4, 0)
+  first = screen.open(screen.desktop, Rect(-1, 0, 4, 3), 1)
+  _ = screen.open(screen.desktop, Rect(2, 2, 9, 9), 2)
+  _ = screen.open(first, Rect(2, 1, 9, 9), 3)
+  expect picture(edit screen) == ["111000", "133000", "132222", "002222"]
+}
+
+test "closing a panel closes its children, and only what it uncovers is redrawn" {
+  var screen = Screen(6, 4, 0)
+  _ = screen.open(screen.desktop, Rect(1, 0, 3, 4), 1)
+  front = screen.open(screen.desktop, Rect(3, 1, 2, 2), 2)
+  child = screen.open(front, Rect(0, 0, 1, 1), 3)
+  _ = picture(edit screen)
+  screen.close(front)
+  expect requests(edit screen) == [(0, Rect(4, 1, 1, 2)), (1, Rect(2, 1, 1, 2))]
+  expect requests(edit screen).is_empty()
+  expect not screen.is_open(child) and screen.contents.size == 2
+}
+
+test "a change that's hidden costs nothing" {
+  var screen = Screen(6, 4, 0)
+  back = screen.open(screen.desktop, Rect(0, 0, 4, 4), 1)
+  _ = screen.open(screen.desktop, Rect(2, 0, 4, 4), 2)
+  _ = picture(edit screen)
+  traffic = screen.traffic()
+  screen.invalidate(back, Rect(2, 1, 2, 2))
+  expect requests(edit screen).is_empty() and screen.traffic() == traffic
+  screen.content(back) = 7
+  screen.invalidate(back)
+  expect requests(edit screen) == [(7, Rect(0, 0, 2, 4))]
+}
+
+test "what an owner leaves undrawn has its background, and not what was there before" {
+  var screen = Screen(2, 1, 5)
+  _ = picture(edit screen)
+  _ = screen.open(screen.desktop, Rect(1, 0, 1, 1), 1, background: 8)
+  screen.repaint((_, edit _) => {})
+  expect screen.pixel(0, 0) == 5 and screen.pixel(1, 0) == 8
+}
+
+data Jammed {}
+
+test "a repaint that fails is finished by the next" {
+  var screen = Screen(3, 1, 0)
+  for digit in 1..=2 { _ = screen.open(screen.desktop, Rect(digit, 0, 1, 1), digit) }
+  expect screen.repaint((digit, edit surface) => {
+    if digit == 1 { fail Jammed {} }
+    draw_digit(digit, edit surface)
+  }) fails Jammed {}
+
+  expect picture(edit screen) == ["012"]
+}
+
+test "a closed panel isn't mistaken for a later one" {
+  var screen = Screen(3, 1, 0)
+  gone = screen.open(screen.desktop, Rect(0, 0, 1, 1), 1)
+  screen.close(gone)
+  _ = screen.open(screen.desktop, Rect(1, 0, 1, 1), 2)
+  expect screen.close(gone) fails :closed
+  expect screen.invalidate(gone) fails :closed
+  expect screen.content(gone) fails :closed
+  expect screen.visible(gone) fails :closed
+  expect screen.open(gone, Rect(0, 0, 1, 1), 3) fails :closed
+  expect screen.close(screen.desktop) fails :is_desktop
+  expect picture(edit screen) == ["020"]
+}
+
+test "a frame is refused unless it fits in 32 bits" {
+  var screen = Screen(3, 1, 0)
+  limit = 1 << 31
+  bad = each(Rect(0, 0, -1, 1), Rect(0, 0, 1, limit), Rect(limit, 0, 1, 1), rect.everywhere)
+  expect screen.open(screen.desktop, bad, 1) fails :bad_frame
+  _ = screen.open(screen.desktop, Rect(-limit, limit - 1, limit - 1, limit - 1), 2)
+  _ = screen.open(screen.desktop, Rect(3 - limit, 0, limit - 1, limit - 1), 3)
+  expect picture(edit screen) == ["330"]
+}

@@ -1,0 +1,199 @@
+// The panels in stacking order, and which pixels each one shows and has to redraw. Nothing here
+// touches a pixel, and everything is in the screen's positions unless it says otherwise.
+//
+// The visible regions always divide the screen between them. A change to a panel only works out
+// which pixels its family (the panel and all that's nested in it) has won and lost, and passes
+// those from or to the other panels. The rest of the screen is never looked at again.
+
+import idmap { Id, IdMap }
+import ./framebuffer { Color }
+import ./rect { Rect }
+import ./region { Region }
+
+// Refers to a panel of the screen that opened it. Once that panel is closed, it refers to nothing.
+pub type Panel { id: Id<Node> }
+
+Panel is Equal
+
+internal data Node {
+  // The panel's index in the layers.
+  position: Int,
+  parent: Panel?,
+  // The whole panel, including what's cut off or covered.
+  bounds: Rect,
+  background: Color,
+  // Where this panel is the topmost one, so its children are left out.
+  visible: Region = Region(),
+  // The part of `visible` that doesn't yet show the right picture.
+  damage: Region = Region(),
+}
+
+// What a scan of the stack needs to know of a panel, kept apart from its node so that scans read
+// little memory. The clip is the part of the panel that's inside all of its ancestors.
+internal data Layer { panel: Panel, depth: Int, clip: Rect }
+
+internal type Stack {
+  // From back to front. Each panel is followed by the rest of its family, and the desktop is first.
+  pub readonly layers: List<Layer>,
+  nodes: IdMap<Node>,
+  // Has every panel with damage, and maybe some whose damage has since been covered.
+  damaged: Set<Panel>,
+}
+
+internal fn Stack.new(screen: Rect, background: Color) -> Stack {
+  var nodes = IdMap<Node>.new()
+  all = Region.of(screen)
+  id = nodes.add(Node {
+    position: 0,
+    parent: none,
+    bounds: screen,
+    background,
+    visible: all,
+    damage: all,
+  })
+
+  desktop = Panel { id }
+  Stack {
+    layers: [Layer { panel: desktop, depth: 0, clip: screen }],
+    nodes,
+    damaged: Set.of([desktop]),
+  }
+}
+
+internal fn Stack.has(self, panel: Panel) -> Bool { @nodes.has(panel.id) }
+
+// This and the methods below take only panels that are open.
+internal fn Stack.node(self, panel: Panel) -> edit Node { @nodes.at(panel.id) }
+
+// Opens a panel in front of its parent's other children. The frame is in the parent's positions.
+internal fn Stack.open(edit self, parent: Panel, frame: Rect, background: Color) -> Panel {
+  (outer, corner) = (@layers[@node(parent).position], @node(parent).bounds)
+  position = @family(parent).end
+  bounds = frame.shifted(corner.left, corner.top)
+  panel = Panel { id: @nodes.add(Node { position, parent, bounds, background }) }
+  clip = bounds.intersection(outer.clip)
+  @layers.insert(position, Layer { panel, depth: outer.depth + 1, clip })
+  @renumber(position, @layers.size)
+
+  shown = @shown_by(@family(panel))
+  @take_from_behind(position, shown)
+  @expose(panel, shown)
+  panel
+}
+
+// Closes a panel with its family, and returns them all.
+internal fn Stack.close(edit self, panel: Panel) -> List<Panel> {
+  family = @family(panel)
+  shown = @shown_by(family)
+  closed = @layers[family.start..family.end].map(layer => layer.panel)
+  for each in closed {
+    _ = @nodes.remove(each.id)
+    _ = @damaged.swap_remove(each)
+  }
+
+  @layers.remove_range(family.start, family.end)
+  @renumber(family.start, @layers.size)
+  @give_away(shown)
+  closed
+}
+
+// The area is in the panel's own positions.
+internal fn Stack.invalidate(edit self, panel: Panel, area: Rect) {
+  edit node = @nodes.at(panel.id)
+  changed = node.visible.within(node.on_screen(area))
+  if changed.is_empty() { return }
+  node.damage.add(changed)
+  @damaged.add(panel)
+}
+
+// Calls `redraw` for each panel that has damage. If it fails, that panel keeps its damage, as do
+// those that haven't had their turn.
+internal fn Stack.repair<E>(edit self, redraw: fn(Panel, Node) fails E) fails E {
+  for panel in @damaged {
+    edit node = @nodes.at(panel.id)
+    if node.damage.is_empty() { continue }
+    redraw(panel, node)
+    node.damage = Region()
+  }
+
+  @damaged.clear()
+}
+
+// Turns an area in the panel's own positions into the screen's. It's cut to the panel first, so it
+// can't overflow however large it is.
+fn Node.on_screen(self, area: Rect) -> Rect {
+  area.intersection(Rect(0, 0, @bounds.width(), @bounds.height()))
+    .shifted(@bounds.left, @bounds.top)
+}
+
+// Returns one of the panel's regions in the panel's own positions.
+internal fn Node.in_own_positions(self, take region: Region) -> Region {
+  var own = take region
+  own.shift(-@bounds.left, -@bounds.top)
+  own
+}
+
+// The layers start..end.
+data Family { start: Int, end: Int }
+
+fn Stack.family(self, panel: Panel) -> Family {
+  start = @node(panel).position
+  var end = start + 1
+  while end < @layers.size and @layers[end].depth > @layers[start].depth { end += 1 }
+  Family { start, end }
+}
+
+fn Stack.renumber(edit self, start: Int, end: Int) {
+  for position in start..end { @nodes.at(@layers[position].panel.id).position = position }
+}
+
+// Returns the pixels that belong to a family, going by the layers alone.
+fn Stack.shown_by(self, family: Family) -> Region {
+  eldest = @layers[family.start]
+  var shown = Region.of(eldest.clip), depth = eldest.depth
+  for layer in @layers[family.end..] {
+    // A deeper layer is inside one that has already been taken away.
+    if layer.depth > depth { continue }
+    depth = layer.depth
+    if not layer.clip.overlaps(eldest.clip) { continue }
+    shown.remove_rect(layer.clip)
+    if shown.is_empty() { break }
+  }
+
+  shown
+}
+
+// Divides an area among some layers, so that each pixel goes to the frontmost that holds it.
+fn divide(layers: [Layer], take area: Region) -> List<(Panel, Region)> {
+  var shares = List<(Panel, Region)>(), rest = take area, bounds = rest.bounds()
+  for layer in reverse layers {
+    if rest.is_empty() { break }
+    if not (layer.clip.overlaps(bounds) and rest.overlaps(layer.clip)) { continue }
+    shares.push((layer.panel, rest.within(layer.clip)))
+    rest.remove_rect(layer.clip)
+    bounds = rest.bounds()
+  }
+
+  shares
+}
+
+// Takes an area that the family at `position` now covers from the panels that were showing it.
+fn Stack.take_from_behind(edit self, position: Int, area: Region) {
+  for (panel, share) in divide(@layers[..position], area) {
+    edit node = @node(panel)
+    node.visible.remove(share)
+    node.damage.remove(share)
+  }
+}
+
+// Gives an area that a family no longer shows to the panels that are now on top there.
+fn Stack.give_away(edit self, area: Region) {
+  for (panel, share) in divide(@layers, area) { @expose(panel, share) }
+}
+
+fn Stack.expose(edit self, panel: Panel, area: Region) {
+  edit node = @node(panel)
+  node.visible.add(area)
+  node.damage.add(area)
+  @damaged.add(panel)
+}
