@@ -1,0 +1,93 @@
+// The plain version of a screen, written from the spec. Each panel has a whole picture stored
+// behind it, and the screen is redrawn from back to front, a pixel at a time. It calls none of the
+// package.
+//
+// Each pixel of each picture has a color of its own, so one that's stale or misplaced always shows.
+
+pub const width = 14
+pub const height = 10
+
+// A position is measured from the parent's corner.
+pub data Area { x: Int, y: Int, width: Int, height: Int }
+
+fn Area.has(self, x: Int, y: Int) -> Bool { @x <= x < @x + @width and @y <= y < @y + @height }
+
+pub data Sheet {
+  frame: Area,
+  parent: Int,
+  picture: List<u32>,
+  // From back to front.
+  children: List<Int> = [],
+  is_open: Bool = true,
+}
+
+// What a pixel of the screen shows: the pixel at x, y of a sheet.
+pub data Spot { sheet: Int, x: Int, y: Int, color: u32 }
+
+// Sheets are numbered in the order they were opened, and the desktop is 0.
+pub data Desk { sheets: List<Sheet> = [], last_color: u32 = 0 }
+
+pub fn Desk.new() -> Desk {
+  var desk = Desk {}
+  picture = List.filled_by(width * height, _ => desk.new_color())
+  desk.sheets.push(Sheet { frame: Area { x: 0, y: 0, width, height }, parent: 0, picture })
+  desk
+}
+
+fn Desk.new_color(edit self) -> u32 {
+  @last_color += 1
+  @last_color
+}
+
+// Gives a sheet a new frame and picture. Where `source` names a pixel of the old picture, its color
+// is kept.
+fn Desk.repicture(edit self, sheet: Int, frame: Area, source: fn(Int, Int) -> (Int, Int)?) {
+  before = copy @sheets[sheet]
+  picture = List.filled_by(frame.width * frame.height, at => {
+    (x, y) = source(at % frame.width, at / frame.width) else return @new_color()
+    before.picture[y * before.frame.width + x]
+  })
+
+  @sheets[sheet].frame = frame
+  @sheets[sheet].picture = picture
+}
+
+pub fn Desk.open(edit self, parent: Int, frame: Area) {
+  sheet = @sheets.size
+  @sheets.push(Sheet { frame, parent, picture: [] })
+  @sheets[parent].children.push(sheet)
+  @repicture(sheet, frame, (_, _) => none)
+}
+
+pub fn Desk.close(edit self, sheet: Int) {
+  for child in copy @sheets[sheet].children { @close(child) }
+  @sheets[sheet].is_open = false
+  @sheets[@sheets[sheet].parent].children.retain(child => child != sheet)
+}
+
+pub fn Desk.change(edit self, sheet: Int, area: Area) {
+  @repicture(sheet, @sheets[sheet].frame, (x, y) => if area.has(x, y) { none } else { (x, y) })
+}
+
+// Returns the screen's pixels, row by row.
+pub fn Desk.redraw(self) -> List<Spot> {
+  var spots = List.filled(width * height, Spot { sheet: 0, x: 0, y: 0, color: 0 })
+  @paint(edit spots, 0, 0, 0, [])
+  spots
+}
+
+// The ancestors are in the screen's positions.
+fn Desk.paint(self, edit spots: List<Spot>, sheet: Int, left: Int, top: Int, ancestors: [Area]) {
+  frame = @sheets[sheet].frame
+  place = Area { ..frame, x: left + frame.x, y: top + frame.y }
+  for at, color in @sheets[sheet].picture {
+    (x, y) = (at % frame.width, at / frame.width)
+    if ancestors.all(ancestor => ancestor.has(place.x + x, place.y + y)) {
+      spots[(place.y + y) * width + place.x + x] = Spot { sheet, x, y, color }
+    }
+  }
+
+  for child in @sheets[sheet].children {
+    @paint(edit spots, child, place.x, place.y, ancestors + [place])
+  }
+}

@@ -1,0 +1,167 @@
+// Takes a screen and its plain version through the same steps, and checks the rules after each.
+
+import panes { Panel, Rect, Screen }
+import random
+import ./plain { Area, Desk, height, width }
+
+// A pick chooses one of the open panels.
+type Pick = u8
+type Offset = Int where -4 <= it <= 11
+type Extent = Int where 0 <= it <= 9
+
+data Place { x: Offset, y: Offset, width: Extent, height: Extent }
+
+fn Place.rect(self) -> Rect { Rect(@x, @y, @width, @height) }
+
+fn Place.area(self) -> Area { Area { x: @x, y: @y, width: @width, height: @height } }
+
+type Step = open(Pick, Place) | close(Pick) | change(Pick, Place) | repaint
+
+type Trial {
+  // A panel's content is its sheet's number, which is also its index in `panels`.
+  screen: Screen<Int>,
+  panels: List<Panel>,
+  desk: Desk,
+  // The colors that have been in sight ever since they were painted, and where each one is.
+  painted: Map<u32, Int> = Map(),
+  copied: Int = 0,
+}
+
+fn Trial.new() -> Trial {
+  screen = Screen(width, height, 0)
+  Trial { panels: [screen.desktop], screen, desk: Desk() }
+}
+
+fn Trial.pick(self, pick: Pick) -> Int {
+  var open = List<Int>()
+  for number, sheet in @desk.sheets {
+    if sheet.is_open { open.push(number) }
+  }
+
+  open[Int(pick) % open.size]
+}
+
+// Returns none if the pick is the desktop.
+fn Trial.pick_movable(self, pick: Pick) -> Int? {
+  sheet = @pick(pick)
+  if sheet == 0 { none } else { sheet }
+}
+
+fn Trial.take_step(edit self, step: Step) {
+  match step {
+    :open(pick, place) => {
+      parent = if pick < 128 { 0 } else { @pick(pick) }
+      @panels.push(@screen.open(@panels[parent], place.rect(), @panels.size))
+      @desk.open(parent, place.area())
+    }
+    :close(pick) => if @pick_movable(pick) is some(sheet) {
+      @screen.close(@panels[sheet])
+      @desk.close(sheet)
+    }
+    :change(pick, place) => {
+      sheet = @pick(pick)
+      @screen.invalidate(@panels[sheet], place.rect())
+      @desk.change(sheet, place.area())
+    }
+    :repaint => @check_repaint()
+  }
+
+  spots = @desk.redraw()
+  @check_visible_areas(spots)
+  @check_copies(spots)
+}
+
+// Each pixel is visible in just one panel, which is the topmost one there.
+fn Trial.check_visible_areas(self, spots: [plain.Spot]) {
+  var owners = List.filled(spots.size, -1)
+  for sheet, panel in @panels {
+    expect @screen.is_open(panel) == @desk.sheets[sheet].is_open
+    if not @screen.is_open(panel) { continue }
+    for at in addresses(@screen.visible(panel).rects) {
+      expect owners[at] == -1
+      owners[at] = sheet
+    }
+  }
+
+  expect owners == spots.map(spot => spot.sheet)
+}
+
+fn addresses(rects: [Rect]) -> List<Int> {
+  var all = List<Int>()
+  for rect in rects {
+    for y in rect.top..rect.bottom {
+      for x in rect.left..rect.right { all.push(y * width + x) }
+    }
+  }
+
+  all
+}
+
+// A pixel that has stayed in sight is right without a repaint, and was copied only if it moved.
+fn Trial.check_copies(edit self, spots: [plain.Spot]) {
+  var kept = Map<u32, Int>()
+  for at, spot in spots {
+    before = @painted.get(spot.color) else continue
+    expect @screen.pixels()[at] == spot.color
+    kept[spot.color] = at
+    if at != before { @copied += 1 }
+  }
+
+  @painted = kept
+  expect @screen.traffic().copied == @copied
+}
+
+// The screen ends up as a full redraw would leave it, and owners are asked for just the pixels that
+// weren't on it already. Each owner tries to draw well outside its panel.
+fn Trial.check_repaint(edit self) {
+  var asked = List<u32>()
+  @screen.repaint((number, edit canvas) => {
+    sheet = @desk.sheets[number]
+    expect canvas.bounds == Rect(0, 0, sheet.frame.width, sheet.frame.height)
+    canvas.fill(Rect(-99, -99, 999, 999), 0xbad_bad)
+    canvas.shade(Rect(-99, -99, 999, 999), (x, y) => {
+      color = sheet.picture[y * sheet.frame.width + x]
+      asked.push(color)
+      color
+    })
+  })
+
+  colors = @desk.redraw().map(spot => spot.color)
+  expect @screen.pixels() == colors
+  expect asked.sorted() == colors.filter(color => not @painted.has(color)).sorted()
+  for at, color in colors { @painted[color] = at }
+}
+
+fn run(steps: [Step]) {
+  var trial = Trial()
+  for step in steps { trial.take_step(step) }
+  trial.take_step(:repaint)
+}
+
+type Steps = List<Step> where it.size <= 40
+
+test "a screen agrees with a full redraw" (steps: Steps) { run(steps) }
+
+fn random_step(edit rng: random.Rng) -> Step {
+  pick = u8(rng.below(256))
+  place = Place {
+    x: rng.between(-3, 9),
+    y: rng.between(-3, 6),
+    width: rng.between(1, 9),
+    height: rng.between(1, 9),
+  }
+
+  match rng.below(9) {
+    0..=2 => :open(pick, place)
+    3 => :close(pick)
+    4 | 5 => :change(pick, place)
+    else => :repaint
+  }
+}
+
+// Generated lists tend to be short and to have tiny panels. These runs are long and crowded.
+test "a crowded screen agrees with a full redraw" (seed: u32) {
+  set_time_limit(120s)
+  var rng = random.new(seed)
+  run(List.filled_by(120, _ => random_step(edit rng)))
+}
