@@ -18,6 +18,7 @@ pub type Length = framebuffer.Length
 pub type Panel = stack.Panel
 pub type Rect = rect.Rect
 pub type Region = region.Region
+pub type Resizing = stack.Resizing
 pub type Traffic = framebuffer.Traffic
 
 // Why a call was refused. A call that's refused changes nothing.
@@ -78,6 +79,41 @@ pub fn Screen.open(
 pub fn Screen.close(edit self, panel: Panel) fails Problem {
   _ = @parent_of(panel)
   for closed in @stack.close(panel) { _ = @contents.swap_remove(closed) }
+}
+
+// Moves a panel, with all that's nested in it, to a position in its parent. Its pixels are copied
+// at once, so its owner only has to draw those that weren't showing before.
+pub fn Screen.move(edit self, panel: Panel, x: Coordinate, y: Coordinate) fails Problem {
+  frame = @frame(panel)
+  @set_frame(panel, Rect(x, y, frame.width(), frame.height()))
+}
+
+// Resizes a panel, and leaves its top left corner and its children where they are.
+pub fn Screen.resize(
+  edit self,
+  panel: Panel,
+  width: Length,
+  height: Length,
+  resizing: Resizing = :redraw_all,
+) fails Problem {
+  frame = @frame(panel)
+  @set_frame(panel, Rect(frame.left, frame.top, width, height), resizing)
+}
+
+// Moves and resizes a panel in one step.
+pub fn Screen.set_frame(edit self, panel: Panel, frame: Rect, resizing: Resizing = :redraw_all)
+    fails Problem {
+  _ = @parent_of(panel)
+  check_frame(frame)
+  before = @stack.frame(panel)
+  kept = @stack.set_frame(panel, frame, resizing)
+  @framebuffer.slide(kept, frame.left - before.left, frame.top - before.top)
+}
+
+// Returns where a panel is, measured from its parent's corner.
+pub fn Screen.frame(self, panel: Panel) -> Rect fails Problem {
+  @check_open(panel)
+  @stack.frame(panel)
 }
 
 pub fn Screen.is_open(self, panel: Panel) -> Bool { @stack.has(panel) }

@@ -81,6 +81,8 @@ test "a closed panel isn't mistaken for a later one" {
   expect screen.content(gone) fails :closed
   expect screen.visible(gone) fails :closed
   expect screen.open(gone, Rect(0, 0, 1, 1), 3) fails :closed
+  expect screen.move(gone, 1, 1) fails :closed
+  expect screen.resize(screen.desktop, 1, 1) fails :is_desktop
   expect screen.close(screen.desktop) fails :is_desktop
   expect picture(edit screen) == ["020"]
 }
@@ -93,4 +95,41 @@ test "a frame is refused unless it fits in 32 bits" {
   _ = screen.open(screen.desktop, Rect(-limit, limit - 1, limit - 1, limit - 1), 2)
   _ = screen.open(screen.desktop, Rect(3 - limit, 0, limit - 1, limit - 1), 3)
   expect picture(edit screen) == ["330"]
+}
+
+test "a move copies the panel and its children, and only the strip behind them is redrawn" {
+  var screen = Screen(6, 3, 0)
+  panel = screen.open(screen.desktop, Rect(0, 0, 3, 2), 1)
+  child = screen.open(panel, Rect(1, 1, 1, 1), 2)
+  _ = picture(edit screen)
+  screen.move(panel, 1, 0)
+  expect requests(edit screen) == [(0, Rect(0, 0, 1, 2))] and screen.traffic().copied == 6
+  expect picture(edit screen) == ["011100", "012100", "000000"]
+  expect screen.frame(panel) == Rect(1, 0, 3, 2) and screen.frame(child) == Rect(1, 1, 1, 1)
+}
+
+test "a panel can go to the ends of its range and come back" {
+  var screen = Screen(3, 1, 0)
+  panel = screen.open(screen.desktop, Rect(0, 0, 2, 1), 1)
+  limit = 1 << 31
+  for corner in [-limit, limit - 1] {
+    screen.set_frame(panel, Rect(corner, corner, limit - 1, limit - 1), :keep_corner(limit - 1))
+    expect picture(edit screen) == ["000"]
+  }
+
+  expect screen.set_frame(panel, rect.everywhere) fails :bad_frame
+  screen.move(panel, 1, 0)
+  expect picture(edit screen) == ["011"]
+}
+
+test "a resize redraws all of a panel, or just the edge that moved" {
+  var screen = Screen(9, 9, 0)
+  panel = screen.open(screen.desktop, Rect(1, 1, 4, 4), 1)
+  _ = picture(edit screen)
+  screen.resize(panel, 5, 4)
+  expect requests(edit screen) == [(1, Rect(0, 0, 5, 4))]
+  screen.resize(panel, 7, 4, :keep_corner(1))
+  expect requests(edit screen) == [(1, Rect(4, 0, 3, 4))]
+  screen.resize(panel, 7, 4)
+  expect requests(edit screen).is_empty()
 }

@@ -6,7 +6,7 @@
 // those from or to the other panels. The rest of the screen is never looked at again.
 
 import idmap { Id, IdMap }
-import ./framebuffer { Color }
+import ./framebuffer { Color, Length }
 import ./rect { Rect }
 import ./region { Region }
 
@@ -14,6 +14,13 @@ import ./region { Region }
 pub type Panel { id: Id<Node> }
 
 Panel is Equal
+
+// What becomes of a panel's picture when its size changes.
+//
+// With `redraw_all`, it all has to be drawn again. With `keep_corner`, it stays fixed to the top
+// left corner, and only what's new is drawn, along with a border this wide inside each edge (right
+// or bottom) that moved.
+pub type Resizing = redraw_all | keep_corner(Length)
 
 internal data Node {
   // The panel's index in the layers.
@@ -97,6 +104,55 @@ internal fn Stack.close(edit self, panel: Panel) -> List<Panel> {
   closed
 }
 
+// Returns the panel's frame, in its parent's positions.
+internal fn Stack.frame(self, panel: Panel) -> Rect {
+  node = @node(panel)
+  corner = @node(node.parent else return node.bounds).bounds
+  node.bounds.shifted(-corner.left, -corner.top)
+}
+
+// Moves a panel with its family, and resizes it. Returns the pixels that are still good once
+// they've been copied from where they were, which the caller has to do.
+internal fn Stack.set_frame(edit self, panel: Panel, frame: Rect, resizing: Resizing) -> Region {
+  before = @frame(panel)
+  (dx, dy) = (frame.left - before.left, frame.top - before.top)
+  for area in spoiled_by_resizing(before, frame, resizing) { @invalidate(panel, area) }
+
+  family = @family(panel)
+  shown_before = @shown_by(family)
+  edit bounds = @node(panel).bounds
+  bounds = Rect(bounds.left, bounds.top, frame.width(), frame.height())
+
+  // A parent comes before its children, so its clip is ready when they need it.
+  for position in family.start..family.end {
+    edit node = @nodes.at(@layers[position].panel.id)
+    node.bounds = node.bounds.shifted(dx, dy)
+    (moved, parent) = (node.bounds, node.parent else panic("the desktop is never moved"))
+    @layers[position].clip = moved.intersection(@layers[@node(parent).position].clip)
+  }
+
+  @settle(family, shown_before, dx, dy)
+}
+
+// Returns the two parts of a picture, in its own positions, that a resize can't keep.
+fn spoiled_by_resizing(before: Rect, after: Rect, resizing: Resizing) -> [Rect; 2] {
+  var spoiled = [rect.nowhere; 2]
+  border = match resizing {
+    :redraw_all => max(before.width(), before.height())
+    :keep_corner(width) => width
+  }
+
+  if before.width() != after.width() {
+    spoiled[0] = Rect { ..rect.everywhere, left: min(before.width(), after.width()) - border }
+  }
+
+  if before.height() != after.height() {
+    spoiled[1] = Rect { ..rect.everywhere, top: min(before.height(), after.height()) - border }
+  }
+
+  spoiled
+}
+
 // The area is in the panel's own positions.
 internal fn Stack.invalidate(edit self, panel: Panel, area: Rect) {
   edit node = @nodes.at(panel.id)
@@ -161,6 +217,28 @@ fn Stack.shown_by(self, family: Family) -> Region {
   }
 
   shown
+}
+
+// Brings every region up to date after a family's layers have changed, and its pictures have moved
+// by dx and dy. Returns where its good pixels now belong.
+fn Stack.settle(edit self, family: Family, shown_before: Region, dx: Int, dy: Int) -> Region {
+  shown = @shown_by(family)
+  @take_from_behind(family.start, shown.without(shown_before))
+  @give_away(shown_before.without(shown))
+
+  var kept = Region(), rest = shown
+  for layer in reverse @layers[family.start..family.end] {
+    edit node = @nodes.at(layer.panel.id)
+    var good = replace(edit node.visible, rest.within(layer.clip))
+    rest.remove_rect(layer.clip)
+    good.remove(node.damage)
+    good.shift(dx, dy)
+    node.damage = node.visible.without(good)
+    kept.add(node.visible.intersection(good))
+    if not node.damage.is_empty() { @damaged.add(layer.panel) }
+  }
+
+  kept
 }
 
 // Divides an area among some layers, so that each pixel goes to the frontmost that holds it.

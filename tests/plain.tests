@@ -65,6 +65,25 @@ pub fn Desk.close(edit self, sheet: Int) {
   @sheets[@sheets[sheet].parent].children.retain(child => child != sheet)
 }
 
+pub fn Desk.move(edit self, sheet: Int, x: Int, y: Int) {
+  @sheets[sheet].frame = Area { ..@sheets[sheet].frame, x, y }
+}
+
+// With no border, the whole picture depends on the size.
+pub fn Desk.set_frame(edit self, sheet: Int, frame: Area, border: Int?) {
+  before = @sheets[sheet].frame
+  is_same_size = before.width == frame.width and before.height == frame.height
+  @repicture(sheet, frame, (x, y) => {
+    if is_same_size { return (x, y) }
+    margin = try border
+    keeps_x =
+      before.width == frame.width or (x + margin < before.width and x + margin < frame.width)
+    keeps_y =
+      before.height == frame.height or (y + margin < before.height and y + margin < frame.height)
+    if keeps_x and keeps_y { (x, y) } else { none }
+  })
+}
+
 pub fn Desk.change(edit self, sheet: Int, area: Area) {
   @repicture(sheet, @sheets[sheet].frame, (x, y) => if area.has(x, y) { none } else { (x, y) })
 }

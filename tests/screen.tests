@@ -15,7 +15,16 @@ fn Place.rect(self) -> Rect { Rect(@x, @y, @width, @height) }
 
 fn Place.area(self) -> Area { Area { x: @x, y: @y, width: @width, height: @height } }
 
-type Step = open(Pick, Place) | close(Pick) | change(Pick, Place) | repaint
+type Nudge = Int where -2 <= it <= 2
+type Border = Int where 0 <= it <= 3
+
+type Step =
+  | open(Pick, Place)
+  | close(Pick)
+  | nudge(Pick, Nudge, Nudge)
+  | set_frame(Pick, Place, Border?)
+  | change(Pick, Place)
+  | repaint
 
 type Trial {
   // A panel's content is its sheet's number, which is also its index in `panels`.
@@ -58,6 +67,16 @@ fn Trial.take_step(edit self, step: Step) {
       @screen.close(@panels[sheet])
       @desk.close(sheet)
     }
+    :nudge(pick, dx, dy) => if @pick_movable(pick) is some(sheet) {
+      frame = @desk.sheets[sheet].frame
+      @screen.move(@panels[sheet], frame.x + dx, frame.y + dy)
+      @desk.move(sheet, frame.x + dx, frame.y + dy)
+    }
+    :set_frame(pick, place, border) => if @pick_movable(pick) is some(sheet) {
+      resizing: panes.Resizing = if border is some(size) { :keep_corner(size) } else { :redraw_all }
+      @screen.set_frame(@panels[sheet], place.rect(), resizing)
+      @desk.set_frame(sheet, place.area(), border)
+    }
     :change(pick, place) => {
       sheet = @pick(pick)
       @screen.invalidate(@panels[sheet], place.rect())
@@ -77,6 +96,8 @@ fn Trial.check_visible_areas(self, spots: [plain.Spot]) {
   for sheet, panel in @panels {
     expect @screen.is_open(panel) == @desk.sheets[sheet].is_open
     if not @screen.is_open(panel) { continue }
+    frame = @desk.sheets[sheet].frame
+    expect @screen.frame(panel) == Rect(frame.x, frame.y, frame.width, frame.height)
     for at in addresses(@screen.visible(panel).rects) {
       expect owners[at] == -1
       owners[at] = sheet
@@ -151,10 +172,13 @@ fn random_step(edit rng: random.Rng) -> Step {
     height: rng.between(1, 9),
   }
 
-  match rng.below(9) {
+  match rng.below(16) {
     0..=2 => :open(pick, place)
     3 => :close(pick)
     4 | 5 => :change(pick, place)
+    6..=9 => :nudge(pick, rng.between(-2, 2), rng.between(-2, 2))
+    10 => :set_frame(pick, place, none)
+    11 | 12 => :set_frame(pick, place, rng.between(0, 3))
     else => :repaint
   }
 }
