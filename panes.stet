@@ -22,7 +22,7 @@ pub type Resizing = stack.Resizing
 pub type Traffic = framebuffer.Traffic
 
 // Why a call was refused. A call that's refused changes nothing.
-pub type Problem = closed | is_desktop | bad_frame
+pub type Problem = closed | is_desktop | bad_frame | not_sibling
 
 Problem is Shown {
   fn text(self) -> Text {
@@ -31,6 +31,7 @@ Problem is Shown {
       :is_desktop => "the desktop can't be moved, resized, stacked or closed"
       :bad_frame =>
         "a panel's position and size must fit in 32 bits, and its size can't be negative"
+      :not_sibling => "a panel can only be stacked on another that has the same parent"
     }
   }
 }
@@ -108,6 +109,22 @@ pub fn Screen.set_frame(edit self, panel: Panel, frame: Rect, resizing: Resizing
   before = @stack.frame(panel)
   kept = @stack.set_frame(panel, frame, resizing)
   @framebuffer.slide(kept, frame.left - before.left, frame.top - before.top)
+}
+
+// Puts a panel in front of its parent's other children.
+pub fn Screen.raise(edit self, panel: Panel) fails Problem {
+  @stack.place_after(panel, @parent_of(panel))
+}
+
+// Puts a panel behind its parent's other children.
+pub fn Screen.lower(edit self, panel: Panel) fails Problem {
+  @stack.place_first(panel, @parent_of(panel))
+}
+
+// Puts a panel directly in front of another that has the same parent.
+pub fn Screen.place_above(edit self, panel: Panel, sibling: Panel) fails Problem {
+  if @parent_of(panel) != @parent_of(sibling) or panel == sibling { fail :not_sibling }
+  @stack.place_after(panel, sibling)
 }
 
 // Returns where a panel is, measured from its parent's corner.

@@ -133,3 +133,23 @@ test "a resize redraws all of a panel, or just the edge that moved" {
   screen.resize(panel, 7, 4)
   expect requests(edit screen).is_empty()
 }
+
+test "stacking redraws only what it uncovers, and children go with their parent" {
+  var screen = Screen(5, 1, 0)
+  first = screen.open(screen.desktop, Rect(0, 0, 3, 1), 1)
+  second = screen.open(screen.desktop, Rect(1, 0, 3, 1), 2)
+  third = screen.open(screen.desktop, Rect(2, 0, 3, 1), 3)
+  child = screen.open(first, Rect(2, 0, 1, 1), 4)
+  expect picture(edit screen) == ["12333"]
+  screen.raise(first)
+  expect requests(edit screen) == [(1, Rect(1, 0, 1, 1)), (4, Rect(0, 0, 1, 1))]
+  screen.lower(third)
+  expect picture(edit screen) == ["11423"]
+  screen.place_above(first, third)
+  expect picture(edit screen) == ["12223"]
+  expect screen.place_above(child, second) fails :not_sibling
+  expect screen.place_above(second, second) fails :not_sibling
+  expect screen.raise(screen.desktop) fails :is_desktop
+  expect screen.lower(screen.desktop) fails :is_desktop
+  expect requests(edit screen).is_empty() and screen.traffic().copied == 0
+}

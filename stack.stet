@@ -134,6 +134,33 @@ internal fn Stack.set_frame(edit self, panel: Panel, frame: Rect, resizing: Resi
   @settle(family, shown_before, dx, dy)
 }
 
+// Puts a panel's family in front of `behind`'s. That's a sibling, or for the very front, the
+// parent.
+internal fn Stack.place_after(edit self, panel: Panel, behind: Panel) {
+  @restack(panel, @family(behind).end)
+}
+
+// Puts a panel's family behind all of its siblings.
+internal fn Stack.place_first(edit self, panel: Panel, parent: Panel) {
+  @restack(panel, @node(parent).position + 1)
+}
+
+// Moves a panel's family to just before the layer that's now at `gap`.
+fn Stack.restack(edit self, panel: Panel, gap: Int) {
+  family = @family(panel)
+  if family.start <= gap <= family.end { return }
+  shown_before = @shown_by(family)
+  size = family.end - family.start
+  if gap < family.start {
+    @layers[gap..family.end].rotate_right(size)
+  } else {
+    @layers[family.start..gap].rotate_left(size)
+  }
+
+  @renumber(min(gap, family.start), max(gap, family.end))
+  _ = @settle(@family(panel), shown_before, 0, 0)
+}
+
 // Returns the two parts of a picture, in its own positions, that a resize can't keep.
 fn spoiled_by_resizing(before: Rect, after: Rect, resizing: Resizing) -> [Rect; 2] {
   var spoiled = [rect.nowhere; 2]

@@ -84,6 +84,18 @@ pub fn Desk.set_frame(edit self, sheet: Int, frame: Area, border: Int?) {
   })
 }
 
+// Returns the other children of a sheet's parent, from back to front.
+pub fn Desk.siblings(self, sheet: Int) -> List<Int> {
+  @sheets[@sheets[sheet].parent].children.filter(child => child != sheet)
+}
+
+// Leaves `behind` of a sheet's siblings behind it.
+pub fn Desk.restack(edit self, sheet: Int, behind: Int) {
+  var order = @siblings(sheet)
+  order.insert(behind, sheet)
+  @sheets[@sheets[sheet].parent].children = order
+}
+
 pub fn Desk.change(edit self, sheet: Int, area: Area) {
   @repicture(sheet, @sheets[sheet].frame, (x, y) => if area.has(x, y) { none } else { (x, y) })
 }

@@ -23,6 +23,9 @@ type Step =
   | close(Pick)
   | nudge(Pick, Nudge, Nudge)
   | set_frame(Pick, Place, Border?)
+  | raise(Pick)
+  | lower(Pick)
+  | place_above(Pick, Pick)
   | change(Pick, Place)
   | repaint
 
@@ -76,6 +79,21 @@ fn Trial.take_step(edit self, step: Step) {
       resizing: panes.Resizing = if border is some(size) { :keep_corner(size) } else { :redraw_all }
       @screen.set_frame(@panels[sheet], place.rect(), resizing)
       @desk.set_frame(sheet, place.area(), border)
+    }
+    :raise(pick) => if @pick_movable(pick) is some(sheet) {
+      @screen.raise(@panels[sheet])
+      @desk.restack(sheet, @desk.siblings(sheet).size)
+    }
+    :lower(pick) => if @pick_movable(pick) is some(sheet) {
+      @screen.lower(@panels[sheet])
+      @desk.restack(sheet, 0)
+    }
+    :place_above(pick, other) => if @pick_movable(pick) is some(sheet) {
+      siblings = @desk.siblings(sheet)
+      if siblings.is_empty() { return }
+      at = Int(other) % siblings.size
+      @screen.place_above(@panels[sheet], @panels[siblings[at]])
+      @desk.restack(sheet, at + 1)
     }
     :change(pick, place) => {
       sheet = @pick(pick)
@@ -172,13 +190,16 @@ fn random_step(edit rng: random.Rng) -> Step {
     height: rng.between(1, 9),
   }
 
-  match rng.below(16) {
+  match rng.below(21) {
     0..=2 => :open(pick, place)
     3 => :close(pick)
     4 | 5 => :change(pick, place)
     6..=9 => :nudge(pick, rng.between(-2, 2), rng.between(-2, 2))
     10 => :set_frame(pick, place, none)
     11 | 12 => :set_frame(pick, place, rng.between(0, 3))
+    13 => :raise(pick)
+    14 => :lower(pick)
+    15 | 16 => :place_above(pick, u8(rng.below(256)))
     else => :repaint
   }
 }
