@@ -154,6 +154,15 @@ pub fn Screen.invalidate(edit self, panel: Panel, area: Rect = rect.everywhere) 
   @stack.invalidate(panel, area)
 }
 
+// Says that the picture inside an area of a panel has moved by dx and dy, as a log or a chart does.
+// The pixels are copied at once, so the owner only has to draw those that scroll into view. The
+// panel's children stay where they are.
+pub fn Screen.scroll(edit self, panel: Panel, area: Rect, dx: Coordinate, dy: Coordinate)
+    fails Problem {
+  @check_open(panel)
+  @framebuffer.slide(@stack.scroll(panel, area, dx, dy), dx, dy)
+}
+
 // Brings the framebuffer up to date. For each panel that has damage, it fills the damage with the
 // panel's background and calls `draw` once. If `draw` fails, the next repaint starts over with that
 // panel, and goes on to those that were left.

@@ -81,6 +81,7 @@ test "a closed panel isn't mistaken for a later one" {
   expect screen.content(gone) fails :closed
   expect screen.visible(gone) fails :closed
   expect screen.open(gone, Rect(0, 0, 1, 1), 3) fails :closed
+  expect screen.scroll(gone, Rect(0, 0, 1, 1), 0, 1) fails :closed
   expect screen.move(gone, 1, 1) fails :closed
   expect screen.resize(screen.desktop, 1, 1) fails :is_desktop
   expect screen.close(screen.desktop) fails :is_desktop
@@ -152,4 +153,15 @@ test "stacking redraws only what it uncovers, and children go with their parent"
   expect screen.raise(screen.desktop) fails :is_desktop
   expect screen.lower(screen.desktop) fails :is_desktop
   expect requests(edit screen).is_empty() and screen.traffic().copied == 0
+}
+
+test "scrolling redraws what comes in at the edge, and what comes out from under another panel" {
+  var screen = Screen(4, 6, 0)
+  log = screen.open(screen.desktop, Rect(0, 0, 4, 6), 1)
+  _ = screen.open(screen.desktop, Rect(2, 2, 2, 2), 2)
+  _ = picture(edit screen)
+  screen.scroll(log, Rect(0, 1, 4, 5), 0, -1)
+  expect requests(edit screen) == [(1, Rect(2, 1, 2, 1)), (1, Rect(0, 5, 4, 1))]
+  screen.scroll(log, rect.everywhere, -(1 << 31), (1 << 31) - 1)
+  expect requests(edit screen).sum(((_, strip)) => strip.area()) == 20
 }

@@ -189,6 +189,19 @@ internal fn Stack.invalidate(edit self, panel: Panel, area: Rect) {
   @damaged.add(panel)
 }
 
+// Moves the picture inside an area of a panel, which is in the panel's own positions. Returns the
+// pixels that the caller has to copy, as `set_frame` does.
+internal fn Stack.scroll(edit self, panel: Panel, area: Rect, dx: Int, dy: Int) -> Region {
+  edit node = @nodes.at(panel.id)
+  view = node.visible.within(node.on_screen(area))
+  var good = view.without(node.damage)
+  good.shift(dx, dy)
+  node.damage.remove(view)
+  node.damage.add(view.without(good))
+  if not node.damage.is_empty() { @damaged.add(panel) }
+  view.intersection(good)
+}
+
 // Calls `redraw` for each panel that has damage. If it fails, that panel keeps its damage, as do
 // those that haven't had their turn.
 internal fn Stack.repair<E>(edit self, redraw: fn(Panel, Node) fails E) fails E {

@@ -100,6 +100,15 @@ pub fn Desk.change(edit self, sheet: Int, area: Area) {
   @repicture(sheet, @sheets[sheet].frame, (x, y) => if area.has(x, y) { none } else { (x, y) })
 }
 
+pub fn Desk.scroll(edit self, sheet: Int, area: Area, dx: Int, dy: Int) {
+  frame = @sheets[sheet].frame
+  whole = Area { ..frame, x: 0, y: 0 }
+  @repicture(sheet, frame, (x, y) => {
+    if not area.has(x, y) { return (x, y) }
+    if area.has(x - dx, y - dy) and whole.has(x - dx, y - dy) { (x - dx, y - dy) } else { none }
+  })
+}
+
 // Returns the screen's pixels, row by row.
 pub fn Desk.redraw(self) -> List<Spot> {
   var spots = List.filled(width * height, Spot { sheet: 0, x: 0, y: 0, color: 0 })

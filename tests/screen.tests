@@ -27,6 +27,7 @@ type Step =
   | lower(Pick)
   | place_above(Pick, Pick)
   | change(Pick, Place)
+  | scroll(Pick, Place, Nudge, Nudge)
   | repaint
 
 type Trial {
@@ -99,6 +100,11 @@ fn Trial.take_step(edit self, step: Step) {
       sheet = @pick(pick)
       @screen.invalidate(@panels[sheet], place.rect())
       @desk.change(sheet, place.area())
+    }
+    :scroll(pick, place, dx, dy) => {
+      sheet = @pick(pick)
+      @screen.scroll(@panels[sheet], place.rect(), dx, dy)
+      @desk.scroll(sheet, place.area(), dx, dy)
     }
     :repaint => @check_repaint()
   }
@@ -190,7 +196,7 @@ fn random_step(edit rng: random.Rng) -> Step {
     height: rng.between(1, 9),
   }
 
-  match rng.below(21) {
+  match rng.below(25) {
     0..=2 => :open(pick, place)
     3 => :close(pick)
     4 | 5 => :change(pick, place)
@@ -200,6 +206,7 @@ fn random_step(edit rng: random.Rng) -> Step {
     13 => :raise(pick)
     14 => :lower(pick)
     15 | 16 => :place_above(pick, u8(rng.below(256)))
+    17..=19 => :scroll(pick, place, rng.between(-2, 2), rng.between(-2, 2))
     else => :repaint
   }
 }
