@@ -7,22 +7,27 @@ pub module
 
 import ./canvas
 import ./framebuffer { Framebuffer }
+import ./pointer
 import ./rect
 import ./region
 import ./stack { Node, Stack }
 
+pub type Action = pointer.Action
+pub type Button = pointer.Button
 pub type Canvas = canvas.Canvas
 pub type Color = framebuffer.Color
 pub type Coordinate = framebuffer.Coordinate
+pub type Delivery = pointer.Delivery
 pub type Length = framebuffer.Length
 pub type Panel = stack.Panel
+pub type PointerEvent = pointer.PointerEvent
 pub type Rect = rect.Rect
 pub type Region = region.Region
 pub type Resizing = stack.Resizing
 pub type Traffic = framebuffer.Traffic
 
 // Why a call was refused. A call that's refused changes nothing.
-pub type Problem = closed | is_desktop | bad_frame | not_sibling
+pub type Problem = closed | is_desktop | bad_frame | not_sibling | grab_held | grab_not_held
 
 Problem is Shown {
   fn text(self) -> Text {
@@ -32,6 +37,8 @@ Problem is Shown {
       :bad_frame =>
         "a panel's position and size must fit in 32 bits, and its size can't be negative"
       :not_sibling => "a panel can only be stacked on another that has the same parent"
+      :grab_held => "another panel holds the grab"
+      :grab_not_held => "the panel doesn't hold the grab"
     }
   }
 }
@@ -41,10 +48,16 @@ Problem is Shown {
 pub type Screen<Content: Owned> {
   // The panel that fills the screen behind all the others.
   pub readonly desktop: Panel,
+  // The panel that holds the grab, if any.
+  pub readonly grabber: Panel? = none,
   stack: Stack,
   contents: Map<Panel, Content>,
   framebuffer: Framebuffer,
 }
+  // Nothing else ends a grab, or hands it to another panel.
+  claim every pub method except [release_grab, close, content] {
+    if old @grabber is some(panel) { @grabber == panel }
+  }
 
 // The content and the background are the desktop's.
 pub fn Screen.new(
@@ -76,10 +89,15 @@ pub fn Screen.open(
   panel
 }
 
-// Closes a panel and all that's nested in it, and drops their contents.
+// Closes a panel and all that's nested in it, and drops their contents. If one of them holds the
+// grab, that ends.
 pub fn Screen.close(edit self, panel: Panel) fails Problem {
+  claim @grabber
+    == if old @grabber is some(holder) and (fails or @is_open(holder)) { holder } else { none }
+
   _ = @parent_of(panel)
   for closed in @stack.close(panel) { _ = @contents.swap_remove(closed) }
+  if @grabber is some(holder) and not @is_open(holder) { @grabber = none }
 }
 
 // Moves a panel, with all that's nested in it, to a position in its parent. Its pixels are copied
@@ -176,6 +194,40 @@ pub fn Screen.repaint<Content: Owned, E>(edit self, draw: fn(Content, edit Canva
       draw(content, edit surface)
     })
   })
+}
+
+// Returns the topmost panel at a position, or none if that's off the screen.
+pub fn Screen.panel_at(self, x: Int, y: Int) -> Panel? { @stack.panel_at(x, y) }
+
+// Says which panel gets an event: the one that holds the grab, or else the topmost under the
+// pointer. Without a grab, nobody gets an event that's off the screen.
+pub fn Screen.route(self, event: PointerEvent) -> Delivery? {
+  claim if @grabber is some(holder) { result?.panel == holder }
+  claim if @grabber is none { result?.panel == @panel_at(event.x, event.y) }
+  claim if result is some(delivery) { delivery.action == event.action }
+
+  panel = try (@grabber else @panel_at(event.x, event.y))
+  bounds = @stack.node(panel).bounds
+  Delivery { panel, x: event.x - bounds.left, y: event.y - bounds.top, action: event.action }
+}
+
+// Sends every pointer event to this panel, until it releases the grab or is closed.
+pub fn Screen.grab(edit self, panel: Panel) fails Problem {
+  claim succeeds == (@is_open(panel) and (old @grabber is none or old @grabber == panel))
+  claim @grabber == if succeeds { panel } else { old @grabber }
+
+  @check_open(panel)
+  if @grabber is some(holder) and holder != panel { fail :grab_held }
+  @grabber = panel
+}
+
+// Ends a grab. Only the panel that holds it can.
+pub fn Screen.release_grab(edit self, panel: Panel) fails Problem {
+  claim succeeds == (old @grabber == panel)
+  claim @grabber == if succeeds { none } else { old @grabber }
+
+  if @grabber != panel { fail :grab_not_held }
+  @grabber = none
 }
 
 pub fn Screen.bounds(self) -> Rect { @framebuffer.bounds() }

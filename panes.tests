@@ -165,3 +165,42 @@ test "scrolling redraws what comes in at the edge, and what comes out from under
   screen.scroll(log, rect.everywhere, -(1 << 31), (1 << 31) - 1)
   expect requests(edit screen).sum(((_, strip)) => strip.area()) == 20
 }
+
+fn click_at(screen: Screen<Int>, x: Coordinate, y: Coordinate) -> (Int, Int, Int)? {
+  delivery = try screen.route(PointerEvent { x, y, action: :press(:primary) })
+  expect delivery.action == :press(:primary)
+  (screen.content(delivery.panel), delivery.x, delivery.y)
+}
+
+test "a click goes to the topmost panel, in that panel's own positions" {
+  var screen = Screen(9, 9, 0)
+  back = screen.open(screen.desktop, Rect(1, 1, 4, 4), 1)
+  _ = screen.open(screen.desktop, Rect(4, 4, 9, 9), 2)
+  _ = screen.open(back, Rect(2, 1, 9, 1), 3)
+  expect click_at(screen, 2, 4) == (1, 1, 3) and click_at(screen, 4, 4) == (2, 0, 0)
+  expect click_at(screen, 4, 2) == (3, 1, 0) and click_at(screen, 5, 2) == (0, 5, 2)
+  expect click_at(screen, 9, 5) is none
+}
+
+test "a grab gets every event, and only its holder can end it" {
+  var screen = Screen(9, 9, 0)
+  valve = screen.open(screen.desktop, Rect(1, 1, 2, 2), 1)
+  screen.grab(valve)
+  alarm = screen.open(screen.desktop, Rect(0, 0, 9, 9), 2)
+  expect screen.grab(alarm) fails :grab_held
+  expect screen.release_grab(alarm) fails :grab_not_held
+  expect click_at(screen, 5, 5) == (1, 4, 4)
+  expect click_at(screen, -(1 << 31), 20) == (1, -(1 << 31) - 1, 19)
+  screen.release_grab(valve)
+  expect click_at(screen, 5, 5) == (2, 5, 5)
+}
+
+test "a grab ends when its panel is closed along with its parent" {
+  var screen = Screen(9, 9, 0)
+  parent = screen.open(screen.desktop, Rect(1, 1, 5, 5), 1)
+  slider = screen.open(parent, Rect(1, 1, 2, 2), 2)
+  screen.grab(slider)
+  screen.close(parent)
+  expect click_at(screen, 2, 2) == (0, 2, 2)
+  expect screen.grab(slider) fails :closed
+}

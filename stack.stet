@@ -72,6 +72,19 @@ internal fn Stack.has(self, panel: Panel) -> Bool { @nodes.has(panel.id) }
 // This and the methods below take only panels that are open.
 internal fn Stack.node(self, panel: Panel) -> edit Node { @nodes.at(panel.id) }
 
+// Returns the topmost panel at a position, or none if that's off the screen.
+internal fn Stack.panel_at(self, x: Int, y: Int) -> Panel? {
+  claim (result is none) == @layers.all(layer => not layer.clip.contains(x, y))
+  claim every position, layer in @layers {
+    if layer.clip.contains(x, y)
+        and every front in position + 1..@layers.size { not @layers[front].clip.contains(x, y) } {
+      result == layer.panel
+    }
+  }
+
+  @layers.last_where(layer => layer.clip.contains(x, y))?.panel
+}
+
 // Opens a panel in front of its parent's other children. The frame is in the parent's positions.
 internal fn Stack.open(edit self, parent: Panel, frame: Rect, background: Color) -> Panel {
   (outer, corner) = (@layers[@node(parent).position], @node(parent).bounds)

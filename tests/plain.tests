@@ -25,7 +25,7 @@ pub data Sheet {
 pub data Spot { sheet: Int, x: Int, y: Int, color: u32 }
 
 // Sheets are numbered in the order they were opened, and the desktop is 0.
-pub data Desk { sheets: List<Sheet> = [], last_color: u32 = 0 }
+pub data Desk { sheets: List<Sheet> = [], grabber: Int? = none, last_color: u32 = 0 }
 
 pub fn Desk.new() -> Desk {
   var desk = Desk {}
@@ -62,6 +62,7 @@ pub fn Desk.open(edit self, parent: Int, frame: Area) {
 pub fn Desk.close(edit self, sheet: Int) {
   for child in copy @sheets[sheet].children { @close(child) }
   @sheets[sheet].is_open = false
+  if @grabber == sheet { @grabber = none }
   @sheets[@sheets[sheet].parent].children.retain(child => child != sheet)
 }
 
@@ -107,6 +108,13 @@ pub fn Desk.scroll(edit self, sheet: Int, area: Area, dx: Int, dy: Int) {
     if not area.has(x, y) { return (x, y) }
     if area.has(x - dx, y - dy) and whole.has(x - dx, y - dy) { (x - dx, y - dy) } else { none }
   })
+}
+
+// Returns where a sheet's corner is on the screen.
+pub fn Desk.corner(self, sheet: Int) -> (Int, Int) {
+  if sheet == 0 { return (0, 0) }
+  (x, y) = @corner(@sheets[sheet].parent)
+  (x + @sheets[sheet].frame.x, y + @sheets[sheet].frame.y)
 }
 
 // Returns the screen's pixels, row by row.

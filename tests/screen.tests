@@ -1,6 +1,6 @@
 // Takes a screen and its plain version through the same steps, and checks the rules after each.
 
-import panes { Panel, Rect, Screen }
+import panes { Panel, PointerEvent, Rect, Screen }
 import random
 import ./plain { Area, Desk, height, width }
 
@@ -28,6 +28,8 @@ type Step =
   | place_above(Pick, Pick)
   | change(Pick, Place)
   | scroll(Pick, Place, Nudge, Nudge)
+  | grab(Pick)
+  | release_grab(Pick)
   | repaint
 
 type Trial {
@@ -106,12 +108,50 @@ fn Trial.take_step(edit self, step: Step) {
       @screen.scroll(@panels[sheet], place.rect(), dx, dy)
       @desk.scroll(sheet, place.area(), dx, dy)
     }
+    :grab(pick) => {
+      sheet = @pick(pick)
+      if @desk.grabber is some(holder) and holder != sheet {
+        expect @screen.grab(@panels[sheet]) fails :grab_held
+      } else {
+        @screen.grab(@panels[sheet])
+        @desk.grabber = sheet
+      }
+    }
+    :release_grab(pick) => {
+      sheet = if pick < 192 { @desk.grabber else 0 } else { @pick(pick) }
+      if @desk.grabber == sheet {
+        @screen.release_grab(@panels[sheet])
+        @desk.grabber = none
+      } else {
+        expect @screen.release_grab(@panels[sheet]) fails :grab_not_held
+      }
+    }
     :repaint => @check_repaint()
   }
 
   spots = @desk.redraw()
   @check_visible_areas(spots)
   @check_copies(spots)
+  @check_routing(spots)
+}
+
+// Tries the pointer on each pixel, and just off each edge.
+fn Trial.check_routing(self, spots: [plain.Spot]) {
+  for y in -1..=height {
+    for x in -1..=width {
+      delivery = @screen.route(PointerEvent { x, y, action: :move })
+      got = delivery.map(each => (each.panel, each.x, each.y))
+      if @desk.grabber is some(holder) {
+        (left, top) = @desk.corner(holder)
+        expect got == (@panels[holder], x - left, y - top)
+      } else if 0 <= x < width and 0 <= y < height {
+        spot = spots[y * width + x]
+        expect got == (@panels[spot.sheet], spot.x, spot.y)
+      } else {
+        expect got is none
+      }
+    }
+  }
 }
 
 // Each pixel is visible in just one panel, which is the topmost one there.
@@ -196,7 +236,7 @@ fn random_step(edit rng: random.Rng) -> Step {
     height: rng.between(1, 9),
   }
 
-  match rng.below(25) {
+  match rng.below(28) {
     0..=2 => :open(pick, place)
     3 => :close(pick)
     4 | 5 => :change(pick, place)
@@ -207,6 +247,8 @@ fn random_step(edit rng: random.Rng) -> Step {
     14 => :lower(pick)
     15 | 16 => :place_above(pick, u8(rng.below(256)))
     17..=19 => :scroll(pick, place, rng.between(-2, 2), rng.between(-2, 2))
+    20 => :grab(pick)
+    21 | 22 => :release_grab(pick)
     else => :repaint
   }
 }
