@@ -1,7 +1,9 @@
 // What an owner draws on. Positions are from its panel's top left corner, and whatever falls
 // outside the area that's being repainted is dropped.
 
-import ./framebuffer { Color, Framebuffer }
+part shapes
+
+import ./framebuffer { Color, Coordinate, Framebuffer, Length }
 import ./rect { Rect }
 import ./region { Region }
 

@@ -48,3 +48,64 @@ test "the framebuffer comes back when drawing fails" {
 
   expect rows(frame) == [".5"]
 }
+
+fn drawn(width: Length, height: Length, draw: fn(edit Canvas)) -> List<Text> {
+  var frame = Framebuffer(width, height)
+  lend(edit frame, frame.bounds(), Region.of(frame.bounds()), draw)
+  rows(frame)
+}
+
+test "an outline stays inside its area, however thick it is" {
+  expect drawn(5, 4, (edit canvas) => canvas.outline(Rect(0, 0, 4, 4), 1))
+    == ["1111.", "1..1.", "1..1.", "1111."]
+  expect drawn(4, 2, (edit canvas) => canvas.outline(Rect(1, 0, 2, 1), 1, 9)) == [".11.", "...."]
+}
+
+test "a line has both its ends" {
+  expect drawn(4, 2, (edit canvas) => canvas.line((3, 1), (0, 0), 1)) == ["11..", "..11"]
+  expect drawn(3, 3, (edit canvas) => canvas.line((1, 0), (1, 1), 1, 3)) == ["111", "111", "..."]
+  expect drawn(3, 1, (edit canvas) => canvas.line((1, 0), (1, 0), 1)) == [".1."]
+}
+
+test "a disc is round" {
+  expect drawn(5, 5, (edit canvas) => canvas.disc(2, 2, 2, 1))
+    == [".111.", "11111", "11111", "11111", ".111."]
+}
+
+test "an image is cut off at the panel's edge" {
+  expect drawn(3, 2, (edit canvas) => canvas.image(Rect(-1, 0, 3, 2), [1, 2, 3, 4, 5, 6]))
+    == ["23.", "56."]
+}
+
+test "the largest shapes are drawn exactly, and at once" {
+  (low, high) = (-(1 << 31), (1 << 31) - 1)
+  expect drawn(2, 2, (edit canvas) => canvas.line((low, low), (high, high), 1)) == ["1.", ".1"]
+  expect drawn(2, 2, (edit canvas) => canvas.disc(-high, 0, high, 1)) == ["1.", "1."]
+  expect drawn(1, 1, (edit canvas) => canvas.outline(rect.everywhere, 1, high)) == ["."]
+}
+
+type Near = Int where -4 <= it <= 12
+type Small = Int where 0 <= it <= 7
+
+type Shape =
+  | outline(Near, Near, Small, Small)
+  | line(Near, Near, Near, Near)
+  | disc(Near, Near, Small)
+
+fn Shape.draw(self, edit canvas: Canvas) {
+  match self {
+    :outline(x, y, size, thickness) => canvas.outline(Rect(x, y, size, size), 1, thickness)
+    :line(x0, y0, x1, y1) => canvas.line((x0, y0), (x1, y1), 2, 2)
+    :disc(x, y, radius) => canvas.disc(x, y, radius, 3)
+  }
+}
+
+test "a shape that's repainted in two pieces looks the same" (shape: Shape, x: Small, y: Small) {
+  var frame = Framebuffer(9, 9)
+  piece = Region.of(Rect(x, y, 2, 2))
+  for damage in [piece, Region.of(frame.bounds()).without(piece)] {
+    lend(edit frame, frame.bounds(), damage, (edit canvas) => shape.draw(edit canvas))
+  }
+
+  expect rows(frame) == drawn(9, 9, (edit canvas) => shape.draw(edit canvas))
+}
