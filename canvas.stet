@@ -3,6 +3,7 @@
 
 part shapes
 
+import ./font
 import ./framebuffer { Color, Coordinate, Framebuffer, Length }
 import ./rect { Rect }
 import ./region { Region }

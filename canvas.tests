@@ -109,3 +109,23 @@ test "a shape that's repainted in two pieces looks the same" (shape: Shape, x: S
 
   expect rows(frame) == drawn(9, 9, (edit canvas) => shape.draw(edit canvas))
 }
+
+test "text is in capitals, with a box for what the font lacks" {
+  expect drawn(23, 7, (edit canvas) => canvas.text(0, 0, "f °❄", 1)) == [
+    "11111........11...11111",
+    "1...........1..1..1...1",
+    "1...........1..1..1...1",
+    "1111.........11...1...1",
+    "1.................1...1",
+    "1.................1...1",
+    "1.................11111",
+  ]
+
+  expect text_area(0, 0, "f °❄") == Rect(0, 0, 23, 7) and text_area(3, 4, "").is_empty()
+}
+
+test "text can be scaled" {
+  expect drawn(5, 4, (edit canvas) => canvas.text(-5, -9, "L1", 1, scale: 2))
+    == [".....", ".....", ".....", "11111"]
+  expect text_area(1, 2, "L1", scale: 2) == Rect(1, 2, 22, 14)
+}

@@ -24,7 +24,14 @@ pub type PointerEvent = pointer.PointerEvent
 pub type Rect = rect.Rect
 pub type Region = region.Region
 pub type Resizing = stack.Resizing
+pub type Scale = canvas.Scale
 pub type Traffic = framebuffer.Traffic
+
+// Returns the area that `Canvas.text` would draw in, which is what to invalidate when a text
+// changes.
+pub fn text_area(x: Int, y: Int, text: Str, scale: Scale = 1) -> Rect {
+  canvas.text_area(x, y, text, scale)
+}
 
 // Why a call was refused. A call that's refused changes nothing.
 pub type Problem = closed | is_desktop | bad_frame | not_sibling | grab_held | grab_not_held

@@ -58,3 +58,31 @@ pub fn Canvas.image(edit self, area: Rect, pixels: [Color]) {
 
   @shade(area, (x, y) => pixels[(y - area.top) * area.width() + (x - area.left)])
 }
+
+// How many pixels wide and high each dot of the font is.
+pub type Scale = Length where it >= 1
+
+// Returns the area that `Canvas.text` would draw in.
+pub fn text_area(x: Int, y: Int, text: Str, scale: Scale = 1) -> Rect {
+  columns = if text.is_empty() {
+    0
+  } else {
+    (text.char_count() - 1) * font.advance + font.glyph_width
+  }
+
+  Rect(x, y, columns * scale, font.glyph_height * scale)
+}
+
+// Draws one line of text with its top left corner at x, y. What's between the dots shows through.
+pub fn Canvas.text(edit self, x: Int, y: Int, text: Str, color: Color, scale: Scale = 1) {
+  if not @needs(text_area(x, y, text, scale)) { return }
+  var left = x
+  for character in text.chars {
+    glyph = font.glyph(character)
+    @shade(Rect(left, y, font.glyph_width * scale, font.glyph_height * scale), (at_x, at_y) => {
+      if glyph.has_dot((at_x - left) / scale, (at_y - y) / scale) { color } else { none }
+    })
+
+    left += font.advance * scale
+  }
+}
