@@ -1,0 +1,49 @@
+import panes { Action }
+import ./full_redraw { full_redraw }
+import ./instruments { Dial }
+
+fn EngineRoom.point(edit self, x: Int, y: Int, action: Action) {
+  @handle(PointerEvent { x, y, action })
+  @check_repaint()
+}
+
+fn EngineRoom.check_repaint(edit self) {
+  @repaint()
+  expect @screen.pixels() == full_redraw(self)
+}
+
+test "a window follows its title bar, even when the pointer leaves the screen" {
+  var room = EngineRoom(200, 140)
+  pump = room.open("bilge", Rect(10, 10, 110, 80), :pump(false))
+  _ = room.open("ballast", Rect(60, 40, 110, 80), :pump(true))
+  room.point(20, 15, :press(:primary))
+  room.point(-5, 50, :move)
+  room.point(-5, 50, :release(:primary))
+  room.point(90, 90, :move)
+  expect room.screen.frame(pump.outer) == Rect(-15, 45, 110, 80) and room.windows.last() == pump
+}
+
+test "a click switches a pump, and the close box closes its window" {
+  var room = EngineRoom(200, 140)
+  pump = room.open("bilge", Rect(10, 10, 110, 80), :pump(false))
+  room.point(50, 50, :press(:primary))
+  expect room.screen.content(pump.inner) is :instrument(:pump(true))
+  room.point(110, 16, :press(:primary))
+  expect room.windows.is_empty() and not room.screen.is_open(pump.inner)
+}
+
+test "each instrument stays right as it's updated and resized" {
+  var room = EngineRoom(200, 140)
+  dial = Dial { reading: 10, full_scale: 1200, unit: "rpm" }
+  instrument: Instrument = each(:dial(dial), :pump(true), :trend(Deque()), :alarms(Deque()))
+  window = room.open("main engine 1", Rect(10, 10, 110, 80), instrument)
+  room.point(115, 86, :press(:primary))
+  for (reading, x, y) in [(95, 160, 130), (50, 160, 100), (0, 0, 0)] {
+    room.show_reading(window, reading)
+    room.sound_alarm("a long line that says {reading}")
+    room.check_repaint()
+    room.point(x, y, :move)
+  }
+
+  expect room.screen.frame(window.outer) == Rect(10, 10, min_width, min_height)
+}
