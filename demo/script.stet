@@ -1,0 +1,138 @@
+// A scripted watch in the engine room: drags, clicks and gauge updates, with a repaint after each
+// pointer event and each update.
+
+import panes { Action, Length, PointerEvent, Rect }
+import random
+import ./console { EngineRoom, Window }
+import ./instruments { Dial, Instrument, Reading }
+
+const moves_per_drag = 8
+
+const dials: List<(Text, Int, Text)> = [
+  ("shaft", 180, "rpm"),
+  ("lube oil", 800, "kpa"),
+  ("exhaust", 550, "°c"),
+  ("generator", 9000, "kw"),
+  ("steam", 16, "bar"),
+]
+
+const pumps: List<Text> = ["bilge pump", "heeling pump", "air bubbler", "fuel pump"]
+const trends: List<Text> = ["ice load", "hull strain", "sea chest"]
+
+pub data Tally { drags: Int = 0, clicks: Int = 0, updates: Int = 0, repaints: Int = 0 }
+
+// A sensor feeds one window. Each has one, though only dials and trends show its reading.
+data Sensor { name: Text, reading: Reading }
+
+pub type Watch {
+  pub readonly room: EngineRoom,
+  pub readonly tally: Tally = Tally {},
+  sensors: Map<Window, Sensor> = Map(),
+  opened: Int = 0,
+  rng: random.Rng,
+}
+
+pub fn Watch.new(width: Length, height: Length, window_count: Size, seed: Int) -> Watch {
+  require width >= 200, height >= 160, window_count >= 1
+
+  var watch = Watch { room: EngineRoom(width, height), rng: random.new(seed) }
+  for _ in 0..window_count { watch.open_window() }
+  watch.repaint()
+  watch
+}
+
+fn Watch.open_window(edit self) {
+  @opened += 1
+  reading = @rng.between(20, 80)
+  (name, full_scale, unit) = dials[@rng.below(dials.size)]
+  (kind, width, height, instrument): (Str, Int, Int, Instrument) = match @opened % 20 {
+    1 => ("alarms", 200, 140, :alarms(Deque()))
+    2..=6 => (pumps[@rng.below(pumps.size)], 120, 80, :pump(@rng.chance(0.5)))
+    7..=10 => (trends[@rng.below(trends.size)], 200, 100, :trend(Deque()))
+    else => (name, 130, 140, :dial(Dial { reading, full_scale, unit }))
+  }
+
+  title = "{kind} {@opened}"
+  (x, y) = @somewhere(width, height)
+  window = @room.open(title, Rect(x, y, width, height), instrument)
+  @sensors[window] = Sensor { name: title, reading }
+}
+
+// Returns a corner for something of this size to lie wholly on the screen, if it can.
+fn Watch.somewhere(edit self, width: Int, height: Int) -> (Int, Int) {
+  bounds = @room.screen.bounds()
+  (@rng.between(0, max(0, bounds.right - width)), @rng.between(0, max(0, bounds.bottom - height)))
+}
+
+// Plays one drag, click or gauge update.
+pub fn Watch.step(edit self) {
+  window = @room.windows[@rng.below(@room.windows.size)]
+  match @rng.below(30) {
+    0..=8 => @move(window)
+    9 => @resize(window)
+    10..=19 => @click()
+    else => @update(window)
+  }
+}
+
+fn Watch.move(edit self, window: Window) {
+  frame = @room.screen.frame(window.outer)
+  (x, y) = @somewhere(frame.width(), frame.height())
+
+  // A third of the way to a random place keeps the windows crowded toward the middle.
+  @drag(window, frame.left + 9, frame.top + 7, (x - frame.left) / 3, (y - frame.top) / 3)
+}
+
+fn Watch.resize(edit self, window: Window) {
+  frame = @room.screen.frame(window.outer)
+  (dx, dy) = (@rng.between(120, 220) - frame.width(), @rng.between(90, 170) - frame.height())
+  @drag(window, frame.right - 4, frame.bottom - 4, dx, dy)
+}
+
+// The window is raised first, as if from a list, so that the pointer can reach it.
+fn Watch.drag(edit self, window: Window, x: Int, y: Int, dx: Int, dy: Int) {
+  @tally.drags += 1
+  @room.raise(window)
+  @point(x, y, :press(:primary))
+  for at in 1..=moves_per_drag {
+    @point(x + dx * at / moves_per_drag, y + dy * at / moves_per_drag, :move)
+  }
+
+  @point(x + dx, y + dy, :release(:primary))
+}
+
+// Clicks anywhere. If that closes a window, another is opened.
+fn Watch.click(edit self) {
+  @tally.clicks += 1
+  (x, y) = @somewhere(1, 1)
+  @point(x, y, :press(:primary))
+  @point(x, y, :release(:primary))
+  if @room.windows.size < @sensors.size {
+    @sensors.retain((window, _) => @room.screen.is_open(window.outer))
+    @open_window()
+    @repaint()
+  }
+}
+
+fn Watch.update(edit self, window: Window) {
+  @tally.updates += 1
+  edit sensor = @sensors.get(window) else panic("each window has a sensor")
+  before = sensor.reading
+  sensor.reading = (before + @rng.between(-8, 8)).clamp(0, 100)
+  @room.show_reading(window, sensor.reading)
+  if before < instruments.alarm_level <= sensor.reading {
+    @room.sound_alarm("{@tally.updates.zero_pad(5)} {sensor.name} high")
+  }
+
+  @repaint()
+}
+
+fn Watch.point(edit self, x: Int, y: Int, action: Action) {
+  @room.handle(PointerEvent { x, y, action })
+  @repaint()
+}
+
+fn Watch.repaint(edit self) {
+  @tally.repaints += 1
+  @room.repaint()
+}
