@@ -21,13 +21,13 @@ const trends: List<Text> = ["ice load", "hull strain", "sea chest"]
 
 pub data Tally { drags: Int = 0, clicks: Int = 0, updates: Int = 0, repaints: Int = 0 }
 
-// A sensor feeds one window. Each has one, though only dials and trends show its reading.
-data Sensor { name: Text, reading: Reading }
+// A sensor feeds one dial or trend.
+data Sensor { window: Window, name: Text, reading: Reading }
 
 pub type Watch {
   pub readonly room: EngineRoom,
   pub readonly tally: Tally = Tally {},
-  sensors: Map<Window, Sensor> = Map(),
+  sensors: List<Sensor> = [],
   opened: Int = 0,
   rng: random.Rng,
 }
@@ -54,8 +54,9 @@ fn Watch.open_window(edit self) {
 
   title = "{kind} {@opened}"
   (x, y) = @somewhere(width, height)
+  has_sensor = instrument is :dial(_) | :trend(_)
   window = @room.open(title, Rect(x, y, width, height), instrument)
-  @sensors[window] = Sensor { name: title, reading }
+  if has_sensor { @sensors.push(Sensor { window, name: title, reading }) }
 }
 
 // Returns a corner for something of this size to lie wholly on the screen, if it can.
@@ -70,21 +71,24 @@ pub fn Watch.step(edit self) {
   match @rng.below(30) {
     0..=8 => @move(window)
     9 => @resize(window)
-    10..=19 => @click()
-    else => @update(window)
+    10..=19 if not @sensors.is_empty() => @update()
+    else => @click()
   }
 }
 
 fn Watch.move(edit self, window: Window) {
   frame = @room.screen.frame(window.outer)
-  (x, y) = @somewhere(frame.width(), frame.height())
+  bounds = @room.screen.bounds()
 
-  // A third of the way to a random place keeps the windows crowded toward the middle.
-  @drag(window, frame.left + 9, frame.top + 7, (x - frame.left) / 3, (y - frame.top) / 3)
+  // A window may end up partly off the screen, but its title stays in reach.
+  x = (frame.left + @rng.between(-200, 200)).clamp(0, bounds.right - 100)
+  y = (frame.top + @rng.between(-200, 200)).clamp(0, bounds.bottom - 60)
+  @drag(window, frame.left + 9, frame.top + 7, x - frame.left, y - frame.top)
 }
 
 fn Watch.resize(edit self, window: Window) {
   frame = @room.screen.frame(window.outer)
+  if not @room.screen.bounds().contains(frame.right, frame.bottom) { return @move(window) }
   (dx, dy) = (@rng.between(120, 220) - frame.width(), @rng.between(90, 170) - frame.height())
   @drag(window, frame.right - 4, frame.bottom - 4, dx, dy)
 }
@@ -104,22 +108,23 @@ fn Watch.drag(edit self, window: Window, x: Int, y: Int, dx: Int, dy: Int) {
 // Clicks anywhere. If that closes a window, another is opened.
 fn Watch.click(edit self) {
   @tally.clicks += 1
+  window_count = @room.windows.size
   (x, y) = @somewhere(1, 1)
   @point(x, y, :press(:primary))
   @point(x, y, :release(:primary))
-  if @room.windows.size < @sensors.size {
-    @sensors.retain((window, _) => @room.screen.is_open(window.outer))
+  if @room.windows.size < window_count {
+    @sensors.retain(sensor => @room.screen.is_open(sensor.window.outer))
     @open_window()
     @repaint()
   }
 }
 
-fn Watch.update(edit self, window: Window) {
+fn Watch.update(edit self) {
   @tally.updates += 1
-  edit sensor = @sensors.get(window) else panic("each window has a sensor")
+  edit sensor = @sensors[@rng.below(@sensors.size)]
   before = sensor.reading
   sensor.reading = (before + @rng.between(-8, 8)).clamp(0, 100)
-  @room.show_reading(window, sensor.reading)
+  @room.show_reading(sensor.window, sensor.reading)
   if before < instruments.alarm_level <= sensor.reading {
     @room.sound_alarm("{@tally.updates.zero_pad(5)} {sensor.name} high")
   }

@@ -2,11 +2,11 @@ import ./full_redraw { full_redraw }
 
 test "the screen matches a full redraw all through a short watch" (seed: u8) {
   set_time_limit(120s)
-  var watch = Watch(240, 180, 8, seed)
+  var watch = Watch(240, 180, 12, seed)
   for _ in 0..3 {
     for _ in 0..10 { watch.step() }
     expect watch.room.screen.pixels() == full_redraw(watch.room)
   }
 
-  expect watch.room.windows.size == 8
+  expect watch.room.windows.size == 12
 }
