@@ -115,6 +115,10 @@ const beyond = Int.max_value()
 // Combines two lists of bands in one pass from top to bottom. Each step takes the next run of rows
 // in which neither list changes, and makes at most one band of it.
 fn sweep(a: [Rect], b: [Rect], operation: Operation) -> List<Rect> {
+  if a.is_empty() or b.is_empty() {
+    return if operation.keeps(a.size > 0, b.size > 0) { a + b } else { [] }
+  }
+
   var out = List<Rect>(), last_band = 0, y = Int.min_value()
   var i = 0, j = 0, a_end = band_end(a, 0), b_end = band_end(b, 0)
   while i < a.size or j < b.size {

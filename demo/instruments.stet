@@ -55,6 +55,16 @@ fn figures_area(bounds: Rect) -> Rect { Rect(bounds.width() / 2 - 30, bounds.hei
 
 fn Dial.draw(self, edit canvas: Canvas) {
   face = Face(canvas.bounds)
+  if canvas.needs(Rect(face.x, face.y, 1, 1).inset(-face.radius)) { @draw_face(face, edit canvas) }
+  area = figures_area(canvas.bounds)
+  if canvas.needs(area) {
+    figures = "{@reading * @full_scale / 100} {@unit}"
+    left = (canvas.bounds.width() - panes.text_area(0, 0, figures).width()) / 2
+    canvas.text(left, area.top, figures, colors.ink)
+  }
+}
+
+fn Dial.draw_face(self, face: Face, edit canvas: Canvas) {
   canvas.disc(face.x, face.y, face.radius, colors.steel)
   canvas.disc(face.x, face.y, face.radius - 2, colors.well)
   for mark in 0..=100 by 10 {
@@ -64,9 +74,6 @@ fn Dial.draw(self, edit canvas: Canvas) {
 
   canvas.line((face.x, face.y), face.point(@reading, needle_percent), color_of(@reading), 2)
   canvas.disc(face.x, face.y, 3, colors.ink)
-  figures = "{@reading * @full_scale / 100} {@unit}"
-  left = (canvas.bounds.width() - panes.text_area(0, 0, figures).width()) / 2
-  canvas.text(left, figures_area(canvas.bounds).top, figures, colors.ink)
 }
 
 // Returns the parts of a dial that depend on its reading, which are the needle and the figures.
