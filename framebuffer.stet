@@ -34,7 +34,7 @@ fn Framebuffer.holds(self, area: Rect) -> Bool {
   0 <= area.left <= area.right <= @width and 0 <= area.top <= area.bottom <= @height
 }
 
-pub simd fn Framebuffer.fill(edit self, area: Rect, color: Color) {
+pub fn Framebuffer.fill(edit self, area: Rect, color: Color) {
   require @holds(area)
 
   for y in area.top..area.bottom {
