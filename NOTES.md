@@ -11,3 +11,13 @@
 4. A pointer event goes to the topmost panel under the pointer, unless a panel holds the grab.
 5. A grab receives every pointer event until it is released or its panel is closed.
 6. An owner is asked to redraw only what was uncovered or changed. Pixels that merely moved are copied.
+
+## Other rules
+- A call that's refused changes nothing.
+- The desktop can be drawn on, scrolled and grabbed, but not moved, resized, stacked or closed.
+- A panel keeps its parent for life, and is stacked only among that parent's children.
+- A panel's position and size each fit in a signed 32-bit number. It may be empty, or lie off the screen.
+- A press doesn't grab the pointer or raise a panel by itself. That's up to the program.
+- Without a grab, an event that's off the screen goes to nobody.
+- Scrolling a panel doesn't move its children.
+- A `Panel` means something only to the screen that opened it. Another screen may take it for one of its own.

@@ -61,7 +61,8 @@ pub type Screen<Content: Owned> {
   contents: Map<Panel, Content>,
   framebuffer: Framebuffer,
 }
-  // Nothing else ends a grab, or hands it to another panel.
+  // Nothing else ends a grab, or hands it to another panel. `content` is listed only because it
+  // lends a place, and that place is the owner's own content.
   claim every pub method except [release_grab, close, content] {
     if old @grabber is some(panel) { @grabber == panel }
   }
@@ -239,7 +240,8 @@ pub fn Screen.release_grab(edit self, panel: Panel) fails Problem {
 
 pub fn Screen.bounds(self) -> Rect { @framebuffer.bounds() }
 
-// Returns the framebuffer, row by row from the top.
+// Returns the framebuffer, row by row from the top. Until a repaint, damaged pixels are out of
+// date.
 pub fn Screen.pixels(self) -> [Color] { @framebuffer.pixels }
 
 // Returns none for a position that's off the screen.
