@@ -5,9 +5,14 @@ import panes { Canvas, Length, Panel, PointerEvent, Rect, Resizing, Screen }
 import ./colors
 import ./instruments { Instrument, Reading }
 
-pub type Content = deck | decoration(Text) | instrument(Instrument)
+pub type Content = deck | decoration(Text) | instrument(Instrument) | lamp(Lamp)
 
 pub data Window { outer: Panel, inner: Panel }
+
+// An alarm board's lamps are nested in its window's inner panel.
+pub data Board { window: Window, lamps: List<Panel> }
+
+pub data Lamp { window: Window, is_lit: Bool }
 
 // The anchor is the point that the pointer holds, measured from the corner that it's dragging.
 data Drag { window: Window, is_resizing: Bool, anchor_x: Int, anchor_y: Int }
@@ -16,6 +21,7 @@ pub type EngineRoom {
   pub readonly screen: Screen<Content>,
   // From back to front.
   pub readonly windows: List<Window> = [],
+  pub readonly boards: List<Board> = [],
   drag: Drag? = none,
 }
 
@@ -33,6 +39,17 @@ pub fn EngineRoom.open(edit self, title: Str, frame: Rect, take instrument: Inst
   inner = @screen.open(outer, inner_frame(frame), :instrument(instrument), colors.face)
   @windows.push(Window { outer, inner })
   Window { outer, inner }
+}
+
+pub fn EngineRoom.open_board(edit self, title: Str, frame: Rect) -> Window {
+  window = @open(title, frame, :board)
+  lamps = List.filled_by(instruments.lamp_count, number => {
+    lamp = Lamp { window, is_lit: false }
+    @screen.open(window.inner, instruments.lamp_frame(number), :lamp(lamp), colors.well)
+  })
+
+  @boards.push(Board { window, lamps })
+  window
 }
 
 fn inner_frame(outer: Rect) -> Rect {
@@ -53,6 +70,7 @@ pub fn draw(content: Content, edit canvas: Canvas) {
     :deck => draw_deck(edit canvas)
     :decoration(title) => draw_decoration(title, edit canvas)
     :instrument(instrument) => instrument.draw(edit canvas)
+    :lamp(lamp) => instruments.draw_lamp(lamp.is_lit, edit canvas)
   }
 }
 
@@ -95,12 +113,18 @@ pub fn EngineRoom.handle(edit self, event: PointerEvent) {
   }
 }
 
+fn EngineRoom.window_of(self, panel: Panel) -> Window? {
+  if @screen.content(panel) is :lamp(lamp) { return lamp.window }
+  @windows.first_where(each => each.outer == panel or each.inner == panel)
+}
+
 fn EngineRoom.press(edit self, panel: Panel, x: Int, y: Int) {
-  window = @windows.first_where(each => each.outer == panel or each.inner == panel) else return
+  window = @window_of(panel) else return
   frame = @screen.frame(window.outer)
   if panel == window.outer and close_box(frame).contains(x, y) {
     @screen.close(window.outer)
     @windows.retain(each => each != window)
+    @boards.retain(board => board.window != window)
     return
   }
 
@@ -128,7 +152,7 @@ fn EngineRoom.follow(edit self, drag: Drag, x: Int, y: Int) {
   width = corner_x.clamp(min_width, max(min_width, @screen.bounds().width()))
   height = corner_y.clamp(min_height, max(min_height, @screen.bounds().height()))
   @screen.resize(outer, width, height, :keep_corner(13))
-  is_fixed_to_corner = @screen.content(inner) is :instrument(:pump(_) | :alarms(_))
+  is_fixed_to_corner = @screen.content(inner) is :instrument(:pump(_) | :alarms(_) | :board)
   resizing: Resizing = if is_fixed_to_corner { :keep_corner(0) } else { :redraw_all }
   @screen.set_frame(inner, inner_frame(Rect(0, 0, width, height)), resizing)
 }
@@ -147,6 +171,13 @@ pub fn EngineRoom.show_reading(edit self, window: Window, reading: Reading) {
     samples.push_front(reading)
     if samples.size > widest.ceil_div(instruments.sample_width) { _ = samples.pop_back() }
     @screen.scroll(window.inner, bounds, -instruments.sample_width, 0)
+  }
+}
+
+pub fn EngineRoom.switch_lamp(edit self, panel: Panel) {
+  if edit @screen.content(panel) is :lamp(lamp) {
+    lamp.is_lit = not lamp.is_lit
+    @screen.invalidate(panel)
   }
 }
 

@@ -47,3 +47,15 @@ test "each instrument stays right as it's updated and resized" {
 
   expect room.screen.frame(window.outer) == Rect(10, 10, min_width, min_height)
 }
+
+test "a lamp lights, a click on one raises its board, and the lamps close with the board" {
+  var room = EngineRoom(200, 140)
+  board = room.open_board("alarm board", Rect(10, 10, 110, 80))
+  _ = room.open("bilge", Rect(60, 40, 110, 80), :pump(false))
+  lamp = room.boards[0].lamps[0]
+  room.switch_lamp(lamp)
+  room.point(22, 34, :press(:primary))
+  expect room.screen.pixel(22, 34) == colors.red and room.windows.last() == board
+  room.point(110, 16, :press(:primary))
+  expect room.boards.is_empty() and not room.screen.is_open(lamp)
+}

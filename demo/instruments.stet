@@ -14,8 +14,9 @@ pub const line_height = 11
 
 pub data Dial { reading: Reading, full_scale: Int, unit: Text }
 
-// In a trend and in the alarms, the newest comes first.
-pub type Instrument = dial(Dial) | pump(Bool) | trend(Deque<Reading>) | alarms(Deque<Text>)
+// In a trend and in the alarms, the newest comes first. A board is blank, since each of its lamps
+// is a panel of its own.
+pub type Instrument = dial(Dial) | pump(Bool) | trend(Deque<Reading>) | alarms(Deque<Text>) | board
 
 pub fn Instrument.draw(self, edit canvas: Canvas) {
   match self {
@@ -25,6 +26,7 @@ pub fn Instrument.draw(self, edit canvas: Canvas) {
     :alarms(lines) => for at, line in lines {
       canvas.text(4, 2 + at * line_height, line, colors.amber)
     }
+    :board => {}
   }
 }
 
@@ -118,4 +120,14 @@ fn draw_trend(samples: Deque<Reading>, edit canvas: Canvas) {
     canvas.fill(Rect(left, top, sample_width, 2), color_of(samples[age]))
     canvas.fill(Rect(left, top + 2, sample_width, height), colors.deep_ice)
   }
+}
+
+pub const lamp_count = 200
+
+// Returns where a lamp is on its board, which has 20 in each row.
+pub fn lamp_frame(number: Int) -> Rect { Rect(2 + number % 20 * 20, 2 + number / 20 * 18, 17, 15) }
+
+pub fn draw_lamp(is_lit: Bool, edit canvas: Canvas) {
+  canvas.outline(canvas.bounds, colors.steel)
+  canvas.disc(8, 7, 4, if is_lit { colors.red } else { colors.deep_ice })
 }

@@ -1,5 +1,6 @@
-// Plays a scripted watch over a hundred windows, and says how long it took and how many pixels it
-// touched. It then checks the screen against a full redraw, and can save it as a picture.
+// Plays a scripted watch over a hundred windows and two alarm boards, and says how long it took and
+// how many pixels it touched. It then checks the screen against a full redraw, and can save it as a
+// picture.
 
 import io
 import panes { Color }
@@ -9,12 +10,13 @@ import ./script { Watch }
 const width = 1920
 const height = 1080
 const window_count = 100
+const board_count = 2
 
 fn main() -> u8 {
   args = Env.args()
   steps = if args.first() is some(word) { word.to_int() } else { 50_000 }
   if steps is some(count) and count >= 0 and args.size <= 2 {
-    var watch = Watch(width, height, window_count, 1)
+    var watch = Watch(width, height, window_count, board_count, 1)
     is_right = play(edit watch, count)
     if args.get(1) is some(path) { io.save("{path}", bitmap(watch.room.screen.pixels())) }
     return if is_right { 0 } else { 1 }

@@ -7,6 +7,8 @@ import ./console { EngineRoom, Window }
 import ./instruments { Dial, Instrument, Reading }
 
 const moves_per_drag = 8
+const board_width = 405
+const board_height = 204
 
 const dials: List<(Text, Int, Text)> = [
   ("shaft", 180, "rpm"),
@@ -32,11 +34,18 @@ pub type Watch {
   rng: random.Rng,
 }
 
-pub fn Watch.new(width: Length, height: Length, window_count: Size, seed: Int) -> Watch {
+pub fn Watch.new(
+  width: Length,
+  height: Length,
+  window_count: Size,
+  board_count: Size,
+  seed: Int,
+) -> Watch {
   require width >= 200, height >= 160, window_count >= 1
 
   var watch = Watch { room: EngineRoom(width, height), rng: random.new(seed) }
   for _ in 0..window_count { watch.open_window() }
+  for _ in 0..board_count { watch.open_board() }
   watch.repaint()
   watch
 }
@@ -59,6 +68,11 @@ fn Watch.open_window(edit self) {
   if has_sensor { @sensors.push(Sensor { window, name: title, reading }) }
 }
 
+fn Watch.open_board(edit self) {
+  (x, y) = @somewhere(board_width, board_height)
+  _ = @room.open_board("alarm board", Rect(x, y, board_width, board_height))
+}
+
 // Returns a corner for something of this size to lie wholly on the screen, if it can.
 fn Watch.somewhere(edit self, width: Int, height: Int) -> (Int, Int) {
   bounds = @room.screen.bounds()
@@ -71,7 +85,8 @@ pub fn Watch.step(edit self) {
   match @rng.below(30) {
     0..=8 => @move(window)
     9 => @resize(window)
-    10..=19 if not @sensors.is_empty() => @update()
+    10..=17 if not @sensors.is_empty() => @update()
+    18..=19 if not @room.boards.is_empty() => @switch_lamp()
     else => @click()
   }
 }
@@ -89,8 +104,13 @@ fn Watch.move(edit self, window: Window) {
 fn Watch.resize(edit self, window: Window) {
   frame = @room.screen.frame(window.outer)
   if not @room.screen.bounds().contains(frame.right, frame.bottom) { return @move(window) }
-  (dx, dy) = (@rng.between(120, 220) - frame.width(), @rng.between(90, 170) - frame.height())
-  @drag(window, frame.right - 4, frame.bottom - 4, dx, dy)
+  (width, height) = if @room.boards.any(board => board.window == window) {
+    (board_width + @rng.between(-30, 30), board_height + @rng.between(-20, 20))
+  } else {
+    (@rng.between(120, 220), @rng.between(80, 170))
+  }
+
+  @drag(window, frame.right - 4, frame.bottom - 4, width - frame.width(), height - frame.height())
 }
 
 // The window is raised first, as if from a list, so that the pointer can reach it.
@@ -105,16 +125,16 @@ fn Watch.drag(edit self, window: Window, x: Int, y: Int, dx: Int, dy: Int) {
   @point(x + dx, y + dy, :release(:primary))
 }
 
-// Clicks anywhere. If that closes a window, another is opened.
+// Clicks anywhere. If that closes a window or a board, another is opened.
 fn Watch.click(edit self) {
   @tally.clicks += 1
-  window_count = @room.windows.size
+  (window_count, board_count) = (@room.windows.size, @room.boards.size)
   (x, y) = @somewhere(1, 1)
   @point(x, y, :press(:primary))
   @point(x, y, :release(:primary))
   if @room.windows.size < window_count {
     @sensors.retain(sensor => @room.screen.is_open(sensor.window.outer))
-    @open_window()
+    if @room.boards.size < board_count { @open_board() } else { @open_window() }
     @repaint()
   }
 }
@@ -129,6 +149,14 @@ fn Watch.update(edit self) {
     @room.sound_alarm("{@tally.updates.zero_pad(5)} {sensor.name} high")
   }
 
+  @repaint()
+}
+
+fn Watch.switch_lamp(edit self) {
+  @tally.updates += 1
+  board = @room.boards[@rng.below(@room.boards.size)]
+  lamp = board.lamps[@rng.below(board.lamps.size)]
+  @room.switch_lamp(lamp)
   @repaint()
 }
 

@@ -5,7 +5,7 @@ import ../demo/full_redraw { full_redraw }
 import ../demo/script { Watch }
 
 fn main() -> u8 {
-  var watch = Watch(1920, 1080, 100, 2)
+  var watch = Watch(1920, 1080, 100, 2, 2)
   for round in 1..=100 {
     for _ in 0..300 { watch.step() }
     if watch.room.screen.pixels() != full_redraw(watch.room) {
