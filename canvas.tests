@@ -1,5 +1,6 @@
 fn rows(frame: Framebuffer) -> List<Text> {
-  frame.pixels.chunks(frame.width)
+  frame.pixels()
+    .chunks(frame.width)
     .map(row => row.map(c => if c == 0 { "." } else { "{c}" }).join(""))
 }
 

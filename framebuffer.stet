@@ -1,4 +1,8 @@
 // The one picture that all panels share.
+//
+// It's written a block at a time. A block is the 16 pixels of a row from an x that's a multiple of
+// 16, which makes one vector and, if the width is such a multiple too, one cache line. At the edge
+// of a shape, a block is read, changed in the pixels that a mask picks, and written back.
 
 import ./rect { Rect }
 import ./region { Region }
@@ -13,35 +17,109 @@ pub type Length = Int where 0 <= it < 1 << 31
 // Counts the pixels that have been written. One that's written twice counts twice.
 pub data Traffic { drawn: Int = 0, copied: Int = 0 }
 
+pub const block_size = 16
+
+// Has a bit for each pixel of a block, from the left.
+pub type Mask = u16
+
 pub type Framebuffer {
   pub readonly width: Length,
   pub readonly height: Length,
-  pub readonly pixels: List<Color>,
+  // The pixels, with a spare block at each end so that no block sticks out of the list.
+  cells: List<Color>,
   pub readonly traffic: Traffic = Traffic {},
-} where pixels.size == width * height
+} where cells.size == cell_count(width, height)
+
+// An empty framebuffer takes no memory.
+fn cell_count(width: Length, height: Length) -> Int {
+  if width == 0 or height == 0 { 0 } else { width * height + 2 * block_size }
+}
 
 pub fn Framebuffer.new(width: Length, height: Length) -> Framebuffer {
-  Framebuffer { width, height, pixels: List.filled(width * height, u32(0)) }
+  Framebuffer { width, height, cells: List.filled(cell_count(width, height), u32(0)) }
 }
 
 pub fn Framebuffer.bounds(self) -> Rect { Rect(0, 0, @width, @height) }
 
+pub fn Framebuffer.pixels(self) -> [Color] {
+  if @cells.is_empty() { @cells[..] } else { @cells[block_size..@cells.size - block_size] }
+}
+
 pub fn Framebuffer.pixel(self, x: Int, y: Int) -> Color? {
-  if @bounds().contains(x, y) { @pixels[y * @width + x] } else { none }
+  if @bounds().contains(x, y) { @cells[@address(x, y)] } else { none }
 }
 
-fn Framebuffer.holds(self, area: Rect) -> Bool {
-  0 <= area.left <= area.right <= @width and 0 <= area.top <= area.bottom <= @height
+inline fn Framebuffer.address(self, x: Int, y: Int) -> Int { block_size + y * @width + x }
+
+// Whether the area has a pixel, and is all on the screen.
+inline fn Framebuffer.holds(self, area: Rect) -> Bool {
+  0 <= area.left < area.right <= @width and 0 <= area.top < area.bottom <= @height
 }
 
-pub fn Framebuffer.fill(edit self, area: Rect, color: Color) {
-  require @holds(area)
+// Returns the x at which the block that holds x begins.
+pub inline fn block_of(x: Int) -> Int { x & -block_size }
 
-  for y in area.top..area.bottom {
-    @pixels[y * @width + area.left..y * @width + area.right].fill(color)
+// Picks the pixels of the block at x that are in left..right.
+pub inline fn mask_of(x: Int, left: Int, right: Int) -> Mask {
+  below_right = (u32(1) << (right - x).clamp(0, block_size)) - 1
+  below_left = (u32(1) << (left - x).clamp(0, block_size)) - 1
+  u16(below_right & ~below_left)
+}
+
+inline fn load(block: [Color]) -> [Color; 16] {
+  require block.size == block_size
+
+  var colors = [u32(0); 16]
+  for k in 0..16 { colors[k] = block[k] }
+  colors
+}
+
+inline fn store(edit block: [Color], colors: [Color; 16]) {
+  require block.size == block_size
+
+  for k in 0..16 { block[k] = colors[k] }
+}
+
+inline fn blend(edit block: [Color], colors: [Color; 16], mask: Mask) {
+  require block.size == block_size
+
+  var mixed = load(block)
+  for k in 0..16 {
+    mixed[k] = if (mask & (u16(1) << k)) != 0 { colors[k] } else { mixed[k] }
   }
 
-  @traffic.drawn += area.area()
+  store(edit block, mixed)
+}
+
+pub simd fn Framebuffer.fill(edit self, area: Rect, color: Color) {
+  require @holds(area)
+
+  (first, last) = (block_of(area.left), block_of(area.right - 1))
+  (head, tail) = (mask_of(first, area.left, area.right), mask_of(last, area.left, area.right))
+  (colors, stride, span) = ([color; 16], @width, last - first)
+  var at = @address(first, area.top)
+  @traffic.drawn += area.width() * area.height()
+  edit cells = @cells[..]
+  if span == 0 {
+    for _ in area.top..area.bottom {
+      blend(edit cells[at..at + 16], colors, head)
+      at += stride
+    }
+
+    return
+  }
+
+  for _ in area.top..area.bottom {
+    blend(edit cells[at..at + 16], colors, head)
+    for x in at + 16..at + span by 16 {
+      // Stores wait for memory one after another, so the next row is asked for ahead of them.
+      cells.prefetch(x + stride)
+      store(edit cells[x..x + 16], colors)
+    }
+
+    blend(edit cells[at + span..at + span + 16], colors, tail)
+    at += stride
+  }
 }
 
 // Sets each pixel of the area that `color_at` gives a color for.
@@ -50,7 +128,8 @@ pub fn Framebuffer.shade(edit self, area: Rect, color_at: fn(Int, Int) -> Color?
 
   var drawn = 0
   for y in area.top..area.bottom {
-    edit row = @pixels[y * @width..y * @width + area.right]
+    start = @address(0, y)
+    edit row = @cells[start..start + area.right]
     for x in area.left..area.right {
       row[x] = color_at(x, y) else continue
       drawn += 1
@@ -63,29 +142,58 @@ pub fn Framebuffer.shade(edit self, area: Rect, color_at: fn(Int, Int) -> Color?
 // Gives each pixel of `target` the color that was dx to its left and dy above it. Both places have
 // to be on the screen, and they may overlap.
 //
-// A region's rows are visited in the order of their addresses, against the direction of the move,
-// as memmove does with bytes. So no pixel is overwritten before it has been read.
+// Bands, rectangles, rows and blocks are each visited against the direction of the move, as memmove
+// does with bytes. So no pixel is overwritten before it has been read.
 pub fn Framebuffer.slide(edit self, target: Region, dx: Int, dy: Int) {
-  if target.is_empty() or (dx == 0 and dy == 0) { return }
-  offset = dy * @width + dx
-  bands = target.rects.chunks_by(rect => rect.top)
-  if offset < 0 {
-    for band in bands {
-      for y in band[0].top..band[0].bottom {
-        for rect in band { @slide_run(y * @width + rect.left, rect.width(), offset) }
-      }
+  if dx == 0 and dy == 0 { return }
+  var rest = target.rects[..]
+  while not rest.is_empty() {
+    top = rest[if dy > 0 { rest.size - 1 } else { 0 }].top
+    var band = rest
+    if dy > 0 {
+      start = (rest.find_last_where(rect => rect.top != top) else -1) + 1
+      (rest, band) = (rest[..start], rest[start..])
+    } else {
+      end = rest.find_where(rect => rect.top != top) else rest.size
+      (band, rest) = (rest[..end], rest[end..])
     }
-  } else {
-    for band in reverse bands {
-      for y in reverse band[0].top..band[0].bottom {
-        for rect in reverse band { @slide_run(y * @width + rect.left, rect.width(), offset) }
-      }
+
+    for at in 0..band.size {
+      @slide_rect(band[if dx > 0 { band.size - 1 - at } else { at }], dx, dy)
     }
   }
-
-  @traffic.copied += target.area()
 }
 
-fn Framebuffer.slide_run(edit self, to: Int, count: Int, offset: Int) {
-  @pixels.copy_items(to - offset, to, count)
+simd fn Framebuffer.slide_rect(edit self, area: Rect, dx: Int, dy: Int) {
+  require @holds(area), @holds(area.shifted(-dx, -dy))
+
+  (first, last) = (block_of(area.left), block_of(area.right - 1))
+  (head, tail) = (mask_of(first, area.left, area.right), mask_of(last, area.left, area.right))
+  (offset, span) = (dy * @width + dx, last - first)
+  stride = if dy > 0 { -@width } else { @width }
+  var at = @address(first, if dy > 0 { area.bottom - 1 } else { area.top })
+  @traffic.copied += area.width() * area.height()
+  edit cells = @cells[..]
+  for _ in area.top..area.bottom {
+    cells.prefetch(at + stride)
+    cells.prefetch(at + span + stride)
+    from = at - offset
+    (leftmost, rightmost) =
+      (load(cells[from..from + 16]), load(cells[from + span..from + span + 16]))
+    if dy == 0 and dx > 0 {
+      for back in 16..span by 16 { copy_block(edit cells, at + span - back, offset, stride) }
+    } else {
+      for x in at + 16..at + span by 16 { copy_block(edit cells, x, offset, stride) }
+    }
+
+    blend(edit cells[at..at + 16], leftmost, head)
+    blend(edit cells[at + span..at + span + 16], rightmost, tail)
+    at += stride
+  }
+}
+
+inline fn copy_block(edit cells: [Color], to: Int, offset: Int, stride: Int) {
+  cells.prefetch(to + stride)
+  colors = load(cells[to - offset..to - offset + 16])
+  store(edit cells[to..to + 16], colors)
 }

@@ -242,7 +242,7 @@ pub fn Screen.bounds(self) -> Rect { @framebuffer.bounds() }
 
 // Returns the framebuffer, row by row from the top. Until a repaint, damaged pixels are out of
 // date.
-pub fn Screen.pixels(self) -> [Color] { @framebuffer.pixels }
+pub fn Screen.pixels(self) -> [Color] { @framebuffer.pixels() }
 
 // Returns none for a position that's off the screen.
 pub fn Screen.pixel(self, x: Int, y: Int) -> Color? { @framebuffer.pixel(x, y) }
