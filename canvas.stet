@@ -4,7 +4,7 @@
 part shapes
 
 import ./font
-import ./framebuffer { Color, Coordinate, Framebuffer, Length }
+import ./framebuffer { Color, Coordinate, Framebuffer, Length, Line }
 import ./rect { Rect }
 import ./region { Region }
 
@@ -15,6 +15,8 @@ pub unique type Canvas {
   pub readonly bounds: Rect,
   // The strips that have to be redrawn. No other pixel can be.
   pub readonly damage: read Region,
+  // The damage's bounds. Most of what an owner draws misses them, and is dropped after one test.
+  reach: Rect,
   // Where the panel's corner is on the screen.
   screen_x: Int,
   screen_y: Int,
@@ -32,6 +34,7 @@ internal fn lend<E>(
   var canvas = Canvas {
     bounds: Rect(0, 0, place.width(), place.height()),
     damage,
+    reach: damage.bounds(),
     screen_x: place.left,
     screen_y: place.top,
     frame: replace(edit frame, Framebuffer(0, 0)),
@@ -46,20 +49,27 @@ internal fn lend<E>(
 }
 
 // Whether drawing in this area would have any effect. An owner can use it to skip costly work.
-pub fn Canvas.needs(self, area: Rect) -> Bool { @damage.overlaps(area) }
+pub fn Canvas.needs(self, area: Rect) -> Bool { @reach.overlaps(area) and @damage.overlaps(area) }
 
-pub fn Canvas.fill(edit self, area: Rect, color: Color) {
-  for strip in @damage.bands_in(area.top, area.bottom) {
-    if not strip.overlaps(area) { continue }
-    @frame.fill(strip.intersection(area).shifted(@screen_x, @screen_y), color)
+// Calls `paint` with each damaged piece of an area, in the screen's positions. All drawing goes
+// through here, and stays inside the piece that it's given.
+inline fn Canvas.each_piece(edit self, area: Rect, paint: fn(edit Framebuffer, Rect)) {
+  (dx, dy) = (@screen_x, @screen_y)
+  for strip in @damage.bands_near(area) {
+    if strip.overlaps(area) { paint(edit @frame, strip.common_part(area).shifted(dx, dy)) }
   }
+}
+
+pub inline fn Canvas.fill(edit self, area: Rect, color: Color) {
+  if @reach.overlaps(area) { @fill_pieces(area, color) }
+}
+
+fn Canvas.fill_pieces(edit self, area: Rect, color: Color) {
+  @each_piece(area, (edit frame, piece) => frame.fill(piece, color))
 }
 
 // Asks `color_at` for each damaged pixel of the area, and leaves it as it is if the answer is none.
 pub fn Canvas.shade(edit self, area: Rect, color_at: fn(Int, Int) -> Color?) {
   (dx, dy) = (@screen_x, @screen_y)
-  for strip in @damage.bands_in(area.top, area.bottom) {
-    if not strip.overlaps(area) { continue }
-    @frame.shade(strip.intersection(area).shifted(dx, dy), (x, y) => color_at(x - dx, y - dy))
-  }
+  @each_piece(area, (edit frame, piece) => frame.shade(piece, (x, y) => color_at(x - dx, y - dy)))
 }

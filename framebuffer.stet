@@ -4,6 +4,9 @@
 // 16, which makes one vector and, if the width is such a multiple too, one cache line. At the edge
 // of a shape, a block is read, changed in the pixels that a mask picks, and written back.
 
+part raster
+
+import masks
 import ./rect { Rect }
 import ./region { Region }
 
@@ -66,6 +69,8 @@ pub inline fn mask_of(x: Int, left: Int, right: Int) -> Mask {
   u16(below_right & ~below_left)
 }
 
+inline fn picks(mask: Mask, k: Int) -> Bool { (mask & (u16(1) << k)) != 0 }
+
 inline fn load(block: [Color]) -> [Color; 16] {
   require block.size == block_size
 
@@ -85,7 +90,7 @@ inline fn blend(edit block: [Color], colors: [Color; 16], mask: Mask) {
 
   var mixed = load(block)
   for k in 0..16 {
-    mixed[k] = if (mask & (u16(1) << k)) != 0 { colors[k] } else { mixed[k] }
+    mixed[k] = if picks(mask, k) { colors[k] } else { mixed[k] }
   }
 
   store(edit block, mixed)

@@ -45,14 +45,18 @@ pub fn Rect.intersection(self, other: Rect) -> Rect {
     }
   }
 
-  common = Rect {
+  common = @common_part(other)
+  if common.is_empty() { nowhere } else { common }
+}
+
+// The intersection of two rectangles that are known to overlap.
+internal fn Rect.common_part(self, other: Rect) -> Rect {
+  Rect {
     left: max(@left, other.left),
     top: max(@top, other.top),
     right: min(@right, other.right),
     bottom: min(@bottom, other.bottom),
   }
-
-  if common.is_empty() { nowhere } else { common }
 }
 
 pub fn Rect.shifted(self, dx: Int, dy: Int) -> Rect {

@@ -39,12 +39,20 @@ pub fn Region.bands_in(self, top: Int, bottom: Int) -> [Rect] {
   rest[..rest.partition_point(rect => rect.top < bottom)]
 }
 
+// Returns at least the bands beside an area. A short list is quicker to read through than to
+// search.
+internal inline fn Region.bands_near(self, area: Rect) -> [Rect] {
+  from self
+
+  if @rects.size <= 12 { @rects[..] } else { @bands_in(area.top, area.bottom) }
+}
+
 pub fn Region.contains(self, x: Int, y: Int) -> Bool {
   y < beyond and @bands_in(y, y + 1).any(rect => rect.contains(x, y))
 }
 
 pub fn Region.overlaps(self, area: Rect) -> Bool {
-  @bands_in(area.top, area.bottom).any(rect => rect.overlaps(area))
+  @bands_near(area).any(rect => rect.overlaps(area))
 }
 
 pub fn Region.shift(edit self, dx: Int, dy: Int) {

@@ -1,6 +1,5 @@
-// Drawing operations. They write pixels only through `fill` and `shade`, which do the clipping, and
-// they skip the rows and columns that have no damage, so a huge shape costs no more than a small
-// one.
+// Drawing operations. Each works out the rectangle that its shape lies in, and has the framebuffer
+// draw just the damaged pieces of that, so a huge shape costs no more than a small one.
 
 part of canvas
 
@@ -16,47 +15,38 @@ pub fn Canvas.outline(edit self, area: Rect, color: Color, thickness: Length = 1
 }
 
 // Draws a line that includes both ends. The thickness is measured straight across or straight down.
-pub fn Canvas.line(
+pub inline fn Canvas.line(
   edit self,
   start: (Coordinate, Coordinate),
   end: (Coordinate, Coordinate),
   color: Color,
   thickness: Length = 1,
 ) {
-  ((x0, y0), (x1, y1)) = (start, end)
-  reach = @damage.bounds()
-  if (x1 - x0).abs() >= (y1 - y0).abs() {
-    for x in max(min(x0, x1), reach.left)..min(max(x0, x1) + 1, reach.right) {
-      @fill(Rect(x, interpolate(x, x0, x1, y0, y1) - thickness / 2, 1, thickness), color)
-    }
-  } else {
-    for y in max(min(y0, y1), reach.top)..min(max(y0, y1) + 1, reach.bottom) {
-      @fill(Rect(interpolate(y, y0, y1, x0, x1) - thickness / 2, y, thickness, 1), color)
-    }
+  line = Line(start, end, thickness)
+  area = line.bounds()
+  if @reach.overlaps(area) {
+    @line_pieces(area, line.shifted(@screen_x, @screen_y), color)
   }
 }
 
-// Returns the b that goes with a on the line from (a0, b0) to (a1, b1). It's worked out afresh for
-// each pixel, so a line that's repainted in pieces joins up exactly.
-fn interpolate(a: Int, a0: Int, a1: Int, b0: Int, b1: Int) -> Int {
-  if a0 == a1 { return b0 }
-  b0 + ((a - a0).mul_div(b1 - b0, a1 - a0, :half_even) else panic("a is between a0 and a1"))
+fn Canvas.line_pieces(edit self, area: Rect, line: Line, color: Color) {
+  @each_piece(area, (edit frame, piece) => frame.line(piece, line, color))
 }
 
 // Fills the pixels whose centers are less than radius + 1/2 from the center of the one at x, y.
 pub fn Canvas.disc(edit self, x: Coordinate, y: Coordinate, radius: Length, color: Color) {
-  reach = @damage.bounds()
-  for row in max(y - radius, reach.top)..min(y + radius + 1, reach.bottom) {
-    half = (radius * radius + radius - (row - y) * (row - y)).isqrt()
-    @fill(Rect(x - half, row, 2 * half + 1, 1), color)
-  }
+  area = Rect(x, y, 1, 1).inset(-radius)
+  if not @reach.overlaps(area) { return }
+  (center_x, center_y) = (x + @screen_x, y + @screen_y)
+  @each_piece(area, (edit frame, piece) => frame.disc(piece, center_x, center_y, radius, color))
 }
 
 // Draws a picture that's the size of the area, and is stored row by row.
 pub fn Canvas.image(edit self, area: Rect, pixels: [Color]) {
   require pixels.size == area.area()
 
-  @shade(area, (x, y) => pixels[(y - area.top) * area.width() + (x - area.left)])
+  (dx, dy) = (@screen_x, @screen_y)
+  @each_piece(area, (edit frame, piece) => frame.image(piece, area.shifted(dx, dy), pixels))
 }
 
 // How many pixels wide and high each dot of the font is.

@@ -1,0 +1,154 @@
+// Turns shapes into pixels. Each function draws the part of its shape that's inside `clip`, which
+// has to be on the screen and inside the shape's bounds.
+
+part of framebuffer
+
+// A line is followed along the axis that it runs furthest in, and its thickness is across that.
+pub type Line {
+  is_steep: Bool,
+  // Where it starts, and how far it goes from there.
+  along: Int,
+  across: Int,
+  run: Int,
+  rise: Int,
+  thickness: Length,
+}
+
+pub inline fn Line.new(
+  start: (Coordinate, Coordinate),
+  end: (Coordinate, Coordinate),
+  thickness: Length,
+) -> Line {
+  ((x, y), dx, dy) = (start, end.0 - start.0, end.1 - start.1)
+  if dx.abs() >= dy.abs() {
+    Line { is_steep: false, along: x, across: y, run: dx, rise: dy, thickness }
+  } else {
+    Line { is_steep: true, along: y, across: x, run: dy, rise: dx, thickness }
+  }
+}
+
+pub inline fn Line.shifted(self, dx: Int, dy: Int) -> Line {
+  (along, across) = if @is_steep { (dy, dx) } else { (dx, dy) }
+  Line { ..self, along: @along + along, across: @across + across }
+}
+
+pub inline fn Line.bounds(self) -> Rect {
+  top = @across + min(@rise, 0) - @thickness / 2
+  @turned(Rect(@along + min(@run, 0), top, @run.abs() + 1, @rise.abs() + @thickness))
+}
+
+// Changes x and y into along and across, or back.
+inline fn Line.turned(self, area: Rect) -> Rect {
+  if not @is_steep { return area }
+  Rect { left: area.top, top: area.left, right: area.bottom, bottom: area.right }
+}
+
+// Each step's offset across is rounded to the nearest pixel, and a half to an even offset. That's
+// exact wherever the clip begins, so a line that's repainted in pieces joins up.
+pub fn Framebuffer.line(edit self, clip: Rect, line: Line, color: Color) {
+  require @holds(clip)
+
+  area = line.turned(clip)
+  (run, rise) = (max(line.run.abs(), 1), if line.run < 0 { -line.rise } else { line.rise })
+  (step_along, step_across) = if line.is_steep { (@width, 1) } else { (1, @width) }
+
+  // The offset is whole + part / run.
+  distance = area.left - line.along
+  var whole = distance.mul_div(rise, run, :floor) else panic("the clip is inside the line's bounds")
+  var part = Int(i128(distance) * i128(rise) - i128(whole) * i128(run))
+  edge = line.across - line.thickness / 2
+  for along in area.left..area.right {
+    start = edge + whole + Int(2 * part + (whole & 1) > run)
+    (top, bottom) = (max(start, area.top), min(start + line.thickness, area.bottom))
+    if bottom - top > block_size {
+      @fill(line.turned(Rect { left: along, top, right: along + 1, bottom }), color)
+    } else {
+      for across in top..bottom {
+        @cells[block_size + along * step_along + across * step_across] = color
+      }
+
+      @traffic.drawn += max(bottom - top, 0)
+    }
+
+    carry = Int(part + rise >= run) - Int(part + rise < 0)
+    (whole, part) = (whole + carry, part + rise - carry * run)
+  }
+}
+
+type SmallRadius = Int where 0 <= it <= 255
+
+// A distance from the center of a small disc, to a pixel of a block that it touches.
+type Reach = Int where -300 <= it <= 300
+
+pub inline fn Framebuffer.disc(
+  edit self,
+  clip: Rect,
+  x: Int,
+  y: Int,
+  radius: Length,
+  color: Color,
+) {
+  if SmallRadius.of(radius) is some(small) {
+    @small_disc(clip, x, y, small, color)
+  } else {
+    @large_disc(clip, x, y, radius, color)
+  }
+}
+
+// Tests the distance of every pixel of the clip, which takes no square root and no branch.
+simd fn Framebuffer.small_disc(
+  edit self,
+  clip: Rect,
+  x: Int,
+  y: Int,
+  radius: SmallRadius,
+  color: Color,
+) {
+  require @holds(clip)
+
+  (top, bottom): (Reach, Reach) = (clip.top - y, clip.bottom - y)
+  stride = @width
+  var drawn = 0
+  for left in block_of(clip.left)..clip.right by block_size {
+    dx: Reach = left - x
+    mask = mask_of(left, clip.left, clip.right)
+
+    // A pixel is in the disc if its row's squared distance is no more than its column's allowance.
+    var allowances = [i32(0); 16]
+    for k in 0..16 {
+      allowance = i32(radius * radius + radius) - (i32(dx) + i32(k)) * (i32(dx) + i32(k))
+      allowances[k] = if picks(mask, k) { allowance } else { -1 }
+    }
+
+    var at = @address(left, clip.top)
+    for dy in top..bottom {
+      inside = masks.bitmask_x16(k => i32(dy * dy) <= allowances[k])
+      blend(edit @cells[at..at + 16], [color; 16], inside)
+      drawn += inside.count_ones()
+      at += stride
+    }
+  }
+
+  @traffic.drawn += drawn
+}
+
+fn Framebuffer.large_disc(edit self, clip: Rect, x: Int, y: Int, radius: Length, color: Color) {
+  for row in clip.top..clip.bottom {
+    half = (radius * radius + radius - (row - y) * (row - y)).isqrt()
+    span = Rect(x - half, row, 2 * half + 1, 1)
+    if span.overlaps(clip) { @fill(span.common_part(clip), color) }
+  }
+}
+
+// The picture is the size of `place`, and is stored row by row.
+pub fn Framebuffer.image(edit self, clip: Rect, place: Rect, picture: [Color]) {
+  require @holds(clip)
+
+  for y in clip.top..clip.bottom {
+    (to, from) =
+      (@address(clip.left, y), (y - place.top) * place.width() + (clip.left - place.left))
+    @cells[to..to + clip.width()].copy_from(picture[from..from + clip.width()])
+  }
+
+  @traffic.drawn += clip.area()
+}

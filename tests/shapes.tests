@@ -1,0 +1,107 @@
+// Compares each drawing operation with a plain version that decides one pixel at a time. They're
+// drawn on a panel that's off the screen's grid of blocks, and that has holes in it.
+
+import panes { Canvas, Color, Coordinate, Length, Rect, Screen }
+import random
+
+type Shape =
+  | outline(Rect, Length)
+  | line((Coordinate, Coordinate), (Coordinate, Coordinate), Length)
+  | disc(Coordinate, Coordinate, Length)
+  | image(Rect)
+
+const ink = 1
+
+fn Shape.draw(self, edit canvas: Canvas) {
+  match self {
+    :outline(area, thickness) => canvas.outline(area, ink, thickness)
+    :line(start, end, thickness) => canvas.line(start, end, ink, thickness)
+    :disc(x, y, radius) => canvas.disc(x, y, radius, ink)
+    :image(area) => canvas.image(area, List.filled_by(area.area(), at => u32(at + 1)))
+  }
+}
+
+// Returns 0 for a pixel that the shape leaves alone.
+fn Shape.color_at(self, x: Int, y: Int) -> Color {
+  is_inked = match self {
+    :outline(area, thickness) => area.contains(x, y) and not area.inset(thickness).contains(x, y)
+    :line((x0, y0), (x1, y1), thickness) => if (x1 - x0).abs() >= (y1 - y0).abs() {
+      is_on_line(x - x0, y - y0, x1 - x0, y1 - y0, thickness)
+    } else {
+      is_on_line(y - y0, x - x0, y1 - y0, x1 - x0, thickness)
+    }
+    :disc(center_x, center_y, radius) => {
+      (dx, dy, diameter) = (i128(x - center_x), i128(y - center_y), i128(2 * radius + 1))
+      4 * (dx * dx + dy * dy) < diameter * diameter
+    }
+    :image(area) => {
+      if not area.contains(x, y) { return 0 }
+      return u32((y - area.top) * area.width() + x - area.left + 1)
+    }
+  }
+
+  if is_inked { ink } else { 0 }
+}
+
+fn is_on_line(along: Int, across: Int, run: Int, rise: Int, thickness: Int) -> Bool {
+  if along < min(run, 0) or along > max(run, 0) { return false }
+  middle = if run == 0 { 0 } else { along.mul_div(rise, run, :half_even) else panic("it fits") }
+  0 <= across - middle + thickness / 2 < thickness
+}
+
+fn check(edit rng: random.Rng, shape: Shape) {
+  (width, height) = (rng.between(30, 50), 22)
+  var screen = Screen(width, height, false)
+  place = Rect(rng.between(-5, 5), rng.between(-3, 3), 50, 22)
+  panel = screen.open(screen.desktop, place, true)
+  for _ in 0..rng.below(8) {
+    _ = screen.open(screen.desktop, Rect(rng.below(width), rng.below(height), 3, 3), false)
+  }
+
+  screen.repaint((has_shape, edit canvas) => if has_shape { shape.draw(edit canvas) })
+  expected = List.filled_by(width * height, at => {
+    (x, y) = (at % width, at / width)
+    if screen.panel_at(x, y) == panel { shape.color_at(x - place.left, y - place.top) } else { 0 }
+  })
+
+  expect screen.pixels() == expected
+
+  // Each pixel gets its background, and those of the shape are then drawn once more.
+  expect screen.traffic().drawn == width * height + expected.count(color => color != 0)
+}
+
+fn near(edit rng: random.Rng) -> (Coordinate, Coordinate) {
+  (rng.between(-10, 55), rng.between(-10, 30))
+}
+
+// Any scale up to the largest is as likely as any other.
+fn any_length(edit rng: random.Rng) -> Length { rng.below(1 << rng.between(1, 30)) }
+
+test "outlines and images match the plain ones" (seed: u32) {
+  var rng = random.new(seed)
+  (x, y) = near(edit rng)
+  area = Rect(x, y, rng.between(-1, 50), rng.between(-1, 25))
+  shape: Shape = if rng.chance(0.5) { :outline(area, rng.below(5)) } else { :image(area) }
+  check(edit rng, shape)
+}
+
+test "lines match the plain ones, however long and thick" (seed: u32) {
+  var rng = random.new(seed)
+  (start, end) = (near(edit rng), near(edit rng))
+  thickness = if rng.chance(0.8) { rng.below(4) } else { rng.below(40) }
+  check(edit rng, :line(start, end, thickness))
+
+  (dx, dy) = (any_length(edit rng) * rng.between(-1, 1), any_length(edit rng))
+  check(edit rng, :line((start.0 + dx, start.1 + dy), (end.0 - dx, end.1 - dy), thickness))
+}
+
+test "discs match the plain ones, however large" (seed: u32) {
+  var rng = random.new(seed)
+  (x, y) = near(edit rng)
+  check(edit rng, :disc(x, y, rng.below(30)))
+
+  // This one's edge passes near the panel.
+  radius = if rng.chance(0.5) { rng.between(250, 260) } else { any_length(edit rng) }
+  (dx, dy) = rng.choice([(5, 0), (-5, 0), (0, 5), (0, -5), (3, 4), (-4, -3)]) else panic("has some")
+  check(edit rng, :disc(x + radius * dx / 5, y + radius * dy / 5, radius))
+}
