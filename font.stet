@@ -5,25 +5,25 @@ pub const glyph_width = 5
 pub const glyph_height = 7
 pub const advance = glyph_width + 1
 
-// Has a bit for each dot, row by row from the lowest bit.
-pub type Glyph { dots: u64 }
+// Each row has a bit for each dot, from the left. The eighth is blank, so that they make a vector.
+pub type Glyph { pub readonly rows: [u8; 8] }
 
 const source: Str = embed "font.txt"
 const missing = parse_glyph("##### #...# #...# #...# #...# #...# #####")
 const glyphs = parse_font()
 
 fn parse_glyph(rows: Str) -> Glyph {
-  var dots: u64 = 0
+  var glyph = Glyph { rows: [0; 8] }
   for at, mark in rows.replace(" ", "").bytes {
-    if mark == '#' { dots |= 1 << at }
+    if mark == '#' { glyph.rows[at / glyph_width] |= 1 << (at % glyph_width) }
   }
 
-  Glyph { dots }
+  glyph
 }
 
 fn parse_font() -> [Glyph; 256] {
   var font = [missing; 256]
-  font[Int(' ')] = Glyph { dots: 0 }
+  font[Int(' ')] = Glyph { rows: [0; 8] }
   for line in source.lines() {
     (name, rows) = line.cut(' ')
     character = name.char_list()[0]
@@ -38,6 +38,9 @@ fn parse_font() -> [Glyph; 256] {
 // A small letter is shown as its capital, and a character that the font lacks as a box.
 pub fn glyph(character: Char) -> Glyph { glyphs.get(Int(character)) else missing }
 
-pub fn Glyph.has_dot(self, column: Int, row: Int) -> Bool {
-  ((@dots >> (row * glyph_width + column)) & 1) == 1
+// Returns the glyph for the character that starts at a byte of the text, and that character's size.
+pub inline fn glyph_at(text: Str, at: Int) -> (Glyph, Int) {
+  if text[at] < 128 { return (glyphs[Int(text[at])], 1) }
+  (character, size) = text.bytes.decode_char(at) else panic("a character starts there")
+  (glyph(character), size)
 }

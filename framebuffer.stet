@@ -7,6 +7,7 @@
 part raster
 
 import masks
+import ./font
 import ./rect { Rect }
 import ./region { Region }
 

@@ -152,3 +152,83 @@ pub fn Framebuffer.image(edit self, clip: Rect, place: Rect, picture: [Color]) {
 
   @traffic.drawn += clip.area()
 }
+
+// Gathers the dots of all the glyphs that touch a block, and then draws each of its rows at once.
+pub simd fn Framebuffer.small_text(edit self, clip: Rect, x: Int, y: Int, text: Str, color: Color) {
+  require @holds(clip)
+
+  // A glyph can begin to the left of its block, so the dots are kept this many bits up.
+  margin = font.glyph_width
+  var left = x, next = 0, dots = [u32(0); 8], drawn = 0
+  while left + margin <= clip.left and next < text.size {
+    next += font.glyph_at(text, next).1
+    left += font.advance
+  }
+
+  stride = @width
+  for block in block_of(clip.left)..clip.right by block_size {
+    while left < block + block_size and next < text.size {
+      (glyph, size) = font.glyph_at(text, next)
+      shift: Shift = left - block + margin
+      for k in 0..8 { dots[k] |= u32(glyph.rows[k]) << shift }
+      (left, next) = (left + font.advance, next + size)
+    }
+
+    mask = u32(mask_of(block, clip.left, clip.right))
+    var rows = [u32(0); 8], at = @address(block, clip.top)
+    for k in 0..8 { rows[k] = (dots[k] >> margin) & mask }
+    for k in 0..8 { dots[k] >>= block_size }
+    for row in rows[clip.top - y..clip.bottom - y] {
+      blend(edit @cells[at..at + 16], [color; 16], u16(row))
+      drawn += row.count_ones()
+      at += stride
+    }
+  }
+
+  @traffic.drawn += drawn
+}
+
+type Shift = Int where 0 <= it <= block_size + font.glyph_width
+
+pub simd fn Framebuffer.scaled_text(
+  edit self,
+  clip: Rect,
+  x: Int,
+  y: Int,
+  text: Str,
+  color: Color,
+  scale: Length,
+) {
+  require @holds(clip)
+
+  var left = x, drawn = 0
+  for character in text.chars {
+    if left >= clip.right { break }
+    (start, end) = (max(left, clip.left), min(left + font.glyph_width * scale, clip.right))
+    if start < end {
+      glyph = font.glyph(character)
+      for block in block_of(start)..end by block_size {
+        var rows = [u32(0); 8]
+        for column in 0..font.glyph_width {
+          dot = left + column * scale
+          mask = u32(mask_of(block, max(dot, start), min(dot + scale, end)))
+          for k in 0..8 {
+            rows[k] |= if (glyph.rows[k] & (1 << column)) != 0 { mask } else { 0 }
+          }
+        }
+
+        for row in 0..font.glyph_height {
+          for line in max(y + row * scale, clip.top)..min(y + (row + 1) * scale, clip.bottom) {
+            at = @address(block, line)
+            blend(edit @cells[at..at + 16], [color; 16], u16(rows[row]))
+            drawn += rows[row].count_ones()
+          }
+        }
+      }
+    }
+
+    left += font.advance * scale
+  }
+
+  @traffic.drawn += drawn
+}

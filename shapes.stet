@@ -64,15 +64,19 @@ pub fn text_area(x: Int, y: Int, text: Str, scale: Scale = 1) -> Rect {
 }
 
 // Draws one line of text with its top left corner at x, y. What's between the dots shows through.
-pub fn Canvas.text(edit self, x: Int, y: Int, text: Str, color: Color, scale: Scale = 1) {
-  if not @needs(text_area(x, y, text, scale)) { return }
-  var left = x
-  for character in text.chars {
-    glyph = font.glyph(character)
-    @shade(Rect(left, y, font.glyph_width * scale, font.glyph_height * scale), (at_x, at_y) => {
-      if glyph.has_dot((at_x - left) / scale, (at_y - y) / scale) { color } else { none }
-    })
+pub inline fn Canvas.text(edit self, x: Int, y: Int, text: Str, color: Color, scale: Scale = 1) {
+  if x >= @reach.right or y >= @reach.bottom { return }
 
-    left += font.advance * scale
-  }
+  // A text has no more characters than bytes, and those needn't be counted.
+  area = Rect(x, y, text.size * font.advance * scale, font.glyph_height * scale)
+  if @reach.overlaps(area) { @text_pieces(area, text, color, scale) }
+}
+
+fn Canvas.text_pieces(edit self, area: Rect, text: Str, color: Color, scale: Scale) {
+  (x, y) = (area.left + @screen_x, area.top + @screen_y)
+  @each_piece(area, (edit frame, piece) => if scale == 1 {
+    frame.small_text(piece, x, y, text, color)
+  } else {
+    frame.scaled_text(piece, x, y, text, color, scale)
+  })
 }

@@ -1,7 +1,7 @@
 // Compares each drawing operation with a plain version that decides one pixel at a time. They're
 // drawn on a panel that's off the screen's grid of blocks, and that has holes in it.
 
-import panes { Canvas, Color, Coordinate, Length, Rect, Screen }
+import panes { Canvas, Color, Coordinate, Length, Rect, Scale, Screen }
 import random
 
 type Shape =
@@ -9,6 +9,7 @@ type Shape =
   | line((Coordinate, Coordinate), (Coordinate, Coordinate), Length)
   | disc(Coordinate, Coordinate, Length)
   | image(Rect)
+  | text(Int, Int, Text, Scale)
 
 const ink = 1
 
@@ -18,6 +19,7 @@ fn Shape.draw(self, edit canvas: Canvas) {
     :line(start, end, thickness) => canvas.line(start, end, ink, thickness)
     :disc(x, y, radius) => canvas.disc(x, y, radius, ink)
     :image(area) => canvas.image(area, List.filled_by(area.area(), at => u32(at + 1)))
+    :text(x, y, text, scale) => canvas.text(x, y, text, ink, scale)
   }
 }
 
@@ -34,6 +36,8 @@ fn Shape.color_at(self, x: Int, y: Int) -> Color {
       (dx, dy, diameter) = (i128(x - center_x), i128(y - center_y), i128(2 * radius + 1))
       4 * (dx * dx + dy * dy) < diameter * diameter
     }
+    :text(left, top, text, scale) =>
+      has_dot(text, (x - left).floor_div(scale), (y - top).floor_div(scale))
     :image(area) => {
       if not area.contains(x, y) { return 0 }
       return u32((y - area.top) * area.width() + x - area.left + 1)
@@ -47,6 +51,21 @@ fn is_on_line(along: Int, across: Int, run: Int, rise: Int, thickness: Int) -> B
   if along < min(run, 0) or along > max(run, 0) { return false }
   middle = if run == 0 { 0 } else { along.mul_div(rise, run, :half_even) else panic("it fits") }
   0 <= across - middle + thickness / 2 < thickness
+}
+
+const font: Str = embed "../font.txt"
+
+const font_rows: Map<Char, Text> =
+  Map.of(font.lines(), line => (line.char_list()[0], copy line[line.size - 41..]))
+
+fn has_dot(text: Str, column: Int, row: Int) -> Bool {
+  if column < 0 or column % 6 == 5 or row < 0 or row >= 7 { return false }
+  character = text.char_list().get(column / 6) else return false
+  if character == ' ' { return false }
+  rows = font_rows.get(character.upper_ascii())
+    else return row == 0 or row == 6 or column % 6 == 0 or column % 6 == 4
+
+  rows[row * 6 + column % 6] == '#'
 }
 
 fn check(edit rng: random.Rng, shape: Shape) {
@@ -104,4 +123,26 @@ test "discs match the plain ones, however large" (seed: u32) {
   radius = if rng.chance(0.5) { rng.between(250, 260) } else { any_length(edit rng) }
   (dx, dy) = rng.choice([(5, 0), (-5, 0), (0, 5), (0, -5), (3, 4), (-4, -3)]) else panic("has some")
   check(edit rng, :disc(x + radius * dx / 5, y + radius * dy / 5, radius))
+}
+
+test "text matches the plain one, at any scale" (seed: u32) {
+  var rng = random.new(seed), text = ""
+  characters = "AMWgz08#%. ~°é❄𝄞".char_list()
+  for _ in 0..rng.below(16) { text.push_char(characters[rng.below(characters.size)]) }
+  check(edit rng, :text(rng.between(-40, 40), rng.between(-8, 22), text, 1))
+
+  scale = 1 + if rng.chance(0.7) { rng.below(5) } else { any_length(edit rng) }
+  (x, y) = near(edit rng)
+  check(edit rng, :text(x - rng.below(20) * scale, y - rng.below(7) * scale, text, scale))
+}
+
+test "text that's as far off as can be draws nothing" {
+  far = each(Int.min_value(), Int.max_value() - 11)
+  var screen = Screen(9, 9, 0)
+  screen.repaint((_, edit canvas) => {
+    canvas.text(far, 0, "°❄", ink)
+    canvas.text(0, far, "°❄", ink)
+  })
+
+  expect screen.traffic().drawn == 81
 }
