@@ -75,7 +75,7 @@ pub fn Screen.new(
   background: Color = 0,
 ) -> Screen<Content> {
   panels = Stack(Rect(0, 0, width, height), background)
-  desktop = panels.layers[0].panel
+  desktop = panels.desktop()
   var contents = Map<Panel, Content>()
   contents[desktop] = content
   Screen { desktop, stack: panels, contents, framebuffer: Framebuffer(width, height) }

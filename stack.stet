@@ -7,6 +7,7 @@
 
 import idmap { Id, IdMap }
 import ./framebuffer { Color, Length }
+import ./layers { Family, Layers }
 import ./rect { Rect }
 import ./region { Region }
 
@@ -35,13 +36,9 @@ internal data Node {
   damage: Region = Region(),
 }
 
-// What a scan of the stack needs to know of a panel, kept apart from its node so that scans read
-// little memory. The clip is the part of the panel that's inside all of its ancestors.
-internal data Layer { panel: Panel, depth: Int, clip: Rect }
-
 internal type Stack {
-  // From back to front. Each panel is followed by the rest of its family, and the desktop is first.
-  pub readonly layers: List<Layer>,
+  // The desktop is first.
+  layers: Layers,
   nodes: IdMap<Node>,
   // Has every panel with damage, and maybe some whose damage has since been covered.
   damaged: Set<Panel>,
@@ -60,12 +57,12 @@ internal fn Stack.new(screen: Rect, background: Color) -> Stack {
   })
 
   desktop = Panel { id }
-  Stack {
-    layers: [Layer { panel: desktop, depth: 0, clip: screen }],
-    nodes,
-    damaged: Set.of([desktop]),
-  }
+  var order = Layers()
+  order.insert(0, desktop, 0, screen.intersection(screen))
+  Stack { layers: order, nodes, damaged: Set.of([desktop]) }
 }
+
+internal fn Stack.desktop(self) -> Panel { @layers.panels[0] }
 
 internal fn Stack.has(self, panel: Panel) -> Bool { @nodes.has(panel.id) }
 
@@ -74,26 +71,28 @@ internal fn Stack.node(self, panel: Panel) -> edit Node { @nodes.at(panel.id) }
 
 // Returns the topmost panel at a position, or none if that's off the screen.
 internal fn Stack.panel_at(self, x: Int, y: Int) -> Panel? {
-  claim (result is none) == @layers.all(layer => not layer.clip.contains(x, y))
-  claim every position, layer in @layers {
-    if layer.clip.contains(x, y)
-        and every front in position + 1..@layers.size { not @layers[front].clip.contains(x, y) } {
-      result == layer.panel
+  tested claim (result is none)
+    == every position in 0..@layers.size() { not @layers.clip(position).contains(x, y) }
+  tested claim every position, panel in @layers.panels {
+    if @layers.clip(position).contains(x, y)
+        and every front in position + 1..@layers.size() { not @layers.clip(front).contains(x, y) } {
+      result == panel
     }
   }
 
-  @layers.last_where(layer => layer.clip.contains(x, y))?.panel
+  if not (0 <= x < i32.max_value() and 0 <= y < i32.max_value()) { return none }
+  @layers.panels[try @layers.last_overlapping(@layers.size(), Rect(x, y, 1, 1))]
 }
 
 // Opens a panel in front of its parent's other children. The frame is in the parent's positions.
 internal fn Stack.open(edit self, parent: Panel, frame: Rect, background: Color) -> Panel {
-  (outer, corner) = (@layers[@node(parent).position], @node(parent).bounds)
+  (outer, corner) = (@node(parent).position, @node(parent).bounds)
   position = @family(parent).end
   bounds = frame.shifted(corner.left, corner.top)
   panel = Panel { id: @nodes.add(Node { position, parent, bounds, background }) }
-  clip = bounds.intersection(outer.clip)
-  @layers.insert(position, Layer { panel, depth: outer.depth + 1, clip })
-  @renumber(position, @layers.size)
+  clip = bounds.intersection(@layers.clip(outer))
+  @layers.insert(position, panel, @layers.depth(outer) + 1, clip)
+  @renumber(position, @layers.size())
 
   shown = @shown_by(@family(panel))
   @take_from_behind(position, shown)
@@ -105,14 +104,14 @@ internal fn Stack.open(edit self, parent: Panel, frame: Rect, background: Color)
 internal fn Stack.close(edit self, panel: Panel) -> List<Panel> {
   family = @family(panel)
   shown = @shown_by(family)
-  closed = @layers[family.start..family.end].map(layer => layer.panel)
+  closed = copy @layers.panels[family.start..family.end]
   for each in closed {
     _ = @nodes.remove(each.id)
     _ = @damaged.swap_remove(each)
   }
 
-  @layers.remove_range(family.start, family.end)
-  @renumber(family.start, @layers.size)
+  @layers.remove(family)
+  @renumber(family.start, @layers.size())
   @give_away(shown)
   closed
 }
@@ -138,10 +137,10 @@ internal fn Stack.set_frame(edit self, panel: Panel, frame: Rect, resizing: Resi
 
   // A parent comes before its children, so its clip is ready when they need it.
   for position in family.start..family.end {
-    edit node = @nodes.at(@layers[position].panel.id)
+    edit node = @nodes.at(@layers.panels[position].id)
     node.bounds = node.bounds.shifted(dx, dy)
     (moved, parent) = (node.bounds, node.parent else panic("the desktop is never moved"))
-    @layers[position].clip = moved.intersection(@layers[@node(parent).position].clip)
+    @layers.set_clip(position, moved.intersection(@layers.clip(@node(parent).position)))
   }
 
   @settle(family, shown_before, dx, dy)
@@ -163,11 +162,10 @@ fn Stack.restack(edit self, panel: Panel, gap: Int) {
   family = @family(panel)
   if family.start <= gap <= family.end { return }
   shown_before = @shown_by(family)
-  size = family.end - family.start
   if gap < family.start {
-    @layers[gap..family.end].rotate_right(size)
+    @layers.exchange(gap, family.start, family.end)
   } else {
-    @layers[family.start..gap].rotate_left(size)
+    @layers.exchange(family.start, family.end, gap)
   }
 
   @renumber(min(gap, family.start), max(gap, family.end))
@@ -242,31 +240,21 @@ internal fn Node.in_own_positions(self, take region: Region) -> Region {
   own
 }
 
-// The layers start..end.
-data Family { start: Int, end: Int }
-
-fn Stack.family(self, panel: Panel) -> Family {
-  start = @node(panel).position
-  var end = start + 1
-  while end < @layers.size and @layers[end].depth > @layers[start].depth { end += 1 }
-  Family { start, end }
-}
+fn Stack.family(self, panel: Panel) -> Family { @layers.family(@node(panel).position) }
 
 fn Stack.renumber(edit self, start: Int, end: Int) {
-  for position in start..end { @nodes.at(@layers[position].panel.id).position = position }
+  for position in start..end { @nodes.at(@layers.panels[position].id).position = position }
 }
 
 // Returns the pixels that belong to a family, going by the layers alone.
 fn Stack.shown_by(self, family: Family) -> Region {
-  eldest = @layers[family.start]
-  var shown = Region.of(eldest.clip), depth = eldest.depth
-  for layer in @layers[family.end..] {
-    // A deeper layer is inside one that has already been taken away.
-    if layer.depth > depth { continue }
-    depth = layer.depth
-    if not layer.clip.overlaps(eldest.clip) { continue }
-    shown.remove_rect(layer.clip)
-    if shown.is_empty() { break }
+  area = @layers.clip(family.start)
+  var shown = Region.of(area), next = family.end
+  while not shown.is_empty() and @layers.first_overlapping(next, area) is some(cover) {
+    shown.remove_rect(@layers.clip(cover))
+
+    // The rest of that family is inside what has just been taken away.
+    next = @layers.family(cover).end
   }
 
   shown
@@ -280,28 +268,31 @@ fn Stack.settle(edit self, family: Family, shown_before: Region, dx: Int, dy: In
   @give_away(shown_before.without(shown))
 
   var kept = Region(), rest = shown
-  for layer in reverse @layers[family.start..family.end] {
-    edit node = @nodes.at(layer.panel.id)
-    var good = replace(edit node.visible, rest.within(layer.clip))
-    rest.remove_rect(layer.clip)
+  for position in reverse family.start..family.end {
+    (panel, clip) = (@layers.panels[position], @layers.clip(position))
+    edit node = @nodes.at(panel.id)
+    var good = replace(edit node.visible, rest.within(clip))
+    rest.remove_rect(clip)
     good.remove(node.damage)
     good.shift(dx, dy)
     node.damage = node.visible.without(good)
     kept.add(node.visible.intersection(good))
-    if not node.damage.is_empty() { @damaged.add(layer.panel) }
+    if not node.damage.is_empty() { @damaged.add(panel) }
   }
 
   kept
 }
 
-// Divides an area among some layers, so that each pixel goes to the frontmost that holds it.
-fn divide(layers: [Layer], take area: Region) -> List<(Panel, Region)> {
-  var shares = List<(Panel, Region)>(), rest = take area, bounds = rest.bounds()
-  for layer in reverse layers {
-    if rest.is_empty() { break }
-    if not (layer.clip.overlaps(bounds) and rest.overlaps(layer.clip)) { continue }
-    shares.push((layer.panel, rest.within(layer.clip)))
-    rest.remove_rect(layer.clip)
+// Divides an area among the layers before `end`, so that each pixel goes to the frontmost that
+// holds it.
+fn Stack.divide(self, end: Int, take area: Region) -> List<(Panel, Region)> {
+  var shares = List<(Panel, Region)>(), rest = take area, bounds = rest.bounds(), next = end
+  while not rest.is_empty() and @layers.last_overlapping(next, bounds) is some(position) {
+    next = position
+    clip = @layers.clip(position)
+    if not rest.overlaps(clip) { continue }
+    shares.push((@layers.panels[position], rest.within(clip)))
+    rest.remove_rect(clip)
     bounds = rest.bounds()
   }
 
@@ -310,7 +301,7 @@ fn divide(layers: [Layer], take area: Region) -> List<(Panel, Region)> {
 
 // Takes an area that the family at `position` now covers from the panels that were showing it.
 fn Stack.take_from_behind(edit self, position: Int, area: Region) {
-  for (panel, share) in divide(@layers[..position], area) {
+  for (panel, share) in @divide(position, area) {
     edit node = @node(panel)
     node.visible.remove(share)
     node.damage.remove(share)
@@ -319,7 +310,7 @@ fn Stack.take_from_behind(edit self, position: Int, area: Region) {
 
 // Gives an area that a family no longer shows to the panels that are now on top there.
 fn Stack.give_away(edit self, area: Region) {
-  for (panel, share) in divide(@layers, area) { @expose(panel, share) }
+  for (panel, share) in @divide(@layers.size(), area) { @expose(panel, share) }
 }
 
 fn Stack.expose(edit self, panel: Panel, area: Region) {

@@ -1,0 +1,122 @@
+// The panels' stacking order, from back to front. Each panel is followed by the rest of its family,
+// which is all that's nested in it.
+//
+// A layer's clip is the part of its panel that's inside all of its ancestors. That's on the screen,
+// so each edge fits in 32 bits. Each edge has a list of its own, so that a search can test 16
+// layers at once.
+
+import arrays
+import masks
+import ./rect { Rect }
+import ./stack { Panel }
+
+const group_size = 16
+
+// The layers start..end.
+internal data Family { start: Int, end: Int }
+
+// The columns end with a group of blanks, so that a search can read a whole group at any layer. A
+// blank has an empty clip, and belongs to no family.
+internal type Layers { pub readonly panels: List<Panel>, columns: [List<i32>; 5] }
+
+const lefts = 0
+const tops = 1
+const rights = 2
+const bottoms = 3
+const depths = 4
+
+internal fn Layers.new() -> Layers {
+  Layers { panels: [], columns: arrays.map([0; 5], _ => blanks()) }
+}
+
+fn blanks() -> List<i32> {
+  var column = List<i32>()
+  column.reserve(2 * group_size)
+  column.grow_by(group_size, 0)
+  column
+}
+
+internal fn Layers.size(self) -> Size { @panels.size }
+
+internal fn Layers.depth(self, position: Int) -> Int { @columns[depths][position] }
+
+internal inline fn Layers.clip(self, position: Int) -> Rect {
+  Rect {
+    left: @columns[lefts][position],
+    top: @columns[tops][position],
+    right: @columns[rights][position],
+    bottom: @columns[bottoms][position],
+  }
+}
+
+internal inline fn Layers.set_clip(edit self, position: Int, clip: Rect) {
+  @columns[lefts][position] = i32(clip.left)
+  @columns[tops][position] = i32(clip.top)
+  @columns[rights][position] = i32(clip.right)
+  @columns[bottoms][position] = i32(clip.bottom)
+}
+
+internal fn Layers.insert(edit self, position: Int, panel: Panel, depth: Int, clip: Rect) {
+  @panels.insert(position, panel)
+  for edit column in @columns { column.insert(position, i32(depth)) }
+  @set_clip(position, clip)
+}
+
+internal fn Layers.remove(edit self, family: Family) {
+  @panels.remove_range(family.start, family.end)
+  for edit column in @columns { column.remove_range(family.start, family.end) }
+}
+
+// Swaps the layers start..middle with the layers middle..end.
+internal fn Layers.exchange(edit self, start: Int, middle: Int, end: Int) {
+  @panels[start..end].rotate_left(middle - start)
+  for edit column in @columns { column[start..end].rotate_left(middle - start) }
+}
+
+// Returns the family of the layer at `start`.
+internal simd fn Layers.family(self, start: Int) -> Family {
+  if start == 0 { return Family { start, end: @size() } }
+  depth = @columns[depths][start]
+  for at in start + 1..=@size() by group_size {
+    group = @columns[depths][at..at + group_size]
+    outsiders = masks.bitmask_x16(k => group[k] <= depth)
+    if outsiders != 0 {
+      return Family { start, end: at + outsiders.trailing_zeros() }
+    }
+  }
+
+  Family { start, end: @size() }
+}
+
+// Has a bit for each layer of the group from `at` whose clip overlaps an area. The area has to have
+// a pixel, and be on the screen.
+inline fn Layers.overlapping(self, at: Int, area: Rect) -> u16 {
+  end = at + group_size
+  (left, top) = (@columns[lefts][at..end], @columns[tops][at..end])
+  (right, bottom) = (@columns[rights][at..end], @columns[bottoms][at..end])
+  (x0, y0, x1, y1) = (i32(area.left), i32(area.top), i32(area.right), i32(area.bottom))
+  masks.bitmask_x16(k => (left[k] < x1) & (top[k] < y1) & (right[k] > x0) & (bottom[k] > y0))
+}
+
+// Returns the backmost layer from `start` on whose clip overlaps the area.
+internal simd fn Layers.first_overlapping(self, start: Int, area: Rect) -> Int? {
+  for at in start..@size() by group_size {
+    found = @overlapping(at, area)
+    if found != 0 { return at + found.trailing_zeros() }
+  }
+
+  none
+}
+
+// Returns the frontmost layer before `end` whose clip overlaps the area.
+internal simd fn Layers.last_overlapping(self, end: Int, area: Rect) -> Int? {
+  var at = end & -group_size
+  var found = @overlapping(at, area) & ((u16(1) << (end - at)) - 1)
+  while found == 0 {
+    if at == 0 { return none }
+    at -= group_size
+    found = @overlapping(at, area)
+  }
+
+  at + found.bit_width() - 1
+}

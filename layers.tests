@@ -1,0 +1,37 @@
+import random
+
+// Returns some layers, and the same as a plain list of depths and clips.
+fn any_layers(edit rng: random.Rng) -> (Layers, List<(Int, Rect)>) {
+  var layers = Layers(), plain = List<(Int, Rect)>()
+  panel = stack.Stack(rect.nowhere, 0).desktop()
+  for position in 0..rng.between(1, 70) {
+    above = plain.last()?.0 else -1
+    depth = if position == 0 or rng.chance(0.6) { above + 1 } else { rng.between(1, max(above, 1)) }
+    clip = any_area(edit rng).intersection(Rect(0, 0, 18, 18))
+    layers.insert(position, panel, depth, clip)
+    plain.push((depth, clip))
+  }
+
+  (layers, plain)
+}
+
+fn any_area(edit rng: random.Rng) -> Rect {
+  Rect(rng.below(20), rng.below(20), rng.between(1, 5), rng.between(1, 5))
+}
+
+test "searches find what a look at each layer would" (seed: u32) {
+  var rng = random.new(seed)
+  (layers, plain) = any_layers(edit rng)
+  area = any_area(edit rng)
+  for at in 0..=plain.size {
+    first = plain[at..].find_where(((_, clip)) => clip.overlaps(area))
+    expect layers.first_overlapping(at, area) == first.map(found => at + found)
+    last = plain[..at].find_last_where(((_, clip)) => clip.overlaps(area))
+    expect layers.last_overlapping(at, area) == last
+  }
+
+  for start, (depth, _) in plain {
+    size = plain[start + 1..].find_where(((other, _)) => other <= depth) else plain.size - start - 1
+    expect layers.family(start) == Family { start, end: start + 1 + size }
+  }
+}
