@@ -8,6 +8,7 @@
 import arrays
 import masks
 import ./rect { Rect }
+import ./region { Region }
 import ./stack { Panel }
 
 const group_size = 16
@@ -39,6 +40,10 @@ fn blanks() -> List<i32> {
 internal fn Layers.size(self) -> Size { @panels.size }
 
 internal fn Layers.depth(self, position: Int) -> Int { @columns[depths][position] }
+
+internal fn Layers.has_children(self, position: Int) -> Bool {
+  @depth(position + 1) > @depth(position)
+}
 
 internal inline fn Layers.clip(self, position: Int) -> Rect {
   Rect {
@@ -119,4 +124,26 @@ internal simd fn Layers.last_overlapping(self, end: Int, area: Rect) -> Int? {
   }
 
   at + found.bit_width() - 1
+}
+
+// Above this many rectangles, a region is too large to sweep again for each layer that covers it.
+const few_pieces = 32
+
+// Returns the part of an area that no layer from `start` on covers. The area is on the screen.
+internal fn Layers.uncovered(self, area: Rect, start: Int) -> Region {
+  var shown = Region.of(area), covers = List<Rect>(), next = start
+  while next < @size() and not shown.is_empty() {
+    cover = @first_overlapping(next, area) else break
+    if shown.rects.size <= few_pieces {
+      shown.remove_rect(@clip(cover))
+    } else {
+      covers.push(@clip(cover))
+    }
+
+    // The rest of that family is inside its clip.
+    next = @family(cover).end
+  }
+
+  if not covers.is_empty() { shown.remove(Region.of_all(covers)) }
+  shown
 }

@@ -35,3 +35,17 @@ test "searches find what a look at each layer would" (seed: u32) {
     expect layers.family(start) == Family { start, end: start + 1 + size }
   }
 }
+
+test "what's uncovered is what no layer holds, however many pieces that makes" (seed: u32) {
+  var rng = random.new(seed), layers = Layers()
+  (panel, screen) = (stack.Stack(rect.nowhere, 0).desktop(), Rect(0, 0, 30, 30))
+  layers.insert(0, panel, 0, screen)
+  var expected = Region.of(Rect(1, 2, 20, 20))
+  for position in 1..rng.below(60) {
+    clip = any_area(edit rng)
+    layers.insert(position, panel, 1, clip)
+    expected.remove_rect(clip)
+  }
+
+  expect layers.uncovered(Rect(1, 2, 20, 20), 1) == expected
+}

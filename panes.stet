@@ -170,7 +170,7 @@ pub fn Screen.content(self, panel: Panel) -> edit Content fails Problem {
 // Returns the pixels that a panel shows, measured from the screen's corner.
 pub fn Screen.visible(self, panel: Panel) -> Region fails Problem {
   @check_open(panel)
-  @stack.node(panel).visible
+  @stack.visible(panel)
 }
 
 // Says that part of a panel's picture has changed, or all of it if no area is given. The area is

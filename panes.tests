@@ -58,6 +58,20 @@ test "what an owner leaves undrawn has its background, and not what was there be
   expect screen.pixel(0, 0) == 5 and screen.pixel(1, 0) == 8
 }
 
+test "a visible area is right however many changes have gone by since it was last used" {
+  var screen = Screen(9, 3, 0)
+  back = screen.open(screen.desktop, Rect(0, 0, 6, 1), 1)
+  cover = screen.open(screen.desktop, Rect(0, 0, 2, 1), 2)
+  other = screen.open(screen.desktop, Rect(0, 2, 1, 1), 3)
+  screen.invalidate(back)
+  screen.move(cover, 4, 0)
+  for turn in 0..each(0, 14, 15, 16, 17, 40) { screen.move(other, 1 + turn % 2, 2) }
+  _ = picture(edit screen)
+  expect screen.visible(back) == Region.of(Rect(0, 0, 4, 1))
+  screen.invalidate(back)
+  expect requests(edit screen) == [(1, Rect(0, 0, 4, 1))]
+}
+
 data Jammed {}
 
 test "a repaint that fails is finished by the next" {

@@ -59,6 +59,25 @@ internal fn Rect.common_part(self, other: Rect) -> Rect {
   }
 }
 
+// Whether every pixel of the other is in this one.
+internal fn Rect.covers(self, other: Rect) -> Bool {
+  other.is_empty()
+    or (@left <= other.left)
+      & (@top <= other.top)
+      & (other.right <= @right)
+      & (other.bottom <= @bottom)
+}
+
+// Returns the smallest rectangle that holds both, which mustn't be empty.
+internal fn Rect.hull(self, other: Rect) -> Rect {
+  Rect {
+    left: min(@left, other.left),
+    top: min(@top, other.top),
+    right: max(@right, other.right),
+    bottom: max(@bottom, other.bottom),
+  }
+}
+
 pub fn Rect.shifted(self, dx: Int, dy: Int) -> Rect {
   Rect { left: @left + dx, top: @top + dy, right: @right + dx, bottom: @bottom + dy }
 }

@@ -17,6 +17,15 @@ pub fn Region.of(rect: Rect) -> Region {
   if rect.is_empty() { Region() } else { Region { rects: [rect] } }
 }
 
+// Returns the pixels that are in any of the areas. They're merged in pairs, so that no large region
+// is swept once for each.
+internal fn Region.of_all(areas: [Rect]) -> Region {
+  if areas.size <= 1 { return Region.of(areas.first() else rect.nowhere) }
+  var all = Region.of_all(areas[..areas.size / 2])
+  all.add(Region.of_all(areas[areas.size / 2..]))
+  all
+}
+
 pub fn Region.is_empty(self) -> Bool { @rects.is_empty() }
 
 pub fn Region.area(self) -> Int { @rects.sum(rect => rect.area()) }

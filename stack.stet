@@ -1,11 +1,12 @@
 // The panels in stacking order, and which pixels each one shows and has to redraw. Nothing here
 // touches a pixel, and everything is in the screen's positions unless it says otherwise.
 //
-// The visible regions always divide the screen between them. A change to a panel only works out
-// which pixels its family (the panel and all that's nested in it) has won and lost, and passes
-// those from or to the other panels. The rest of the screen is never looked at again.
+// A change to a panel only works out which pixels its family (the panel and all that's nested in
+// it) has won and lost, and passes those on as damage. The visible regions that it has put in doubt
+// are brought up to date when they're next needed, since most change again before that.
 
 import idmap { Id, IdMap }
+import ./changes { Changes }
 import ./framebuffer { Color, Length }
 import ./layers { Family, Layers }
 import ./rect { Rect }
@@ -30,9 +31,11 @@ internal data Node {
   // The whole panel, including what's cut off or covered.
   bounds: Rect,
   background: Color,
-  // Where this panel is the topmost one, so its children are left out.
+  // Where this panel was the topmost one after `changes_seen` changes, so its children are left
+  // out.
   visible: Region = Region(),
-  // The part of `visible` that doesn't yet show the right picture.
+  changes_seen: Int,
+  // The part of the panel that's visible now, and doesn't yet show the right picture.
   damage: Region = Region(),
 }
 
@@ -42,6 +45,7 @@ internal type Stack {
   nodes: IdMap<Node>,
   // Has every panel with damage, and maybe some whose damage has since been covered.
   damaged: Set<Panel>,
+  changes: Changes = Changes(),
 }
 
 internal fn Stack.new(screen: Rect, background: Color) -> Stack {
@@ -53,6 +57,7 @@ internal fn Stack.new(screen: Rect, background: Color) -> Stack {
     bounds: screen,
     background,
     visible: all,
+    changes_seen: 0,
     damage: all,
   })
 
@@ -89,13 +94,17 @@ internal fn Stack.open(edit self, parent: Panel, frame: Rect, background: Color)
   (outer, corner) = (@node(parent).position, @node(parent).bounds)
   position = @family(parent).end
   bounds = frame.shifted(corner.left, corner.top)
-  panel = Panel { id: @nodes.add(Node { position, parent, bounds, background }) }
+  panel = Panel {
+    id: @nodes.add(Node { position, parent, bounds, background, changes_seen: @changes.count }),
+  }
+
   clip = bounds.intersection(@layers.clip(outer))
   @layers.insert(position, panel, @layers.depth(outer) + 1, clip)
   @renumber(position, @layers.size())
 
-  shown = @shown_by(@family(panel))
-  @take_from_behind(position, shown)
+  @changes.add(clip)
+  shown = @layers.uncovered(clip, position + 1)
+  @cover_damage(position, shown)
   @expose(panel, shown)
   panel
 }
@@ -104,6 +113,7 @@ internal fn Stack.open(edit self, parent: Panel, frame: Rect, background: Color)
 internal fn Stack.close(edit self, panel: Panel) -> List<Panel> {
   family = @family(panel)
   shown = @shown_by(family)
+  @changes.add(@layers.clip(family.start))
   closed = copy @layers.panels[family.start..family.end]
   for each in closed {
     _ = @nodes.remove(each.id)
@@ -112,7 +122,7 @@ internal fn Stack.close(edit self, panel: Panel) -> List<Panel> {
 
   @layers.remove(family)
   @renumber(family.start, @layers.size())
-  @give_away(shown)
+  @give_away(family.start, shown)
   closed
 }
 
@@ -128,10 +138,13 @@ internal fn Stack.frame(self, panel: Panel) -> Rect {
 internal fn Stack.set_frame(edit self, panel: Panel, frame: Rect, resizing: Resizing) -> Region {
   before = @frame(panel)
   (dx, dy) = (frame.left - before.left, frame.top - before.top)
-  for area in spoiled_by_resizing(before, frame, resizing) { @invalidate(panel, area) }
+  if before.width() != frame.width() or before.height() != frame.height() {
+    for area in spoiled_by_resizing(before, frame, resizing) { @invalidate(panel, area) }
+  }
 
   family = @family(panel)
   shown_before = @shown_by(family)
+  @changes.add(@layers.clip(family.start))
   edit bounds = @node(panel).bounds
   bounds = Rect(bounds.left, bounds.top, frame.width(), frame.height())
 
@@ -139,11 +152,12 @@ internal fn Stack.set_frame(edit self, panel: Panel, frame: Rect, resizing: Resi
   for position in family.start..family.end {
     edit node = @nodes.at(@layers.panels[position].id)
     node.bounds = node.bounds.shifted(dx, dy)
+    node.damage.shift(dx, dy)
     (moved, parent) = (node.bounds, node.parent else panic("the desktop is never moved"))
     @layers.set_clip(position, moved.intersection(@layers.clip(@node(parent).position)))
   }
 
-  @settle(family, shown_before, dx, dy)
+  @settle(family, family.start, shown_before, dx, dy)
 }
 
 // Puts a panel's family in front of `behind`'s. That's a sibling, or for the very front, the
@@ -169,7 +183,7 @@ fn Stack.restack(edit self, panel: Panel, gap: Int) {
   }
 
   @renumber(min(gap, family.start), max(gap, family.end))
-  _ = @settle(@family(panel), shown_before, 0, 0)
+  _ = @settle(@family(panel), max(gap, family.end), shown_before, 0, 0)
 }
 
 // Returns the two parts of a picture, in its own positions, that a resize can't keep.
@@ -193,18 +207,15 @@ fn spoiled_by_resizing(before: Rect, after: Rect, resizing: Resizing) -> [Rect; 
 
 // The area is in the panel's own positions.
 internal fn Stack.invalidate(edit self, panel: Panel, area: Rect) {
-  edit node = @nodes.at(panel.id)
-  changed = node.visible.within(node.on_screen(area))
-  if changed.is_empty() { return }
-  node.damage.add(changed)
-  @damaged.add(panel)
+  changed = @visible_in(panel, area)
+  if not changed.is_empty() { @expose(panel, changed) }
 }
 
 // Moves the picture inside an area of a panel, which is in the panel's own positions. Returns the
 // pixels that the caller has to copy, as `set_frame` does.
 internal fn Stack.scroll(edit self, panel: Panel, area: Rect, dx: Int, dy: Int) -> Region {
+  view = @visible_in(panel, area)
   edit node = @nodes.at(panel.id)
-  view = node.visible.within(node.on_screen(area))
   var good = view.without(node.damage)
   good.shift(dx, dy)
   node.damage.remove(view)
@@ -246,76 +257,115 @@ fn Stack.renumber(edit self, start: Int, end: Int) {
   for position in start..end { @nodes.at(@layers.panels[position].id).position = position }
 }
 
-// Returns the pixels that belong to a family, going by the layers alone.
+// Returns the pixels that belong to a family.
 fn Stack.shown_by(self, family: Family) -> Region {
-  area = @layers.clip(family.start)
-  var shown = Region.of(area), next = family.end
-  while not shown.is_empty() and @layers.first_overlapping(next, area) is some(cover) {
-    shown.remove_rect(@layers.clip(cover))
-
-    // The rest of that family is inside what has just been taken away.
-    next = @layers.family(cover).end
-  }
-
-  shown
+  @layers.uncovered(@layers.clip(family.start), family.end)
 }
 
-// Brings every region up to date after a family's layers have changed, and its pictures have moved
-// by dx and dy. Returns where its good pixels now belong.
-fn Stack.settle(edit self, family: Family, shown_before: Region, dx: Int, dy: Int) -> Region {
-  shown = @shown_by(family)
-  @take_from_behind(family.start, shown.without(shown_before))
-  @give_away(shown_before.without(shown))
+// Returns the pixels where a panel is the topmost one.
+internal fn Stack.visible(self, panel: Panel) -> Region {
+  node = @node(panel)
+  doubtful = @changes.since(node.changes_seen, @layers.clip(node.position))
+  var visible = copy node.visible
+  refresh(edit visible, @layers, node.position, doubtful)
+  visible
+}
 
-  var kept = Region(), rest = shown
-  for position in reverse family.start..family.end {
-    (panel, clip) = (@layers.panels[position], @layers.clip(position))
-    edit node = @nodes.at(panel.id)
-    var good = replace(edit node.visible, rest.within(clip))
-    rest.remove_rect(clip)
-    good.remove(node.damage)
-    good.shift(dx, dy)
-    node.damage = node.visible.without(good)
-    kept.add(node.visible.intersection(good))
-    if not node.damage.is_empty() { @damaged.add(panel) }
+// Returns the visible part of an area, which is in the panel's own positions.
+fn Stack.visible_in(edit self, panel: Panel, own_area: Rect) -> Region {
+  edit node = @nodes.at(panel.id)
+  clip = @layers.clip(node.position)
+  area = node.on_screen(own_area).intersection(clip)
+  if area.is_empty() { return Region() }
+  doubtful = @changes.since(node.changes_seen, clip)
+
+  // Children can cut a region into a great many pieces, so it isn't worked out for the sake of a
+  // few.
+  if not area.covers(doubtful) and @layers.has_children(node.position) {
+    if not area.overlaps(doubtful) { return node.visible.within(area) }
+    return @layers.uncovered(area, node.position + 1)
   }
 
+  refresh(edit node.visible, @layers, node.position, doubtful)
+  node.changes_seen = @changes.count
+  node.visible.within(area)
+}
+
+// Works out the doubtful part of a layer's visible region again. If the layer's clip has changed,
+// all of the new one is doubtful.
+fn refresh(edit visible: Region, order: Layers, position: Int, doubtful: Rect) {
+  if doubtful == order.clip(position) {
+    visible = order.uncovered(doubtful, position + 1)
+  } else if not doubtful.is_empty() {
+    visible.remove_rect(doubtful)
+    visible.add(order.uncovered(doubtful, position + 1))
+  }
+}
+
+// Works out the damage after a family's layers have changed, and its pictures and their damage have
+// moved by dx and dy. What it has lost goes to the layers before `heirs_end`. Returns where its
+// good pixels now belong.
+//
+// A pixel of the family's picture that shows both before and after belongs to the same member, so
+// members that are still showing what they did needn't be looked at.
+fn Stack.settle(
+  edit self,
+  family: Family,
+  heirs_end: Int,
+  take shown_before: Region,
+  dx: Int,
+  dy: Int,
+) -> Region {
+  @changes.add(@layers.clip(family.start))
+  shown = @shown_by(family)
+  had_damage = not @damaged.is_empty()
+  if had_damage { @cover_damage(family.start, shown.without(shown_before)) }
+  @give_away(heirs_end, shown_before.without(shown))
+
+  var moved = take shown_before
+  moved.shift(dx, dy)
+  var kept = shown.intersection(moved)
+  if had_damage {
+    for position in family.start..family.end {
+      edit node = @nodes.at(@layers.panels[position].id)
+      if node.damage.is_empty() { continue }
+      node.damage = node.damage.intersection(shown)
+      kept.remove(node.damage)
+    }
+  }
+
+  @give_away(family.end, shown.without(moved))
   kept
 }
 
 // Divides an area among the layers before `end`, so that each pixel goes to the frontmost that
 // holds it.
-fn Stack.divide(self, end: Int, take area: Region) -> List<(Panel, Region)> {
-  var shares = List<(Panel, Region)>(), rest = take area, bounds = rest.bounds(), next = end
-  while not rest.is_empty() and @layers.last_overlapping(next, bounds) is some(position) {
-    next = position
-    clip = @layers.clip(position)
+inline fn divide(order: Layers, end: Int, take area: Region, receive: fn(Panel, Region)) {
+  var rest = take area, next = end
+  bounds = rest.bounds()
+  while not rest.is_empty() {
+    next = order.last_overlapping(next, bounds) else panic("the desktop holds every pixel")
+    clip = order.clip(next)
     if not rest.overlaps(clip) { continue }
-    shares.push((@layers.panels[position], rest.within(clip)))
+    receive(order.panels[next], rest.within(clip))
     rest.remove_rect(clip)
-    bounds = rest.bounds()
-  }
-
-  shares
-}
-
-// Takes an area that the family at `position` now covers from the panels that were showing it.
-fn Stack.take_from_behind(edit self, position: Int, area: Region) {
-  for (panel, share) in @divide(position, area) {
-    edit node = @node(panel)
-    node.visible.remove(share)
-    node.damage.remove(share)
   }
 }
 
-// Gives an area that a family no longer shows to the panels that are now on top there.
-fn Stack.give_away(edit self, area: Region) {
-  for (panel, share) in @divide(@layers.size(), area) { @expose(panel, share) }
+// Takes an area that the family at `position` has just covered out of the damage behind it.
+fn Stack.cover_damage(edit self, position: Int, take area: Region) {
+  divide(@layers, position, area, (panel, share) => @nodes.at(panel.id).damage.remove(share))
+}
+
+// Damages an area in the layers before `end` that are now on top there.
+fn Stack.give_away(edit self, end: Int, take area: Region) {
+  divide(@layers, end, area, (panel, share) => {
+    @nodes.at(panel.id).damage.add(share)
+    @damaged.add(panel)
+  })
 }
 
 fn Stack.expose(edit self, panel: Panel, area: Region) {
-  edit node = @node(panel)
-  node.visible.add(area)
-  node.damage.add(area)
+  @node(panel).damage.add(area)
   @damaged.add(panel)
 }
