@@ -9,7 +9,7 @@ import arrays
 import masks
 import ./rect { Rect }
 import ./region { Region }
-import ./stack { Panel }
+import ./stack { Slot }
 
 const group_size = 16
 
@@ -18,17 +18,16 @@ internal data Family { start: Int, end: Int }
 
 // The columns end with a group of blanks, so that a search can read a whole group at any layer. A
 // blank has an empty clip, and belongs to no family.
-internal type Layers { pub readonly panels: List<Panel>, columns: [List<i32>; 5] }
+internal type Layers { columns: [List<i32>; 6] }
 
 const lefts = 0
 const tops = 1
 const rights = 2
 const bottoms = 3
 const depths = 4
+const slot_column = 5
 
-internal fn Layers.new() -> Layers {
-  Layers { panels: [], columns: arrays.map([0; 5], _ => blanks()) }
-}
+internal fn Layers.new() -> Layers { Layers { columns: arrays.map([0; 6], _ => blanks()) } }
 
 fn blanks() -> List<i32> {
   var column = List<i32>()
@@ -37,7 +36,11 @@ fn blanks() -> List<i32> {
   column
 }
 
-internal fn Layers.size(self) -> Size { @panels.size }
+internal fn Layers.size(self) -> Int { @columns[lefts].size - group_size }
+
+internal fn Layers.slot(self, position: Int) -> Slot { @columns[slot_column][position] }
+
+internal fn Layers.slots(self, start: Int, end: Int) -> [Slot] { @columns[slot_column][start..end] }
 
 internal fn Layers.depth(self, position: Int) -> Int { @columns[depths][position] }
 
@@ -61,20 +64,19 @@ internal inline fn Layers.set_clip(edit self, position: Int, clip: Rect) {
   @columns[bottoms][position] = i32(clip.bottom)
 }
 
-internal fn Layers.insert(edit self, position: Int, panel: Panel, depth: Int, clip: Rect) {
-  @panels.insert(position, panel)
-  for edit column in @columns { column.insert(position, i32(depth)) }
+internal fn Layers.insert(edit self, position: Int, slot: Slot, depth: Int, clip: Rect) {
+  for edit column in @columns { column.insert(position, 0) }
+  @columns[slot_column][position] = slot
+  @columns[depths][position] = i32(depth)
   @set_clip(position, clip)
 }
 
 internal fn Layers.remove(edit self, family: Family) {
-  @panels.remove_range(family.start, family.end)
   for edit column in @columns { column.remove_range(family.start, family.end) }
 }
 
 // Swaps the layers start..middle with the layers middle..end.
 internal fn Layers.exchange(edit self, start: Int, middle: Int, end: Int) {
-  @panels[start..end].rotate_left(middle - start)
   for edit column in @columns { column[start..end].rotate_left(middle - start) }
 }
 

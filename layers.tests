@@ -3,12 +3,11 @@ import random
 // Returns some layers, and the same as a plain list of depths and clips.
 fn any_layers(edit rng: random.Rng) -> (Layers, List<(Int, Rect)>) {
   var layers = Layers(), plain = List<(Int, Rect)>()
-  panel = stack.Stack(rect.nowhere, 0).desktop()
   for position in 0..rng.between(1, 70) {
     above = plain.last()?.0 else -1
     depth = if position == 0 or rng.chance(0.6) { above + 1 } else { rng.between(1, max(above, 1)) }
     clip = any_area(edit rng).intersection(Rect(0, 0, 18, 18))
-    layers.insert(position, panel, depth, clip)
+    layers.insert(position, i32(position), depth, clip)
     plain.push((depth, clip))
   }
 
@@ -38,12 +37,11 @@ test "searches find what a look at each layer would" (seed: u32) {
 
 test "what's uncovered is what no layer holds, however many pieces that makes" (seed: u32) {
   var rng = random.new(seed), layers = Layers()
-  (panel, screen) = (stack.Stack(rect.nowhere, 0).desktop(), Rect(0, 0, 30, 30))
-  layers.insert(0, panel, 0, screen)
+  layers.insert(0, 0, 0, Rect(0, 0, 30, 30))
   var expected = Region.of(Rect(1, 2, 20, 20))
   for position in 1..rng.below(60) {
     clip = any_area(edit rng)
-    layers.insert(position, panel, 1, clip)
+    layers.insert(position, i32(position), 1, clip)
     expected.remove_rect(clip)
   }
 

@@ -10,7 +10,7 @@ import ./framebuffer { Framebuffer }
 import ./pointer
 import ./rect
 import ./region
-import ./stack { Node, Stack }
+import ./stack { Slot, Stack }
 
 pub type Action = pointer.Action
 pub type Button = pointer.Button
@@ -58,7 +58,8 @@ pub type Screen<Content: Owned> {
   // The panel that holds the grab, if any.
   pub readonly grabber: Panel? = none,
   stack: Stack,
-  contents: Map<Panel, Content>,
+  // For each slot, the content of the panel that's in it.
+  contents: List<Content?>,
   framebuffer: Framebuffer,
 }
   // Nothing else ends a grab, or hands it to another panel. `content` is listed only because it
@@ -75,10 +76,14 @@ pub fn Screen.new(
   background: Color = 0,
 ) -> Screen<Content> {
   panels = Stack(Rect(0, 0, width, height), background)
-  desktop = panels.desktop()
-  var contents = Map<Panel, Content>()
-  contents[desktop] = content
-  Screen { desktop, stack: panels, contents, framebuffer: Framebuffer(width, height) }
+  var contents = List<Content?>()
+  contents.push(content)
+  Screen {
+    desktop: panels.panel(0),
+    stack: panels,
+    contents,
+    framebuffer: Framebuffer(width, height),
+  }
 }
 
 // Opens a panel inside `parent`, in front of its other children. The frame is measured from the
@@ -92,9 +97,9 @@ pub fn Screen.open(
 ) -> Panel fails Problem {
   @check_open(parent)
   check_frame(frame)
-  panel = @stack.open(parent, frame, background)
-  @contents[panel] = content
-  panel
+  slot = @stack.open(parent.slot, frame, background)
+  if slot < @contents.size { @contents[slot] = content } else { @contents.push(content) }
+  @stack.panel(slot)
 }
 
 // Closes a panel and all that's nested in it, and drops their contents. If one of them holds the
@@ -104,7 +109,7 @@ pub fn Screen.close(edit self, panel: Panel) fails Problem {
     == if old @grabber is some(holder) and (fails or @is_open(holder)) { holder } else { none }
 
   _ = @parent_of(panel)
-  for closed in @stack.close(panel) { _ = @contents.swap_remove(closed) }
+  for closed in @stack.close(panel.slot) { @contents[closed] = none }
   if @grabber is some(holder) and not @is_open(holder) { @grabber = none }
 }
 
@@ -132,31 +137,31 @@ pub fn Screen.set_frame(edit self, panel: Panel, frame: Rect, resizing: Resizing
     fails Problem {
   _ = @parent_of(panel)
   check_frame(frame)
-  before = @stack.frame(panel)
-  kept = @stack.set_frame(panel, frame, resizing)
+  before = @stack.frame(panel.slot)
+  kept = @stack.set_frame(panel.slot, frame, resizing)
   @framebuffer.slide(kept, frame.left - before.left, frame.top - before.top)
 }
 
 // Puts a panel in front of its parent's other children.
 pub fn Screen.raise(edit self, panel: Panel) fails Problem {
-  @stack.place_after(panel, @parent_of(panel))
+  @stack.place_after(panel.slot, @parent_of(panel))
 }
 
 // Puts a panel behind its parent's other children.
 pub fn Screen.lower(edit self, panel: Panel) fails Problem {
-  @stack.place_first(panel, @parent_of(panel))
+  @stack.place_first(panel.slot, @parent_of(panel))
 }
 
 // Puts a panel directly in front of another that has the same parent.
 pub fn Screen.place_above(edit self, panel: Panel, sibling: Panel) fails Problem {
   if @parent_of(panel) != @parent_of(sibling) or panel == sibling { fail :not_sibling }
-  @stack.place_after(panel, sibling)
+  @stack.place_after(panel.slot, sibling.slot)
 }
 
 // Returns where a panel is, measured from its parent's corner.
 pub fn Screen.frame(self, panel: Panel) -> Rect fails Problem {
   @check_open(panel)
-  @stack.frame(panel)
+  @stack.frame(panel.slot)
 }
 
 pub fn Screen.is_open(self, panel: Panel) -> Bool { @stack.has(panel) }
@@ -164,20 +169,21 @@ pub fn Screen.is_open(self, panel: Panel) -> Bool { @stack.has(panel) }
 // Returns the content itself, to read or edit. After an edit that changes how the panel looks, call
 // `invalidate`.
 pub fn Screen.content(self, panel: Panel) -> edit Content fails Problem {
-  @contents.get(panel) else fail :closed
+  @check_open(panel)
+  @contents[panel.slot] else panic("an open panel has content")
 }
 
 // Returns the pixels that a panel shows, measured from the screen's corner.
 pub fn Screen.visible(self, panel: Panel) -> Region fails Problem {
   @check_open(panel)
-  @stack.visible(panel)
+  @stack.visible(panel.slot)
 }
 
 // Says that part of a panel's picture has changed, or all of it if no area is given. The area is
 // measured from the panel's corner.
 pub fn Screen.invalidate(edit self, panel: Panel, area: Rect = rect.everywhere) fails Problem {
   @check_open(panel)
-  @stack.invalidate(panel, area)
+  @stack.invalidate(panel.slot, area)
 }
 
 // Says that the picture inside an area of a panel has moved by dx and dy, as a log or a chart does.
@@ -186,7 +192,7 @@ pub fn Screen.invalidate(edit self, panel: Panel, area: Rect = rect.everywhere) 
 pub fn Screen.scroll(edit self, panel: Panel, area: Rect, dx: Coordinate, dy: Coordinate)
     fails Problem {
   @check_open(panel)
-  @framebuffer.slide(@stack.scroll(panel, area, dx, dy), dx, dy)
+  @framebuffer.slide(@stack.scroll(panel.slot, area, dx, dy), dx, dy)
 }
 
 // Brings the framebuffer up to date. For each panel that has damage, it fills the damage with the
@@ -194,11 +200,10 @@ pub fn Screen.scroll(edit self, panel: Panel, area: Rect, dx: Coordinate, dy: Co
 // panel, and goes on to those that were left.
 pub fn Screen.repaint<Content: Owned, E>(edit self, draw: fn(Content, edit Canvas) fails E)
     fails E {
-  @stack.repair((panel, node) => {
-    content = @contents.get(panel) else panic("an open panel has content")
-    damage = node.in_own_positions(node.damage)
-    canvas.lend(edit @framebuffer, node.bounds, damage, (edit surface) => {
-      surface.fill(surface.bounds, node.background)
+  @stack.repair((slot, bounds, background, damage) => {
+    content = @contents[slot] else panic("an open panel has content")
+    canvas.lend(edit @framebuffer, bounds, damage, (edit surface) => {
+      surface.fill(surface.bounds, background)
       draw(content, edit surface)
     })
   })
@@ -215,7 +220,7 @@ pub fn Screen.route(self, event: PointerEvent) -> Delivery? {
   claim if result is some(delivery) { delivery.action == event.action }
 
   panel = try (@grabber else @panel_at(event.x, event.y))
-  bounds = @stack.node(panel).bounds
+  bounds = @stack.bounds(panel.slot)
   Delivery { panel, x: event.x - bounds.left, y: event.y - bounds.top, action: event.action }
 }
 
@@ -254,9 +259,9 @@ fn Screen.check_open(self, panel: Panel) fails Problem {
   if not @is_open(panel) { fail :closed }
 }
 
-fn Screen.parent_of(self, panel: Panel) -> Panel fails Problem {
+fn Screen.parent_of(self, panel: Panel) -> Slot fails Problem {
   @check_open(panel)
-  @stack.node(panel).parent else fail :is_desktop
+  @stack.parent(panel.slot) else fail :is_desktop
 }
 
 fn check_frame(frame: Rect) fails Problem {

@@ -34,7 +34,7 @@ test "closing a panel closes its children, and only what it uncovers is redrawn"
   screen.close(front)
   expect requests(edit screen) == [(0, Rect(4, 1, 1, 2)), (1, Rect(2, 1, 1, 2))]
   expect requests(edit screen).is_empty()
-  expect not screen.is_open(child) and screen.contents.size == 2
+  expect not screen.is_open(child) and screen.contents.count(content => content is not none) == 2
 }
 
 test "a change that's hidden costs nothing" {
@@ -83,6 +83,14 @@ test "a repaint that fails is finished by the next" {
   }) fails Jammed {}
 
   expect picture(edit screen) == ["012"]
+}
+
+test "a repaint that fails leaves the damage where it was on the screen" {
+  var screen = Screen(5, 2, 0)
+  panel = screen.open(screen.desktop, Rect(1, 1, 2, 1), 1)
+  expect screen.repaint((digit, edit _) => if digit == 1 { fail Jammed {} }) fails Jammed {}
+  screen.move(panel, 2, 1)
+  expect requests(edit screen) == [(0, Rect(1, 1, 1, 1)), (1, Rect(0, 0, 2, 1))]
 }
 
 test "a closed panel isn't mistaken for a later one" {

@@ -28,6 +28,9 @@ internal fn Region.of_all(areas: [Rect]) -> Region {
 
 pub fn Region.is_empty(self) -> Bool { @rects.is_empty() }
 
+// Keeps the memory, for the next use.
+internal fn Region.clear(edit self) { @rects.clear() }
+
 pub fn Region.area(self) -> Int { @rects.sum(rect => rect.area()) }
 
 // Returns the smallest rectangle that holds the region.

@@ -5,15 +5,19 @@
 // it) has won and lost, and passes those on as damage. The visible regions that it has put in doubt
 // are brought up to date when they're next needed, since most change again before that.
 
-import idmap { Id, IdMap }
+import ./backlog { Backlog }
 import ./changes { Changes }
 import ./framebuffer { Color, Length }
 import ./layers { Family, Layers }
 import ./rect { Rect }
 import ./region { Region }
 
+// Where all that's known of an open panel is kept, in each of several lists. It's used again once
+// that panel is closed. The desktop's is 0.
+internal type Slot = i32
+
 // Refers to a panel of the screen that opened it. Once that panel is closed, it refers to nothing.
-pub type Panel { id: Id<Node> }
+pub type Panel { internal readonly slot: Slot, generation: u32 }
 
 Panel is Equal
 
@@ -24,100 +28,131 @@ Panel is Equal
 // or bottom) that moved.
 pub type Resizing = redraw_all | keep_corner(Length)
 
-internal data Node {
-  // The panel's index in the layers.
-  position: Int,
-  parent: Panel?,
+data Node {
+  // Counts the panels that the slot has had.
+  generation: u32,
+  is_open: Bool,
+  parent: Slot,
+  background: Color,
   // The whole panel, including what's cut off or covered.
   bounds: Rect,
-  background: Color,
   // Where this panel was the topmost one after `changes_seen` changes, so its children are left
   // out.
-  visible: Region = Region(),
+  visible: Region,
   changes_seen: Int,
-  // The part of the panel that's visible now, and doesn't yet show the right picture.
-  damage: Region = Region(),
 }
 
 internal type Stack {
-  // The desktop is first.
-  layers: Layers,
-  nodes: IdMap<Node>,
-  // Has every panel with damage, and maybe some whose damage has since been covered.
-  damaged: Set<Panel>,
+  layers: Layers = Layers(),
+  // For each slot, its node and its position in the layers. The positions are kept apart, since
+  // many change at once.
+  nodes: List<Node> = [],
+  positions: List<i32> = [],
+  free_slots: List<Slot> = [],
+  // The part of each panel that's visible now, and doesn't yet show the right picture.
+  backlog: Backlog = Backlog(),
   changes: Changes = Changes(),
 }
 
 internal fn Stack.new(screen: Rect, background: Color) -> Stack {
-  var nodes = IdMap<Node>.new()
-  all = Region.of(screen)
-  id = nodes.add(Node {
-    position: 0,
-    parent: none,
-    bounds: screen,
-    background,
-    visible: all,
-    changes_seen: 0,
-    damage: all,
-  })
-
-  desktop = Panel { id }
-  var order = Layers()
-  order.insert(0, desktop, 0, screen.intersection(screen))
-  Stack { layers: order, nodes, damaged: Set.of([desktop]) }
+  var stack = Stack {}
+  stack.add_layer(0, 0, screen, screen.intersection(screen), background)
+  stack.backlog.add(0, Region.of(screen))
+  stack
 }
 
-internal fn Stack.desktop(self) -> Panel { @layers.panels[0] }
+internal fn Stack.has(self, panel: Panel) -> Bool {
+  @nodes.get(panel.slot) is some(node) and node.is_open and node.generation == panel.generation
+}
 
-internal fn Stack.has(self, panel: Panel) -> Bool { @nodes.has(panel.id) }
+// This and the methods below take only slots that are in use.
+internal fn Stack.panel(self, slot: Slot) -> Panel {
+  Panel { slot, generation: @nodes[slot].generation }
+}
 
-// This and the methods below take only panels that are open.
-internal fn Stack.node(self, panel: Panel) -> edit Node { @nodes.at(panel.id) }
+internal fn Stack.parent(self, slot: Slot) -> Slot? {
+  if slot == 0 { none } else { @nodes[slot].parent }
+}
+
+internal fn Stack.bounds(self, slot: Slot) -> Rect { @nodes[slot].bounds }
 
 // Returns the topmost panel at a position, or none if that's off the screen.
 internal fn Stack.panel_at(self, x: Int, y: Int) -> Panel? {
   tested claim (result is none)
     == every position in 0..@layers.size() { not @layers.clip(position).contains(x, y) }
-  tested claim every position, panel in @layers.panels {
+  tested claim every position in 0..@layers.size() {
     if @layers.clip(position).contains(x, y)
         and every front in position + 1..@layers.size() { not @layers.clip(front).contains(x, y) } {
-      result == panel
+      result == @panel(@layers.slot(position))
     }
   }
 
   if not (0 <= x < i32.max_value() and 0 <= y < i32.max_value()) { return none }
-  @layers.panels[try @layers.last_overlapping(@layers.size(), Rect(x, y, 1, 1))]
+  @panel(@layers.slot(try @layers.last_overlapping(@layers.size(), Rect(x, y, 1, 1))))
 }
 
 // Opens a panel in front of its parent's other children. The frame is in the parent's positions.
-internal fn Stack.open(edit self, parent: Panel, frame: Rect, background: Color) -> Panel {
-  (outer, corner) = (@node(parent).position, @node(parent).bounds)
-  position = @family(parent).end
+internal fn Stack.open(edit self, parent: Slot, frame: Rect, background: Color) -> Slot {
+  corner = @bounds(parent)
   bounds = frame.shifted(corner.left, corner.top)
-  panel = Panel {
-    id: @nodes.add(Node { position, parent, bounds, background, changes_seen: @changes.count }),
+  clip = bounds.intersection(@layers.clip(@positions[parent]))
+  position = @family(parent).end
+  slot = @add_layer(position, parent, bounds, clip, background)
+  shown = @layers.uncovered(clip, position + 1)
+  if @backlog.size > 0 { @cover_damage(position, shown) }
+  @backlog.add(slot, shown)
+  slot
+}
+
+fn Stack.add_layer(
+  edit self,
+  position: Int,
+  parent: Slot,
+  bounds: Rect,
+  clip: Rect,
+  background: Color,
+) -> ignorable Slot {
+  var node = Node {
+    generation: 0,
+    is_open: true,
+    parent,
+    background,
+    bounds,
+    visible: Region(),
+    changes_seen: @changes.count,
   }
 
-  clip = bounds.intersection(@layers.clip(outer))
-  @layers.insert(position, panel, @layers.depth(outer) + 1, clip)
-  @renumber(position, @layers.size())
+  slot = @free_slots.pop() else i32(@nodes.size)
+  if slot < @nodes.size {
+    node.generation = @nodes[slot].generation + 1
+    @nodes[slot] = node
+  } else {
+    @nodes.push(node)
+    @positions.push(0)
+    @backlog.add_slot()
+  }
 
+  depth = if position == 0 { 0 } else { @layers.depth(@positions[parent]) + 1 }
+  @layers.insert(position, slot, depth, clip)
+  @renumber(position, @layers.size())
   @changes.add(clip)
-  shown = @layers.uncovered(clip, position + 1)
-  @cover_damage(position, shown)
-  @expose(panel, shown)
-  panel
+  slot
 }
 
 // Closes a panel with its family, and returns them all.
-internal fn Stack.close(edit self, panel: Panel) -> List<Panel> {
-  family = @family(panel)
+internal fn Stack.close(edit self, slot: Slot) -> List<Slot> {
+  family = @family(slot)
   shown = @shown_by(family)
   @changes.add(@layers.clip(family.start))
-  closed = copy @layers.panels[family.start..family.end]
+  closed = copy @layers.slots(family.start, family.end)
   for each in closed {
-    _ = @nodes.remove(each.id)
-    _ = @damaged.swap_remove(each)
+    edit node = @nodes[each]
+    node.is_open = false
+    node.visible = Region()
+    @backlog.forget(each)
+
+    // A slot whose generations have run out is retired, so that no old Panel comes back to life.
+    if node.generation < u32.max_value() { @free_slots.push(each) }
   }
 
   @layers.remove(family)
@@ -127,34 +162,33 @@ internal fn Stack.close(edit self, panel: Panel) -> List<Panel> {
 }
 
 // Returns the panel's frame, in its parent's positions.
-internal fn Stack.frame(self, panel: Panel) -> Rect {
-  node = @node(panel)
-  corner = @node(node.parent else return node.bounds).bounds
-  node.bounds.shifted(-corner.left, -corner.top)
+internal fn Stack.frame(self, slot: Slot) -> Rect {
+  corner = @bounds(@parent(slot) else return @bounds(slot))
+  @bounds(slot).shifted(-corner.left, -corner.top)
 }
 
 // Moves a panel with its family, and resizes it. Returns the pixels that are still good once
 // they've been copied from where they were, which the caller has to do.
-internal fn Stack.set_frame(edit self, panel: Panel, frame: Rect, resizing: Resizing) -> Region {
-  before = @frame(panel)
+internal fn Stack.set_frame(edit self, slot: Slot, frame: Rect, resizing: Resizing) -> Region {
+  before = @frame(slot)
   (dx, dy) = (frame.left - before.left, frame.top - before.top)
   if before.width() != frame.width() or before.height() != frame.height() {
-    for area in spoiled_by_resizing(before, frame, resizing) { @invalidate(panel, area) }
+    for area in spoiled_by_resizing(before, frame, resizing) { @invalidate(slot, area) }
   }
 
-  family = @family(panel)
+  family = @family(slot)
   shown_before = @shown_by(family)
   @changes.add(@layers.clip(family.start))
-  edit bounds = @node(panel).bounds
+  edit bounds = @nodes[slot].bounds
   bounds = Rect(bounds.left, bounds.top, frame.width(), frame.height())
 
   // A parent comes before its children, so its clip is ready when they need it.
   for position in family.start..family.end {
-    edit node = @nodes.at(@layers.panels[position].id)
+    member = @layers.slot(position)
+    edit node = @nodes[member]
     node.bounds = node.bounds.shifted(dx, dy)
-    node.damage.shift(dx, dy)
-    (moved, parent) = (node.bounds, node.parent else panic("the desktop is never moved"))
-    @layers.set_clip(position, moved.intersection(@layers.clip(@node(parent).position)))
+    @layers.set_clip(position, node.bounds.intersection(@layers.clip(@positions[node.parent])))
+    if edit @backlog.get(member) is some(damage) { damage.shift(dx, dy) }
   }
 
   @settle(family, family.start, shown_before, dx, dy)
@@ -162,18 +196,18 @@ internal fn Stack.set_frame(edit self, panel: Panel, frame: Rect, resizing: Resi
 
 // Puts a panel's family in front of `behind`'s. That's a sibling, or for the very front, the
 // parent.
-internal fn Stack.place_after(edit self, panel: Panel, behind: Panel) {
-  @restack(panel, @family(behind).end)
+internal fn Stack.place_after(edit self, slot: Slot, behind: Slot) {
+  @restack(slot, @family(behind).end)
 }
 
 // Puts a panel's family behind all of its siblings.
-internal fn Stack.place_first(edit self, panel: Panel, parent: Panel) {
-  @restack(panel, @node(parent).position + 1)
+internal fn Stack.place_first(edit self, slot: Slot, parent: Slot) {
+  @restack(slot, @positions[parent] + 1)
 }
 
 // Moves a panel's family to just before the layer that's now at `gap`.
-fn Stack.restack(edit self, panel: Panel, gap: Int) {
-  family = @family(panel)
+fn Stack.restack(edit self, slot: Slot, gap: Int) {
+  family = @family(slot)
   if family.start <= gap <= family.end { return }
   shown_before = @shown_by(family)
   if gap < family.start {
@@ -183,7 +217,7 @@ fn Stack.restack(edit self, panel: Panel, gap: Int) {
   }
 
   @renumber(min(gap, family.start), max(gap, family.end))
-  _ = @settle(@family(panel), max(gap, family.end), shown_before, 0, 0)
+  _ = @settle(@family(slot), max(gap, family.end), shown_before, 0, 0)
 }
 
 // Returns the two parts of a picture, in its own positions, that a resize can't keep.
@@ -206,35 +240,41 @@ fn spoiled_by_resizing(before: Rect, after: Rect, resizing: Resizing) -> [Rect; 
 }
 
 // The area is in the panel's own positions.
-internal fn Stack.invalidate(edit self, panel: Panel, area: Rect) {
-  changed = @visible_in(panel, area)
-  if not changed.is_empty() { @expose(panel, changed) }
+internal fn Stack.invalidate(edit self, slot: Slot, area: Rect) {
+  changed = @visible_in(slot, area)
+  if not changed.is_empty() { @backlog.add(slot, changed) }
 }
 
 // Moves the picture inside an area of a panel, which is in the panel's own positions. Returns the
 // pixels that the caller has to copy, as `set_frame` does.
-internal fn Stack.scroll(edit self, panel: Panel, area: Rect, dx: Int, dy: Int) -> Region {
-  view = @visible_in(panel, area)
-  edit node = @nodes.at(panel.id)
-  var good = view.without(node.damage)
+internal fn Stack.scroll(edit self, slot: Slot, area: Rect, dx: Int, dy: Int) -> Region {
+  if dx == 0 and dy == 0 { return Region() }
+  view = @visible_in(slot, area)
+  if view.is_empty() { return view }
+  var good = copy view
+  if edit @backlog.get(slot) is some(damage) {
+    good.remove(damage)
+    damage.remove(view)
+  }
+
   good.shift(dx, dy)
-  node.damage.remove(view)
-  node.damage.add(view.without(good))
-  if not node.damage.is_empty() { @damaged.add(panel) }
+  @backlog.add(slot, view.without(good))
   view.intersection(good)
 }
 
-// Calls `redraw` for each panel that has damage. If it fails, that panel keeps its damage, as do
-// those that haven't had their turn.
-internal fn Stack.repair<E>(edit self, redraw: fn(Panel, Node) fails E) fails E {
-  for panel in @damaged {
-    edit node = @nodes.at(panel.id)
-    if node.damage.is_empty() { continue }
-    redraw(panel, node)
-    node.damage = Region()
-  }
-
-  @damaged.clear()
+// Calls `redraw` with the bounds, background and damage of each panel that has any. The damage is
+// in the panel's own positions. If it fails, that panel keeps its damage, as do those that haven't
+// had their turn.
+internal inline fn Stack.repair<E>(edit self, redraw: fn(Slot, Rect, Color, Region) fails E)
+    fails E {
+  @backlog.work_off((slot, edit damage) => {
+    (bounds, background) = (@nodes[slot].bounds, @nodes[slot].background)
+    damage.shift(-bounds.left, -bounds.top)
+    redraw(slot, bounds, background, damage) catch problem {
+      damage.shift(bounds.left, bounds.top)
+      fail problem
+    }
+  })
 }
 
 // Turns an area in the panel's own positions into the screen's. It's cut to the panel first, so it
@@ -244,17 +284,10 @@ fn Node.on_screen(self, area: Rect) -> Rect {
     .shifted(@bounds.left, @bounds.top)
 }
 
-// Returns one of the panel's regions in the panel's own positions.
-internal fn Node.in_own_positions(self, take region: Region) -> Region {
-  var own = take region
-  own.shift(-@bounds.left, -@bounds.top)
-  own
-}
-
-fn Stack.family(self, panel: Panel) -> Family { @layers.family(@node(panel).position) }
+fn Stack.family(self, slot: Slot) -> Family { @layers.family(@positions[slot]) }
 
 fn Stack.renumber(edit self, start: Int, end: Int) {
-  for position in start..end { @nodes.at(@layers.panels[position].id).position = position }
+  for at, slot in @layers.slots(start, end) { @positions[slot] = i32(start + at) }
 }
 
 // Returns the pixels that belong to a family.
@@ -263,30 +296,31 @@ fn Stack.shown_by(self, family: Family) -> Region {
 }
 
 // Returns the pixels where a panel is the topmost one.
-internal fn Stack.visible(self, panel: Panel) -> Region {
-  node = @node(panel)
-  doubtful = @changes.since(node.changes_seen, @layers.clip(node.position))
+internal fn Stack.visible(self, slot: Slot) -> Region {
+  (node, position) = (@nodes[slot], @positions[slot])
+  doubtful = @changes.since(node.changes_seen, @layers.clip(position))
   var visible = copy node.visible
-  refresh(edit visible, @layers, node.position, doubtful)
+  refresh(edit visible, @layers, position, doubtful)
   visible
 }
 
 // Returns the visible part of an area, which is in the panel's own positions.
-fn Stack.visible_in(edit self, panel: Panel, own_area: Rect) -> Region {
-  edit node = @nodes.at(panel.id)
-  clip = @layers.clip(node.position)
+fn Stack.visible_in(edit self, slot: Slot, own_area: Rect) -> Region {
+  edit node = @nodes[slot]
+  position = @positions[slot]
+  clip = @layers.clip(position)
   area = node.on_screen(own_area).intersection(clip)
   if area.is_empty() { return Region() }
   doubtful = @changes.since(node.changes_seen, clip)
 
   // Children can cut a region into a great many pieces, so it isn't worked out for the sake of a
   // few.
-  if not area.covers(doubtful) and @layers.has_children(node.position) {
+  if not area.covers(doubtful) and @layers.has_children(position) {
     if not area.overlaps(doubtful) { return node.visible.within(area) }
-    return @layers.uncovered(area, node.position + 1)
+    return @layers.uncovered(area, position + 1)
   }
 
-  refresh(edit node.visible, @layers, node.position, doubtful)
+  refresh(edit node.visible, @layers, position, doubtful)
   node.changes_seen = @changes.count
   node.visible.within(area)
 }
@@ -318,7 +352,7 @@ fn Stack.settle(
 ) -> Region {
   @changes.add(@layers.clip(family.start))
   shown = @shown_by(family)
-  had_damage = not @damaged.is_empty()
+  had_damage = @backlog.size > 0
   if had_damage { @cover_damage(family.start, shown.without(shown_before)) }
   @give_away(heirs_end, shown_before.without(shown))
 
@@ -327,10 +361,9 @@ fn Stack.settle(
   var kept = shown.intersection(moved)
   if had_damage {
     for position in family.start..family.end {
-      edit node = @nodes.at(@layers.panels[position].id)
-      if node.damage.is_empty() { continue }
-      node.damage = node.damage.intersection(shown)
-      kept.remove(node.damage)
+      edit damage = @backlog.get(@layers.slot(position)) else continue
+      damage = damage.intersection(shown)
+      kept.remove(damage)
     }
   }
 
@@ -340,32 +373,26 @@ fn Stack.settle(
 
 // Divides an area among the layers before `end`, so that each pixel goes to the frontmost that
 // holds it.
-inline fn divide(order: Layers, end: Int, take area: Region, receive: fn(Panel, Region)) {
+inline fn divide(order: Layers, end: Int, take area: Region, receive: fn(Slot, Region)) {
   var rest = take area, next = end
   bounds = rest.bounds()
   while not rest.is_empty() {
     next = order.last_overlapping(next, bounds) else panic("the desktop holds every pixel")
     clip = order.clip(next)
     if not rest.overlaps(clip) { continue }
-    receive(order.panels[next], rest.within(clip))
+    receive(order.slot(next), rest.within(clip))
     rest.remove_rect(clip)
   }
 }
 
 // Takes an area that the family at `position` has just covered out of the damage behind it.
 fn Stack.cover_damage(edit self, position: Int, take area: Region) {
-  divide(@layers, position, area, (panel, share) => @nodes.at(panel.id).damage.remove(share))
+  divide(@layers, position, area, (slot, share) => {
+    if edit @backlog.get(slot) is some(damage) { damage.remove(share) }
+  })
 }
 
 // Damages an area in the layers before `end` that are now on top there.
 fn Stack.give_away(edit self, end: Int, take area: Region) {
-  divide(@layers, end, area, (panel, share) => {
-    @nodes.at(panel.id).damage.add(share)
-    @damaged.add(panel)
-  })
-}
-
-fn Stack.expose(edit self, panel: Panel, area: Region) {
-  @node(panel).damage.add(area)
-  @damaged.add(panel)
+  divide(@layers, end, area, (slot, share) => @backlog.add(slot, share))
 }
