@@ -84,6 +84,11 @@ test "a region and a rectangle combine as their pixels do" (seed: u32) {
     expect rest.rects == banded((x, y) => covers(a.rects, x, y) and not area.contains(x, y))
     both = banded((x, y) => covers(a.rects, x, y) and area.contains(x, y))
     expect a.within(area).rects == both and a.overlaps(area) == not both.is_empty()
+    if area.is_empty() { continue }
+    var left = copy a, share = copy sum, spare = copy sum
+    left.carve(area, edit share, edit spare)
+    expect left == rest and share.rects == both
+    expect a.without(Region.of(area)) == rest and a.intersection(Region.of(area)) == share
   }
 }
 
@@ -95,4 +100,24 @@ test "a region answers for each of its pixels, wherever it's shifted" (seed: u32
   expect banded((x, y) => region.contains(x, y)) == region.rects
   expect banded((x, y) => shifted.contains(x + 100, y - 7)) == region.rects
   expect region.within(region.bounds()) == region
+}
+
+// A long region is only swept beside a change, and the result is spliced in.
+test "a long region is edited as its pixels are" (seed: u32) {
+  var rng = random.new(seed), has = Set<(Int, Int)>()
+  for _ in 0..60 {
+    has.add((low_edge + rng.below(12), low_edge + rng.below(12)))
+  }
+
+  var region = Region { rects: banded((x, y) => has.has((x, y))) }
+  for _ in 0..6 {
+    (area, before) = (random_rect(edit rng), copy region.rects)
+    if rng.chance(0.5) {
+      region.add_rect(area)
+      expect region.rects == banded((x, y) => covers(before, x, y) or area.contains(x, y))
+    } else {
+      region.remove_rect(area)
+      expect region.rects == banded((x, y) => covers(before, x, y) and not area.contains(x, y))
+    }
+  }
 }

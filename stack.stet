@@ -52,6 +52,8 @@ internal type Stack {
   // The part of each panel that's visible now, and doesn't yet show the right picture.
   backlog: Backlog = Backlog(),
   changes: Changes = Changes(),
+  // These hold nothing of use, and only save allocating.
+  spares: (Region, Region) = (Region(), Region()),
 }
 
 internal fn Stack.new(screen: Rect, background: Color) -> Stack {
@@ -373,26 +375,33 @@ fn Stack.settle(
 
 // Divides an area among the layers before `end`, so that each pixel goes to the frontmost that
 // holds it.
-inline fn divide(order: Layers, end: Int, take area: Region, receive: fn(Slot, Region)) {
+inline fn divide(
+  order: Layers,
+  end: Int,
+  take area: Region,
+  edit spares: (Region, Region),
+  receive: fn(Slot, Region),
+) {
   var rest = take area, next = end
   bounds = rest.bounds()
   while not rest.is_empty() {
     next = order.last_overlapping(next, bounds) else panic("the desktop holds every pixel")
     clip = order.clip(next)
+    if clip.covers(bounds) { return receive(order.slot(next), rest) }
     if not rest.overlaps(clip) { continue }
-    receive(order.slot(next), rest.within(clip))
-    rest.remove_rect(clip)
+    rest.carve(clip, edit spares.0, edit spares.1)
+    receive(order.slot(next), spares.0)
   }
 }
 
 // Takes an area that the family at `position` has just covered out of the damage behind it.
 fn Stack.cover_damage(edit self, position: Int, take area: Region) {
-  divide(@layers, position, area, (slot, share) => {
+  divide(@layers, position, area, edit @spares, (slot, share) => {
     if edit @backlog.get(slot) is some(damage) { damage.remove(share) }
   })
 }
 
 // Damages an area in the layers before `end` that are now on top there.
 fn Stack.give_away(edit self, end: Int, take area: Region) {
-  divide(@layers, end, area, (slot, share) => @backlog.add(slot, share))
+  divide(@layers, end, area, edit @spares, (slot, share) => @backlog.add(slot, share))
 }
