@@ -64,8 +64,8 @@ pub inline fn Canvas.fill(edit self, area: Rect, color: Color) {
   if @reach.overlaps(area) { @fill_pieces(area, color) }
 }
 
-fn Canvas.fill_pieces(edit self, area: Rect, color: Color) {
-  @each_piece(area, (edit frame, piece) => frame.fill(piece, color))
+simd fn Canvas.fill_pieces(edit self, area: Rect, color: Color) {
+  @each_piece(area, (edit frame, piece) => frame.fill_inline(piece, color))
 }
 
 // Asks `color_at` for each damaged pixel of the area, and leaves it as it is if the answer is none.

@@ -97,14 +97,42 @@ inline fn blend(edit block: [Color], colors: [Color; 16], mask: Mask) {
   store(edit block, mixed)
 }
 
-pub simd fn Framebuffer.fill(edit self, area: Rect, color: Color) {
+// The blocks that each row of an area touches. The last begins `span` pixels after the first, and
+// may be the same one. `head` and `tail` pick the area's pixels in those two.
+data Blocks { first: Int, span: Int, head: Mask, tail: Mask }
+
+inline fn Blocks.of(area: Rect) -> Blocks {
+  (first, last) = (block_of(area.left), block_of(area.right - 1))
+  head = ~((u16(1) << (area.left - first)) - 1)
+  tail = u16((u32(2) << (area.right - 1 - last)) - 1)
+  both = if first == last { head & tail } else { u16.max_value() }
+  Blocks { first, span: last - first, head: head & both, tail: tail & both }
+}
+
+pub simd fn Framebuffer.fill(edit self, area: Rect, color: Color) { @fill_inline(area, color) }
+
+// This is for a caller that's a `simd fn` itself, and that fills many small areas.
+pub inline fn Framebuffer.fill_inline(edit self, area: Rect, color: Color) {
   require @holds(area)
 
-  (first, last) = (block_of(area.left), block_of(area.right - 1))
-  (head, tail) = (mask_of(first, area.left, area.right), mask_of(last, area.left, area.right))
-  (colors, stride, span) = ([color; 16], @width, last - first)
-  var at = @address(first, area.top)
+  stride = @width
   @traffic.drawn += area.width() * area.height()
+  if area.width() <= 2 {
+    (start, last) = (@address(area.left, area.top), area.width() - 1)
+    edit column = @cells[start..start + (area.height() - 1) * stride + area.width()]
+    var at = 0
+    while at < column.size {
+      column[at] = color
+      column[at + last] = color
+      at += stride
+    }
+
+    return
+  }
+
+  Blocks { first, span, head, tail } = Blocks.of(area)
+  colors = [color; 16]
+  var at = @address(first, area.top)
   edit cells = @cells[..]
   if span == 0 {
     for _ in area.top..area.bottom {
@@ -173,9 +201,8 @@ pub fn Framebuffer.slide(edit self, target: Region, dx: Int, dy: Int) {
 simd fn Framebuffer.slide_rect(edit self, area: Rect, dx: Int, dy: Int) {
   require @holds(area), @holds(area.shifted(-dx, -dy))
 
-  (first, last) = (block_of(area.left), block_of(area.right - 1))
-  (head, tail) = (mask_of(first, area.left, area.right), mask_of(last, area.left, area.right))
-  (offset, span) = (dy * @width + dx, last - first)
+  Blocks { first, span, head, tail } = Blocks.of(area)
+  offset = dy * @width + dx
   stride = if dy > 0 { -@width } else { @width }
   var at = @address(first, if dy > 0 { area.bottom - 1 } else { area.top })
   @traffic.copied += area.width() * area.height()

@@ -28,7 +28,7 @@ pub fn Rect.area(self) -> Int {
 
 pub fn Rect.contains(self, x: Int, y: Int) -> Bool { @left <= x < @right and @top <= y < @bottom }
 
-pub fn Rect.overlaps(self, other: Rect) -> Bool {
+pub inline fn Rect.overlaps(self, other: Rect) -> Bool {
   claim result == not @intersection(other).is_empty()
 
   // Scans over many rectangles call this, and one branch is easier to predict than two.
