@@ -77,7 +77,24 @@ internal fn Layers.remove(edit self, family: Family) {
 
 // Swaps the layers start..middle with the layers middle..end.
 internal fn Layers.exchange(edit self, start: Int, middle: Int, end: Int) {
-  for edit column in @columns { column[start..end].rotate_left(middle - start) }
+  for edit column in @columns { rotate(edit column[start..end], middle - start) }
+}
+
+// Does what `rotate_left` does. Most families are small, and then one move of the rest is quicker.
+fn rotate(edit items: [i32], count: Int) {
+  var saved = [i32(0); 16]
+  rest = items.size - count
+  if count <= saved.size {
+    saved[..count].copy_from(items[..count])
+    items.copy_items(count, 0, rest)
+    items[rest..].copy_from(saved[..count])
+  } else if rest <= saved.size {
+    saved[..rest].copy_from(items[count..])
+    items.copy_items(0, rest, count)
+    items[..rest].copy_from(saved[..rest])
+  } else {
+    items.rotate_left(count)
+  }
 }
 
 // Returns the family of the layer at `start`.

@@ -47,3 +47,11 @@ test "what's uncovered is what no layer holds, however many pieces that makes" (
 
   expect layers.uncovered(Rect(1, 2, 20, 20), 1) == expected
 }
+
+test "a rotation is the same as the library's" (size: u8, turn: u8) {
+  var items = List.filled_by(size % 50, at => i32(at)), expected = copy items
+  count = turn % (items.size + 1)
+  rotate(edit items, count)
+  expected.rotate_left(count)
+  expect items == expected
+}
