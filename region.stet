@@ -28,8 +28,10 @@ internal fn Region.of_all(areas: [Rect]) -> Region {
 
 pub fn Region.is_empty(self) -> Bool { @rects.is_empty() }
 
-// Keeps the memory, for the next use.
-internal fn Region.clear(edit self) { @rects.clear() }
+// Keeps a small region's memory for its next use, and gives a large one's back.
+internal fn Region.clear(edit self) {
+  if @rects.size > 256 { @rects = [] } else { @rects.clear() }
+}
 
 pub fn Region.area(self) -> Int { @rects.sum(rect => rect.area()) }
 
