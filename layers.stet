@@ -5,7 +5,6 @@
 // so each edge fits in 32 bits. Each edge has a list of its own, so that a search can test 16
 // layers at once.
 
-import arrays
 import masks
 import ./rect { Rect }
 import ./region { Region }
@@ -19,6 +18,7 @@ internal data Family { start: Int, end: Int }
 // The columns end with a group of blanks, so that a search can read a whole group at any layer. A
 // blank has an empty clip, and belongs to no family.
 internal type Layers { columns: [List<i32>; 6] }
+  claim every kind in 0..6 { @columns[kind].size == @columns[lefts].size }
 
 const lefts = 0
 const tops = 1
@@ -27,7 +27,9 @@ const bottoms = 3
 const depths = 4
 const slot_column = 5
 
-internal fn Layers.new() -> Layers { Layers { columns: arrays.map([0; 6], _ => blanks()) } }
+internal fn Layers.new() -> Layers {
+  Layers { columns: [blanks(), blanks(), blanks(), blanks(), blanks(), blanks()] }
+}
 
 fn blanks() -> List<i32> {
   var column = List<i32>()
@@ -115,6 +117,8 @@ internal simd fn Layers.family(self, start: Int) -> Family {
 // Has a bit for each layer of the group from `at` whose clip overlaps an area. The area has to have
 // a pixel, and be on the screen.
 inline fn Layers.overlapping(self, at: Int, area: Rect) -> u16 {
+  claim every k in 0..16 { has_lane(result, k) == @meets(at + k, area) }
+
   end = at + group_size
   (left, top) = (@columns[lefts][at..end], @columns[tops][at..end])
   (right, bottom) = (@columns[rights][at..end], @columns[bottoms][at..end])
@@ -132,17 +136,47 @@ internal simd fn Layers.first_overlapping(self, start: Int, area: Rect) -> Int? 
   none
 }
 
+// What the searches test of each layer. It's the same as overlapping, for an area that has a pixel
+// and is on the screen.
+spec fn Layers.meets(self, position: Int, area: Rect) -> Bool {
+  clip = @clip(position)
+  clip.left < area.right
+    and clip.top < area.bottom
+    and clip.right > area.left
+    and clip.bottom > area.top
+}
+
 // Returns the frontmost layer before `end` whose clip overlaps the area.
 internal simd fn Layers.last_overlapping(self, end: Int, area: Rect) -> Int? {
-  var at = end & -group_size
+  claim if result is some(position) { 0 <= position < end and @meets(position, area) }
+  claim every position in (result else -1) + 1..end { not @meets(position, area) }
+
+  var at = end - end % group_size
   var found = @overlapping(at, area) & ((u16(1) << (end - at)) - 1)
   while found == 0 {
+    invariant 0 <= at <= end, at % group_size == 0
+    invariant every k in 0..16 {
+      has_lane(found, k) == (at + k < end and @meets(at + k, area))
+    }
+
+    invariant every position in at + group_size..end { not @meets(position, area) }
+
     if at == 0 { return none }
     at -= group_size
     found = @overlapping(at, area)
   }
 
-  at + found.bit_width() - 1
+  at + last_lane(found)
+}
+
+spec fn has_lane(mask: u16, k: Int) -> Bool { ((u64(mask) >> k) & 1) == 1 }
+
+inline fn last_lane(mask: u16) -> Int {
+  require mask != 0
+  claim 0 <= result < 16 and has_lane(mask, result)
+  claim every k in result + 1..16 { not has_lane(mask, k) }
+
+  mask.bit_width() - 1
 }
 
 // Above this many rectangles, a region is too large to sweep again for each layer that covers it.

@@ -20,6 +20,8 @@ pub fn Region.of(rect: Rect) -> Region {
 // Returns the pixels that are in any of the areas. They're merged in pairs, so that no large region
 // is swept once for each.
 internal fn Region.of_all(areas: [Rect]) -> Region {
+  decreases areas.size
+
   if areas.size <= 1 { return Region.of(areas.first() else rect.nowhere) }
   var all = Region.of_all(areas[..areas.size / 2])
   all.add(Region.of_all(areas[areas.size / 2..]))

@@ -80,16 +80,18 @@ internal fn Stack.bounds(self, slot: Slot) -> Rect { @nodes[slot].bounds }
 
 // Returns the topmost panel at a position, or none if that's off the screen.
 internal fn Stack.panel_at(self, x: Int, y: Int) -> Panel? {
-  tested claim (result is none)
+  claim (result is none)
     == every position in 0..@layers.size() { not @layers.clip(position).contains(x, y) }
-  tested claim every position in 0..@layers.size() {
+  claim every position in 0..@layers.size() {
     if @layers.clip(position).contains(x, y)
         and every front in position + 1..@layers.size() { not @layers.clip(front).contains(x, y) } {
       result == @panel(@layers.slot(position))
     }
   }
 
-  if not (0 <= x < i32.max_value() and 0 <= y < i32.max_value()) { return none }
+  // Every clip's edges fit in 32 bits.
+  (low, high) = (Int(i32.min_value()), Int(i32.max_value()))
+  if not (low <= x < high and low <= y < high) { return none }
   @panel(@layers.slot(try @layers.last_overlapping(@layers.size(), Rect(x, y, 1, 1))))
 }
 
