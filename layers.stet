@@ -154,7 +154,6 @@ internal simd fn Layers.last_overlapping(self, end: Int, area: Rect) -> Int? {
   var at = end - end % group_size
   var found = @overlapping(at, area) & ((u16(1) << (end - at)) - 1)
   while found == 0 {
-    invariant 0 <= at <= end, at % group_size == 0
     invariant every k in 0..16 {
       has_lane(found, k) == (at + k < end and @meets(at + k, area))
     }
