@@ -3,6 +3,7 @@
 ## Open questions
 - May a panel take a grab that another holds? The spec says that a grab lasts "until it is released or its panel goes away", so the second grab is refused.
 - Does a grab end when its panel is wholly covered, or moved off the screen? Here only closing counts as going away, so it doesn't.
+- Does keeping each panel's visible area mean updating it after every change? Here each panel keeps one in bands, but it's only brought up to date when it's used, which is much faster. No call can see one that's out of date.
 
 ## Rules that must always hold
 1. Once repainting finishes, the screen looks just as if every panel had been redrawn from back to front.

@@ -58,12 +58,23 @@ That prints `pump on, 9600 pixels copied`.
 
 ## The demo
 
-demo/ is an engine room of a hundred windows, with dials, pump switches, scrolling trends and alarms. demo/console.stet shows how to build title bars, dragging and resizing from these calls.
+demo/ is an engine room of a hundred windows, with dials, pump switches, scrolling trends and alarms, and two alarm boards of 200 lamps each. demo/console.stet shows how to build title bars, dragging and resizing from these calls.
 
     stet build demo/main.stet -o tmp/demo
     tmp/demo 50000 tmp/console.bmp
 
-That plays 50,000 scripted drags, clicks and gauge updates at 1920 by 1080, checks the screen against a full redraw, and saves it as a picture. Its 218,000 repaints took under 4 seconds on one core, and on average each drew 0.2% of the screen and copied 0.6%.
+That plays 50,000 scripted drags, clicks and gauge updates at 1920 by 1080, checks the screen against a full redraw, and saves it as a picture. On average, each of its 217,000 repaints draws 0.2% of the screen and copies 0.6%.
+
+## Speed
+
+    stet build bench/main.stet -o tmp/bench
+    tmp/bench watch
+
+That plays the demo's watch for 100,000 steps. It took 2.7 seconds on one core of a server Xeon, and 9.1 MB, of which the framebuffer is 8.1. Over half of that time is spent copying and filling pixels, which the processor's caches limit. bench/main.stet has five other loads, such as 20,000 panels side by side or nested.
+
+- Pixels are written in aligned blocks of 16, and the panels are searched 16 at a time.
+- A move works out only what the panel has covered and uncovered. A visible area that it has changed is brought up to date when that panel is next invalidated or scrolled, and `visible` always gives the current one.
+- Opening, closing, moving or stacking a panel takes time in proportion to the number of panels.
 
 ## What's checked
 
@@ -78,7 +89,7 @@ That plays 50,000 scripted drags, clicks and gauge updates at 1920 by 1080, chec
 - An owner that draws outside its visible area changes nothing there.
 - Owners are asked for exactly the pixels that were uncovered or changed, and exactly those that moved are copied.
 
-Regions are tested against sets of pixels, and shapes and text against small pictures.
+Regions are tested against sets of pixels. Shapes and text are tested against small pictures, and against plain versions that decide one pixel at a time.
 
 **Checked by the compiler:** an owner can't reach the framebuffer, widen its clipping or keep its canvas.
 
