@@ -4,9 +4,6 @@
 //
 // Each pixel of each picture has a color of its own, so one that's stale or misplaced always shows.
 
-pub const width = 14
-pub const height = 10
-
 // A position is measured from the parent's corner.
 pub data Area { x: Int, y: Int, width: Int, height: Int }
 
@@ -25,10 +22,16 @@ pub data Sheet {
 pub data Spot { sheet: Int, x: Int, y: Int, color: u32 }
 
 // Sheets are numbered in the order they were opened, and the desktop is 0.
-pub data Desk { sheets: List<Sheet> = [], grabber: Int? = none, last_color: u32 = 0 }
+pub data Desk {
+  width: Int,
+  height: Int,
+  sheets: List<Sheet> = [],
+  grabber: Int? = none,
+  last_color: u32 = 0,
+}
 
-pub fn Desk.new() -> Desk {
-  var desk = Desk {}
+pub fn Desk.new(width: Int, height: Int) -> Desk {
+  var desk = Desk { width, height }
   picture = List.filled_by(width * height, _ => desk.new_color())
   desk.sheets.push(Sheet { frame: Area { x: 0, y: 0, width, height }, parent: 0, picture })
   desk
@@ -119,7 +122,7 @@ pub fn Desk.corner(self, sheet: Int) -> (Int, Int) {
 
 // Returns the screen's pixels, row by row.
 pub fn Desk.redraw(self) -> List<Spot> {
-  var spots = List.filled(width * height, Spot { sheet: 0, x: 0, y: 0, color: 0 })
+  var spots = List.filled(@width * @height, Spot { sheet: 0, x: 0, y: 0, color: 0 })
   @paint(edit spots, 0, 0, 0, [])
   spots
 }
@@ -131,7 +134,7 @@ fn Desk.paint(self, edit spots: List<Spot>, sheet: Int, left: Int, top: Int, anc
   for at, color in @sheets[sheet].picture {
     (x, y) = (at % frame.width, at / frame.width)
     if ancestors.all(ancestor => ancestor.has(place.x + x, place.y + y)) {
-      spots[(place.y + y) * width + place.x + x] = Spot { sheet, x, y, color }
+      spots[(place.y + y) * @width + place.x + x] = Spot { sheet, x, y, color }
     }
   }
 

@@ -1,8 +1,8 @@
 // Takes a screen and its plain version through the same steps, and checks the rules after each.
 
-import panes { Panel, PointerEvent, Rect, Screen }
+import panes { Canvas, Length, Panel, PointerEvent, Rect, Screen }
 import random
-import ./plain { Area, Desk, height, width }
+import ./plain { Area, Desk }
 
 // A pick chooses one of the open panels.
 type Pick = u8
@@ -11,9 +11,11 @@ type Extent = Int where 0 <= it <= 9
 
 data Place { x: Offset, y: Offset, width: Extent, height: Extent }
 
-fn Place.rect(self) -> Rect { Rect(@x, @y, @width, @height) }
+fn Place.rect(self, stretch: Int) -> Rect { Rect(@x * stretch, @y, @width * stretch, @height) }
 
-fn Place.area(self) -> Area { Area { x: @x, y: @y, width: @width, height: @height } }
+fn Place.area(self, stretch: Int) -> Area {
+  Area { x: @x * stretch, y: @y, width: @width * stretch, height: @height }
+}
 
 type Nudge = Int where -2 <= it <= 2
 type Border = Int where 0 <= it <= 3
@@ -31,6 +33,8 @@ type Step =
   | grab(Pick)
   | release_grab(Pick)
   | repaint
+  // The owner whose turn this is fails, partway through its drawing.
+  | failed_repaint(Pick)
 
 type Trial {
   // A panel's content is its sheet's number, which is also its index in `panels`.
@@ -40,11 +44,14 @@ type Trial {
   // The colors that have been in sight ever since they were painted, and where each one is.
   painted: Map<u32, Int> = Map(),
   copied: Int = 0,
+  // The most that one repaint has had, so that a test can tell how far it reached.
+  most_owners: Int = 0,
+  most_strips: Int = 0,
 }
 
-fn Trial.new() -> Trial {
+fn Trial.new(width: Length, height: Length) -> Trial {
   screen = Screen(width, height, 0)
-  Trial { panels: [screen.desktop], screen, desk: Desk() }
+  Trial { panels: [screen.desktop], screen, desk: Desk(width, height) }
 }
 
 fn Trial.pick(self, pick: Pick) -> Int {
@@ -62,26 +69,37 @@ fn Trial.pick_movable(self, pick: Pick) -> Int? {
   if sheet == 0 { none } else { sheet }
 }
 
-fn Trial.take_step(edit self, step: Step) {
+fn Trial.open(edit self, parent: Int, area: Area) {
+  frame = Rect(area.x, area.y, area.width, area.height)
+  @panels.push(@screen.open(@panels[parent], frame, @panels.size))
+  @desk.open(parent, area)
+}
+
+fn Trial.change_all(edit self) {
+  for number, sheet in copy @desk.sheets {
+    if not sheet.is_open { continue }
+    @screen.invalidate(@panels[number])
+    @desk.change(number, Area { ..sheet.frame, x: 0, y: 0 })
+  }
+}
+
+// Distances across the screen are multiplied by `stretch`.
+fn Trial.take_step(edit self, step: Step, stretch: Int = 1) {
   match step {
-    :open(pick, place) => {
-      parent = if pick < 128 { 0 } else { @pick(pick) }
-      @panels.push(@screen.open(@panels[parent], place.rect(), @panels.size))
-      @desk.open(parent, place.area())
-    }
+    :open(pick, place) => @open(if pick < 128 { 0 } else { @pick(pick) }, place.area(stretch))
     :close(pick) => if @pick_movable(pick) is some(sheet) {
       @screen.close(@panels[sheet])
       @desk.close(sheet)
     }
     :nudge(pick, dx, dy) => if @pick_movable(pick) is some(sheet) {
       frame = @desk.sheets[sheet].frame
-      @screen.move(@panels[sheet], frame.x + dx, frame.y + dy)
-      @desk.move(sheet, frame.x + dx, frame.y + dy)
+      @screen.move(@panels[sheet], frame.x + dx * stretch, frame.y + dy)
+      @desk.move(sheet, frame.x + dx * stretch, frame.y + dy)
     }
     :set_frame(pick, place, border) => if @pick_movable(pick) is some(sheet) {
       resizing: panes.Resizing = if border is some(size) { :keep_corner(size) } else { :redraw_all }
-      @screen.set_frame(@panels[sheet], place.rect(), resizing)
-      @desk.set_frame(sheet, place.area(), border)
+      @screen.set_frame(@panels[sheet], place.rect(stretch), resizing)
+      @desk.set_frame(sheet, place.area(stretch), border)
     }
     :raise(pick) => if @pick_movable(pick) is some(sheet) {
       @screen.raise(@panels[sheet])
@@ -100,13 +118,13 @@ fn Trial.take_step(edit self, step: Step) {
     }
     :change(pick, place) => {
       sheet = @pick(pick)
-      @screen.invalidate(@panels[sheet], place.rect())
-      @desk.change(sheet, place.area())
+      @screen.invalidate(@panels[sheet], place.rect(stretch))
+      @desk.change(sheet, place.area(stretch))
     }
     :scroll(pick, place, dx, dy) => {
       sheet = @pick(pick)
-      @screen.scroll(@panels[sheet], place.rect(), dx, dy)
-      @desk.scroll(sheet, place.area(), dx, dy)
+      @screen.scroll(@panels[sheet], place.rect(stretch), dx * stretch, dy)
+      @desk.scroll(sheet, place.area(stretch), dx * stretch, dy)
     }
     :grab(pick) => {
       sheet = @pick(pick)
@@ -126,7 +144,8 @@ fn Trial.take_step(edit self, step: Step) {
         expect @screen.release_grab(@panels[sheet]) fails :grab_not_held
       }
     }
-    :repaint => @check_repaint()
+    :repaint => @check_repaint(none)
+    :failed_repaint(turn) => @check_repaint(Int(turn))
   }
 
   spots = @desk.redraw()
@@ -137,6 +156,7 @@ fn Trial.take_step(edit self, step: Step) {
 
 // Tries the pointer on each pixel, and just off each edge.
 fn Trial.check_routing(self, spots: [plain.Spot]) {
+  (width, height) = (@desk.width, @desk.height)
   for y in -1..=height {
     for x in -1..=width {
       delivery = @screen.route(PointerEvent { x, y, action: :move })
@@ -162,7 +182,7 @@ fn Trial.check_visible_areas(self, spots: [plain.Spot]) {
     if not @screen.is_open(panel) { continue }
     frame = @desk.sheets[sheet].frame
     expect @screen.frame(panel) == Rect(frame.x, frame.y, frame.width, frame.height)
-    for at in addresses(@screen.visible(panel).rects) {
+    for at in addresses(@screen.visible(panel).rects, @desk.width) {
       expect owners[at] == -1
       owners[at] = sheet
     }
@@ -171,7 +191,7 @@ fn Trial.check_visible_areas(self, spots: [plain.Spot]) {
   expect owners == spots.map(spot => spot.sheet)
 }
 
-fn addresses(rects: [Rect]) -> List<Int> {
+fn addresses(rects: [Rect], width: Int) -> List<Int> {
   var all = List<Int>()
   for rect in rects {
     for y in rect.top..rect.bottom {
@@ -196,29 +216,48 @@ fn Trial.check_copies(edit self, spots: [plain.Spot]) {
   expect @screen.traffic().copied == @copied
 }
 
-// The screen ends up as a full redraw would leave it, and owners are asked for just the pixels that
-// weren't on it already. Each owner tries to draw well outside its panel.
-fn Trial.check_repaint(edit self) {
-  var asked = List<u32>()
-  @screen.repaint((number, edit canvas) => {
-    sheet = @desk.sheets[number]
-    expect canvas.bounds == Rect(0, 0, sheet.frame.width, sheet.frame.height)
-    canvas.fill(Rect(-99, -99, 999, 999), 0xbad_bad)
-    canvas.shade(Rect(-99, -99, 999, 999), (x, y) => {
-      color = sheet.picture[y * sheet.frame.width + x]
-      asked.push(color)
-      color
-    })
-  })
+data Jammed {}
 
-  colors = @desk.redraw().map(spot => spot.color)
-  expect @screen.pixels() == colors
-  expect asked.sorted() == colors.filter(color => not @painted.has(color)).sorted()
-  for at, color in colors { @painted[color] = at }
+// The screen ends up as a full redraw would leave it, and owners are asked, once each, for just the
+// pixels that weren't on it already. If one fails, that holds for those who came before it.
+fn Trial.check_repaint(edit self, failing_turn: Int?) {
+  var asked = List<u32>(), owners = Set<Int>(), has_failed = false
+  @screen.repaint((number, edit canvas) => {
+    expect not owners.has(number) and not canvas.damage.is_empty()
+    @most_strips = max(@most_strips, canvas.damage.rects.size)
+    canvas.fill(far_and_wide, 0xbad_bad)
+    if failing_turn == owners.size { fail Jammed {} }
+    draw_sheet(@desk.sheets[number], edit canvas, edit asked)
+    owners.add(number)
+  }) catch _ {
+    has_failed = true
+  }
+
+  var missing = List<u32>()
+  for at, spot in @desk.redraw() {
+    if has_failed and not owners.has(spot.sheet) { continue }
+    expect @screen.pixels()[at] == spot.color
+    if @painted.put(spot.color, at) is none { missing.push(spot.color) }
+  }
+
+  expect asked.sorted() == missing.sorted()
+  @most_owners = max(@most_owners, owners.size)
+}
+
+// Each owner tries to draw well outside its panel.
+const far_and_wide = Rect(-999, -999, 9999, 9999)
+
+fn draw_sheet(sheet: plain.Sheet, edit canvas: Canvas, edit asked: List<u32>) {
+  expect canvas.bounds == Rect(0, 0, sheet.frame.width, sheet.frame.height)
+  canvas.shade(far_and_wide, (x, y) => {
+    color = sheet.picture[y * sheet.frame.width + x]
+    asked.push(color)
+    color
+  })
 }
 
 fn run(steps: [Step]) {
-  var trial = Trial()
+  var trial = Trial(14, 10)
   for step in steps { trial.take_step(step) }
   trial.take_step(:repaint)
 }
@@ -236,7 +275,7 @@ fn random_step(edit rng: random.Rng) -> Step {
     height: rng.between(1, 9),
   }
 
-  match rng.below(28) {
+  match rng.below(29) {
     0..=2 => :open(pick, place)
     3 => :close(pick)
     4 | 5 => :change(pick, place)
@@ -249,6 +288,7 @@ fn random_step(edit rng: random.Rng) -> Step {
     17..=19 => :scroll(pick, place, rng.between(-2, 2), rng.between(-2, 2))
     20 => :grab(pick)
     21 | 22 => :release_grab(pick)
+    23 => :failed_repaint(pick % 4)
     else => :repaint
   }
 }
@@ -258,4 +298,34 @@ test "a crowded screen agrees with a full redraw" (seed: u32) {
   set_time_limit(120s)
   var rng = random.new(seed)
   run(List.filled_by(120, _ => random_step(edit rng)))
+}
+
+// These screens are several blocks wide, so panels share blocks and move by more than one.
+test "a wide screen agrees with a full redraw" (seed: u32) {
+  set_time_limit(120s)
+  var rng = random.new(seed)
+  var trial = Trial(if rng.chance(0.3) { 64 } else { rng.between(33, 80) }, 8)
+  for _ in 0..40 { trial.take_step(random_step(edit rng), rng.between(1, 9)) }
+  trial.take_step(:repaint)
+}
+
+// The lamps cut the board into more strips than a region keeps the memory for, and there are more
+// of them than the backlog keeps entries for.
+test "a board of lamps agrees with a full redraw" (seed: u32) {
+  set_time_limit(120s)
+  var rng = random.new(seed), trial = Trial(70, 20)
+  trial.open(0, Area { x: 1, y: 0, width: 68, height: 20 })
+  for lamp in 0..300 {
+    trial.open(1, Area { x: 1 + lamp % 30 * 2, y: lamp / 30 * 2, width: 1, height: 1 })
+  }
+
+  trial.take_step(:repaint)
+  expect trial.most_strips > 256 and trial.most_owners > 64
+  for _ in 0..3 {
+    trial.change_all()
+    trial.take_step(:failed_repaint(u8(rng.below(256))))
+    trial.take_step(:nudge(1, rng.between(-2, 2), rng.between(-1, 1)))
+    for _ in 0..3 { trial.take_step(random_step(edit rng), rng.between(1, 6)) }
+    trial.take_step(:repaint)
+  }
 }
