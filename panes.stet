@@ -12,6 +12,8 @@ import ./rect
 import ./region
 import ./stack { Slot, Stack }
 
+pub type Point = rect.Point
+
 pub type Action = pointer.Action
 pub type Button = pointer.Button
 pub type Canvas = canvas.Canvas

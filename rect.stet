@@ -3,6 +3,17 @@
 // Holds the pixels with left <= x < right and top <= y < bottom, which may be none at all.
 pub data Rect { left: Int, top: Int, right: Int, bottom: Int }
 
+// A pixel's position, for claims. Its numbers have no limit, so it can be shifted by any distance.
+pub spec data Point { x: Int, y: Int }
+
+pub spec fn Point.shifted(self, dx: Int, dy: Int) -> Point { Point { x: @x + dx, y: @y + dy } }
+
+pub spec fn Rect.has(self, point: Point) -> Bool {
+  @left <= point.x < @right and @top <= point.y < @bottom
+}
+
+internal spec fn Rect.corner(self) -> Point { Point { x: @left, y: @top } }
+
 pub const nowhere = Rect { left: 0, top: 0, right: 0, bottom: 0 }
 
 pub const everywhere = Rect {
