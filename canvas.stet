@@ -5,7 +5,7 @@ part shapes
 
 import ./font
 import ./framebuffer { Color, Coordinate, Framebuffer, Length, Line }
-import ./rect { Rect }
+import ./rect { Point, Rect }
 import ./region { Region }
 
 // A canvas is unique and borrows its damage, so an owner can't keep a copy of one, or trade it for
@@ -21,6 +21,31 @@ pub unique type Canvas {
   screen_x: Int,
   screen_y: Int,
   frame: Framebuffer,
+  // The framebuffer as it was lent.
+  before: ProofOnly<Framebuffer>,
+}
+  // Whatever an owner calls, and however often, no pixel outside the damage changes.
+  claim differs_only_in(@damage, @screen_x, @screen_y, @frame, @before)
+  claim every method { @is_lent_as(old self) }
+
+// The damage is measured from x, y.
+internal spec fn differs_only_in(
+  damage: Region,
+  x: Int,
+  y: Int,
+  frame: Framebuffer,
+  before: Framebuffer,
+) -> Bool {
+  frame.width == before.width and frame.height == before.height and every p: Point {
+    damage.has(p.shifted(-x, -y)) or frame.color(p) == before.color(p)
+  }
+}
+
+internal spec fn Canvas.is_lent_as(self, other: Canvas) -> Bool {
+  @damage == other.damage
+    and @screen_x == other.screen_x
+    and @screen_y == other.screen_y
+    and identical(@before, other.before)
 }
 
 // Lets `draw` paint the damage of the panel that's at `place` on the screen. The damage is in the
@@ -31,7 +56,10 @@ internal fn lend<E>(
   damage: Region,
   draw: fn(edit Canvas) fails E,
 ) fails E {
+  claim differs_only_in(damage, place.left, place.top, frame, old frame)
+
   var canvas = Canvas {
+    before: proof_only(frame),
     bounds: Rect(0, 0, place.width(), place.height()),
     damage,
     reach: damage.bounds(),
@@ -56,6 +84,8 @@ pub fn Canvas.needs(self, area: Rect) -> Bool { @reach.overlaps(area) and @damag
 inline fn Canvas.each_piece(edit self, area: Rect, paint: fn(edit Framebuffer, Rect)) {
   (dx, dy) = (@screen_x, @screen_y)
   for strip in @damage.bands_near(area) {
+    invariant differs_only_in(@damage, dx, dy, @frame, @before)
+
     if strip.overlaps(area) { paint(edit @frame, strip.common_part(area).shifted(dx, dy)) }
   }
 }

@@ -4,11 +4,11 @@
 // 16, which makes one vector and, if the width is such a multiple too, one cache line. At the edge
 // of a shape, a block is read, changed in the pixels that a mask picks, and written back.
 
-part raster
+part raster, proofs/pixels
 
 import masks
 import ./font
-import ./rect { Rect }
+import ./rect { Point, Rect }
 import ./region { Region }
 
 // A color is 0xRRGGBB by custom, but the package only ever stores and copies it.
@@ -49,7 +49,31 @@ pub fn Framebuffer.pixels(self) -> [Color] {
   if @cells.is_empty() { @cells[..] } else { @cells[block_size..@cells.size - block_size] }
 }
 
+// What the screen shows at a point, for claims.
+pub spec fn Framebuffer.color(self, p: Point) -> Color? {
+  if 0 <= p.x < @width and 0 <= p.y < @height { @cells.get(address_of(p, @width)) } else { none }
+}
+
+// Every drawing operation claims this of the area that it's given.
+pub spec fn Framebuffer.differs_only_in(self, area: Rect, before: Framebuffer) -> Bool {
+  @width == before.width
+    and @height == before.height
+    and same_outside(area, @width, @cells, before.cells)
+}
+
+pub spec fn same_outside(area: Rect, width: Int, cells: [Color], before: [Color]) -> Bool {
+  cells.size == before.size and every p: Point {
+    if 0 <= p.x < width and not area.has(p) {
+      cells.get(address_of(p, width)) == before.get(address_of(p, width))
+    }
+  }
+}
+
+pub spec fn address_of(p: Point, width: Int) -> Int { block_size + p.y * width + p.x }
+
 pub fn Framebuffer.pixel(self, x: Int, y: Int) -> Color? {
+  claim result == @color(Point { x, y })
+
   if @bounds().contains(x, y) { @cells[@address(x, y)] } else { none }
 }
 
@@ -61,10 +85,16 @@ inline fn Framebuffer.holds(self, area: Rect) -> Bool {
 }
 
 // Returns the x at which the block that holds x begins.
-pub inline fn block_of(x: Int) -> Int { x & -block_size }
+pub inline fn block_of(x: Int) -> Int {
+  claim result <= x < result + block_size and result % block_size == 0
+
+  x & -block_size
+}
 
 // Picks the pixels of the block at x that are in left..right.
 pub inline fn mask_of(x: Int, left: Int, right: Int) -> Mask {
+  claim every k in 0..16 { picks(result, k) == (left <= x + k < right) }
+
   below_right = (u32(1) << (right - x).clamp(0, block_size)) - 1
   below_left = (u32(1) << (left - x).clamp(0, block_size)) - 1
   u16(below_right & ~below_left)
@@ -74,6 +104,7 @@ inline fn picks(mask: Mask, k: Int) -> Bool { (mask & (u16(1) << k)) != 0 }
 
 inline fn load(block: [Color]) -> [Color; 16] {
   require block.size == block_size
+  claim every k in 0..16 { result[k] == block[k] }
 
   var colors = [u32(0); 16]
   for k in 0..16 { colors[k] = block[k] }
@@ -82,12 +113,16 @@ inline fn load(block: [Color]) -> [Color; 16] {
 
 inline fn store(edit block: [Color], colors: [Color; 16]) {
   require block.size == block_size
+  claim every k in 0..16 { block[k] == colors[k] }
 
   for k in 0..16 { block[k] = colors[k] }
 }
 
 inline fn blend(edit block: [Color], colors: [Color; 16], mask: Mask) {
   require block.size == block_size
+  claim every k in 0..16 {
+    block[k] == if picks(mask, k) { colors[k] } else { (old block)[k] }
+  }
 
   var mixed = load(block)
   for k in 0..16 {
@@ -99,21 +134,41 @@ inline fn blend(edit block: [Color], colors: [Color; 16], mask: Mask) {
 
 // The blocks that each row of an area touches. The last begins `span` pixels after the first, and
 // may be the same one. `head` and `tail` pick the area's pixels in those two.
-data Blocks { first: Int, span: Int, head: Mask, tail: Mask }
+data Blocks { first: Int, span: Int, head: Mask, tail: Mask, area: ProofOnly<Rect> }
+
+// Whether the pixel that's k from the start of the first block is one of the area's.
+spec fn Blocks.has(self, k: Int) -> Bool { @area.left <= @first + k < @area.right }
+
+spec fn Blocks.is_valid(self) -> Bool {
+  @first <= @area.left < @first + 16
+    and @first + @span < @area.right <= @first + @span + 16
+    and @span >= 0
+    and @span % 16 == 0
+    and (every k in 0..16 { picks(@head, k) == @has(k) })
+    and every k in 0..16 { picks(@tail, k) == @has(@span + k) }
+}
 
 inline fn Blocks.of(area: Rect) -> Blocks {
+  proved require 0 <= area.left < area.right
+  claim result.is_valid() and result.area == area
+
   (first, last) = (block_of(area.left), block_of(area.right - 1))
   head = ~((u16(1) << (area.left - first)) - 1)
   tail = u16((u32(2) << (area.right - 1 - last)) - 1)
   both = if first == last { head & tail } else { u16.max_value() }
-  Blocks { first, span: last - first, head: head & both, tail: tail & both }
+  Blocks { first, span: last - first, head: head & both, tail: tail & both, area: proof_only(area) }
 }
 
-pub simd fn Framebuffer.fill(edit self, area: Rect, color: Color) { @fill_inline(area, color) }
+pub simd fn Framebuffer.fill(edit self, area: Rect, color: Color) {
+  claim @differs_only_in(area, old self)
+
+  @fill_inline(area, color)
+}
 
 // This is for a caller that's a `simd fn` itself, and that fills many small areas.
 pub inline fn Framebuffer.fill_inline(edit self, area: Rect, color: Color) {
   require @holds(area)
+  claim @differs_only_in(area, old self)
 
   stride = @width
   @traffic.drawn += area.width() * area.height()
@@ -121,50 +176,87 @@ pub inline fn Framebuffer.fill_inline(edit self, area: Rect, color: Color) {
     (start, last) = (@address(area.left, area.top), area.width() - 1)
     edit column = @cells[start..start + (area.height() - 1) * stride + area.width()]
     var at = 0
+    spec var y = area.top
     while at < column.size {
+      invariant y >= area.top and at == (y - area.top) * stride
+      invariant same_outside(area, stride, @cells, old @cells)
+      decreases column.size - at
+
+      prove y < area.bottom
+      proof rows_are_apart(stride, y)
       column[at] = color
       column[at + last] = color
+      spec y += 1
       at += stride
     }
 
     return
   }
 
-  Blocks { first, span, head, tail } = Blocks.of(area)
+  blocks = Blocks.of(area)
   colors = [color; 16]
-  var at = @address(first, area.top)
+  var at = @address(blocks.first, area.top)
   edit cells = @cells[..]
-  if span == 0 {
-    for _ in area.top..area.bottom {
-      blend(edit cells[at..at + 16], colors, head)
+  if blocks.span == 0 {
+    for y in area.top..area.bottom {
+      invariant at == address_of(Point { x: blocks.first, y }, stride)
+      invariant same_outside(area, stride, cells, old @cells)
+
+      proof rows_are_apart(stride, y)
+      blend(edit cells[at..at + 16], colors, blocks.head)
       at += stride
     }
 
     return
   }
 
-  for _ in area.top..area.bottom {
-    blend(edit cells[at..at + 16], colors, head)
-    for x in at + 16..at + span by 16 {
-      // Stores wait for memory one after another, so the next row is asked for ahead of them.
-      cells.prefetch(x + stride)
-      store(edit cells[x..x + 16], colors)
-    }
+  for y in area.top..area.bottom {
+    invariant at == address_of(Point { x: blocks.first, y }, stride)
+    invariant same_outside(area, stride, cells, old @cells)
 
-    blend(edit cells[at + span..at + span + 16], colors, tail)
+    proof rows_are_apart(stride, y)
+    fill_row(edit cells, at, blocks, colors, stride)
     at += stride
   }
+}
+
+// The row's first block is at `at`.
+inline fn fill_row(edit cells: [Color], at: Int, blocks: Blocks, colors: [Color; 16], stride: Int) {
+  proved require blocks.is_valid()
+  claim every i in 0..cells.size { cells[i] == (old cells)[i] or blocks.has(i - at) }
+
+  Blocks { span, head, tail, .. } = blocks
+  blend(edit cells[at..at + 16], colors, head)
+  for x in at + 16..at + span by 16 {
+    invariant (x - at) % 16 == 0
+    invariant every i in 0..cells.size { cells[i] == (old cells)[i] or blocks.has(i - at) }
+
+    prove x + 16 <= at + span
+
+    // Stores wait for memory one after another, so the next row is asked for ahead of them.
+    cells.prefetch(x + stride)
+    store(edit cells[x..x + 16], colors)
+  }
+
+  blend(edit cells[at + span..at + span + 16], colors, tail)
 }
 
 // Sets each pixel of the area that `color_at` gives a color for.
 pub fn Framebuffer.shade(edit self, area: Rect, color_at: fn(Int, Int) -> Color?) {
   require @holds(area)
+  claim @differs_only_in(area, old self)
 
   var drawn = 0
   for y in area.top..area.bottom {
+    invariant @differs_only_in(area, old self)
+
+    proof rows_are_apart(@width, y)
     start = @address(0, y)
     edit row = @cells[start..start + area.right]
+    spec before = row
     for x in area.left..area.right {
+      invariant every k in 0..area.left { row[k] == before[k] }
+
       row[x] = color_at(x, y) else continue
       drawn += 1
     }
@@ -201,7 +293,7 @@ pub fn Framebuffer.slide(edit self, target: Region, dx: Int, dy: Int) {
 simd fn Framebuffer.slide_rect(edit self, area: Rect, dx: Int, dy: Int) {
   require @holds(area), @holds(area.shifted(-dx, -dy))
 
-  Blocks { first, span, head, tail } = Blocks.of(area)
+  Blocks { first, span, head, tail, .. } = Blocks.of(area)
   offset = dy * @width + dx
   stride = if dy > 0 { -@width } else { @width }
   var at = @address(first, if dy > 0 { area.bottom - 1 } else { area.top })

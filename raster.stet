@@ -47,6 +47,7 @@ inline fn Line.turned(self, area: Rect) -> Rect {
 // exact wherever the clip begins, so a line that's repainted in pieces joins up.
 pub fn Framebuffer.line(edit self, clip: Rect, line: Line, color: Color) {
   require @holds(clip)
+  claim @differs_only_in(clip, old self)
 
   area = line.turned(clip)
   (run, rise) = (max(line.run.abs(), 1), if line.run < 0 { -line.rise } else { line.rise })
@@ -58,12 +59,17 @@ pub fn Framebuffer.line(edit self, clip: Rect, line: Line, color: Color) {
   var part = Int(i128(distance) * i128(rise) - i128(whole) * i128(run))
   edge = line.across - line.thickness / 2
   for along in area.left..area.right {
+    invariant @differs_only_in(clip, old self)
+
     start = edge + whole + Int(2 * part + (whole & 1) > run)
     (top, bottom) = (max(start, area.top), min(start + line.thickness, area.bottom))
     if bottom - top > block_size {
       @fill(line.turned(Rect { left: along, top, right: along + 1, bottom }), color)
     } else {
       for across in top..bottom {
+        invariant @differs_only_in(clip, old self)
+
+        proof rows_are_apart(@width, if line.is_steep { along } else { across })
         @cells[block_size + along * step_along + across * step_across] = color
       }
 
@@ -88,6 +94,8 @@ pub inline fn Framebuffer.disc(
   radius: Length,
   color: Color,
 ) {
+  claim @differs_only_in(clip, old self)
+
   if SmallRadius.of(radius) is some(small) {
     @small_disc(clip, x, y, small, color)
   } else {
@@ -105,24 +113,37 @@ simd fn Framebuffer.small_disc(
   color: Color,
 ) {
   require @holds(clip)
+  claim @differs_only_in(clip, old self)
 
   (top, bottom): (Reach, Reach) = (clip.top - y, clip.bottom - y)
   stride = @width
   var drawn = 0
   for left in block_of(clip.left)..clip.right by block_size {
+    invariant @differs_only_in(clip, old self)
+
     dx: Reach = left - x
     mask = mask_of(left, clip.left, clip.right)
 
     // A pixel is in the disc if its row's squared distance is no more than its column's allowance.
     var allowances = [i32(0); 16]
     for k in 0..16 {
+      invariant every done in 0..k { picks(mask, done) or allowances[done] == -1 }
+
       allowance = i32(radius * radius + radius) - (i32(dx) + i32(k)) * (i32(dx) + i32(k))
       allowances[k] = if picks(mask, k) { allowance } else { -1 }
     }
 
     var at = @address(left, clip.top)
     for dy in top..bottom {
+      invariant @differs_only_in(clip, old self)
+      invariant at == address_of(Point { x: left, y: y + dy }, stride)
+
+      proof rows_are_apart(stride, y + dy)
       inside = masks.bitmask_x16(k => i32(dy * dy) <= allowances[k])
+      prove every k in 0..16 {
+        if picks(inside, k) { picks(mask, k) }
+      }
+
       blend(edit @cells[at..at + 16], [color; 16], inside)
       drawn += inside.count_ones()
       at += stride
@@ -133,7 +154,11 @@ simd fn Framebuffer.small_disc(
 }
 
 fn Framebuffer.large_disc(edit self, clip: Rect, x: Int, y: Int, radius: Length, color: Color) {
+  claim @differs_only_in(clip, old self)
+
   for row in clip.top..clip.bottom {
+    invariant @differs_only_in(clip, old self)
+
     half = (radius * radius + radius - (row - y) * (row - y)).isqrt()
     span = Rect(x - half, row, 2 * half + 1, 1)
     if span.overlaps(clip) { @fill(span.common_part(clip), color) }
@@ -143,8 +168,12 @@ fn Framebuffer.large_disc(edit self, clip: Rect, x: Int, y: Int, radius: Length,
 // The picture is the size of `place`, and is stored row by row.
 pub fn Framebuffer.image(edit self, clip: Rect, place: Rect, picture: [Color]) {
   require @holds(clip)
+  claim @differs_only_in(clip, old self)
 
   for y in clip.top..clip.bottom {
+    invariant @differs_only_in(clip, old self)
+
+    proof rows_are_apart(@width, y)
     (to, from) =
       (@address(clip.left, y), (y - place.top) * place.width() + (clip.left - place.left))
     @cells[to..to + clip.width()].copy_from(picture[from..from + clip.width()])
@@ -156,6 +185,7 @@ pub fn Framebuffer.image(edit self, clip: Rect, place: Rect, picture: [Color]) {
 // Gathers the dots of all the glyphs that touch a block, and then draws each of its rows at once.
 pub simd fn Framebuffer.small_text(edit self, clip: Rect, x: Int, y: Int, text: Str, color: Color) {
   require @holds(clip)
+  claim @differs_only_in(clip, old self)
 
   // A glyph can begin to the left of its block, so the dots are kept this many bits up.
   margin = font.glyph_width
@@ -167,6 +197,8 @@ pub simd fn Framebuffer.small_text(edit self, clip: Rect, x: Int, y: Int, text: 
 
   stride = @width
   for block in block_of(clip.left)..clip.right by block_size {
+    invariant @differs_only_in(clip, old self)
+
     while left < block + block_size and next < text.size {
       (glyph, size) = font.glyph_at(text, next)
       shift: Shift = left - block + margin
@@ -177,8 +209,14 @@ pub simd fn Framebuffer.small_text(edit self, clip: Rect, x: Int, y: Int, text: 
     mask = u32(mask_of(block, clip.left, clip.right))
     var rows = [u32(0); 8], at = @address(block, clip.top)
     for k in 0..8 { rows[k] = (dots[k] >> margin) & mask }
+    prove every k in 0..8 { (rows[k] & ~mask) == 0 }
     for k in 0..8 { dots[k] >>= block_size }
-    for row in rows[clip.top - y..clip.bottom - y] {
+    for line, row in rows[clip.top - y..clip.bottom - y] {
+      invariant @differs_only_in(clip, old self)
+      invariant at == address_of(Point { x: block, y: clip.top + line }, stride)
+
+      proof rows_are_apart(stride, clip.top + line)
+      proof picks_fewer(row, mask)
       blend(edit @cells[at..at + 16], [color; 16], u16(row))
       drawn += row.count_ones()
       at += stride
@@ -200,25 +238,40 @@ pub simd fn Framebuffer.scaled_text(
   scale: Length,
 ) {
   require @holds(clip)
+  claim @differs_only_in(clip, old self)
 
   var left = x, drawn = 0
   for character in text.chars {
+    invariant @differs_only_in(clip, old self)
+
     if left >= clip.right { break }
     (start, end) = (max(left, clip.left), min(left + font.glyph_width * scale, clip.right))
     if start < end {
       glyph = font.glyph(character)
       for block in block_of(start)..end by block_size {
+        invariant @differs_only_in(clip, old self)
+
         var rows = [u32(0); 8]
         for column in 0..font.glyph_width {
+          invariant every k in 0..8 { is_inside(rows[k], block, clip) }
+
           dot = left + column * scale
           mask = u32(mask_of(block, max(dot, start), min(dot + scale, end)))
           for k in 0..8 {
+            invariant every j in 0..8 { is_inside(rows[j], block, clip) }
+
+            proof picks_either(rows[k], mask)
             rows[k] |= if (glyph.rows[k] & (1 << column)) != 0 { mask } else { 0 }
           }
         }
 
         for row in 0..font.glyph_height {
+          invariant @differs_only_in(clip, old self)
+
           for line in max(y + row * scale, clip.top)..min(y + (row + 1) * scale, clip.bottom) {
+            invariant @differs_only_in(clip, old self)
+
+            proof rows_are_apart(@width, line)
             at = @address(block, line)
             blend(edit @cells[at..at + 16], [color; 16], u16(rows[row]))
             drawn += rows[row].count_ones()
