@@ -69,6 +69,19 @@ pub spec fn same_outside(area: Rect, width: Int, cells: [Color], before: [Color]
   }
 }
 
+// The pixels of `target` have moved by dx and dy, and the rest are as they were.
+pub spec fn Framebuffer.has_slid(
+  self,
+  target: [Rect],
+  dx: Int,
+  dy: Int,
+  before: Framebuffer,
+) -> Bool {
+  @width == before.width and @height == before.height and every p: Point {
+    @color(p) == before.color(if region.holds(target, p) { p.shifted(-dx, -dy) } else { p })
+  }
+}
+
 pub spec fn address_of(p: Point, width: Int) -> Int { block_size + p.y * width + p.x }
 
 pub fn Framebuffer.pixel(self, x: Int, y: Int) -> Color? {
@@ -271,53 +284,180 @@ pub fn Framebuffer.shade(edit self, area: Rect, color_at: fn(Int, Int) -> Color?
 // Bands, rectangles, rows and blocks are each visited against the direction of the move, as memmove
 // does with bytes. So no pixel is overwritten before it has been read.
 pub fn Framebuffer.slide(edit self, target: Region, dx: Int, dy: Int) {
-  if dx == 0 and dy == 0 { return }
-  var rest = target.rects[..]
-  while not rest.is_empty() {
-    top = rest[if dy > 0 { rest.size - 1 } else { 0 }].top
-    var band = rest
-    if dy > 0 {
-      start = (rest.find_last_where(rect => rect.top != top) else -1) + 1
-      (rest, band) = (rest[..start], rest[start..])
-    } else {
-      end = rest.find_where(rect => rect.top != top) else rest.size
-      (band, rest) = (rest[..end], rest[end..])
-    }
+  claim @has_slid(target.rects, dx, dy, old self)
 
-    for at in 0..band.size {
-      @slide_rect(band[if dx > 0 { band.size - 1 - at } else { at }], dx, dy)
-    }
+  if dx == 0 and dy == 0 { return }
+  rects = target.rects[..]
+  var done = 0
+  while done < rects.size {
+    invariant 0 <= done <= rects.size
+      and is_between_bands(rects, if dy > 0 { rects.size - done } else { done })
+    invariant @has_slid(visited(rects, done, dy), dx, dy, old self)
+    decreases rects.size - done
+
+    band = if dy > 0 { last_band(rects[..rects.size - done]) } else { first_band(rects[done..]) }
+    spec before = self
+    @slide_band(band, dx, dy)
+    proof visiting_more(rects, done, band, dy)
+    proof slides_join(
+      self,
+      before,
+      old self,
+      visited(rects, done, dy),
+      band,
+      visited(rects, done + band.size, dy),
+      dx,
+      dy,
+    )
+    done += band.size
+  }
+}
+
+inline fn first_band(rects: [Rect]) -> [Rect] {
+  proved require region.is_banded(rects) and rects.size > 0
+  claim 0 < result.size <= rects.size and result == rects[..result.size]
+  claim is_one_band(result) and is_between_bands(rects, result.size)
+
+  rects[..rects.find_where(rect => rect.top != rects[0].top) else rects.size]
+}
+
+inline fn last_band(rects: [Rect]) -> [Rect] {
+  proved require region.is_banded(rects) and rects.size > 0
+  claim 0 < result.size <= rects.size and result == rects[rects.size - result.size..]
+  claim is_one_band(result) and is_between_bands(rects, rects.size - result.size)
+
+  top = rects[rects.size - 1].top
+  rects[(rects.find_last_where(rect => rect.top != top) else -1) + 1..]
+}
+
+inline fn Framebuffer.slide_band(edit self, band: [Rect], dx: Int, dy: Int) {
+  proved require is_one_band(band)
+  claim @has_slid(band, dx, dy, old self)
+
+  for done in 0..band.size {
+    invariant @has_slid(visited(band, done, dx), dx, dy, old self)
+
+    area = band[if dx > 0 { band.size - 1 - done } else { done }]
+    spec before = self
+    @slide_rect(area, dx, dy)
+    proof visiting_more(band, done, [area], dx)
+    proof slides_join(
+      self,
+      before,
+      old self,
+      visited(band, done, dx),
+      [area],
+      visited(band, done + 1, dx),
+      dx,
+      dy,
+    )
   }
 }
 
 simd fn Framebuffer.slide_rect(edit self, area: Rect, dx: Int, dy: Int) {
   require @holds(area), @holds(area.shifted(-dx, -dy))
+  claim @has_slid([area], dx, dy, old self)
 
-  Blocks { first, span, head, tail, .. } = Blocks.of(area)
+  blocks = Blocks.of(area)
   offset = dy * @width + dx
   stride = if dy > 0 { -@width } else { @width }
-  var at = @address(first, if dy > 0 { area.bottom - 1 } else { area.top })
+  var at = @address(blocks.first, if dy > 0 { area.bottom - 1 } else { area.top })
   @traffic.copied += area.width() * area.height()
+  spec width = @width
+  prove if dy > 0 { offset >= area.width() }
+  prove if dy < 0 { offset < 0 }
   edit cells = @cells[..]
-  for _ in area.top..area.bottom {
-    cells.prefetch(at + stride)
-    cells.prefetch(at + span + stride)
-    from = at - offset
-    (leftmost, rightmost) =
-      (load(cells[from..from + 16]), load(cells[from + span..from + span + 16]))
-    if dy == 0 and dx > 0 {
-      for back in 16..span by 16 { copy_block(edit cells, at + span - back, offset, stride) }
-    } else {
-      for x in at + 16..at + span by 16 { copy_block(edit cells, x, offset, stride) }
-    }
+  for done in 0..area.height() {
+    spec y = if dy > 0 { area.bottom - 1 - done } else { area.top + done }
 
-    blend(edit cells[at..at + 16], leftmost, head)
-    blend(edit cells[at + span..at + span + 16], rightmost, tail)
+    invariant at == address_of(Point { x: blocks.first, y }, width)
+    invariant rows_have_slid(area, done, dx, dy, width, cells, old @cells)
+
+    spec before = cells
+    slide_row(edit cells, at, blocks, offset, stride, dy == 0 and dx > 0)
+    proof one_more_row(area, done, y, dx, dy, width, cells, before, old @cells)
     at += stride
   }
 }
 
+// The row's first block is at `at`, and its pixels come from `offset` before that.
+inline fn slide_row(
+  edit cells: [Color],
+  at: Int,
+  blocks: Blocks,
+  offset: Int,
+  stride: Int,
+  is_backward: Bool,
+) {
+  proved require blocks.is_valid()
+  proved require if is_backward {
+    offset >= 0
+  } else {
+    offset <= 0 or offset >= blocks.area.right - blocks.area.left
+  }
+
+  claim has_copied(
+    at + blocks.area.left - blocks.first,
+    at + blocks.area.right - blocks.first,
+    offset,
+    cells,
+    old cells,
+  )
+
+  Blocks { span, head, tail, .. } = blocks
+  cells.prefetch(at + stride)
+  cells.prefetch(at + span + stride)
+  from = at - offset
+  (leftmost, rightmost) = (load(cells[from..from + 16]), load(cells[from + span..from + span + 16]))
+  if is_backward {
+    copy_backward(edit cells, at + 16, at + span, offset, stride)
+  } else {
+    copy_forward(edit cells, at + 16, at + span, offset, stride)
+  }
+
+  spec middle = cells
+  blend(edit cells[at..at + 16], leftmost, head)
+  prove every i in 0..cells.size {
+    cells[i]
+      == if 0 <= i - at < 16 and blocks.has(i - at) { (old cells)[i - offset] } else { middle[i] }
+  }
+
+  blend(edit cells[at + span..at + span + 16], rightmost, tail)
+}
+
+inline fn copy_forward(edit cells: [Color], start: Int, end: Int, offset: Int, stride: Int) {
+  proved require (end - start) % 16 == 0 and (offset <= 0 or offset >= end - start)
+  claim has_copied(start, end, offset, cells, old cells)
+
+  var at = start
+  while at < end {
+    invariant (end - at) % 16 == 0
+      and start <= at <= max(start, end)
+      and has_copied(start, at, offset, cells, old cells)
+
+    copy_block(edit cells, at, offset, stride)
+    at += 16
+  }
+}
+
+inline fn copy_backward(edit cells: [Color], start: Int, end: Int, offset: Int, stride: Int) {
+  proved require (end - start) % 16 == 0 and offset >= 0
+  claim has_copied(start, end, offset, cells, old cells)
+
+  var at = end
+  while at > start {
+    invariant (at - start) % 16 == 0
+      and min(start, end) <= at <= end
+      and has_copied(at, end, offset, cells, old cells)
+
+    at -= 16
+    copy_block(edit cells, at, offset, stride)
+  }
+}
+
 inline fn copy_block(edit cells: [Color], to: Int, offset: Int, stride: Int) {
+  claim has_copied(to, to + 16, offset, cells, old cells)
+
   cells.prefetch(to + stride)
   colors = load(cells[to - offset..to - offset + 16])
   store(edit cells[to..to + 16], colors)

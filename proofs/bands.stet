@@ -136,7 +136,7 @@ proof fn folding_keeps_pixels(before: [Rect], after: [Rect], upper: Int, lower: 
   }
 }
 
-proof fn parts_hold(rects: [Rect], middle: Int) {
+internal proof fn parts_hold(rects: [Rect], middle: Int) {
   require 0 <= middle <= rects.size
   claim every p: Point {
     holds(rects, p) == (holds(rects[..middle], p) or holds(rects[middle..], p))
