@@ -6,7 +6,7 @@
 // layers at once.
 
 import masks
-import ./rect { Rect }
+import ./rect { Point, Rect }
 import ./region { Region }
 import ./stack { Slot }
 
@@ -19,6 +19,57 @@ internal data Family { start: Int, end: Int }
 // blank has an empty clip, and belongs to no family.
 internal type Layers { columns: [List<i32>; 6] }
   claim every kind in 0..6 { @columns[kind].size == @columns[lefts].size }
+  claim @columns[lefts].size >= group_size
+  claim every position in @count()..@count() + group_size { @at(position) == blank() }
+
+// One position of all the columns, for claims.
+internal spec data Layer { slot: Int, depth: Int, clip: Rect }
+
+spec fn blank() -> Layer { Layer { slot: 0, depth: 0, clip: rect.nowhere } }
+
+internal spec fn Layers.count(self) -> Int { @columns[lefts].size - group_size }
+
+internal spec fn Layers.at(self, position: Int) -> Layer {
+  Layer {
+    slot: @cell(slot_column, position),
+    depth: @cell(depths, position),
+    clip: Rect {
+      left: @cell(lefts, position),
+      top: @cell(tops, position),
+      right: @cell(rights, position),
+      bottom: @cell(bottoms, position),
+    },
+  }
+}
+
+spec fn Layers.cell(self, kind: Int, position: Int) -> i32 {
+  require 0 <= kind < 6
+
+  @columns[kind].get(position) else 0
+}
+
+// Whether the layer at `inner` is in the family of the one at `outer`, going by their depths.
+internal spec fn Layers.is_in_family(self, inner: Int, outer: Int) -> Bool {
+  outer <= inner
+    and every position in outer + 1..inner + 1 { @at(position).depth > @at(outer).depth }
+}
+
+// The first layer's family is all of them, and no layer sticks out of the screen or an ancestor.
+internal spec fn Layers.is_nested(self) -> Bool {
+  every inner in 0..@count() {
+    @is_in_family(inner, 0)
+      and @at(inner).depth >= 0
+      and @at(inner).clip.left >= 0
+      and every outer in 0..@count() {
+        if @is_in_family(inner, outer) { @at(outer).clip.covers(@at(inner).clip) }
+      }
+  }
+}
+
+// Whether any of the layers start..end has a pixel.
+internal spec fn Layers.hide(self, start: Int, end: Int, p: Point) -> Bool {
+  any position in start..end { @at(position).clip.has(p) }
+}
 
 const lefts = 0
 const tops = 1
@@ -28,10 +79,14 @@ const depths = 4
 const slot_column = 5
 
 internal fn Layers.new() -> Layers {
+  claim result.count() == 0
+
   Layers { columns: [blanks(), blanks(), blanks(), blanks(), blanks(), blanks()] }
 }
 
 fn blanks() -> List<i32> {
+  claim result.size == group_size and every cell in result { cell == 0 }
+
   var column = List<i32>()
   column.reserve(2 * group_size)
   column.grow_by(group_size, 0)
@@ -60,6 +115,17 @@ internal inline fn Layers.clip(self, position: Int) -> Rect {
 }
 
 internal inline fn Layers.set_clip(edit self, position: Int, clip: Rect) {
+  require 0 <= position < @size()
+  claim @count() == (old self).count()
+  claim every other in 0..@count() {
+    @at(other)
+      == if other == position {
+        Layer { ..(old self).at(other), clip }
+      } else {
+        (old self).at(other)
+      }
+  }
+
   @columns[lefts][position] = i32(clip.left)
   @columns[tops][position] = i32(clip.top)
   @columns[rights][position] = i32(clip.right)
@@ -67,6 +133,13 @@ internal inline fn Layers.set_clip(edit self, position: Int, clip: Rect) {
 }
 
 internal fn Layers.insert(edit self, position: Int, slot: Slot, depth: Int, clip: Rect) {
+  require 0 <= position <= @size()
+  claim @count() == (old self).count() + 1 and @at(position) == Layer { slot, depth, clip }
+  claim every other in 0..@count() {
+    other == position
+      or @at(other) == (old self).at(if other < position { other } else { other - 1 })
+  }
+
   for edit column in @columns { column.insert(position, 0) }
   @columns[slot_column][position] = slot
   @columns[depths][position] = i32(depth)
@@ -74,16 +147,43 @@ internal fn Layers.insert(edit self, position: Int, slot: Slot, depth: Int, clip
 }
 
 internal fn Layers.remove(edit self, family: Family) {
+  require 0 <= family.start <= family.end <= @size()
+  claim @count() == (old self).count() - (family.end - family.start)
+  claim every position in 0..@count() {
+    @at(position) == (old self).at(
+      if position < family.start { position } else { position + family.end - family.start }
+    )
+  }
+
   for edit column in @columns { column.remove_range(family.start, family.end) }
 }
 
 // Swaps the layers start..middle with the layers middle..end.
 internal fn Layers.exchange(edit self, start: Int, middle: Int, end: Int) {
+  require 0 <= start <= middle <= end <= @size()
+  claim @count() == (old self).count()
+  claim every position in 0..@count() {
+    @at(position) == (old self).at(exchanged(position, start, start + end - middle, end))
+  }
+
   for edit column in @columns { rotate(edit column[start..end], middle - start) }
+}
+
+// Where a position ends up after that.
+internal spec fn exchanged(position: Int, start: Int, middle: Int, end: Int) -> Int {
+  if position < start or position >= end {
+    position
+  } else if position < middle {
+    position + end - middle
+  } else {
+    position - (middle - start)
+  }
 }
 
 // Does what `rotate_left` does. Most families are small, and then one move of the rest is quicker.
 fn rotate(edit items: [i32], count: Int) {
+  claim items == (old items)[count..] + (old items)[..count]
+
   var saved = [i32(0); 16]
   rest = items.size - count
   if count <= saved.size {
@@ -101,14 +201,25 @@ fn rotate(edit items: [i32], count: Int) {
 
 // Returns the family of the layer at `start`.
 internal simd fn Layers.family(self, start: Int) -> Family {
+  claim result.start == start
+  claim if @is_nested() and 0 <= start < @count() {
+    start < result.end <= @count() and every position in 0..@count() {
+      @is_in_family(position, start) == (start <= position < result.end)
+    }
+  }
+
   if start == 0 { return Family { start, end: @size() } }
   depth = @columns[depths][start]
   for at in start + 1..=@size() by group_size {
+    invariant every position in start + 1..at { @at(position).depth > depth }
+
     group = @columns[depths][at..at + group_size]
     outsiders = masks.bitmask_x16(k => group[k] <= depth)
-    if outsiders != 0 {
-      return Family { start, end: at + outsiders.trailing_zeros() }
+    prove every position in at..at + 16 {
+      has_lane(outsiders, position - at) == (@at(position).depth <= depth)
     }
+
+    if outsiders != 0 { return Family { start, end: at + first_lane(outsiders) } }
   }
 
   Family { start, end: @size() }
@@ -128,9 +239,15 @@ inline fn Layers.overlapping(self, at: Int, area: Rect) -> u16 {
 
 // Returns the backmost layer from `start` on whose clip overlaps the area.
 internal simd fn Layers.first_overlapping(self, start: Int, area: Rect) -> Int? {
+  claim if result is some(position) { start <= position and @meets(position, area) }
+  claim every position in start..min(result else @count(), @count()) { not @meets(position, area) }
+
   for at in start..@size() by group_size {
+    invariant every position in start..at { not @meets(position, area) }
+
     found = @overlapping(at, area)
-    if found != 0 { return at + found.trailing_zeros() }
+    prove every position in at..at + 16 { has_lane(found, position - at) == @meets(position, area) }
+    if found != 0 { return at + first_lane(found) }
   }
 
   none
@@ -138,8 +255,8 @@ internal simd fn Layers.first_overlapping(self, start: Int, area: Rect) -> Int? 
 
 // What the searches test of each layer. It's the same as overlapping, for an area that has a pixel
 // and is on the screen.
-spec fn Layers.meets(self, position: Int, area: Rect) -> Bool {
-  clip = @clip(position)
+internal spec fn Layers.meets(self, position: Int, area: Rect) -> Bool {
+  clip = @at(position).clip
   clip.left < area.right
     and clip.top < area.bottom
     and clip.right > area.left
@@ -170,6 +287,14 @@ internal simd fn Layers.last_overlapping(self, end: Int, area: Rect) -> Int? {
 
 spec fn has_lane(mask: u16, k: Int) -> Bool { ((u64(mask) >> k) & 1) == 1 }
 
+inline fn first_lane(mask: u16) -> Int {
+  require mask != 0
+  claim 0 <= result < 16 and has_lane(mask, result)
+  claim every k in 0..result { not has_lane(mask, k) }
+
+  mask.trailing_zeros()
+}
+
 inline fn last_lane(mask: u16) -> Int {
   require mask != 0
   claim 0 <= result < 16 and has_lane(mask, result)
@@ -183,17 +308,39 @@ const few_pieces = 32
 
 // Returns the part of an area that no layer from `start` on covers. The area is on the screen.
 internal fn Layers.uncovered(self, area: Rect, start: Int) -> Region {
+  claim if @is_nested() and area.left >= 0 and start >= 0 {
+    every p: Point {
+      result.has(p) == (area.has(p) and not @hide(start, @count(), p))
+    }
+  }
+
+  spec is_sound = @is_nested() and area.left >= 0 and start >= 0
   var shown = Region.of(area), covers = List<Rect>(), next = start
   while next < @size() and not shown.is_empty() {
+    invariant if is_sound {
+      start <= next <= max(start, @count()) and every p: Point {
+        (shown.has(p) and not region.holds(covers, p))
+          == (area.has(p) and not @hide(start, next, p))
+      }
+    }
+
     cover = @first_overlapping(next, area) else break
     if shown.rects.size <= few_pieces {
       shown.remove_rect(@clip(cover))
     } else {
-      covers.push(@clip(cover))
+      region.add_piece(edit covers, @clip(cover))
     }
 
     // The rest of that family is inside its clip.
+    spec passed = next
     next = @family(cover).end
+    prove if is_sound {
+      every p: Point {
+        if area.has(p) {
+          @hide(start, next, p) == (@hide(start, passed, p) or @at(cover).clip.has(p))
+        }
+      }
+    }
   }
 
   if not covers.is_empty() { shown.remove(Region.of_all(covers)) }

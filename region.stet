@@ -526,7 +526,7 @@ inline fn copy_band(edit out: List<Rect>, columns: [Rect], top: Int, bottom: Int
   }
 }
 
-inline fn add_piece(edit out: List<Rect>, piece: Rect) {
+internal inline fn add_piece(edit out: List<Rect>, piece: Rect) {
   claim out == old out + [piece]
   claim every p: Point { holds(out, p) == (holds(old out, p) or piece.has(p)) }
 
