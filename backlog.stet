@@ -1,5 +1,6 @@
 // The damage that's waiting for a repaint, in the order that the panels were first damaged.
 
+import ./rect { Point }
 import ./region { Region }
 import ./stack { Slot }
 
@@ -13,22 +14,56 @@ internal type Backlog {
   // For each slot, the index of its entry.
   indexes: List<i32> = [],
 }
+  claim @size <= @entries.size
+  claim every slot in 0..@indexes.size {
+    @indexes[slot] == no_entry
+      or (0 <= @indexes[slot] < @size and @entries[@indexes[slot]].slot == slot)
+  }
+  claim every index in 0..@size {
+    @indexes.get(@entries[index].slot) is some(its) and its == index
+  }
+  claim every index in @size..@entries.size { @entries[index].damage.rects.size == 0 }
 
 const no_entry = -1
 const max_spare_entries = 64
 
-internal fn Backlog.new() -> Backlog { Backlog {} }
+// Whether a pixel is in a panel's damage.
+internal spec fn Backlog.has(self, slot: Int, p: Point) -> Bool {
+  opaque
+
+  claim if result { 0 <= @turn_of(slot) < @size }
+
+  0 <= @turn_of(slot) < @entries.size and @entries[@turn_of(slot)].damage.has(p)
+}
+
+internal spec fn Backlog.turn_of(self, slot: Int) -> Int {
+  claim result < @size
+
+  @indexes.get(slot) else no_entry
+}
+
+internal fn Backlog.new() -> Backlog {
+  claim result.size == 0
+
+  Backlog {}
+}
 
 // Makes room for the next slot.
-internal fn Backlog.add_slot(edit self) { @indexes.push(no_entry) }
+internal fn Backlog.add_slot(edit self) {
+  claim every slot: Int {
+    every p: Point { @has(slot, p) == (old self).has(slot, p) }
+  }
 
-internal inline fn Backlog.get(self, slot: Slot) -> edit Region? {
-  index = @indexes[slot]
-  if index == no_entry { none } else { @entries[index].damage }
+  @indexes.push(no_entry)
 }
 
 // Gives a panel a turn if it has none, and returns the index of its entry.
 inline fn Backlog.enter(edit self, slot: Slot) -> Int {
+  claim result == @turn_of(slot) and result >= 0
+  claim every other: Int {
+    every p: Point { @has(other, p) == (old self).has(other, p) }
+  }
+
   if @indexes[slot] != no_entry { return @indexes[slot] }
   index = @size
   if index == @entries.size { @entries.push(Entry { slot, damage: Region() }) }
@@ -39,12 +74,67 @@ inline fn Backlog.enter(edit self, slot: Slot) -> Int {
 }
 
 internal fn Backlog.add(edit self, slot: Slot, area: Region) {
+  claim every other: Int {
+    every p: Point {
+      @has(other, p) == ((old self).has(other, p) or (other == slot and area.has(p)))
+    }
+  }
+
   index = @enter(slot)
   @entries[index].damage.add(area)
 }
 
+internal inline fn Backlog.remove(edit self, slot: Slot, area: Region) {
+  claim every other: Int {
+    every p: Point {
+      @has(other, p) == ((old self).has(other, p) and not (other == slot and area.has(p)))
+    }
+  }
+
+  index = @indexes[slot]
+  if index != no_entry { @entries[index].damage.remove(area) }
+}
+
+internal inline fn Backlog.keep_within(edit self, slot: Slot, area: Region) {
+  claim every other: Int {
+    every p: Point {
+      @has(other, p) == ((old self).has(other, p) and (other != slot or area.has(p)))
+    }
+  }
+
+  index = @indexes[slot]
+  if index != no_entry {
+    @entries[index].damage = @entries[index].damage.intersection(area)
+  }
+}
+
+internal inline fn Backlog.shift(edit self, slot: Slot, dx: Int, dy: Int) {
+  claim every other: Int {
+    every p: Point {
+      @has(other, p) == (old self).has(other, if other == slot { p.shifted(-dx, -dy) } else { p })
+    }
+  }
+
+  index = @indexes[slot]
+  if index != no_entry { @entries[index].damage.shift(dx, dy) }
+}
+
+// Takes a panel's damage out of an area.
+internal inline fn Backlog.cut_from(self, slot: Slot, edit area: Region) {
+  claim every p: Point { area.has(p) == ((old area).has(p) and not @has(slot, p)) }
+
+  index = @indexes[slot]
+  if index != no_entry { area.remove(@entries[index].damage) }
+}
+
 // Drops a panel's damage. The last entry takes its turn.
 internal fn Backlog.forget(edit self, slot: Slot) {
+  claim every other: Int {
+    every p: Point {
+      @has(other, p) == ((old self).has(other, p) and other != slot)
+    }
+  }
+
   index = @indexes[slot]
   if index == no_entry { return }
   @size -= 1
@@ -54,16 +144,71 @@ internal fn Backlog.forget(edit self, slot: Slot) {
   @indexes[slot] = no_entry
 }
 
-// Calls `redraw` for each panel that has damage. If it fails, that panel keeps its damage, as do
-// those that haven't had their turn.
-internal inline fn Backlog.work_off<E>(edit self, redraw: fn(Slot, edit Region) fails E) fails E {
-  for edit entry in @entries[..@size] {
-    if entry.damage.is_empty() { continue }
-    redraw(entry.slot, edit entry.damage)
-    entry.damage.clear()
+// Returns the panel that has a turn, unless its damage has since been covered or redrawn.
+internal inline fn Backlog.waiting(self, turn: Int) -> Slot? {
+  proved require 0 <= turn < @size
+  claim if result is some(slot) {
+    @turn_of(slot) == turn and any p: Point { @has(slot, p) }
   }
 
-  for entry in @entries[..@size] { @indexes[entry.slot] = no_entry }
+  claim every slot: Int {
+    every p: Point {
+      if @turn_of(slot) == turn and @has(slot, p) { result == slot }
+    }
+  }
+
+  if @entries[turn].damage.is_empty() { none } else { @entries[turn].slot }
+}
+
+// Lends `redraw` a panel's damage, measured from x, y, and then drops it, unless that fails.
+internal inline fn Backlog.work_off<E>(
+  edit self,
+  slot: Slot,
+  x: Int,
+  y: Int,
+  redraw: fn(Region) fails E,
+) fails E {
+  claim @size == old @size and every other: Int { @turn_of(other) == (old self).turn_of(other) }
+  claim every other: Int {
+    every p: Point {
+      @has(other, p) == ((old self).has(other, p) and (fails or other != slot))
+    }
+  }
+
+  edit damage = @entries[@indexes[slot]].damage
+  damage.shift(-x, -y)
+  redraw(damage) catch problem {
+    damage.shift(x, y)
+    fail problem
+  }
+
+  damage.clear()
+}
+
+// Takes away every panel's turn, once they've all had it.
+internal fn Backlog.end_turns(edit self) {
+  proved require every slot: Int {
+    every p: Point { not @has(slot, p) }
+  }
+
+  claim @size == 0
+
+  prove every index in 0..@size { @entries[index].damage.rects.size == 0 } by {
+    if @entries[index].damage.rects.size > 0 {
+      prove @has(@entries[index].slot, @entries[index].damage.rects[0].corner())
+    }
+  }
+
+  for turn, entry in @entries[..@size] {
+    invariant @indexes.size == old @indexes.size
+    invariant every slot in 0..@indexes.size {
+      @indexes[slot] == no_entry
+        or (@indexes[slot] == (old @indexes)[slot] and @indexes[slot] >= turn)
+    }
+
+    @indexes[entry.slot] = no_entry
+  }
+
   @size = 0
   if @entries.size > max_spare_entries { @entries.truncate(max_spare_entries) }
 }

@@ -202,13 +202,19 @@ pub fn Screen.scroll(edit self, panel: Panel, area: Rect, dx: Coordinate, dy: Co
 // panel, and goes on to those that were left.
 pub fn Screen.repaint<Content: Owned, E>(edit self, draw: fn(Content, edit Canvas) fails E)
     fails E {
-  @stack.repair((slot, bounds, background, damage) => {
-    content = @contents[slot] else panic("an open panel has content")
-    canvas.lend(edit @framebuffer, bounds, damage, (edit surface) => {
-      surface.fill(surface.bounds, background)
-      draw(content, edit surface)
+  for turn in 0..@stack.turns() {
+    invariant @stack.turns() == (old @stack).turns() and @stack.has_repaired(turn)
+
+    @stack.repair(turn, (slot, bounds, background, damage) => {
+      content = @contents[slot] else panic("an open panel has content")
+      canvas.lend(edit @framebuffer, bounds, damage, (edit surface) => {
+        surface.fill(surface.bounds, background)
+        draw(content, edit surface)
+      })
     })
-  })
+  }
+
+  @stack.end_turns()
 }
 
 // Returns the topmost panel at a position, or none if that's off the screen.

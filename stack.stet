@@ -9,7 +9,7 @@ import ./backlog { Backlog }
 import ./changes { Changes }
 import ./framebuffer { Color, Length }
 import ./layers { Family, Layers }
-import ./rect { Rect }
+import ./rect { Point, Rect }
 import ./region { Region }
 
 // Where all that's known of an open panel is kept, in each of several lists. It's used again once
@@ -192,7 +192,7 @@ internal fn Stack.set_frame(edit self, slot: Slot, frame: Rect, resizing: Resizi
     edit node = @nodes[member]
     node.bounds = node.bounds.shifted(dx, dy)
     @layers.set_clip(position, node.bounds.intersection(@layers.clip(@positions[node.parent])))
-    if edit @backlog.get(member) is some(damage) { damage.shift(dx, dy) }
+    @backlog.shift(member, dx, dy)
   }
 
   @settle(family, family.start, shown_before, dx, dy)
@@ -256,29 +256,48 @@ internal fn Stack.scroll(edit self, slot: Slot, area: Rect, dx: Int, dy: Int) ->
   view = @visible_in(slot, area)
   if view.is_empty() { return view }
   var good = copy view
-  if edit @backlog.get(slot) is some(damage) {
-    good.remove(damage)
-    damage.remove(view)
-  }
-
+  @backlog.cut_from(slot, edit good)
+  @backlog.remove(slot, view)
   good.shift(dx, dy)
   @backlog.add(slot, view.without(good))
   view.intersection(good)
 }
 
-// Calls `redraw` with the bounds, background and damage of each panel that has any. The damage is
-// in the panel's own positions. If it fails, that panel keeps its damage, as do those that haven't
-// had their turn.
-internal inline fn Stack.repair<E>(edit self, redraw: fn(Slot, Rect, Color, Region) fails E)
-    fails E {
-  @backlog.work_off((slot, edit damage) => {
-    (bounds, background) = (@nodes[slot].bounds, @nodes[slot].background)
-    damage.shift(-bounds.left, -bounds.top)
-    redraw(slot, bounds, background, damage) catch problem {
-      damage.shift(bounds.left, bounds.top)
-      fail problem
+// How many panels have a turn in the next repaint.
+internal fn Stack.turns(self) -> Size { @backlog.size }
+
+// Whether no damage is left in the first few turns.
+internal spec fn Stack.has_repaired(self, turns: Int) -> Bool {
+  every slot: Int {
+    every p: Point {
+      if @backlog.has(slot, p) { @backlog.turn_of(slot) >= turns }
     }
-  })
+  }
+}
+
+// Calls `redraw` with the bounds, background and damage of the panel whose turn it is, if it still
+// has any. The damage is in the panel's own positions. If that fails, the panel keeps its damage.
+internal inline fn Stack.repair<E>(
+  edit self,
+  turn: Int,
+  redraw: fn(Slot, Rect, Color, Region) fails E,
+) fails E {
+  proved require 0 <= turn < @turns()
+
+  slot = @backlog.waiting(turn) else return
+  (bounds, background) = (@nodes[slot].bounds, @nodes[slot].background)
+  @backlog.work_off(
+    slot,
+    bounds.left,
+    bounds.top,
+    damage => redraw(slot, bounds, background, damage),
+  )
+}
+
+internal inline fn Stack.end_turns(edit self) {
+  proved require @has_repaired(@turns())
+
+  @backlog.end_turns()
 }
 
 // Turns an area in the panel's own positions into the screen's. It's cut to the panel first, so it
@@ -365,9 +384,8 @@ fn Stack.settle(
   var kept = shown.intersection(moved)
   if had_damage {
     for position in family.start..family.end {
-      edit damage = @backlog.get(@layers.slot(position)) else continue
-      damage = damage.intersection(shown)
-      kept.remove(damage)
+      @backlog.keep_within(@layers.slot(position), shown)
+      @backlog.cut_from(@layers.slot(position), edit kept)
     }
   }
 
@@ -398,9 +416,7 @@ inline fn divide(
 
 // Takes an area that the family at `position` has just covered out of the damage behind it.
 fn Stack.cover_damage(edit self, position: Int, take area: Region) {
-  divide(@layers, position, area, edit @spares, (slot, share) => {
-    if edit @backlog.get(slot) is some(damage) { damage.remove(share) }
-  })
+  divide(@layers, position, area, edit @spares, (slot, share) => @backlog.remove(slot, share))
 }
 
 // Damages an area in the layers before `end` that are now on top there.
