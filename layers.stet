@@ -23,7 +23,7 @@ internal type Layers { columns: [List<i32>; 6] }
   claim every position in @count()..@count() + group_size { @at(position) == blank() }
 
 // One position of all the columns, for claims.
-internal spec data Layer { slot: Int, depth: Int, clip: Rect }
+internal spec data Layer { slot: Slot, depth: Int, clip: Rect }
 
 spec fn blank() -> Layer { Layer { slot: 0, depth: 0, clip: rect.nowhere } }
 

@@ -10,6 +10,7 @@ import ./framebuffer { Framebuffer }
 import ./pointer
 import ./rect
 import ./region
+import ./scene { Scene }
 import ./stack { Slot, Stack }
 
 pub type Point = rect.Point
@@ -64,11 +65,37 @@ pub type Screen<Content: Owned> {
   contents: List<Content?>,
   framebuffer: Framebuffer,
 }
+  claim @stack.is_valid()
+  claim @desktop.slot == 0 and @stack.has(@desktop)
+  claim if @grabber is some(holder) { @stack.has(holder) }
+  // Only `open` and `close` change which panels are open, and a closed one stays closed.
+  claim every pub method except [open, close, content] {
+    every panel: Panel { @is_open(panel) == (old self).is_open(panel) }
+  }
+  claim every pub method except [content] {
+    every panel: Panel {
+      if (old @stack).had(panel) { @stack.had(panel) }
+    }
+  }
+  // These are the only calls that open, close, move or stack anything.
+  claim every pub method except [
+    open,
+    close,
+    move,
+    resize,
+    set_frame,
+    raise,
+    lower,
+    place_above,
+    content,
+  ] { @scene() == (old self).scene() }
   // Nothing else ends a grab, or hands it to another panel. `content` is listed only because it
   // lends a place, and that place is the owner's own content.
   claim every pub method except [release_grab, close, content] {
     if old @grabber is some(panel) { @grabber == panel }
   }
+
+spec fn Screen.scene(self) -> Scene { @stack.scene() }
 
 // The content and the background are the desktop's.
 pub fn Screen.new(
@@ -97,6 +124,18 @@ pub fn Screen.open(
   take content: Content,
   background: Color = 0,
 ) -> Panel fails Problem {
+  claim succeeds == ((old self).is_open(parent) and is_frame(frame))
+  claim if fails { identical(self, old self) }
+  claim if succeeds {
+    @scene().has_opened(result.slot, parent.slot, frame, (old self).scene())
+  }
+
+  claim if succeeds {
+    not (old self).is_open(result) and not (old @stack).had(result) and every other: Panel {
+      @is_open(other) == (other == result or (old self).is_open(other))
+    }
+  }
+
   @check_open(parent)
   check_frame(frame)
   slot = @stack.open(parent.slot, frame, background)
@@ -107,17 +146,41 @@ pub fn Screen.open(
 // Closes a panel and all that's nested in it, and drops their contents. If one of them holds the
 // grab, that ends.
 pub fn Screen.close(edit self, panel: Panel) fails Problem {
-  claim @grabber
-    == if old @grabber is some(holder) and (fails or @is_open(holder)) { holder } else { none }
+  claim succeeds == (old self).is_movable(panel)
+  claim if fails { identical(self, old self) }
+  claim if succeeds { @scene().has_closed(panel.slot, (old self).scene()) }
+  claim if succeeds {
+    every other: Panel {
+      if (old self).is_open(other) and (old self).scene().is_within(other.slot, panel.slot) {
+        @stack.had(other)
+      } else {
+        @is_open(other) == (old self).is_open(other)
+      }
+    }
+  }
+
+  claim if succeeds
+      and old @grabber is some(holder)
+      and (old self).scene().is_within(holder.slot, panel.slot) {
+    @grabber is none
+  } else {
+    @grabber == old @grabber
+  }
 
   _ = @parent_of(panel)
   for closed in @stack.close(panel.slot) { @contents[closed] = none }
-  if @grabber is some(holder) and not @is_open(holder) { @grabber = none }
+  if @grabber is some(holder) and not @stack.has(holder) { @grabber = none }
 }
 
 // Moves a panel, with all that's nested in it, to a position in its parent. Its pixels are copied
 // at once, so its owner only has to draw those that weren't showing before.
 pub fn Screen.move(edit self, panel: Panel, x: Coordinate, y: Coordinate) fails Problem {
+  claim if fails { identical(self, old self) }
+  claim if succeeds {
+    (old self).frame(panel) returns before
+      and @has_set_frame(panel, Rect(x, y, before.width(), before.height()), old self)
+  }
+
   frame = @frame(panel)
   @set_frame(panel, Rect(x, y, frame.width(), frame.height()))
 }
@@ -130,6 +193,12 @@ pub fn Screen.resize(
   height: Length,
   resizing: Resizing = :redraw_all,
 ) fails Problem {
+  claim if fails { identical(self, old self) }
+  claim if succeeds {
+    (old self).frame(panel) returns before
+      and @has_set_frame(panel, Rect(before.left, before.top, width, height), old self)
+  }
+
   frame = @frame(panel)
   @set_frame(panel, Rect(frame.left, frame.top, width, height), resizing)
 }
@@ -137,6 +206,10 @@ pub fn Screen.resize(
 // Moves and resizes a panel in one step.
 pub fn Screen.set_frame(edit self, panel: Panel, frame: Rect, resizing: Resizing = :redraw_all)
     fails Problem {
+  claim succeeds == ((old self).is_movable(panel) and is_frame(frame))
+  claim if fails { identical(self, old self) }
+  claim if succeeds { @has_set_frame(panel, frame, old self) }
+
   _ = @parent_of(panel)
   check_frame(frame)
   before = @stack.frame(panel.slot)
@@ -146,22 +219,45 @@ pub fn Screen.set_frame(edit self, panel: Panel, frame: Rect, resizing: Resizing
 
 // Puts a panel in front of its parent's other children.
 pub fn Screen.raise(edit self, panel: Panel) fails Problem {
+  claim succeeds == (old self).is_movable(panel)
+  claim if fails { identical(self, old self) }
+  claim if succeeds {
+    @scene().has_put_after(panel.slot, @scene().at(panel.slot).parent, (old self).scene())
+  }
+
   @stack.place_after(panel.slot, @parent_of(panel))
 }
 
 // Puts a panel behind its parent's other children.
 pub fn Screen.lower(edit self, panel: Panel) fails Problem {
+  claim succeeds == (old self).is_movable(panel)
+  claim if fails { identical(self, old self) }
+  claim if succeeds { @scene().has_put_first(panel.slot, (old self).scene()) }
+
   @stack.place_first(panel.slot, @parent_of(panel))
 }
 
 // Puts a panel directly in front of another that has the same parent.
 pub fn Screen.place_above(edit self, panel: Panel, sibling: Panel) fails Problem {
+  claim succeeds
+    == (@is_movable(panel)
+      and @is_movable(sibling)
+      and panel != sibling
+      and @scene().at(panel.slot).parent == @scene().at(sibling.slot).parent)
+  claim if fails { identical(self, old self) }
+  claim if succeeds {
+    @scene().has_put_after(panel.slot, sibling.slot, (old self).scene())
+  }
+
   if @parent_of(panel) != @parent_of(sibling) or panel == sibling { fail :not_sibling }
   @stack.place_after(panel.slot, sibling.slot)
 }
 
 // Returns where a panel is, measured from its parent's corner.
 pub fn Screen.frame(self, panel: Panel) -> Rect fails Problem {
+  claim succeeds == @is_open(panel)
+  claim if succeeds { @scene().has_frame(panel.slot, result) }
+
   @check_open(panel)
   @stack.frame(panel.slot)
 }
@@ -262,6 +358,22 @@ pub fn Screen.pixel(self, x: Int, y: Int) -> Color? { @framebuffer.pixel(x, y) }
 
 // Counts the pixels that have been drawn and copied since the screen was made.
 pub fn Screen.traffic(self) -> Traffic { @framebuffer.traffic }
+
+spec fn Screen.is_movable(self, panel: Panel) -> Bool { @is_open(panel) and panel != @desktop }
+
+spec fn Screen.has_set_frame(self, panel: Panel, frame: Rect, before: Screen<Content>) -> Bool {
+  (now, was) = (@scene().at(panel.slot).bounds, before.scene().at(panel.slot).bounds)
+  @scene().has_frame(panel.slot, frame)
+    and @scene().has_moved(panel.slot, now.left - was.left, now.top - was.top, before.scene())
+}
+
+spec fn is_frame(frame: Rect) -> Bool {
+  limit = 1 << 31
+  -limit <= frame.left < limit
+    and -limit <= frame.top < limit
+    and 0 <= frame.right - frame.left < limit
+    and 0 <= frame.bottom - frame.top < limit
+}
 
 fn Screen.check_open(self, panel: Panel) fails Problem {
   if not @is_open(panel) { fail :closed }

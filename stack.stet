@@ -5,12 +5,15 @@
 // it) has won and lost, and passes those on as damage. The visible regions that it has put in doubt
 // are brought up to date when they're next needed, since most change again before that.
 
+part proofs/storage
+
 import ./backlog { Backlog }
 import ./changes { Changes }
 import ./framebuffer { Color, Length }
-import ./layers { Family, Layers }
+import ./layers { Family, Layer, Layers }
 import ./rect { Point, Rect }
 import ./region { Region }
+import ./scene { Scene, Seat }
 
 // Where all that's known of an open panel is kept, in each of several lists. It's used again once
 // that panel is closed. The desktop's is 0.
@@ -34,6 +37,7 @@ data Node {
   is_open: Bool,
   parent: Slot,
   background: Color,
+  lineage: ProofOnly<List<Slot>>,
   // The whole panel, including what's cut off or covered.
   bounds: Rect,
   // Where this panel was the topmost one after `changes_seen` changes, so its children are left
@@ -56,7 +60,20 @@ internal type Stack {
   spares: (Region, Region) = (Region(), Region()),
 }
 
+internal spec fn Stack.scene(self) -> Scene { scene_of(@layers, @nodes, @positions) }
+
+internal spec fn Stack.is_valid(self) -> Bool { @is_arranged() }
+
+// Whether a panel has been opened and then closed.
+internal spec fn Stack.had(self, panel: Panel) -> Bool {
+  @nodes.get(panel.slot) is some(node) and panel.generation <= node.generation and not @has(panel)
+}
+
 internal fn Stack.new(screen: Rect, background: Color) -> Stack {
+  proved require screen.left == 0 and screen.top == 0
+  claim result.is_valid() and result.scene().at(0).bounds == screen
+  claim every slot: Slot { result.scene().is_open(slot) == (slot == 0) }
+
   var stack = Stack {}
   stack.add_layer(0, 0, screen, screen.intersection(screen), background)
   stack.backlog.add(0, Region.of(screen))
@@ -97,11 +114,16 @@ internal fn Stack.panel_at(self, x: Int, y: Int) -> Panel? {
 
 // Opens a panel in front of its parent's other children. The frame is in the parent's positions.
 internal fn Stack.open(edit self, parent: Slot, frame: Rect, background: Color) -> Slot {
+  proved require @is_valid() and @scene().is_open(parent)
+  claim @is_valid() and @scene().has_opened(result, parent, frame, (old self).scene())
+  claim @has_added(result, old self)
+
   corner = @bounds(parent)
   bounds = frame.shifted(corner.left, corner.top)
   clip = bounds.intersection(@layers.clip(@positions[parent]))
   position = @family(parent).end
   slot = @add_layer(position, parent, bounds, clip, background)
+  proof scene.opening_is_valid(@scene(), slot, parent, frame, (old self).scene())
   shown = @layers.uncovered(clip, position + 1)
   if @backlog.size > 0 { @cover_damage(position, shown) }
   @backlog.add(slot, shown)
@@ -116,17 +138,44 @@ fn Stack.add_layer(
   clip: Rect,
   background: Color,
 ) -> ignorable Slot {
+  proved require @is_linked()
+  proved require position == 0 or @scene().is_open(parent)
+  claim @is_linked()
+  claim @has_added(result, old self) and not (old self).scene().is_open(result)
+  claim @scene().at(result) == Seat {
+    is_open: true,
+    parent,
+    lineage: (old self).scene().at(parent).lineage + [result],
+    depth: if position == 0 { 0 } else { (old self).scene().at(parent).depth + 1 },
+    position: @positions[result],
+    bounds,
+    clip,
+  } and @positions[result] == position
+
+  claim every other: Slot {
+    before = (old self).scene()
+    if other != result {
+      @scene().keeps(other, before)
+        and (not before.is_open(other)
+          or @scene().at(other).position
+            == before.at(other).position
+              + if before.at(other).position >= position { 1 } else { 0 })
+    }
+  }
+
+  spec ancestors = @scene().at(parent).lineage
+  slot = @free_slots.pop() else i32(@nodes.size)
   var node = Node {
     generation: 0,
     is_open: true,
     parent,
+    lineage: proof_only(ancestors + [slot]),
     background,
     bounds,
     visible: Region(),
     changes_seen: @changes.count,
   }
 
-  slot = @free_slots.pop() else i32(@nodes.size)
   if slot < @nodes.size {
     node.generation = @nodes[slot].generation + 1
     @nodes[slot] = node
@@ -139,17 +188,62 @@ fn Stack.add_layer(
   depth = if position == 0 { 0 } else { @layers.depth(@positions[parent]) + 1 }
   @layers.insert(position, slot, depth, clip)
   @renumber(position, @layers.size())
+  prove every at in 0..(old @layers).count() {
+    moved = if at < position { at } else { at + 1 }
+    @layers.at(moved) == (old @layers).at(at) and @positions[(old @layers).at(at).slot] == moved
+  }
+
+  prove @positions[slot] == position
   @changes.add(clip)
   slot
 }
 
 // Closes a panel with its family, and returns them all.
 internal fn Stack.close(edit self, slot: Slot) -> List<Slot> {
+  proved require @is_valid() and @scene().is_open(slot) and slot != 0
+  claim @is_valid() and @scene().has_closed(slot, (old self).scene())
+  claim @keeps_generations(old self)
+
   family = @family(slot)
   shown = @shown_by(family)
   @changes.add(@layers.clip(family.start))
+  closed = @remove_layers(family)
+  proof scene.closing_is_valid(@scene(), slot, (old self).scene())
+  @give_away(family.start, shown)
+  closed
+}
+
+inline fn Stack.remove_layers(edit self, family: Family) -> List<Slot> {
+  proved require @is_arranged() and 0 <= family.start <= family.end <= @layers.count()
+  claim @is_linked()
+  claim @keeps_generations(old self)
+  claim every slot: Slot {
+    before = (old self).scene()
+    position = before.at(slot).position
+    if not before.is_open(slot) or family.start <= position < family.end {
+      @scene().at(slot) == scene.vacant()
+    } else {
+      @scene().keeps(slot, before)
+        and @scene().at(slot).position
+          == if position < family.start { position } else { position - (family.end - family.start) }
+    }
+  }
+
+  spec before = @scene()
   closed = copy @layers.slots(family.start, family.end)
-  for each in closed {
+  prove every at in 0..closed.size { closed[at] == @layers.at(family.start + at).slot }
+  for at, each in closed {
+    invariant @keeps_generations(old self) and are_free(@free_slots, @nodes)
+    invariant every slot: Slot {
+      if 0 <= slot < @nodes.size {
+        if before.is_open(slot) and family.start <= before.at(slot).position < family.start + at {
+          not @nodes[slot].is_open
+        } else {
+          @nodes[slot] == (old @nodes)[slot]
+        }
+      }
+    }
+
     edit node = @nodes[each]
     node.is_open = false
     node.visible = Region()
@@ -161,12 +255,21 @@ internal fn Stack.close(edit self, slot: Slot) -> List<Slot> {
 
   @layers.remove(family)
   @renumber(family.start, @layers.size())
-  @give_away(family.start, shown)
+  prove every at in 0..(old @layers).count() {
+    moved = if at < family.start { at } else { at - (family.end - family.start) }
+    family.start <= at < family.end
+      or (@layers.at(moved) == (old @layers).at(at)
+        and @positions[(old @layers).at(at).slot] == moved)
+  }
+
   closed
 }
 
 // Returns the panel's frame, in its parent's positions.
 internal fn Stack.frame(self, slot: Slot) -> Rect {
+  proved require @is_arranged() and @scene().is_open(slot)
+  claim @scene().has_frame(slot, result)
+
   corner = @bounds(@parent(slot) else return @bounds(slot))
   @bounds(slot).shifted(-corner.left, -corner.top)
 }
@@ -174,54 +277,171 @@ internal fn Stack.frame(self, slot: Slot) -> Rect {
 // Moves a panel with its family, and resizes it. Returns the pixels that are still good once
 // they've been copied from where they were, which the caller has to do.
 internal fn Stack.set_frame(edit self, slot: Slot, frame: Rect, resizing: Resizing) -> Region {
+  proved require @is_valid() and @scene().is_open(slot) and slot != 0
+  claim @is_valid() and @keeps_panels(old self) and @scene().has_frame(slot, frame)
+  claim @scene().has_moved(
+    slot,
+    @nodes[slot].bounds.left - (old @nodes)[slot].bounds.left,
+    @nodes[slot].bounds.top - (old @nodes)[slot].bounds.top,
+    (old self).scene(),
+  )
+
   before = @frame(slot)
   (dx, dy) = (frame.left - before.left, frame.top - before.top)
   if before.width() != frame.width() or before.height() != frame.height() {
-    for area in spoiled_by_resizing(before, frame, resizing) { @invalidate(slot, area) }
+    [right_part, bottom_part] = spoiled_by_resizing(before, frame, resizing)
+    @invalidate(slot, right_part)
+    @invalidate(slot, bottom_part)
   }
 
   family = @family(slot)
   shown_before = @shown_by(family)
   @changes.add(@layers.clip(family.start))
+  @shift_family(slot, family, frame, dx, dy)
+  @settle(family, family.start, shown_before, dx, dy)
+}
+
+// Gives a panel the size of `frame`, and moves its family's bounds, clips and damage.
+inline fn Stack.shift_family(edit self, slot: Slot, family: Family, frame: Rect, dx: Int, dy: Int) {
+  proved require @is_arranged() and slot != 0 and @is_family(family, slot)
+  claim @is_arranged()
+    and @keeps_panels(old self)
+    and @scene().has_moved(slot, dx, dy, (old self).scene())
+  claim @nodes[slot].bounds.right - @nodes[slot].bounds.left == frame.right - frame.left
+  claim @nodes[slot].bounds.bottom - @nodes[slot].bounds.top == frame.bottom - frame.top
+
+  spec before = @scene()
   edit bounds = @nodes[slot].bounds
   bounds = Rect(bounds.left, bounds.top, frame.width(), frame.height())
+  spec resized = @scene()
+  prove every other: Slot {
+    resized.at(other)
+      == if other == slot {
+        Seat { ..before.at(slot), bounds: @nodes[slot].bounds }
+      } else {
+        before.at(other)
+      }
+  }
 
   // A parent comes before its children, so its clip is ready when they need it.
   for position in family.start..family.end {
-    member = @layers.slot(position)
-    edit node = @nodes[member]
-    node.bounds = node.bounds.shifted(dx, dy)
-    @layers.set_clip(position, node.bounds.intersection(@layers.clip(@positions[node.parent])))
-    @backlog.shift(member, dx, dy)
+    invariant @is_linked() and @keeps_panels(old self)
+    invariant every other: Slot {
+      (now, was) = (@scene().at(other), resized.at(other))
+      if was.is_open and family.start <= was.position < position {
+        now == Seat { ..was, bounds: now.bounds, clip: now.clip }
+          and scene.is_shifted(now.bounds, was.bounds, dx, dy)
+          and @scene().is_cut_by_parent(other)
+      } else {
+        now == was
+      }
+    }
+
+    prove every other: Slot {
+      if before.is_within(other, slot) {
+        before.is_open(before.at(other).parent) and before.is_behind(before.at(other).parent, other)
+      }
+    }
+
+    prove before.is_within(@layers.at(position).slot, slot)
+    @shift_member(position, dx, dy)
   }
 
-  @settle(family, family.start, shown_before, dx, dy)
+  proof scene.moving_is_valid(@scene(), slot, dx, dy, before)
+}
+
+inline fn Stack.shift_member(edit self, position: Int, dx: Int, dy: Int) {
+  spec shifted = (old @layers).at(position).slot
+
+  proved require @is_linked() and 0 <= position < @layers.count()
+  proved require @scene().is_open(@scene().at(@layers.at(position).slot).parent)
+  claim @is_linked() and @keeps_panels(old self)
+  claim every slot: Slot {
+    (now, was) = (@scene().at(slot), (old self).scene().at(slot))
+    if slot == shifted {
+      now == Seat {
+        ..was,
+        bounds: now.bounds,
+        clip: now.bounds.intersection((old self).scene().at(was.parent).clip),
+      } and scene.is_shifted(now.bounds, was.bounds, dx, dy)
+    } else {
+      now == was
+    }
+  }
+
+  member = @layers.slot(position)
+  edit node = @nodes[member]
+  node.bounds = node.bounds.shifted(dx, dy)
+  @layers.set_clip(position, node.bounds.intersection(@layers.clip(@positions[node.parent])))
+  @backlog.shift(member, dx, dy)
 }
 
 // Puts a panel's family in front of `behind`'s. That's a sibling, or for the very front, the
 // parent.
 internal fn Stack.place_after(edit self, slot: Slot, behind: Slot) {
-  @restack(slot, @family(behind).end)
+  proved require @is_valid() and @scene().is_open(slot) and slot != 0 and @scene().is_open(behind)
+  proved require behind == @scene().at(slot).parent
+    or (behind != 0 and @scene().at(behind).parent == @scene().at(slot).parent)
+  claim @is_valid()
+    and @keeps_panels(old self)
+    and @scene().has_put_after(slot, behind, (old self).scene())
+
+  end = @family(behind).end
+  proof scene.end_is_gap(@scene(), end, behind, @scene().at(slot).parent)
+  @restack(slot, end)
 }
 
 // Puts a panel's family behind all of its siblings.
 internal fn Stack.place_first(edit self, slot: Slot, parent: Slot) {
+  proved require @is_valid()
+    and @scene().is_open(slot)
+    and slot != 0
+    and parent == @scene().at(slot).parent
+  claim @is_valid() and @keeps_panels(old self) and @scene().has_put_first(slot, (old self).scene())
+
   @restack(slot, @positions[parent] + 1)
 }
 
 // Moves a panel's family to just before the layer that's now at `gap`.
 fn Stack.restack(edit self, slot: Slot, gap: Int) {
+  proved require @is_valid()
+    and @scene().is_open(slot)
+    and slot != 0
+    and @scene().is_gap(gap, @scene().at(slot).parent)
+  claim @is_valid()
+    and @keeps_panels(old self)
+    and @scene().has_restacked(slot, gap, (old self).scene())
+
   family = @family(slot)
   if family.start <= gap <= family.end { return }
   shown_before = @shown_by(family)
   if gap < family.start {
-    @layers.exchange(gap, family.start, family.end)
+    @exchange(gap, family.start, family.end)
   } else {
-    @layers.exchange(family.start, family.end, gap)
+    @exchange(family.start, family.end, gap)
   }
 
-  @renumber(min(gap, family.start), max(gap, family.end))
+  proof scene.restacking_is_valid(@scene(), slot, gap, (old self).scene())
   _ = @settle(@family(slot), max(gap, family.end), shown_before, 0, 0)
+}
+
+// Swaps the layers start..middle with the layers middle..end.
+inline fn Stack.exchange(edit self, start: Int, middle: Int, end: Int) {
+  proved require @is_arranged()
+  claim @is_linked()
+  claim every slot: Slot {
+    before = (old self).scene()
+    @scene().keeps(slot, before)
+      and (not before.is_open(slot)
+        or @scene().at(slot).position
+          == layers.exchanged(before.at(slot).position, start, middle, end))
+  }
+
+  @layers.exchange(start, middle, end)
+  @renumber(start, end)
+  prove every position in 0..@layers.count() {
+    @layers.at(layers.exchanged(position, start, middle, end)) == (old @layers).at(position)
+  }
 }
 
 // Returns the two parts of a picture, in its own positions, that a resize can't keep.
@@ -245,6 +465,9 @@ fn spoiled_by_resizing(before: Rect, after: Rect, resizing: Resizing) -> [Rect; 
 
 // The area is in the panel's own positions.
 internal fn Stack.invalidate(edit self, slot: Slot, area: Rect) {
+  proved require @is_valid() and @scene().is_open(slot)
+  claim @is_valid() and @keeps_panels(old self) and @scene() == (old self).scene()
+
   changed = @visible_in(slot, area)
   if not changed.is_empty() { @backlog.add(slot, changed) }
 }
@@ -252,6 +475,9 @@ internal fn Stack.invalidate(edit self, slot: Slot, area: Rect) {
 // Moves the picture inside an area of a panel, which is in the panel's own positions. Returns the
 // pixels that the caller has to copy, as `set_frame` does.
 internal fn Stack.scroll(edit self, slot: Slot, area: Rect, dx: Int, dy: Int) -> Region {
+  proved require @is_valid() and @scene().is_open(slot)
+  claim @is_valid() and @keeps_panels(old self) and @scene() == (old self).scene()
+
   if dx == 0 and dy == 0 { return Region() }
   view = @visible_in(slot, area)
   if view.is_empty() { return view }
@@ -307,10 +533,32 @@ fn Node.on_screen(self, area: Rect) -> Rect {
     .shifted(@bounds.left, @bounds.top)
 }
 
-fn Stack.family(self, slot: Slot) -> Family { @layers.family(@positions[slot]) }
+fn Stack.family(self, slot: Slot) -> Family {
+  proved require @is_arranged() and @scene().is_open(slot)
+  claim @is_family(result, slot)
+
+  proof layers_nest(@layers, @scene())
+  prove every other: Slot {
+    if @scene().is_open(other) {
+      @layers.is_in_family(@scene().at(other).position, @positions[slot])
+        == @scene().is_within(other, slot)
+    }
+  } by {
+    depths_show_families(@layers, @scene(), other, slot)
+  }
+
+  @layers.family(@positions[slot])
+}
 
 fn Stack.renumber(edit self, start: Int, end: Int) {
-  for at, slot in @layers.slots(start, end) { @positions[slot] = i32(start + at) }
+  claim @positions.size == old @positions.size
+  claim has_numbered(start, end, @layers, @positions, old @positions)
+
+  for at, slot in @layers.slots(start, end) {
+    invariant has_numbered(start, start + at, @layers, @positions, old @positions)
+
+    @positions[slot] = i32(start + at)
+  }
 }
 
 // Returns the pixels that belong to a family.
@@ -329,6 +577,9 @@ internal fn Stack.visible(self, slot: Slot) -> Region {
 
 // Returns the visible part of an area, which is in the panel's own positions.
 fn Stack.visible_in(edit self, slot: Slot, own_area: Rect) -> Region {
+  proved require @is_valid() and @scene().is_open(slot)
+  claim @is_valid() and @keeps_panels(old self) and @scene() == (old self).scene()
+
   edit node = @nodes[slot]
   position = @positions[slot]
   clip = @layers.clip(position)
@@ -345,6 +596,7 @@ fn Stack.visible_in(edit self, slot: Slot, own_area: Rect) -> Region {
 
   refresh(edit node.visible, @layers, position, doubtful)
   node.changes_seen = @changes.count
+  proof only_views_changed(@layers, @nodes, old @nodes, @positions)
   node.visible.within(area)
 }
 

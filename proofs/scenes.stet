@@ -1,0 +1,136 @@
+// Lemmas about scenes, which don't depend on how a screen is stored.
+
+part of scene
+
+// A child of `parent` can be stacked just before this position, without splitting a family.
+internal spec fn Scene.is_gap(self, gap: Int, parent: Slot) -> Bool {
+  @at(parent).position < gap
+    and (every slot: Slot {
+      if @is_open(slot) and @at(parent).position <= @at(slot).position < gap {
+        @is_within(slot, parent)
+      }
+    })
+    and every slot: Slot {
+      every outer: Slot {
+        if @is_within(slot, outer) and @at(outer).position < gap <= @at(slot).position {
+          @is_within(parent, outer)
+        }
+      }
+    }
+}
+
+// A family is now in front of just those other panels whose positions were less than `gap`.
+internal spec fn Scene.has_restacked(self, slot: Slot, gap: Int, before: Scene) -> Bool {
+  @has_only_restacked(slot, before) and every other: Slot {
+    every member: Slot {
+      if before.is_open(other)
+          and not before.is_within(other, slot)
+          and before.is_within(member, slot) {
+        @is_behind(other, member) == (before.at(other).position < gap)
+      }
+    }
+  }
+}
+
+// The position that's just past a family.
+internal spec fn Scene.is_end(self, end: Int, outer: Slot) -> Bool {
+  @at(outer).position < end and every slot: Slot {
+    if @is_open(slot) {
+      @is_within(slot, outer) == (@at(outer).position <= @at(slot).position < end)
+    }
+  }
+}
+
+internal proof fn end_is_gap(scene: Scene, end: Int, behind: Slot, parent: Slot) {
+  require scene.is_valid(), scene.is_open(behind), scene.is_end(end, behind)
+  require behind == parent or (behind != 0 and scene.at(behind).parent == parent)
+  claim scene.is_gap(end, parent)
+}
+
+internal proof fn clips_nest(scene: Scene, slot: Slot) {
+  require scene.is_valid(), scene.is_open(slot)
+  claim scene.at(slot).clip.left >= 0
+  claim every outer: Slot {
+    if scene.is_within(slot, outer) { scene.at(outer).clip.covers(scene.at(slot).clip) }
+  }
+
+  decreases scene.at(slot).depth
+
+  if slot != 0 { clips_nest(scene, scene.at(slot).parent) }
+}
+
+internal proof fn opening_is_valid(
+  scene: Scene,
+  slot: Slot,
+  parent: Slot,
+  frame: Rect,
+  before: Scene,
+) {
+  require before.is_valid(), scene.has_opened(slot, parent, frame, before), scene.has_no_ties()
+  claim scene.is_valid()
+
+  prove every inner: Slot {
+    every outer: Slot {
+      scene.is_within(inner, outer)
+        == if inner == slot {
+          outer == slot or before.is_within(parent, outer)
+        } else {
+          before.is_within(inner, outer)
+        }
+    }
+  }
+
+  prove scene.is_tree()
+  prove scene.is_stacked()
+}
+
+internal proof fn closing_is_valid(scene: Scene, slot: Slot, before: Scene) {
+  require before.is_valid(), slot != 0, scene.has_closed(slot, before)
+  claim scene.is_valid()
+
+  prove every inner: Slot {
+    every outer: Slot {
+      scene.is_within(inner, outer)
+        == (before.is_within(inner, outer) and not before.is_within(inner, slot))
+    }
+  }
+
+  prove scene.is_tree()
+  prove scene.is_stacked()
+}
+
+internal proof fn restacking_is_valid(scene: Scene, slot: Slot, gap: Int, before: Scene) {
+  require before.is_valid(),
+    before.is_open(slot),
+    slot != 0,
+    before.is_gap(gap, before.at(slot).parent)
+  require scene.has_restacked(slot, gap, before), scene.has_no_ties()
+  claim scene.is_valid()
+
+  prove every inner: Slot {
+    every outer: Slot {
+      scene.is_within(inner, outer) == before.is_within(inner, outer)
+    }
+  }
+
+  prove scene.is_tree()
+  prove scene.is_stacked()
+}
+
+internal proof fn moving_is_valid(scene: Scene, slot: Slot, dx: Int, dy: Int, before: Scene) {
+  require before.is_valid(), slot != 0, scene.has_moved(slot, dx, dy, before)
+  require every member: Slot {
+    if before.is_within(member, slot) { scene.is_cut_by_parent(member) }
+  }
+
+  claim scene.is_valid()
+
+  prove every inner: Slot {
+    every outer: Slot {
+      scene.is_within(inner, outer) == before.is_within(inner, outer)
+    }
+  }
+
+  prove scene.is_tree()
+  prove scene.is_stacked()
+}

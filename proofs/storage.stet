@@ -1,0 +1,138 @@
+// Ties the stack's lists to the scene that they stand for.
+
+part of stack
+
+spec fn seat_of(slot: Int, order: Layers, nodes: [Node], positions: [i32]) -> Seat {
+  if not (0 <= slot < nodes.size and nodes[slot].is_open) { return scene.vacant() }
+  (node, position) = (nodes[slot], positions.get(slot) else 0)
+  Seat {
+    is_open: true,
+    parent: node.parent,
+    lineage: node.lineage,
+    depth: order.at(position).depth,
+    position,
+    bounds: node.bounds,
+    clip: order.at(position).clip,
+  }
+}
+
+spec fn scene_of(order: Layers, nodes: [Node], positions: [i32]) -> Scene {
+  opaque
+
+  claim every slot: Slot { result.at(slot) == seat_of(slot, order, nodes, positions) }
+
+  Scene { seats: range_list(0, nodes.size).map(slot => seat_of(slot, order, nodes, positions)) }
+}
+
+// The layers are the open panels, each at its position.
+spec fn are_linked(order: Layers, now: Scene) -> Bool {
+  (every slot: Slot {
+    if now.is_open(slot) {
+      seat = now.at(slot)
+      0 <= seat.position < order.count()
+        and order.at(seat.position) == Layer { slot, depth: seat.depth, clip: seat.clip }
+    }
+  })
+    and every position in 0..order.count() {
+      now.is_open(order.at(position).slot) and now.at(order.at(position).slot).position == position
+    }
+}
+
+spec fn are_free(slots: [Slot], nodes: [Node]) -> Bool {
+  every j in 0..slots.size {
+    0 <= slots[j] < nodes.size
+      and not nodes[slots[j]].is_open
+      and every i in 0..j { slots[i] != slots[j] }
+  }
+}
+
+spec fn Stack.is_linked(self) -> Bool {
+  @positions.size == @nodes.size and are_linked(@layers, @scene()) and are_free(@free_slots, @nodes)
+}
+
+// This holds between calls, and also once a call has rearranged the panels and before it has dealt
+// with their pixels.
+spec fn Stack.is_arranged(self) -> Bool { @is_linked() and @scene().is_valid() }
+
+// Which panels are open, and which were once, is just as it was.
+internal spec fn Stack.keeps_panels(self, before: Stack) -> Bool {
+  @nodes.size == before.nodes.size and every slot in 0..@nodes.size {
+    @nodes[slot].is_open == before.nodes[slot].is_open
+      and @nodes[slot].generation == before.nodes[slot].generation
+  }
+}
+
+internal spec fn Stack.keeps_generations(self, before: Stack) -> Bool {
+  @nodes.size == before.nodes.size
+    and every slot in 0..@nodes.size { @nodes[slot].generation == before.nodes[slot].generation }
+}
+
+// A slot is new or has a new generation, and no other has changed.
+internal spec fn Stack.has_added(self, slot: Slot, before: Stack) -> Bool {
+  0 <= slot <= before.nodes.size
+    and @nodes.size == max(before.nodes.size, slot + 1)
+    and every other in 0..before.nodes.size {
+      @nodes[other].generation == before.nodes[other].generation + if other == slot { 1 } else { 0 }
+    }
+}
+
+spec fn Stack.is_family(self, family: Family, slot: Slot) -> Bool {
+  @scene().is_open(slot)
+    and family.start == @scene().at(slot).position
+    and family.end <= @layers.count()
+    and @scene().is_end(family.end, slot)
+}
+
+// The slots of the layers start..end have their positions, and the rest are as they were.
+spec fn has_numbered(start: Int, end: Int, order: Layers, positions: [i32], before: [i32]) -> Bool {
+  positions.size == before.size and every slot in 0..positions.size {
+    (start <= positions[slot] < end and order.at(positions[slot]).slot == slot)
+      or (positions[slot] == before[slot]
+        and every position in start..end { order.at(position).slot != slot })
+  }
+}
+
+proof fn depths_show_families(order: Layers, now: Scene, slot: Slot, outer: Slot) {
+  require are_linked(order, now), now.is_valid(), now.is_open(slot), now.is_open(outer)
+  claim order.is_in_family(now.at(slot).position, now.at(outer).position)
+    == now.is_within(slot, outer)
+  decreases now.at(slot).depth
+
+  if slot != 0 { depths_show_families(order, now, now.at(slot).parent, outer) }
+  if now.is_within(slot, outer) {
+    prove every position in now.at(outer).position + 1..now.at(slot).position + 1 {
+      now.is_within(order.at(position).slot, outer)
+    }
+  }
+}
+
+proof fn layers_nest(order: Layers, now: Scene) {
+  require are_linked(order, now), now.is_valid()
+  claim order.is_nested()
+
+  prove now.at(0).position == 0 by { prove now.is_within(order.at(0).slot, 0) }
+  prove every inner in 0..order.count() {
+    every outer in 0..order.count() {
+      order.is_in_family(inner, outer) == now.is_within(order.at(inner).slot, order.at(outer).slot)
+    }
+  } by {
+    depths_show_families(order, now, order.at(inner).slot, order.at(outer).slot)
+  }
+
+  prove every inner in 0..order.count() {
+    order.at(inner).clip.left >= 0 and every outer in 0..order.count() {
+      if order.is_in_family(inner, outer) { order.at(outer).clip.covers(order.at(inner).clip) }
+    }
+  } by {
+    scene.clips_nest(now, order.at(inner).slot)
+  }
+}
+
+proof fn only_views_changed(order: Layers, nodes: [Node], before: [Node], positions: [i32]) {
+  require nodes.size == before.size
+  require every slot in 0..nodes.size {
+    seat_of(slot, order, nodes, positions) == seat_of(slot, order, before, positions)
+  }
+
+  claim scene_of(order, nodes, positions) == scene_of(order, before, positions)
+}

@@ -1,0 +1,237 @@
+// What a screen's panels are like, and what each call does to them, in the plainest terms. The
+// claims are stated in these, and nothing here is built.
+
+part proofs/scenes
+
+import ./rect { Point, Rect }
+import ./stack { Slot }
+
+// What's known of the panel in one slot.
+internal spec data Seat {
+  is_open: Bool,
+  parent: Slot,
+  // The panel, and all that it's nested in.
+  lineage: List<Slot>,
+  depth: Int,
+  // Of two panels, the one with the greater position is in front.
+  position: i32,
+  // The whole panel, and the part of it that's inside its ancestors, in the screen's positions.
+  bounds: Rect,
+  clip: Rect,
+}
+
+internal spec fn vacant() -> Seat {
+  Seat {
+    is_open: false,
+    parent: 0,
+    lineage: [],
+    depth: 0,
+    position: 0,
+    bounds: rect.nowhere,
+    clip: rect.nowhere,
+  }
+}
+
+internal spec data Scene { seats: List<Seat> }
+
+internal spec fn Scene.at(self, slot: Slot) -> Seat {
+  opaque
+
+  @seats.get(slot) else vacant()
+}
+
+internal spec fn Scene.is_open(self, slot: Slot) -> Bool { @at(slot).is_open }
+
+// Whether a panel is `outer`, or is nested in it.
+internal spec fn Scene.is_within(self, slot: Slot, outer: Slot) -> Bool {
+  @is_open(slot) and @at(slot).lineage.has(outer)
+}
+
+internal spec fn Scene.is_behind(self, a: Slot, b: Slot) -> Bool {
+  @at(a).position < @at(b).position
+}
+
+internal spec fn Scene.is_valid(self) -> Bool {
+  opaque
+
+  @is_tree() and @is_stacked() and @is_clipped()
+}
+
+// Every panel is nested in its parent, and so on up to the desktop.
+internal spec fn Scene.is_tree(self) -> Bool {
+  @is_open(0)
+    and @at(0).depth == 0
+    and (every outer: Slot { @is_within(0, outer) == (outer == 0) })
+    and (every slot: Slot {
+      if @is_open(slot) and slot != 0 {
+        parent = @at(slot).parent
+        @is_within(slot, 0)
+          and @is_within(slot, slot)
+          and @is_within(slot, parent)
+          and @at(slot).depth == @at(parent).depth + 1
+          and every outer: Slot {
+            @is_within(slot, outer) == (outer == slot or @is_within(parent, outer))
+          }
+      }
+    })
+    and every slot: Slot {
+      every outer: Slot {
+        if @is_within(slot, outer) {
+          @is_open(outer)
+            and (slot == outer or @at(outer).depth < @at(slot).depth)
+            and every further: Slot {
+              if @is_within(outer, further) { @is_within(slot, further) }
+            }
+        }
+      }
+    }
+}
+
+// A panel is behind all that's nested in it, and no other panel comes between them.
+internal spec fn Scene.is_stacked(self) -> Bool {
+  @has_no_ties() and every slot: Slot {
+    every outer: Slot {
+      if @is_within(slot, outer) and slot != outer {
+        @is_behind(outer, slot) and every other: Slot {
+          if @is_open(other) and @is_behind(outer, other) and @is_behind(other, slot) {
+            @is_within(other, outer)
+          }
+        }
+      }
+    }
+  }
+}
+
+internal spec fn Scene.has_no_ties(self) -> Bool {
+  every a: Slot {
+    every b: Slot {
+      if @is_open(a) and @is_open(b) and a != b { @at(a).position != @at(b).position }
+    }
+  }
+}
+
+// A panel is cut off at its parent's edge, and the desktop is at the origin.
+internal spec fn Scene.is_clipped(self) -> Bool {
+  @at(0).bounds.left == 0
+    and @at(0).bounds.top == 0
+    and @at(0).clip == @at(0).bounds.intersection(@at(0).bounds)
+    and every slot: Slot {
+      if @is_open(slot) and slot != 0 { @is_cut_by_parent(slot) }
+    }
+}
+
+internal spec fn Scene.is_cut_by_parent(self, slot: Slot) -> Bool {
+  @at(slot).clip == @at(slot).bounds.intersection(@at(@at(slot).parent).clip)
+}
+
+// Whether nothing about a panel has changed, but for its place in the stack.
+internal spec fn Scene.keeps(self, slot: Slot, before: Scene) -> Bool {
+  @at(slot) == Seat { ..before.at(slot), position: @at(slot).position }
+}
+
+internal spec fn Scene.keeps_order(self, a: Slot, b: Slot, before: Scene) -> Bool {
+  if @is_open(a) and @is_open(b) and before.is_open(a) and before.is_open(b) {
+    @is_behind(a, b) == before.is_behind(a, b)
+  } else {
+    true
+  }
+}
+
+// Whether a panel is behind `outer`, or is in its family.
+internal spec fn Scene.is_up_to(self, slot: Slot, outer: Slot) -> Bool {
+  @is_behind(slot, outer) or @is_within(slot, outer)
+}
+
+// A new panel is just in front of its parent's family.
+internal spec fn Scene.has_opened(
+  self,
+  slot: Slot,
+  parent: Slot,
+  frame: Rect,
+  before: Scene,
+) -> Bool {
+  not before.is_open(slot)
+    and before.is_open(parent)
+    and @is_open(slot)
+    and @at(slot).parent == parent
+    and @at(slot).lineage == before.at(parent).lineage + [slot]
+    and @at(slot).depth == before.at(parent).depth + 1
+    and is_shifted(
+      @at(slot).bounds,
+      frame,
+      before.at(parent).bounds.left,
+      before.at(parent).bounds.top,
+    )
+    and @is_cut_by_parent(slot)
+    and (every other: Slot { other == slot or @keeps(other, before) })
+    and (every other: Slot {
+      if before.is_open(other) { @is_behind(other, slot) == before.is_up_to(other, parent) }
+    })
+    and every a: Slot {
+      every b: Slot { @keeps_order(a, b, before) }
+    }
+}
+
+// A panel has gone, with its family and nothing else.
+internal spec fn Scene.has_closed(self, slot: Slot, before: Scene) -> Bool {
+  (every other: Slot {
+    if before.is_within(other, slot) { not @is_open(other) } else { @keeps(other, before) }
+  })
+    and every a: Slot {
+      every b: Slot { @keeps_order(a, b, before) }
+    }
+}
+
+// A family is now just in front of `behind`'s.
+internal spec fn Scene.has_put_after(self, slot: Slot, behind: Slot, before: Scene) -> Bool {
+  @has_only_restacked(slot, before) and every other: Slot {
+    if before.is_open(other) and not before.is_within(other, slot) {
+      @is_behind(other, slot) == before.is_up_to(other, behind)
+    }
+  }
+}
+
+// A family is now just in front of its parent.
+internal spec fn Scene.has_put_first(self, slot: Slot, before: Scene) -> Bool {
+  @has_only_restacked(slot, before) and every other: Slot {
+    if before.is_open(other) and not before.is_within(other, slot) {
+      @is_behind(other, slot) == not before.is_behind(before.at(slot).parent, other)
+    }
+  }
+}
+
+// Nothing has changed but where one family is in the stack.
+internal spec fn Scene.has_only_restacked(self, slot: Slot, before: Scene) -> Bool {
+  (every other: Slot { @keeps(other, before) }) and every a: Slot {
+    every b: Slot {
+      if before.is_within(a, slot) == before.is_within(b, slot) { @keeps_order(a, b, before) }
+    }
+  }
+}
+
+// A family has moved by dx and dy, and its head may have a new size.
+internal spec fn Scene.has_moved(self, slot: Slot, dx: Int, dy: Int, before: Scene) -> Bool {
+  @at(slot).bounds.left == before.at(slot).bounds.left + dx
+    and @at(slot).bounds.top == before.at(slot).bounds.top + dy
+    and every other: Slot {
+      if before.is_within(other, slot) {
+        @at(other) == Seat { ..before.at(other), bounds: @at(other).bounds, clip: @at(other).clip }
+          and (other == slot or is_shifted(@at(other).bounds, before.at(other).bounds, dx, dy))
+      } else {
+        @at(other) == before.at(other)
+      }
+    }
+}
+
+// Whether a panel is at `frame`, measured from its parent's corner.
+internal spec fn Scene.has_frame(self, slot: Slot, frame: Rect) -> Bool {
+  corner = if slot == 0 { rect.nowhere } else { @at(@at(slot).parent).bounds }
+  is_shifted(@at(slot).bounds, frame, corner.left, corner.top)
+}
+
+internal spec fn is_shifted(after: Rect, before: Rect, dx: Int, dy: Int) -> Bool {
+  after.left == before.left + dx
+    and after.right == before.right + dx
+    and after.top == before.top + dy
+    and after.bottom == before.bottom + dy
+}
