@@ -10,7 +10,7 @@ import ./framebuffer { Framebuffer }
 import ./pointer
 import ./rect
 import ./region
-import ./scene { Scene }
+import ./scene { Scene, nobody }
 import ./stack { Slot, Stack }
 
 pub type Point = rect.Point
@@ -273,6 +273,11 @@ pub fn Screen.content(self, panel: Panel) -> edit Content fails Problem {
 
 // Returns the pixels that a panel shows, measured from the screen's corner.
 pub fn Screen.visible(self, panel: Panel) -> Region fails Problem {
+  claim succeeds == @is_open(panel)
+  claim if succeeds {
+    every p: Point { result.has(p) == (@scene().owner(p) == panel.slot) }
+  }
+
   @check_open(panel)
   @stack.visible(panel.slot)
 }
@@ -314,14 +319,22 @@ pub fn Screen.repaint<Content: Owned, E>(edit self, draw: fn(Content, edit Canva
 }
 
 // Returns the topmost panel at a position, or none if that's off the screen.
-pub fn Screen.panel_at(self, x: Int, y: Int) -> Panel? { @stack.panel_at(x, y) }
+pub fn Screen.panel_at(self, x: Int, y: Int) -> Panel? {
+  claim @is_topmost(result, Point { x, y })
+
+  @stack.panel_at(x, y)
+}
 
 // Says which panel gets an event: the one that holds the grab, or else the topmost under the
 // pointer. Without a grab, nobody gets an event that's off the screen.
 pub fn Screen.route(self, event: PointerEvent) -> Delivery? {
   claim if @grabber is some(holder) { result?.panel == holder }
-  claim if @grabber is none { result?.panel == @panel_at(event.x, event.y) }
+  claim if @grabber is none { @is_topmost(result?.panel, Point { x: event.x, y: event.y }) }
   claim if result is some(delivery) { delivery.action == event.action }
+  claim if result is some(delivery) {
+    Point { x: delivery.x, y: delivery.y }
+      == @scene().own_position(delivery.panel.slot, Point { x: event.x, y: event.y })
+  }
 
   panel = try (@grabber else @panel_at(event.x, event.y))
   bounds = @stack.bounds(panel.slot)
@@ -358,6 +371,15 @@ pub fn Screen.pixel(self, x: Int, y: Int) -> Color? { @framebuffer.pixel(x, y) }
 
 // Counts the pixels that have been drawn and copied since the screen was made.
 pub fn Screen.traffic(self) -> Traffic { @framebuffer.traffic }
+
+// None stands for a pixel that has no panel over it.
+spec fn Screen.is_topmost(self, panel: Panel?, p: Point) -> Bool {
+  if panel is some(found) {
+    @is_open(found) and found.slot == @scene().owner(p)
+  } else {
+    @scene().owner(p) == nobody
+  }
+}
 
 spec fn Screen.is_movable(self, panel: Panel) -> Bool { @is_open(panel) and panel != @desktop }
 

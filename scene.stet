@@ -37,6 +37,8 @@ internal spec data Scene { seats: List<Seat> }
 internal spec fn Scene.at(self, slot: Slot) -> Seat {
   opaque
 
+  claim slot >= 0 or not result.is_open
+
   @seats.get(slot) else vacant()
 }
 
@@ -49,6 +51,32 @@ internal spec fn Scene.is_within(self, slot: Slot, outer: Slot) -> Bool {
 
 internal spec fn Scene.is_behind(self, a: Slot, b: Slot) -> Bool {
   @at(a).position < @at(b).position
+}
+
+internal const nobody: Slot = -1
+
+// The panel that a pixel belongs to, which is the frontmost one over it.
+internal spec fn Scene.owner(self, p: Point) -> Slot { @frontmost(1 << 31, p) }
+
+// The frontmost panel over a pixel, of those whose positions are less than `end`.
+internal spec fn Scene.frontmost(self, end: Int, p: Point) -> Slot {
+  opaque
+
+  claim result == nobody or @is_over(result, end, p)
+  claim every slot: Slot {
+    if @is_over(slot, end, p) { result != nobody and not @is_behind(result, slot) }
+  }
+
+  @frontmost_up_to(i32.max_value(), end, p)
+}
+
+internal spec fn Scene.is_over(self, slot: Slot, end: Int, p: Point) -> Bool {
+  @is_open(slot) and @at(slot).position < end and @at(slot).clip.has(p)
+}
+
+// Measures a position on the screen from a panel's corner.
+internal spec fn Scene.own_position(self, slot: Slot, p: Point) -> Point {
+  p.shifted(-@at(slot).bounds.left, -@at(slot).bounds.top)
 }
 
 internal spec fn Scene.is_valid(self) -> Bool {

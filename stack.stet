@@ -13,7 +13,7 @@ import ./framebuffer { Color, Length }
 import ./layers { Family, Layer, Layers }
 import ./rect { Point, Rect }
 import ./region { Region }
-import ./scene { Scene, Seat }
+import ./scene { Scene, Seat, nobody }
 
 // Where all that's known of an open panel is kept, in each of several lists. It's used again once
 // that panel is closed. The desktop's is 0.
@@ -62,7 +62,7 @@ internal type Stack {
 
 internal spec fn Stack.scene(self) -> Scene { scene_of(@layers, @nodes, @positions) }
 
-internal spec fn Stack.is_valid(self) -> Bool { @is_arranged() }
+internal spec fn Stack.is_valid(self) -> Bool { @is_arranged() and @is_cached() }
 
 // Whether a panel has been opened and then closed.
 internal spec fn Stack.had(self, panel: Panel) -> Bool {
@@ -97,13 +97,11 @@ internal fn Stack.bounds(self, slot: Slot) -> Rect { @nodes[slot].bounds }
 
 // Returns the topmost panel at a position, or none if that's off the screen.
 internal fn Stack.panel_at(self, x: Int, y: Int) -> Panel? {
-  claim (result is none)
-    == every position in 0..@layers.size() { not @layers.clip(position).contains(x, y) }
-  claim every position in 0..@layers.size() {
-    if @layers.clip(position).contains(x, y)
-        and every front in position + 1..@layers.size() { not @layers.clip(front).contains(x, y) } {
-      result == @panel(@layers.slot(position))
-    }
+  proved require @is_valid()
+  claim if result is some(panel) {
+    @has(panel) and panel.slot == @scene().owner(Point { x, y })
+  } else {
+    @scene().owner(Point { x, y }) == nobody
   }
 
   // Every clip's edges fit in 32 bits.
@@ -124,7 +122,9 @@ internal fn Stack.open(edit self, parent: Slot, frame: Rect, background: Color) 
   position = @family(parent).end
   slot = @add_layer(position, parent, bounds, clip, background)
   proof scene.opening_is_valid(@scene(), slot, parent, frame, (old self).scene())
-  shown = @layers.uncovered(clip, position + 1)
+  proof scene.other_owners_stay(@scene(), slot, (old self).scene())
+  proof views_stay_cached(self, slot, old self)
+  shown = @shown_by(Family { start: position, end: position + 1 })
   if @backlog.size > 0 { @cover_damage(position, shown) }
   @backlog.add(slot, shown)
   slot
@@ -142,6 +142,8 @@ fn Stack.add_layer(
   proved require position == 0 or @scene().is_open(parent)
   claim @is_linked()
   claim @has_added(result, old self) and not (old self).scene().is_open(result)
+  claim @keeps_views(old self) and @nodes[result].changes_seen == old @changes.count
+  claim @changes.have_noted(clip, clip, old @changes)
   claim @scene().at(result) == Seat {
     is_open: true,
     parent,
@@ -209,6 +211,8 @@ internal fn Stack.close(edit self, slot: Slot) -> List<Slot> {
   @changes.add(@layers.clip(family.start))
   closed = @remove_layers(family)
   proof scene.closing_is_valid(@scene(), slot, (old self).scene())
+  proof scene.other_owners_stay(@scene(), slot, (old self).scene())
+  proof views_stay_cached(self, slot, old self)
   @give_away(family.start, shown)
   closed
 }
@@ -216,7 +220,7 @@ internal fn Stack.close(edit self, slot: Slot) -> List<Slot> {
 inline fn Stack.remove_layers(edit self, family: Family) -> List<Slot> {
   proved require @is_arranged() and 0 <= family.start <= family.end <= @layers.count()
   claim @is_linked()
-  claim @keeps_generations(old self)
+  claim @keeps_generations(old self) and @keeps_views(old self)
   claim every slot: Slot {
     before = (old self).scene()
     position = before.at(slot).position
@@ -294,10 +298,14 @@ internal fn Stack.set_frame(edit self, slot: Slot, frame: Rect, resizing: Resizi
     @invalidate(slot, bottom_part)
   }
 
+  spec unmoved = self
   family = @family(slot)
   shown_before = @shown_by(family)
   @changes.add(@layers.clip(family.start))
   @shift_family(slot, family, frame, dx, dy)
+  @changes.add(@layers.clip(family.start))
+  proof scene.other_owners_stay(@scene(), slot, unmoved.scene())
+  proof views_stay_cached(self, slot, unmoved)
   @settle(family, family.start, shown_before, dx, dy)
 }
 
@@ -307,6 +315,7 @@ inline fn Stack.shift_family(edit self, slot: Slot, family: Family, frame: Rect,
   claim @is_arranged()
     and @keeps_panels(old self)
     and @scene().has_moved(slot, dx, dy, (old self).scene())
+  claim @keeps_views(old self)
   claim @nodes[slot].bounds.right - @nodes[slot].bounds.left == frame.right - frame.left
   claim @nodes[slot].bounds.bottom - @nodes[slot].bounds.top == frame.bottom - frame.top
 
@@ -325,7 +334,7 @@ inline fn Stack.shift_family(edit self, slot: Slot, family: Family, frame: Rect,
 
   // A parent comes before its children, so its clip is ready when they need it.
   for position in family.start..family.end {
-    invariant @is_linked() and @keeps_panels(old self)
+    invariant @is_linked() and @keeps_panels(old self) and @keeps_views(old self)
     invariant every other: Slot {
       (now, was) = (@scene().at(other), resized.at(other))
       if was.is_open and family.start <= was.position < position {
@@ -355,7 +364,7 @@ inline fn Stack.shift_member(edit self, position: Int, dx: Int, dy: Int) {
 
   proved require @is_linked() and 0 <= position < @layers.count()
   proved require @scene().is_open(@scene().at(@layers.at(position).slot).parent)
-  claim @is_linked() and @keeps_panels(old self)
+  claim @is_linked() and @keeps_panels(old self) and @keeps_views(old self)
   claim every slot: Slot {
     (now, was) = (@scene().at(slot), (old self).scene().at(slot))
     if slot == shifted {
@@ -415,6 +424,7 @@ fn Stack.restack(edit self, slot: Slot, gap: Int) {
   family = @family(slot)
   if family.start <= gap <= family.end { return }
   shown_before = @shown_by(family)
+  @changes.add(@layers.clip(family.start))
   if gap < family.start {
     @exchange(gap, family.start, family.end)
   } else {
@@ -422,6 +432,8 @@ fn Stack.restack(edit self, slot: Slot, gap: Int) {
   }
 
   proof scene.restacking_is_valid(@scene(), slot, gap, (old self).scene())
+  proof scene.other_owners_stay(@scene(), slot, (old self).scene())
+  proof views_stay_cached(self, slot, old self)
   _ = @settle(@family(slot), max(gap, family.end), shown_before, 0, 0)
 }
 
@@ -563,15 +575,27 @@ fn Stack.renumber(edit self, start: Int, end: Int) {
 
 // Returns the pixels that belong to a family.
 fn Stack.shown_by(self, family: Family) -> Region {
+  spec head = @layers.at(family.start).slot
+
+  proved require @is_arranged() and @is_family(family, head)
+  claim every p: Point { result.has(p) == @scene().is_within(@scene().owner(p), head) }
+
+  proof layers_nest(@layers, @scene())
+  proof layers_hide(@layers, @scene(), family.end)
+  proof scene.family_is_inside(@scene(), head)
   @layers.uncovered(@layers.clip(family.start), family.end)
 }
 
 // Returns the pixels where a panel is the topmost one.
 internal fn Stack.visible(self, slot: Slot) -> Region {
+  proved require @is_valid() and @scene().is_open(slot)
+  claim every p: Point { result.has(p) == (@scene().owner(p) == slot) }
+
   (node, position) = (@nodes[slot], @positions[slot])
   doubtful = @changes.since(node.changes_seen, @layers.clip(position))
+  proof only_changes_are_doubtful(self, slot, doubtful)
   var visible = copy node.visible
-  refresh(edit visible, @layers, position, doubtful)
+  refresh(edit visible, @layers, position, doubtful, proof_only(@scene()))
   visible
 }
 
@@ -579,36 +603,85 @@ internal fn Stack.visible(self, slot: Slot) -> Region {
 fn Stack.visible_in(edit self, slot: Slot, own_area: Rect) -> Region {
   proved require @is_valid() and @scene().is_open(slot)
   claim @is_valid() and @keeps_panels(old self) and @scene() == (old self).scene()
+  claim every p: Point {
+    result.has(p) == (@scene().owner(p) == slot and own_area.has(@scene().own_position(slot, p)))
+  }
 
-  edit node = @nodes[slot]
-  position = @positions[slot]
+  spec now = @scene()
+  (node, position) = (@nodes[slot], @positions[slot])
   clip = @layers.clip(position)
   area = node.on_screen(own_area).intersection(clip)
+  prove every p: Point {
+    area.has(p) == (clip.has(p) and own_area.has(now.own_position(slot, p)))
+  }
+
   if area.is_empty() { return Region() }
   doubtful = @changes.since(node.changes_seen, clip)
+  proof only_changes_are_doubtful(self, slot, doubtful)
 
   // Children can cut a region into a great many pieces, so it isn't worked out for the sake of a
   // few.
   if not area.covers(doubtful) and @layers.has_children(position) {
     if not area.overlaps(doubtful) { return node.visible.within(area) }
-    return @layers.uncovered(area, position + 1)
+    return shown_in(area, @layers, position, proof_only(now))
   }
 
-  refresh(edit node.visible, @layers, position, doubtful)
+  @update_visible(slot, doubtful)
+  @nodes[slot].visible.within(area)
+}
+
+inline fn Stack.update_visible(edit self, slot: Slot, doubtful: Rect) {
+  proved require @is_arranged() and @is_cached() and @scene().is_open(slot)
+  proved require is_right_outside(doubtful, @nodes[slot].visible, slot, @scene())
+  claim @is_arranged()
+    and @is_cached()
+    and @keeps_panels(old self)
+    and @scene() == (old self).scene()
+  claim every p: Point { @nodes[slot].visible.has(p) == (@scene().owner(p) == slot) }
+
+  spec now = @scene()
+  edit node = @nodes[slot]
+  refresh(edit node.visible, @layers, @positions[slot], doubtful, proof_only(now))
   node.changes_seen = @changes.count
   proof only_views_changed(@layers, @nodes, old @nodes, @positions)
-  node.visible.within(area)
+  prove @nodes[slot].is_cached(slot, @changes, now)
 }
 
 // Works out the doubtful part of a layer's visible region again. If the layer's clip has changed,
 // all of the new one is doubtful.
-fn refresh(edit visible: Region, order: Layers, position: Int, doubtful: Rect) {
+fn refresh(
+  edit visible: Region,
+  order: Layers,
+  position: Int,
+  doubtful: Rect,
+  now: ProofOnly<Scene>,
+) {
+  spec slot = order.at(position).slot
+
+  proved require are_linked(order, now) and now.is_valid() and 0 <= position < order.count()
+  proved require is_right_outside(doubtful, visible, slot, now)
+  claim every p: Point { visible.has(p) == (now.owner(p) == slot) }
+
   if doubtful == order.clip(position) {
-    visible = order.uncovered(doubtful, position + 1)
+    visible = shown_in(doubtful, order, position, now)
   } else if not doubtful.is_empty() {
     visible.remove_rect(doubtful)
-    visible.add(order.uncovered(doubtful, position + 1))
+    visible.add(shown_in(doubtful, order, position, now))
   }
+}
+
+// Returns the pixels of an area that belong to a layer. The area is inside that layer's clip.
+inline fn shown_in(area: Rect, order: Layers, position: Int, now: ProofOnly<Scene>) -> Region {
+  proved require are_linked(order, now) and now.is_valid() and 0 <= position < order.count()
+  proved require area == order.at(position).clip
+    or (not area.is_empty() and order.at(position).clip.covers(area))
+  claim every p: Point {
+    result.has(p) == (area.has(p) and now.owner(p) == order.at(position).slot)
+  }
+
+  proof layers_nest(order, now)
+  proof layers_hide(order, now, position + 1)
+  order.uncovered(area, position + 1)
 }
 
 // Works out the damage after a family's layers have changed, and its pictures and their damage have
@@ -625,7 +698,8 @@ fn Stack.settle(
   dx: Int,
   dy: Int,
 ) -> Region {
-  @changes.add(@layers.clip(family.start))
+  proved require @is_arranged() and @is_family(family, @layers.at(family.start).slot)
+
   shown = @shown_by(family)
   had_damage = @backlog.size > 0
   if had_damage { @cover_damage(family.start, shown.without(shown_before)) }

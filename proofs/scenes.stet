@@ -2,6 +2,19 @@
 
 part of scene
 
+spec fn Scene.frontmost_up_to(self, last: Slot, end: Int, p: Point) -> Slot {
+  claim result == nobody or @is_over(result, end, p)
+  claim every slot: Slot {
+    if slot <= last and @is_over(slot, end, p) { result != nobody and not @is_behind(result, slot) }
+  }
+
+  decreases last + 1
+
+  if last < 0 { return nobody }
+  best = @frontmost_up_to(last - 1, end, p)
+  if @is_over(last, end, p) and (best == nobody or @is_behind(best, last)) { last } else { best }
+}
+
 // A child of `parent` can be stacked just before this position, without splitting a family.
 internal spec fn Scene.is_gap(self, gap: Int, parent: Slot) -> Bool {
   @at(parent).position < gap
@@ -57,6 +70,19 @@ internal proof fn clips_nest(scene: Scene, slot: Slot) {
   decreases scene.at(slot).depth
 
   if slot != 0 { clips_nest(scene, scene.at(slot).parent) }
+}
+
+internal proof fn family_is_inside(scene: Scene, head: Slot) {
+  require scene.is_valid()
+  claim every slot: Slot {
+    if scene.is_within(slot, head) { scene.at(head).clip.covers(scene.at(slot).clip) }
+  } by {
+    clips_nest(scene, slot)
+  }
+
+  claim every p: Point {
+    if scene.is_within(scene.owner(p), head) { scene.at(head).clip.has(p) }
+  }
 }
 
 internal proof fn opening_is_valid(
@@ -133,4 +159,35 @@ internal proof fn moving_is_valid(scene: Scene, slot: Slot, dx: Int, dy: Int, be
 
   prove scene.is_tree()
   prove scene.is_stacked()
+}
+
+// A pixel keeps its owner unless one family wins or loses it.
+internal spec fn Scene.keeps_other_owners(self, head: Slot, before: Scene) -> Bool {
+  every p: Point {
+    @is_within(@owner(p), head)
+      or before.is_within(before.owner(p), head)
+      or @owner(p) == before.owner(p)
+  }
+}
+
+// That's so if the other panels keep their clips and their order.
+internal proof fn other_owners_stay(scene: Scene, head: Slot, before: Scene) {
+  require scene.is_valid(), before.is_valid()
+  require every slot: Slot {
+    scene.is_within(slot, head) or before.is_within(slot, head) or scene.keeps(slot, before)
+  }
+
+  require every a: Slot {
+    every b: Slot {
+      scene.is_within(a, head) or scene.is_within(b, head) or scene.keeps_order(a, b, before)
+    }
+  }
+
+  require every slot: Slot {
+    if scene.is_open(slot) and before.is_open(slot) {
+      scene.is_within(slot, head) == before.is_within(slot, head)
+    }
+  }
+
+  claim scene.keeps_other_owners(head, before)
 }

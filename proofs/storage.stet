@@ -92,6 +92,111 @@ spec fn has_numbered(start: Int, end: Int, order: Layers, positions: [i32], befo
   }
 }
 
+// A visible region is right wherever no change has touched it. It's inside the panel's clip too,
+// unless changes have touched all of that.
+spec fn Node.is_cached(self, slot: Slot, record: Changes, now: Scene) -> Bool {
+  clip = now.at(slot).clip
+  0 <= @changes_seen <= record.count
+    and (every p: Point {
+      if clip.has(p) and not record.touch(@changes_seen, p) {
+        @visible.has(p) == (now.owner(p) == slot)
+      }
+    })
+    and ((every p: Point {
+      if @visible.has(p) { clip.has(p) }
+    })
+      or every p: Point {
+        if clip.has(p) { record.touch(@changes_seen, p) }
+      })
+}
+
+spec fn are_cached(nodes: [Node], record: Changes, now: Scene) -> Bool {
+  opaque
+
+  every slot: Slot {
+    if now.is_open(slot) {
+      nodes.get(slot) is some(node) and node.is_cached(slot, record, now)
+    }
+  }
+}
+
+spec fn Stack.is_cached(self) -> Bool { are_cached(@nodes, @changes, @scene()) }
+
+// The panels that have stayed open still have the visible regions that they had.
+spec fn Stack.keeps_views(self, before: Stack) -> Bool {
+  every slot in 0..min(@nodes.size, before.nodes.size) {
+    if @nodes[slot].is_open and before.nodes[slot].is_open {
+      @nodes[slot].visible == before.nodes[slot].visible
+        and @nodes[slot].changes_seen == before.nodes[slot].changes_seen
+    }
+  }
+}
+
+// After a change to one family, it's enough to note its head's clip from before and after.
+proof fn views_stay_cached(after: Stack, head: Slot, before: Stack) {
+  spec now = after.scene()
+  spec was = before.scene()
+
+  require now.is_valid(), was.is_valid(), before.is_cached(), after.keeps_views(before)
+  require after.changes.have_noted(was.at(head).clip, now.at(head).clip, before.changes)
+  require now.keeps_other_owners(head, was)
+  require every slot: Slot {
+    if now.is_open(slot) {
+      (now.is_within(slot, head) or now.keeps(slot, was))
+        and (was.is_open(slot)
+          or after.nodes.get(slot) is some(node) and node.changes_seen == before.changes.count)
+    }
+  }
+
+  claim after.is_cached()
+
+  scene.family_is_inside(now, head)
+  scene.family_is_inside(was, head)
+  prove every slot: Slot {
+    if now.is_open(slot) { after.nodes[slot].is_cached(slot, after.changes, now) }
+  } by {
+    prove if was.is_open(slot) { before.nodes[slot].is_cached(slot, before.changes, was) }
+    cases now.is_within(slot, head)
+  }
+}
+
+// Whether a visible region only has to be worked out again in `doubtful`.
+spec fn is_right_outside(doubtful: Rect, visible: Region, slot: Slot, now: Scene) -> Bool {
+  clip = now.at(slot).clip
+  clip.covers(doubtful)
+    and (doubtful == clip
+      or every p: Point { doubtful.has(p) or visible.has(p) == (now.owner(p) == slot) })
+}
+
+proof fn only_changes_are_doubtful(stack: Stack, slot: Slot, doubtful: Rect) {
+  spec clip = stack.scene().at(slot).clip
+
+  require stack.is_arranged(), stack.is_cached(), stack.scene().is_open(slot)
+  require doubtful == stack.changes.since(stack.nodes[slot].changes_seen, clip)
+
+  claim is_right_outside(doubtful, stack.nodes[slot].visible, slot, stack.scene())
+
+  prove stack.nodes[slot].is_cached(slot, stack.changes, stack.scene())
+  prove clip == rect.nowhere or not clip.is_empty()
+  prove if not clip.is_empty() {
+    clip.has(clip.corner()) and clip.has(Point { x: clip.right - 1, y: clip.bottom - 1 })
+  }
+
+  prove if not clip.is_empty()
+      and doubtful.has(clip.corner())
+      and doubtful.has(Point { x: clip.right - 1, y: clip.bottom - 1 }) {
+    doubtful == clip
+  }
+}
+
+proof fn layers_hide(order: Layers, now: Scene, start: Int) {
+  require are_linked(order, now), start >= 0
+  claim every p: Point {
+    order.hide(start, order.count(), p)
+      == (now.owner(p) != nobody and now.at(now.owner(p)).position >= start)
+  }
+}
+
 proof fn depths_show_families(order: Layers, now: Scene, slot: Slot, outer: Slot) {
   require are_linked(order, now), now.is_valid(), now.is_open(slot), now.is_open(outer)
   claim order.is_in_family(now.at(slot).position, now.at(outer).position)
