@@ -95,6 +95,10 @@ internal inline fn Backlog.remove(edit self, slot: Slot, area: Region) {
   if index != no_entry { @entries[index].damage.remove(area) }
 }
 
+internal inline fn Backlog.mark(edit self, slot: Slot, area: Region, is_damaged: Bool) {
+  if is_damaged { @add(slot, area) } else { @remove(slot, area) }
+}
+
 internal inline fn Backlog.keep_within(edit self, slot: Slot, area: Region) {
   claim every other: Int {
     every p: Point {

@@ -304,7 +304,7 @@ pub fn Screen.scroll(edit self, panel: Panel, area: Rect, dx: Coordinate, dy: Co
 pub fn Screen.repaint<Content: Owned, E>(edit self, draw: fn(Content, edit Canvas) fails E)
     fails E {
   for turn in 0..@stack.turns() {
-    invariant @stack.turns() == (old @stack).turns() and @stack.has_repaired(turn)
+    invariant @stack.has_repaired(turn, old @stack)
 
     @stack.repair(turn, (slot, bounds, background, damage) => {
       content = @contents[slot] else panic("an open panel has content")

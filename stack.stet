@@ -31,6 +31,17 @@ Panel is Equal
 // or bottom) that moved.
 pub type Resizing = redraw_all | keep_corner(Length)
 
+// Whether a pixel of a picture, in its own positions, has to be drawn again.
+internal spec fn Resizing.spoils(self, p: Point, before: Rect, after: Rect) -> Bool {
+  (old_width, old_height) = (before.right - before.left, before.bottom - before.top)
+  (width, height) = (after.right - after.left, after.bottom - after.top)
+  match self {
+    :redraw_all => width != old_width or height != old_height
+    :keep_corner(border) => (width != old_width and p.x + border >= min(width, old_width))
+      or (height != old_height and p.y + border >= min(height, old_height))
+  }
+}
+
 data Node {
   // Counts the panels that the slot has had.
   generation: u32,
@@ -62,7 +73,25 @@ internal type Stack {
 
 internal spec fn Stack.scene(self) -> Scene { scene_of(@layers, @nodes, @positions) }
 
-internal spec fn Stack.is_valid(self) -> Bool { @is_arranged() and @is_cached() }
+internal spec fn Stack.is_valid(self) -> Bool {
+  @is_arranged() and @is_cached() and is_all_visible(@backlog, @scene())
+}
+
+// Whether a pixel belongs to a panel, and has no need to be redrawn.
+internal spec fn Stack.is_good(self, slot: Slot, p: Point) -> Bool {
+  slot != nobody and @scene().owner(p) == slot and not @backlog.has(slot, p)
+}
+
+// Just those pixels are good that were good before, and still belong to the same panel.
+internal spec fn Stack.keeps_good(self, before: Stack) -> Bool {
+  every slot: Slot {
+    every p: Point {
+      @is_good(slot, p) == (@scene().owner(p) == slot and before.is_good(slot, p))
+    }
+  }
+}
+
+internal spec fn Stack.is_damaged(self, slot: Slot, p: Point) -> Bool { @backlog.has(slot, p) }
 
 // Whether a panel has been opened and then closed.
 internal spec fn Stack.had(self, panel: Panel) -> Bool {
@@ -73,6 +102,7 @@ internal fn Stack.new(screen: Rect, background: Color) -> Stack {
   proved require screen.left == 0 and screen.top == 0
   claim result.is_valid() and result.scene().at(0).bounds == screen
   claim every slot: Slot { result.scene().is_open(slot) == (slot == 0) }
+  claim every p: Point { not result.is_good(0, p) }
 
   var stack = Stack {}
   stack.add_layer(0, 0, screen, screen.intersection(screen), background)
@@ -114,7 +144,7 @@ internal fn Stack.panel_at(self, x: Int, y: Int) -> Panel? {
 internal fn Stack.open(edit self, parent: Slot, frame: Rect, background: Color) -> Slot {
   proved require @is_valid() and @scene().is_open(parent)
   claim @is_valid() and @scene().has_opened(result, parent, frame, (old self).scene())
-  claim @has_added(result, old self)
+  claim @has_added(result, old self) and @keeps_good(old self)
 
   corner = @bounds(parent)
   bounds = frame.shifted(corner.left, corner.top)
@@ -122,7 +152,7 @@ internal fn Stack.open(edit self, parent: Slot, frame: Rect, background: Color) 
   position = @family(parent).end
   slot = @add_layer(position, parent, bounds, clip, background)
   proof scene.opening_is_valid(@scene(), slot, parent, frame, (old self).scene())
-  proof scene.other_owners_stay(@scene(), slot, (old self).scene())
+  proof scene.only_one_family_trades(@scene(), slot, 0, (old self).scene())
   proof views_stay_cached(self, slot, old self)
   shown = @shown_by(Family { start: position, end: position + 1 })
   if @backlog.size > 0 { @cover_damage(position, shown) }
@@ -143,6 +173,10 @@ fn Stack.add_layer(
   claim @is_linked()
   claim @has_added(result, old self) and not (old self).scene().is_open(result)
   claim @keeps_views(old self) and @nodes[result].changes_seen == old @changes.count
+  claim every other: Slot {
+    every p: Point { @backlog.has(other, p) == (old @backlog).has(other, p) }
+  }
+
   claim @changes.have_noted(clip, clip, old @changes)
   claim @scene().at(result) == Seat {
     is_open: true,
@@ -204,14 +238,14 @@ fn Stack.add_layer(
 internal fn Stack.close(edit self, slot: Slot) -> List<Slot> {
   proved require @is_valid() and @scene().is_open(slot) and slot != 0
   claim @is_valid() and @scene().has_closed(slot, (old self).scene())
-  claim @keeps_generations(old self)
+  claim @keeps_generations(old self) and @keeps_good(old self)
 
   family = @family(slot)
   shown = @shown_by(family)
   @changes.add(@layers.clip(family.start))
   closed = @remove_layers(family)
   proof scene.closing_is_valid(@scene(), slot, (old self).scene())
-  proof scene.other_owners_stay(@scene(), slot, (old self).scene())
+  proof scene.only_one_family_trades(@scene(), slot, family.start, (old self).scene())
   proof views_stay_cached(self, slot, old self)
   @give_away(family.start, shown)
   closed
@@ -221,6 +255,13 @@ inline fn Stack.remove_layers(edit self, family: Family) -> List<Slot> {
   proved require @is_arranged() and 0 <= family.start <= family.end <= @layers.count()
   claim @is_linked()
   claim @keeps_generations(old self) and @keeps_views(old self)
+  claim every slot: Slot {
+    every p: Point {
+      @backlog.has(slot, p)
+        == ((old @backlog).has(slot, p) and not (old self).is_among(slot, family.start, family.end))
+    }
+  }
+
   claim every slot: Slot {
     before = (old self).scene()
     position = before.at(slot).position
@@ -237,6 +278,14 @@ inline fn Stack.remove_layers(edit self, family: Family) -> List<Slot> {
   closed = copy @layers.slots(family.start, family.end)
   prove every at in 0..closed.size { closed[at] == @layers.at(family.start + at).slot }
   for at, each in closed {
+    invariant every slot: Slot {
+      every p: Point {
+        @backlog.has(slot, p)
+          == ((old @backlog).has(slot, p)
+            and not (old self).is_among(slot, family.start, family.start + at))
+      }
+    }
+
     invariant @keeps_generations(old self) and are_free(@free_slots, @nodes)
     invariant every slot: Slot {
       if 0 <= slot < @nodes.size {
@@ -283,12 +332,11 @@ internal fn Stack.frame(self, slot: Slot) -> Rect {
 internal fn Stack.set_frame(edit self, slot: Slot, frame: Rect, resizing: Resizing) -> Region {
   proved require @is_valid() and @scene().is_open(slot) and slot != 0
   claim @is_valid() and @keeps_panels(old self) and @scene().has_frame(slot, frame)
-  claim @scene().has_moved(
-    slot,
-    @nodes[slot].bounds.left - (old @nodes)[slot].bounds.left,
-    @nodes[slot].bounds.top - (old @nodes)[slot].bounds.top,
-    (old self).scene(),
-  )
+  claim @has_moved(slot, frame, resizing, old self)
+  claim every p: Point {
+    result.has(p)
+      == (@scene().is_within(@scene().owner(p), slot) and @is_good(@scene().owner(p), p))
+  }
 
   before = @frame(slot)
   (dx, dy) = (frame.left - before.left, frame.top - before.top)
@@ -299,14 +347,49 @@ internal fn Stack.set_frame(edit self, slot: Slot, frame: Rect, resizing: Resizi
   }
 
   spec unmoved = self
+  prove every other: Slot {
+    every p: Point {
+      unmoved.is_good(other, p)
+        == ((old self).is_good(other, p)
+          and not (other == slot
+            and resizing.spoils(
+              unmoved.scene().own_position(slot, p),
+              (old @nodes)[slot].bounds,
+              frame,
+            )))
+    }
+  }
+
   family = @family(slot)
   shown_before = @shown_by(family)
   @changes.add(@layers.clip(family.start))
   @shift_family(slot, family, frame, dx, dy)
   @changes.add(@layers.clip(family.start))
-  proof scene.other_owners_stay(@scene(), slot, unmoved.scene())
+  proof scene.only_one_family_trades(@scene(), slot, family.start, unmoved.scene())
   proof views_stay_cached(self, slot, unmoved)
-  @settle(family, family.start, shown_before, dx, dy)
+  proof scene.moving_keeps_members(@scene(), slot, dx, dy, unmoved.scene())
+  @settle(family, family.start, shown_before, dx, dy, proof_only(unmoved.scene()))
+}
+
+// A family has moved, and has taken along the good pixels that it still shows.
+internal spec fn Stack.has_moved(
+  self,
+  head: Slot,
+  frame: Rect,
+  resizing: Resizing,
+  before: Stack,
+) -> Bool {
+  (now, was) = (@scene().at(head).bounds, before.scene().at(head).bounds)
+  (dx, dy) = (now.left - was.left, now.top - was.top)
+  @scene().has_moved(head, dx, dy, before.scene()) and every slot: Slot {
+    every p: Point {
+      source = @scene().source(slot, p, head, dx, dy)
+      is_spoiled =
+        slot == head and resizing.spoils(before.scene().own_position(head, source), was, frame)
+      @is_good(slot, p)
+        == (@scene().owner(p) == slot and before.is_good(slot, source) and not is_spoiled)
+    }
+  }
 }
 
 // Gives a panel the size of `frame`, and moves its family's bounds, clips and damage.
@@ -316,6 +399,12 @@ inline fn Stack.shift_family(edit self, slot: Slot, family: Family, frame: Rect,
     and @keeps_panels(old self)
     and @scene().has_moved(slot, dx, dy, (old self).scene())
   claim @keeps_views(old self)
+  claim every other: Slot {
+    every p: Point {
+      @backlog.has(other, p) == (old @backlog).has(other, @scene().source(other, p, slot, dx, dy))
+    }
+  }
+
   claim @nodes[slot].bounds.right - @nodes[slot].bounds.left == frame.right - frame.left
   claim @nodes[slot].bounds.bottom - @nodes[slot].bounds.top == frame.bottom - frame.top
 
@@ -335,6 +424,15 @@ inline fn Stack.shift_family(edit self, slot: Slot, family: Family, frame: Rect,
   // A parent comes before its children, so its clip is ready when they need it.
   for position in family.start..family.end {
     invariant @is_linked() and @keeps_panels(old self) and @keeps_views(old self)
+    invariant every other: Slot {
+      every p: Point {
+        @backlog.has(other, p) == (old @backlog).has(
+          other,
+          if (old self).is_among(other, family.start, position) { p.shifted(-dx, -dy) } else { p },
+        )
+      }
+    }
+
     invariant every other: Slot {
       (now, was) = (@scene().at(other), resized.at(other))
       if was.is_open and family.start <= was.position < position {
@@ -366,6 +464,13 @@ inline fn Stack.shift_member(edit self, position: Int, dx: Int, dy: Int) {
   proved require @scene().is_open(@scene().at(@layers.at(position).slot).parent)
   claim @is_linked() and @keeps_panels(old self) and @keeps_views(old self)
   claim every slot: Slot {
+    every p: Point {
+      @backlog.has(slot, p)
+        == (old @backlog).has(slot, if slot == shifted { p.shifted(-dx, -dy) } else { p })
+    }
+  }
+
+  claim every slot: Slot {
     (now, was) = (@scene().at(slot), (old self).scene().at(slot))
     if slot == shifted {
       now == Seat {
@@ -394,6 +499,7 @@ internal fn Stack.place_after(edit self, slot: Slot, behind: Slot) {
   claim @is_valid()
     and @keeps_panels(old self)
     and @scene().has_put_after(slot, behind, (old self).scene())
+  claim @keeps_good(old self)
 
   end = @family(behind).end
   proof scene.end_is_gap(@scene(), end, behind, @scene().at(slot).parent)
@@ -407,6 +513,7 @@ internal fn Stack.place_first(edit self, slot: Slot, parent: Slot) {
     and slot != 0
     and parent == @scene().at(slot).parent
   claim @is_valid() and @keeps_panels(old self) and @scene().has_put_first(slot, (old self).scene())
+  claim @keeps_good(old self)
 
   @restack(slot, @positions[parent] + 1)
 }
@@ -417,9 +524,11 @@ fn Stack.restack(edit self, slot: Slot, gap: Int) {
     and @scene().is_open(slot)
     and slot != 0
     and @scene().is_gap(gap, @scene().at(slot).parent)
+    and gap <= @layers.count()
   claim @is_valid()
     and @keeps_panels(old self)
     and @scene().has_restacked(slot, gap, (old self).scene())
+  claim @keeps_good(old self)
 
   family = @family(slot)
   if family.start <= gap <= family.end { return }
@@ -432,9 +541,17 @@ fn Stack.restack(edit self, slot: Slot, gap: Int) {
   }
 
   proof scene.restacking_is_valid(@scene(), slot, gap, (old self).scene())
-  proof scene.other_owners_stay(@scene(), slot, (old self).scene())
+  proof scene.only_one_family_trades(@scene(), slot, max(gap, family.end), (old self).scene())
   proof views_stay_cached(self, slot, old self)
-  _ = @settle(@family(slot), max(gap, family.end), shown_before, 0, 0)
+  proof scene.restacking_keeps_members(@scene(), slot, (old self).scene())
+  _ = @settle(
+    @family(slot),
+    max(gap, family.end),
+    shown_before,
+    0,
+    0,
+    proof_only((old self).scene()),
+  )
 }
 
 // Swaps the layers start..middle with the layers middle..end.
@@ -458,6 +575,14 @@ inline fn Stack.exchange(edit self, start: Int, middle: Int, end: Int) {
 
 // Returns the two parts of a picture, in its own positions, that a resize can't keep.
 fn spoiled_by_resizing(before: Rect, after: Rect, resizing: Resizing) -> [Rect; 2] {
+  claim every p: Point {
+    if 0 <= p.x < before.right - before.left
+        and 0 <= p.y < before.bottom - before.top
+        and (before.width() != after.width() or before.height() != after.height()) {
+      (result[0].has(p) or result[1].has(p)) == resizing.spoils(p, before, after)
+    }
+  }
+
   var spoiled = [rect.nowhere; 2]
   border = match resizing {
     :redraw_all => max(before.width(), before.height())
@@ -479,6 +604,13 @@ fn spoiled_by_resizing(before: Rect, after: Rect, resizing: Resizing) -> [Rect; 
 internal fn Stack.invalidate(edit self, slot: Slot, area: Rect) {
   proved require @is_valid() and @scene().is_open(slot)
   claim @is_valid() and @keeps_panels(old self) and @scene() == (old self).scene()
+  claim every other: Slot {
+    every p: Point {
+      @is_good(other, p)
+        == ((old self).is_good(other, p)
+          and not (other == slot and area.has(@scene().own_position(slot, p))))
+    }
+  }
 
   changed = @visible_in(slot, area)
   if not changed.is_empty() { @backlog.add(slot, changed) }
@@ -489,6 +621,24 @@ internal fn Stack.invalidate(edit self, slot: Slot, area: Rect) {
 internal fn Stack.scroll(edit self, slot: Slot, area: Rect, dx: Int, dy: Int) -> Region {
   proved require @is_valid() and @scene().is_open(slot)
   claim @is_valid() and @keeps_panels(old self) and @scene() == (old self).scene()
+  claim every other: Slot {
+    every p: Point {
+      if other == slot and area.has(@scene().own_position(slot, p)) {
+        source = p.shifted(-dx, -dy)
+        @is_good(other, p)
+          == (@scene().owner(p) == slot
+            and area.has(@scene().own_position(slot, source))
+            and (old self).is_good(slot, source))
+      } else {
+        @is_good(other, p) == (old self).is_good(other, p)
+      }
+    }
+  }
+
+  claim every p: Point {
+    result.has(p)
+      == ((dx != 0 or dy != 0) and area.has(@scene().own_position(slot, p)) and @is_good(slot, p))
+  }
 
   if dx == 0 and dy == 0 { return Region() }
   view = @visible_in(slot, area)
@@ -504,13 +654,16 @@ internal fn Stack.scroll(edit self, slot: Slot, area: Rect, dx: Int, dy: Int) ->
 // How many panels have a turn in the next repaint.
 internal fn Stack.turns(self) -> Size { @backlog.size }
 
-// Whether no damage is left in the first few turns.
-internal spec fn Stack.has_repaired(self, turns: Int) -> Bool {
-  every slot: Int {
-    every p: Point {
-      if @backlog.has(slot, p) { @backlog.turn_of(slot) >= turns }
+// The first few turns have had their damage dropped, and nothing else has changed.
+internal spec fn Stack.has_repaired(self, turns: Int, before: Stack) -> Bool {
+  identical(self, Stack { ..before, backlog: @backlog })
+    and @backlog.size == before.backlog.size
+    and every slot: Int {
+      @backlog.turn_of(slot) == before.backlog.turn_of(slot) and every p: Point {
+        @backlog.has(slot, p)
+          == (before.backlog.has(slot, p) and before.backlog.turn_of(slot) >= turns)
+      }
     }
-  }
 }
 
 // Calls `redraw` with the bounds, background and damage of the panel whose turn it is, if it still
@@ -533,7 +686,9 @@ internal inline fn Stack.repair<E>(
 }
 
 internal inline fn Stack.end_turns(edit self) {
-  proved require @has_repaired(@turns())
+  proved require every slot: Int {
+    every p: Point { not @backlog.has(slot, p) }
+  }
 
   @backlog.end_turns()
 }
@@ -697,21 +852,68 @@ fn Stack.settle(
   take shown_before: Region,
   dx: Int,
   dy: Int,
+  before: ProofOnly<Scene>,
 ) -> Region {
-  proved require @is_arranged() and @is_family(family, @layers.at(family.start).slot)
+  spec head = (old @layers).at(family.start).slot
+  spec now = (old self).scene()
+
+  proved require @is_arranged() and @is_family(family, head)
+  proved require now.has_traded(head, heirs_end, before) and now.keeps_members(head, dx, dy, before)
+  proved require heirs_end <= @layers.count()
+  proved require every p: Point {
+    shown_before.has(p) == before.is_within(before.owner(p), head)
+  }
+
+  proved require every slot: Slot {
+    every p: Point {
+      if @backlog.has(slot, p) { before.owner(now.source(slot, p, head, dx, dy)) == slot }
+    }
+  }
+
+  claim every slot: Slot {
+    every p: Point {
+      @backlog.has(slot, p)
+        == (slot != nobody
+          and now.owner(p) == slot
+          and (before.owner(now.source(slot, p, head, dx, dy)) != slot
+            or (old @backlog).has(slot, p)))
+    }
+  }
+
+  claim every p: Point {
+    result.has(p) == (now.is_within(now.owner(p), head) and not @backlog.has(now.owner(p), p))
+  }
 
   shown = @shown_by(family)
   had_damage = @backlog.size > 0
   if had_damage { @cover_damage(family.start, shown.without(shown_before)) }
   @give_away(heirs_end, shown_before.without(shown))
+  prove every slot: Slot {
+    every p: Point {
+      @backlog.has(slot, p)
+        == if now.is_within(slot, head) {
+          (old @backlog).has(slot, p)
+        } else {
+          slot != nobody
+            and now.owner(p) == slot
+            and (before.owner(p) != slot or (old @backlog).has(slot, p))
+        }
+    }
+  }
 
   var moved = take shown_before
   moved.shift(dx, dy)
   var kept = shown.intersection(moved)
-  if had_damage {
-    for position in family.start..family.end {
-      @backlog.keep_within(@layers.slot(position), shown)
-      @backlog.cut_from(@layers.slot(position), edit kept)
+  if had_damage { @trim_damage(family, shown, edit kept) }
+  prove every p: Point {
+    if shown.has(p) { now.frontmost(family.end, p) == now.owner(p) }
+  }
+
+  prove every slot: Slot {
+    every p: Point {
+      if now.is_within(slot, head) and @backlog.has(slot, p) {
+        moved.has(p) and now.owner(p) == slot
+      }
     }
   }
 
@@ -719,33 +921,81 @@ fn Stack.settle(
   kept
 }
 
-// Divides an area among the layers before `end`, so that each pixel goes to the frontmost that
-// holds it.
-inline fn divide(
-  order: Layers,
-  end: Int,
-  take area: Region,
-  edit spares: (Region, Region),
-  receive: fn(Slot, Region),
-) {
-  var rest = take area, next = end
-  bounds = rest.bounds()
-  while not rest.is_empty() {
-    next = order.last_overlapping(next, bounds) else panic("the desktop holds every pixel")
-    clip = order.clip(next)
-    if clip.covers(bounds) { return receive(order.slot(next), rest) }
-    if not rest.overlaps(clip) { continue }
-    rest.carve(clip, edit spares.0, edit spares.1)
-    receive(order.slot(next), spares.0)
+// Drops the part of a family's damage that it no longer shows, and takes the rest out of `kept`.
+inline fn Stack.trim_damage(edit self, family: Family, shown: Region, edit kept: Region) {
+  proved require @is_linked() and 0 <= family.start <= family.end <= @layers.count()
+  claim @has_trimmed(family.start, family.end, shown, kept, old kept, old @backlog)
+
+  for position in family.start..family.end {
+    invariant @has_trimmed(family.start, position, shown, kept, old kept, old @backlog)
+
+    @backlog.keep_within(@layers.slot(position), shown)
+    @backlog.cut_from(@layers.slot(position), edit kept)
   }
 }
 
 // Takes an area that the family at `position` has just covered out of the damage behind it.
 fn Stack.cover_damage(edit self, position: Int, take area: Region) {
-  divide(@layers, position, area, edit @spares, (slot, share) => @backlog.remove(slot, share))
+  proved require @is_arranged() and position <= @layers.count()
+  claim has_divided(old area, position, false, @scene(), @backlog, old @backlog)
+
+  @divide(position, area, false)
 }
 
 // Damages an area in the layers before `end` that are now on top there.
 fn Stack.give_away(edit self, end: Int, take area: Region) {
-  divide(@layers, end, area, edit @spares, (slot, share) => @backlog.add(slot, share))
+  proved require @is_arranged() and end <= @layers.count()
+  claim has_divided(old area, end, true, @scene(), @backlog, old @backlog)
+
+  @divide(end, area, true)
+}
+
+// Divides an area among the layers before `end`, so that each pixel goes to the frontmost that
+// holds it, and adds each share to that layer's damage or takes it out.
+inline fn Stack.divide(edit self, end: Int, take area: Region, is_damaged: Bool) {
+  proved require @is_arranged() and end <= @layers.count()
+  claim has_divided(old area, end, is_damaged, @scene(), @backlog, old @backlog)
+
+  spec now = @scene()
+  spec whole = area
+  var rest = take area, next = end
+  bounds = rest.bounds()
+  while not rest.is_empty() {
+    invariant next <= end and every p: Point {
+      if rest.has(p) {
+        whole.has(p)
+          and (now.frontmost(end, p) == nobody or now.at(now.frontmost(end, p)).position < next)
+      }
+    }
+
+    invariant every slot: Slot {
+      every p: Point {
+        @backlog.has(slot, p)
+          == if whole.has(p)
+              and not rest.has(p)
+              and slot != nobody
+              and slot == now.frontmost(end, p) {
+                is_damaged
+              } else {
+                (old @backlog).has(slot, p)
+              }
+      }
+    }
+
+    decreases next
+
+    next = @layers.last_overlapping(next, bounds) else panic("the desktop holds every pixel")
+    clip = @layers.clip(next)
+    prove every p: Point {
+      if rest.has(p) {
+        (now.frontmost(end, p) == nobody or now.at(now.frontmost(end, p)).position <= next)
+          and clip.has(p) == (now.frontmost(end, p) == @layers.at(next).slot)
+      }
+    }
+
+    if clip.covers(bounds) { return @backlog.mark(@layers.slot(next), rest, is_damaged) }
+    if not rest.overlaps(clip) { continue }
+    rest.carve(clip, edit @spares.0, edit @spares.1)
+    @backlog.mark(@layers.slot(next), @spares.0, is_damaged)
+  }
 }

@@ -170,8 +170,23 @@ internal spec fn Scene.keeps_other_owners(self, head: Slot, before: Scene) -> Bo
   }
 }
 
-// That's so if the other panels keep their clips and their order.
-internal proof fn other_owners_stay(scene: Scene, head: Slot, before: Scene) {
+// What a family has won came from the panels that are now behind it, and what it has lost has gone
+// to those before `heirs_end`.
+internal spec fn Scene.has_traded(self, head: Slot, heirs_end: Int, before: Scene) -> Bool {
+  @keeps_other_owners(head, before) and every p: Point {
+    (has_it, had_it) = (@is_within(@owner(p), head), before.is_within(before.owner(p), head))
+    if has_it and not had_it {
+      @frontmost(@at(head).position, p) == before.owner(p)
+    } else if had_it and not has_it {
+      @frontmost(heirs_end, p) == @owner(p)
+    } else {
+      true
+    }
+  }
+}
+
+// Both are so if the other panels keep their clips and their order.
+internal proof fn only_one_family_trades(scene: Scene, head: Slot, heirs_end: Int, before: Scene) {
   require scene.is_valid(), before.is_valid()
   require every slot: Slot {
     scene.is_within(slot, head) or before.is_within(slot, head) or scene.keeps(slot, before)
@@ -189,5 +204,84 @@ internal proof fn other_owners_stay(scene: Scene, head: Slot, before: Scene) {
     }
   }
 
-  claim scene.keeps_other_owners(head, before)
+  require every slot: Slot {
+    if before.is_open(head)
+        and scene.is_open(slot)
+        and not scene.is_within(slot, head)
+        and scene.at(slot).position >= heirs_end {
+      before.is_behind(head, slot)
+    }
+  }
+
+  claim scene.has_traded(head, heirs_end, before)
+
+  prove scene.keeps_other_owners(head, before)
+  prove every p: Point {
+    if scene.is_within(scene.owner(p), head) and not before.is_within(before.owner(p), head) {
+      scene.frontmost(scene.at(head).position, p) == before.owner(p)
+    }
+  }
+
+  prove every p: Point {
+    if before.is_within(before.owner(p), head) and not scene.is_within(scene.owner(p), head) {
+      scene.frontmost(heirs_end, p) == scene.owner(p)
+    }
+  }
+}
+
+// A pixel of a family's picture that shows both before and after a move belongs to the same member.
+internal spec fn Scene.keeps_members(self, head: Slot, dx: Int, dy: Int, before: Scene) -> Bool {
+  (every slot: Slot { @is_within(slot, head) == before.is_within(slot, head) }) and every p: Point {
+    source = before.owner(p.shifted(-dx, -dy))
+    if @is_within(@owner(p), head) and before.is_within(source, head) {
+      @owner(p) == source
+    } else {
+      true
+    }
+  }
+}
+
+proof fn clip_moves_too(scene: Scene, slot: Slot, head: Slot, dx: Int, dy: Int, before: Scene) {
+  require scene.is_valid(),
+    before.is_valid(),
+    scene.has_moved(head, dx, dy, before),
+    before.is_within(slot, head)
+  claim every p: Point {
+    if scene.at(head).clip.has(p) and before.at(head).clip.has(p.shifted(-dx, -dy)) {
+      scene.at(slot).clip.has(p) == before.at(slot).clip.has(p.shifted(-dx, -dy))
+    }
+  }
+
+  decreases before.at(slot).depth
+
+  if slot != head {
+    clip_moves_too(scene, before.at(slot).parent, head, dx, dy, before)
+  }
+}
+
+internal proof fn moving_keeps_members(scene: Scene, head: Slot, dx: Int, dy: Int, before: Scene) {
+  require scene.is_valid(), before.is_valid(), scene.has_moved(head, dx, dy, before)
+  claim scene.keeps_members(head, dx, dy, before)
+
+  family_is_inside(scene, head)
+  family_is_inside(before, head)
+  prove every p: Point {
+    if scene.is_within(scene.owner(p), head)
+        and before.is_within(before.owner(p.shifted(-dx, -dy)), head) {
+      scene.owner(p) == before.owner(p.shifted(-dx, -dy))
+    }
+  } by {
+    clip_moves_too(scene, scene.owner(p), head, dx, dy, before)
+    clip_moves_too(scene, before.owner(p.shifted(-dx, -dy)), head, dx, dy, before)
+  }
+}
+
+internal proof fn restacking_keeps_members(scene: Scene, head: Slot, before: Scene) {
+  require scene.has_no_ties(), scene.has_only_restacked(head, before)
+  claim scene.keeps_members(head, 0, 0, before)
+}
+
+// Where a pixel of a panel was, before a family moved by dx and dy.
+internal spec fn Scene.source(self, slot: Slot, p: Point, head: Slot, dx: Int, dy: Int) -> Point {
+  if @is_within(slot, head) { p.shifted(-dx, -dy) } else { p }
 }

@@ -122,6 +122,64 @@ spec fn are_cached(nodes: [Node], record: Changes, now: Scene) -> Bool {
 
 spec fn Stack.is_cached(self) -> Bool { are_cached(@nodes, @changes, @scene()) }
 
+spec fn is_all_visible(damage: Backlog, now: Scene) -> Bool {
+  every slot: Slot {
+    every p: Point {
+      if damage.has(slot, p) { now.is_open(slot) and now.owner(p) == slot }
+    }
+  }
+}
+
+// The pixels of an area have been added to, or taken from, the damage of the frontmost panels
+// before `end`, and no other damage has changed.
+spec fn has_divided(
+  area: Region,
+  end: Int,
+  is_damaged: Bool,
+  now: Scene,
+  damage: Backlog,
+  before: Backlog,
+) -> Bool {
+  every slot: Slot {
+    every p: Point {
+      damage.has(slot, p)
+        == if area.has(p) and slot != nobody and slot == now.frontmost(end, p) {
+          is_damaged
+        } else {
+          before.has(slot, p)
+        }
+    }
+  }
+}
+
+// Whether a panel is one of the layers start..end.
+spec fn Stack.is_among(self, slot: Slot, start: Int, end: Int) -> Bool {
+  @scene().is_open(slot) and start <= @scene().at(slot).position < end
+}
+
+spec fn Stack.has_trimmed(
+  self,
+  start: Int,
+  end: Int,
+  shown: Region,
+  kept: Region,
+  untrimmed: Region,
+  before: Backlog,
+) -> Bool {
+  (every slot: Slot {
+    every p: Point {
+      @backlog.has(slot, p)
+        == (before.has(slot, p) and (shown.has(p) or not @is_among(slot, start, end)))
+    }
+  })
+    and every p: Point {
+      kept.has(p)
+        == (untrimmed.has(p) and not any slot: Slot {
+          @is_among(slot, start, end) and shown.has(p) and before.has(slot, p)
+        })
+    }
+}
+
 // The panels that have stayed open still have the visible regions that they had.
 spec fn Stack.keeps_views(self, before: Stack) -> Bool {
   every slot in 0..min(@nodes.size, before.nodes.size) {
