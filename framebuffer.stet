@@ -51,6 +51,8 @@ pub fn Framebuffer.pixels(self) -> [Color] {
 
 // What the screen shows at a point, for claims.
 pub spec fn Framebuffer.color(self, p: Point) -> Color? {
+  claim (result is not none) == (0 <= p.x < @width and 0 <= p.y < @height)
+
   if 0 <= p.x < @width and 0 <= p.y < @height { @cells.get(address_of(p, @width)) } else { none }
 }
 

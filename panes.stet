@@ -66,6 +66,10 @@ pub type Screen<Content: Owned> {
   framebuffer: Framebuffer,
 }
   claim @stack.is_valid()
+  claim @scene().at(0).bounds == @framebuffer.bounds()
+  claim every slot: Slot {
+    if @scene().is_open(slot) { @scene().has_fitting_frame(slot) }
+  }
   claim @desktop.slot == 0 and @stack.has(@desktop)
   claim if @grabber is some(holder) { @stack.has(holder) }
   // Only `open` and `close` change which panels are open, and a closed one stays closed.
@@ -75,6 +79,12 @@ pub type Screen<Content: Owned> {
   claim every pub method except [content] {
     every panel: Panel {
       if (old @stack).had(panel) { @stack.had(panel) }
+    }
+  }
+  // These are the only calls that change or move a picture, or draw.
+  claim every pub method except [move, resize, set_frame, invalidate, scroll, repaint, content] {
+    every slot: Slot {
+      every p: Point { @keeps_pixel(slot, p, p, old self) }
     }
   }
   // These are the only calls that open, close, move or stack anything.
@@ -97,6 +107,34 @@ pub type Screen<Content: Owned> {
 
 spec fn Screen.scene(self) -> Scene { @stack.scene() }
 
+// Returns the color at a position of a panel's picture, which is measured from the panel's corner.
+// It's none unless the screen shows that pixel, and isn't waiting for the owner to draw it.
+spec fn Screen.picture(self, slot: Slot, p: Point) -> Color? {
+  spot = @scene().screen_position(slot, p)
+  if @stack.is_good(slot, spot) { @framebuffer.color(spot) } else { none }
+}
+
+// Whether a pixel of a panel's picture is in sight, and its owner has yet to draw it.
+spec fn Screen.lacks(self, slot: Slot, p: Point) -> Bool {
+  @scene().is_open(slot)
+    and @scene().owner(@scene().screen_position(slot, p)) == slot
+    and @picture(slot, p) is none
+}
+
+// A pixel of a picture is the one that was at `source`, if it's still in sight. So it only has to
+// be drawn if that wasn't on the screen, or if there's no source.
+spec fn Screen.keeps_pixel(
+  self,
+  slot: Slot,
+  p: Point,
+  source: Point?,
+  before: Screen<Content>,
+) -> Bool {
+  is_visible = @scene().owner(@scene().screen_position(slot, p)) == slot
+  @picture(slot, p)
+    == if is_visible and source is some(from) { before.picture(slot, from) } else { none }
+}
+
 // The content and the background are the desktop's.
 pub fn Screen.new(
   width: Length,
@@ -104,6 +142,10 @@ pub fn Screen.new(
   take content: Content,
   background: Color = 0,
 ) -> Screen<Content> {
+  claim result.bounds() == Rect(0, 0, width, height) and result.grabber is none
+  claim every slot: Slot { result.scene().is_open(slot) == (slot == 0) }
+  claim every p: Point { result.picture(0, p) is none }
+
   panels = Stack(Rect(0, 0, width, height), background)
   var contents = List<Content?>()
   contents.push(content)
@@ -176,9 +218,14 @@ pub fn Screen.close(edit self, panel: Panel) fails Problem {
 // at once, so its owner only has to draw those that weren't showing before.
 pub fn Screen.move(edit self, panel: Panel, x: Coordinate, y: Coordinate) fails Problem {
   claim if fails { identical(self, old self) }
+  claim succeeds == (old self).is_movable(panel)
   claim if succeeds {
-    (old self).frame(panel) returns before
-      and @has_set_frame(panel, Rect(x, y, before.width(), before.height()), old self)
+    any frame: Rect {
+      frame.left == x
+        and frame.top == y
+        and is_same_size(frame, (old self).scene().at(panel.slot).bounds)
+        and @has_set_frame(panel, frame, :redraw_all, old self)
+    }
   }
 
   frame = @frame(panel)
@@ -194,9 +241,15 @@ pub fn Screen.resize(
   resizing: Resizing = :redraw_all,
 ) fails Problem {
   claim if fails { identical(self, old self) }
+  claim succeeds == (old self).is_movable(panel)
   claim if succeeds {
-    (old self).frame(panel) returns before
-      and @has_set_frame(panel, Rect(before.left, before.top, width, height), old self)
+    any frame: Rect {
+      frame.right - frame.left == width
+        and frame.bottom - frame.top == height
+        and @scene().at(panel.slot).bounds.corner()
+          == (old self).scene().at(panel.slot).bounds.corner()
+        and @has_set_frame(panel, frame, resizing, old self)
+    }
   }
 
   frame = @frame(panel)
@@ -208,13 +261,31 @@ pub fn Screen.set_frame(edit self, panel: Panel, frame: Rect, resizing: Resizing
     fails Problem {
   claim succeeds == ((old self).is_movable(panel) and is_frame(frame))
   claim if fails { identical(self, old self) }
-  claim if succeeds { @has_set_frame(panel, frame, old self) }
+  claim if succeeds { @has_set_frame(panel, frame, resizing, old self) }
 
   _ = @parent_of(panel)
   check_frame(frame)
   before = @stack.frame(panel.slot)
   kept = @stack.set_frame(panel.slot, frame, resizing)
   @framebuffer.slide(kept, frame.left - before.left, frame.top - before.top)
+
+  spec (now, was) = (@scene(), (old self).scene())
+  spec (dx, dy) = (frame.left - before.left, frame.top - before.top)
+  prove now.at(panel.slot).bounds.corner() == was.at(panel.slot).bounds.corner().shifted(dx, dy)
+  prove every slot: Slot {
+    every p: Point {
+      if @stack.is_good(slot, p) {
+        @framebuffer.color(p) == (old @framebuffer).color(now.source(slot, p, panel.slot, dx, dy))
+      }
+    }
+  }
+
+  prove every slot: Slot {
+    every p: Point {
+      now.source(slot, now.screen_position(slot, p), panel.slot, dx, dy)
+        == was.screen_position(slot, p)
+    }
+  }
 }
 
 // Puts a panel in front of its parent's other children.
@@ -285,6 +356,16 @@ pub fn Screen.visible(self, panel: Panel) -> Region fails Problem {
 // Says that part of a panel's picture has changed, or all of it if no area is given. The area is
 // measured from the panel's corner.
 pub fn Screen.invalidate(edit self, panel: Panel, area: Rect = rect.everywhere) fails Problem {
+  claim succeeds == @is_open(panel)
+  claim if fails { identical(self, old self) }
+  claim if succeeds {
+    every slot: Slot {
+      every p: Point {
+        @keeps_pixel(slot, p, if slot == panel.slot and area.has(p) { none } else { p }, old self)
+      }
+    }
+  }
+
   @check_open(panel)
   @stack.invalidate(panel.slot, area)
 }
@@ -294,6 +375,25 @@ pub fn Screen.invalidate(edit self, panel: Panel, area: Rect = rect.everywhere) 
 // panel's children stay where they are.
 pub fn Screen.scroll(edit self, panel: Panel, area: Rect, dx: Coordinate, dy: Coordinate)
     fails Problem {
+  claim succeeds == @is_open(panel)
+  claim if fails { identical(self, old self) }
+  claim if succeeds {
+    every slot: Slot {
+      every p: Point {
+        from = p.shifted(-dx, -dy)
+        source = if slot != panel.slot or not area.has(p) {
+          p
+        } else if area.has(from) {
+          from
+        } else {
+          none
+        }
+
+        @keeps_pixel(slot, p, source, old self)
+      }
+    }
+  }
+
   @check_open(panel)
   @framebuffer.slide(@stack.scroll(panel.slot, area, dx, dy), dx, dy)
 }
@@ -303,10 +403,43 @@ pub fn Screen.scroll(edit self, panel: Panel, area: Rect, dx: Coordinate, dy: Co
 // panel, and goes on to those that were left.
 pub fn Screen.repaint<Content: Owned, E>(edit self, draw: fn(Content, edit Canvas) fails E)
     fails E {
+  // An owner's canvas has just the pixels that its panel shows and has yet to draw.
+  claim before canvas.lend(_, bounds, damage, _) {
+    any slot: Slot {
+      bounds == (old self).scene().at(slot).bounds
+        and every p: Point { damage.has(p) == (old self).lacks(slot, p) }
+    }
+  }
+
+  claim every slot: Slot {
+    every p: Point {
+      (old self).lacks(slot, p) or @keeps_pixel(slot, p, p, old self)
+    }
+  }
+
+  claim if succeeds {
+    every slot: Slot {
+      every p: Point { not @lacks(slot, p) }
+    }
+  }
+
+  proof scene.desktop_is_under_all(@scene())
   for turn in 0..@stack.turns() {
     invariant @stack.has_repaired(turn, old @stack)
+    invariant @framebuffer.width == old @framebuffer.width
+      and @framebuffer.height == old @framebuffer.height
+    invariant every p: Point {
+      @framebuffer.color(p) == (old @framebuffer).color(p)
+        or (old @stack).is_damaged((old self).scene().owner(p), p)
+    }
 
     @stack.repair(turn, (slot, bounds, background, damage) => {
+      prove every p: Point {
+        if damage.has(p.shifted(-bounds.left, -bounds.top)) {
+          (old @stack).is_damaged(slot, p) and (old self).scene().owner(p) == slot
+        }
+      }
+
       content = @contents[slot] else panic("an open panel has content")
       canvas.lend(edit @framebuffer, bounds, damage, (edit surface) => {
         surface.fill(surface.bounds, background)
@@ -383,19 +516,29 @@ spec fn Screen.is_topmost(self, panel: Panel?, p: Point) -> Bool {
 
 spec fn Screen.is_movable(self, panel: Panel) -> Bool { @is_open(panel) and panel != @desktop }
 
-spec fn Screen.has_set_frame(self, panel: Panel, frame: Rect, before: Screen<Content>) -> Bool {
+spec fn Screen.has_set_frame(
+  self,
+  panel: Panel,
+  frame: Rect,
+  resizing: Resizing,
+  before: Screen<Content>,
+) -> Bool {
   (now, was) = (@scene().at(panel.slot).bounds, before.scene().at(panel.slot).bounds)
   @scene().has_frame(panel.slot, frame)
     and @scene().has_moved(panel.slot, now.left - was.left, now.top - was.top, before.scene())
+    and every slot: Slot {
+      every p: Point {
+        is_spoiled = slot == panel.slot and resizing.spoils(p, was, frame)
+        @keeps_pixel(slot, p, if is_spoiled { none } else { p }, before)
+      }
+    }
 }
 
-spec fn is_frame(frame: Rect) -> Bool {
-  limit = 1 << 31
-  -limit <= frame.left < limit
-    and -limit <= frame.top < limit
-    and 0 <= frame.right - frame.left < limit
-    and 0 <= frame.bottom - frame.top < limit
+spec fn is_same_size(a: Rect, b: Rect) -> Bool {
+  a.right - a.left == b.right - b.left and a.bottom - a.top == b.bottom - b.top
 }
+
+spec fn is_frame(frame: Rect) -> Bool { scene.fits(frame, 0, 0) }
 
 fn Screen.check_open(self, panel: Panel) fails Problem {
   if not @is_open(panel) { fail :closed }

@@ -79,6 +79,10 @@ internal spec fn Scene.own_position(self, slot: Slot, p: Point) -> Point {
   p.shifted(-@at(slot).bounds.left, -@at(slot).bounds.top)
 }
 
+internal spec fn Scene.screen_position(self, slot: Slot, p: Point) -> Point {
+  p.shifted(@at(slot).bounds.left, @at(slot).bounds.top)
+}
+
 internal spec fn Scene.is_valid(self) -> Bool {
   opaque
 
@@ -255,6 +259,20 @@ internal spec fn Scene.has_moved(self, slot: Slot, dx: Int, dy: Int, before: Sce
 internal spec fn Scene.has_frame(self, slot: Slot, frame: Rect) -> Bool {
   corner = if slot == 0 { rect.nowhere } else { @at(@at(slot).parent).bounds }
   is_shifted(@at(slot).bounds, frame, corner.left, corner.top)
+}
+
+internal spec fn Scene.has_fitting_frame(self, slot: Slot) -> Bool {
+  corner = if slot == 0 { rect.nowhere } else { @at(@at(slot).parent).bounds }
+  fits(@at(slot).bounds, corner.left, corner.top)
+}
+
+// Whether a rectangle's size, and its position as measured from x, y, fit in 32 bits.
+internal spec fn fits(bounds: Rect, x: Int, y: Int) -> Bool {
+  limit = 1 << 31
+  -limit <= bounds.left - x < limit
+    and -limit <= bounds.top - y < limit
+    and 0 <= bounds.right - bounds.left < limit
+    and 0 <= bounds.bottom - bounds.top < limit
 }
 
 internal spec fn is_shifted(after: Rect, before: Rect, dx: Int, dy: Int) -> Bool {

@@ -85,6 +85,13 @@ internal proof fn family_is_inside(scene: Scene, head: Slot) {
   }
 }
 
+internal proof fn desktop_is_under_all(scene: Scene) {
+  require scene.is_valid()
+  claim every p: Point { (scene.owner(p) != nobody) == scene.at(0).bounds.has(p) }
+
+  family_is_inside(scene, 0)
+}
+
 internal proof fn opening_is_valid(
   scene: Scene,
   slot: Slot,
