@@ -308,21 +308,19 @@ const few_pieces = 32
 
 // Returns the part of an area that no layer from `start` on covers. The area is on the screen.
 internal fn Layers.uncovered(self, area: Rect, start: Int) -> Region {
-  claim if @is_nested() and area.left >= 0 and start >= 0 {
-    every p: Point {
-      result.has(p) == (area.has(p) and not @hide(start, @count(), p))
-    }
+  proved require @is_nested() and area.left >= 0 and start >= 0
+  claim every p: Point {
+    result.has(p) == (area.has(p) and not @hide(start, @count(), p))
   }
 
-  spec is_sound = @is_nested() and area.left >= 0 and start >= 0
   var shown = Region.of(area), covers = List<Rect>(), next = start
   while next < @size() and not shown.is_empty() {
-    invariant if is_sound {
-      start <= next <= max(start, @count()) and every p: Point {
-        (shown.has(p) and not region.holds(covers, p))
-          == (area.has(p) and not @hide(start, next, p))
-      }
+    invariant start <= next <= max(start, @count())
+    invariant every p: Point {
+      (shown.has(p) and not region.holds(covers, p)) == (area.has(p) and not @hide(start, next, p))
     }
+
+    decreases @size() - next
 
     cover = @first_overlapping(next, area) else break
     if shown.rects.size <= few_pieces {
@@ -334,11 +332,9 @@ internal fn Layers.uncovered(self, area: Rect, start: Int) -> Region {
     // The rest of that family is inside its clip.
     spec passed = next
     next = @family(cover).end
-    prove if is_sound {
-      every p: Point {
-        if area.has(p) {
-          @hide(start, next, p) == (@hide(start, passed, p) or @at(cover).clip.has(p))
-        }
+    prove every p: Point {
+      if area.has(p) {
+        @hide(start, next, p) == (@hide(start, passed, p) or @at(cover).clip.has(p))
       }
     }
   }

@@ -166,6 +166,7 @@ pub fn Screen.open(
   take content: Content,
   background: Color = 0,
 ) -> Panel fails Problem {
+  claim terminates
   claim succeeds == ((old self).is_open(parent) and is_frame(frame))
   claim if fails { identical(self, old self) }
   claim if succeeds {
@@ -188,6 +189,7 @@ pub fn Screen.open(
 // Closes a panel and all that's nested in it, and drops their contents. If one of them holds the
 // grab, that ends.
 pub fn Screen.close(edit self, panel: Panel) fails Problem {
+  claim terminates
   claim succeeds == (old self).is_movable(panel)
   claim if fails { identical(self, old self) }
   claim if succeeds { @scene().has_closed(panel.slot, (old self).scene()) }
@@ -217,6 +219,7 @@ pub fn Screen.close(edit self, panel: Panel) fails Problem {
 // Moves a panel, with all that's nested in it, to a position in its parent. Its pixels are copied
 // at once, so its owner only has to draw those that weren't showing before.
 pub fn Screen.move(edit self, panel: Panel, x: Coordinate, y: Coordinate) fails Problem {
+  claim terminates
   claim if fails { identical(self, old self) }
   claim succeeds == (old self).is_movable(panel)
   claim if succeeds {
@@ -240,6 +243,7 @@ pub fn Screen.resize(
   height: Length,
   resizing: Resizing = :redraw_all,
 ) fails Problem {
+  claim terminates
   claim if fails { identical(self, old self) }
   claim succeeds == (old self).is_movable(panel)
   claim if succeeds {
@@ -259,6 +263,7 @@ pub fn Screen.resize(
 // Moves and resizes a panel in one step.
 pub fn Screen.set_frame(edit self, panel: Panel, frame: Rect, resizing: Resizing = :redraw_all)
     fails Problem {
+  claim terminates
   claim succeeds == ((old self).is_movable(panel) and is_frame(frame))
   claim if fails { identical(self, old self) }
   claim if succeeds { @has_set_frame(panel, frame, resizing, old self) }
@@ -290,6 +295,7 @@ pub fn Screen.set_frame(edit self, panel: Panel, frame: Rect, resizing: Resizing
 
 // Puts a panel in front of its parent's other children.
 pub fn Screen.raise(edit self, panel: Panel) fails Problem {
+  claim terminates
   claim succeeds == (old self).is_movable(panel)
   claim if fails { identical(self, old self) }
   claim if succeeds {
@@ -301,6 +307,7 @@ pub fn Screen.raise(edit self, panel: Panel) fails Problem {
 
 // Puts a panel behind its parent's other children.
 pub fn Screen.lower(edit self, panel: Panel) fails Problem {
+  claim terminates
   claim succeeds == (old self).is_movable(panel)
   claim if fails { identical(self, old self) }
   claim if succeeds { @scene().has_put_first(panel.slot, (old self).scene()) }
@@ -310,6 +317,7 @@ pub fn Screen.lower(edit self, panel: Panel) fails Problem {
 
 // Puts a panel directly in front of another that has the same parent.
 pub fn Screen.place_above(edit self, panel: Panel, sibling: Panel) fails Problem {
+  claim terminates
   claim succeeds
     == (@is_movable(panel)
       and @is_movable(sibling)
@@ -344,6 +352,7 @@ pub fn Screen.content(self, panel: Panel) -> edit Content fails Problem {
 
 // Returns the pixels that a panel shows, measured from the screen's corner.
 pub fn Screen.visible(self, panel: Panel) -> Region fails Problem {
+  claim terminates
   claim succeeds == @is_open(panel)
   claim if succeeds {
     every p: Point { result.has(p) == (@scene().owner(p) == panel.slot) }
@@ -356,6 +365,7 @@ pub fn Screen.visible(self, panel: Panel) -> Region fails Problem {
 // Says that part of a panel's picture has changed, or all of it if no area is given. The area is
 // measured from the panel's corner.
 pub fn Screen.invalidate(edit self, panel: Panel, area: Rect = rect.everywhere) fails Problem {
+  claim terminates
   claim succeeds == @is_open(panel)
   claim if fails { identical(self, old self) }
   claim if succeeds {
@@ -375,6 +385,7 @@ pub fn Screen.invalidate(edit self, panel: Panel, area: Rect = rect.everywhere) 
 // panel's children stay where they are.
 pub fn Screen.scroll(edit self, panel: Panel, area: Rect, dx: Coordinate, dy: Coordinate)
     fails Problem {
+  claim terminates
   claim succeeds == @is_open(panel)
   claim if fails { identical(self, old self) }
   claim if succeeds {
@@ -453,6 +464,7 @@ pub fn Screen.repaint<Content: Owned, E>(edit self, draw: fn(Content, edit Canva
 
 // Returns the topmost panel at a position, or none if that's off the screen.
 pub fn Screen.panel_at(self, x: Int, y: Int) -> Panel? {
+  claim terminates
   claim @is_topmost(result, Point { x, y })
 
   @stack.panel_at(x, y)
@@ -461,6 +473,7 @@ pub fn Screen.panel_at(self, x: Int, y: Int) -> Panel? {
 // Says which panel gets an event: the one that holds the grab, or else the topmost under the
 // pointer. Without a grab, nobody gets an event that's off the screen.
 pub fn Screen.route(self, event: PointerEvent) -> Delivery? {
+  claim terminates
   claim if @grabber is some(holder) { result?.panel == holder }
   claim if @grabber is none { @is_topmost(result?.panel, Point { x: event.x, y: event.y }) }
   claim if result is some(delivery) { delivery.action == event.action }

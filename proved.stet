@@ -35,5 +35,7 @@ fn draw_strokes(strokes: [Stroke], edit canvas: Canvas) {
 }
 
 pub fn repaint_by_any_owners(edit screen: Screen<List<Stroke>>) {
+  claim terminates
+
   screen.repaint((strokes, edit canvas) => draw_strokes(strokes, edit canvas))
 }
