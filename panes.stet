@@ -78,7 +78,7 @@ pub type Screen<Content: Owned> {
   }
   claim every pub method except [content] {
     every panel: Panel {
-      if (old @stack).had(panel) { @stack.had(panel) }
+      if (old self).has_closed(panel) { @has_closed(panel) }
     }
   }
   // These are the only calls that change or move a picture, or draw.
@@ -105,7 +105,10 @@ pub type Screen<Content: Owned> {
     if old @grabber is some(panel) { @grabber == panel }
   }
 
-spec fn Screen.scene(self) -> Scene { @stack.scene() }
+internal spec fn Screen.scene(self) -> Scene { @stack.scene() }
+
+// Whether a panel has been opened and then closed.
+internal spec fn Screen.has_closed(self, panel: Panel) -> Bool { @stack.had(panel) }
 
 // Returns the color at a position of a panel's picture, which is measured from the panel's corner.
 // It's none unless the screen shows that pixel, and isn't waiting for the owner to draw it.
@@ -119,6 +122,10 @@ spec fn Screen.lacks(self, slot: Slot, p: Point) -> Bool {
   @scene().is_open(slot)
     and @scene().owner(@scene().screen_position(slot, p)) == slot
     and @picture(slot, p) is none
+}
+
+spec fn Screen.is_request(self, slot: Slot, bounds: Rect, damage: Region) -> Bool {
+  bounds == @scene().at(slot).bounds and every p: Point { damage.has(p) == @lacks(slot, p) }
 }
 
 // A pixel of a picture is the one that was at `source`, if it's still in sight. So it only has to
@@ -174,7 +181,7 @@ pub fn Screen.open(
   }
 
   claim if succeeds {
-    not (old self).is_open(result) and not (old @stack).had(result) and every other: Panel {
+    not (old self).is_open(result) and not (old self).has_closed(result) and every other: Panel {
       @is_open(other) == (other == result or (old self).is_open(other))
     }
   }
@@ -196,7 +203,7 @@ pub fn Screen.close(edit self, panel: Panel) fails Problem {
   claim if succeeds {
     every other: Panel {
       if (old self).is_open(other) and (old self).scene().is_within(other.slot, panel.slot) {
-        @stack.had(other)
+        @has_closed(other)
       } else {
         @is_open(other) == (old self).is_open(other)
       }
@@ -414,14 +421,7 @@ pub fn Screen.scroll(edit self, panel: Panel, area: Rect, dx: Coordinate, dy: Co
 // panel, and goes on to those that were left.
 pub fn Screen.repaint<Content: Owned, E>(edit self, draw: fn(Content, edit Canvas) fails E)
     fails E {
-  // An owner's canvas has just the pixels that its panel shows and has yet to draw.
-  claim before canvas.lend(_, bounds, damage, _) {
-    any slot: Slot {
-      bounds == (old self).scene().at(slot).bounds
-        and every p: Point { damage.has(p) == (old self).lacks(slot, p) }
-    }
-  }
-
+  // No pixel changes unless its panel lacks it, and no panel that lacks one is left out.
   claim every slot: Slot {
     every p: Point {
       (old self).lacks(slot, p) or @keeps_pixel(slot, p, p, old self)
@@ -430,36 +430,58 @@ pub fn Screen.repaint<Content: Owned, E>(edit self, draw: fn(Content, edit Canva
 
   claim if succeeds {
     every slot: Slot {
-      every p: Point { not @lacks(slot, p) }
+      every p: Point {
+        not @lacks(slot, p)
+          and (not (old self).lacks(slot, p) or Screen.redraw(slot: slot) returned _)
+      }
     }
   }
 
   proof scene.desktop_is_under_all(@scene())
   for turn in 0..@stack.turns() {
-    invariant @stack.has_repaired(turn, old @stack)
-    invariant @framebuffer.width == old @framebuffer.width
-      and @framebuffer.height == old @framebuffer.height
+    invariant @stack.has_repaired(turn, old @stack) and @grabber == old @grabber
     invariant every p: Point {
       @framebuffer.color(p) == (old @framebuffer).color(p)
         or (old @stack).is_damaged((old self).scene().owner(p), p)
     }
 
-    @stack.repair(turn, (slot, bounds, background, damage) => {
-      prove every p: Point {
-        if damage.has(p.shifted(-bounds.left, -bounds.top)) {
-          (old @stack).is_damaged(slot, p) and (old self).scene().owner(p) == slot
-        }
+    invariant every slot: Slot {
+      every p: Point {
+        @stack.is_damaged(slot, p)
+          or not (old @stack).is_damaged(slot, p)
+          or Screen.redraw(slot: slot) returned _
       }
+    }
 
-      content = @contents[slot] else panic("an open panel has content")
-      canvas.lend(edit @framebuffer, bounds, damage, (edit surface) => {
-        surface.fill(surface.bounds, background)
-        draw(content, edit surface)
-      })
-    })
+    if @stack.waiting(turn) is some(slot) { @redraw(slot, draw) }
   }
 
   @stack.end_turns()
+}
+
+inline fn Screen.redraw<Content: Owned, E>(
+  edit self,
+  slot: Slot,
+  draw: fn(Content, edit Canvas) fails E,
+) fails E {
+  proved require @scene().is_open(slot)
+
+  // The owner gets a canvas, which has just the pixels that its panel lacks.
+  claim before canvas.lend(_, bounds, damage, _) { (old self).is_request(slot, bounds, damage) }
+  claim if succeeds { canvas.lend returned _ }
+  claim @stack.has_repaired_one(slot, succeeds, old @stack)
+  claim every p: Point {
+    @framebuffer.color(p) == (old @framebuffer).color(p) or (old @stack).is_damaged(slot, p)
+  }
+
+  proof scene.desktop_is_under_all(@scene())
+  content = @contents[slot] else panic("an open panel has content")
+  @stack.repair(slot, (bounds, background, damage) => {
+    canvas.lend(edit @framebuffer, bounds, damage, (edit surface) => {
+      surface.fill(surface.bounds, background)
+      draw(content, edit surface)
+    })
+  })
 }
 
 // Returns the topmost panel at a position, or none if that's off the screen.
@@ -506,14 +528,32 @@ pub fn Screen.release_grab(edit self, panel: Panel) fails Problem {
   @grabber = none
 }
 
-pub fn Screen.bounds(self) -> Rect { @framebuffer.bounds() }
+pub fn Screen.bounds(self) -> Rect {
+  claim every p: Point { result.has(p) == (@scene().owner(p) != nobody) }
+
+  proof scene.desktop_is_under_all(@scene())
+  @framebuffer.bounds()
+}
 
 // Returns the framebuffer, row by row from the top. Until a repaint, damaged pixels are out of
 // date.
-pub fn Screen.pixels(self) -> [Color] { @framebuffer.pixels() }
+pub fn Screen.pixels(self) -> [Color] {
+  claim result.size == @framebuffer.width * @framebuffer.height
+  claim every p: Point {
+    if @framebuffer.bounds().has(p) {
+      result.get(p.y * @framebuffer.width + p.x) == @framebuffer.color(p)
+    }
+  }
+
+  @framebuffer.pixels()
+}
 
 // Returns none for a position that's off the screen.
-pub fn Screen.pixel(self, x: Int, y: Int) -> Color? { @framebuffer.pixel(x, y) }
+pub fn Screen.pixel(self, x: Int, y: Int) -> Color? {
+  claim result == @framebuffer.color(Point { x, y })
+
+  @framebuffer.pixel(x, y)
+}
 
 // Counts the pixels that have been drawn and copied since the screen was made.
 pub fn Screen.traffic(self) -> Traffic { @framebuffer.traffic }

@@ -1,6 +1,67 @@
 // This file is only here for its proofs, and the package's users can't import it.
 
-import ./panes { Canvas, Color, Coordinate, Length, Rect, Scale, Screen }
+import ./panes {
+  Canvas, Color, Coordinate, Length, Panel, Point, PointerEvent, Rect, Scale, Screen,
+}
+import ./stack { Slot }
+
+// These laws use only the public calls, so they'd still catch a slip in the terms that the other
+// claims share.
+
+pub fn visible_areas_never_overlap(
+  screen: Screen<Int>,
+  a: Panel,
+  b: Panel,
+  x: Int,
+  y: Int,
+) -> Bool {
+  claim if succeeds { result }
+
+  a == b or not (screen.visible(a).contains(x, y) and screen.visible(b).contains(x, y))
+}
+
+// So a click never goes to a panel that can't be seen there, and no pixel is left without a panel.
+pub fn a_pixel_is_visible_in_the_panel_at_it(screen: Screen<Int>, x: Int, y: Int) -> Bool {
+  claim succeeds and result
+
+  panel = screen.panel_at(x, y) else return not screen.bounds().contains(x, y)
+  screen.bounds().contains(x, y) and screen.visible(panel).contains(x, y)
+}
+
+pub fn a_new_panel_is_on_top(edit screen: Screen<Int>, frame: Rect, event: PointerEvent) -> Bool {
+  claim if succeeds { result }
+
+  panel = screen.open(screen.desktop, frame, 0)
+  if screen.grabber is not none
+      or not frame.intersection(screen.bounds()).contains(event.x, event.y) {
+    return true
+  }
+
+  prove screen.scene().is_over(panel.slot, 1 << 31, Point { x: event.x, y: event.y })
+  prove every other: Slot {
+    if screen.scene().is_open(other) and other != panel.slot {
+      screen.scene().is_behind(other, panel.slot)
+    }
+  }
+
+  screen.route(event) is some(delivery)
+    and delivery.panel == panel
+    and delivery.x == event.x - frame.left
+    and delivery.y == event.y - frame.top
+}
+
+pub fn a_closed_panel_stays_closed(edit screen: Screen<Int>, panel: Panel, frames: [Rect]) -> Bool {
+  claim if succeeds { result }
+
+  screen.close(panel)
+  for frame in frames {
+    invariant screen.has_closed(panel)
+
+    _ = screen.open(screen.desktop, frame, 0)
+  }
+
+  not screen.is_open(panel) and screen.grabber != panel
+}
 
 // A function that takes a closure is only proved for the closures that it's given. So this stands
 // for every owner: it makes any calls on its canvas, with any arguments, and may fail at any point.

@@ -666,23 +666,30 @@ internal spec fn Stack.has_repaired(self, turns: Int, before: Stack) -> Bool {
     }
 }
 
-// Calls `redraw` with the bounds, background and damage of the panel whose turn it is, if it still
-// has any. The damage is in the panel's own positions. If that fails, the panel keeps its damage.
-internal inline fn Stack.repair<E>(
-  edit self,
-  turn: Int,
-  redraw: fn(Slot, Rect, Color, Region) fails E,
-) fails E {
+// The same, for one panel that has had its turn.
+internal spec fn Stack.has_repaired_one(self, slot: Slot, is_done: Bool, before: Stack) -> Bool {
+  identical(self, Stack { ..before, backlog: @backlog })
+    and @backlog.size == before.backlog.size
+    and every other: Int {
+      @backlog.turn_of(other) == before.backlog.turn_of(other) and every p: Point {
+        @backlog.has(other, p) == (before.backlog.has(other, p) and not (is_done and other == slot))
+      }
+    }
+}
+
+// Returns the panel whose turn it is, if it still has any damage.
+internal inline fn Stack.waiting(self, turn: Int) -> Slot? {
   proved require 0 <= turn < @turns()
 
-  slot = @backlog.waiting(turn) else return
+  @backlog.waiting(turn)
+}
+
+// Calls `redraw` with a panel's bounds, background and damage. The damage is in the panel's own
+// positions. If that fails, the panel keeps its damage.
+internal inline fn Stack.repair<E>(edit self, slot: Slot, redraw: fn(Rect, Color, Region) fails E)
+    fails E {
   (bounds, background) = (@nodes[slot].bounds, @nodes[slot].background)
-  @backlog.work_off(
-    slot,
-    bounds.left,
-    bounds.top,
-    damage => redraw(slot, bounds, background, damage),
-  )
+  @backlog.work_off(slot, bounds.left, bounds.top, damage => redraw(bounds, background, damage))
 }
 
 internal inline fn Stack.end_turns(edit self) {
