@@ -293,7 +293,7 @@ pub fn Framebuffer.slide(edit self, target: Region, dx: Int, dy: Int) {
   var done = 0
   while done < rects.size {
     invariant 0 <= done <= rects.size
-      and is_between_bands(rects, if dy > 0 { rects.size - done } else { done })
+      and region.is_between_bands(rects, if dy > 0 { rects.size - done } else { done })
     invariant @has_slid(visited(rects, done, dy), dx, dy, old self)
     decreases rects.size - done
 
@@ -318,7 +318,7 @@ pub fn Framebuffer.slide(edit self, target: Region, dx: Int, dy: Int) {
 inline fn first_band(rects: [Rect]) -> [Rect] {
   proved require region.is_banded(rects) and rects.size > 0
   claim 0 < result.size <= rects.size and result == rects[..result.size]
-  claim is_one_band(result) and is_between_bands(rects, result.size)
+  claim is_one_band(result) and region.is_between_bands(rects, result.size)
 
   rects[..rects.find_where(rect => rect.top != rects[0].top) else rects.size]
 }
@@ -326,7 +326,7 @@ inline fn first_band(rects: [Rect]) -> [Rect] {
 inline fn last_band(rects: [Rect]) -> [Rect] {
   proved require region.is_banded(rects) and rects.size > 0
   claim 0 < result.size <= rects.size and result == rects[rects.size - result.size..]
-  claim is_one_band(result) and is_between_bands(rects, rects.size - result.size)
+  claim is_one_band(result) and region.is_between_bands(rects, rects.size - result.size)
 
   top = rects[rects.size - 1].top
   rects[(rects.find_last_where(rect => rect.top != top) else -1) + 1..]

@@ -5,12 +5,12 @@
 // never have the same columns, since they'd be merged. So each set has just one form, which lets
 // `==` compare regions and keeps a region from splintering as it's edited.
 
-part proofs/bands
+part proofs/bands, proofs/merging
 
 import ./rect { Point, Rect }
 
 pub type Region { pub readonly rects: List<Rect> }
-  claim is_banded(@rects)
+  claim is_banded(@rects) and is_merged(@rects)
 
 Region is Equal
 
@@ -20,7 +20,6 @@ pub spec fn holds(rects: [Rect], point: Point) -> Bool {
   any i in 0..rects.size { rects[i].has(point) }
 }
 
-// This is all of the form that's described above, except that like bands are merged.
 pub spec fn is_banded(rects: [Rect]) -> Bool {
   (every i in 0..rects.size {
     rects[i].left < rects[i].right and rects[i].top < rects[i].bottom
@@ -30,9 +29,23 @@ pub spec fn is_banded(rects: [Rect]) -> Bool {
     }
 }
 
+// A band only begins at a row that differs from the one above it.
+pub spec fn is_merged(rects: [Rect]) -> Bool {
+  opaque
+
+  every i in 0..rects.size { is_edge(rects, rects[i].top) }
+}
+
+pub spec fn is_edge(rects: [Rect], y: Int) -> Bool {
+  any p: Point {
+    p.y == y and holds(rects, p) != holds(rects, p.shifted(0, -1))
+  }
+}
+
 // Whether `part` is some of a region's bands, with all of the pixels that it has in top..bottom.
 pub spec fn has_rows(part: [Rect], rects: [Rect], top: Int, bottom: Int) -> Bool {
   is_banded(part)
+    and is_merged(part)
     and (every p: Point {
       if holds(part, p) { holds(rects, p) }
     })
@@ -54,6 +67,7 @@ pub fn Region.new() -> Region {
 pub fn Region.of(rect: Rect) -> Region {
   claim every p: Point { result.has(p) == rect.has(p) }
 
+  proof one_rect_is_merged(rect)
   if rect.is_empty() { Region() } else { Region { rects: [rect] } }
 }
 
@@ -161,6 +175,7 @@ pub fn Region.shift(edit self, dx: Int, dy: Int) {
 
   for edit rect in @rects { rect = rect.shifted(dx, dy) }
   proof shifting_moves_pixels(old @rects, @rects, dx, dy)
+  proof shifting_keeps_edges(old @rects, @rects, dx, dy)
 }
 
 pub fn Region.add(edit self, other: Region) {
@@ -172,6 +187,7 @@ pub fn Region.add(edit self, other: Region) {
 pub fn Region.add_rect(edit self, area: Rect) {
   claim every p: Point { @has(p) == ((old self).has(p) or area.has(p)) }
 
+  proof one_rect_is_merged(area)
   if not area.is_empty() { @combine([area], :union) }
 }
 
@@ -190,6 +206,7 @@ pub fn Region.remove_rect(edit self, area: Rect) {
   var outside = with_room(end - start + 3), unused = List<Rect>()
   split(@rects[start..end], area, false, true, edit unused, edit outside)
   proof sweep_fits(@rects, start, end, area.top, area.bottom, outside)
+  proof splicing_keeps_edges(@rects, start, end, area.top, area.bottom, outside)
   @splice(start, end, edit outside)
 }
 
@@ -204,6 +221,7 @@ internal fn Region.carve(edit self, area: Rect, edit share: Region, edit spare: 
   spare.clear()
   split(@rects[start..end], area, true, true, edit share.rects, edit spare.rects)
   proof sweep_fits(@rects, start, end, area.top, area.bottom, spare.rects)
+  proof splicing_keeps_edges(@rects, start, end, area.top, area.bottom, spare.rects)
   @splice(start, end, edit spare.rects)
 }
 
@@ -245,7 +263,7 @@ fn with_room(count: Int) -> List<Rect> {
 
 fn Region.bands_beside(self, other: Region) -> [Rect] {
   from self
-  claim is_banded(result)
+  claim is_banded(result) and is_merged(result)
   claim every p: Point {
     if holds(result, p) { @has(p) }
   }
@@ -259,7 +277,7 @@ fn Region.bands_beside(self, other: Region) -> [Rect] {
 }
 
 fn Region.combine(edit self, other: [Rect], operation: Operation) {
-  proved require is_banded(other) and operation != :intersection
+  proved require is_banded(other) and is_merged(other) and operation != :intersection
   claim every p: Point {
     @has(p) == operation.gives((old self).has(p), holds(other, p))
   }
@@ -268,6 +286,7 @@ fn Region.combine(edit self, other: [Rect], operation: Operation) {
   (start, end) = @touching(other[0].top, other[other.size - 1].bottom)
   var swept = sweep(@rects[start..end], other, operation)
   proof sweep_fits(@rects, start, end, other[0].top, other[other.size - 1].bottom, swept)
+  proof splicing_keeps_edges(@rects, start, end, other[0].top, other[other.size - 1].bottom, swept)
   @splice(start, end, edit swept)
 }
 
@@ -288,7 +307,8 @@ inline fn Region.touching(self, top: Int, bottom: Int) -> (Int, Int) {
 // Puts `swept` in place of the rectangles start..end, and may leave anything in it.
 inline fn Region.splice(edit self, start: Int, end: Int, edit swept: List<Rect>) {
   proved require is_banded(swept) and fits_between(@rects, start, end, swept)
-  claim is_banded(swept)
+  proved require is_merged(@rects[..start] + swept + @rects[end..])
+  claim is_banded(swept) and (is_merged(swept) or swept == old swept)
   claim every p: Point {
     @has(p)
       == (holds(old swept, p) or ((old self).has(p) and not holds((old @rects)[start..end], p)))
@@ -314,7 +334,7 @@ inline fn split(
   edit outside: List<Rect>,
 ) {
   proved require is_banded(rects) and inside.size == 0 and outside.size == 0
-  claim is_banded(inside) and is_banded(outside)
+  claim is_banded(inside) and is_banded(outside) and is_merged(inside) and is_merged(outside)
   claim every p: Point {
     holds(inside, p) == (wants_inside and holds(rects, p) and area.has(p))
   }
@@ -560,8 +580,8 @@ const beyond = Int.max_value()
 // Combines two lists of bands in one pass from top to bottom. Each step takes the next run of rows
 // in which neither list changes, and makes at most one band of it.
 fn sweep(a: [Rect], b: [Rect], operation: Operation) -> List<Rect> {
-  proved require is_banded(a) and is_banded(b)
-  claim is_banded(result)
+  proved require is_banded(a) and is_banded(b) and is_merged(a) and is_merged(b)
+  claim is_banded(result) and is_merged(result)
   claim every p: Point {
     holds(result, p) == operation.gives(holds(a, p), holds(b, p))
   }
@@ -681,16 +701,17 @@ inline fn join_piece(edit out: List<Rect>, start: Int, piece: Rect) {
 // Folds the newest band, which starts at `lower` and may be empty, into the one at `upper`, if the
 // two touch and have the same columns. Returns where the last band now starts.
 inline fn finish_band(edit rects: List<Rect>, upper: Int, lower: Int) -> Int {
-  proved require is_banded(rects) and 0 <= lower <= rects.size
+  proved require is_banded(rects) and 0 <= lower <= rects.size and is_merged(rects[..lower])
   proved require is_last_band(rects, upper, lower)
     and (lower == rects.size or is_last_band(rects, lower, rects.size))
-  claim is_banded(rects) and is_last_band(rects, result, rects.size)
+  claim is_banded(rects) and is_merged(rects) and is_last_band(rects, result, rects.size)
   claim rects.size == 0
     or (old rects.size > 0
       and rects[rects.size - 1].bottom == (old rects)[old rects.size - 1].bottom)
   claim every p: Point { holds(rects, p) == holds(old rects, p) }
 
   if lower == rects.size { return upper }
+  proof new_band_is_edge_or_copy(rects, upper, lower)
   count = lower - upper
   (first_above, first_below) = (rects[upper], rects[lower])
   if (count != rects.size - lower)
@@ -714,5 +735,6 @@ inline fn finish_band(edit rects: List<Rect>, upper: Int, lower: Int) -> Int {
   rects.truncate(lower)
   for edit rect in rects[upper..] { rect.bottom = bottom }
   proof folding_keeps_pixels(old rects, rects, upper, lower)
+  proof edges_stay(rects, old rects, lower)
   upper
 }

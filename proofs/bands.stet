@@ -31,6 +31,12 @@ spec fn is_band(rects: [Rect], start: Int, end: Int) -> Bool {
     and every i in end..rects.size { rects[start].bottom <= rects[i].top }
 }
 
+internal spec fn is_between_bands(rects: [Rect], at: Int) -> Bool {
+  0 <= at <= rects.size and every i in 0..at {
+    every j in at..rects.size { rects[i].bottom <= rects[j].top }
+  }
+}
+
 // The bands before `start` are done with by row y, and the one at `start` isn't.
 spec fn is_next_band(rects: [Rect], start: Int, end: Int, y: Int) -> Bool {
   is_band(rects, start, end)
@@ -51,6 +57,7 @@ spec fn is_last_band(rects: [Rect], start: Int, end: Int) -> Bool {
 // An output that's ready for a band from row y down.
 spec fn is_built(out: [Rect], last_band: Int, y: Int) -> Bool {
   is_banded(out)
+    and is_merged(out)
     and is_last_band(out, last_band, out.size)
     and (out.size == 0 or out[out.size - 1].bottom <= y)
 }
@@ -69,7 +76,7 @@ spec fn ends_before(out: [Rect], start: Int, x: Int) -> Bool {
 }
 
 spec fn extends(out: [Rect], before: [Rect]) -> Bool {
-  before.size <= out.size and every i in 0..before.size { out[i] == before[i] }
+  before.size <= out.size and out[..before.size] == before
 }
 
 proof fn one_more_column(columns: [Rect], at: Int) {
@@ -149,8 +156,10 @@ proof fn slice_has_rows(rects: [Rect], start: Int, end: Int, top: Int, bottom: I
   require is_banded(rects), 0 <= start <= end <= rects.size
   require start == 0 or rects[start - 1].bottom <= top
   require end == rects.size or bottom <= rects[end].top
+  require is_merged(rects), is_between_bands(rects, start), is_between_bands(rects, end)
   claim has_rows(rects[start..end], rects, top, bottom)
 
+  whole_bands_are_merged(rects, start, end)
   prove every i in start..end { rects[i] == rects[start..end][i - start] }
 }
 
@@ -166,14 +175,14 @@ proof fn shifting_moves_pixels(before: [Rect], after: [Rect], dx: Int, dy: Int) 
   claim every p: Point { holds(after, p) == holds(before, p.shifted(-dx, -dy)) }
 }
 
-// No band is cut at `start` or `end`, and none that's left out has a row in top..bottom.
+// No band is cut at `start` or `end`, and none that's left out touches top..bottom.
 spec fn are_whole_bands(rects: [Rect], start: Int, end: Int, top: Int, bottom: Int) -> Bool {
   0 <= start <= end <= rects.size
     and (every i in 0..start {
-      rects[i].bottom <= top and every k in start..end { rects[i].bottom <= rects[k].top }
+      rects[i].bottom < top and every k in start..end { rects[i].bottom <= rects[k].top }
     })
     and every i in end..rects.size {
-      bottom <= rects[i].top and every k in start..end { rects[k].bottom <= rects[i].top }
+      bottom < rects[i].top and every k in start..end { rects[k].bottom <= rects[i].top }
     }
 }
 

@@ -39,12 +39,6 @@ spec fn is_one_band(rects: [Rect]) -> Bool {
   }
 }
 
-spec fn is_between_bands(rects: [Rect], at: Int) -> Bool {
-  0 <= at <= rects.size and every i in 0..at {
-    every j in at..rects.size { rects[i].bottom <= rects[j].top }
-  }
-}
-
 // The first `count` rectangles that a slide visits, which goes against the direction of its move.
 spec fn visited(rects: [Rect], count: Int, direction: Int) -> [Rect] {
   require 0 <= count <= rects.size
