@@ -226,3 +226,21 @@ test "a grab ends when its panel is closed along with its parent" {
   expect click_at(screen, 2, 2) == (0, 2, 2)
   expect screen.grab(slider) fails :closed
 }
+
+test "no panel is at a position that's past 32 bits" {
+  screen = Screen(9, 9, 0)
+  far = each(Int.min_value(), -(1 << 32), (1 << 31) - 1, 1 << 32, Int.max_value())
+  expect screen.panel_at(far, 0) is none and screen.panel_at(0, far) is none
+}
+
+test "a screen with no pixels takes every call, and asks for no drawing" {
+  (width, height) = each((0, 0), (0, 5), (5, 0))
+  var screen = Screen(width, height, 0)
+  panel = screen.open(screen.desktop, Rect(-1, -1, 3, 3), 1)
+  screen.set_frame(panel, Rect(0, 0, 4, 4))
+  screen.scroll(panel, rect.everywhere, 1, 1)
+  screen.invalidate(screen.desktop)
+  expect requests(edit screen).is_empty() and screen.pixels().is_empty()
+  expect screen.visible(panel).is_empty() and click_at(screen, 0, 0) is none
+  screen.close(panel)
+}

@@ -5,7 +5,7 @@ part of canvas
 
 // Draws a border just inside the area's edges.
 pub fn Canvas.outline(edit self, area: Rect, color: Color, thickness: Length = 1) {
-  if area.is_empty() { return }
+  if not @reach.overlaps(area) { return }
   hole = area.inset(thickness)
   if hole.is_empty() { return @fill(area, color) }
   @fill(Rect { ..area, bottom: hole.top }, color)

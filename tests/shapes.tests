@@ -146,3 +146,14 @@ test "text that's as far off as can be draws nothing" {
 
   expect screen.traffic().drawn == 81
 }
+
+test "an outline that's as far off as can be draws nothing" {
+  far = each(Int.min_value(), Int.max_value() - 2)
+  var screen = Screen(9, 9, 0)
+  screen.repaint((_, edit canvas) => {
+    canvas.outline(Rect(far, 0, 2, 9), ink, 3)
+    canvas.outline(Rect(0, far, 9, 2), ink, 3)
+  })
+
+  expect screen.traffic().drawn == 81
+}
