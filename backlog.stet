@@ -197,21 +197,9 @@ internal fn Backlog.end_turns(edit self) {
 
   claim @size == 0
 
-  prove every index in 0..@size { @entries[index].damage.rects.size == 0 } by {
-    if @entries[index].damage.rects.size > 0 {
-      prove @has(@entries[index].slot, @entries[index].damage.rects[0].corner())
-    }
-  }
+  prove every index in 0..@size { @entries[index].damage.rects.size == 0 }
 
-  for turn, entry in @entries[..@size] {
-    invariant @indexes.size == old @indexes.size
-    invariant every slot in 0..@indexes.size {
-      @indexes[slot] == no_entry
-        or (@indexes[slot] == (old @indexes)[slot] and @indexes[slot] >= turn)
-    }
-
-    @indexes[entry.slot] = no_entry
-  }
+  for entry in @entries[..@size] { @indexes[entry.slot] = no_entry }
 
   @size = 0
   if @entries.size > max_spare_entries { @entries.truncate(max_spare_entries) }

@@ -84,8 +84,6 @@ pub fn Canvas.needs(self, area: Rect) -> Bool { @reach.overlaps(area) and @damag
 inline fn Canvas.each_piece(edit self, area: Rect, paint: fn(edit Framebuffer, Rect)) {
   (dx, dy) = (@screen_x, @screen_y)
   for strip in @damage.bands_near(area) {
-    invariant differs_only_in(@damage, dx, dy, @frame, @before)
-
     if strip.overlaps(area) { paint(edit @frame, strip.common_part(area).shifted(dx, dy)) }
   }
 }

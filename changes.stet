@@ -33,10 +33,6 @@ internal fn Changes.add(edit self, area: Rect) {
 
   if @recent.size < remembered { @recent.push(area) } else { @recent[@count % remembered] = area }
   @count += 1
-  prove @recent[old @count % remembered] == area
-  prove every number in max(@count - remembered, 0)..old @count {
-    @recent[number % remembered] == (old @recent)[number % remembered]
-  }
 }
 
 // Returns a part of `clip` that holds all that has changed in it after the first `seen` changes.
@@ -51,11 +47,6 @@ internal fn Changes.since(self, seen: Int, clip: Rect) -> Rect {
   if @count - seen > remembered { return clip }
   var changed = rect.nowhere
   for number in seen..@count {
-    invariant changed == rect.nowhere or (not changed.is_empty() and clip.covers(changed))
-    invariant every earlier in max(seen, 0)..number {
-      changed.covers(@recent[earlier % remembered].common_part(clip))
-    }
-
     area = @recent[number % remembered]
     if not area.overlaps(clip) { continue }
     part = area.common_part(clip)

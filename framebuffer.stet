@@ -197,7 +197,6 @@ pub inline fn Framebuffer.fill_inline(edit self, area: Rect, color: Color) {
       invariant same_outside(area, stride, @cells, old @cells)
       decreases column.size - at
 
-      prove y < area.bottom
       proof rows_are_apart(stride, y)
       column[at] = color
       column[at + last] = color
@@ -227,9 +226,7 @@ pub inline fn Framebuffer.fill_inline(edit self, area: Rect, color: Color) {
 
   for y in area.top..area.bottom {
     invariant at == address_of(Point { x: blocks.first, y }, stride)
-    invariant same_outside(area, stride, cells, old @cells)
 
-    proof rows_are_apart(stride, y)
     fill_row(edit cells, at, blocks, colors, stride)
     at += stride
   }
@@ -245,8 +242,6 @@ inline fn fill_row(edit cells: [Color], at: Int, blocks: Blocks, colors: [Color;
   for x in at + 16..at + span by 16 {
     invariant (x - at) % 16 == 0
     invariant every i in 0..cells.size { cells[i] == (old cells)[i] or blocks.has(i - at) }
-
-    prove x + 16 <= at + span
 
     // Stores wait for memory one after another, so the next row is asked for ahead of them.
     cells.prefetch(x + stride)
@@ -298,19 +293,7 @@ pub fn Framebuffer.slide(edit self, target: Region, dx: Int, dy: Int) {
     decreases rects.size - done
 
     band = if dy > 0 { last_band(rects[..rects.size - done]) } else { first_band(rects[done..]) }
-    spec before = self
     @slide_band(band, dx, dy)
-    proof visiting_more(rects, done, band, dy)
-    proof slides_join(
-      self,
-      before,
-      old self,
-      visited(rects, done, dy),
-      band,
-      visited(rects, done + band.size, dy),
-      dx,
-      dy,
-    )
     done += band.size
   }
 }
@@ -366,13 +349,13 @@ simd fn Framebuffer.slide_rect(edit self, area: Rect, dx: Int, dy: Int) {
   var at = @address(blocks.first, if dy > 0 { area.bottom - 1 } else { area.top })
   @traffic.copied += area.width() * area.height()
   spec width = @width
-  prove if dy > 0 { offset >= area.width() }
-  prove if dy < 0 { offset < 0 }
   edit cells = @cells[..]
   for done in 0..area.height() {
     spec y = if dy > 0 { area.bottom - 1 - done } else { area.top + done }
 
     invariant at == address_of(Point { x: blocks.first, y }, width)
+
+    // The rows that are still to be read haven't been written.
     invariant rows_have_slid(area, done, dx, dy, width, cells, old @cells)
 
     spec before = cells
@@ -417,13 +400,7 @@ inline fn slide_row(
     copy_forward(edit cells, at + 16, at + span, offset, stride)
   }
 
-  spec middle = cells
   blend(edit cells[at..at + 16], leftmost, head)
-  prove every i in 0..cells.size {
-    cells[i]
-      == if 0 <= i - at < 16 and blocks.has(i - at) { (old cells)[i - offset] } else { middle[i] }
-  }
-
   blend(edit cells[at + span..at + span + 16], rightmost, tail)
 }
 

@@ -243,10 +243,7 @@ internal simd fn Layers.first_overlapping(self, start: Int, area: Rect) -> Int? 
   claim every position in start..min(result else @count(), @count()) { not @meets(position, area) }
 
   for at in start..@size() by group_size {
-    invariant every position in start..at { not @meets(position, area) }
-
     found = @overlapping(at, area)
-    prove every position in at..at + 16 { has_lane(found, position - at) == @meets(position, area) }
     if found != 0 { return at + first_lane(found) }
   }
 
@@ -330,13 +327,7 @@ internal fn Layers.uncovered(self, area: Rect, start: Int) -> Region {
     }
 
     // The rest of that family is inside its clip.
-    spec passed = next
     next = @family(cover).end
-    prove every p: Point {
-      if area.has(p) {
-        @hide(start, next, p) == (@hide(start, passed, p) or @at(cover).clip.has(p))
-      }
-    }
   }
 
   if not covers.is_empty() { shown.remove(Region.of_all(covers)) }

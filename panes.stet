@@ -65,12 +65,14 @@ pub type Screen<Content: Owned> {
   contents: List<Content?>,
   framebuffer: Framebuffer,
 }
+  // The panels are stacked and clipped as scene.stet says, and all damage is in sight.
   claim @stack.is_valid()
   claim @scene().at(0).bounds == @framebuffer.bounds()
   claim every slot: Slot {
     if @scene().is_open(slot) { @scene().has_fitting_frame(slot) }
   }
   claim @desktop.slot == 0 and @stack.has(@desktop)
+  // A grab never outlives its panel.
   claim if @grabber is some(holder) { @stack.has(holder) }
   // Only `open` and `close` change which panels are open, and a closed one stays closed.
   claim every pub method except [open, close, content] {

@@ -67,9 +67,6 @@ pub fn Framebuffer.line(edit self, clip: Rect, line: Line, color: Color) {
       @fill(line.turned(Rect { left: along, top, right: along + 1, bottom }), color)
     } else {
       for across in top..bottom {
-        invariant @differs_only_in(clip, old self)
-
-        proof rows_are_apart(@width, if line.is_steep { along } else { across })
         @cells[block_size + along * step_along + across * step_across] = color
       }
 
@@ -119,16 +116,12 @@ simd fn Framebuffer.small_disc(
   stride = @width
   var drawn = 0
   for left in block_of(clip.left)..clip.right by block_size {
-    invariant @differs_only_in(clip, old self)
-
     dx: Reach = left - x
     mask = mask_of(left, clip.left, clip.right)
 
     // A pixel is in the disc if its row's squared distance is no more than its column's allowance.
     var allowances = [i32(0); 16]
     for k in 0..16 {
-      invariant every done in 0..k { picks(mask, done) or allowances[done] == -1 }
-
       allowance = i32(radius * radius + radius) - (i32(dx) + i32(k)) * (i32(dx) + i32(k))
       allowances[k] = if picks(mask, k) { allowance } else { -1 }
     }
@@ -157,8 +150,6 @@ fn Framebuffer.large_disc(edit self, clip: Rect, x: Int, y: Int, radius: Length,
   claim @differs_only_in(clip, old self)
 
   for row in clip.top..clip.bottom {
-    invariant @differs_only_in(clip, old self)
-
     half = (radius * radius + radius - (row - y) * (row - y)).isqrt()
     span = Rect(x - half, row, 2 * half + 1, 1)
     if span.overlaps(clip) { @fill(span.common_part(clip), color) }
@@ -171,9 +162,6 @@ pub fn Framebuffer.image(edit self, clip: Rect, place: Rect, picture: [Color]) {
   claim @differs_only_in(clip, old self)
 
   for y in clip.top..clip.bottom {
-    invariant @differs_only_in(clip, old self)
-
-    proof rows_are_apart(@width, y)
     (to, from) =
       (@address(clip.left, y), (y - place.top) * place.width() + (clip.left - place.left))
     @cells[to..to + clip.width()].copy_from(picture[from..from + clip.width()])
@@ -197,8 +185,6 @@ pub simd fn Framebuffer.small_text(edit self, clip: Rect, x: Int, y: Int, text: 
 
   stride = @width
   for block in block_of(clip.left)..clip.right by block_size {
-    invariant @differs_only_in(clip, old self)
-
     while left < block + block_size and next < text.size {
       (glyph, size) = font.glyph_at(text, next)
       shift: Shift = left - block + margin
@@ -209,7 +195,6 @@ pub simd fn Framebuffer.small_text(edit self, clip: Rect, x: Int, y: Int, text: 
     mask = u32(mask_of(block, clip.left, clip.right))
     var rows = [u32(0); 8], at = @address(block, clip.top)
     for k in 0..8 { rows[k] = (dots[k] >> margin) & mask }
-    prove every k in 0..8 { (rows[k] & ~mask) == 0 }
     for k in 0..8 { dots[k] >>= block_size }
     for line, row in rows[clip.top - y..clip.bottom - y] {
       invariant @differs_only_in(clip, old self)
@@ -249,8 +234,6 @@ pub simd fn Framebuffer.scaled_text(
     if start < end {
       glyph = font.glyph(character)
       for block in block_of(start)..end by block_size {
-        invariant @differs_only_in(clip, old self)
-
         var rows = [u32(0); 8]
         for column in 0..font.glyph_width {
           invariant every k in 0..8 { is_inside(rows[k], block, clip) }
@@ -266,11 +249,7 @@ pub simd fn Framebuffer.scaled_text(
         }
 
         for row in 0..font.glyph_height {
-          invariant @differs_only_in(clip, old self)
-
           for line in max(y + row * scale, clip.top)..min(y + (row + 1) * scale, clip.bottom) {
-            invariant @differs_only_in(clip, old self)
-
             proof rows_are_apart(@width, line)
             at = @address(block, line)
             blend(edit @cells[at..at + 16], [color; 16], u16(rows[row]))

@@ -78,7 +78,6 @@ internal fn Region.of_all(areas: [Rect]) -> Region {
   decreases areas.size
 
   if areas.size <= 1 { return Region.of(areas.first() else rect.nowhere) }
-  proof parts_hold(areas, areas.size / 2)
   var all = Region.of_all(areas[..areas.size / 2])
   all.add(Region.of_all(areas[areas.size / 2..]))
   all
@@ -87,7 +86,6 @@ internal fn Region.of_all(areas: [Rect]) -> Region {
 pub fn Region.is_empty(self) -> Bool {
   claim result == every p: Point { not @has(p) }
 
-  prove @rects.size == 0 or @has(@rects[0].corner())
   @rects.is_empty()
 }
 
@@ -114,12 +112,6 @@ pub fn Region.bounds(self) -> Rect {
   var bounds = @rects.first() else return rect.nowhere
   for at, each in @rects {
     invariant bounds.top == @rects[0].top and bounds.bottom == @rects[max(at - 1, 0)].bottom
-    invariant every i in 0..at {
-      bounds.left <= @rects[i].left and @rects[i].right <= bounds.right
-    }
-
-    invariant any other in @rects { other.left == bounds.left }
-    invariant any other in @rects { other.right == bounds.right }
 
     bounds.left = min(bounds.left, each.left)
     bounds.right = max(bounds.right, each.right)
@@ -155,7 +147,6 @@ pub fn Region.contains(self, x: Int, y: Int) -> Bool {
 
   if y == beyond { return false }
   band = @bands_in(y, y + 1)
-  prove holds(band, Point { x, y }) == @has(Point { x, y })
   band.any(rect => rect.contains(x, y))
 }
 
@@ -174,7 +165,6 @@ pub fn Region.shift(edit self, dx: Int, dy: Int) {
   claim every p: Point { @has(p) == (old self).has(p.shifted(-dx, -dy)) }
 
   for edit rect in @rects { rect = rect.shifted(dx, dy) }
-  proof shifting_moves_pixels(old @rects, @rects, dx, dy)
   proof shifting_keeps_edges(old @rects, @rects, dx, dy)
 }
 
@@ -346,7 +336,6 @@ inline fn split(
   var start = 0, last_inside = 0, last_outside = 0
   spec var y = Int.min_value()
   while start < rects.size {
-    invariant 0 <= start <= rects.size
     invariant (every i in 0..start { rects[i].bottom <= y })
       and every i in start..rects.size { y <= rects[i].top }
     invariant is_built(inside, last_inside, y) and is_built(outside, last_outside, y)
@@ -354,6 +343,7 @@ inline fn split(
       holds(inside, p) == (wants_inside and p.y < y and holds(rects, p) and area.has(p))
     }
 
+    // Above y, each pixel has gone to the list for its side of the area's edge.
     invariant every p: Point {
       holds(outside, p) == (wants_outside and p.y < y and holds(rects, p) and not area.has(p))
     }
@@ -362,7 +352,6 @@ inline fn split(
 
     first = rects[start]
     (end, is_cut) = scan_band(rects, start, area)
-    proof next_band_holds(rects, start, end, y)
     spec y = first.bottom
     band = rects[start..end]
     start = end
@@ -413,9 +402,6 @@ inline fn scan_band(rects: [Rect], start: Int, area: Rect) -> (Int, Bool) {
   first = rects[start]
   var end = start + 1, is_cut = first.overlaps(area)
   while end < rects.size and rects[end].top == first.top {
-    invariant start < end <= rects.size and every i in start..end { rects[i].top == first.top }
-    invariant is_cut == any i in start..end { rects[i].overlaps(area) }
-
     is_cut = is_cut | rects[end].overlaps(area)
     end += 1
   }
@@ -476,7 +462,6 @@ inline fn cut_band(
             and not area.has(p)))
     }
 
-    proof one_more_column(columns, at)
     (left, right) = (max(each.left, area.left), min(each.right, area.right))
     if wants_inside and left < right { add_piece(edit inside, Rect { left, top, right, bottom }) }
     if wants_outside and each.left < area.left {
@@ -535,13 +520,8 @@ inline fn copy_band(edit out: List<Rect>, columns: [Rect], top: Int, bottom: Int
   }
 
   for at, each in columns {
-    invariant extends(out, old out) and has_new_band(out, old out.size, top, bottom)
     invariant at == columns.size or ends_before(out, old out.size, columns[at].left)
-    invariant every p: Point {
-      holds(out, p) == (holds(old out, p) or (top <= p.y < bottom and spans(columns[..at], p.x)))
-    }
 
-    proof one_more_column(columns, at)
     add_piece(edit out, Rect { ..each, top, bottom })
   }
 }
@@ -551,8 +531,6 @@ internal inline fn add_piece(edit out: List<Rect>, piece: Rect) {
   claim every p: Point { holds(out, p) == (holds(old out, p) or piece.has(p)) }
 
   out.push(piece)
-  prove out[out.size - 1] == piece
-  prove every i in 0..old out.size { out[i] == (old out)[i] }
 }
 
 // Says which pixels the result has: those only in the first region, only in the second, or in both.
@@ -594,6 +572,8 @@ fn sweep(a: [Rect], b: [Rect], operation: Operation) -> List<Rect> {
   var i = 0, j = 0, a_end = band_end(a, 0), b_end = band_end(b, 0)
   while i < a.size or j < b.size {
     invariant is_built(out, last_band, y)
+
+    // The rows above y are done, and each list is at its first band that reaches below them.
     invariant is_next_band(a, i, a_end, y) and is_next_band(b, j, b_end, y)
     invariant every p: Point {
       holds(out, p) == (p.y < y and operation.gives(holds(a, p), holds(b, p)))
@@ -653,7 +633,6 @@ fn sweep_band(
   start = out.size
   var i = 0, j = 0, x = Int.min_value()
   while i < a.size or j < b.size {
-    invariant extends(out, old out) and has_new_band(out, start, top, bottom)
     invariant ends_before(out, start, x + 1)
     invariant is_next_column(a, i, x) and is_next_column(b, j, x)
     invariant every p: Point {
@@ -664,8 +643,6 @@ fn sweep_band(
 
     decreases beyond - x
 
-    proof next_column_spans(a, i, x)
-    proof next_column_spans(b, j, x)
     a_left = if i < a.size { max(a[i].left, x) } else { beyond }
     b_left = if j < b.size { max(b[j].left, x) } else { beyond }
     left = min(a_left, b_left)
@@ -692,7 +669,6 @@ inline fn join_piece(edit out: List<Rect>, start: Int, piece: Rect) {
 
   if out.size > start and out[out.size - 1].right == piece.left {
     out[out.size - 1].right = piece.right
-    prove every i in 0..out.size - 1 { out[i] == (old out)[i] }
   } else {
     add_piece(edit out, piece)
   }
@@ -735,6 +711,5 @@ inline fn finish_band(edit rects: List<Rect>, upper: Int, lower: Int) -> Int {
   rects.truncate(lower)
   for edit rect in rects[upper..] { rect.bottom = bottom }
   proof folding_keeps_pixels(old rects, rects, upper, lower)
-  proof edges_stay(rects, old rects, lower)
   upper
 }

@@ -728,11 +728,7 @@ fn Stack.renumber(edit self, start: Int, end: Int) {
   claim @positions.size == old @positions.size
   claim has_numbered(start, end, @layers, @positions, old @positions)
 
-  for at, slot in @layers.slots(start, end) {
-    invariant has_numbered(start, start + at, @layers, @positions, old @positions)
-
-    @positions[slot] = i32(start + at)
-  }
+  for at, slot in @layers.slots(start, end) { @positions[slot] = i32(start + at) }
 }
 
 // Returns the pixels that belong to a family.
@@ -744,7 +740,6 @@ fn Stack.shown_by(self, family: Family) -> Region {
 
   proof layers_nest(@layers, @scene())
   proof layers_hide(@layers, @scene(), family.end)
-  proof scene.family_is_inside(@scene(), head)
   @layers.uncovered(@layers.clip(family.start), family.end)
 }
 
@@ -842,7 +837,6 @@ inline fn shown_in(area: Rect, order: Layers, position: Int, now: ProofOnly<Scen
   }
 
   proof layers_nest(order, now)
-  proof layers_hide(order, now, position + 1)
   order.uncovered(area, position + 1)
 }
 

@@ -79,23 +79,6 @@ spec fn extends(out: [Rect], before: [Rect]) -> Bool {
   before.size <= out.size and out[..before.size] == before
 }
 
-proof fn one_more_column(columns: [Rect], at: Int) {
-  require 0 <= at < columns.size
-  claim every p: Point {
-    spans(columns[..at + 1], p.x)
-      == (spans(columns[..at], p.x) or columns[at].left <= p.x < columns[at].right)
-  }
-}
-
-proof fn next_column_spans(columns: [Rect], at: Int, x: Int) {
-  require are_columns(columns), is_next_column(columns, at, x)
-  claim every p: Point {
-    if x <= p.x and (at == columns.size or p.x < columns[at].right) {
-      spans(columns, p.x) == (at < columns.size and columns[at].left <= p.x)
-    }
-  }
-}
-
 proof fn next_band_holds(rects: [Rect], start: Int, end: Int, y: Int) {
   require is_banded(rects), is_next_band(rects, start, end, y)
   claim are_columns(rects[start..end])
@@ -124,23 +107,6 @@ proof fn folding_keeps_pixels(before: [Rect], after: [Rect], upper: Int, lower: 
   }
 
   claim every p: Point { holds(after, p) == holds(before, p) }
-
-  prove every i in upper..lower {
-    before[i].left == before[i + lower - upper].left
-      and before[i].right == before[i + lower - upper].right
-  }
-
-  prove every p: Point {
-    every i in 0..lower {
-      if after[i].has(p) { holds(before, p) }
-    }
-  }
-
-  prove every p: Point {
-    every i in lower..before.size {
-      if before[i].has(p) { after[i - lower + upper].has(p) }
-    }
-  }
 }
 
 internal proof fn parts_hold(rects: [Rect], middle: Int) {
@@ -148,8 +114,6 @@ internal proof fn parts_hold(rects: [Rect], middle: Int) {
   claim every p: Point {
     holds(rects, p) == (holds(rects[..middle], p) or holds(rects[middle..], p))
   }
-
-  prove every i in middle..rects.size { rects[i] == rects[middle..][i - middle] }
 }
 
 proof fn slice_has_rows(rects: [Rect], start: Int, end: Int, top: Int, bottom: Int) {
@@ -160,19 +124,6 @@ proof fn slice_has_rows(rects: [Rect], start: Int, end: Int, top: Int, bottom: I
   claim has_rows(rects[start..end], rects, top, bottom)
 
   whole_bands_are_merged(rects, start, end)
-  prove every i in start..end { rects[i] == rects[start..end][i - start] }
-}
-
-proof fn shifting_moves_pixels(before: [Rect], after: [Rect], dx: Int, dy: Int) {
-  require after.size == before.size
-  require every i in 0..after.size {
-    after[i].left == before[i].left + dx
-      and after[i].right == before[i].right + dx
-      and after[i].top == before[i].top + dy
-      and after[i].bottom == before[i].bottom + dy
-  }
-
-  claim every p: Point { holds(after, p) == holds(before, p.shifted(-dx, -dy)) }
 }
 
 // No band is cut at `start` or `end`, and none that's left out touches top..bottom.
@@ -219,14 +170,4 @@ proof fn splicing_keeps_bands(before: [Rect], after: [Rect], start: Int, end: In
   claim every p: Point {
     holds(after, p) == (holds(swept, p) or (holds(before, p) and not holds(before[start..end], p)))
   }
-
-  parts_hold(after, start)
-  parts_hold(after[start..], swept.size)
-  parts_hold(before, start)
-  parts_hold(before[start..], end - start)
-  prove after[..start] == before[..start]
-    and after[start..][..swept.size] == swept
-    and after[start..][swept.size..] == before[end..]
-  prove before[start..][..end - start] == before[start..end]
-    and before[start..][end - start..] == before[end..]
 }

@@ -23,26 +23,6 @@ proof fn shifting_keeps_edges(before: [Rect], after: [Rect], dx: Int, dy: Int) {
   }
 }
 
-// The first `end` rectangles still begin at edges, when there are more bands below them.
-proof fn bands_below_keep_edges(rects: [Rect], end: Int) {
-  require is_banded(rects), is_between_bands(rects, end), is_merged(rects[..end])
-  claim every i in 0..end { is_edge(rects, rects[i].top) }
-
-  parts_hold(rects, end)
-  prove every i in 0..end {
-    is_edge(rects[..end], rects[..end][i].top) and is_edge(rects, rects[i].top)
-  }
-}
-
-proof fn edges_stay(after: [Rect], before: [Rect], end: Int) {
-  require is_banded(before), is_between_bands(before, end), is_merged(before[..end])
-  require after.size == end, every i in 0..end { after[i].top == before[i].top }
-  require every p: Point { holds(after, p) == holds(before, p) }
-  claim is_merged(after)
-
-  bands_below_keep_edges(before, end)
-}
-
 spec fn have_same_columns(a: [Rect], b: [Rect]) -> Bool {
   a.size == b.size and every k in 0..a.size { a[k].left == b[k].left and a[k].right == b[k].right }
 }
@@ -63,19 +43,10 @@ proof fn columns_are_unique(a: [Rect], b: [Rect]) {
 
   if a.size > 0 and b.size > 0 {
     (last_a, last_b) = (a[a.size - 1], b[b.size - 1])
-    prove last_a.right == last_b.right
     prove not spans(a, last_a.corner().shifted(-1, 0).x)
       and not spans(b, last_a.corner().shifted(-1, 0).x)
     prove not spans(b, last_b.corner().shifted(-1, 0).x)
       and not spans(a, last_b.corner().shifted(-1, 0).x)
-    prove last_a.left == last_b.left
-    prove every p: Point {
-      spans(a[..a.size - 1], p.x) == (spans(a, p.x) and p.x < last_a.left)
-    }
-
-    prove every p: Point {
-      spans(b[..b.size - 1], p.x) == (spans(b, p.x) and p.x < last_b.left)
-    }
 
     columns_are_unique(a[..a.size - 1], b[..b.size - 1])
   }
@@ -100,13 +71,9 @@ proof fn new_band_is_edge_or_copy(rects: [Rect], upper: Int, lower: Int) {
           and rects[upper + k].right == rects[lower + k].right
       })
 
-  bands_below_keep_edges(rects, lower)
   top = rects[lower].top
   if not is_edge(rects, top) {
     prove holds(rects, rects[lower].corner()) and holds(rects, rects[lower].corner().shifted(0, -1))
-    prove upper < lower and rects[upper].bottom == top
-    next_band_holds(rects, upper, lower, top - 1)
-    next_band_holds(rects, lower, rects.size, top)
     prove every p: Point {
       below = Point { x: p.x, y: top }
       holds(rects, below) == holds(rects, below.shifted(0, -1))
@@ -114,9 +81,6 @@ proof fn new_band_is_edge_or_copy(rects: [Rect], upper: Int, lower: Int) {
     }
 
     columns_are_unique(rects[upper..lower], rects[lower..])
-    prove every k in 0..lower - upper {
-      rects[upper..lower][k] == rects[upper + k] and rects[lower..][k] == rects[lower + k]
-    }
   }
 }
 
@@ -156,10 +120,7 @@ proof fn splicing_keeps_edges(
   claim is_merged(rects[..start] + swept + rects[end..])
 
   after = rects[..start] + swept + rects[end..]
-  splicing_keeps_bands(rects, after, start, end, swept)
-  prove every i in start..end { rects[i] == rects[start..end][i - start] }
   prove every p: Point { top <= p.y < bottom or holds(after, p) == holds(rects, p) }
-  prove every i in 0..rects.size { start <= i < end or is_edge(after, rects[i].top) }
   prove every k in 0..swept.size { is_edge(after, swept[k].top) } by {
     y = swept[k].top
     if start > 0 and rects[start - 1].bottom == y {
@@ -167,9 +128,6 @@ proof fn splicing_keeps_edges(
       prove is_edge(rects, y)
     } else {
       prove is_edge(swept, y)
-      prove every p: Point {
-        if y - 1 <= p.y <= y { holds(after, p) == holds(swept, p) }
-      }
     }
   }
 }

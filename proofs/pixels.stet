@@ -59,15 +59,6 @@ proof fn visiting_more(rects: [Rect], done: Int, next: [Rect], direction: Int) {
     region.holds(visited(rects, done + next.size, direction), p)
       == (region.holds(visited(rects, done, direction), p) or region.holds(next, p))
   }
-
-  all = visited(rects, done + next.size, direction)
-  if direction > 0 {
-    region.parts_hold(all, next.size)
-    prove all[..next.size] == next and all[next.size..] == visited(rects, done, direction)
-  } else {
-    region.parts_hold(all, done)
-    prove all[done..] == next and all[..done] == visited(rects, done, direction)
-  }
 }
 
 // Two slides make one, if the second reads nothing that the first wrote.

@@ -164,7 +164,6 @@ internal proof fn moving_is_valid(scene: Scene, slot: Slot, dx: Int, dy: Int, be
     }
   }
 
-  prove scene.is_tree()
   prove scene.is_stacked()
 }
 
@@ -226,12 +225,6 @@ internal proof fn only_one_family_trades(scene: Scene, head: Slot, heirs_end: In
   prove every p: Point {
     if scene.is_within(scene.owner(p), head) and not before.is_within(before.owner(p), head) {
       scene.frontmost(scene.at(head).position, p) == before.owner(p)
-    }
-  }
-
-  prove every p: Point {
-    if before.is_within(before.owner(p), head) and not scene.is_within(scene.owner(p), head) {
-      scene.frontmost(heirs_end, p) == scene.owner(p)
     }
   }
 }

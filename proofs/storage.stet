@@ -234,16 +234,9 @@ proof fn only_changes_are_doubtful(stack: Stack, slot: Slot, doubtful: Rect) {
 
   claim is_right_outside(doubtful, stack.nodes[slot].visible, slot, stack.scene())
 
-  prove stack.nodes[slot].is_cached(slot, stack.changes, stack.scene())
   prove clip == rect.nowhere or not clip.is_empty()
   prove if not clip.is_empty() {
     clip.has(clip.corner()) and clip.has(Point { x: clip.right - 1, y: clip.bottom - 1 })
-  }
-
-  prove if not clip.is_empty()
-      and doubtful.has(clip.corner())
-      and doubtful.has(Point { x: clip.right - 1, y: clip.bottom - 1 }) {
-    doubtful == clip
   }
 }
 
