@@ -12,6 +12,7 @@
 4. A pointer event goes to the topmost panel under the pointer, unless a panel holds the grab.
 5. A grab receives every pointer event until it is released or its panel is closed.
 6. An owner is asked to redraw only what was uncovered or changed. Pixels that merely moved are copied.
+7. Closing a panel closes just it and what's nested in it, and a closed panel stays closed.
 
 ## Other rules
 - A call that's refused changes nothing.

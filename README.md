@@ -78,19 +78,32 @@ That plays the demo's watch for 100,000 steps. It took 2.7 seconds on one core o
 
 ## What's checked
 
-**Proved,** for calls that return:
-- While a panel holds the grab, every pointer event is routed to it.
-- No other panel can take or release that grab. It ends when its holder releases it or is closed, and no other call ends it.
-- With no grab, an event goes to the frontmost panel that holds its position, going by the screen's list of panels. Keeping that list's order and rectangles right is only tested, as is the position that the panel is told.
+**Proved,** for any size of screen, any number of panels and any series of calls that return:
+- **Panels.** Each call opens, closes, moves or stacks just the panels that it should, and leaves the rest as they were. A child is in front of its parent, and is cut off at its edge. A closed panel stays closed, even once its slot is used again.
+- **Refusals.** A call that opens, closes, moves, resizes, stacks, invalidates or scrolls is refused just when it should be, and then changes nothing. Which `Problem` it fails with is only tested.
+- **Visible areas.** A panel's is exactly the pixels where it's the frontmost. So they never overlap, and every pixel of the screen is in one.
+- **Clipping.** An owner's drawing changes no pixel outside its damage, and that's always inside its visible area.
+- **Pictures.** A pixel of a panel's picture keeps its color for as long as it stays in sight, wherever it's moved or scrolled to. It's damaged if and only if it has come into sight, or was invalidated, scrolled in or spoiled by a resize, and hasn't been repainted since.
+- **Repainting.** Each panel that has damage is given a canvas with exactly that damage, and afterward none is left. A repaint changes no other pixel, even if it fails.
+- **Routing.** With no grab, an event goes to the frontmost panel at its position, or to nobody if that's off the screen. While a panel holds the grab, every event goes to it. Either way, the position is measured from that panel's corner.
+- **Grabs.** No other panel can take or release one. It ends when its holder releases it, or when the holder or a panel that it's nested in is closed, and no other call ends it.
+- **Regions.** Adding, removing, intersecting and shifting give exactly the right pixels, in sorted bands, with like bands merged.
+- Calls that change, search or repaint the panels don't loop forever, unless an owner does.
 
-**Only tested,** after each step of generated runs, against a plain version that stores every panel's picture and redraws them from back to front (tests/):
+The claims are in panes.stet, in the terms of scene.stet. proved.stet has a few more that use only the public calls.
+
+**Where the proofs stop:**
+- They don't say what colors are drawn in the damage. So "the screen matches a full redraw" is proved only up to there. That an owner is called with its own content, over its own background, and that each shape has the right pixels, is only tested. It's up to the owner to draw the same picture each time, and to say when that changes.
+- `Screen` is generic, and is proved with `Int` for its content. `repaint` is proved for an owner that makes any list of drawing calls and may fail, and for the demo's and the benchmark's owners. Every method of `Canvas` has to prove the rule on clipping.
+- They don't rule out a panic, and say nothing about time, memory or the counts in `traffic`.
+
+**Tested,** after each step of generated runs, against a plain version that stores every panel's picture and redraws them from back to front (tests/):
 - After a repaint, the screen matches the full redraw. That's also tested on the demo at its full size.
-- Visible areas never overlap, and each pixel belongs to the topmost panel.
-- An owner that draws outside its visible area changes nothing there.
-- Owners are asked for exactly the pixels that were uncovered or changed, and exactly those that moved are copied.
+- Visible areas, routing, what owners are asked for and what's copied all match, and an owner that draws outside its visible area changes nothing there.
+- The runs include screens that are several blocks wide, a board of 300 lamps, and repaints that fail partway.
 
-Regions are tested against sets of pixels. Shapes and text are tested against small pictures, and against plain versions that decide one pixel at a time.
+Shapes and text are tested against small pictures, and against plain versions that decide one pixel at a time. Regions are tested against sets of pixels too, and `Region.area` is only tested.
 
-**Checked by the compiler:** an owner can't reach the framebuffer, widen its clipping or keep its canvas.
+**Checked by the compiler:** an owner can't reach the framebuffer, widen its clipping, keep its canvas or trade it for another. The proof of clipping relies on that, and test/misuse.sh tries each.
 
 **Checked at run time:** indexes and arithmetic, so a mistake such as an `image` of the wrong size panics.
