@@ -1,9 +1,10 @@
-// Checks on the built code that one call isn't slow on a crowded screen. It's timed against working
+// Checks on the built code that no call is slow on a crowded screen. Each is timed against working
 // out the same crowd's visible area and repainting it all, so the machine's speed doesn't matter.
 
-import panes { Canvas, Rect, Screen }
+import panes { Canvas, Panel, Rect, Screen }
+import random
 
-// A call takes up to about 3 times as long as that, and one that's quadratic takes 15 or more.
+// A call takes up to about 4 times as long as that, and a quadratic one takes 10 to 70.
 const allowed_ratio = 8
 
 // A busy machine can slow any one try.
@@ -11,7 +12,65 @@ const tries = 5
 
 const whole = Rect(0, 0, 1920, 1080)
 
+// Lamps cut a board into a few rectangles each. A chart's bars and a lattice cut it into hundreds.
+table Layout | count: Int {
+  rows       | 40_000
+  scattered  | 40_000
+  chart      | 800
+  lattice    | 800
+}
+
+fn Layout.frame(self, at: Int, edit rng: random.Rng) -> Rect {
+  match self {
+    :rows => Rect(at % 320 * 6, at / 320 * 4, 4, 3)
+    :scattered => Rect(rng.below(1920), rng.below(1080), 4, 3)
+    :chart => Rect(at * 2, rng.below(1000), 1, 1080)
+    :lattice => if at % 2 == 0 { Rect(at, 0, 1, 1080) } else { Rect(0, at, 1920, 1) }
+  }
+}
+
+// The crowd is nested in the board, and the cover begins in front of it.
+data Crowd { screen: Screen<Int>, board: Panel, cover: Panel }
+
+fn Crowd.new(layout: Layout) -> Crowd {
+  var screen = Screen(whole.width(), whole.height(), 0), rng = random.new(1)
+  board = screen.open(screen.desktop, whole, 1)
+  cover = screen.open(screen.desktop, whole, 2)
+  for at in 0..layout.count { _ = screen.open(board, layout.frame(at, edit rng), 3) }
+  screen.repaint(draw)
+  Crowd { screen, board, cover }
+}
+
 fn draw(number: Int, edit canvas: Canvas) { canvas.fill(canvas.bounds, u32(number)) }
+
+// These are made in order, with no repaint. So each one uncovers the whole crowd, or else finds
+// all of it damaged.
+type Call =
+  | lower_cover
+  | move_board
+  | scroll_board
+  | raise_cover
+  | shrink_cover
+  | grow_cover
+  | close_cover
+  | open_cover
+  | raise_board
+  | close_board
+
+fn Crowd.make(edit self, call: Call) {
+  match call {
+    :lower_cover => @screen.lower(@cover)
+    :move_board => @screen.move(@board, 1, 1)
+    :scroll_board => @screen.scroll(@board, whole, 0, 1)
+    :raise_cover => @screen.raise(@cover)
+    :shrink_cover => @screen.resize(@cover, 1, 1)
+    :grow_cover => @screen.set_frame(@cover, whole)
+    :close_cover => @screen.close(@cover)
+    :open_cover => @cover = @screen.open(@screen.desktop, whole, 2)
+    :raise_board => @screen.raise(@board)
+    :close_board => @screen.close(@board)
+  }
+}
 
 fn time_of<E>(work: fn() fails E) -> Duration {
   start = Clock.monotonic()
@@ -19,26 +78,38 @@ fn time_of<E>(work: fn() fails E) -> Duration {
   Clock.monotonic() - start
 }
 
-fn main() -> u8 {
-  var screen = Screen(whole.width(), whole.height(), 0)
-  board = screen.open(screen.desktop, whole, 1)
-  cover = screen.open(screen.desktop, whole, 2)
-  for at in 0..40_000 {
-    _ = screen.open(board, Rect(at % 320 * 6, at / 320 * 4, 4, 3), 3)
-  }
+fn Crowd.time_of_redraw(self) -> Duration {
+  var screen = copy @screen
+  screen.close(@cover)
+  time_of(() => {
+    _ = screen.visible(@board)
+    screen.repaint(draw)
+  })
+}
 
-  screen.repaint(draw)
+fn Crowd.can_make_within(self, call: Call, limit: Duration) -> Bool {
   for _ in 0..tries {
-    var tried = copy screen
-    closing = time_of(() => tried.close(cover))
-    redrawing = time_of(() => {
-      _ = tried.visible(board)
-      tried.repaint(draw)
-    })
-
-    if closing <= redrawing * allowed_ratio { return 0 }
-    Log.line("closing took {closing}, and a redraw took {redrawing}")
+    var tried = copy self
+    if time_of(() => tried.make(call)) <= limit { return true }
   }
 
-  1
+  false
+}
+
+fn main() -> u8 {
+  var status = u8(0)
+  for layout in Layout.all {
+    var crowd = Crowd(layout)
+    limit = crowd.time_of_redraw() * allowed_ratio
+    for call in Call.all {
+      if not crowd.can_make_within(call, limit) {
+        Log.line("{layout.name}: {call.name} takes over {limit}")
+        status = 1
+      }
+
+      crowd.make(call)
+    }
+  }
+
+  status
 }
