@@ -74,7 +74,8 @@ That plays the demo's watch for 100,000 steps. It took 2.7 seconds on one core o
 
 - Pixels are written in aligned blocks of 16, and the panels are searched 16 at a time.
 - A move works out only what the panel has covered and uncovered. A visible area that it has changed is brought up to date when that panel is next invalidated or scrolled, and `visible` always gives the current one.
-- Opening, closing, moving or stacking a panel takes time in proportion to the number of panels.
+- Opening, closing, moving or stacking a panel takes longer the more panels there are, and the more rectangles they cut its area into. Uncovering 40,000 lamps at once takes about 0.05 seconds. Long, thin panels cost the most, since n that cross leave about n²/4 rectangles.
+- Invalidating takes longer the more rectangles of damage the panel already has. So in place of thousands of scattered dots, invalidate the area around them.
 
 ## What's checked
 
@@ -100,9 +101,9 @@ The claims are in panes.stet, in the terms of scene.stet. proved.stet has a few 
 **Tested,** after each step of generated runs, against a plain version that stores every panel's picture and redraws them from back to front (tests/):
 - After a repaint, the screen matches the full redraw. That's also tested on the demo at its full size.
 - Visible areas, routing, what owners are asked for and what's copied all match, and an owner that draws outside its visible area changes nothing there.
-- The runs include screens that are several blocks wide, a board of 300 lamps, and repaints that fail partway.
+- The runs include screens that are several blocks wide, boards of up to 1,200 lamps, and repaints that fail partway.
 
-Shapes and text are tested against small pictures, and against plain versions that decide one pixel at a time. Regions are tested against sets of pixels too, and `Region.area` is only tested.
+Shapes and text are tested against small pictures, and against plain versions that decide one pixel at a time. Regions are tested against sets of pixels too, and `Region.area` is only tested. test/crowds.stet checks, on five crowded screens, that no call takes over 8 times as long as a redraw.
 
 **Checked by the compiler:** an owner can't reach the framebuffer, widen its clipping, keep its canvas or trade it for another. The proof of clipping relies on that, and test/misuse.sh tries each.
 

@@ -1,6 +1,6 @@
 // The damage that's waiting for a repaint, in the order that the panels were first damaged.
 
-import ./rect { Point }
+import ./rect { Point, Rect }
 import ./region { Region }
 import ./stack { Slot }
 
@@ -129,6 +129,16 @@ internal inline fn Backlog.cut_from(self, slot: Slot, edit area: Region) {
 
   index = @indexes[slot]
   if index != no_entry { area.remove(@entries[index].damage) }
+}
+
+// Appends the rectangles of a panel's damage to a list.
+internal inline fn Backlog.gather(self, slot: Slot, edit pieces: List<Rect>) {
+  claim every p: Point {
+    region.holds(pieces, p) == (region.holds(old pieces, p) or @has(slot, p))
+  }
+
+  index = @indexes[slot]
+  if index != no_entry { pieces.extend(@entries[index].damage.rects) }
 }
 
 // Drops a panel's damage. The last entry takes its turn.

@@ -89,6 +89,15 @@ internal fn Rect.hull(self, other: Rect) -> Rect {
   }
 }
 
+// Cuts across the longer side, and returns the left half or the top one.
+internal fn Rect.first_half(self) -> Rect {
+  if @width() > @height() {
+    Rect { ..self, right: @left + @width() / 2 }
+  } else {
+    Rect { ..self, bottom: @top + @height() / 2 }
+  }
+}
+
 pub fn Rect.shifted(self, dx: Int, dy: Int) -> Rect {
   Rect { left: @left + dx, top: @top + dy, right: @right + dx, bottom: @bottom + dy }
 }

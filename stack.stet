@@ -905,7 +905,33 @@ fn Stack.settle(
   var moved = take shown_before
   moved.shift(dx, dy)
   var kept = shown.intersection(moved)
-  if had_damage { @trim_damage(family, shown, edit kept) }
+  proof scene.family_is_inside(now, head)
+  if had_damage {
+    damaged = @trim_damage(family, Region.of(@layers.clip(family.start)))
+    prove every slot: Slot {
+      every p: Point {
+        if now.is_within(slot, head) and @backlog.has(slot, p) {
+          now.frontmost(family.end, p) == slot
+        }
+      }
+    }
+
+    @cover_damage(family.end, damaged.without(shown))
+    kept.remove(damaged)
+  }
+
+  prove every slot: Slot {
+    every p: Point {
+      if now.is_within(slot, head) {
+        @backlog.has(slot, p) == ((old @backlog).has(slot, p) and shown.has(p))
+      }
+    }
+  }
+
+  prove every p: Point {
+    if shown.has(p) and moved.has(p) { now.owner(p) == before.owner(p.shifted(-dx, -dy)) }
+  }
+
   prove every p: Point {
     if shown.has(p) { now.frontmost(family.end, p) == now.owner(p) }
   }
@@ -922,25 +948,28 @@ fn Stack.settle(
   kept
 }
 
-// Drops the part of a family's damage that it no longer shows, and takes the rest out of `kept`.
-inline fn Stack.trim_damage(edit self, family: Family, shown: Region, edit kept: Region) {
+// Drops the part of a family's damage that's outside an area, and returns the rest.
+inline fn Stack.trim_damage(edit self, family: Family, area: Region) -> Region {
   proved require @is_linked() and 0 <= family.start <= family.end <= @layers.count()
-  claim @has_trimmed(family.start, family.end, shown, kept, old kept, old @backlog)
+  claim @has_trimmed(family.start, family.end, area, result.rects, old @backlog)
 
+  var damaged = List<Rect>()
   for position in family.start..family.end {
-    invariant @has_trimmed(family.start, position, shown, kept, old kept, old @backlog)
+    invariant @has_trimmed(family.start, position, area, damaged, old @backlog)
 
-    @backlog.keep_within(@layers.slot(position), shown)
-    @backlog.cut_from(@layers.slot(position), edit kept)
+    @backlog.keep_within(@layers.slot(position), area)
+    @backlog.gather(@layers.slot(position), edit damaged)
   }
+
+  Region.of_all(damaged)
 }
 
-// Takes an area that the family at `position` has just covered out of the damage behind it.
-fn Stack.cover_damage(edit self, position: Int, take area: Region) {
-  proved require @is_arranged() and position <= @layers.count()
-  claim has_divided(old area, position, false, @scene(), @backlog, old @backlog)
+// Takes an area that has just been covered out of the damage of the layers before `end`.
+fn Stack.cover_damage(edit self, end: Int, take area: Region) {
+  proved require @is_arranged() and end <= @layers.count()
+  claim has_divided(old area, end, false, @scene(), @backlog, old @backlog)
 
-  @divide(position, area, false)
+  @divide(end, area, false)
 }
 
 // Damages an area in the layers before `end` that are now on top there.
@@ -951,20 +980,26 @@ fn Stack.give_away(edit self, end: Int, take area: Region) {
   @divide(end, area, true)
 }
 
+// Above this many rectangles, a region is too large to go through for each layer, and is halved.
+const max_undivided = 512
+
 // Divides an area among the layers before `end`, so that each pixel goes to the frontmost that
 // holds it, and adds each share to that layer's damage or takes it out.
-inline fn Stack.divide(edit self, end: Int, take area: Region, is_damaged: Bool) {
+fn Stack.divide(edit self, end: Int, take area: Region, is_damaged: Bool) {
   proved require @is_arranged() and end <= @layers.count()
   claim has_divided(old area, end, is_damaged, @scene(), @backlog, old @backlog)
+  claim identical(self, Stack { ..old self, backlog: @backlog, spares: @spares })
+  decreases end
 
   spec now = @scene()
   spec whole = area
-  var rest = take area, next = end
-  bounds = rest.bounds()
+  var rest = take area, next = end, bounds = rest.bounds()
   while not rest.is_empty() {
+    invariant identical(self, Stack { ..old self, backlog: @backlog, spares: @spares })
     invariant next <= end and every p: Point {
       if rest.has(p) {
         whole.has(p)
+          and bounds.has(p)
           and (now.frontmost(end, p) == nobody or now.at(now.frontmost(end, p)).position < next)
       }
     }
@@ -995,8 +1030,22 @@ inline fn Stack.divide(edit self, end: Int, take area: Region, is_damaged: Bool)
     }
 
     if clip.covers(bounds) { return @backlog.mark(@layers.slot(next), rest, is_damaged) }
-    if not rest.overlaps(clip) { continue }
-    rest.carve(clip, edit @spares.0, edit @spares.1)
-    @backlog.mark(@layers.slot(next), @spares.0, is_damaged)
+    if rest.overlaps(clip) {
+      rest.carve(clip, edit @spares.0, edit @spares.1)
+      @backlog.mark(@layers.slot(next), @spares.0, is_damaged)
+    }
+
+    if rest.rects.size > max_undivided {
+      prove every p: Point {
+        if rest.has(p) { now.frontmost(next, p) == now.frontmost(end, p) }
+      }
+
+      half = rest.bounds().first_half()
+
+      // allow(deep-input): Each level halves a side of the screen or less, so there are at most 62.
+      @divide(next, rest.within(half), is_damaged)
+      rest.remove_rect(half)
+      bounds = rest.bounds()
+    }
   }
 }

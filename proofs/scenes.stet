@@ -229,15 +229,22 @@ internal proof fn only_one_family_trades(scene: Scene, head: Slot, heirs_end: In
   }
 }
 
-// A pixel of a family's picture that shows both before and after a move belongs to the same member.
+// A pixel of a family's picture that showed before a move, and isn't cut off after it, still has
+// the same member in front.
 internal spec fn Scene.keeps_members(self, head: Slot, dx: Int, dy: Int, before: Scene) -> Bool {
   (every slot: Slot { @is_within(slot, head) == before.is_within(slot, head) }) and every p: Point {
     source = before.owner(p.shifted(-dx, -dy))
-    if @is_within(@owner(p), head) and before.is_within(source, head) {
-      @owner(p) == source
+    if @at(head).clip.has(p) and before.is_within(source, head) {
+      @is_front_member(source, head, p)
     } else {
       true
     }
+  }
+}
+
+internal spec fn Scene.is_front_member(self, slot: Slot, head: Slot, p: Point) -> Bool {
+  @at(slot).clip.has(p) and every other: Slot {
+    if @is_within(other, head) and @at(other).clip.has(p) { not @is_behind(slot, other) }
   }
 }
 
@@ -265,14 +272,16 @@ internal proof fn moving_keeps_members(scene: Scene, head: Slot, dx: Int, dy: In
 
   family_is_inside(scene, head)
   family_is_inside(before, head)
-  prove every p: Point {
-    if scene.is_within(scene.owner(p), head)
-        and before.is_within(before.owner(p.shifted(-dx, -dy)), head) {
-      scene.owner(p) == before.owner(p.shifted(-dx, -dy))
+  prove every slot: Slot {
+    if before.is_within(slot, head) {
+      every p: Point {
+        if scene.at(head).clip.has(p) and before.at(head).clip.has(p.shifted(-dx, -dy)) {
+          scene.at(slot).clip.has(p) == before.at(slot).clip.has(p.shifted(-dx, -dy))
+        }
+      }
     }
   } by {
-    clip_moves_too(scene, scene.owner(p), head, dx, dy, before)
-    clip_moves_too(scene, before.owner(p.shifted(-dx, -dy)), head, dx, dy, before)
+    clip_moves_too(scene, slot, head, dx, dy, before)
   }
 }
 

@@ -161,22 +161,20 @@ spec fn Stack.has_trimmed(
   self,
   start: Int,
   end: Int,
-  shown: Region,
-  kept: Region,
-  untrimmed: Region,
+  area: Region,
+  left: [Rect],
   before: Backlog,
 ) -> Bool {
   (every slot: Slot {
     every p: Point {
       @backlog.has(slot, p)
-        == (before.has(slot, p) and (shown.has(p) or not @is_among(slot, start, end)))
+        == (before.has(slot, p) and (area.has(p) or not @is_among(slot, start, end)))
     }
   })
     and every p: Point {
-      kept.has(p)
-        == (untrimmed.has(p) and not any slot: Slot {
-          @is_among(slot, start, end) and shown.has(p) and before.has(slot, p)
-        })
+      region.holds(left, p) == any slot: Slot {
+        @is_among(slot, start, end) and area.has(p) and before.has(slot, p)
+      }
     }
 }
 

@@ -13,10 +13,12 @@ const tries = 5
 const whole = Rect(0, 0, 1920, 1080)
 
 // Lamps cut a board into a few rectangles each. A chart's bars and a lattice cut it into hundreds.
+// A fenced chart has every other bar in front of the board, and not in it.
 table Layout | count: Int {
   rows       | 40_000
   scattered  | 40_000
   chart      | 800
+  fenced     | 800
   lattice    | 800
 }
 
@@ -25,6 +27,7 @@ fn Layout.frame(self, at: Int, edit rng: random.Rng) -> Rect {
     :rows => Rect(at % 320 * 6, at / 320 * 4, 4, 3)
     :scattered => Rect(rng.below(1920), rng.below(1080), 4, 3)
     :chart => Rect(at * 2, rng.below(1000), 1, 1080)
+    :fenced => Rect(at * 3 / 2, rng.below(1000), 1, 1080)
     :lattice => if at % 2 == 0 { Rect(at, 0, 1, 1080) } else { Rect(0, at, 1920, 1) }
   }
 }
@@ -36,7 +39,11 @@ fn Crowd.new(layout: Layout) -> Crowd {
   var screen = Screen(whole.width(), whole.height(), 0), rng = random.new(1)
   board = screen.open(screen.desktop, whole, 1)
   cover = screen.open(screen.desktop, whole, 2)
-  for at in 0..layout.count { _ = screen.open(board, layout.frame(at, edit rng), 3) }
+  for at in 0..layout.count {
+    parent = if layout == :fenced and at % 2 == 0 { screen.desktop } else { board }
+    _ = screen.open(parent, layout.frame(at, edit rng), 3)
+  }
+
   screen.repaint(draw)
   Crowd { screen, board, cover }
 }
@@ -87,10 +94,12 @@ fn Crowd.time_of_redraw(self) -> Duration {
   })
 }
 
-fn Crowd.can_make_within(self, call: Call, limit: Duration) -> Bool {
+// The redraw is timed again for each try, in case the machine has become busier.
+fn Crowd.is_quick(self, call: Call, untouched: Crowd) -> Bool {
   for _ in 0..tries {
     var tried = copy self
-    if time_of(() => tried.make(call)) <= limit { return true }
+    taken = time_of(() => tried.make(call))
+    if taken <= untouched.time_of_redraw() * allowed_ratio { return true }
   }
 
   false
@@ -99,11 +108,11 @@ fn Crowd.can_make_within(self, call: Call, limit: Duration) -> Bool {
 fn main() -> u8 {
   var status = u8(0)
   for layout in Layout.all {
-    var crowd = Crowd(layout)
-    limit = crowd.time_of_redraw() * allowed_ratio
+    untouched = Crowd(layout)
+    var crowd = copy untouched
     for call in Call.all {
-      if not crowd.can_make_within(call, limit) {
-        Log.line("{layout.name}: {call.name} takes over {limit}")
+      if not crowd.is_quick(call, untouched) {
+        Log.line("{layout.name}: {call.name} takes over {allowed_ratio} times as long as a redraw")
         status = 1
       }
 

@@ -329,3 +329,19 @@ test "a board of lamps agrees with a full redraw" (seed: u32) {
     trial.take_step(:repaint)
   }
 }
+
+// These lamps cut the board into so many strips that it's halved as it's divided among them.
+test "a board of lamps that's uncovered at once agrees with a full redraw" {
+  set_time_limit(120s)
+  (width, height) = each((120, 40), (40, 120))
+  var trial = Trial(width, height)
+  for _ in 0..2 { trial.open(0, Area { x: 0, y: 0, width, height }) }
+  for lamp in 0..1200 {
+    at = lamp * 7 % 1200 * 2
+    trial.open(1, Area { x: at % width, y: at / width * 2, width: 1, height: 1 })
+  }
+
+  steps: List<Step> = [:repaint, :lower(2), :nudge(1, 1, 1), :raise(2), :close(2), :repaint]
+  for step in steps { trial.take_step(step) }
+  expect trial.most_strips > 1024
+}
