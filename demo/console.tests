@@ -23,6 +23,17 @@ test "a window follows its title bar, even when the pointer leaves the screen" {
   expect room.screen.frame(pump.outer) == Rect(-15, 45, 110, 80) and room.windows.last() == pump
 }
 
+test "a window stops at the end of its range, if the pointer is flung that far" {
+  var room = EngineRoom(200, 140)
+  pump = room.open("bilge", Rect(10, 10, 110, 80), :pump(false))
+  far = -(1 << 31)
+  room.point(20, 15, :press(:primary))
+  room.point(far, far, :move)
+  expect room.screen.frame(pump.outer) == Rect(far, far, 110, 80)
+  room.point(30, 25, :move)
+  expect room.screen.frame(pump.outer) == Rect(20, 20, 110, 80)
+}
+
 test "a click switches a pump, and the close box closes its window" {
   var room = EngineRoom(200, 140)
   pump = room.open("bilge", Rect(10, 10, 110, 80), :pump(false))
