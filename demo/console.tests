@@ -34,6 +34,18 @@ test "a window stops at the end of its range, if the pointer is flung that far" 
   expect room.screen.frame(pump.outer) == Rect(20, 20, 110, 80)
 }
 
+type Events = List<PointerEvent> where it.size <= 6
+
+test "the console takes any events, whatever is being dragged" (events: Events, is_resizing: Bool) {
+  set_time_limit(120s)
+  var room = EngineRoom(120, 90)
+  _ = room.open("bilge", Rect(5, 5, 110, 80), :pump(false))
+  (x, y) = if is_resizing { (110, 80) } else { (20, 10) }
+  room.handle(PointerEvent { x, y, action: :press(:primary) })
+  for event in events { room.handle(event) }
+  room.check_repaint()
+}
+
 test "a click switches a pump, and the close box closes its window" {
   var room = EngineRoom(200, 140)
   pump = room.open("bilge", Rect(10, 10, 110, 80), :pump(false))
