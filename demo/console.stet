@@ -1,7 +1,7 @@
 // The engine-room console. Each window is a panel that draws the decoration, with a child panel
 // inside it for the instrument.
 
-import panes { Canvas, Length, Panel, PointerEvent, Rect, Resizing, Screen }
+import panes { Canvas, Coordinate, Length, Panel, PointerEvent, Rect, Resizing, Screen }
 import ./colors
 import ./instruments { Instrument, Reading }
 
@@ -145,7 +145,7 @@ fn EngineRoom.follow(edit self, drag: Drag, x: Int, y: Int) {
   frame = @screen.frame(outer)
   (corner_x, corner_y) = (x - drag.anchor_x, y - drag.anchor_y)
   if not drag.is_resizing {
-    return @screen.move(outer, frame.left + corner_x, frame.top + corner_y)
+    return @screen.move(outer, in_range(frame.left + corner_x), in_range(frame.top + corner_y))
   }
 
   // The close box and the grip follow the corner, so the strips that hold them are redrawn.
@@ -156,6 +156,9 @@ fn EngineRoom.follow(edit self, drag: Drag, x: Int, y: Int) {
   resizing: Resizing = if is_fixed_to_corner { :keep_corner(0) } else { :redraw_all }
   @screen.set_frame(inner, inner_frame(Rect(0, 0, width, height)), resizing)
 }
+
+// A window's corner is further out than the pointer that holds it, so it may be out of range.
+fn in_range(position: Int) -> Coordinate { position.clamp(i32.min_value(), i32.max_value()) }
 
 // Shows a new reading on a dial or a trend. Other windows ignore it.
 pub fn EngineRoom.show_reading(edit self, window: Window, reading: Reading) {
