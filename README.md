@@ -87,7 +87,7 @@ That plays the demo's watch for 100,000 steps. It took 2.7 seconds on one core o
 - **Pictures.** A pixel of a panel's picture keeps its color for as long as it stays in sight, wherever it's moved or scrolled to. It's damaged if and only if it has come into sight, or was invalidated, scrolled in or spoiled by a resize, and hasn't been repainted since.
 - **Repainting.** Each panel that has damage is given a canvas with exactly that damage, and afterward none is left. A repaint changes no other pixel, even if it fails.
 - **Routing.** With no grab, an event goes to the frontmost panel at its position, or to nobody if that's off the screen. While a panel holds the grab, every event goes to it. Either way, the position is measured from that panel's corner.
-- **Grabs.** No other panel can take or release one. It ends when its holder releases it, or when the holder or a panel that it's nested in is closed, and no other call ends it.
+- **Grabs.** Only `grab` starts one, and no other panel can take or release it. It ends when its holder releases it, or when the holder or a panel that it's nested in is closed, and no other call ends it.
 - **Regions.** Adding, removing, intersecting and shifting give exactly the right pixels, in sorted bands, with like bands merged.
 - Calls that change, search or repaint the panels don't loop forever, unless an owner does.
 

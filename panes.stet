@@ -101,11 +101,9 @@ pub type Screen<Content: Owned> {
     place_above,
     content,
   ] { @scene() == (old self).scene() }
-  // Nothing else ends a grab, or hands it to another panel. `content` is listed only because it
-  // lends a place, and that place is the owner's own content.
-  claim every pub method except [release_grab, close, content] {
-    if old @grabber is some(panel) { @grabber == panel }
-  }
+  // Nothing else starts a grab, ends it or hands it to another panel. `content` is listed only
+  // because it lends a place, and that place is the owner's own content.
+  claim every pub method except [grab, release_grab, close, content] { @grabber == old @grabber }
 
 internal spec fn Screen.scene(self) -> Scene { @stack.scene() }
 
