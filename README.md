@@ -81,6 +81,7 @@ That plays the demo's watch for 100,000 steps. It took 2.7 seconds on one core o
 
 **Proved,** for any size of screen, any number of panels and any series of calls that return:
 - **Panels.** Each call opens, closes, moves or stacks just the panels that it should, and leaves the rest as they were. A child is in front of its parent, and is cut off at its edge. A closed panel stays closed, even once its slot is used again.
+- **Contents.** A panel keeps the content that it was opened with, until that's edited through `content`.
 - **Refusals.** A call that opens, closes, moves, resizes, stacks, invalidates or scrolls is refused just when it should be, and then changes nothing. Which `Problem` it fails with is only tested.
 - **Visible areas.** A panel's is exactly the pixels where it's the frontmost. So they never overlap, and every pixel of the screen is in one.
 - **Clipping.** An owner's drawing changes no pixel outside its damage, and that's always inside its visible area.

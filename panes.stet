@@ -71,6 +71,7 @@ pub type Screen<Content: Owned> {
   claim every slot: Slot {
     if @scene().is_open(slot) { @scene().has_fitting_frame(slot) }
   }
+  claim @contents.size == @stack.slot_count()
   claim @desktop.slot == 0 and @stack.has(@desktop)
   // A grab never outlives its panel.
   claim if @grabber is some(holder) { @stack.has(holder) }
@@ -101,11 +102,23 @@ pub type Screen<Content: Owned> {
     place_above,
     content,
   ] { @scene() == (old self).scene() }
+  // A panel keeps the content that it was opened with, unless its owner edits it.
+  claim every pub method except [content] {
+    every panel: Panel {
+      if (old self).is_open(panel) and @is_open(panel) {
+        identical(@contents[panel.slot], (old @contents)[panel.slot])
+      }
+    }
+  }
   // Nothing else starts a grab, ends it or hands it to another panel. `content` is listed only
   // because it lends a place, and that place is the owner's own content.
   claim every pub method except [grab, release_grab, close, content] { @grabber == old @grabber }
 
 internal spec fn Screen.scene(self) -> Scene { @stack.scene() }
+
+spec fn Screen.has_content(self, slot: Slot, content: Content) -> Bool {
+  0 <= slot < @contents.size and @contents[slot] is some(held) and identical(held, content)
+}
 
 // Whether a panel has been opened and then closed.
 internal spec fn Screen.has_closed(self, panel: Panel) -> Bool { @stack.had(panel) }
@@ -152,6 +165,7 @@ pub fn Screen.new(
   claim result.bounds() == Rect(0, 0, width, height) and result.grabber is none
   claim every slot: Slot { result.scene().is_open(slot) == (slot == 0) }
   claim every p: Point { result.picture(0, p) is none }
+  claim result.has_content(0, content)
 
   panels = Stack(Rect(0, 0, width, height), background)
   var contents = List<Content?>()
@@ -178,6 +192,7 @@ pub fn Screen.open(
   claim if fails { identical(self, old self) }
   claim if succeeds {
     @scene().has_opened(result.slot, parent.slot, frame, (old self).scene())
+      and @has_content(result.slot, content)
   }
 
   claim if succeeds {

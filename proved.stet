@@ -63,6 +63,17 @@ pub fn a_closed_panel_stays_closed(edit screen: Screen<Int>, panel: Panel, frame
   not screen.is_open(panel) and screen.grabber != panel
 }
 
+// `content` lends a place, and so can't have claims of its own.
+pub fn each_panel_has_its_own_content(edit screen: Screen<Int>, frame: Rect, other: Panel) -> Bool {
+  claim if succeeds { result }
+
+  screen.content(other) = 1
+  panel = screen.open(screen.desktop, frame, 2)
+  was_given = screen.content(panel) == 2
+  screen.content(panel) = 3
+  was_given and screen.content(panel) == 3 and screen.content(other) == 1
+}
+
 // A function that takes a closure is only proved for the closures that it's given. So this stands
 // for every owner: it makes any calls on its canvas, with any arguments, and may fail at any point.
 pub type Stroke =

@@ -93,6 +93,8 @@ internal spec fn Stack.keeps_good(self, before: Stack) -> Bool {
 
 internal spec fn Stack.is_damaged(self, slot: Slot, p: Point) -> Bool { @backlog.has(slot, p) }
 
+internal spec fn Stack.slot_count(self) -> Int { @nodes.size }
+
 // Whether a panel has been opened and then closed.
 internal spec fn Stack.had(self, panel: Panel) -> Bool {
   @nodes.get(panel.slot) is some(node) and panel.generation <= node.generation and not @has(panel)
@@ -103,6 +105,7 @@ internal fn Stack.new(screen: Rect, background: Color) -> Stack {
   claim result.is_valid() and result.scene().at(0).bounds == screen
   claim every slot: Slot { result.scene().is_open(slot) == (slot == 0) }
   claim every p: Point { not result.is_good(0, p) }
+  claim result.slot_count() == 1
 
   var stack = Stack {}
   stack.add_layer(0, 0, screen, screen.intersection(screen), background)
@@ -239,6 +242,7 @@ internal fn Stack.close(edit self, slot: Slot) -> List<Slot> {
   proved require @is_valid() and @scene().is_open(slot) and slot != 0
   claim @is_valid() and @scene().has_closed(slot, (old self).scene())
   claim @keeps_generations(old self) and @keeps_good(old self)
+  claim every closed in result { (old self).scene().is_within(closed, slot) }
 
   family = @family(slot)
   shown = @shown_by(family)
@@ -255,6 +259,7 @@ inline fn Stack.remove_layers(edit self, family: Family) -> List<Slot> {
   proved require @is_arranged() and 0 <= family.start <= family.end <= @layers.count()
   claim @is_linked()
   claim @keeps_generations(old self) and @keeps_views(old self)
+  claim every closed in result { (old self).is_among(closed, family.start, family.end) }
   claim every slot: Slot {
     every p: Point {
       @backlog.has(slot, p)
