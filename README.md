@@ -86,7 +86,7 @@ That plays the demo's watch for 100,000 steps. It took 2.7 seconds on one core o
 - **Visible areas.** A panel's is exactly the pixels where it's the frontmost. So they never overlap, and every pixel of the screen is in one.
 - **Clipping.** An owner's drawing changes no pixel outside its damage, and that's always inside its visible area.
 - **Pictures.** A pixel of a panel's picture keeps its color for as long as it stays in sight, wherever it's moved or scrolled to. It's damaged if and only if it has come into sight, or was invalidated, scrolled in or spoiled by a resize, and hasn't been repainted since.
-- **Repainting.** Each panel that has damage is given a canvas with exactly that damage, and afterward none is left. A repaint changes no other pixel, even if it fails.
+- **Repainting.** The owner of each damaged panel is called with that panel's content, and a canvas that has its size and exactly its damage. Afterward no damage is left. A repaint changes no other pixel, even if it fails.
 - **Routing.** With no grab, an event goes to the frontmost panel at its position, or to nobody if that's off the screen. While a panel holds the grab, every event goes to it. Either way, the position is measured from that panel's corner.
 - **Grabs.** Only `grab` starts one, and no other panel can take or release it. It ends when its holder releases it, or when the holder or a panel that it's nested in is closed, and no other call ends it.
 - **Regions.** Adding, removing, intersecting and shifting give exactly the right pixels, in sorted bands, with like bands merged.
@@ -95,7 +95,7 @@ That plays the demo's watch for 100,000 steps. It took 2.7 seconds on one core o
 The claims are in panes.stet, in the terms of scene.stet. proved.stet has a few more that use only the public calls.
 
 **Where the proofs stop:**
-- They don't say what colors are drawn in the damage. So "the screen matches a full redraw" is proved only up to there. That an owner is called with its own content, over its own background, and that each shape has the right pixels, is only tested. It's up to the owner to draw the same picture each time, and to say when that changes.
+- They don't say what colors are drawn in the damage. So "the screen matches a full redraw" is proved only up to there. That the damage is first filled with the panel's own background, and that each shape has the right pixels, is only tested. It's up to the owner to draw the same picture each time, and to say when that changes.
 - `Screen` is generic, and is proved with `Int` for its content. `repaint` is proved for an owner that makes any list of drawing calls and may fail, and for the demo's and the benchmark's owners. Every method of `Canvas` has to prove the rule on clipping.
 - They don't rule out a panic, and say nothing about time, memory or the counts in `traffic`.
 

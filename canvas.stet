@@ -26,6 +26,9 @@ pub unique type Canvas {
 }
   // Whatever an owner calls, and however often, no pixel outside the damage changes.
   claim differs_only_in(@damage, @screen_x, @screen_y, @frame, @before)
+  claim every p: Point {
+    if @damage.has(p) { @reach.has(p) }
+  }
   claim every method { @is_lent_as(old self) }
 
 // The damage is measured from x, y.
@@ -42,10 +45,21 @@ internal spec fn differs_only_in(
 }
 
 internal spec fn Canvas.is_lent_as(self, other: Canvas) -> Bool {
-  @damage == other.damage
+  @bounds == other.bounds
+    and @damage == other.damage
     and @screen_x == other.screen_x
     and @screen_y == other.screen_y
     and identical(@before, other.before)
+}
+
+// Whether this is the canvas of a panel that's at `place` on the screen.
+internal spec fn Canvas.lies_at(self, place: Rect) -> Bool {
+  @screen_x == place.left
+    and @screen_y == place.top
+    and @bounds.left == 0
+    and @bounds.top == 0
+    and @bounds.right == place.right - place.left
+    and @bounds.bottom == place.bottom - place.top
 }
 
 // Lets `draw` paint the damage of the panel that's at `place` on the screen. The damage is in the
@@ -77,7 +91,11 @@ internal fn lend<E>(
 }
 
 // Whether drawing in this area would have any effect. An owner can use it to skip costly work.
-pub fn Canvas.needs(self, area: Rect) -> Bool { @reach.overlaps(area) and @damage.overlaps(area) }
+pub fn Canvas.needs(self, area: Rect) -> Bool {
+  claim result == any p: Point { @damage.has(p) and area.has(p) }
+
+  @reach.overlaps(area) and @damage.overlaps(area)
+}
 
 // Calls `paint` with each damaged piece of an area, in the screen's positions. All drawing goes
 // through here, and stays inside the piece that it's given.

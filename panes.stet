@@ -137,8 +137,9 @@ spec fn Screen.lacks(self, slot: Slot, p: Point) -> Bool {
     and @picture(slot, p) is none
 }
 
-spec fn Screen.is_request(self, slot: Slot, bounds: Rect, damage: Region) -> Bool {
-  bounds == @scene().at(slot).bounds and every p: Point { damage.has(p) == @lacks(slot, p) }
+spec fn Screen.is_request(self, slot: Slot, surface: Canvas) -> Bool {
+  surface.lies_at(@scene().at(slot).bounds)
+    and every p: Point { surface.damage.has(p) == @lacks(slot, p) }
 }
 
 // A pixel of a picture is the one that was at `source`, if it's still in sight. So it only has to
@@ -481,9 +482,12 @@ inline fn Screen.redraw<Content: Owned, E>(
 ) fails E {
   proved require @scene().is_open(slot)
 
-  // The owner gets a canvas, which has just the pixels that its panel lacks.
-  claim before canvas.lend(_, bounds, damage, _) { (old self).is_request(slot, bounds, damage) }
-  claim if succeeds { canvas.lend returned _ }
+  // The owner is called once, with its own content, and can draw just the pixels that it lacks.
+  claim before call_owner<Content>(given, surface, _) {
+    (old self).has_content(slot, given) and (old self).is_request(slot, surface)
+  }
+
+  claim if succeeds { call_owner.calls.size == 1 and call_owner returned _ }
   claim @stack.has_repaired_one(slot, succeeds, old @stack)
   claim every p: Point {
     @framebuffer.color(p) == (old @framebuffer).color(p) or (old @stack).is_damaged(slot, p)
@@ -494,9 +498,18 @@ inline fn Screen.redraw<Content: Owned, E>(
   @stack.repair(slot, (bounds, background, damage) => {
     canvas.lend(edit @framebuffer, bounds, damage, (edit surface) => {
       surface.fill(surface.bounds, background)
-      draw(content, edit surface)
+      call_owner(content, edit surface, draw)
     })
   })
+}
+
+// A claim can name this function's calls, and not a closure's.
+inline fn call_owner<Content: Owned, E>(
+  content: Content,
+  edit surface: Canvas,
+  draw: fn(Content, edit Canvas) fails E,
+) fails E {
+  draw(content, edit surface)
 }
 
 // Returns the topmost panel at a position, or none if that's off the screen.
