@@ -104,7 +104,7 @@ The claims are in panes.stet, in the terms of scene.stet. proved.stet has a few 
 - Visible areas, routing, what owners are asked for and what's copied all match, and an owner that draws outside its visible area changes nothing there.
 - The runs include screens that are several blocks wide, boards of up to 1,200 lamps, and repaints that fail partway.
 
-Shapes and text are tested against small pictures, and against plain versions that decide one pixel at a time. Regions are tested against sets of pixels too, and `Region.area` is only tested. test/crowds.stet checks, on five crowded screens, that no call takes over 8 times as long as a redraw.
+Shapes and text are tested against small pictures, and against plain versions that decide one pixel at a time. That includes runs of calls whose numbers are at the ends of their ranges, with a background for each panel. Regions are tested against sets of pixels too, and `Region.area` is only tested. test/crowds.stet checks, on five crowded screens, that no call takes over 8 times as long as a redraw.
 
 **Checked by the compiler:** an owner can't reach the framebuffer, widen its clipping, keep its canvas or trade it for another. The proof of clipping relies on that, and test/misuse.sh tries each.
 

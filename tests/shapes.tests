@@ -1,7 +1,8 @@
 // Compares each drawing operation with a plain version that decides one pixel at a time. They're
 // drawn on a panel that's off the screen's grid of blocks, and that has holes in it.
 
-import panes { Canvas, Color, Coordinate, Length, Rect, Scale, Screen }
+import arrays
+import panes { Canvas, Color, Coordinate, Length, Panel, PointerEvent, Rect, Scale, Screen }
 import random
 
 type Shape =
@@ -156,4 +157,105 @@ test "an outline that's as far off as can be draws nothing" {
   })
 
   expect screen.traffic().drawn == 81
+}
+
+const limit = 1 << 31
+
+// Most numbers are near the screen, and the rest are at or between the ends of their range.
+fn wild_coordinate(edit rng: random.Rng) -> Coordinate {
+  match rng.below(12) {
+    0 => -limit + rng.below(40)
+    1 => limit - 1 - rng.below(40)
+    2 => rng.between(-limit, limit - 1)
+    else => rng.between(-10, 30)
+  }
+}
+
+fn wild_length(edit rng: random.Rng) -> Length {
+  match rng.below(8) {
+    0 => limit - 1 - rng.below(40)
+    1 => any_length(edit rng)
+    else => rng.below(30)
+  }
+}
+
+fn wild_point(edit rng: random.Rng) -> (Coordinate, Coordinate) {
+  (wild_coordinate(edit rng), wild_coordinate(edit rng))
+}
+
+fn wild_frame(edit rng: random.Rng) -> Rect {
+  (x, y) = wild_point(edit rng)
+  Rect(x, y, wild_length(edit rng), wild_length(edit rng))
+}
+
+// An area's edges can be any Int, in any order.
+fn wild_area(edit rng: random.Rng) -> Rect {
+  [left, top, right, bottom] = arrays.map([0; 4], _ => match rng.below(8) {
+    0 => Int.min_value() + rng.below(40)
+    1 => Int.max_value() - rng.below(40)
+    else => wild_coordinate(edit rng)
+  })
+
+  Rect { left, top, right, bottom }
+}
+
+fn wild_shape(edit rng: random.Rng) -> Shape {
+  (x, y) = wild_point(edit rng)
+  match rng.below(5) {
+    0 => :outline(wild_frame(edit rng), wild_length(edit rng))
+    1 => :line((x, y), wild_point(edit rng), wild_length(edit rng))
+    2 => :disc(x, y, wild_length(edit rng))
+    3 => :image(Rect(x, y, rng.below(20), rng.below(20)))
+    else => :text(x, y, "A°\n❄ w8", if rng.chance(0.5) { 1 } else { max(1, wild_length(edit rng)) })
+  }
+}
+
+data Owner { shape: Shape, background: Color }
+
+// The proofs don't rule out a panic, and don't say what's behind an owner's drawing.
+test "any calls, however far out their numbers, leave each shape on its background" (seed: u32) {
+  set_time_limit(120s)
+  var rng = random.new(seed)
+  (width, height) = (rng.below(36), rng.below(12))
+  var screen = Screen(width, height, Owner { shape: wild_shape(edit rng), background: 1000 }, 1000)
+  var panels = List<Panel>()
+  for step in 1..=40 {
+    panel = rng.choice(panels) else screen.desktop
+    (x, y) = wild_point(edit rng)
+    match if panels.is_empty() { 0 } else { rng.below(11) } {
+      0..=3 => {
+        owner = Owner { shape: wild_shape(edit rng), background: u32(1000 + step) }
+        parent = if rng.chance(0.5) { screen.desktop } else { panel }
+        panels.push(screen.open(parent, wild_frame(edit rng), owner, owner.background))
+      }
+      4 => {
+        screen.close(panel)
+        panels.retain(each => screen.is_open(each))
+      }
+      5 => screen.move(panel, x, y)
+      6 => screen.set_frame(panel, wild_frame(edit rng), :keep_corner(wild_length(edit rng)))
+      7 => screen.raise(panel)
+      8 => screen.lower(panel)
+      9 => {
+        area = wild_area(edit rng)
+        screen.scroll(panel, area, x, y)
+        screen.invalidate(panel, area)
+      }
+      else => screen.invalidate(panel, wild_area(edit rng))
+    }
+
+    if step % 10 == 0 { check_owners(edit screen) }
+  }
+}
+
+fn check_owners(edit screen: Screen<Owner>) {
+  screen.repaint((owner, edit canvas) => owner.shape.draw(edit canvas))
+  for y in 0..screen.bounds().height() {
+    for x in 0..screen.bounds().width() {
+      spot = screen.route(PointerEvent { x, y, action: :move }) else panic("it's on the screen")
+      owner = screen.content(spot.panel)
+      color = owner.shape.color_at(spot.x, spot.y)
+      expect screen.pixel(x, y) == if color == 0 { owner.background } else { color }
+    }
+  }
 }
