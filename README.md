@@ -53,6 +53,7 @@ That prints `pump on, 9600 pixels copied`.
 - Panels nest. A child is cut off at its parent's edge, and is moved, stacked and closed with it.
 - Panels are opaque. Damage is filled with the panel's background before its owner draws.
 - An owner's picture has to depend only on its content and its size. When the content changes, say where with `invalidate` or `scroll`.
+- If your `draw` fails, the repaint stops there, and what's left waits for the next. To keep one broken panel from holding up the others, catch its failure inside `draw`.
 - A resize redraws the whole panel, unless you pass `:keep_corner(border)` to keep what's already there.
 - The font has capitals, digits and some punctuation. Use `image` or `shade` for anything else.
 
@@ -108,4 +109,4 @@ Shapes and text are tested against small pictures, and against plain versions th
 
 **Checked by the compiler:** an owner can't reach the framebuffer, widen its clipping, keep its canvas or trade it for another. The proof of clipping relies on that, and test/misuse.sh tries each.
 
-**Checked at run time:** indexes and arithmetic, so a mistake such as an `image` of the wrong size panics.
+**Checked at run time:** indexes, arithmetic and the ranges of `Coordinate` and `Length`. So a mistake such as an `image` of the wrong size, or a `resize` to a negative width, panics.

@@ -433,8 +433,8 @@ pub fn Screen.scroll(edit self, panel: Panel, area: Rect, dx: Coordinate, dy: Co
 }
 
 // Brings the framebuffer up to date. For each panel that has damage, it fills the damage with the
-// panel's background and calls `draw` once. If `draw` fails, the next repaint starts over with that
-// panel, and goes on to those that were left.
+// panel's background and calls `draw` once. If `draw` fails, it stops there. That panel and those
+// that were left keep their damage for the next repaint.
 pub fn Screen.repaint<Content: Owned, E>(edit self, draw: fn(Content, edit Canvas) fails E)
     fails E {
   // No pixel changes unless its panel lacks it, and no panel that lacks one is left out.
