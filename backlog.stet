@@ -207,8 +207,6 @@ internal fn Backlog.end_turns(edit self) {
 
   claim @size == 0
 
-  prove every index in 0..@size { @entries[index].damage.rects.size == 0 }
-
   for entry in @entries[..@size] { @indexes[entry.slot] = no_entry }
 
   @size = 0

@@ -300,6 +300,8 @@ pub fn Screen.set_frame(edit self, panel: Panel, frame: Rect, resizing: Resizing
   spec (now, was) = (@scene(), (old self).scene())
   spec (dx, dy) = (frame.left - before.left, frame.top - before.top)
   prove now.at(panel.slot).bounds.corner() == was.at(panel.slot).bounds.corner().shifted(dx, dy)
+
+  // The slide has brought each good pixel from where its panel had it.
   prove every slot: Slot {
     every p: Point {
       if @stack.is_good(slot, p) {

@@ -110,9 +110,7 @@ pub fn Region.bounds(self) -> Rect {
   claim @rects.size == 0 or any each in @rects { each.right == result.right }
 
   var bounds = @rects.first() else return rect.nowhere
-  for at, each in @rects {
-    invariant bounds.top == @rects[0].top and bounds.bottom == @rects[max(at - 1, 0)].bottom
-
+  for each in @rects {
     bounds.left = min(bounds.left, each.left)
     bounds.right = max(bounds.right, each.right)
     bounds.bottom = each.bottom

@@ -1000,7 +1000,6 @@ fn Stack.divide(edit self, end: Int, take area: Region, is_damaged: Bool) {
   spec whole = area
   var rest = take area, next = end, bounds = rest.bounds()
   while not rest.is_empty() {
-    invariant identical(self, Stack { ..old self, backlog: @backlog, spares: @spares })
     invariant next <= end and every p: Point {
       if rest.has(p) {
         whole.has(p)
@@ -1041,6 +1040,7 @@ fn Stack.divide(edit self, end: Int, take area: Region, is_damaged: Bool) {
     }
 
     if rest.rects.size > max_undivided {
+      // The layers that have been passed hold none of the rest, so a half can start from here.
       prove every p: Point {
         if rest.has(p) { now.frontmost(next, p) == now.frontmost(end, p) }
       }

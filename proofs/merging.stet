@@ -121,6 +121,8 @@ proof fn splicing_keeps_edges(
 
   after = rects[..start] + swept + rects[end..]
   prove every p: Point { top <= p.y < bottom or holds(after, p) == holds(rects, p) }
+
+  // A new band begins at an old edge if it touches the band above, and otherwise at one of its own.
   prove every k in 0..swept.size { is_edge(after, swept[k].top) } by {
     y = swept[k].top
     if start > 0 and rects[start - 1].bottom == y {

@@ -270,7 +270,6 @@ internal proof fn moving_keeps_members(scene: Scene, head: Slot, dx: Int, dy: In
   require scene.is_valid(), before.is_valid(), scene.has_moved(head, dx, dy, before)
   claim scene.keeps_members(head, dx, dy, before)
 
-  family_is_inside(scene, head)
   family_is_inside(before, head)
   prove every slot: Slot {
     if before.is_within(slot, head) {
