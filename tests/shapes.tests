@@ -1,7 +1,6 @@
 // Compares each drawing operation with a plain version that decides one pixel at a time. They're
 // drawn on a panel that's off the screen's grid of blocks, and that has holes in it.
 
-import arrays
 import panes { Canvas, Color, Coordinate, Length, Panel, PointerEvent, Rect, Scale, Screen }
 import random
 
@@ -188,15 +187,18 @@ fn wild_frame(edit rng: random.Rng) -> Rect {
   Rect(x, y, wild_length(edit rng), wild_length(edit rng))
 }
 
-// An area's edges can be any Int, in any order.
-fn wild_area(edit rng: random.Rng) -> Rect {
-  [left, top, right, bottom] = arrays.map([0; 4], _ => match rng.below(8) {
+fn wild_edge(edit rng: random.Rng) -> Int {
+  match rng.below(8) {
     0 => Int.min_value() + rng.below(40)
     1 => Int.max_value() - rng.below(40)
     else => wild_coordinate(edit rng)
-  })
+  }
+}
 
-  Rect { left, top, right, bottom }
+// An area's edges can be any Int, in any order.
+fn wild_area(edit rng: random.Rng) -> Rect {
+  (left, top) = (wild_edge(edit rng), wild_edge(edit rng))
+  Rect { left, top, right: wild_edge(edit rng), bottom: wild_edge(edit rng) }
 }
 
 fn wild_shape(edit rng: random.Rng) -> Shape {
