@@ -439,21 +439,30 @@ pub fn Screen.scroll(edit self, panel: Panel, area: Rect, dx: Coordinate, dy: Co
 // that were left keep their damage for the next repaint.
 pub fn Screen.repaint<Content: Owned, E>(edit self, draw: fn(Content, edit Canvas) fails E)
     fails E {
-  // No pixel changes unless its panel lacks it, and no panel that lacks one is left out.
+  // No pixel changes unless its panel lacks it.
   claim every slot: Slot {
     every p: Point {
       (old self).lacks(slot, p) or @keeps_pixel(slot, p, p, old self)
     }
   }
 
-  claim if succeeds {
-    every slot: Slot {
-      every p: Point {
-        not @lacks(slot, p)
-          and (not (old self).lacks(slot, p) or Screen.redraw(slot: slot) returned _)
-      }
+  // Whoever fails, each panel that lacks a pixel is redrawn, and none is redrawn twice.
+  claim every slot: Slot {
+    every p: Point {
+      not (old self).lacks(slot, p) or Screen.redraw(slot: slot) called
     }
   }
+
+  claim before Screen.redraw(slot: slot) { Screen.redraw(slot: slot) never called }
+
+  // A panel is left with all of its damage if its owner failed, and otherwise with none.
+  claim every slot: Slot {
+    every p: Point {
+      @lacks(slot, p) == ((old self).lacks(slot, p) and Screen.redraw(slot: slot) failed _)
+    }
+  }
+
+  claim fails == Screen.redraw failed _
 
   proof scene.desktop_is_under_all(@scene())
   for turn in 0..@stack.turns() {
@@ -489,7 +498,7 @@ inline fn Screen.redraw<Content: Owned, E>(
     (old self).has_content(slot, given) and (old self).is_request(slot, surface)
   }
 
-  claim if succeeds { call_owner.calls.size == 1 and call_owner returned _ }
+  claim call_owner.calls.size == 1 and succeeds == call_owner returned _
   claim @stack.has_repaired_one(slot, succeeds, old @stack)
   claim every p: Point {
     @framebuffer.color(p) == (old @framebuffer).color(p) or (old @stack).is_damaged(slot, p)

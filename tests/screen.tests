@@ -20,6 +20,9 @@ fn Place.area(self, stretch: Int) -> Area {
 type Nudge = Int where -2 <= it <= 2
 type Border = Int where 0 <= it <= 3
 
+// A sheet's owner fails, partway through its drawing, if the bit for its number % 8 is set.
+type Broken = u8
+
 type Step =
   | open(Pick, Place)
   | close(Pick)
@@ -33,8 +36,7 @@ type Step =
   | grab(Pick)
   | release_grab(Pick)
   | repaint
-  // The owner whose turn this is fails, partway through its drawing.
-  | failed_repaint(Pick)
+  | failed_repaint(Broken)
 
 type Trial {
   // A panel's content is its sheet's number, which is also its index in `panels`.
@@ -144,8 +146,8 @@ fn Trial.take_step(edit self, step: Step, stretch: Int = 1) {
         expect @screen.release_grab(@panels[sheet]) fails :grab_not_held
       }
     }
-    :repaint => @check_repaint(none)
-    :failed_repaint(turn) => @check_repaint(Int(turn))
+    :repaint => @check_repaint(0)
+    :failed_repaint(broken) => @check_repaint(broken)
   }
 
   spots = @desk.redraw()
@@ -216,33 +218,45 @@ fn Trial.check_copies(edit self, spots: [plain.Spot]) {
   expect @screen.traffic().copied == @copied
 }
 
-data Jammed {}
+data Jammed { sheet: Int }
 
-// The screen ends up as a full redraw would leave it, and owners are asked, once each, for just the
-// pixels that weren't on it already. If one fails, that holds for those who came before it.
-fn Trial.check_repaint(edit self, failing_turn: Int?) {
-  var asked = List<u32>(), owners = Set<Int>(), has_failed = false
+fn is_broken(sheet: Int, broken: Broken) -> Bool { ((broken >> (sheet % 8)) & 1) == 1 }
+
+// Whoever fails, owners are asked, once each, for just the pixels that weren't on the screen
+// already. It ends up as a full redraw would leave it, but for the pixels of those who failed.
+// Those aren't counted as painted, so the next repaint has to ask for them again.
+fn Trial.check_repaint(edit self, broken: Broken) {
+  var asked = List<u32>(), owners = Set<Int>(), failure: Int? = none
   @screen.repaint((number, edit canvas) => {
     expect not owners.has(number) and not canvas.damage.is_empty()
-    @most_strips = max(@most_strips, canvas.damage.rects.size)
-    canvas.fill(far_and_wide, 0xbad_bad)
-    if failing_turn == owners.size { fail Jammed {} }
-    draw_sheet(@desk.sheets[number], edit canvas, edit asked)
     owners.add(number)
-  }) catch _ {
-    has_failed = true
+    @most_strips = max(@most_strips, canvas.damage.rects.size)
+    canvas.fill(far_and_wide, scribble)
+    draw_sheet(@desk.sheets[number], edit canvas, edit asked)
+    if is_broken(number, broken) {
+      canvas.fill(far_and_wide, scribble)
+      fail Jammed { sheet: number }
+    }
+  }) catch jammed {
+    failure = jammed.sheet
   }
 
+  expect failure == owners.keys().first_where(number => is_broken(number, broken))
   var missing = List<u32>()
   for at, spot in @desk.redraw() {
-    if has_failed and not owners.has(spot.sheet) { continue }
-    expect @screen.pixels()[at] == spot.color
-    if @painted.put(spot.color, at) is none { missing.push(spot.color) }
+    if not @painted.has(spot.color) {
+      missing.push(spot.color)
+      if not is_broken(spot.sheet, broken) { @painted[spot.color] = at }
+    }
+
+    expect @screen.pixels()[at] == if @painted.has(spot.color) { spot.color } else { scribble }
   }
 
   expect asked.sorted() == missing.sorted()
   @most_owners = max(@most_owners, owners.size)
 }
+
+const scribble = 0xbad_bad
 
 // Each owner tries to draw well outside its panel.
 const far_and_wide = Rect(-999, -999, 9999, 9999)
@@ -275,7 +289,7 @@ fn random_step(edit rng: random.Rng) -> Step {
     height: rng.between(1, 9),
   }
 
-  match rng.below(29) {
+  match rng.below(30) {
     0..=2 => :open(pick, place)
     3 => :close(pick)
     4 | 5 => :change(pick, place)
@@ -288,7 +302,7 @@ fn random_step(edit rng: random.Rng) -> Step {
     17..=19 => :scroll(pick, place, rng.between(-2, 2), rng.between(-2, 2))
     20 => :grab(pick)
     21 | 22 => :release_grab(pick)
-    23 => :failed_repaint(pick % 4)
+    23 | 24 => :failed_repaint(pick)
     else => :repaint
   }
 }
