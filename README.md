@@ -53,7 +53,7 @@ That prints `pump on, 9600 pixels copied`.
 - Panels nest. A child is cut off at its parent's edge, and is moved, stacked and closed with it.
 - Panels are opaque. Damage is filled with the panel's background before its owner draws.
 - An owner's picture has to depend only on its content and its size. When the content changes, say where with `invalidate` or `scroll`.
-- If your `draw` fails, the repaint stops there, and what's left waits for the next. To keep one broken panel from holding up the others, catch its failure inside `draw`.
+- If your `draw` fails for a panel, the repaint still calls the owner of every other damaged panel, once each. It then fails with the first failure, and drops the others. What a failed owner drew stays on the screen, but its panel keeps all of its damage, and is asked again at the next repaint.
 - A resize redraws the whole panel, unless you pass `:keep_corner(border)` to keep what's already there.
 - The font has capitals, digits and some punctuation. Use `image` or `shade` for anything else.
 
@@ -76,6 +76,7 @@ That plays the demo's watch for 100,000 steps. It took 2.7 seconds on one core o
 - Pixels are written in aligned blocks of 16, and the panels are searched 16 at a time.
 - A move works out only what the panel has covered and uncovered. A visible area that it has changed is brought up to date when that panel is next invalidated or scrolled, and `visible` always gives the current one.
 - Opening, closing, moving or stacking a panel takes longer the more panels there are, and the more rectangles they cut its area into. Uncovering 40,000 lamps at once takes about 0.05 seconds. Long, thin panels cost the most, since n that cross leave about n²/4 rectangles.
+- Until a repaint succeeds, each one looks at every panel that has been damaged since the last that did. With one broken gauge among 40,000 lamps, that's about 0.05 ms a repaint.
 - Invalidating takes longer the more rectangles of damage the panel already has. So in place of thousands of scattered dots, invalidate the area around them.
 
 ## What's checked
@@ -86,8 +87,8 @@ That plays the demo's watch for 100,000 steps. It took 2.7 seconds on one core o
 - **Refusals.** A call that opens, closes, moves, resizes, stacks, invalidates or scrolls is refused just when it should be, and then changes nothing. Which `Problem` it fails with is only tested.
 - **Visible areas.** A panel's is exactly the pixels where it's the frontmost. So they never overlap, and every pixel of the screen is in one.
 - **Clipping.** An owner's drawing changes no pixel outside its damage, and that's always inside its visible area.
-- **Pictures.** A pixel of a panel's picture keeps its color for as long as it stays in sight, wherever it's moved or scrolled to. It's damaged if and only if it has come into sight, or was invalidated, scrolled in or spoiled by a resize, and hasn't been repainted since.
-- **Repainting.** The owner of each damaged panel is called with that panel's content, and a canvas that has its size and exactly its damage. Afterward no damage is left. A repaint changes no other pixel, even if it fails.
+- **Pictures.** A pixel of a panel's picture keeps its color for as long as it stays in sight, wherever it's moved or scrolled to. It's damaged if and only if it has come into sight, or was invalidated, scrolled in or spoiled by a resize, and its owner hasn't succeeded in repainting it since.
+- **Repainting.** Whoever fails, the owner of each damaged panel is called exactly once, with that panel's content, and a canvas that has its size and exactly its damage. Afterward a panel has all of that damage if its owner failed, and otherwise none. A repaint changes no pixel outside the damage, and fails just when an owner did. That it fails with the first failure, and the order of the calls, are only tested.
 - **Routing.** With no grab, an event goes to the frontmost panel at its position, or to nobody if that's off the screen. While a panel holds the grab, every event goes to it. Either way, the position is measured from that panel's corner.
 - **Grabs.** Only `grab` starts one, and no other panel can take or release it. It ends when its holder releases it, or when the holder or a panel that it's nested in is closed, and no other call ends it.
 - **Regions.** Adding, removing, intersecting and shifting give exactly the right pixels, in sorted bands, with like bands merged.
@@ -101,9 +102,9 @@ The claims are in panes.stet, in the terms of scene.stet. proved.stet has a few 
 - They don't rule out a panic, and say nothing about time, memory or the counts in `traffic`.
 
 **Tested,** after each step of generated runs, against a plain version that stores every panel's picture and redraws them from back to front (tests/):
-- After a repaint, the screen matches the full redraw. That's also tested on the demo at its full size.
+- After a repaint, the screen matches the full redraw, but for the damage of owners that failed. The demo, where none fails, is tested that way at its full size too.
 - Visible areas, routing, what owners are asked for and what's copied all match, and an owner that draws outside its visible area changes nothing there.
-- The runs include screens that are several blocks wide, boards of up to 1,200 lamps, and repaints that fail partway.
+- The runs include screens that are several blocks wide, boards of up to 1,200 lamps, and repaints in which any of the owners fail.
 
 Shapes and text are tested against small pictures, and against plain versions that decide one pixel at a time. That includes runs of calls whose numbers are at the ends of their ranges, with a background for each panel. Regions are tested against sets of pixels too, and `Region.area` is only tested. test/crowds.stet checks, on five crowded screens, that no call takes over 8 times as long as a redraw.
 

@@ -435,8 +435,8 @@ pub fn Screen.scroll(edit self, panel: Panel, area: Rect, dx: Coordinate, dy: Co
 }
 
 // Brings the framebuffer up to date. For each panel that has damage, it fills the damage with the
-// panel's background and calls `draw` once. If `draw` fails, it stops there. That panel and those
-// that were left keep their damage for the next repaint.
+// panel's background and calls `draw` once. If `draw` fails, that panel keeps all of its damage for
+// the next repaint, and the rest are still drawn. The repaint then fails with the first failure.
 pub fn Screen.repaint<Content: Owned, E>(edit self, draw: fn(Content, edit Canvas) fails E)
     fails E {
   // No pixel changes unless its panel lacks it.
@@ -465,24 +465,55 @@ pub fn Screen.repaint<Content: Owned, E>(edit self, draw: fn(Content, edit Canva
   claim fails == Screen.redraw failed _
 
   proof scene.desktop_is_under_all(@scene())
+  var first_failure: E? = none
   for turn in 0..@stack.turns() {
-    invariant @stack.has_repaired(turn, old @stack) and @grabber == old @grabber
+    invariant @stack.keeps_turns(old @stack) and @grabber == old @grabber
+    invariant (first_failure is not none) == Screen.redraw failed _
+    invariant first_failure is not none
+      or every slot: Slot { Screen.redraw(slot: slot) never failed }
+    invariant first_failure is not none or every slot: Int {
+      every p: Point {
+        not @stack.is_damaged(slot, p) or @stack.turn_of(slot) >= turn
+      }
+    }
+
     invariant every p: Point {
       @framebuffer.color(p) == (old @framebuffer).color(p)
         or (old @stack).is_damaged((old self).scene().owner(p), p)
     }
 
     invariant every slot: Slot {
+      (old @stack).turn_of(slot) < turn or Screen.redraw(slot: slot) never called
+    }
+
+    invariant every slot: Slot {
       every p: Point {
-        @stack.is_damaged(slot, p)
-          or not (old @stack).is_damaged(slot, p)
-          or Screen.redraw(slot: slot) returned _
+        if (old @stack).is_damaged(slot, p) and (old @stack).turn_of(slot) < turn {
+          Screen.redraw(slot: slot) called
+            and @stack.is_damaged(slot, p) == Screen.redraw(slot: slot) failed _
+        } else {
+          @stack.is_damaged(slot, p) == (old @stack).is_damaged(slot, p)
+        }
       }
     }
 
-    if @stack.waiting(turn) is some(slot) { @redraw(slot, draw) }
+    slot = @stack.waiting(turn) else continue
+    @redraw(slot, draw) catch problem {
+      if first_failure is none { first_failure = problem }
+    }
   }
 
+  // A pixel that was good still is, and has its color. Saying so makes the proof much quicker.
+  prove @scene() == (old self).scene() and every slot: Slot {
+    every p: Point {
+      if (old @stack).is_good(slot, p) {
+        @stack.is_good(slot, p) and @framebuffer.color(p) == (old @framebuffer).color(p)
+      }
+    }
+  }
+
+  // Every panel keeps its turn until a repaint succeeds.
+  if take first_failure is some(problem) { fail problem }
   @stack.end_turns()
 }
 

@@ -91,7 +91,7 @@ internal spec fn Stack.keeps_good(self, before: Stack) -> Bool {
   }
 }
 
-internal spec fn Stack.is_damaged(self, slot: Slot, p: Point) -> Bool { @backlog.has(slot, p) }
+internal spec fn Stack.is_damaged(self, slot: Int, p: Point) -> Bool { @backlog.has(slot, p) }
 
 internal spec fn Stack.slot_count(self) -> Int { @nodes.size }
 
@@ -659,27 +659,22 @@ internal fn Stack.scroll(edit self, slot: Slot, area: Rect, dx: Int, dy: Int) ->
 // How many panels have a turn in the next repaint.
 internal fn Stack.turns(self) -> Size { @backlog.size }
 
-// The first few turns have had their damage dropped, and nothing else has changed.
-internal spec fn Stack.has_repaired(self, turns: Int, before: Stack) -> Bool {
+internal spec fn Stack.turn_of(self, slot: Int) -> Int { @backlog.turn_of(slot) }
+
+// Nothing has changed but the damage, and each panel has the turn that it had.
+internal spec fn Stack.keeps_turns(self, before: Stack) -> Bool {
   identical(self, Stack { ..before, backlog: @backlog })
     and @backlog.size == before.backlog.size
-    and every slot: Int {
-      @backlog.turn_of(slot) == before.backlog.turn_of(slot) and every p: Point {
-        @backlog.has(slot, p)
-          == (before.backlog.has(slot, p) and before.backlog.turn_of(slot) >= turns)
-      }
-    }
+    and every slot: Int { @backlog.turn_of(slot) == before.backlog.turn_of(slot) }
 }
 
-// The same, for one panel that has had its turn.
+// One panel has had its turn. Its damage has been dropped if it's done, and no other has changed.
 internal spec fn Stack.has_repaired_one(self, slot: Slot, is_done: Bool, before: Stack) -> Bool {
-  identical(self, Stack { ..before, backlog: @backlog })
-    and @backlog.size == before.backlog.size
-    and every other: Int {
-      @backlog.turn_of(other) == before.backlog.turn_of(other) and every p: Point {
-        @backlog.has(other, p) == (before.backlog.has(other, p) and not (is_done and other == slot))
-      }
+  @keeps_turns(before) and every other: Int {
+    every p: Point {
+      @backlog.has(other, p) == (before.backlog.has(other, p) and not (is_done and other == slot))
     }
+  }
 }
 
 // Returns the panel whose turn it is, if it still has any damage.
