@@ -120,6 +120,46 @@ test "a frame is refused unless it fits in 32 bits" {
   expect picture(edit screen) == ["330"]
 }
 
+// Returns a screen that has three panels side by side and no damage, and the middle panel.
+fn three_panels() -> (Screen<Int>, Panel) {
+  var screen = Screen(60, 20, 0)
+  _ = picture(edit screen)
+  panels = List.filled_by(3, at => screen.open(screen.desktop, Rect(at * 20, 0, 10, 10), at + 1))
+  _ = picture(edit screen)
+  (screen, panels[1])
+}
+
+test "a move or a resize that's out of range is refused, and changes nothing" {
+  (before, panel) = three_panels()
+  var screen = copy before
+  (limit, largest, smallest) = (1 << 31, Int.max_value(), Int.min_value())
+  if each(true, false) {
+    (width, height) = each((-1, 10), (10, limit), (largest, smallest))
+    expect screen.resize(panel, width, height) fails :bad_frame
+  } else {
+    (x, y) = each((limit, 0), (0, -limit - 1), (largest, smallest))
+    expect screen.move(panel, x, y) fails :bad_frame
+  }
+
+  expect screen.frame(panel) == Rect(20, 0, 10, 10)
+  expect screen.pixels() == before.pixels() and screen.traffic() == before.traffic()
+  expect requests(edit screen).is_empty()
+  screen.move(panel, limit - 1, -limit)
+  screen.resize(panel, 0, limit - 1)
+  expect screen.frame(panel) == Rect(limit - 1, -limit, 0, limit - 1)
+}
+
+test "a closed panel or the desktop is refused as such, even with a bad frame" {
+  (before, closed) = three_panels()
+  var screen = before
+  screen.close(closed)
+  (width, x) = each((-1, 1 << 31), (Int.max_value(), Int.max_value()))
+  expect screen.resize(closed, width, 10) fails :closed
+  expect screen.move(closed, x, 0) fails :closed
+  expect screen.resize(screen.desktop, width, 10) fails :is_desktop
+  expect screen.move(screen.desktop, x, 0) fails :is_desktop
+}
+
 test "a move copies the panel and its children, and only the strip behind them is redrawn" {
   var screen = Screen(6, 3, 0)
   panel = screen.open(screen.desktop, Rect(0, 0, 3, 2), 1)
