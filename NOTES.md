@@ -2,7 +2,6 @@
 
 ## Open questions
 - Should a screen refuse another screen's `Panel`? Here it may take it for one of its own, and close or move the wrong panel. To tell them apart, `Screen.new` would need a number from its caller, or a grant of random numbers.
-- Should `resize` and `move` refuse a number that's out of range, as `set_frame` and `open` do? Here their parameters have ranged types, so dragging a grip to a negative width panics unless the program checks first. They could take any Int, and fail with `:bad_frame`.
 - May a panel take a grab that another holds? The spec says that a grab lasts "until it is released or its panel goes away", so the second grab is refused.
 - Does a grab end when its panel is wholly covered, or moved off the screen? Here only closing counts as going away, so it doesn't.
 - Does keeping each panel's visible area mean updating it after every change? Here each panel keeps one in bands, but it's only brought up to date when it's used, which is much faster. No call can see one that's out of date.
@@ -16,9 +15,9 @@
 6. An owner is asked to redraw only what was uncovered or changed. Pixels that merely moved are copied.
 7. Closing a panel closes just it and what's nested in it, and a closed panel stays closed.
 8. Failed drawing is never forgotten. For as long as those pixels are in sight, each repaint asks for them, until their owner succeeds.
+9. No position or size that's given to `move` or `resize` crashes the program, and a call that's refused changes nothing.
 
 ## Other rules
-- A call that's refused changes nothing.
 - The desktop can be drawn on, scrolled and grabbed, but not moved, resized, stacked or closed.
 - A panel keeps its parent for life, and is stacked only among that parent's children.
 - A panel's position and size each fit in a signed 32-bit number. It may be empty, or lie off the screen.

@@ -57,6 +57,24 @@ That prints `pump on, 9600 pixels copied`.
 - A resize redraws the whole panel, unless you pass `:keep_corner(border)` to keep what's already there.
 - The font has capitals, digits and some punctuation. Use `image` or `shade` for anything else.
 
+### Numbers that are out of range
+
+A panel's position is a `Coordinate`, from -2^31 to 2^31 - 1, and its size is a `Length`, from 0 to 2^31 - 1. `open`, `set_frame`, `move` and `resize` refuse any other with `:bad_frame`. `move` and `resize` take any Int, and answer as `set_frame` does, so `:closed` and `:is_desktop` come first.
+
+These can still panic:
+
+| Call | Panics unless |
+|-|-|
+| `Screen.new` | its width and height are `Length`s, and its pixels fit in memory |
+| `scroll` | its distances are `Coordinate`s |
+| Making a `:keep_corner(border)`, for `resize` or `set_frame` | the border is a `Length` |
+| Making a `PointerEvent` | its x and y are `Coordinate`s |
+| `outline`, `line`, `disc` | the thickness or radius is a `Length`, and the ends or the center are `Coordinate`s |
+| `text`, `text_area` | the scale is a `Length` of at least 1, and the text's far edges fit in an Int |
+| `image` | it's given just as many pixels as its area has |
+| `Rect(x, y, width, height)` | its far edges fit in an Int |
+| A `Rect`'s `width`, `height`, `area`, `shifted` and `inset`, and a `Region`'s `area` and `shift` | the answer fits in an Int |
+
 ## The demo
 
 demo/ is an engine room of a hundred windows, with dials, pump switches, scrolling trends and alarms, and two alarm boards of 200 lamps each. demo/console.stet shows how to build title bars, dragging and resizing from these calls.
@@ -84,7 +102,7 @@ That plays the demo's watch for 100,000 steps. It took 2.7 seconds on one core o
 **Proved,** for any size of screen, any number of panels and any series of calls that return:
 - **Panels.** Each call opens, closes, moves or stacks just the panels that it should, and leaves the rest as they were. A child is in front of its parent, and is cut off at its edge. A closed panel stays closed, even once its slot is used again.
 - **Contents.** A panel keeps the content that it was opened with, until that's edited through `content`.
-- **Refusals.** A call that opens, closes, moves, resizes, stacks, invalidates or scrolls is refused just when it should be, and then changes nothing. Which `Problem` it fails with is only tested.
+- **Refusals.** A call that opens, closes, moves, resizes, stacks, invalidates or scrolls is refused just when it should be, and then changes nothing. Which `Problem` it fails with is proved for `move`, `resize` and `set_frame`, and is only tested for the rest.
 - **Visible areas.** A panel's is exactly the pixels where it's the frontmost. So they never overlap, and every pixel of the screen is in one.
 - **Clipping.** An owner's drawing changes no pixel outside its damage, and that's always inside its visible area.
 - **Pictures.** A pixel of a panel's picture keeps its color for as long as it stays in sight, wherever it's moved or scrolled to. It's damaged if and only if it has come into sight, or was invalidated, scrolled in or spoiled by a resize, and its owner hasn't succeeded in repainting it since.
@@ -99,15 +117,15 @@ The claims are in panes.stet, in the terms of scene.stet. proved.stet has a few 
 **Where the proofs stop:**
 - They don't say what colors are drawn in the damage. So "the screen matches a full redraw" is proved only up to there. That the damage is first filled with the panel's own background, and that each shape has the right pixels, is only tested. It's up to the owner to draw the same picture each time, and to say when that changes.
 - `Screen` is generic, and is proved with `Int` for its content. `repaint` is proved for an owner that makes any list of drawing calls and may fail, and for the demo's and the benchmark's owners. Every method of `Canvas` has to prove the rule on clipping.
-- They don't rule out a panic, and say nothing about time, memory or the counts in `traffic`.
+- They rule out a panic only in the code that checks a frame's numbers. They say nothing about time, memory or the counts in `traffic`.
 
 **Tested,** after each step of generated runs, against a plain version that stores every panel's picture and redraws them from back to front (tests/):
 - After a repaint, the screen matches the full redraw, but for the damage of owners that failed. The demo, where none fails, is tested that way at its full size too.
 - Visible areas, routing, what owners are asked for and what's copied all match, and an owner that draws outside its visible area changes nothing there.
 - The runs include screens that are several blocks wide, boards of up to 1,200 lamps, and repaints in which any of the owners fail.
 
-Shapes and text are tested against small pictures, and against plain versions that decide one pixel at a time. That includes runs of calls whose numbers are at the ends of their ranges, with a background for each panel. Regions are tested against sets of pixels too, and `Region.area` is only tested. test/crowds.stet checks, on five crowded screens, that no call takes over 8 times as long as a redraw.
+Shapes and text are tested against small pictures, and against plain versions that decide one pixel at a time. That includes runs of calls whose numbers are at the ends of their ranges, with a background for each panel. `move` and `resize` are tested against `set_frame` with numbers from the whole of Int. Regions are tested against sets of pixels too, and `Region.area` is only tested. test/crowds.stet checks, on five crowded screens, that no call takes over 8 times as long as a redraw.
 
 **Checked by the compiler:** an owner can't reach the framebuffer, widen its clipping, keep its canvas or trade it for another. The proof of clipping relies on that, and test/misuse.sh tries each.
 
-**Checked at run time:** indexes, arithmetic and the ranges of `Coordinate` and `Length`. So a mistake such as an `image` of the wrong size, or a `resize` to a negative width, panics.
+**Checked at run time:** indexes, arithmetic and the ranges of `Coordinate` and `Length`. So the mistakes under "Numbers that are out of range", such as an `image` of the wrong size, panic.

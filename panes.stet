@@ -240,11 +240,13 @@ pub fn Screen.close(edit self, panel: Panel) fails Problem {
 }
 
 // Moves a panel, with all that's nested in it, to a position in its parent. Its pixels are copied
-// at once, so its owner only has to draw those that weren't showing before.
-pub fn Screen.move(edit self, panel: Panel, x: Coordinate, y: Coordinate) fails Problem {
+// at once, so its owner only has to draw those that weren't showing before. It's refused as
+// `set_frame` would be.
+pub fn Screen.move(edit self, panel: Panel, x: Int, y: Int) fails Problem {
   claim terminates
   claim if fails { identical(self, old self) }
-  claim succeeds == (old self).is_movable(panel)
+  claim succeeds == ((old self).is_movable(panel) and is_coordinate(x) and is_coordinate(y))
+  claim if fails problem { problem == (old self).frame_problem(panel) }
   claim if succeeds {
     any frame: Rect {
       frame.left == x
@@ -254,21 +256,24 @@ pub fn Screen.move(edit self, panel: Panel, x: Coordinate, y: Coordinate) fails 
     }
   }
 
+  _ = @parent_of(panel)
   frame = @frame(panel)
-  @set_frame(panel, Rect(x, y, frame.width(), frame.height()))
+  @set_frame(panel, checked_rect(x, y, frame.width(), frame.height()))
 }
 
-// Resizes a panel, and leaves its top left corner and its children where they are.
+// Resizes a panel, and leaves its top left corner and its children where they are. It's refused as
+// `set_frame` would be.
 pub fn Screen.resize(
   edit self,
   panel: Panel,
-  width: Length,
-  height: Length,
+  width: Int,
+  height: Int,
   resizing: Resizing = :redraw_all,
 ) fails Problem {
   claim terminates
   claim if fails { identical(self, old self) }
-  claim succeeds == (old self).is_movable(panel)
+  claim succeeds == ((old self).is_movable(panel) and is_length(width) and is_length(height))
+  claim if fails problem { problem == (old self).frame_problem(panel) }
   claim if succeeds {
     any frame: Rect {
       frame.right - frame.left == width
@@ -279,8 +284,9 @@ pub fn Screen.resize(
     }
   }
 
+  _ = @parent_of(panel)
   frame = @frame(panel)
-  @set_frame(panel, Rect(frame.left, frame.top, width, height), resizing)
+  @set_frame(panel, checked_rect(frame.left, frame.top, width, height), resizing)
 }
 
 // Moves and resizes a panel in one step.
@@ -288,6 +294,7 @@ pub fn Screen.set_frame(edit self, panel: Panel, frame: Rect, resizing: Resizing
     fails Problem {
   claim terminates
   claim succeeds == ((old self).is_movable(panel) and is_frame(frame))
+  claim if fails problem { problem == (old self).frame_problem(panel) }
   claim if fails { identical(self, old self) }
   claim if succeeds { @has_set_frame(panel, frame, resizing, old self) }
 
@@ -639,6 +646,11 @@ spec fn Screen.is_topmost(self, panel: Panel?, p: Point) -> Bool {
 
 spec fn Screen.is_movable(self, panel: Panel) -> Bool { @is_open(panel) and panel != @desktop }
 
+// What a call that sets a panel's frame fails with, if it's refused.
+spec fn Screen.frame_problem(self, panel: Panel) -> Problem {
+  if not @is_open(panel) { :closed } else if panel == @desktop { :is_desktop } else { :bad_frame }
+}
+
 spec fn Screen.has_set_frame(
   self,
   panel: Panel,
@@ -663,6 +675,10 @@ spec fn is_same_size(a: Rect, b: Rect) -> Bool {
 
 spec fn is_frame(frame: Rect) -> Bool { scene.fits(frame, 0, 0) }
 
+spec fn is_coordinate(number: Int) -> Bool { -(1 << 31) <= number < 1 << 31 }
+
+spec fn is_length(number: Int) -> Bool { 0 <= number < 1 << 31 }
+
 fn Screen.check_open(self, panel: Panel) fails Problem {
   if not @is_open(panel) { fail :closed }
 }
@@ -672,7 +688,18 @@ fn Screen.parent_of(self, panel: Panel) -> Slot fails Problem {
   @stack.parent(panel.slot) else fail :is_desktop
 }
 
+// Does what `Rect.new` does, but refuses a frame whose far edge would overflow.
+fn checked_rect(x: Int, y: Int, width: Int, height: Int) -> Rect fails Problem {
+  claim never panics
+
+  right = x.checked_add(width) else fail :bad_frame
+  bottom = y.checked_add(height) else fail :bad_frame
+  Rect { left: x, top: y, right, bottom }
+}
+
 fn check_frame(frame: Rect) fails Problem {
+  claim never panics
+
   if not (is_span(frame.left, frame.right) and is_span(frame.top, frame.bottom)) { fail :bad_frame }
 }
 
