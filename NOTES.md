@@ -1,11 +1,5 @@
 # Notes
 
-## Open questions
-- Should a screen refuse another screen's `Panel`? Here it may take it for one of its own, and close or move the wrong panel. To tell them apart, `Screen.new` would need a number from its caller, or a grant of random numbers.
-- May a panel take a grab that another holds? The spec says that a grab lasts "until it is released or its panel goes away", so the second grab is refused.
-- Does a grab end when its panel is wholly covered, or moved off the screen? Here only closing counts as going away, so it doesn't.
-- Does keeping each panel's visible area mean updating it after every change? Here each panel keeps one in bands, but it's only brought up to date when it's used, which is much faster. No call can see one that's out of date.
-
 ## Rules that must always hold
 1. After any repaint, even one that fails, the screen looks just as if every panel had been redrawn from back to front, everywhere but in the damage of the panels whose owners failed in it.
 2. Visible areas never overlap. Each pixel belongs to the topmost panel over it.
@@ -25,4 +19,7 @@
 - A press doesn't grab the pointer or raise a panel by itself. That's up to the program.
 - Without a grab, an event that's off the screen goes to nobody.
 - Scrolling a panel doesn't move its children.
-- A `Panel` means something only to the screen that opened it.
+- A `Panel` means something only to the screen that opened it. A console has one screen, so a screen needn't recognize another's.
+- A grab is refused while another panel holds one.
+- A grab doesn't end when its panel is covered or moved off the screen.
+- A visible area may be brought up to date late, so long as no call sees a stale one.

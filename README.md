@@ -51,6 +51,7 @@ That prints `pump on, 9600 pixels copied`.
 | Skip drawing that isn't needed | the canvas's `needs` and `damage` |
 
 - Panels nest. A child is cut off at its parent's edge, and is moved, stacked and closed with it.
+- Give a `Panel` only to the screen that opened it. Another screen may take it for one of its own, and act on the wrong panel.
 - Panels are opaque. Damage is filled with the panel's background before its owner draws.
 - An owner's picture has to depend only on its content and its size. When the content changes, say where with `invalidate` or `scroll`.
 - If your `draw` fails for a panel, the repaint still calls the owner of every other damaged panel, once each. It then fails with the first failure, and drops the others. What a failed owner drew stays on the screen, but its panel keeps all of its damage, and is asked again at the next repaint.
