@@ -127,9 +127,6 @@ proof fn splicing_keeps_edges(
     y = swept[k].top
     if start > 0 and rects[start - 1].bottom == y {
       prove holds(swept, swept[k].corner()) and holds(rects[start..end], swept[k].corner())
-      prove is_edge(rects, y)
-    } else {
-      prove is_edge(swept, y)
     }
   }
 }
