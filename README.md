@@ -43,7 +43,7 @@ That prints `pump on, 9600 pixels copied`.
 |-|-|
 | Open and close panels | `open`, `close`, `is_open` |
 | Place them | `move`, `resize`, `set_frame`, `frame`, `visible` |
-| Stack them | `raise`, `lower`, `place_above` |
+| Stack them | `raise`, `lower`, `place_above`, `children` |
 | Change what one shows | `content`, and then `invalidate` or `scroll` |
 | Bring the screen up to date, and read it | `repaint`, `pixels`, `pixel`, `traffic` |
 | Route the pointer | `route`, `panel_at`, `grab`, `release_grab`, `grabber` |

@@ -373,6 +373,27 @@ pub fn Screen.frame(self, panel: Panel) -> Rect fails Problem {
   @stack.frame(panel.slot)
 }
 
+// Returns the panels that were opened directly inside this one, from back to front.
+pub fn Screen.children(self, panel: Panel) -> List<Panel> fails Problem {
+  claim terminates
+  claim succeeds == @is_open(panel)
+  claim if fails problem { problem == :closed }
+  claim if succeeds {
+    every child: Panel {
+      result.has(child) == (@is_open(child) and @scene().is_child(child.slot, panel.slot))
+    }
+  }
+
+  claim if succeeds {
+    every j in 0..result.size {
+      every i in 0..j { @scene().is_behind(result[i].slot, result[j].slot) }
+    }
+  }
+
+  @check_open(panel)
+  @stack.children(panel.slot)
+}
+
 pub fn Screen.is_open(self, panel: Panel) -> Bool { @stack.has(panel) }
 
 // Returns the content itself, to read or edit. After an edit that changes how the panel looks, call

@@ -49,6 +49,10 @@ internal spec fn Scene.is_within(self, slot: Slot, outer: Slot) -> Bool {
   @is_open(slot) and @at(slot).lineage.has(outer)
 }
 
+internal spec fn Scene.is_child(self, slot: Slot, parent: Slot) -> Bool {
+  @is_open(slot) and slot != 0 and @at(slot).parent == parent
+}
+
 internal spec fn Scene.is_behind(self, a: Slot, b: Slot) -> Bool {
   @at(a).position < @at(b).position
 }

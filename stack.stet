@@ -128,6 +128,38 @@ internal fn Stack.parent(self, slot: Slot) -> Slot? {
 
 internal fn Stack.bounds(self, slot: Slot) -> Rect { @nodes[slot].bounds }
 
+// Returns a panel's children, from back to front.
+internal fn Stack.children(self, parent: Slot) -> List<Panel> {
+  proved require @is_arranged() and @scene().is_open(parent)
+  claim @are_children(result, parent, @layers.count())
+
+  family = @family(parent)
+  var children = List<Panel>(), next = family.start + 1
+  while next < family.end {
+    invariant @scene().is_gap(next, parent) and @are_children(children, parent, next)
+    decreases family.end - next
+
+    child = @layers.slot(next)
+    children.push(@panel(child))
+    next = @family(child).end
+  }
+
+  children
+}
+
+// Whether these are the children whose positions are less than `end`, from back to front.
+internal spec fn Stack.are_children(self, panels: [Panel], parent: Slot, end: Int) -> Bool {
+  (every panel: Panel {
+    panels.has(panel)
+      == (@has(panel)
+        and @scene().is_child(panel.slot, parent)
+        and @scene().at(panel.slot).position < end)
+  })
+    and every j in 0..panels.size {
+      every i in 0..j { @scene().is_behind(panels[i].slot, panels[j].slot) }
+    }
+}
+
 // Returns the topmost panel at a position, or none if that's off the screen.
 internal fn Stack.panel_at(self, x: Int, y: Int) -> Panel? {
   proved require @is_valid()

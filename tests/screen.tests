@@ -151,9 +151,21 @@ fn Trial.take_step(edit self, step: Step, stretch: Int = 1) {
   }
 
   spots = @desk.redraw()
+  @check_stacking()
   @check_visible_areas(spots)
   @check_copies(spots)
   @check_routing(spots)
+}
+
+fn Trial.check_stacking(self) {
+  for number, sheet in @desk.sheets {
+    panel = @panels[number]
+    if sheet.is_open {
+      expect @screen.children(panel) == sheet.children.map(child => @panels[child])
+    } else {
+      expect @screen.children(panel) fails :closed
+    }
+  }
 }
 
 // Tries the pointer on each pixel, and just off each edge.
