@@ -37,7 +37,14 @@ pub fn text_area(x: Int, y: Int, text: Str, scale: Scale = 1) -> Rect {
 }
 
 // Why a call was refused. A call that's refused changes nothing.
-pub type Problem = closed | is_desktop | bad_frame | not_sibling | grab_held | grab_not_held
+pub type Problem =
+  | closed
+  | is_desktop
+  | bad_frame
+  | not_sibling
+  | grab_held
+  | grab_not_held
+  | other_level
 
 Problem is Shown {
   fn text(self) -> Text {
@@ -49,6 +56,7 @@ Problem is Shown {
       :not_sibling => "a panel can only be stacked on another that has the same parent"
       :grab_held => "another panel holds the grab"
       :grab_not_held => "the panel doesn't hold the grab"
+      :other_level => "a panel can only be stacked on another that has the same level"
     }
   }
 }
@@ -72,7 +80,7 @@ pub type Screen<Content: Owned> {
     if @scene().is_open(slot) { @scene().has_fitting_frame(slot) }
   }
   claim @contents.size == @stack.slot_count()
-  claim @desktop.slot == 0 and @stack.has(@desktop)
+  claim @desktop.slot == 0 and @stack.has(@desktop) and @scene().at(0).level == 0
   // A grab never outlives its panel.
   claim if @grabber is some(holder) { @stack.has(holder) }
   // Only `open` and `close` change which panels are open, and a closed one stays closed.
@@ -179,20 +187,22 @@ pub fn Screen.new(
   }
 }
 
-// Opens a panel inside `parent`, in front of its other children. The frame is measured from the
-// parent's corner, and whatever sticks out of the parent is cut off.
+// Opens a panel inside `parent`, at the front of its level. Among one parent's children, a higher
+// level is always in front of a lower. The frame is measured from the parent's corner, and whatever
+// sticks out of the parent is cut off.
 pub fn Screen.open(
   edit self,
   parent: Panel,
   frame: Rect,
   take content: Content,
   background: Color = 0,
+  level: Int = 0,
 ) -> Panel fails Problem {
   claim terminates
   claim succeeds == ((old self).is_open(parent) and is_frame(frame))
   claim if fails { identical(self, old self) }
   claim if succeeds {
-    @scene().has_opened(result.slot, parent.slot, frame, (old self).scene())
+    @scene().has_opened(result.slot, parent.slot, frame, level, (old self).scene())
       and @has_content(result.slot, content)
   }
 
@@ -204,7 +214,7 @@ pub fn Screen.open(
 
   @check_open(parent)
   check_frame(frame)
-  slot = @stack.open(parent.slot, frame, background)
+  slot = @stack.open(parent.slot, frame, background, level)
   if slot < @contents.size { @contents[slot] = content } else { @contents.push(content) }
   @stack.panel(slot)
 }
@@ -325,42 +335,42 @@ pub fn Screen.set_frame(edit self, panel: Panel, frame: Rect, resizing: Resizing
   }
 }
 
-// Puts a panel in front of its parent's other children.
+// Puts a panel at the front of its level.
 pub fn Screen.raise(edit self, panel: Panel) fails Problem {
   claim terminates
   claim succeeds == (old self).is_movable(panel)
   claim if fails { identical(self, old self) }
   claim if succeeds {
-    @scene().has_put_after(panel.slot, @scene().at(panel.slot).parent, (old self).scene())
+    @scene().has_put_above(panel.slot, (old self).level_of(panel), (old self).scene())
   }
 
-  @stack.place_after(panel.slot, @parent_of(panel))
+  @stack.place_last(panel.slot, @parent_of(panel))
 }
 
-// Puts a panel behind its parent's other children.
+// Puts a panel at the back of its level.
 pub fn Screen.lower(edit self, panel: Panel) fails Problem {
   claim terminates
   claim succeeds == (old self).is_movable(panel)
   claim if fails { identical(self, old self) }
-  claim if succeeds { @scene().has_put_first(panel.slot, (old self).scene()) }
+  claim if succeeds {
+    @scene().has_put_above(panel.slot, (old self).level_of(panel) - 1, (old self).scene())
+  }
 
   @stack.place_first(panel.slot, @parent_of(panel))
 }
 
-// Puts a panel directly in front of another that has the same parent.
+// Puts a panel directly in front of another that has the same parent and the same level.
 pub fn Screen.place_above(edit self, panel: Panel, sibling: Panel) fails Problem {
   claim terminates
-  claim succeeds
-    == (@is_movable(panel)
-      and @is_movable(sibling)
-      and panel != sibling
-      and @scene().at(panel.slot).parent == @scene().at(sibling.slot).parent)
+  claim succeeds == (@are_siblings(panel, sibling) and @level_of(panel) == @level_of(sibling))
+  claim if fails problem { (problem == :other_level) == @are_siblings(panel, sibling) }
   claim if fails { identical(self, old self) }
   claim if succeeds {
     @scene().has_put_after(panel.slot, sibling.slot, (old self).scene())
   }
 
   if @parent_of(panel) != @parent_of(sibling) or panel == sibling { fail :not_sibling }
+  if @stack.level(panel.slot) != @stack.level(sibling.slot) { fail :other_level }
   @stack.place_after(panel.slot, sibling.slot)
 }
 
@@ -371,6 +381,15 @@ pub fn Screen.frame(self, panel: Panel) -> Rect fails Problem {
 
   @check_open(panel)
   @stack.frame(panel.slot)
+}
+
+pub fn Screen.level(self, panel: Panel) -> Int fails Problem {
+  claim succeeds == @is_open(panel)
+  claim if fails problem { problem == :closed }
+  claim if succeeds { result == @level_of(panel) }
+
+  @check_open(panel)
+  @stack.level(panel.slot)
 }
 
 // Returns the panels that were opened directly inside this one, from back to front.
@@ -666,6 +685,15 @@ spec fn Screen.is_topmost(self, panel: Panel?, p: Point) -> Bool {
 }
 
 spec fn Screen.is_movable(self, panel: Panel) -> Bool { @is_open(panel) and panel != @desktop }
+
+spec fn Screen.are_siblings(self, a: Panel, b: Panel) -> Bool {
+  @is_movable(a)
+    and @is_movable(b)
+    and a != b
+    and @scene().at(a.slot).parent == @scene().at(b.slot).parent
+}
+
+spec fn Screen.level_of(self, panel: Panel) -> Int { @scene().at(panel.slot).level }
 
 // What a call that sets a panel's frame fails with, if it's refused.
 spec fn Screen.frame_problem(self, panel: Panel) -> Problem {

@@ -3,7 +3,6 @@
 import ./panes {
   Canvas, Color, Coordinate, Length, Panel, Point, PointerEvent, Rect, Scale, Screen,
 }
-import ./stack { Slot }
 
 // These laws use only the public calls, so they'd still catch a slip in the terms that the other
 // claims share.
@@ -28,22 +27,28 @@ pub fn a_pixel_is_visible_in_the_panel_at_it(screen: Screen<Int>, x: Int, y: Int
   screen.bounds().contains(x, y) and screen.visible(panel).contains(x, y)
 }
 
-pub fn a_new_panel_is_on_top(edit screen: Screen<Int>, frame: Rect, event: PointerEvent) -> Bool {
+// Only a sibling of a higher level keeps the pointer from a new panel.
+pub fn a_new_panel_is_on_top(
+  edit screen: Screen<Int>,
+  frame: Rect,
+  level: Int,
+  event: PointerEvent,
+) -> Bool {
   claim if succeeds { result }
 
-  panel = screen.open(screen.desktop, frame, 0)
+  panel = screen.open(screen.desktop, frame, 0, level: level)
   if screen.grabber is not none
       or not frame.intersection(screen.bounds()).contains(event.x, event.y) {
     return true
   }
 
-  prove screen.scene().is_over(panel.slot, 1 << 31, Point { x: event.x, y: event.y })
-  prove every other: Slot {
-    if screen.scene().is_open(other) and other != panel.slot {
-      screen.scene().is_behind(other, panel.slot)
+  for sibling in screen.children(screen.desktop) {
+    if screen.level(sibling) > level and screen.frame(sibling).contains(event.x, event.y) {
+      return true
     }
   }
 
+  prove screen.scene().is_over(panel.slot, 1 << 31, Point { x: event.x, y: event.y })
   screen.route(event) is some(delivery)
     and delivery.panel == panel
     and delivery.x == event.x - frame.left

@@ -13,6 +13,7 @@ internal spec data Seat {
   // The panel, and all that it's nested in.
   lineage: List<Slot>,
   depth: Int,
+  level: Int,
   // Of two panels, the one with the greater position is in front.
   position: i32,
   // The whole panel, and the part of it that's inside its ancestors, in the screen's positions.
@@ -26,6 +27,7 @@ internal spec fn vacant() -> Seat {
     parent: 0,
     lineage: [],
     depth: 0,
+    level: 0,
     position: 0,
     bounds: rect.nowhere,
     clip: rect.nowhere,
@@ -90,7 +92,7 @@ internal spec fn Scene.screen_position(self, slot: Slot, p: Point) -> Point {
 internal spec fn Scene.is_valid(self) -> Bool {
   opaque
 
-  @is_tree() and @is_stacked() and @is_clipped()
+  @is_tree() and @is_stacked() and @is_leveled() and @is_clipped()
 }
 
 // Every panel is nested in its parent, and so on up to the desktop.
@@ -146,6 +148,21 @@ internal spec fn Scene.has_no_ties(self) -> Bool {
   }
 }
 
+// Among one parent's children, a higher level is in front of a lower.
+internal spec fn Scene.is_leveled(self) -> Bool {
+  opaque
+
+  every a: Slot {
+    every b: Slot {
+      if @is_child(a, @at(b).parent)
+          and @is_child(b, @at(a).parent)
+          and @at(a).level < @at(b).level {
+        @is_behind(a, b)
+      }
+    }
+  }
+}
+
 // A panel is cut off at its parent's edge, and the desktop is at the origin.
 internal spec fn Scene.is_clipped(self) -> Bool {
   @at(0).bounds.left == 0
@@ -178,12 +195,22 @@ internal spec fn Scene.is_up_to(self, slot: Slot, outer: Slot) -> Bool {
   @is_behind(slot, outer) or @is_within(slot, outer)
 }
 
-// A new panel is just in front of its parent's family.
+// The same, but leaving out the families of `parent`'s children that are above a level.
+internal spec fn Scene.is_up_to_level(self, slot: Slot, parent: Slot, level: Int) -> Bool {
+  opaque
+
+  @is_up_to(slot, parent) and every child: Slot {
+    if @is_child(child, parent) and @is_within(slot, child) { @at(child).level <= level }
+  }
+}
+
+// A new panel is at the front of its level.
 internal spec fn Scene.has_opened(
   self,
   slot: Slot,
   parent: Slot,
   frame: Rect,
+  level: Int,
   before: Scene,
 ) -> Bool {
   not before.is_open(slot)
@@ -192,6 +219,7 @@ internal spec fn Scene.has_opened(
     and @at(slot).parent == parent
     and @at(slot).lineage == before.at(parent).lineage + [slot]
     and @at(slot).depth == before.at(parent).depth + 1
+    and @at(slot).level == level
     and is_shifted(
       @at(slot).bounds,
       frame,
@@ -201,7 +229,9 @@ internal spec fn Scene.has_opened(
     and @is_cut_by_parent(slot)
     and (every other: Slot { other == slot or @keeps(other, before) })
     and (every other: Slot {
-      if before.is_open(other) { @is_behind(other, slot) == before.is_up_to(other, parent) }
+      if before.is_open(other) {
+        @is_behind(other, slot) == before.is_up_to_level(other, parent, level)
+      }
     })
     and every a: Slot {
       every b: Slot { @keeps_order(a, b, before) }
@@ -227,11 +257,11 @@ internal spec fn Scene.has_put_after(self, slot: Slot, behind: Slot, before: Sce
   }
 }
 
-// A family is now just in front of its parent.
-internal spec fn Scene.has_put_first(self, slot: Slot, before: Scene) -> Bool {
+// A family is now in front of its siblings of up to this level, and behind the rest.
+internal spec fn Scene.has_put_above(self, slot: Slot, level: Int, before: Scene) -> Bool {
   @has_only_restacked(slot, before) and every other: Slot {
     if before.is_open(other) and not before.is_within(other, slot) {
-      @is_behind(other, slot) == not before.is_behind(before.at(slot).parent, other)
+      @is_behind(other, slot) == before.is_up_to_level(other, before.at(slot).parent, level)
     }
   }
 }

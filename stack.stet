@@ -48,6 +48,7 @@ data Node {
   is_open: Bool,
   parent: Slot,
   background: Color,
+  level: Int,
   lineage: ProofOnly<List<Slot>>,
   // The whole panel, including what's cut off or covered.
   bounds: Rect,
@@ -69,7 +70,11 @@ internal type Stack {
   changes: Changes = Changes(),
   // These hold nothing of use, and only save allocating.
   spares: (Region, Region) = (Region(), Region()),
+  // The ends of the levels that have ever been used, where a panel's place needs no search.
+  lowest_level: Int = 0,
+  highest_level: Int = 0,
 }
+  claim every node in @nodes { @lowest_level <= node.level <= @highest_level }
 
 internal spec fn Stack.scene(self) -> Scene { scene_of(@layers, @nodes, @positions) }
 
@@ -105,10 +110,10 @@ internal fn Stack.new(screen: Rect, background: Color) -> Stack {
   claim result.is_valid() and result.scene().at(0).bounds == screen
   claim every slot: Slot { result.scene().is_open(slot) == (slot == 0) }
   claim every p: Point { not result.is_good(0, p) }
-  claim result.slot_count() == 1
+  claim result.slot_count() == 1 and result.scene().at(0).level == 0
 
   var stack = Stack {}
-  stack.add_layer(0, 0, screen, screen.intersection(screen), background)
+  stack.add_layer(0, 0, screen, screen.intersection(screen), background, 0)
   stack.backlog.add(0, Region.of(screen))
   stack
 }
@@ -127,6 +132,8 @@ internal fn Stack.parent(self, slot: Slot) -> Slot? {
 }
 
 internal fn Stack.bounds(self, slot: Slot) -> Rect { @nodes[slot].bounds }
+
+internal fn Stack.level(self, slot: Slot) -> Int { @nodes[slot].level }
 
 // Returns a panel's children, from back to front.
 internal fn Stack.children(self, parent: Slot) -> List<Panel> {
@@ -175,18 +182,24 @@ internal fn Stack.panel_at(self, x: Int, y: Int) -> Panel? {
   @panel(@layers.slot(try @layers.last_overlapping(@layers.size(), Rect(x, y, 1, 1))))
 }
 
-// Opens a panel in front of its parent's other children. The frame is in the parent's positions.
-internal fn Stack.open(edit self, parent: Slot, frame: Rect, background: Color) -> Slot {
+// Opens a panel at the front of its level. The frame is in the parent's positions.
+internal fn Stack.open(
+  edit self,
+  parent: Slot,
+  frame: Rect,
+  background: Color,
+  level: Int = 0,
+) -> Slot {
   proved require @is_valid() and @scene().is_open(parent)
-  claim @is_valid() and @scene().has_opened(result, parent, frame, (old self).scene())
+  claim @is_valid() and @scene().has_opened(result, parent, frame, level, (old self).scene())
   claim @has_added(result, old self) and @keeps_good(old self)
 
   corner = @bounds(parent)
   bounds = frame.shifted(corner.left, corner.top)
   clip = bounds.intersection(@layers.clip(@positions[parent]))
-  position = @family(parent).end
-  slot = @add_layer(position, parent, bounds, clip, background)
-  proof scene.opening_is_valid(@scene(), slot, parent, frame, (old self).scene())
+  position = @level_end(parent, level)
+  slot = @add_layer(position, parent, bounds, clip, background, level)
+  proof scene.opening_is_valid(@scene(), slot, parent, frame, level, (old self).scene())
   proof scene.only_one_family_trades(@scene(), slot, 0, (old self).scene())
   proof views_stay_cached(self, slot, old self)
   shown = @shown_by(Family { start: position, end: position + 1 })
@@ -202,6 +215,7 @@ fn Stack.add_layer(
   bounds: Rect,
   clip: Rect,
   background: Color,
+  level: Int,
 ) -> ignorable Slot {
   proved require @is_linked()
   proved require position == 0 or @scene().is_open(parent)
@@ -218,6 +232,7 @@ fn Stack.add_layer(
     parent,
     lineage: (old self).scene().at(parent).lineage + [result],
     depth: if position == 0 { 0 } else { (old self).scene().at(parent).depth + 1 },
+    level,
     position: @positions[result],
     bounds,
     clip,
@@ -235,6 +250,7 @@ fn Stack.add_layer(
   }
 
   spec ancestors = @scene().at(parent).lineage
+  @note_level(level)
   slot = @free_slots.pop() else i32(@nodes.size)
   var node = Node {
     generation: 0,
@@ -242,6 +258,7 @@ fn Stack.add_layer(
     parent,
     lineage: proof_only(ancestors + [slot]),
     background,
+    level,
     bounds,
     visible: Region(),
     changes_seen: @changes.count,
@@ -267,6 +284,11 @@ fn Stack.add_layer(
   prove @positions[slot] == position
   @changes.add(clip)
   slot
+}
+
+inline fn Stack.note_level(edit self, level: Int) {
+  @lowest_level = min(@lowest_level, level)
+  @highest_level = max(@highest_level, level)
 }
 
 // Closes a panel with its family, and returns them all.
@@ -527,12 +549,11 @@ inline fn Stack.shift_member(edit self, position: Int, dx: Int, dy: Int) {
   @backlog.shift(member, dx, dy)
 }
 
-// Puts a panel's family in front of `behind`'s. That's a sibling, or for the very front, the
-// parent.
+// Puts a panel's family in front of that of a sibling of the same level.
 internal fn Stack.place_after(edit self, slot: Slot, behind: Slot) {
   proved require @is_valid() and @scene().is_open(slot) and slot != 0 and @scene().is_open(behind)
-  proved require behind == @scene().at(slot).parent
-    or (behind != 0 and @scene().at(behind).parent == @scene().at(slot).parent)
+  proved require @scene().is_child(behind, @scene().at(slot).parent)
+  proved require @scene().at(behind).level == @scene().at(slot).level
   claim @is_valid()
     and @keeps_panels(old self)
     and @scene().has_put_after(slot, behind, (old self).scene())
@@ -543,16 +564,24 @@ internal fn Stack.place_after(edit self, slot: Slot, behind: Slot) {
   @restack(slot, end)
 }
 
-// Puts a panel's family behind all of its siblings.
-internal fn Stack.place_first(edit self, slot: Slot, parent: Slot) {
-  proved require @is_valid()
-    and @scene().is_open(slot)
-    and slot != 0
-    and parent == @scene().at(slot).parent
-  claim @is_valid() and @keeps_panels(old self) and @scene().has_put_first(slot, (old self).scene())
-  claim @keeps_good(old self)
+// Puts a panel's family at the front of its level.
+internal fn Stack.place_last(edit self, slot: Slot, parent: Slot) {
+  proved require @is_valid() and @scene().is_child(slot, parent)
+  claim @is_valid() and @keeps_panels(old self) and @keeps_good(old self)
+  claim @scene().has_put_above(slot, (old self).scene().at(slot).level, (old self).scene())
 
-  @restack(slot, @positions[parent] + 1)
+  @restack(slot, @level_end(parent, @level(slot)))
+}
+
+// Puts a panel's family at the back of its level.
+internal fn Stack.place_first(edit self, slot: Slot, parent: Slot) {
+  proved require @is_valid() and @scene().is_child(slot, parent)
+  claim @is_valid() and @keeps_panels(old self) and @keeps_good(old self)
+  claim @scene().has_put_above(slot, (old self).scene().at(slot).level - 1, (old self).scene())
+
+  level = @level(slot)
+  gap = if level > @lowest_level { @level_end(parent, level - 1) } else { @positions[parent] + 1 }
+  @restack(slot, gap)
 }
 
 // Moves a panel's family to just before the layer that's now at `gap`.
@@ -562,6 +591,7 @@ fn Stack.restack(edit self, slot: Slot, gap: Int) {
     and slot != 0
     and @scene().is_gap(gap, @scene().at(slot).parent)
     and gap <= @layers.count()
+  proved require @scene().suits_level(gap, @scene().at(slot).parent, @scene().at(slot).level)
   claim @is_valid()
     and @keeps_panels(old self)
     and @scene().has_restacked(slot, gap, (old self).scene())
@@ -754,6 +784,52 @@ fn Stack.family(self, slot: Slot) -> Family {
   }
 
   @layers.family(@positions[slot])
+}
+
+// Returns the position that's just past a panel's children of up to a level, and their families.
+inline fn Stack.level_end(self, parent: Slot, level: Int) -> Int {
+  proved require @is_arranged() and @scene().is_open(parent)
+  claim @scene().is_level_end(result, parent, level) and result <= @layers.count()
+
+  family = @family(parent)
+  if level >= @highest_level { return family.end }
+
+  // The children are in order of level, so this is a binary search, by whole families.
+  var low = family.start + 1, high = family.end
+  while low < high {
+    invariant family.start < low and high <= family.end and @scene().is_gap(high, parent)
+    invariant every child: Slot {
+      if @scene().is_child(child, parent) {
+        seat = @scene().at(child)
+        if seat.level <= level { seat.position < high } else { seat.position >= low }
+      }
+    }
+
+    decreases high - low
+
+    child = @branch(parent, @layers.slot((low + high) / 2))
+    if @level(child) <= level { low = @family(child).end } else { high = @positions[child] }
+  }
+
+  high
+}
+
+// Returns the child of `parent` whose family a panel is in.
+fn Stack.branch(self, parent: Slot, member: Slot) -> Slot {
+  proved require @is_arranged() and @scene().is_within(member, parent) and member != parent
+  claim @scene().is_child(result, parent) and @scene().is_within(member, result)
+
+  var slot = member
+  while @nodes[slot].parent != parent {
+    invariant @scene().is_within(member, slot)
+      and @scene().is_within(slot, parent)
+      and slot != parent
+    decreases @scene().at(slot).depth
+
+    slot = @nodes[slot].parent
+  }
+
+  slot
 }
 
 fn Stack.renumber(edit self, start: Int, end: Int) {

@@ -32,6 +32,22 @@ internal spec fn Scene.is_gap(self, gap: Int, parent: Slot) -> Bool {
     }
 }
 
+// It's also past just those children whose levels are at most this one.
+internal spec fn Scene.is_level_end(self, gap: Int, parent: Slot, level: Int) -> Bool {
+  @is_gap(gap, parent) and every child: Slot {
+    if @is_child(child, parent) { (@at(child).position < gap) == (@at(child).level <= level) }
+  }
+}
+
+// A child of this level can go there, and the levels will still be in order.
+internal spec fn Scene.suits_level(self, gap: Int, parent: Slot, level: Int) -> Bool {
+  every child: Slot {
+    if @is_child(child, parent) and @at(child).level != level {
+      (@at(child).position < gap) == (@at(child).level < level)
+    }
+  }
+}
+
 // A family is now in front of just those other panels whose positions were less than `gap`.
 internal spec fn Scene.has_restacked(self, slot: Slot, gap: Int, before: Scene) -> Bool {
   @has_only_restacked(slot, before) and every other: Slot {
@@ -97,9 +113,12 @@ internal proof fn opening_is_valid(
   slot: Slot,
   parent: Slot,
   frame: Rect,
+  level: Int,
   before: Scene,
 ) {
-  require before.is_valid(), scene.has_opened(slot, parent, frame, before), scene.has_no_ties()
+  require before.is_valid(),
+    scene.has_opened(slot, parent, frame, level, before),
+    scene.has_no_ties()
   claim scene.is_valid()
 
   prove every inner: Slot {
@@ -137,6 +156,7 @@ internal proof fn restacking_is_valid(scene: Scene, slot: Slot, gap: Int, before
     before.is_open(slot),
     slot != 0,
     before.is_gap(gap, before.at(slot).parent)
+  require before.suits_level(gap, before.at(slot).parent, before.at(slot).level)
   require scene.has_restacked(slot, gap, before), scene.has_no_ties()
   claim scene.is_valid()
 

@@ -10,6 +10,7 @@ spec fn seat_of(slot: Int, order: Layers, nodes: [Node], positions: [i32]) -> Se
     parent: node.parent,
     lineage: node.lineage,
     depth: order.at(position).depth,
+    level: node.level,
     position,
     bounds: node.bounds,
     clip: order.at(position).clip,

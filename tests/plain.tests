@@ -13,6 +13,7 @@ pub data Sheet {
   frame: Area,
   parent: Int,
   picture: List<u32>,
+  level: Int = 0,
   // From back to front.
   children: List<Int> = [],
   is_open: Bool = true,
@@ -55,10 +56,10 @@ fn Desk.repicture(edit self, sheet: Int, frame: Area, source: fn(Int, Int) -> (I
   @sheets[sheet].picture = picture
 }
 
-pub fn Desk.open(edit self, parent: Int, frame: Area) {
+pub fn Desk.open(edit self, parent: Int, frame: Area, level: Int) {
   sheet = @sheets.size
-  @sheets.push(Sheet { frame, parent, picture: [] })
-  @sheets[parent].children.push(sheet)
+  @sheets.push(Sheet { frame, parent, picture: [], level })
+  @restack(sheet, @sheets[parent].children.size)
   @repicture(sheet, frame, (_, _) => none)
 }
 
@@ -93,10 +94,11 @@ pub fn Desk.siblings(self, sheet: Int) -> List<Int> {
   @sheets[@sheets[sheet].parent].children.filter(child => child != sheet)
 }
 
-// Leaves `behind` of a sheet's siblings behind it.
+// Leaves `behind` of a sheet's siblings behind it, or as near to that as its level allows.
 pub fn Desk.restack(edit self, sheet: Int, behind: Int) {
   var order = @siblings(sheet)
   order.insert(behind, sheet)
+  order.sort_by(child => @sheets[child].level)
   @sheets[@sheets[sheet].parent].children = order
 }
 

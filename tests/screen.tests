@@ -20,11 +20,17 @@ fn Place.area(self, stretch: Int) -> Area {
 type Nudge = Int where -2 <= it <= 2
 type Border = Int where 0 <= it <= 3
 
+// There are few, so that siblings often share one.
+const levels = [Int.min_value(), Int.min_value() + 1, -1, 0, 1, Int.max_value()]
+
+type Rank = Int where 0 <= it < 6
+
 // A sheet's owner fails, partway through its drawing, if the bit for its number % 8 is set.
 type Broken = u8
 
 type Step =
   | open(Pick, Place)
+  | open_at_level(Pick, Place, Rank)
   | close(Pick)
   | nudge(Pick, Nudge, Nudge)
   | set_frame(Pick, Place, Border?)
@@ -71,10 +77,10 @@ fn Trial.pick_movable(self, pick: Pick) -> Int? {
   if sheet == 0 { none } else { sheet }
 }
 
-fn Trial.open(edit self, parent: Int, area: Area) {
+fn Trial.open(edit self, parent: Int, area: Area, level: Int = 0) {
   frame = Rect(area.x, area.y, area.width, area.height)
-  @panels.push(@screen.open(@panels[parent], frame, @panels.size))
-  @desk.open(parent, area)
+  @panels.push(@screen.open(@panels[parent], frame, @panels.size, level: level))
+  @desk.open(parent, area, level)
 }
 
 fn Trial.change_all(edit self) {
@@ -89,6 +95,8 @@ fn Trial.change_all(edit self) {
 fn Trial.take_step(edit self, step: Step, stretch: Int = 1) {
   match step {
     :open(pick, place) => @open(if pick < 128 { 0 } else { @pick(pick) }, place.area(stretch))
+    :open_at_level(pick, place, rank) =>
+      @open(if pick < 128 { 0 } else { @pick(pick) }, place.area(stretch), levels[rank])
     :close(pick) => if @pick_movable(pick) is some(sheet) {
       @screen.close(@panels[sheet])
       @desk.close(sheet)
@@ -115,8 +123,12 @@ fn Trial.take_step(edit self, step: Step, stretch: Int = 1) {
       siblings = @desk.siblings(sheet)
       if siblings.is_empty() { return }
       at = Int(other) % siblings.size
-      @screen.place_above(@panels[sheet], @panels[siblings[at]])
-      @desk.restack(sheet, at + 1)
+      if @desk.sheets[sheet].level == @desk.sheets[siblings[at]].level {
+        @screen.place_above(@panels[sheet], @panels[siblings[at]])
+        @desk.restack(sheet, at + 1)
+      } else {
+        expect @screen.place_above(@panels[sheet], @panels[siblings[at]]) fails :other_level
+      }
     }
     :change(pick, place) => {
       sheet = @pick(pick)
@@ -162,8 +174,10 @@ fn Trial.check_stacking(self) {
     panel = @panels[number]
     if sheet.is_open {
       expect @screen.children(panel) == sheet.children.map(child => @panels[child])
+      expect @screen.level(panel) == sheet.level
     } else {
       expect @screen.children(panel) fails :closed
+      expect @screen.level(panel) fails :closed
     }
   }
 }
@@ -292,15 +306,19 @@ type Steps = List<Step> where it.size <= 40
 
 test "a screen agrees with a full redraw" (steps: Steps) { run(steps) }
 
-fn random_step(edit rng: random.Rng) -> Step {
-  pick = u8(rng.below(256))
-  place = Place {
+fn random_place(edit rng: random.Rng) -> Place {
+  Place {
     x: rng.between(-3, 9),
     y: rng.between(-3, 6),
     width: rng.between(1, 9),
     height: rng.between(1, 9),
   }
+}
 
+// These steps use neither levels nor hiding.
+fn random_step(edit rng: random.Rng) -> Step {
+  pick = u8(rng.below(256))
+  place = random_place(edit rng)
   match rng.below(30) {
     0..=2 => :open(pick, place)
     3 => :close(pick)
@@ -324,6 +342,20 @@ test "a crowded screen agrees with a full redraw" (seed: u32) {
   set_time_limit(120s)
   var rng = random.new(seed)
   run(List.filled_by(120, _ => random_step(edit rng)))
+}
+
+test "a crowded screen with levels agrees with a full redraw" (seed: u32) {
+  set_time_limit(120s)
+  var rng = random.new(seed)
+  run(List.filled_by(120, _ => {
+    (pick, rank) = (u8(rng.below(256)), rng.below(levels.size))
+    match rng.below(20) {
+      0..=2 => :open_at_level(pick, random_place(edit rng), rank)
+      3 => :raise(pick)
+      4 => :lower(pick)
+      else => random_step(edit rng)
+    }
+  }))
 }
 
 // These screens are several blocks wide, so panels share blocks and move by more than one.

@@ -1,0 +1,92 @@
+// Levels and hiding. Each case begins with a pump, and an alarm that's one level above it.
+
+import panes { Panel, PointerEvent, Rect, Screen }
+
+type Owner = desktop | pump | alarm | gauge | knob
+
+data Deck { screen: Screen<Owner>, pump: Panel, alarm: Panel }
+
+fn Deck.new() -> Deck {
+  var screen = Screen(60, 20, Owner.desktop)
+  pump = screen.open(screen.desktop, Rect(0, 0, 20, 20), :pump)
+  alarm = screen.open(screen.desktop, Rect(10, 5, 20, 10), :alarm, level: 1)
+  screen.repaint((_, edit _) => {})
+  Deck { screen, pump, alarm }
+}
+
+// Repaints, and returns the strips that each owner was asked for.
+fn Deck.strips(edit self) -> List<(Owner, Rect)> {
+  var strips = List<(Owner, Rect)>()
+  @screen.repaint((owner, edit canvas) => {
+    expect not canvas.damage.is_empty()
+    for strip in canvas.damage.rects { strips.push((owner, strip)) }
+  })
+
+  strips.sorted_by(((owner, _)) => Int(owner))
+}
+
+// Repaints, and returns how many pixels each owner was asked for.
+fn Deck.areas(edit self) -> List<(Owner, Int)> {
+  var areas = List<(Owner, Int)>()
+  @screen.repaint((owner, edit canvas) => areas.push((owner, canvas.damage.area())))
+  areas.sorted_by(((owner, _)) => Int(owner))
+}
+
+fn Deck.order(self) -> List<Panel> { @screen.children(@screen.desktop) }
+
+fn Deck.press(self, x: Int, y: Int) -> (Panel, Int, Int)? {
+  delivery = try @screen.route(PointerEvent { x, y, action: :press(:primary) })
+  (delivery.panel, delivery.x, delivery.y)
+}
+
+fn Deck.open_gauge(edit self) -> Panel {
+  @screen.open(@screen.desktop, Rect(20, 0, 20, 20), :gauge)
+}
+
+test "a new panel doesn't cover one of a higher level" {
+  var deck = Deck()
+  gauge = deck.open_gauge()
+  expect deck.order() == [deck.pump, gauge, deck.alarm]
+  expect deck.areas() == [(:gauge, 300)]
+  expect deck.press(25, 10) == (deck.alarm, 15, 5)
+}
+
+test "a panel is raised, lowered and moved within its own level" {
+  var deck = Deck()
+  gauge = deck.open_gauge()
+  _ = deck.areas()
+  deck.screen.raise(deck.pump)
+  deck.screen.lower(deck.alarm)
+  expect deck.order() == [gauge, deck.pump, deck.alarm]
+  expect deck.areas().is_empty()
+
+  deck.screen.move(deck.pump, 15, 0)
+  expect deck.screen.traffic().copied == 200
+  var twin = copy deck
+  expect twin.areas() == [(:desktop, 250), (:pump, 50)]
+  expect deck.strips().last() == (:pump, Rect(15, 5, 5, 10))
+}
+
+test "a child's level doesn't lift it over what covers its parent" {
+  var deck = Deck()
+  knob = deck.screen.open(deck.pump, Rect(5, 5, 10, 10), :knob, level: Int.max_value())
+  expect deck.strips() == [(:knob, Rect(0, 0, 5, 10))]
+  expect deck.press(12, 10) == (deck.alarm, 2, 5)
+
+  expect deck.screen.place_above(deck.pump, deck.alarm) fails :other_level
+  expect deck.screen.place_above(deck.alarm, deck.pump) fails :other_level
+  expect deck.screen.place_above(knob, deck.alarm) fails :not_sibling
+  expect deck.screen.place_above(deck.alarm, deck.screen.desktop) fails :is_desktop
+  expect deck.order() == [deck.pump, deck.alarm]
+  expect deck.areas().is_empty()
+
+  deck.screen.close(deck.pump)
+  expect deck.screen.place_above(deck.alarm, deck.pump) fails :closed
+  expect deck.screen.level(knob) fails :closed
+}
+
+test "a panel's level is 0 unless one is given, whatever its parent's is" {
+  var deck = Deck()
+  knob = deck.screen.open(deck.alarm, Rect(0, 0, 5, 5), :knob)
+  expect deck.screen.level(knob) == 0 and deck.screen.level(deck.screen.desktop) == 0
+}
