@@ -108,6 +108,7 @@ pub type Screen<Content: Owned> {
     raise,
     lower,
     place_above,
+    set_level,
     content,
   ] { @scene() == (old self).scene() }
   // A panel keeps the content that it was opened with, unless its owner edits it.
@@ -341,10 +342,11 @@ pub fn Screen.raise(edit self, panel: Panel) fails Problem {
   claim succeeds == (old self).is_movable(panel)
   claim if fails { identical(self, old self) }
   claim if succeeds {
-    @scene().has_put_above(panel.slot, (old self).level_of(panel), (old self).scene())
+    @scene().has_put_last(panel.slot, (old self).level_of(panel), (old self).scene())
   }
 
-  @stack.place_last(panel.slot, @parent_of(panel))
+  parent = @parent_of(panel)
+  @stack.place_last(panel.slot, parent, @stack.level(panel.slot))
 }
 
 // Puts a panel at the back of its level.
@@ -352,9 +354,7 @@ pub fn Screen.lower(edit self, panel: Panel) fails Problem {
   claim terminates
   claim succeeds == (old self).is_movable(panel)
   claim if fails { identical(self, old self) }
-  claim if succeeds {
-    @scene().has_put_above(panel.slot, (old self).level_of(panel) - 1, (old self).scene())
-  }
+  claim if succeeds { @scene().has_put_first(panel.slot, (old self).scene()) }
 
   @stack.place_first(panel.slot, @parent_of(panel))
 }
@@ -372,6 +372,21 @@ pub fn Screen.place_above(edit self, panel: Panel, sibling: Panel) fails Problem
   if @parent_of(panel) != @parent_of(sibling) or panel == sibling { fail :not_sibling }
   if @stack.level(panel.slot) != @stack.level(sibling.slot) { fail :other_level }
   @stack.place_after(panel.slot, sibling.slot)
+}
+
+// Puts a panel at the front of another level. If it already has that level, nothing changes.
+pub fn Screen.set_level(edit self, panel: Panel, level: Int) fails Problem {
+  claim terminates
+  claim succeeds == (old self).is_movable(panel)
+  claim if fails problem { problem == (old self).panel_problem(panel) }
+  claim if fails or level == (old self).level_of(panel) {
+    identical(self, old self)
+  } else {
+    @scene().has_put_last(panel.slot, level, (old self).scene())
+  }
+
+  parent = @parent_of(panel)
+  if level != @stack.level(panel.slot) { @stack.place_last(panel.slot, parent, level) }
 }
 
 // Returns where a panel is, measured from its parent's corner.
@@ -694,6 +709,11 @@ spec fn Screen.are_siblings(self, a: Panel, b: Panel) -> Bool {
 }
 
 spec fn Screen.level_of(self, panel: Panel) -> Int { @scene().at(panel.slot).level }
+
+// Why a panel that isn't movable is refused.
+spec fn Screen.panel_problem(self, panel: Panel) -> Problem {
+  if @is_open(panel) { :is_desktop } else { :closed }
+}
 
 // What a call that sets a panel's frame fails with, if it's refused.
 spec fn Screen.frame_problem(self, panel: Panel) -> Problem {

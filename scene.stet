@@ -250,29 +250,41 @@ internal spec fn Scene.has_closed(self, slot: Slot, before: Scene) -> Bool {
 
 // A family is now just in front of `behind`'s.
 internal spec fn Scene.has_put_after(self, slot: Slot, behind: Slot, before: Scene) -> Bool {
-  @has_only_restacked(slot, before) and every other: Slot {
+  @has_only_restacked(slot, before.at(slot).level, before) and every other: Slot {
     if before.is_open(other) and not before.is_within(other, slot) {
       @is_behind(other, slot) == before.is_up_to(other, behind)
     }
   }
 }
 
-// A family is now in front of its siblings of up to this level, and behind the rest.
-internal spec fn Scene.has_put_above(self, slot: Slot, level: Int, before: Scene) -> Bool {
-  @has_only_restacked(slot, before) and every other: Slot {
+// A panel now has this level, and its family is at the front of it.
+internal spec fn Scene.has_put_last(self, slot: Slot, level: Int, before: Scene) -> Bool {
+  @has_only_restacked(slot, level, before) and every other: Slot {
     if before.is_open(other) and not before.is_within(other, slot) {
       @is_behind(other, slot) == before.is_up_to_level(other, before.at(slot).parent, level)
     }
   }
 }
 
-// Nothing has changed but where one family is in the stack.
-internal spec fn Scene.has_only_restacked(self, slot: Slot, before: Scene) -> Bool {
-  (every other: Slot { @keeps(other, before) }) and every a: Slot {
-    every b: Slot {
-      if before.is_within(a, slot) == before.is_within(b, slot) { @keeps_order(a, b, before) }
+// A family is now at the back of its level.
+internal spec fn Scene.has_put_first(self, slot: Slot, before: Scene) -> Bool {
+  level = before.at(slot).level
+  @has_only_restacked(slot, level, before) and every other: Slot {
+    if before.is_open(other) and not before.is_within(other, slot) {
+      @is_behind(other, slot) == before.is_up_to_level(other, before.at(slot).parent, level - 1)
     }
   }
+}
+
+// Nothing has changed but where one family is in the stack, and that its head has this level.
+internal spec fn Scene.has_only_restacked(self, slot: Slot, level: Int, before: Scene) -> Bool {
+  @at(slot) == Seat { ..before.at(slot), level, position: @at(slot).position }
+    and (every other: Slot { other == slot or @keeps(other, before) })
+    and every a: Slot {
+      every b: Slot {
+        if before.is_within(a, slot) == before.is_within(b, slot) { @keeps_order(a, b, before) }
+      }
+    }
 }
 
 // A family has moved by dx and dy, and its head may have a new size.

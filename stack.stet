@@ -561,53 +561,56 @@ internal fn Stack.place_after(edit self, slot: Slot, behind: Slot) {
 
   end = @family(behind).end
   proof scene.end_is_gap(@scene(), end, behind, @scene().at(slot).parent)
-  @restack(slot, end)
+  @restack(slot, end, @level(slot))
 }
 
-// Puts a panel's family at the front of its level.
-internal fn Stack.place_last(edit self, slot: Slot, parent: Slot) {
+// Gives a panel a level, and puts its family at the front of that.
+internal fn Stack.place_last(edit self, slot: Slot, parent: Slot, level: Int) {
   proved require @is_valid() and @scene().is_child(slot, parent)
   claim @is_valid() and @keeps_panels(old self) and @keeps_good(old self)
-  claim @scene().has_put_above(slot, (old self).scene().at(slot).level, (old self).scene())
+  claim @scene().has_put_last(slot, level, (old self).scene())
 
-  @restack(slot, @level_end(parent, @level(slot)))
+  @restack(slot, @level_end(parent, level), level)
 }
 
 // Puts a panel's family at the back of its level.
 internal fn Stack.place_first(edit self, slot: Slot, parent: Slot) {
   proved require @is_valid() and @scene().is_child(slot, parent)
   claim @is_valid() and @keeps_panels(old self) and @keeps_good(old self)
-  claim @scene().has_put_above(slot, (old self).scene().at(slot).level - 1, (old self).scene())
+  claim @scene().has_put_first(slot, (old self).scene())
 
   level = @level(slot)
   gap = if level > @lowest_level { @level_end(parent, level - 1) } else { @positions[parent] + 1 }
-  @restack(slot, gap)
+  @restack(slot, gap, level)
 }
 
-// Moves a panel's family to just before the layer that's now at `gap`.
-fn Stack.restack(edit self, slot: Slot, gap: Int) {
+// Moves a panel's family to just before the layer that's now at `gap`, and gives the panel a level
+// that belongs there.
+fn Stack.restack(edit self, slot: Slot, gap: Int, level: Int) {
   proved require @is_valid()
     and @scene().is_open(slot)
     and slot != 0
     and @scene().is_gap(gap, @scene().at(slot).parent)
     and gap <= @layers.count()
-  proved require @scene().suits_level(gap, @scene().at(slot).parent, @scene().at(slot).level)
+  proved require @scene().suits_level(gap, @scene().at(slot).parent, level)
   claim @is_valid()
     and @keeps_panels(old self)
-    and @scene().has_restacked(slot, gap, (old self).scene())
+    and @scene().has_restacked(slot, gap, level, (old self).scene())
   claim @keeps_good(old self)
 
   family = @family(slot)
-  if family.start <= gap <= family.end { return }
+  if family.start <= gap <= family.end and level == @level(slot) { return }
   shown_before = @shown_by(family)
   @changes.add(@layers.clip(family.start))
-  if gap < family.start {
+  if gap <= family.start {
     @exchange(gap, family.start, family.end)
   } else {
     @exchange(family.start, family.end, gap)
   }
 
-  proof scene.restacking_is_valid(@scene(), slot, gap, (old self).scene())
+  @note_level(level)
+  @nodes[slot].level = level
+  proof scene.restacking_is_valid(@scene(), slot, gap, level, (old self).scene())
   proof scene.only_one_family_trades(@scene(), slot, max(gap, family.end), (old self).scene())
   proof views_stay_cached(self, slot, old self)
   proof scene.restacking_keeps_members(@scene(), slot, (old self).scene())

@@ -49,8 +49,14 @@ internal spec fn Scene.suits_level(self, gap: Int, parent: Slot, level: Int) -> 
 }
 
 // A family is now in front of just those other panels whose positions were less than `gap`.
-internal spec fn Scene.has_restacked(self, slot: Slot, gap: Int, before: Scene) -> Bool {
-  @has_only_restacked(slot, before) and every other: Slot {
+internal spec fn Scene.has_restacked(
+  self,
+  slot: Slot,
+  gap: Int,
+  level: Int,
+  before: Scene,
+) -> Bool {
+  @has_only_restacked(slot, level, before) and every other: Slot {
     every member: Slot {
       if before.is_open(other)
           and not before.is_within(other, slot)
@@ -151,13 +157,19 @@ internal proof fn closing_is_valid(scene: Scene, slot: Slot, before: Scene) {
   prove scene.is_stacked()
 }
 
-internal proof fn restacking_is_valid(scene: Scene, slot: Slot, gap: Int, before: Scene) {
+internal proof fn restacking_is_valid(
+  scene: Scene,
+  slot: Slot,
+  gap: Int,
+  level: Int,
+  before: Scene,
+) {
   require before.is_valid(),
     before.is_open(slot),
     slot != 0,
     before.is_gap(gap, before.at(slot).parent)
-  require before.suits_level(gap, before.at(slot).parent, before.at(slot).level)
-  require scene.has_restacked(slot, gap, before), scene.has_no_ties()
+  require before.suits_level(gap, before.at(slot).parent, level)
+  require scene.has_restacked(slot, gap, level, before), scene.has_no_ties()
   claim scene.is_valid()
 
   prove every inner: Slot {
@@ -305,7 +317,7 @@ internal proof fn moving_keeps_members(scene: Scene, head: Slot, dx: Int, dy: In
 }
 
 internal proof fn restacking_keeps_members(scene: Scene, head: Slot, before: Scene) {
-  require scene.has_no_ties(), scene.has_only_restacked(head, before)
+  require scene.has_no_ties(), scene.has_only_restacked(head, scene.at(head).level, before)
   claim scene.keeps_members(head, 0, 0, before)
 }
 

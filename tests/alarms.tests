@@ -67,6 +67,23 @@ test "a panel is raised, lowered and moved within its own level" {
   expect deck.strips().last() == (:pump, Rect(15, 5, 5, 10))
 }
 
+test "a new level puts a panel at the front of it, and the same level changes nothing" {
+  var deck = Deck()
+  gauge = deck.open_gauge()
+  _ = deck.areas()
+  deck.screen.set_level(gauge, 1)
+  expect deck.order() == [deck.pump, deck.alarm, gauge]
+  expect deck.strips() == [(:gauge, Rect(0, 5, 10, 10))]
+  deck.screen.set_level(deck.alarm, 1)
+  expect deck.order() == [deck.pump, deck.alarm, gauge]
+
+  deck.screen.set_level(gauge, Int.min_value())
+  expect deck.order() == [gauge, deck.pump, deck.alarm]
+  expect deck.strips() == [(:alarm, Rect(10, 0, 10, 10))]
+  deck.screen.raise(gauge)
+  expect deck.order() == [gauge, deck.pump, deck.alarm]
+}
+
 test "a child's level doesn't lift it over what covers its parent" {
   var deck = Deck()
   knob = deck.screen.open(deck.pump, Rect(5, 5, 10, 10), :knob, level: Int.max_value())
@@ -77,11 +94,16 @@ test "a child's level doesn't lift it over what covers its parent" {
   expect deck.screen.place_above(deck.alarm, deck.pump) fails :other_level
   expect deck.screen.place_above(knob, deck.alarm) fails :not_sibling
   expect deck.screen.place_above(deck.alarm, deck.screen.desktop) fails :is_desktop
+  for level in [0, 1] {
+    expect deck.screen.set_level(deck.screen.desktop, level) fails :is_desktop
+  }
+
   expect deck.order() == [deck.pump, deck.alarm]
   expect deck.areas().is_empty()
 
   deck.screen.close(deck.pump)
   expect deck.screen.place_above(deck.alarm, deck.pump) fails :closed
+  expect deck.screen.set_level(knob, 0) fails :closed
   expect deck.screen.level(knob) fails :closed
 }
 

@@ -102,6 +102,12 @@ pub fn Desk.restack(edit self, sheet: Int, behind: Int) {
   @sheets[@sheets[sheet].parent].children = order
 }
 
+pub fn Desk.set_level(edit self, sheet: Int, level: Int) {
+  if @sheets[sheet].level == level { return }
+  @sheets[sheet].level = level
+  @restack(sheet, @siblings(sheet).size)
+}
+
 pub fn Desk.change(edit self, sheet: Int, area: Area) {
   @repicture(sheet, @sheets[sheet].frame, (x, y) => if area.has(x, y) { none } else { (x, y) })
 }

@@ -37,6 +37,7 @@ type Step =
   | raise(Pick)
   | lower(Pick)
   | place_above(Pick, Pick)
+  | set_level(Pick, Rank)
   | change(Pick, Place)
   | scroll(Pick, Place, Nudge, Nudge)
   | grab(Pick)
@@ -129,6 +130,10 @@ fn Trial.take_step(edit self, step: Step, stretch: Int = 1) {
       } else {
         expect @screen.place_above(@panels[sheet], @panels[siblings[at]]) fails :other_level
       }
+    }
+    :set_level(pick, rank) => if @pick_movable(pick) is some(sheet) {
+      @screen.set_level(@panels[sheet], levels[rank])
+      @desk.set_level(sheet, levels[rank])
     }
     :change(pick, place) => {
       sheet = @pick(pick)
@@ -353,6 +358,7 @@ test "a crowded screen with levels agrees with a full redraw" (seed: u32) {
       0..=2 => :open_at_level(pick, random_place(edit rng), rank)
       3 => :raise(pick)
       4 => :lower(pick)
+      5 | 6 => :set_level(pick, rank)
       else => random_step(edit rng)
     }
   }))
