@@ -1,9 +1,9 @@
 // The panels' stacking order, from back to front. Each panel is followed by the rest of its family,
 // which is all that's nested in it.
 //
-// A layer's clip is the part of its panel that's inside all of its ancestors. That's on the screen,
-// so each edge fits in 32 bits. Each edge has a list of its own, so that a search can test 16
-// layers at once.
+// A layer's clip is the part of its panel that's inside all of its ancestors, and is empty if it or
+// any of them is hidden. That's on the screen, so each edge fits in 32 bits. Each edge has a list
+// of its own, so that a search can test 16 layers at once.
 
 import masks
 import ./rect { Point, Rect }

@@ -98,7 +98,7 @@ pub type Screen<Content: Owned> {
       every p: Point { @keeps_pixel(slot, p, p, old self) }
     }
   }
-  // These are the only calls that open, close, move or stack anything.
+  // These are the only calls that open, close, move, stack, hide or show anything.
   claim every pub method except [
     open,
     close,
@@ -109,6 +109,8 @@ pub type Screen<Content: Owned> {
     lower,
     place_above,
     set_level,
+    hide,
+    show,
     content,
   ] { @scene() == (old self).scene() }
   // A panel keeps the content that it was opened with, unless its owner edits it.
@@ -389,6 +391,38 @@ pub fn Screen.set_level(edit self, panel: Panel, level: Int) fails Problem {
   if level != @stack.level(panel.slot) { @stack.place_last(panel.slot, parent, level) }
 }
 
+// Takes a panel out of sight, with all that's nested in it. It stays open and keeps its place, and
+// every call still works on it. A grab doesn't end.
+pub fn Screen.hide(edit self, panel: Panel) fails Problem {
+  claim terminates
+  claim succeeds == (old self).is_movable(panel)
+  claim if fails problem { problem == (old self).panel_problem(panel) }
+  claim if fails or (old self).scene().at(panel.slot).is_hidden {
+    identical(self, old self)
+  } else {
+    @scene().has_set_hidden(panel.slot, true, (old self).scene())
+  }
+
+  _ = @parent_of(panel)
+  if not @stack.is_hidden(panel.slot) { @stack.set_hidden(panel.slot, true) }
+}
+
+// Brings a hidden panel back, at its place in the stack. Any panel that was hidden separately,
+// inside it or around it, stays hidden.
+pub fn Screen.show(edit self, panel: Panel) fails Problem {
+  claim terminates
+  claim succeeds == (old self).is_movable(panel)
+  claim if fails problem { problem == (old self).panel_problem(panel) }
+  claim if fails or not (old self).scene().at(panel.slot).is_hidden {
+    identical(self, old self)
+  } else {
+    @scene().has_set_hidden(panel.slot, false, (old self).scene())
+  }
+
+  _ = @parent_of(panel)
+  if @stack.is_hidden(panel.slot) { @stack.set_hidden(panel.slot, false) }
+}
+
 // Returns where a panel is, measured from its parent's corner.
 pub fn Screen.frame(self, panel: Panel) -> Rect fails Problem {
   claim succeeds == @is_open(panel)
@@ -407,7 +441,17 @@ pub fn Screen.level(self, panel: Panel) -> Int fails Problem {
   @stack.level(panel.slot)
 }
 
-// Returns the panels that were opened directly inside this one, from back to front.
+// Says whether a panel was hidden itself, whatever the panels that it's nested in are.
+pub fn Screen.is_hidden(self, panel: Panel) -> Bool fails Problem {
+  claim succeeds == @is_open(panel)
+  claim if fails problem { problem == :closed }
+  claim if succeeds { result == @scene().at(panel.slot).is_hidden }
+
+  @check_open(panel)
+  @stack.is_hidden(panel.slot)
+}
+
+// Returns the panels that were opened directly inside this one, from back to front, hidden or not.
 pub fn Screen.children(self, panel: Panel) -> List<Panel> fails Problem {
   claim terminates
   claim succeeds == @is_open(panel)

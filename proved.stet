@@ -27,7 +27,7 @@ pub fn a_pixel_is_visible_in_the_panel_at_it(screen: Screen<Int>, x: Int, y: Int
   screen.bounds().contains(x, y) and screen.visible(panel).contains(x, y)
 }
 
-// Only a sibling of a higher level keeps the pointer from a new panel.
+// Only a sibling that's shown at a higher level keeps the pointer from a new panel.
 pub fn a_new_panel_is_on_top(
   edit screen: Screen<Int>,
   frame: Rect,
@@ -43,6 +43,7 @@ pub fn a_new_panel_is_on_top(
   }
 
   for sibling in screen.children(screen.desktop) {
+    if screen.is_hidden(sibling) { continue }
     if screen.level(sibling) > level and screen.frame(sibling).contains(event.x, event.y) {
       return true
     }

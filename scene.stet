@@ -14,9 +14,12 @@ internal spec data Seat {
   lineage: List<Slot>,
   depth: Int,
   level: Int,
+  // Whether it was hidden itself.
+  is_hidden: Bool,
   // Of two panels, the one with the greater position is in front.
   position: i32,
   // The whole panel, and the part of it that's inside its ancestors, in the screen's positions.
+  // There's no such part if it's hidden, or any of them is.
   bounds: Rect,
   clip: Rect,
 }
@@ -28,10 +31,15 @@ internal spec fn vacant() -> Seat {
     lineage: [],
     depth: 0,
     level: 0,
+    is_hidden: false,
     position: 0,
     bounds: rect.nowhere,
     clip: rect.nowhere,
   }
+}
+
+internal spec fn Seat.cut_by(self, parent_clip: Rect) -> Rect {
+  if @is_hidden { rect.nowhere } else { @bounds.intersection(parent_clip) }
 }
 
 internal spec data Scene { seats: List<Seat> }
@@ -163,10 +171,11 @@ internal spec fn Scene.is_leveled(self) -> Bool {
   }
 }
 
-// A panel is cut off at its parent's edge, and the desktop is at the origin.
+// A panel is cut off at its parent's edge, or wholly if it's hidden. The desktop is at the origin.
 internal spec fn Scene.is_clipped(self) -> Bool {
   @at(0).bounds.left == 0
     and @at(0).bounds.top == 0
+    and not @at(0).is_hidden
     and @at(0).clip == @at(0).bounds.intersection(@at(0).bounds)
     and every slot: Slot {
       if @is_open(slot) and slot != 0 { @is_cut_by_parent(slot) }
@@ -174,7 +183,7 @@ internal spec fn Scene.is_clipped(self) -> Bool {
 }
 
 internal spec fn Scene.is_cut_by_parent(self, slot: Slot) -> Bool {
-  @at(slot).clip == @at(slot).bounds.intersection(@at(@at(slot).parent).clip)
+  @at(slot).clip == @at(slot).cut_by(@at(@at(slot).parent).clip)
 }
 
 // Whether nothing about a panel has changed, but for its place in the stack.
@@ -220,6 +229,7 @@ internal spec fn Scene.has_opened(
     and @at(slot).lineage == before.at(parent).lineage + [slot]
     and @at(slot).depth == before.at(parent).depth + 1
     and @at(slot).level == level
+    and not @at(slot).is_hidden
     and is_shifted(
       @at(slot).bounds,
       frame,
@@ -289,12 +299,26 @@ internal spec fn Scene.has_only_restacked(self, slot: Slot, level: Int, before: 
 
 // A family has moved by dx and dy, and its head may have a new size.
 internal spec fn Scene.has_moved(self, slot: Slot, dx: Int, dy: Int, before: Scene) -> Bool {
+  @has_shifted(slot, dx, dy, before) and @at(slot).is_hidden == before.at(slot).is_hidden
+}
+
+// A panel is now hidden or shown, and nothing else has changed but its family's clips.
+internal spec fn Scene.has_set_hidden(self, slot: Slot, is_hidden: Bool, before: Scene) -> Bool {
+  @has_shifted(slot, 0, 0, before)
+    and @at(slot).is_hidden == is_hidden
+    and @at(slot).bounds == before.at(slot).bounds
+}
+
+// A family has moved by dx and dy, and its head may have been resized, hidden or shown.
+internal spec fn Scene.has_shifted(self, slot: Slot, dx: Int, dy: Int, before: Scene) -> Bool {
   @at(slot).bounds.left == before.at(slot).bounds.left + dx
     and @at(slot).bounds.top == before.at(slot).bounds.top + dy
     and every other: Slot {
       if before.is_within(other, slot) {
-        @at(other) == Seat { ..before.at(other), bounds: @at(other).bounds, clip: @at(other).clip }
-          and (other == slot or is_shifted(@at(other).bounds, before.at(other).bounds, dx, dy))
+        (now, was) = (@at(other), before.at(other))
+        now == Seat { ..was, is_hidden: now.is_hidden, bounds: now.bounds, clip: now.clip }
+          and (other == slot
+            or (now.is_hidden == was.is_hidden and is_shifted(now.bounds, was.bounds, dx, dy)))
       } else {
         @at(other) == before.at(other)
       }

@@ -46,6 +46,7 @@ data Node {
   // Counts the panels that the slot has had.
   generation: u32,
   is_open: Bool,
+  is_hidden: Bool,
   parent: Slot,
   background: Color,
   level: Int,
@@ -134,6 +135,8 @@ internal fn Stack.parent(self, slot: Slot) -> Slot? {
 internal fn Stack.bounds(self, slot: Slot) -> Rect { @nodes[slot].bounds }
 
 internal fn Stack.level(self, slot: Slot) -> Int { @nodes[slot].level }
+
+internal fn Stack.is_hidden(self, slot: Slot) -> Bool { @nodes[slot].is_hidden }
 
 // Returns a panel's children, from back to front.
 internal fn Stack.children(self, parent: Slot) -> List<Panel> {
@@ -233,6 +236,7 @@ fn Stack.add_layer(
     lineage: (old self).scene().at(parent).lineage + [result],
     depth: if position == 0 { 0 } else { (old self).scene().at(parent).depth + 1 },
     level,
+    is_hidden: false,
     position: @positions[result],
     bounds,
     clip,
@@ -255,6 +259,7 @@ fn Stack.add_layer(
   var node = Node {
     generation: 0,
     is_open: true,
+    is_hidden: false,
     parent,
     lineage: proof_only(ancestors + [slot]),
     background,
@@ -422,7 +427,7 @@ internal fn Stack.set_frame(edit self, slot: Slot, frame: Rect, resizing: Resizi
   family = @family(slot)
   shown_before = @shown_by(family)
   @changes.add(@layers.clip(family.start))
-  @shift_family(slot, family, frame, dx, dy)
+  @shift_family(slot, family, frame, @is_hidden(slot), dx, dy)
   @changes.add(@layers.clip(family.start))
   proof scene.only_one_family_trades(@scene(), slot, family.start, unmoved.scene())
   proof views_stay_cached(self, slot, unmoved)
@@ -451,12 +456,40 @@ internal spec fn Stack.has_moved(
   }
 }
 
-// Gives a panel the size of `frame`, and moves its family's bounds, clips and damage.
-inline fn Stack.shift_family(edit self, slot: Slot, family: Family, frame: Rect, dx: Int, dy: Int) {
+// Hides a panel or shows it. That's a move by no distance, which empties its family's clips or
+// brings them back.
+internal fn Stack.set_hidden(edit self, slot: Slot, is_hidden: Bool) {
+  proved require @is_valid() and @scene().is_open(slot) and slot != 0
+  claim @is_valid() and @keeps_panels(old self) and @keeps_good(old self)
+  claim @scene().has_set_hidden(slot, is_hidden, (old self).scene())
+
+  family = @family(slot)
+  shown_before = @shown_by(family)
+  @changes.add(@layers.clip(family.start))
+  @shift_family(slot, family, @bounds(slot), is_hidden, 0, 0)
+  @changes.add(@layers.clip(family.start))
+  proof scene.only_one_family_trades(@scene(), slot, family.start, (old self).scene())
+  proof views_stay_cached(self, slot, old self)
+  proof scene.moving_keeps_members(@scene(), slot, 0, 0, (old self).scene())
+  _ = @settle(family, family.start, shown_before, 0, 0, proof_only((old self).scene()))
+}
+
+// Gives a panel the size of `frame`, hides or shows it, and moves its family's bounds, clips and
+// damage.
+inline fn Stack.shift_family(
+  edit self,
+  slot: Slot,
+  family: Family,
+  frame: Rect,
+  is_hidden: Bool,
+  dx: Int,
+  dy: Int,
+) {
   proved require @is_arranged() and slot != 0 and @is_family(family, slot)
   claim @is_arranged()
     and @keeps_panels(old self)
-    and @scene().has_moved(slot, dx, dy, (old self).scene())
+    and @scene().has_shifted(slot, dx, dy, (old self).scene())
+    and @scene().at(slot).is_hidden == is_hidden
   claim @keeps_views(old self)
   claim every other: Slot {
     every p: Point {
@@ -468,13 +501,14 @@ inline fn Stack.shift_family(edit self, slot: Slot, family: Family, frame: Rect,
   claim @nodes[slot].bounds.bottom - @nodes[slot].bounds.top == frame.bottom - frame.top
 
   spec before = @scene()
+  @nodes[slot].is_hidden = is_hidden
   edit bounds = @nodes[slot].bounds
   bounds = Rect(bounds.left, bounds.top, frame.width(), frame.height())
   spec resized = @scene()
   prove every other: Slot {
     resized.at(other)
       == if other == slot {
-        Seat { ..before.at(slot), bounds: @nodes[slot].bounds }
+        Seat { ..before.at(slot), is_hidden, bounds: @nodes[slot].bounds }
       } else {
         before.at(other)
       }
@@ -535,7 +569,7 @@ inline fn Stack.shift_member(edit self, position: Int, dx: Int, dy: Int) {
       now == Seat {
         ..was,
         bounds: now.bounds,
-        clip: now.bounds.intersection((old self).scene().at(was.parent).clip),
+        clip: now.cut_by((old self).scene().at(was.parent).clip),
       } and scene.is_shifted(now.bounds, was.bounds, dx, dy)
     } else {
       now == was
@@ -545,7 +579,8 @@ inline fn Stack.shift_member(edit self, position: Int, dx: Int, dy: Int) {
   member = @layers.slot(position)
   edit node = @nodes[member]
   node.bounds = node.bounds.shifted(dx, dy)
-  @layers.set_clip(position, node.bounds.intersection(@layers.clip(@positions[node.parent])))
+  clip = node.bounds.intersection(@layers.clip(@positions[node.parent]))
+  @layers.set_clip(position, if node.is_hidden { rect.nowhere } else { clip })
   @backlog.shift(member, dx, dy)
 }
 

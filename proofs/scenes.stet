@@ -183,7 +183,7 @@ internal proof fn restacking_is_valid(
 }
 
 internal proof fn moving_is_valid(scene: Scene, slot: Slot, dx: Int, dy: Int, before: Scene) {
-  require before.is_valid(), slot != 0, scene.has_moved(slot, dx, dy, before)
+  require before.is_valid(), slot != 0, scene.has_shifted(slot, dx, dy, before)
   require every member: Slot {
     if before.is_within(member, slot) { scene.is_cut_by_parent(member) }
   }
@@ -283,7 +283,7 @@ internal spec fn Scene.is_front_member(self, slot: Slot, head: Slot, p: Point) -
 proof fn clip_moves_too(scene: Scene, slot: Slot, head: Slot, dx: Int, dy: Int, before: Scene) {
   require scene.is_valid(),
     before.is_valid(),
-    scene.has_moved(head, dx, dy, before),
+    scene.has_shifted(head, dx, dy, before),
     before.is_within(slot, head)
   claim every p: Point {
     if scene.at(head).clip.has(p) and before.at(head).clip.has(p.shifted(-dx, -dy)) {
@@ -299,7 +299,7 @@ proof fn clip_moves_too(scene: Scene, slot: Slot, head: Slot, dx: Int, dy: Int, 
 }
 
 internal proof fn moving_keeps_members(scene: Scene, head: Slot, dx: Int, dy: Int, before: Scene) {
-  require scene.is_valid(), before.is_valid(), scene.has_moved(head, dx, dy, before)
+  require scene.is_valid(), before.is_valid(), scene.has_shifted(head, dx, dy, before)
   claim scene.keeps_members(head, dx, dy, before)
 
   family_is_inside(before, head)

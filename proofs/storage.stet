@@ -11,6 +11,7 @@ spec fn seat_of(slot: Int, order: Layers, nodes: [Node], positions: [i32]) -> Se
     lineage: node.lineage,
     depth: order.at(position).depth,
     level: node.level,
+    is_hidden: node.is_hidden,
     position,
     bounds: node.bounds,
     clip: order.at(position).clip,

@@ -98,12 +98,16 @@ test "a child's level doesn't lift it over what covers its parent" {
     expect deck.screen.set_level(deck.screen.desktop, level) fails :is_desktop
   }
 
+  expect deck.screen.hide(deck.screen.desktop) fails :is_desktop
+  expect deck.screen.show(deck.screen.desktop) fails :is_desktop
   expect deck.order() == [deck.pump, deck.alarm]
   expect deck.areas().is_empty()
 
   deck.screen.close(deck.pump)
   expect deck.screen.place_above(deck.alarm, deck.pump) fails :closed
   expect deck.screen.set_level(knob, 0) fails :closed
+  expect deck.screen.hide(knob) fails :closed
+  expect deck.screen.show(knob) fails :closed
   expect deck.screen.level(knob) fails :closed
 }
 
@@ -111,4 +115,68 @@ test "a panel's level is 0 unless one is given, whatever its parent's is" {
   var deck = Deck()
   knob = deck.screen.open(deck.alarm, Rect(0, 0, 5, 5), :knob)
   expect deck.screen.level(knob) == 0 and deck.screen.level(deck.screen.desktop) == 0
+}
+
+test "a hidden panel uncovers what's behind it, takes calls without drawing, and comes back whole" {
+  var deck = Deck()
+  deck.screen.hide(deck.alarm)
+  expect deck.strips() == [(:desktop, Rect(20, 5, 10, 10)), (:pump, Rect(10, 5, 10, 10))]
+  expect deck.press(12, 10) == (deck.pump, 12, 10)
+
+  deck.screen.move(deck.alarm, 40, 5)
+  deck.screen.invalidate(deck.alarm)
+  deck.screen.scroll(deck.alarm, Rect(0, 0, 20, 10), 1, 0)
+  expect deck.screen.traffic().copied == 0 and deck.areas().is_empty()
+  expect deck.order() == [deck.pump, deck.alarm]
+
+  deck.screen.show(deck.alarm)
+  expect deck.strips() == [(:alarm, Rect(0, 0, 20, 10))]
+}
+
+test "each panel remembers whether it was hidden itself" {
+  var deck = Deck()
+  knob = deck.screen.open(deck.pump, Rect(0, 0, 5, 5), :knob)
+  _ = deck.areas()
+  deck.screen.hide(knob)
+  deck.screen.hide(deck.pump)
+  expect deck.areas() == [(:desktop, 300)]
+  deck.screen.show(deck.pump)
+  expect deck.areas() == [(:pump, 300)] and deck.screen.is_hidden(knob)
+
+  deck.screen.hide(deck.pump)
+  _ = deck.areas()
+  deck.screen.show(knob)
+  expect not deck.screen.is_hidden(knob) and deck.screen.visible(knob).is_empty()
+  expect deck.areas().is_empty()
+  deck.screen.show(deck.pump)
+  expect deck.areas() == [(:pump, 275), (:knob, 25)]
+}
+
+test "a panel that's hidden and shown at once keeps its place, and is redrawn" {
+  var deck = Deck()
+  deck.screen.set_level(deck.alarm, 0)
+  expect deck.order() == [deck.pump, deck.alarm]
+  deck.screen.hide(deck.pump)
+  deck.screen.show(deck.pump)
+  expect deck.order() == [deck.pump, deck.alarm]
+  expect deck.areas() == [(:pump, 300)]
+  deck.screen.show(deck.pump)
+  expect deck.areas().is_empty()
+}
+
+data Jammed {}
+
+test "hiding a panel drops its failed drawing, and leaves its grab" {
+  var deck = Deck()
+  deck.screen.grab(deck.alarm)
+  deck.screen.invalidate(deck.alarm)
+  expect deck.screen.repaint((owner, edit _) => if owner == :alarm {
+    fail Jammed {}
+  }) fails Jammed {}
+
+  deck.screen.hide(deck.alarm)
+  expect deck.areas() == [(:desktop, 100), (:pump, 100)]
+  expect deck.press(0, 0) == (deck.alarm, -10, -5)
+  deck.screen.release_grab(deck.alarm)
+  expect deck.press(0, 0) == (deck.pump, 0, 0)
 }

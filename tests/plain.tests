@@ -17,6 +17,7 @@ pub data Sheet {
   // From back to front.
   children: List<Int> = [],
   is_open: Bool = true,
+  is_hidden: Bool = false,
 }
 
 // What a pixel of the screen shows: the pixel at x, y of a sheet.
@@ -137,6 +138,7 @@ pub fn Desk.redraw(self) -> List<Spot> {
 
 // The ancestors are in the screen's positions.
 fn Desk.paint(self, edit spots: List<Spot>, sheet: Int, left: Int, top: Int, ancestors: [Area]) {
+  if @sheets[sheet].is_hidden { return }
   frame = @sheets[sheet].frame
   place = Area { ..frame, x: left + frame.x, y: top + frame.y }
   for at, color in @sheets[sheet].picture {

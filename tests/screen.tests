@@ -38,6 +38,8 @@ type Step =
   | lower(Pick)
   | place_above(Pick, Pick)
   | set_level(Pick, Rank)
+  | hide(Pick)
+  | show(Pick)
   | change(Pick, Place)
   | scroll(Pick, Place, Nudge, Nudge)
   | grab(Pick)
@@ -135,6 +137,14 @@ fn Trial.take_step(edit self, step: Step, stretch: Int = 1) {
       @screen.set_level(@panels[sheet], levels[rank])
       @desk.set_level(sheet, levels[rank])
     }
+    :hide(pick) => if @pick_movable(pick) is some(sheet) {
+      @screen.hide(@panels[sheet])
+      @desk.sheets[sheet].is_hidden = true
+    }
+    :show(pick) => if @pick_movable(pick) is some(sheet) {
+      @screen.show(@panels[sheet])
+      @desk.sheets[sheet].is_hidden = false
+    }
     :change(pick, place) => {
       sheet = @pick(pick)
       @screen.invalidate(@panels[sheet], place.rect(stretch))
@@ -179,10 +189,11 @@ fn Trial.check_stacking(self) {
     panel = @panels[number]
     if sheet.is_open {
       expect @screen.children(panel) == sheet.children.map(child => @panels[child])
-      expect @screen.level(panel) == sheet.level
+      expect @screen.level(panel) == sheet.level and @screen.is_hidden(panel) == sheet.is_hidden
     } else {
       expect @screen.children(panel) fails :closed
       expect @screen.level(panel) fails :closed
+      expect @screen.is_hidden(panel) fails :closed
     }
   }
 }
@@ -349,16 +360,18 @@ test "a crowded screen agrees with a full redraw" (seed: u32) {
   run(List.filled_by(120, _ => random_step(edit rng)))
 }
 
-test "a crowded screen with levels agrees with a full redraw" (seed: u32) {
+test "a crowded screen with levels and hiding agrees with a full redraw" (seed: u32) {
   set_time_limit(120s)
   var rng = random.new(seed)
   run(List.filled_by(120, _ => {
     (pick, rank) = (u8(rng.below(256)), rng.below(levels.size))
-    match rng.below(20) {
+    match rng.below(25) {
       0..=2 => :open_at_level(pick, random_place(edit rng), rank)
       3 => :raise(pick)
       4 => :lower(pick)
       5 | 6 => :set_level(pick, rank)
+      7 | 8 => :hide(pick)
+      9..=12 => :show(pick)
       else => random_step(edit rng)
     }
   }))
