@@ -78,12 +78,12 @@ These can still panic:
 
 ## The demo
 
-demo/ is an engine room of a hundred windows, with dials, pump switches, scrolling trends and alarms, and two alarm boards of 200 lamps each. demo/console.stet shows how to build title bars, dragging and resizing from these calls.
+demo/ is an engine room of a hundred windows, with dials, pump switches, scrolling trends and alarms, and two alarm boards of 200 lamps each. The alarm windows and boards are one level above the rest. demo/console.stet shows how to build title bars, dragging and resizing from these calls.
 
     stet build demo/main.stet -o tmp/demo
     tmp/demo 50000 tmp/console.bmp
 
-That plays 50,000 scripted drags, clicks and gauge updates at 1920 by 1080, checks the screen against a full redraw, and saves it as a picture. On average, each of its 217,000 repaints draws 0.2% of the screen and copies 0.6%.
+That plays 50,000 scripted drags, clicks and gauge updates at 1920 by 1080, checks the screen against a full redraw, and saves it as a picture. On average, each of its 200,000 repaints draws 0.2% of the screen and copies 0.5%.
 
 ## Speed
 

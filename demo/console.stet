@@ -7,7 +7,7 @@ import ./instruments { Instrument, Reading }
 
 pub type Content = deck | decoration(Text) | instrument(Instrument) | lamp(Lamp)
 
-pub data Window { outer: Panel, inner: Panel }
+pub data Window { outer: Panel, inner: Panel, level: Int }
 
 // An alarm board's lamps are nested in its window's inner panel.
 pub data Board { window: Window, lamps: List<Panel> }
@@ -35,10 +35,18 @@ pub fn EngineRoom.new(width: Length, height: Length) -> EngineRoom {
 }
 
 pub fn EngineRoom.open(edit self, title: Str, frame: Rect, take instrument: Instrument) -> Window {
-  outer = @screen.open(@screen.desktop, frame, :decoration(title), colors.steel)
+  // No other window can bury an alarm.
+  level = if instrument is :alarms(_) | :board { 1 } else { 0 }
+  outer = @screen.open(@screen.desktop, frame, :decoration(title), colors.steel, level)
   inner = @screen.open(outer, inner_frame(frame), :instrument(instrument), colors.face)
-  @windows.push(Window { outer, inner })
-  Window { outer, inner }
+  window = Window { outer, inner, level }
+  @list_in_front(window)
+  window
+}
+
+// Puts a window in the list, at the front of its level.
+fn EngineRoom.list_in_front(edit self, window: Window) {
+  @windows.insert(@windows.partition_point(each => each.level <= window.level), window)
 }
 
 pub fn EngineRoom.open_board(edit self, title: Str, frame: Rect) -> Window {
@@ -97,7 +105,7 @@ fn draw_decoration(title: Str, edit canvas: Canvas) {
 pub fn EngineRoom.raise(edit self, window: Window) {
   @screen.raise(window.outer)
   @windows.retain(each => each != window)
-  @windows.push(window)
+  @list_in_front(window)
 }
 
 pub fn EngineRoom.handle(edit self, event: PointerEvent) {
@@ -141,7 +149,7 @@ fn EngineRoom.press(edit self, panel: Panel, x: Int, y: Int) {
 }
 
 fn EngineRoom.follow(edit self, drag: Drag, x: Int, y: Int) {
-  Window { outer, inner } = drag.window
+  Window { outer, inner, .. } = drag.window
   frame = @screen.frame(outer)
   (corner_x, corner_y) = (x - drag.anchor_x, y - drag.anchor_y)
   if not drag.is_resizing {

@@ -74,11 +74,30 @@ test "each instrument stays right as it's updated and resized" {
 test "a lamp lights, a click on one raises its board, and the lamps close with the board" {
   var room = EngineRoom(200, 140)
   board = room.open_board("alarm board", Rect(10, 10, 110, 80))
-  _ = room.open("bilge", Rect(60, 40, 110, 80), :pump(false))
+  _ = room.open("alarms", Rect(60, 40, 110, 80), :alarms(Deque()))
   lamp = room.boards[0].lamps[0]
   room.switch_lamp(lamp)
   room.point(22, 34, :press(:primary))
   expect room.screen.pixel(22, 34) == colors.red and room.windows.last() == board
   room.point(110, 16, :press(:primary))
   expect room.boards.is_empty() and not room.screen.is_open(lamp)
+}
+
+test "no window that's opened, raised or dragged covers an alarm window or a board" {
+  var room = EngineRoom(200, 140)
+  frame = Rect(60, 40, 110, 80)
+  alarm = if each(false, true) {
+    room.open_board("alarm board", frame)
+  } else {
+    room.open("alarms", frame, :alarms(Deque()))
+  }
+
+  pump = room.open("bilge", Rect(10, 10, 110, 80), :pump(false))
+  room.check_repaint()
+  title = room.screen.visible(alarm.outer)
+  room.point(20, 15, :press(:primary))
+  room.point(50, 35, :move)
+  expect room.screen.frame(pump.outer) == Rect(40, 30, 110, 80)
+  expect room.screen.children(room.screen.desktop) == [pump.outer, alarm.outer]
+  expect room.screen.visible(alarm.outer) == title and title.contains(60, 40)
 }

@@ -87,7 +87,10 @@ pub fn Watch.step(edit self) {
     9 => @resize(window)
     10..=17 if not @sensors.is_empty() => @update()
     18..=19 if not @room.boards.is_empty() => @switch_lamp()
-    else => @click()
+    else => {
+      (x, y) = @somewhere(1, 1)
+      @click(x, y)
+    }
   }
 }
 
@@ -113,10 +116,12 @@ fn Watch.resize(edit self, window: Window) {
   @drag(window, frame.right - 4, frame.bottom - 4, width - frame.width(), height - frame.height())
 }
 
-// The window is raised first, as if from a list, so that the pointer can reach it.
+// The window is raised first, as if from a list, so that the pointer can reach it. If an alarm is
+// still in the way, that gets a click instead.
 fn Watch.drag(edit self, window: Window, x: Int, y: Int, dx: Int, dy: Int) {
-  @tally.drags += 1
   @room.raise(window)
+  if @room.screen.panel_at(x, y) != window.outer { return @click(x, y) }
+  @tally.drags += 1
   @point(x, y, :press(:primary))
   for at in 1..=moves_per_drag {
     @point(x + dx * at / moves_per_drag, y + dy * at / moves_per_drag, :move)
@@ -125,11 +130,10 @@ fn Watch.drag(edit self, window: Window, x: Int, y: Int, dx: Int, dy: Int) {
   @point(x + dx, y + dy, :release(:primary))
 }
 
-// Clicks anywhere. If that closes a window or a board, another is opened.
-fn Watch.click(edit self) {
+// If a click closes a window or a board, another is opened.
+fn Watch.click(edit self, x: Int, y: Int) {
   @tally.clicks += 1
   (window_count, board_count) = (@room.windows.size, @room.boards.size)
-  (x, y) = @somewhere(1, 1)
   @point(x, y, :press(:primary))
   @point(x, y, :release(:primary))
   if @room.windows.size < window_count {
