@@ -62,6 +62,12 @@ type Call =
   | close_cover
   | open_cover
   | raise_board
+  | hide_board
+  | show_board
+  | lift_cover
+  | open_below_cover
+  | sink_cover
+  | list_children
   | close_board
 
 fn Crowd.make(edit self, call: Call) {
@@ -75,6 +81,12 @@ fn Crowd.make(edit self, call: Call) {
     :close_cover => @screen.close(@cover)
     :open_cover => @cover = @screen.open(@screen.desktop, whole, 2)
     :raise_board => @screen.raise(@board)
+    :hide_board => @screen.hide(@board)
+    :show_board => @screen.show(@board)
+    :lift_cover => @screen.set_level(@cover, 1)
+    :open_below_cover => _ = @screen.open(@screen.desktop, Rect(0, 0, 9, 9), 4)
+    :sink_cover => @screen.set_level(@cover, -1)
+    :list_children => _ = @screen.children(@board)
     :close_board => @screen.close(@board)
   }
 }
