@@ -127,6 +127,8 @@ pub type Screen<Content: Owned> {
 
 internal spec fn Screen.scene(self) -> Scene { @stack.scene() }
 
+internal spec fn Screen.panel_in(self, slot: Slot) -> Panel { @stack.panel(slot) }
+
 spec fn Screen.has_content(self, slot: Slot, content: Content) -> Bool {
   0 <= slot < @contents.size and @contents[slot] is some(held) and identical(held, content)
 }

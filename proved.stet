@@ -3,6 +3,8 @@
 import ./panes {
   Canvas, Color, Coordinate, Length, Panel, Point, PointerEvent, Rect, Scale, Screen,
 }
+import ./scene
+import ./stack { Slot }
 
 // These laws use only the public calls, so they'd still catch a slip in the terms that the other
 // claims share.
@@ -36,24 +38,58 @@ pub fn a_new_panel_is_on_top(
 ) -> Bool {
   claim if succeeds { result }
 
+  spec before = screen.scene()
   panel = screen.open(screen.desktop, frame, 0, level: level)
   if screen.grabber is not none
-      or not frame.intersection(screen.bounds()).contains(event.x, event.y) {
+      or not frame.intersection(screen.bounds()).contains(event.x, event.y)
+      or has_window_above(screen, level, event.x, event.y) {
     return true
   }
 
-  for sibling in screen.children(screen.desktop) {
-    if screen.is_hidden(sibling) { continue }
-    if screen.level(sibling) > level and screen.frame(sibling).contains(event.x, event.y) {
-      return true
-    }
-  }
-
-  prove screen.scene().is_over(panel.slot, 1 << 31, Point { x: event.x, y: event.y })
+  proof scene.new_window_owns(
+    screen.scene(),
+    panel.slot,
+    frame,
+    level,
+    Point { x: event.x, y: event.y },
+    before,
+  )
   screen.route(event) is some(delivery)
     and delivery.panel == panel
     and delivery.x == event.x - frame.left
     and delivery.y == event.y - frame.top
+}
+
+fn has_window_above(screen: Screen<Int>, level: Int, x: Int, y: Int) -> Bool {
+  spec now = screen.scene()
+  spec p = Point { x, y }
+
+  claim if succeeds and not result {
+    every child: Slot {
+      if now.is_child(child, 0) and now.at(child).level > level { not now.at(child).clip.has(p) }
+    }
+  }
+
+  windows = screen.children(screen.desktop)
+  for at, window in windows {
+    invariant every earlier in 0..at {
+      now.at(windows[earlier].slot).level <= level or not now.at(windows[earlier].slot).clip.has(p)
+    }
+
+    prove now.is_child(window.slot, 0)
+    prove now.is_cut_by_parent(window.slot) and now.at(0).bounds.corner() == Point { x: 0, y: 0 }
+    if screen.level(window) > level
+        and not screen.is_hidden(window)
+        and screen.frame(window).contains(x, y) {
+      return true
+    }
+  }
+
+  prove every child: Slot {
+    if now.is_child(child, 0) { windows.has(screen.panel_in(child)) }
+  }
+
+  false
 }
 
 pub fn a_closed_panel_stays_closed(edit screen: Screen<Int>, panel: Panel, frames: [Rect]) -> Bool {

@@ -152,6 +152,7 @@ internal fn Stack.children(self, parent: Slot) -> List<Panel> {
     child = @layers.slot(next)
     children.push(@panel(child))
     next = @family(child).end
+    proof scene.end_is_gap(@scene(), next, child, parent)
   }
 
   children
@@ -201,8 +202,9 @@ internal fn Stack.open(
   bounds = frame.shifted(corner.left, corner.top)
   clip = bounds.intersection(@layers.clip(@positions[parent]))
   position = @level_end(parent, level)
+  proof scene.level_end_divides(@scene(), position, parent, level)
   slot = @add_layer(position, parent, bounds, clip, background, level)
-  proof scene.opening_is_valid(@scene(), slot, parent, frame, level, (old self).scene())
+  proof scene.opening_is_valid(@scene(), slot, parent, frame, level, position, (old self).scene())
   proof scene.only_one_family_trades(@scene(), slot, 0, (old self).scene())
   proof views_stay_cached(self, slot, old self)
   shown = @shown_by(Family { start: position, end: position + 1 })
@@ -605,7 +607,9 @@ internal fn Stack.place_last(edit self, slot: Slot, parent: Slot, level: Int) {
   claim @is_valid() and @keeps_panels(old self) and @keeps_good(old self)
   claim @scene().has_put_last(slot, level, (old self).scene())
 
-  @restack(slot, @level_end(parent, level), level)
+  gap = @level_end(parent, level)
+  proof scene.level_end_divides(@scene(), gap, parent, level)
+  @restack(slot, gap, level)
 }
 
 // Puts a panel's family at the back of its level.
@@ -616,6 +620,7 @@ internal fn Stack.place_first(edit self, slot: Slot, parent: Slot) {
 
   level = @level(slot)
   gap = if level > @lowest_level { @level_end(parent, level - 1) } else { @positions[parent] + 1 }
+  proof scene.level_end_divides(@scene(), gap, parent, level - 1)
   @restack(slot, gap, level)
 }
 
@@ -830,6 +835,7 @@ inline fn Stack.level_end(self, parent: Slot, level: Int) -> Int {
   claim @scene().is_level_end(result, parent, level) and result <= @layers.count()
 
   family = @family(parent)
+  proof scene.end_is_gap(@scene(), family.end, parent, parent)
   if level >= @highest_level { return family.end }
 
   // The children are in order of level, so this is a binary search, by whole families.

@@ -82,6 +82,29 @@ internal proof fn end_is_gap(scene: Scene, end: Int, behind: Slot, parent: Slot)
   claim scene.is_gap(end, parent)
 }
 
+// Whether a panel is before the end of a level depends only on the child whose family it's in.
+proof fn level_end_divides_one(scene: Scene, gap: Int, parent: Slot, level: Int, slot: Slot) {
+  require scene.is_valid(), scene.is_open(parent), scene.is_level_end(gap, parent, level)
+  require scene.is_open(slot)
+  claim (scene.at(slot).position < gap) == scene.is_up_to_level(slot, parent, level)
+  decreases scene.at(slot).depth
+
+  if scene.is_within(slot, parent) and slot != parent and not scene.is_child(slot, parent) {
+    level_end_divides_one(scene, gap, parent, level, scene.at(slot).parent)
+  }
+}
+
+internal proof fn level_end_divides(scene: Scene, gap: Int, parent: Slot, level: Int) {
+  require scene.is_valid(), scene.is_open(parent), scene.is_level_end(gap, parent, level)
+  claim every slot: Slot {
+    if scene.is_open(slot) {
+      (scene.at(slot).position < gap) == scene.is_up_to_level(slot, parent, level)
+    }
+  } by {
+    level_end_divides_one(scene, gap, parent, level, slot)
+  }
+}
+
 internal proof fn clips_nest(scene: Scene, slot: Slot) {
   require scene.is_valid(), scene.is_open(slot)
   claim scene.at(slot).clip.left >= 0
@@ -107,6 +130,34 @@ internal proof fn family_is_inside(scene: Scene, head: Slot) {
   }
 }
 
+// A window that has just been opened owns each of its pixels that no higher one is over.
+internal proof fn new_window_owns(
+  scene: Scene,
+  slot: Slot,
+  frame: Rect,
+  level: Int,
+  p: Point,
+  before: Scene,
+) {
+  require scene.is_valid(), before.is_valid(), scene.has_opened(slot, 0, frame, level, before)
+  require frame.has(p), scene.at(0).bounds.has(p)
+  require every child: Slot {
+    if scene.is_child(child, 0) and scene.at(child).level > level {
+      not scene.at(child).clip.has(p)
+    }
+  }
+
+  claim scene.owner(p) == slot
+
+  spec owner = scene.owner(p)
+  prove scene.is_over(slot, 1 << 31, p)
+  if owner != slot {
+    clips_nest(before, owner)
+    prove before.is_within(owner, 0)
+    prove before.is_up_to_level(owner, 0, level)
+  }
+}
+
 internal proof fn desktop_is_under_all(scene: Scene) {
   require scene.is_valid()
   claim every p: Point { (scene.owner(p) != nobody) == scene.at(0).bounds.has(p) }
@@ -120,12 +171,21 @@ internal proof fn opening_is_valid(
   parent: Slot,
   frame: Rect,
   level: Int,
+  gap: Int,
   before: Scene,
 ) {
   require before.is_valid(),
     scene.has_opened(slot, parent, frame, level, before),
     scene.has_no_ties()
+  require before.is_level_end(gap, parent, level)
   claim scene.is_valid()
+
+  level_end_divides(before, gap, parent, level)
+  prove every other: Slot {
+    if before.is_open(other) {
+      scene.is_behind(other, slot) == (before.at(other).position < gap)
+    }
+  }
 
   prove every inner: Slot {
     every outer: Slot {
@@ -140,6 +200,8 @@ internal proof fn opening_is_valid(
 
   prove scene.is_tree()
   prove scene.is_stacked()
+  prove scene.is_leveled()
+  prove scene.is_clipped()
 }
 
 internal proof fn closing_is_valid(scene: Scene, slot: Slot, before: Scene) {
