@@ -92,6 +92,41 @@ fn has_window_above(screen: Screen<Int>, level: Int, x: Int, y: Int) -> Bool {
   false
 }
 
+// A panel is never behind a sibling of a lower level, or anything nested in that sibling. Nor is
+// anything that's nested in the panel.
+pub proof fn a_lower_level_buries_nothing(screen: Screen<Int>, high: Panel, low: Panel) {
+  spec now = screen.scene()
+
+  require screen.is_open(high), screen.is_open(low), high != screen.desktop
+  require now.is_child(low.slot, now.at(high.slot).parent)
+  require now.at(low.slot).level < now.at(high.slot).level
+
+  claim every front: Slot {
+    every back: Slot {
+      if now.is_within(front, high.slot) and now.is_within(back, low.slot) {
+        now.is_behind(back, front)
+      }
+    }
+  }
+
+  prove now.is_behind(low.slot, high.slot) and not now.is_within(high.slot, low.slot)
+}
+
+// However deeply a panel is nested in a hidden one, it has no pixel, and no event but by a grab.
+pub fn a_hidden_panel_is_out_of_reach(
+  screen: Screen<Int>,
+  outer: Panel,
+  panel: Panel,
+  event: PointerEvent,
+) -> Bool {
+  claim if succeeds and screen.scene().is_within(panel.slot, outer.slot) { result }
+
+  if not screen.is_hidden(outer) { return true }
+  proof scene.family_is_inside(screen.scene(), outer.slot)
+  not screen.visible(panel).contains(event.x, event.y)
+    and (screen.grabber == panel or screen.route(event)?.panel != panel)
+}
+
 pub fn a_closed_panel_stays_closed(edit screen: Screen<Int>, panel: Panel, frames: [Rect]) -> Bool {
   claim if succeeds { result }
 
