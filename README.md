@@ -43,14 +43,17 @@ That prints `pump on, 9600 pixels copied`.
 |-|-|
 | Open and close panels | `open`, `close`, `is_open` |
 | Place them | `move`, `resize`, `set_frame`, `frame`, `visible` |
-| Stack them | `raise`, `lower`, `place_above`, `children` |
+| Stack them | `raise`, `lower`, `place_above`, `set_level`, `level`, `children` |
+| Put them out of sight | `hide`, `show`, `is_hidden` |
 | Change what one shows | `content`, and then `invalidate` or `scroll` |
 | Bring the screen up to date, and read it | `repaint`, `pixels`, `pixel`, `traffic` |
 | Route the pointer | `route`, `panel_at`, `grab`, `release_grab`, `grabber` |
 | Draw on a `Canvas` | `fill`, `outline`, `line`, `disc`, `text`, `image`, `shade` |
 | Skip drawing that isn't needed | the canvas's `needs` and `damage` |
 
-- Panels nest. A child is cut off at its parent's edge, and is moved, stacked and closed with it.
+- Panels nest. A child is cut off at its parent's edge, and is moved, stacked, hidden and closed with it.
+- Each panel has a level, which is any Int. It's 0 unless you pass one, as in `open(parent, frame, content, level: 1)`. Among one parent's children, a higher level is always in front of a lower, so opening, raising and lowering go only to the front or back of the panel's own. `place_above` refuses a sibling of another level with `:other_level`.
+- A hidden panel stays open and keeps its place, and every call still works on it. Neither it nor what's nested in it has any pixels, or gets the pointer except by a grab. When it's shown, the owners are asked for all that comes into sight.
 - Give a `Panel` only to the screen that opened it. Another screen may take it for one of its own, and act on the wrong panel.
 - Panels are opaque. Damage is filled with the panel's background before its owner draws.
 - An owner's picture has to depend only on its content and its size. When the content changes, say where with `invalidate` or `scroll`.
@@ -94,26 +97,29 @@ That plays the demo's watch for 100,000 steps. It took 2.7 seconds on one core o
 
 - Pixels are written in aligned blocks of 16, and the panels are searched 16 at a time.
 - A move works out only what the panel has covered and uncovered. A visible area that it has changed is brought up to date when that panel is next invalidated or scrolled, and `visible` always gives the current one.
-- Opening, closing, moving or stacking a panel takes longer the more panels there are, and the more rectangles they cut its area into. Uncovering 40,000 lamps at once takes about 0.05 seconds. Long, thin panels cost the most, since n that cross leave about n²/4 rectangles.
+- A panel's place in its level is found by a binary search, which a program without levels skips. A hidden panel costs what one that's off the screen does.
+- Opening, closing, moving, stacking, hiding or showing a panel takes longer the more panels there are, and the more rectangles they cut its area into. Uncovering 40,000 lamps at once takes about 0.05 seconds. Long, thin panels cost the most, since n that cross leave about n²/4 rectangles.
 - Until a repaint succeeds, each one looks at every panel that has been damaged since the last that did. With one broken gauge among 40,000 lamps, that's about 0.05 ms a repaint.
 - Invalidating takes longer the more rectangles of damage the panel already has. So in place of thousands of scattered dots, invalidate the area around them.
 
 ## What's checked
 
 **Proved,** for any size of screen, any number of panels and any series of calls that return:
-- **Panels.** Each call opens, closes, moves or stacks just the panels that it should, and leaves the rest as they were. A child is in front of its parent, and is cut off at its edge. A closed panel stays closed, even once its slot is used again.
+- **Panels.** Each call opens, closes, moves, stacks, hides or shows just the panels that it should, and leaves the rest as they were. A child is in front of its parent, and is cut off at its edge. A closed panel stays closed, even once its slot is used again.
+- **Levels.** A panel is never behind a sibling of a lower level, or anything nested in that sibling. It keeps the level that it was opened with until `set_level` changes that. Opening it, raising it or giving it a new level puts it at the front of its level, and lowering it at the back. `children` lists just its children, from back to front.
+- **Hiding.** A hidden panel, with all that's nested in it, owns no pixel, and gets no event except by a grab. Only `hide` and `show` change whether a panel is hidden itself, and they keep every frame, level and place in the stack. Hiding a hidden panel, showing a shown one, or giving one the level that it has changes nothing.
 - **Contents.** A panel keeps the content that it was opened with, until that's edited through `content`.
-- **Refusals.** A call that opens, closes, moves, resizes, stacks, invalidates or scrolls is refused just when it should be, and then changes nothing. Which `Problem` it fails with is proved for `move`, `resize` and `set_frame`, and is only tested for the rest.
-- **Visible areas.** A panel's is exactly the pixels where it's the frontmost. So they never overlap, and every pixel of the screen is in one.
+- **Refusals.** A call that opens, closes, moves, resizes, stacks, sets a level, hides, shows, invalidates or scrolls is refused just when it should be, and then changes nothing. Which `Problem` it fails with is proved for `move`, `resize`, `set_frame`, `set_level`, `hide` and `show`, and so is when `place_above` gives `:other_level`. The rest are only tested.
+- **Visible areas.** A panel's is exactly the pixels where it's the frontmost, leaving out panels that are hidden or nested in a hidden one. So they never overlap, and every pixel of the screen is in one.
 - **Clipping.** An owner's drawing changes no pixel outside its damage, and that's always inside its visible area.
 - **Pictures.** A pixel of a panel's picture keeps its color for as long as it stays in sight, wherever it's moved or scrolled to. It's damaged if and only if it has come into sight, or was invalidated, scrolled in or spoiled by a resize, and its owner hasn't succeeded in repainting it since.
 - **Repainting.** Whoever fails, the owner of each damaged panel is called exactly once, with that panel's content, and a canvas that has its size and exactly its damage. Afterward a panel has all of that damage if its owner failed, and otherwise none. A repaint changes no pixel outside the damage, and fails just when an owner did. That it fails with the first failure, and the order of the calls, are only tested.
-- **Routing.** With no grab, an event goes to the frontmost panel at its position, or to nobody if that's off the screen. While a panel holds the grab, every event goes to it. Either way, the position is measured from that panel's corner.
+- **Routing.** With no grab, an event goes to the panel that's visible at its position, or to nobody if that's off the screen. While a panel holds the grab, every event goes to it. Either way, the position is measured from that panel's corner.
 - **Grabs.** Only `grab` starts one, and no other panel can take or release it. It ends when its holder releases it, or when the holder or a panel that it's nested in is closed, and no other call ends it.
 - **Regions.** Adding, removing, intersecting and shifting give exactly the right pixels, in sorted bands, with like bands merged.
 - Calls that change, search or repaint the panels don't loop forever, unless an owner does.
 
-The claims are in panes.stet, in the terms of scene.stet. proved.stet has a few more that use only the public calls.
+The claims are in panes.stet, in the terms of scene.stet. proved.stet has a few more, most of which use only the public calls.
 
 **Where the proofs stop:**
 - They don't say what colors are drawn in the damage. So "the screen matches a full redraw" is proved only up to there. That the damage is first filled with the panel's own background, and that each shape has the right pixels, is only tested. It's up to the owner to draw the same picture each time, and to say when that changes.
@@ -122,8 +128,8 @@ The claims are in panes.stet, in the terms of scene.stet. proved.stet has a few 
 
 **Tested,** after each step of generated runs, against a plain version that stores every panel's picture and redraws them from back to front (tests/):
 - After a repaint, the screen matches the full redraw, but for the damage of owners that failed. The demo, where none fails, is tested that way at its full size too.
-- Visible areas, routing, what owners are asked for and what's copied all match, and an owner that draws outside its visible area changes nothing there.
-- The runs include screens that are several blocks wide, boards of up to 1,200 lamps, and repaints in which any of the owners fail.
+- Visible areas, the order of children, routing, what owners are asked for and what's copied all match, and an owner that draws outside its visible area changes nothing there.
+- The runs include screens that are several blocks wide, boards of up to 1,200 lamps, hidden panels, levels at both ends of Int, and repaints in which any of the owners fail.
 
 Shapes and text are tested against small pictures, and against plain versions that decide one pixel at a time. That includes runs of calls whose numbers are at the ends of their ranges, with a background for each panel. `move` and `resize` are tested against `set_frame` with numbers from the whole of Int. Regions are tested against sets of pixels too, and `Region.area` is only tested. test/crowds.stet checks, on five crowded screens, that no call takes over 8 times as long as a redraw.
 

@@ -6,8 +6,8 @@ import ./panes {
 import ./scene
 import ./stack { Slot }
 
-// These laws use only the public calls, so they'd still catch a slip in the terms that the other
-// claims share.
+// Most of these laws use only the public calls, so they'd still catch a slip in the terms that the
+// other claims share.
 
 pub fn visible_areas_never_overlap(
   screen: Screen<Int>,
