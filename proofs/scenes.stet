@@ -153,7 +153,6 @@ internal proof fn new_window_owns(
   prove scene.is_over(slot, 1 << 31, p)
   if owner != slot {
     clips_nest(before, owner)
-    prove before.is_within(owner, 0)
     prove before.is_up_to_level(owner, 0, level)
   }
 }
