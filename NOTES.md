@@ -1,5 +1,8 @@
 # Notes
 
+## Open question
+- Should two siblings of different levels be able to swap? The ticket for swapping takes any two siblings and changes nothing but their places, which would put the higher level behind the lower, against rule 10. So that swap is refused with `:other_level`, and a gauge can't be traded with an alarm that covers it. The other way to keep rule 10 is to trade their levels too, but then the alarm could be buried.
+
 ## Rules that must always hold
 1. After any repaint, even one that fails, the screen looks just as if every panel that isn't hidden, or nested in a hidden one, had been redrawn from back to front, everywhere but in the damage of the panels whose owners failed in it.
 2. Visible areas never overlap. Each pixel belongs to the topmost panel over it, leaving out those that are hidden or nested in a hidden one.
@@ -12,13 +15,17 @@
 9. No position or size that's given to `move` or `resize` crashes the program, and a call that's refused changes nothing.
 10. Whatever calls are made, a panel is never behind a sibling of a lower level, or anything nested in that sibling.
 11. A hidden panel, with all that's nested in it, owns no pixel, and gets no pointer event except by a grab.
+12. A swap changes no other child's place among its parent's children.
+13. Swapping the same two panels twice in a row leaves the stack as it was.
 
 ## Other rules
 - The desktop can be drawn on, scrolled and grabbed, but not moved, resized, stacked, hidden, shown or closed. Its level is 0, and can't be set, even to 0.
 - A panel keeps its parent for life, and is stacked only among that parent's children.
 - A level is any Int. It's 0 unless one is given, whatever the parent's is, and it counts only among one parent's children.
 - Opening or raising a panel puts it at the front of its level, and lowering it at the back. A new level puts it at the front of that one, and the level that it already has changes nothing.
-- Placing a panel above a sibling of another level is refused with `:other_level`, if there's no other reason to refuse it.
+- Placing a panel above a sibling of another level, or swapping the two, is refused with `:other_level`, if there's no other reason to refuse it.
+- A swap is refused for the same reasons as placing one panel above another. The first panel is checked for being closed or the desktop, then the second, and then that they're two siblings.
+- A swap trades only two siblings' places in the stack, each with all that's nested in it, even if it's hidden. It copies nothing, and damages just what comes into sight, which may belong to a panel between the two.
 - A panel is shown when it's opened, and remembers whether it was hidden itself, whatever is done to its parent. Hiding or showing it twice changes nothing.
 - A hidden panel keeps its content, frame, level and place in the stack. Every call works on it and on what's nested in it, but draws and copies nothing, and their owners aren't called, even for drawing that had failed.
 - Showing a panel doesn't raise it. Owners are asked for all that comes into sight, even if there was no repaint while it was hidden.
