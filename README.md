@@ -43,7 +43,7 @@ That prints `pump on, 9600 pixels copied`.
 |-|-|
 | Open and close panels | `open`, `close`, `is_open` |
 | Place them | `move`, `resize`, `set_frame`, `frame`, `visible` |
-| Stack them | `raise`, `lower`, `place_above`, `set_level`, `level`, `children` |
+| Stack them | `raise`, `lower`, `place_above`, `swap`, `set_level`, `level`, `children` |
 | Put them out of sight | `hide`, `show`, `is_hidden` |
 | Change what one shows | `content`, and then `invalidate` or `scroll` |
 | Bring the screen up to date, and read it | `repaint`, `pixels`, `pixel`, `traffic` |
@@ -52,7 +52,8 @@ That prints `pump on, 9600 pixels copied`.
 | Skip drawing that isn't needed | the canvas's `needs` and `damage` |
 
 - Panels nest. A child is cut off at its parent's edge, and is moved, stacked, hidden and closed with it.
-- Each panel has a level, which is any Int. It's 0 unless you pass one, as in `open(parent, frame, content, level: 1)`. Among one parent's children, a higher level is always in front of a lower, so opening, raising and lowering go only to the front or back of the panel's own. `place_above` refuses a sibling of another level with `:other_level`.
+- Each panel has a level, which is any Int. It's 0 unless you pass one, as in `open(parent, frame, content, level: 1)`. Among one parent's children, a higher level is always in front of a lower, so opening, raising and lowering go only to the front or back of the panel's own. `place_above` and `swap` refuse a sibling of another level with `:other_level`.
+- `swap(a, b)` has two siblings trade places in the stack, each with all that's nested in it. Neither moves on the screen, and the other children keep their places, so a second swap puts the pile back as it was.
 - A hidden panel stays open and keeps its place, and every call still works on it. Neither it nor what's nested in it has any pixels, or gets the pointer except by a grab. When it's shown, the owners are asked for all that comes into sight.
 - Give a `Panel` only to the screen that opened it. Another screen may take it for one of its own, and act on the wrong panel.
 - Panels are opaque. Damage is filled with the panel's background before its owner draws.

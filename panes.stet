@@ -108,6 +108,7 @@ pub type Screen<Content: Owned> {
     raise,
     lower,
     place_above,
+    swap,
     set_level,
     hide,
     show,
@@ -373,9 +374,19 @@ pub fn Screen.place_above(edit self, panel: Panel, sibling: Panel) fails Problem
     @scene().has_put_after(panel.slot, sibling.slot, (old self).scene())
   }
 
-  if @parent_of(panel) != @parent_of(sibling) or panel == sibling { fail :not_sibling }
-  if @stack.level(panel.slot) != @stack.level(sibling.slot) { fail :other_level }
+  @check_stackable(panel, sibling)
   @stack.place_after(panel.slot, sibling.slot)
+}
+
+// Has two panels trade places in the stack, each with all that's nested in it. Neither moves on the
+// screen. It's refused as `place_above` would be.
+pub fn Screen.swap(edit self, panel: Panel, sibling: Panel) fails Problem {
+  claim terminates
+  claim succeeds == (@are_siblings(panel, sibling) and @level_of(panel) == @level_of(sibling))
+  claim if fails { identical(self, old self) }
+
+  @check_stackable(panel, sibling)
+  @stack.swap(panel.slot, sibling.slot)
 }
 
 // Puts a panel at the front of another level. If it already has that level, nothing changes.
@@ -801,6 +812,11 @@ fn Screen.check_open(self, panel: Panel) fails Problem {
 fn Screen.parent_of(self, panel: Panel) -> Slot fails Problem {
   @check_open(panel)
   @stack.parent(panel.slot) else fail :is_desktop
+}
+
+fn Screen.check_stackable(self, panel: Panel, sibling: Panel) fails Problem {
+  if @parent_of(panel) != @parent_of(sibling) or panel == sibling { fail :not_sibling }
+  if @stack.level(panel.slot) != @stack.level(sibling.slot) { fail :other_level }
 }
 
 // Does what `Rect.new` does, but refuses a frame whose far edge would overflow.

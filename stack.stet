@@ -624,6 +624,22 @@ internal fn Stack.place_first(edit self, slot: Slot, parent: Slot) {
   @restack(slot, gap, level)
 }
 
+// Has the families of two siblings of the same level trade places.
+internal fn Stack.swap(edit self, a: Slot, b: Slot) {
+  proved require @is_valid() and a != b and @scene().is_child(a, @scene().at(b).parent)
+  proved require @scene().is_child(b, @scene().at(a).parent)
+  proved require @scene().at(a).level == @scene().at(b).level
+  claim @is_valid() and @keeps_panels(old self) and @keeps_good(old self)
+
+  (back, front) = if @positions[a] < @positions[b] { (a, b) } else { (b, a) }
+  vacated = @positions[back]
+
+  // The back one goes first, and keeps all that it wins. So no pixel changes hands twice, and none
+  // is damaged for nothing.
+  @place_after(back, front)
+  @restack(front, vacated, @level(front))
+}
+
 // Moves a panel's family to just before the layer that's now at `gap`, and gives the panel a level
 // that belongs there.
 fn Stack.restack(edit self, slot: Slot, gap: Int, level: Int) {

@@ -103,6 +103,12 @@ pub fn Desk.restack(edit self, sheet: Int, behind: Int) {
   @sheets[@sheets[sheet].parent].children = order
 }
 
+pub fn Desk.swap(edit self, a: Int, b: Int) {
+  for edit child in @sheets[@sheets[a].parent].children {
+    if child == a { child = b } else if child == b { child = a }
+  }
+}
+
 pub fn Desk.set_level(edit self, sheet: Int, level: Int) {
   if @sheets[sheet].level == level { return }
   @sheets[sheet].level = level

@@ -37,6 +37,7 @@ type Step =
   | raise(Pick)
   | lower(Pick)
   | place_above(Pick, Pick)
+  | swap(Pick, Pick)
   | set_level(Pick, Rank)
   | hide(Pick)
   | show(Pick)
@@ -131,6 +132,17 @@ fn Trial.take_step(edit self, step: Step, stretch: Int = 1) {
         @desk.restack(sheet, at + 1)
       } else {
         expect @screen.place_above(@panels[sheet], @panels[siblings[at]]) fails :other_level
+      }
+    }
+    :swap(pick, other) => if @pick_movable(pick) is some(sheet) {
+      siblings = @desk.siblings(sheet)
+      if siblings.is_empty() { return }
+      sibling = siblings[Int(other) % siblings.size]
+      if @desk.sheets[sheet].level == @desk.sheets[sibling].level {
+        @screen.swap(@panels[sheet], @panels[sibling])
+        @desk.swap(sheet, sibling)
+      } else {
+        expect @screen.swap(@panels[sheet], @panels[sibling]) fails :other_level
       }
     }
     :set_level(pick, rank) => if @pick_movable(pick) is some(sheet) {
@@ -335,7 +347,7 @@ fn random_place(edit rng: random.Rng) -> Place {
 fn random_step(edit rng: random.Rng) -> Step {
   pick = u8(rng.below(256))
   place = random_place(edit rng)
-  match rng.below(30) {
+  match rng.below(32) {
     0..=2 => :open(pick, place)
     3 => :close(pick)
     4 | 5 => :change(pick, place)
@@ -349,6 +361,7 @@ fn random_step(edit rng: random.Rng) -> Step {
     20 => :grab(pick)
     21 | 22 => :release_grab(pick)
     23 | 24 => :failed_repaint(pick)
+    25 | 26 => :swap(pick, u8(rng.below(256)))
     else => :repaint
   }
 }
