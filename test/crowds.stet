@@ -62,6 +62,8 @@ type Call =
   | close_cover
   | open_cover
   | raise_board
+  | swap_with_cover
+  | swap_back
   | hide_board
   | show_board
   | lift_cover
@@ -81,6 +83,7 @@ fn Crowd.make(edit self, call: Call) {
     :close_cover => @screen.close(@cover)
     :open_cover => @cover = @screen.open(@screen.desktop, whole, 2)
     :raise_board => @screen.raise(@board)
+    :swap_with_cover | :swap_back => @screen.swap(@board, @cover)
     :hide_board => @screen.hide(@board)
     :show_board => @screen.show(@board)
     :lift_cover => @screen.set_level(@cover, 1)
