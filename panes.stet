@@ -383,7 +383,11 @@ pub fn Screen.place_above(edit self, panel: Panel, sibling: Panel) fails Problem
 pub fn Screen.swap(edit self, panel: Panel, sibling: Panel) fails Problem {
   claim terminates
   claim succeeds == (@are_siblings(panel, sibling) and @level_of(panel) == @level_of(sibling))
+  claim if fails problem { problem == (old self).stacking_problem(panel, sibling) }
   claim if fails { identical(self, old self) }
+  claim if succeeds {
+    @scene().has_swapped(panel.slot, sibling.slot, (old self).scene())
+  }
 
   @check_stackable(panel, sibling)
   @stack.swap(panel.slot, sibling.slot)
@@ -770,6 +774,13 @@ spec fn Screen.level_of(self, panel: Panel) -> Int { @scene().at(panel.slot).lev
 // Why a panel that isn't movable is refused.
 spec fn Screen.panel_problem(self, panel: Panel) -> Problem {
   if @is_open(panel) { :is_desktop } else { :closed }
+}
+
+// Why two panels can't be stacked by one another, if they can't.
+spec fn Screen.stacking_problem(self, a: Panel, b: Panel) -> Problem {
+  if not @is_movable(a) { return @panel_problem(a) }
+  if not @is_movable(b) { return @panel_problem(b) }
+  if @are_siblings(a, b) { :other_level } else { :not_sibling }
 }
 
 // What a call that sets a panel's frame fails with, if it's refused.

@@ -297,6 +297,24 @@ internal spec fn Scene.has_only_restacked(self, slot: Slot, level: Int, before: 
     }
 }
 
+// Two families have traded places in the stack, and nothing else has changed.
+internal spec fn Scene.has_swapped(self, a: Slot, b: Slot, before: Scene) -> Bool {
+  (every slot: Slot { @keeps(slot, before) }) and every x: Slot {
+    every y: Slot {
+      if before.is_open(x) and before.is_open(y) {
+        (for_x, for_y) = (before.traded(x, a, b), before.traded(y, a, b))
+        @is_behind(x, y)
+          == if for_x == for_y { before.is_behind(x, y) } else { before.is_behind(for_x, for_y) }
+      }
+    }
+  }
+}
+
+// Whose place a panel takes when the families of a and b are swapped.
+internal spec fn Scene.traded(self, slot: Slot, a: Slot, b: Slot) -> Slot {
+  if @is_within(slot, a) { b } else if @is_within(slot, b) { a } else { slot }
+}
+
 // A family has moved by dx and dy, and its head may have a new size.
 internal spec fn Scene.has_moved(self, slot: Slot, dx: Int, dy: Int, before: Scene) -> Bool {
   @has_shifted(slot, dx, dy, before) and @at(slot).is_hidden == before.at(slot).is_hidden

@@ -630,14 +630,21 @@ internal fn Stack.swap(edit self, a: Slot, b: Slot) {
   proved require @scene().is_child(b, @scene().at(a).parent)
   proved require @scene().at(a).level == @scene().at(b).level
   claim @is_valid() and @keeps_panels(old self) and @keeps_good(old self)
+  claim @scene().has_swapped(a, b, (old self).scene())
 
   (back, front) = if @positions[a] < @positions[b] { (a, b) } else { (b, a) }
-  vacated = @positions[back]
+  (start, end) = (@positions[back], @family(front).end)
+  spec was = @scene()
+  proof scene.end_is_gap(was, end, front, was.at(back).parent)
 
   // The back one goes first, and keeps all that it wins. So no pixel changes hands twice, and none
   // is damaged for nothing.
-  @place_after(back, front)
-  @restack(front, vacated, @level(front))
+  @restack(back, end, @level(back))
+  spec halfway = @scene()
+  proof scene.swapping_leaves_gap(halfway, back, front, end, was)
+  @restack(front, start, @level(front))
+  proof scene.two_restacks_swap(@scene(), halfway, back, front, end, was)
+  proof scene.swapping_trades_once(@scene(), halfway, back, front, end, was)
 }
 
 // Moves a panel's family to just before the layer that's now at `gap`, and gives the panel a level
@@ -653,6 +660,7 @@ fn Stack.restack(edit self, slot: Slot, gap: Int, level: Int) {
     and @keeps_panels(old self)
     and @scene().has_restacked(slot, gap, level, (old self).scene())
   claim @keeps_good(old self)
+  claim @scene().keeps_positions(min(gap, (old self).scene().at(slot).position), (old self).scene())
 
   family = @family(slot)
   if family.start <= gap <= family.end and level == @level(slot) { return }

@@ -67,6 +67,15 @@ internal spec fn Scene.has_restacked(
   }
 }
 
+// The panels before position `end` are the same ones, at the same positions.
+internal spec fn Scene.keeps_positions(self, end: Int, before: Scene) -> Bool {
+  every slot: Slot {
+    if before.is_open(slot) and min(@at(slot).position, before.at(slot).position) < end {
+      @at(slot).position == before.at(slot).position
+    }
+  }
+}
+
 // The position that's just past a family.
 internal spec fn Scene.is_end(self, end: Int, outer: Slot) -> Bool {
   @at(outer).position < end and every slot: Slot {
@@ -241,6 +250,91 @@ internal proof fn restacking_is_valid(
 
   prove scene.is_tree()
   prove scene.is_stacked()
+}
+
+// The first half of a swap: `back` has gone to the end of the family of `front`, its sibling.
+internal spec fn Scene.has_overtaken(
+  self,
+  back: Slot,
+  front: Slot,
+  end: Int,
+  before: Scene,
+) -> Bool {
+  before.is_child(back, before.at(front).parent)
+    and before.is_child(front, before.at(back).parent)
+    and before.at(back).level == before.at(front).level
+    and before.is_behind(back, front)
+    and before.is_end(end, front)
+    and @has_restacked(back, end, before.at(back).level, before)
+    and @keeps_positions(before.at(back).position, before)
+}
+
+internal proof fn swapping_leaves_gap(
+  halfway: Scene,
+  back: Slot,
+  front: Slot,
+  end: Int,
+  before: Scene,
+) {
+  spec (start, parent) = (before.at(back).position, before.at(back).parent)
+
+  require before.is_valid(), halfway.has_overtaken(back, front, end, before)
+
+  claim halfway.is_gap(start, parent) and halfway.suits_level(start, parent, before.at(front).level)
+
+  prove before.is_gap(start, parent)
+  prove before.suits_level(start, parent, before.at(front).level)
+}
+
+internal proof fn two_restacks_swap(
+  scene: Scene,
+  halfway: Scene,
+  back: Slot,
+  front: Slot,
+  end: Int,
+  before: Scene,
+) {
+  require before.is_valid(), halfway.has_overtaken(back, front, end, before)
+  require scene.has_no_ties(), halfway.has_no_ties()
+  require scene.has_restacked(front, before.at(back).position, before.at(front).level, halfway)
+  claim scene.has_swapped(back, front, before) and scene.has_swapped(front, back, before)
+
+  prove every inner: Slot {
+    every outer: Slot {
+      halfway.is_within(inner, outer) == before.is_within(inner, outer)
+    }
+  }
+
+  prove every slot: Slot {
+    not (before.is_within(slot, back) and before.is_within(slot, front))
+  }
+}
+
+// No pixel changes hands in both halves of a swap.
+internal proof fn swapping_trades_once(
+  scene: Scene,
+  halfway: Scene,
+  back: Slot,
+  front: Slot,
+  end: Int,
+  before: Scene,
+) {
+  require before.is_valid(), halfway.has_overtaken(back, front, end, before)
+  require scene.has_no_ties(), halfway.has_no_ties()
+  require scene.has_restacked(front, before.at(back).position, before.at(front).level, halfway)
+  claim every p: Point {
+    halfway.owner(p) == before.owner(p) or halfway.owner(p) == scene.owner(p)
+  }
+
+  prove every inner: Slot {
+    every outer: Slot {
+      halfway.is_within(inner, outer) == before.is_within(inner, outer)
+    }
+  }
+
+  prove every slot: Slot {
+    not (before.is_within(slot, back) and before.is_within(slot, front))
+  }
 }
 
 internal proof fn moving_is_valid(scene: Scene, slot: Slot, dx: Int, dy: Int, before: Scene) {
