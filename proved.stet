@@ -112,6 +112,66 @@ pub proof fn a_lower_level_buries_nothing(screen: Screen<Int>, high: Panel, low:
   prove now.is_behind(low.slot, high.slot) and not now.is_within(high.slot, low.slot)
 }
 
+// In any panel's list of children, a and b trade places if they're there, and the rest keep theirs.
+pub fn a_swap_moves_no_other_child(
+  edit screen: Screen<Int>,
+  a: Panel,
+  b: Panel,
+  parent: Panel,
+) -> Bool {
+  claim if succeeds { result }
+
+  spec was = screen.scene()
+  before = screen.children(parent)
+  screen.swap(a, b)
+  after = screen.children(parent)
+  expected = before.map(child => if child == a { b } else if child == b { a } else { child })
+
+  spec now = screen.scene()
+  proof scene.swapping_permutes_children(now, a.slot, b.slot, parent.slot, was)
+  prove every i in 0..before.size {
+    was.is_child(before[i].slot, parent.slot)
+      and screen.is_open(before[i])
+      and expected[i].slot == scene.partner(before[i].slot, a.slot, b.slot)
+  }
+
+  prove every j in 0..expected.size {
+    every i in 0..j { now.is_behind(expected[i].slot, expected[j].slot) }
+  }
+
+  prove every child in expected { after.has(child) }
+  prove every child in after { expected.has(child) } by {
+    prove before.has(if child == a { b } else if child == b { a } else { child })
+  }
+
+  proof same_members_sorted(after, expected, (x, y) => now.is_behind(x.slot, y.slot))
+  after == expected
+}
+
+// The second swap is never refused, and may name the two in either order.
+pub fn a_second_swap_undoes_the_first(
+  edit screen: Screen<Int>,
+  a: Panel,
+  b: Panel,
+  is_reversed: Bool,
+  parent: Panel,
+) -> Bool {
+  claim if succeeds { result }
+
+  spec was = screen.scene()
+  before = screen.children(parent)
+  screen.swap(a, b)
+  spec swapped = screen.scene()
+  (first, second) = if is_reversed { (b, a) } else { (a, b) }
+  screen.swap(first, second) catch _ { return false }
+  after = screen.children(parent)
+
+  spec now = screen.scene()
+  proof scene.swapping_twice_keeps_order(now, swapped, first.slot, second.slot, was)
+  proof same_members_sorted(after, before, (x, y) => now.is_behind(x.slot, y.slot))
+  after == before
+}
+
 // However deeply a panel is nested in a hidden one, it has no pixel, and no event but by a grab.
 pub fn a_hidden_panel_is_out_of_reach(
   screen: Screen<Int>,

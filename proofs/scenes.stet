@@ -337,6 +337,62 @@ internal proof fn swapping_trades_once(
   }
 }
 
+internal spec fn partner(slot: Slot, a: Slot, b: Slot) -> Slot {
+  if slot == a { b } else if slot == b { a } else { slot }
+}
+
+internal proof fn swapping_permutes_children(
+  scene: Scene,
+  a: Slot,
+  b: Slot,
+  parent: Slot,
+  before: Scene,
+) {
+  require before.is_valid(), a != b, scene.has_swapped(a, b, before)
+  require before.is_child(a, before.at(b).parent), before.is_child(b, before.at(a).parent)
+  claim every x: Slot {
+    every y: Slot {
+      if before.is_child(x, parent) and before.is_child(y, parent) {
+        scene.is_behind(partner(x, a, b), partner(y, a, b)) == before.is_behind(x, y)
+      }
+    }
+  }
+
+  prove not before.is_within(a, b) and not before.is_within(b, a)
+  prove every x: Slot {
+    if before.is_child(x, parent) {
+      before.is_within(x, a) == (x == a or before.is_within(parent, a))
+        and before.is_within(x, b) == (x == b or before.is_within(parent, b))
+    }
+  }
+}
+
+internal proof fn swapping_twice_keeps_order(
+  scene: Scene,
+  swapped: Scene,
+  a: Slot,
+  b: Slot,
+  before: Scene,
+) {
+  require before.is_valid(), a != b
+  require before.is_child(a, before.at(b).parent), before.is_child(b, before.at(a).parent)
+  require swapped.has_swapped(a, b, before) or swapped.has_swapped(b, a, before)
+  require scene.has_swapped(a, b, swapped)
+  claim every x: Slot {
+    every y: Slot { scene.keeps_order(x, y, before) }
+  }
+
+  prove every inner: Slot {
+    every outer: Slot {
+      swapped.is_within(inner, outer) == before.is_within(inner, outer)
+    }
+  }
+
+  prove every slot: Slot {
+    not (before.is_within(slot, a) and before.is_within(slot, b))
+  }
+}
+
 internal proof fn moving_is_valid(scene: Scene, slot: Slot, dx: Int, dy: Int, before: Scene) {
   require before.is_valid(), slot != 0, scene.has_shifted(slot, dx, dy, before)
   require every member: Slot {
