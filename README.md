@@ -99,6 +99,7 @@ That plays the demo's watch for 100,000 steps. It took 2.7 seconds on one core o
 - Pixels are written in aligned blocks of 16, and the panels are searched 16 at a time.
 - A move works out only what the panel has covered and uncovered. A visible area that it has changed is brought up to date when that panel is next invalidated or scrolled, and `visible` always gives the current one.
 - A panel's place in its level is found by a binary search, which a program without levels skips. A hidden panel costs what one that's off the screen does.
+- A swap costs what two calls of `place_above` do.
 - Opening, closing, moving, stacking, hiding or showing a panel takes longer the more panels there are, and the more rectangles they cut its area into. Uncovering 40,000 lamps at once takes about 0.05 seconds. Long, thin panels cost the most, since n that cross leave about n²/4 rectangles.
 - Until a repaint succeeds, each one looks at every panel that has been damaged since the last that did. With one broken gauge among 40,000 lamps, that's about 0.05 ms a repaint.
 - Invalidating takes longer the more rectangles of damage the panel already has. So in place of thousands of scattered dots, invalidate the area around them.
@@ -108,9 +109,10 @@ That plays the demo's watch for 100,000 steps. It took 2.7 seconds on one core o
 **Proved,** for any size of screen, any number of panels and any series of calls that return:
 - **Panels.** Each call opens, closes, moves, stacks, hides or shows just the panels that it should, and leaves the rest as they were. A child is in front of its parent, and is cut off at its edge. A closed panel stays closed, even once its slot is used again.
 - **Levels.** A panel is never behind a sibling of a lower level, or anything nested in that sibling. It keeps the level that it was opened with until `set_level` changes that. Opening it, raising it or giving it a new level puts it at the front of its level, and lowering it at the back. `children` lists just its children, from back to front.
+- **Swapping.** The two panels trade places in their parent's `children`, each with all that's nested in it, and every other child of any panel keeps its place. No frame or level changes, nor whether a panel is hidden. A second swap of the same two, in either order, is never refused, and puts every panel's children back as they were.
 - **Hiding.** A hidden panel, with all that's nested in it, owns no pixel, and gets no event except by a grab. Only `hide` and `show` change whether a panel is hidden itself, and they keep every frame, level and place in the stack. Hiding a hidden panel, showing a shown one, or giving one the level that it has changes nothing.
 - **Contents.** A panel keeps the content that it was opened with, until that's edited through `content`.
-- **Refusals.** A call that opens, closes, moves, resizes, stacks, sets a level, hides, shows, invalidates or scrolls is refused just when it should be, and then changes nothing. Which `Problem` it fails with is proved for `move`, `resize`, `set_frame`, `set_level`, `hide` and `show`, and so is when `place_above` gives `:other_level`. The rest are only tested.
+- **Refusals.** A call that opens, closes, moves, resizes, stacks, sets a level, hides, shows, invalidates or scrolls is refused just when it should be, and then changes nothing. Which `Problem` it fails with is proved for `move`, `resize`, `set_frame`, `swap`, `set_level`, `hide` and `show`, and so is when `place_above` gives `:other_level`. The rest are only tested.
 - **Visible areas.** A panel's is exactly the pixels where it's the frontmost, leaving out panels that are hidden or nested in a hidden one. So they never overlap, and every pixel of the screen is in one.
 - **Clipping.** An owner's drawing changes no pixel outside its damage, and that's always inside its visible area.
 - **Pictures.** A pixel of a panel's picture keeps its color for as long as it stays in sight, wherever it's moved or scrolled to. It's damaged if and only if it has come into sight, or was invalidated, scrolled in or spoiled by a resize, and its owner hasn't succeeded in repainting it since.
