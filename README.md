@@ -106,17 +106,17 @@ That plays the demo's watch for 100,000 steps. It took 2.7 seconds on one core o
 
 ## What's checked
 
-**Proved,** for any size of screen, any number of panels and any series of calls that return:
-- **Panels.** Each call opens, closes, moves, stacks, hides or shows just the panels that it should, and leaves the rest as they were. A child is in front of its parent, and is cut off at its edge. A closed panel stays closed, even once its slot is used again.
-- **Levels.** A panel is never behind a sibling of a lower level, or anything nested in that sibling. It keeps the level that it was opened with until `set_level` changes that. Opening it, raising it or giving it a new level puts it at the front of its level, and lowering it at the back. `children` lists just its children, from back to front.
+**Proved,** for any size of screen, any number of panels and any series of calls in which none panics:
+- **Panels.** Each call opens, closes, moves, stacks, hides or shows just the panels that it should, and leaves the rest as they were. A child is in front of its parent, and is cut off at its edge. A closed panel stays closed, whatever is opened later.
+- **Levels.** A panel is never behind a sibling of a lower level, or anything nested in that sibling. It keeps the level that it was opened with until `set_level` changes that. Opening it, raising it or giving it a new level puts it at the front of its level, and lowering it puts it at the back. `children` lists just its children, from back to front.
 - **Swapping.** The two panels trade places in their parent's `children`, each with all that's nested in it, and every other child of any panel keeps its place. No frame or level changes, nor whether a panel is hidden. A second swap of the same two, in either order, is never refused, and puts every panel's children back as they were.
 - **Hiding.** A hidden panel, with all that's nested in it, owns no pixel, and gets no event except by a grab. Only `hide` and `show` change whether a panel is hidden itself, and they keep every frame, level and place in the stack. Hiding a hidden panel, showing a shown one, or giving one the level that it has changes nothing.
-- **Contents.** A panel keeps the content that it was opened with, until that's edited through `content`.
-- **Refusals.** A call that opens, closes, moves, resizes, stacks, sets a level, hides, shows, invalidates or scrolls is refused just when it should be, and then changes nothing. Which `Problem` it fails with is proved for `move`, `resize`, `set_frame`, `swap`, `set_level`, `hide` and `show`, and so is when `place_above` gives `:other_level`. The rest are only tested.
-- **Visible areas.** A panel's is exactly the pixels where it's the frontmost, leaving out panels that are hidden or nested in a hidden one. So they never overlap, and every pixel of the screen is in one.
+- **Contents.** A panel keeps the content that it was opened with, until that's edited through `content`. That `content` refuses a closed panel, and so can't reach the content of one opened later, is only tested.
+- **Refusals.** A call that opens, closes, moves, resizes, stacks, sets a level, hides, shows, invalidates or scrolls is refused just when it should be, and then changes nothing. The `Problem` that it gives is proved for `move`, `resize`, `set_frame`, `swap`, `set_level`, `hide` and `show`, and for `place_above`'s `:other_level`. Any other refusal's `Problem` is only tested.
+- **Visible areas.** A panel's visible area is exactly the pixels where it's the frontmost, leaving out panels that are hidden or nested in a hidden one. So visible areas never overlap, and every pixel of the screen is in one.
 - **Clipping.** An owner's drawing changes no pixel outside its damage, and that's always inside its visible area.
-- **Pictures.** A pixel of a panel's picture keeps its color for as long as it stays in sight, wherever it's moved or scrolled to. It's damaged if and only if it has come into sight, or was invalidated, scrolled in or spoiled by a resize, and its owner hasn't succeeded in repainting it since.
-- **Repainting.** Whoever fails, the owner of each damaged panel is called exactly once, with that panel's content, and a canvas that has its size and exactly its damage. Afterward a panel has all of that damage if its owner failed, and otherwise none. A repaint changes no pixel outside the damage, and fails just when an owner did. That it fails with the first failure, and the order of the calls, are only tested.
+- **Pictures.** A pixel that's in sight becomes damaged just when it comes into sight, is invalidated, is scrolled in or isn't kept by a resize. It stays so until its owner succeeds in repainting it. Every other pixel that's in sight keeps its color, wherever it's moved or scrolled to.
+- **Repainting.** The owner of each damaged panel is called exactly once, even if other owners fail. It gets that panel's content, and a canvas with the panel's size and exactly its damage. Afterward the panel still has all of that damage if its owner failed, and otherwise has none. A repaint changes no pixel outside the damage, and fails just when an owner did. The order of the calls, that no other owner is called, and that the failure is the first one are only tested.
 - **Routing.** With no grab, an event goes to the panel that's visible at its position, or to nobody if that's off the screen. While a panel holds the grab, every event goes to it. Either way, the position is measured from that panel's corner.
 - **Grabs.** Only `grab` starts one, and no other panel can take or release it. It ends when its holder releases it, or when the holder or a panel that it's nested in is closed, and no other call ends it.
 - **Regions.** Adding, removing, intersecting and shifting give exactly the right pixels, in sorted bands, with like bands merged.
@@ -127,14 +127,15 @@ The claims are in panes.stet, in the terms of scene.stet. proved.stet has a few 
 **Where the proofs stop:**
 - They don't say what colors are drawn in the damage. So "the screen matches a full redraw" is proved only up to there. That the damage is first filled with the panel's own background, and that each shape has the right pixels, is only tested. It's up to the owner to draw the same picture each time, and to say when that changes.
 - `Screen` is generic, and is proved with `Int` for its content. `repaint` is proved for an owner that makes any list of drawing calls and may fail, and for the demo's and the benchmark's owners. Every method of `Canvas` has to prove the rule on clipping.
-- They rule out a panic only in the code that checks a frame's numbers. They say nothing about time, memory or the counts in `traffic`.
+- The proofs follow a repaint as far as a one-line helper that calls your `draw`. That the helper calls it once, and passes on its failure, is only tested.
+- The proofs don't rule out a panic, except in the code that checks a frame's numbers. They say nothing about time, memory or the counts in `traffic`.
 
 **Tested,** after each step of generated runs, against a plain version that stores every panel's picture and redraws them from back to front (tests/):
 - After a repaint, the screen matches the full redraw, but for the damage of owners that failed. The demo, where none fails, is tested that way at its full size too.
 - Visible areas, the order of children, routing, what owners are asked for and what's copied all match, and an owner that draws outside its visible area changes nothing there.
 - The runs include screens that are several blocks wide, boards of up to 1,200 lamps, hidden panels, levels at both ends of Int, and repaints in which any of the owners fail.
 
-Shapes and text are tested against small pictures, and against plain versions that decide one pixel at a time. That includes runs of calls whose numbers are at the ends of their ranges, with a background for each panel. `move` and `resize` are tested against `set_frame` with numbers from the whole of Int. Regions are tested against sets of pixels too, and `Region.area` is only tested. test/crowds.stet checks, on five crowded screens, that no call takes over 8 times as long as a redraw.
+Shapes and text are tested against small pictures, and against plain versions that decide one pixel at a time. That includes runs of calls whose numbers are at the ends of their ranges, with a background for each panel. `move` and `resize` are tested against `set_frame` with numbers from the whole of Int. Regions are tested against sets of pixels too, and `Region.area` is only tested. test/crowds.stet checks, on five crowded screens, that opening, closing, moving, resizing, scrolling, stacking, hiding or showing a panel takes at most 8 times as long as a redraw. It doesn't time `invalidate`.
 
 **Checked by the compiler:** an owner can't reach the framebuffer, widen its clipping, keep its canvas or trade it for another. The proof of clipping relies on that, and test/misuse.sh tries each.
 
