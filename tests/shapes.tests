@@ -1,15 +1,15 @@
 // Compares each drawing operation with a plain version that decides one pixel at a time. They're
 // drawn on a panel that's off the screen's grid of blocks, and that has holes in it.
 
-import panes { Canvas, Color, Coordinate, Length, Panel, PointerEvent, Rect, Scale, Screen }
+import panes { Canvas, Color, Coordinate, Length, Panel, PointerEvent, Rect, Screen }
 import random
 
 type Shape =
-  | outline(Rect, Length)
-  | line((Coordinate, Coordinate), (Coordinate, Coordinate), Length)
-  | disc(Coordinate, Coordinate, Length)
+  | outline(Rect, Int)
+  | line((Coordinate, Coordinate), (Coordinate, Coordinate), Int)
+  | disc(Coordinate, Coordinate, Int)
   | image(Rect)
-  | text(Int, Int, Text, Scale)
+  | text(Int, Int, Text, Int)
 
 const ink = 1
 
@@ -23,8 +23,17 @@ fn Shape.draw(self, edit canvas: Canvas) {
   }
 }
 
+fn Shape.is_too_small(self) -> Bool {
+  match self {
+    :outline(_, size) | :line(_, _, size) | :disc(_, _, size) => size < 0
+    :text(_, _, _, scale) => scale < 1
+    :image(_) => false
+  }
+}
+
 // Returns 0 for a pixel that the shape leaves alone.
 fn Shape.color_at(self, x: Int, y: Int) -> Color {
+  if @is_too_small() { return 0 }
   is_inked = match self {
     :outline(area, thickness) => area.contains(x, y) and not area.inset(thickness).contains(x, y)
     :line((x0, y0), (x1, y1), thickness) => if (x1 - x0).abs() >= (y1 - y0).abs() {
@@ -201,14 +210,38 @@ fn wild_area(edit rng: random.Rng) -> Rect {
   Rect { left, top, right: wild_edge(edit rng), bottom: wild_edge(edit rng) }
 }
 
+// A radius, a thickness or a scale has no lower limit.
+fn wild_size(edit rng: random.Rng) -> Int {
+  match rng.below(12) {
+    0 => Int.min_value() + rng.below(40)
+    1 => -any_length(edit rng)
+    else => wild_length(edit rng)
+  }
+}
+
 fn wild_shape(edit rng: random.Rng) -> Shape {
   (x, y) = wild_point(edit rng)
   match rng.below(5) {
-    0 => :outline(wild_frame(edit rng), wild_length(edit rng))
-    1 => :line((x, y), wild_point(edit rng), wild_length(edit rng))
-    2 => :disc(x, y, wild_length(edit rng))
+    0 => :outline(wild_frame(edit rng), wild_size(edit rng))
+    1 => :line((x, y), wild_point(edit rng), wild_size(edit rng))
+    2 => :disc(x, y, wild_size(edit rng))
     3 => :image(Rect(x, y, rng.below(20), rng.below(20)))
-    else => :text(x, y, "A°\n❄ w8", if rng.chance(0.5) { 1 } else { max(1, wild_length(edit rng)) })
+    else => :text(x, y, "A°\n❄ w8", if rng.chance(0.5) { 1 } else { wild_size(edit rng) })
+  }
+}
+
+type Negative = Int where it < 0
+
+test "a shape that's too small draws nothing, wherever it is" (size: Negative, seed: u32) {
+  var rng = random.new(seed)
+  (x, y) = wild_point(edit rng)
+  check(edit rng, :outline(wild_area(edit rng), size))
+  check(edit rng, :line((x, y), wild_point(edit rng), size))
+  check(edit rng, :disc(x, y, size))
+  for scale in [size, size + 1] {
+    Rect { left, top, .. } = wild_area(edit rng)
+    check(edit rng, :text(left, top, "A°", scale))
+    expect panes.text_area(left, top, "A°", scale).is_empty()
   }
 }
 
