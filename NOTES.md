@@ -17,6 +17,7 @@
 11. A hidden panel, with all that's nested in it, owns no pixel, and gets no pointer event except by a grab.
 12. A swap changes no other child's place among its parent's children.
 13. Swapping the same two panels twice in a row leaves the stack as it was.
+14. No radius, thickness or scale is so small that it crashes the program. A shape with one that's too small draws nothing.
 
 ## Other rules
 - The desktop can be drawn on, scrolled and grabbed, but not moved, resized, stacked, hidden, shown or closed. Its level is 0, and can't be set, even to 0.

@@ -66,6 +66,8 @@ That prints `pump on, 9600 pixels copied`.
 
 A panel's position is a `Coordinate`, from -2^31 to 2^31 - 1, and its size is a `Length`, from 0 to 2^31 - 1. `open`, `set_frame`, `move` and `resize` refuse any other with `:bad_frame`. `move` and `resize` take any Int, and answer as `set_frame` does, so `:closed` and `:is_desktop` come first.
 
+A radius, a thickness or a scale is an `Extent`, which is any Int below 2^31. A shape with a negative radius or thickness draws nothing. Nor does a text whose scale is below 1, and its `text_area` is empty.
+
 These can still panic:
 
 | Call | Panics unless |
@@ -74,8 +76,8 @@ These can still panic:
 | `scroll` | its distances are `Coordinate`s |
 | Making a `:keep_corner(border)`, for `resize` or `set_frame` | the border is a `Length` |
 | Making a `PointerEvent` | its x and y are `Coordinate`s |
-| `outline`, `line`, `disc` | the thickness or radius is a `Length`, and the ends or the center are `Coordinate`s |
-| `text`, `text_area` | the scale is a `Length` of at least 1, and the text's far edges fit in an Int |
+| `outline`, `line`, `disc` | the thickness or radius is an `Extent`, and the ends or the center are `Coordinate`s |
+| `text`, `text_area` | the scale is an `Extent`, and the text's far edges fit in an Int |
 | `image` | it's given just as many pixels as its area has |
 | `Rect(x, y, width, height)` | its far edges fit in an Int |
 | A `Rect`'s `width`, `height`, `area`, `shifted` and `inset`, and a `Region`'s `area` and `shift` | the answer fits in an Int |
@@ -135,8 +137,8 @@ The claims are in panes.stet, in the terms of scene.stet. proved.stet has a few 
 - Visible areas, the order of children, routing, what owners are asked for and what's copied all match, and an owner that draws outside its visible area changes nothing there.
 - The runs include screens that are several blocks wide, boards of up to 1,200 lamps, hidden panels, levels at both ends of Int, and repaints in which any of the owners fail.
 
-Shapes and text are tested against small pictures, and against plain versions that decide one pixel at a time. That includes runs of calls whose numbers are at the ends of their ranges, with a background for each panel. `move` and `resize` are tested against `set_frame` with numbers from the whole of Int. Regions are tested against sets of pixels too, and `Region.area` is only tested. test/crowds.stet checks, on five crowded screens, that opening, closing, moving, resizing, scrolling, stacking, hiding or showing a panel takes at most 8 times as long as a redraw. It doesn't time `invalidate`.
+Shapes and text are tested against small pictures, and against plain versions that decide one pixel at a time. That includes runs of calls whose numbers are at the ends of their ranges, with a background for each panel, and shapes that are too small to draw. `move` and `resize` are tested against `set_frame` with numbers from the whole of Int. Regions are tested against sets of pixels too, and `Region.area` is only tested. test/crowds.stet checks, on five crowded screens, that opening, closing, moving, resizing, scrolling, stacking, hiding or showing a panel takes at most 8 times as long as a redraw. It doesn't time `invalidate`.
 
 **Checked by the compiler:** an owner can't reach the framebuffer, widen its clipping, keep its canvas or trade it for another. The proof of clipping relies on that, and test/misuse.sh tries each.
 
-**Checked at run time:** indexes, arithmetic and the ranges of `Coordinate` and `Length`. So the mistakes under "Numbers that are out of range", such as an `image` of the wrong size, panic.
+**Checked at run time:** indexes, arithmetic and the ranges of `Coordinate`, `Length` and `Extent`. So the mistakes under "Numbers that are out of range", such as an `image` of the wrong size, panic.

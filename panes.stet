@@ -21,6 +21,7 @@ pub type Canvas = canvas.Canvas
 pub type Color = framebuffer.Color
 pub type Coordinate = framebuffer.Coordinate
 pub type Delivery = pointer.Delivery
+pub type Extent = canvas.Extent
 pub type Length = framebuffer.Length
 pub type Panel = stack.Panel
 pub type PointerEvent = pointer.PointerEvent

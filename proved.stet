@@ -1,7 +1,7 @@
 // This file is only here for its proofs, and the package's users can't import it.
 
 import ./panes {
-  Canvas, Color, Coordinate, Length, Panel, Point, PointerEvent, Rect, Scale, Screen,
+  Canvas, Color, Coordinate, Extent, Panel, Point, PointerEvent, Rect, Scale, Screen,
 }
 import ./scene
 import ./stack { Slot }
@@ -216,9 +216,9 @@ pub fn each_panel_has_its_own_content(edit screen: Screen<Int>, frame: Rect, oth
 pub type Stroke =
   | fill(Rect, Color)
   | shade(Rect, List<Color?>)
-  | outline(Rect, Color, Length)
-  | line((Coordinate, Coordinate), (Coordinate, Coordinate), Color, Length)
-  | disc(Coordinate, Coordinate, Length, Color)
+  | outline(Rect, Color, Extent)
+  | line((Coordinate, Coordinate), (Coordinate, Coordinate), Color, Extent)
+  | disc(Coordinate, Coordinate, Extent, Color)
   | image(Rect, List<Color>)
   | text(Int, Int, Text, Color, Scale)
   | give_up

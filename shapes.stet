@@ -3,9 +3,13 @@
 
 part of canvas
 
+// A radius, a thickness or a scale. It has no lower limit, since it's often worked out from the
+// size of a panel, which can shrink to nothing. A shape whose extent is too small isn't drawn.
+pub type Extent = Int where it < 1 << 31
+
 // Draws a border just inside the area's edges.
-pub fn Canvas.outline(edit self, area: Rect, color: Color, thickness: Length = 1) {
-  if not @reach.overlaps(area) { return }
+pub fn Canvas.outline(edit self, area: Rect, color: Color, thickness: Extent = 1) {
+  if thickness < 0 or not @reach.overlaps(area) { return }
   hole = area.inset(thickness)
   if hole.is_empty() { return @fill(area, color) }
   @fill(Rect { ..area, bottom: hole.top }, color)
@@ -20,8 +24,9 @@ pub inline fn Canvas.line(
   start: (Coordinate, Coordinate),
   end: (Coordinate, Coordinate),
   color: Color,
-  thickness: Length = 1,
+  thickness: Extent = 1,
 ) {
+  if thickness < 0 { return }
   line = Line(start, end, thickness)
   area = line.bounds()
   if @reach.overlaps(area) {
@@ -34,7 +39,8 @@ fn Canvas.line_pieces(edit self, area: Rect, line: Line, color: Color) {
 }
 
 // Fills the pixels whose centers are less than radius + 1/2 from the center of the one at x, y.
-pub fn Canvas.disc(edit self, x: Coordinate, y: Coordinate, radius: Length, color: Color) {
+pub fn Canvas.disc(edit self, x: Coordinate, y: Coordinate, radius: Extent, color: Color) {
+  if radius < 0 { return }
   area = Rect(x, y, 1, 1).inset(-radius)
   if not @reach.overlaps(area) { return }
   (center_x, center_y) = (x + @screen_x, y + @screen_y)
@@ -50,10 +56,11 @@ pub fn Canvas.image(edit self, area: Rect, pixels: [Color]) {
 }
 
 // How many pixels wide and high each dot of the font is.
-pub type Scale = Length where it >= 1
+pub type Scale = Extent
 
 // Returns the area that `Canvas.text` would draw in.
 pub fn text_area(x: Int, y: Int, text: Str, scale: Scale = 1) -> Rect {
+  if scale < 1 { return Rect(x, y, 0, 0) }
   columns = if text.is_empty() {
     0
   } else {
@@ -65,14 +72,14 @@ pub fn text_area(x: Int, y: Int, text: Str, scale: Scale = 1) -> Rect {
 
 // Draws one line of text with its top left corner at x, y. What's between the dots shows through.
 pub inline fn Canvas.text(edit self, x: Int, y: Int, text: Str, color: Color, scale: Scale = 1) {
-  if x >= @reach.right or y >= @reach.bottom { return }
+  if scale < 1 or x >= @reach.right or y >= @reach.bottom { return }
 
   // A text has no more characters than bytes, and those needn't be counted.
   area = Rect(x, y, text.size * font.advance * scale, font.glyph_height * scale)
   if @reach.overlaps(area) { @text_pieces(area, text, color, scale) }
 }
 
-fn Canvas.text_pieces(edit self, area: Rect, text: Str, color: Color, scale: Scale) {
+fn Canvas.text_pieces(edit self, area: Rect, text: Str, color: Color, scale: Length) {
   (x, y) = (area.left + @screen_x, area.top + @screen_y)
   @each_piece(area, (edit frame, piece) => if scale == 1 {
     frame.small_text(piece, x, y, text, color)
