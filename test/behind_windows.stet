@@ -1,14 +1,50 @@
-// Checks on the built code that drawing isn't much slower behind a hundred windows than with none.
+// Checks on the built code that no drawing is much slower behind a hundred windows than with none,
+// and that it looks the same between them.
 
-import panes { Canvas, Rect, Screen }
+import panes { Canvas, Length, Rect, Screen }
 
 const allowed_ratio = 4
 
 // A busy machine can slow any one try.
 const tries = 5
 
-const repaints = 200
 const white = 0xffffff
+
+// The desktop's owner draws a hundred of one of these.
+type Chart =
+  | bearings(Length)
+  | steep_bearings(Length)
+  // Each goes this far across and down, and has this thickness.
+  | lines(Int, Int, Length)
+  | outlines(Length)
+  | discs(Length)
+  | texts(Length)
+
+fn Chart.draw(self, edit canvas: Canvas) {
+  for k in 0..100 {
+    (x, y) = (1920 * k / 100, 1080 * k / 100)
+    match self {
+      :bearings(thickness) => canvas.line((0, y), (1919, 1079 - y), white, thickness)
+      :steep_bearings(thickness) => canvas.line((x, 0), (1919 - x, 1079), white, thickness)
+      :lines(dx, dy, thickness) =>
+        canvas.line((x - dx / 2, y - dy / 2), (x + dx / 2, y + dy / 2), white, thickness)
+      :outlines(thickness) => canvas.outline(Rect(x / 2, y / 2, 960, 540), white, thickness)
+      :discs(radius) => canvas.disc(x, y, radius, white)
+      :texts(scale) => canvas.text(0, y, "ice ahead ".repeat(32), white, scale)
+    }
+  }
+}
+
+fn all_charts() -> List<Chart> {
+  var charts: List<Chart> = [:discs(20), :discs(200), :discs(300), :texts(1), :texts(3)]
+  ways = [(4000, 0), (4000, -9), (-1500, 300), (900, 900), (-300, -1500), (9, -4000), (60, 40)]
+  for thickness in [1, 3, 12, 40] {
+    charts.extend([:bearings(thickness), :steep_bearings(thickness), :outlines(thickness)])
+    for (dx, dy) in ways { charts.push(:lines(dx, dy, thickness)) }
+  }
+
+  charts
+}
 
 // Only the desktop holds true.
 fn with_windows(count: Int) -> Screen<Bool> {
@@ -21,29 +57,14 @@ fn with_windows(count: Int) -> Screen<Bool> {
   screen
 }
 
-fn draw_bearings(edit canvas: Canvas) {
-  for k in 0..100 {
-    y = 1080 * k / 100
-    canvas.line((0, y), (1919, 1079 - y), white)
-  }
-}
-
-fn time_of_repaints(edit screen: Screen<Bool>) -> Duration {
+fn Chart.time_on(self, edit screen: Screen<Bool>, repaints: Int) -> Duration {
   start = Clock.monotonic()
   for _ in 0..repaints {
     screen.invalidate(screen.desktop)
-    screen.repaint((is_desktop, edit canvas) => if is_desktop { draw_bearings(edit canvas) })
+    screen.repaint((is_desktop, edit canvas) => if is_desktop { @draw(edit canvas) })
   }
 
   Clock.monotonic() - start
-}
-
-fn is_quick(edit covered: Screen<Bool>, edit bare: Screen<Bool>) -> Bool {
-  for _ in 0..tries {
-    if time_of_repaints(edit covered) <= time_of_repaints(edit bare) * allowed_ratio { return true }
-  }
-
-  false
 }
 
 // The windows show their background, and the rest is just as it is with none.
@@ -53,17 +74,24 @@ fn looks_right(covered: Screen<Bool>, bare: Screen<Bool>) -> Bool {
   })
 }
 
-fn main() -> u8 {
+fn Chart.fault(self, repaints: Int) -> Text? {
   var covered = with_windows(100), bare = with_windows(0)
-  if not is_quick(edit covered, edit bare) {
-    Log.line("bearings take over {allowed_ratio} times as long behind windows")
-    return 1
+  for _ in 0..tries {
+    if @time_on(edit covered, repaints) <= @time_on(edit bare, repaints) * allowed_ratio {
+      return if looks_right(covered, bare) { none } else { "looks different" }
+    }
   }
 
-  if not looks_right(covered, bare) {
-    Log.line("bearings look different behind windows")
-    return 1
+  "takes over {allowed_ratio} times as long"
+}
+
+fn main() -> u8 {
+  var status = u8(0)
+  for chart in all_charts() {
+    fault = chart.fault(if chart == :bearings(1) { 200 } else { 4 }) else continue
+    Log.line("{chart} {fault} behind windows")
+    status = 1
   }
 
-  0
+  status
 }
