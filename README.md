@@ -99,6 +99,7 @@ That plays 50,000 scripted drags, clicks and gauge updates at 1920 by 1080, chec
 That plays the demo's watch for 100,000 steps. It took 2.7 seconds on one core of a server Xeon, and 9.1 MB, of which the framebuffer is 8.1. Over half of that time is spent copying and filling pixels, which the processor's caches limit. bench/main.stet has five other loads, such as 20,000 panels side by side or nested.
 
 - Pixels are written in aligned blocks of 16, and the panels are searched 16 at a time.
+- A line is followed only through the strips of damage that it crosses, so it takes about as long behind a hundred windows as with none.
 - A move works out only what the panel has covered and uncovered. A visible area that it has changed is brought up to date when that panel is next invalidated or scrolled, and `visible` always gives the current one.
 - A panel's place in its level is found by a binary search, which a program without levels skips. A hidden panel costs what one that's off the screen does.
 - A swap costs what two calls of `place_above` do.
@@ -137,7 +138,7 @@ The claims are in panes.stet, in the terms of scene.stet. proved.stet has a few 
 - Visible areas, the order of children, routing, what owners are asked for and what's copied all match, and an owner that draws outside its visible area changes nothing there.
 - The runs include screens that are several blocks wide, boards of up to 1,200 lamps, hidden panels, levels at both ends of Int, and repaints in which any of the owners fail.
 
-Shapes and text are tested against small pictures, and against plain versions that decide one pixel at a time. That includes runs of calls whose numbers are at the ends of their ranges, with a background for each panel, and shapes that are too small to draw. `move` and `resize` are tested against `set_frame` with numbers from the whole of Int. Regions are tested against sets of pixels too, and `Region.area` is only tested. test/crowds.stet checks, on five crowded screens, that opening, closing, moving, resizing, scrolling, stacking, hiding or showing a panel takes at most 8 times as long as a redraw. It doesn't time `invalidate`.
+Shapes and text are tested against small pictures, and against plain versions that decide one pixel at a time. That includes runs of calls whose numbers are at the ends of their ranges, with a background for each panel, and shapes that are too small to draw. `move` and `resize` are tested against `set_frame` with numbers from the whole of Int. Regions are tested against sets of pixels too, and `Region.area` is only tested. test/crowds.stet checks, on five crowded screens, that opening, closing, moving, resizing, scrolling, stacking, hiding or showing a panel takes at most 8 times as long as a redraw. It doesn't time `invalidate`. test/behind_windows.stet checks that lines, outlines, discs and texts take at most 4 times as long behind a hundred windows as with none.
 
 **Checked by the compiler:** an owner can't reach the framebuffer, widen its clipping, keep its canvas or trade it for another. The proof of clipping relies on that, and test/misuse.sh tries each.
 

@@ -111,6 +111,21 @@ test "a shape that's repainted in two pieces looks the same" (shape: Shape, x: S
   expect rows(frame) == drawn(9, 9, (edit canvas) => shape.draw(edit canvas))
 }
 
+// Each piece has to work out for itself which steps of the line reach it, halves included.
+test "a long line that's repainted a row or a column at a time looks the same" {
+  (start, end) =
+    each(((0, 1), (80, 41)), ((40, 0), (-40, 10)), ((1, 7), (61, -23)), ((-30, -30), (7, 7)))
+  (thickness, is_steep) = (each(0..5), each(false, true))
+  (from, to) = if is_steep { ((start.1, start.0), (end.1, end.0)) } else { (start, end) }
+  var frame = Framebuffer(9, 9)
+  for at in 0..9 {
+    strip = Region.of(if is_steep { Rect(at, 0, 1, 9) } else { Rect(0, at, 9, 1) })
+    lend(edit frame, frame.bounds(), strip, (edit canvas) => canvas.line(from, to, 1, thickness))
+  }
+
+  expect rows(frame) == drawn(9, 9, (edit canvas) => canvas.line(from, to, 1, thickness))
+}
+
 test "text is in capitals, with a box for what the font lacks" {
   expect drawn(23, 7, (edit canvas) => canvas.text(0, 0, "f °❄", 1)) == [
     "11111........11...11111",

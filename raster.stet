@@ -43,6 +43,46 @@ inline fn Line.turned(self, area: Rect) -> Rect {
   Rect { left: area.top, top: area.left, right: area.bottom, bottom: area.right }
 }
 
+// Such a line is quicker to follow through a whole clip than to narrow the clip for.
+pub inline fn Line.is_short(self) -> Bool { -32 < @run < 32 }
+
+// Leaves out the steps at each end of a clip at which the line passes it by. That's all of them,
+// for most of the strips in a slanted line's bounds, and finding that out takes no division.
+pub fn Line.narrow(self, clip: Rect) -> Rect {
+  claim clip.covers(result)
+
+  area = @turned(clip)
+  (run, rise) = @slope()
+  edge = @across - @thickness / 2
+
+  // Offsets across are multiplied by 2 * run, so that they're exact. One that's outside low..=high
+  // leaves the whole thickness outside the clip, however a half is rounded.
+  low = i128(2 * (area.top - edge - @thickness) + 1) * run
+  high = i128(2 * (area.bottom - edge) - 1) * run
+  first = i128(2 * (area.left - @along)) * rise
+  last = i128(2 * (area.right - 1 - @along)) * rise
+  if max(first, last) < low or min(first, last) > high { return rect.nowhere }
+
+  (early, late) = if rise > 0 { (low - first, last - high) } else { (first - high, low - last) }
+  @turned(Rect {
+    ..area,
+    left: area.left + steps_in(early, rise),
+    right: area.right - steps_in(late, rise),
+  })
+}
+
+// Returns how many whole steps it takes to make up such an offset.
+inline fn steps_in(offset: i128, rise: Int) -> Int {
+  claim result >= 0
+
+  if offset > 0 { Int(offset / (2 * rise.abs())) } else { 0 }
+}
+
+// Returns the run and the rise, going the way that makes the run positive.
+inline fn Line.slope(self) -> (Int, Int) {
+  (max(@run.abs(), 1), if @run < 0 { -@rise } else { @rise })
+}
+
 // Each step's offset across is rounded to the nearest pixel, and a half to an even offset. That's
 // exact wherever the clip begins, so a line that's repainted in pieces joins up.
 pub fn Framebuffer.line(edit self, clip: Rect, line: Line, color: Color) {
@@ -50,7 +90,7 @@ pub fn Framebuffer.line(edit self, clip: Rect, line: Line, color: Color) {
   claim @differs_only_in(clip, old self)
 
   area = line.turned(clip)
-  (run, rise) = (max(line.run.abs(), 1), if line.run < 0 { -line.rise } else { line.rise })
+  (run, rise) = line.slope()
   (step_along, step_across) = if line.is_steep { (@width, 1) } else { (1, @width) }
 
   // The offset is whole + part / run.

@@ -35,7 +35,14 @@ pub inline fn Canvas.line(
 }
 
 fn Canvas.line_pieces(edit self, area: Rect, line: Line, color: Color) {
-  @each_piece(area, (edit frame, piece) => frame.line(piece, line, color))
+  if line.is_short() {
+    return @each_piece(area, (edit frame, piece) => frame.line(piece, line, color))
+  }
+
+  @each_piece(area, (edit frame, piece) => {
+    clip = line.narrow(piece)
+    if not clip.is_empty() { frame.line(clip, line, color) }
+  })
 }
 
 // Fills the pixels whose centers are less than radius + 1/2 from the center of the one at x, y.
