@@ -1,26 +1,36 @@
-// Checks on the built code that changing a few pixels of a backdrop is quick behind a crowd.
+// Checks on the built code that changing a few pixels of a backdrop is quick behind a crowd,
+// whatever else is going on.
 
-import panes { Panel, Rect, Screen }
+import panes { Panel, Problem, Rect, Screen }
 
 // A busy machine can slow any one try.
 const tries = 3
 
-const steps = 10_000
-const allowed_time = 3s
 const whole = Rect(0, 0, 1920, 1080)
+const patch = Rect(900, 1060, 20, 7)
 
-data Board { screen: Screen<Int>, backdrop: Panel, markers: List<Panel> }
+// The cover is in front of all the lamps.
+data Setup { markers: Int, is_covered: Bool = false, is_scrolled: Bool = false }
 
-fn Board.new() -> Board {
+data Board { setup: Setup, screen: Screen<Int>, backdrop: Panel, markers: List<Panel> }
+
+// The markers are along the top and the bottom, in turn.
+fn Board.new(setup: Setup) -> Board {
   var screen = Screen(whole.width(), whole.height(), 0)
   backdrop = screen.open(screen.desktop, whole, 1)
+  screen.repaint((_, edit _) => {})
   for k in 0..40_000 {
     _ = screen.open(screen.desktop, Rect(k * k % 1789, k * k * k % 977, 4, 3), 2)
   }
 
-  markers = [(0, 0), (1900, 1060)].map(((x, y)) => screen.open(screen.desktop, Rect(x, y, 8, 8), 3))
+  if setup.is_covered { _ = screen.open(screen.desktop, Rect(0, 0, 1920, 1000), 4) }
+  markers = List.filled_by(setup.markers, k => {
+    (x, y) = if k % 2 == 0 { (k * 10, 0) } else { (1910 - k * 10, 1060) }
+    screen.open(screen.desktop, Rect(x, y, 8, 8), 3)
+  })
+
   screen.repaint((_, edit _) => {})
-  Board { screen, backdrop, markers }
+  Board { setup, screen, backdrop, markers }
 }
 
 // Returns how many pixels were copied, and how many the owners were asked for.
@@ -31,28 +41,81 @@ fn Board.step(edit self, number: Int) -> (Int, Int) {
     @screen.move(marker, frame.left + if number % 2 == 0 { 1 } else { -1 }, frame.top)
   }
 
-  @screen.invalidate(@backdrop, Rect(900, 1060, 20, 7))
+  if @setup.is_scrolled {
+    @screen.scroll(@backdrop, patch, 1, 0)
+  } else {
+    @screen.invalidate(@backdrop, patch)
+  }
+
   var asked = 0
   @screen.repaint((_, edit canvas) => { asked += canvas.damage.area() })
   (@screen.traffic().copied - copied, asked)
 }
 
-fn Board.is_quick(edit self) -> Bool {
+// Gives up once it has taken longer than `limit`.
+fn Board.time_of(self, steps: Int, limit: Duration = 1m) -> Duration {
+  var board = copy self
   start = Clock.monotonic()
   for number in 0..steps {
-    if @step(number) != (128, 156) { panic("a step touches the wrong number of pixels") }
-    if Clock.monotonic() - start > allowed_time { return false }
+    _ = board.step(number)
+    if Clock.monotonic() - start > limit { break }
   }
 
-  true
+  Clock.monotonic() - start
+}
+
+// The limit is worked out again for each try, in case the machine has become busier.
+fn Board.is_within(self, steps: Int, find_limit: fn() -> Duration fails Problem) -> Bool {
+  for _ in 0..tries {
+    limit = find_limit()
+    if @time_of(steps, limit) <= limit { return true }
+  }
+
+  false
+}
+
+fn two_markers_take_seconds() -> Bool {
+  var board = Board(Setup { markers: 2 })
+  for number in 0..4 {
+    if board.step(number) != (128, 156) { return false }
+  }
+
+  board.is_within(10_000, () => 3s)
+}
+
+// An empty child changes nothing on the screen, so it mustn't make much difference to the time.
+fn is_as_quick_as_with_a_child(setup: Setup) -> Bool {
+  board = Board(setup)
+  var parent = copy board
+  _ = parent.screen.open(parent.backdrop, Rect(0, 0, 0, 0), 5)
+  steps = 20_000 / setup.markers
+  board.is_within(steps, () => parent.time_of(steps) * 4)
+}
+
+// While nothing moves, the crowd needn't be searched again for each change. That would take about
+// 20 times as long as working out the whole visible area once.
+fn a_still_crowd_is_searched_once() -> Bool {
+  board = Board(Setup { markers: 0 })
+  board.is_within(50_000, () => {
+    start = Clock.monotonic()
+    _ = board.screen.visible(board.backdrop)
+    (Clock.monotonic() - start) * 5
+  })
 }
 
 fn main() -> u8 {
-  for _ in 0..tries {
-    var board = Board()
-    if board.is_quick() { return 0 }
+  var faults = List<Text>()
+  if not two_markers_take_seconds() { faults.push("10,000 steps are wrong, or take over 3 s") }
+  if not a_still_crowd_is_searched_once() { faults.push("steps are slow though nothing moves") }
+  for markers in [1, 2, 20] {
+    for (is_covered, is_scrolled) in [(false, false), (true, false), (false, true)] {
+      setup = Setup { markers, is_covered, is_scrolled }
+      if not is_as_quick_as_with_a_child(setup) {
+        faults.push("{setup} is much slower without a child")
+      }
+    }
   }
 
-  Log.line("{steps} steps take over {allowed_time}")
-  1
+  for fault in faults { Log.line("{fault}") }
+  if faults.is_empty() { 0 } else { 1 }
 }
