@@ -100,7 +100,8 @@ That plays the demo's watch for 100,000 steps. It took 2.7 seconds on one core o
 
 - Pixels are written in aligned blocks of 16, and the panels are searched 16 at a time.
 - A line is followed only through the strips of damage that it crosses, so it takes about as long behind a hundred windows as with none.
-- A move works out only what the panel has covered and uncovered. A visible area that it has changed is brought up to date when that panel is next invalidated or scrolled, and `visible` always gives the current one.
+- A move works out only what the panel has covered and uncovered. A visible area that it has changed is brought up to date later, and `visible` always gives the current one.
+- Invalidating or scrolling a few pixels of a panel that's behind a crowd works out just those, but for an update of its whole visible area now and then. Behind 40,000 lamps, that update takes about 0.03 seconds, and comes at most once in some 2,000 such calls.
 - A panel's place in its level is found by a binary search, which a program without levels skips. A hidden panel costs what one that's off the screen does.
 - A swap costs what two calls of `place_above` do.
 - Opening, closing, moving, stacking, hiding or showing a panel takes longer the more panels there are, and the more rectangles they cut its area into. Uncovering 40,000 lamps at once takes about 0.05 seconds. Long, thin panels cost the most, since n that cross leave about n²/4 rectangles.
@@ -138,7 +139,7 @@ The claims are in panes.stet, in the terms of scene.stet. proved.stet has a few 
 - Visible areas, the order of children, routing, what owners are asked for and what's copied all match, and an owner that draws outside its visible area changes nothing there.
 - The runs include screens that are several blocks wide, boards of up to 1,200 lamps, hidden panels, levels at both ends of Int, and repaints in which any of the owners fail.
 
-Shapes and text are tested against small pictures, and against plain versions that decide one pixel at a time. That includes runs of calls whose numbers are at the ends of their ranges, with a background for each panel, and shapes that are too small to draw. `move` and `resize` are tested against `set_frame` with numbers from the whole of Int. Regions are tested against sets of pixels too, and `Region.area` is only tested. test/crowds.stet checks, on five crowded screens, that opening, closing, moving, resizing, scrolling, stacking, hiding or showing a panel takes at most 8 times as long as a redraw. It doesn't time `invalidate`. test/behind_windows.stet checks that lines, outlines, discs and texts take at most 4 times as long behind a hundred windows as with none.
+Shapes and text are tested against small pictures, and against plain versions that decide one pixel at a time. That includes runs of calls whose numbers are at the ends of their ranges, with a background for each panel, and shapes that are too small to draw. `move` and `resize` are tested against `set_frame` with numbers from the whole of Int. Regions are tested against sets of pixels too, and `Region.area` is only tested. test/crowds.stet checks, on five crowded screens, that opening, closing, moving, resizing, scrolling, stacking, hiding or showing a panel takes at most 8 times as long as a redraw. test/backdrop.stet times small invalidations and scrolls behind a crowd. test/behind_windows.stet checks that lines, outlines, discs and texts take at most 4 times as long behind a hundred windows as with none.
 
 **Checked by the compiler:** an owner can't reach the framebuffer, widen its clipping, keep its canvas or trade it for another. The proof of clipping relies on that, and test/misuse.sh tries each.
 

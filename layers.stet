@@ -303,14 +303,15 @@ inline fn last_lane(mask: u16) -> Int {
 // Above this many rectangles, a region is too large to sweep again for each layer that covers it.
 const few_pieces = 32
 
-// Returns the part of an area that no layer from `start` on covers. The area is on the screen.
-internal fn Layers.uncovered(self, area: Rect, start: Int) -> Region {
+// Returns the part of an area that no layer from `start` on covers, and how many layers were cut
+// out of it. The area is on the screen.
+internal fn Layers.uncovered(self, area: Rect, start: Int) -> (Region, Int) {
   proved require @is_nested() and area.left >= 0 and start >= 0
   claim every p: Point {
-    result.has(p) == (area.has(p) and not @hide(start, @count(), p))
+    result.0.has(p) == (area.has(p) and not @hide(start, @count(), p))
   }
 
-  var shown = Region.of(area), covers = List<Rect>(), next = start
+  var shown = Region.of(area), covers = List<Rect>(), next = start, count = 0
   while next < @size() and not shown.is_empty() {
     invariant start <= next <= max(start, @count())
     invariant every p: Point {
@@ -320,6 +321,7 @@ internal fn Layers.uncovered(self, area: Rect, start: Int) -> Region {
     decreases @size() - next
 
     cover = @first_overlapping(next, area) else break
+    count += 1
     if shown.rects.size <= few_pieces {
       shown.remove_rect(@clip(cover))
     } else {
@@ -331,5 +333,5 @@ internal fn Layers.uncovered(self, area: Rect, start: Int) -> Region {
   }
 
   if not covers.is_empty() { shown.remove(Region.of_all(covers)) }
-  shown
+  (shown, count)
 }

@@ -14,6 +14,7 @@ import ./layers { Family, Layer, Layers }
 import ./rect { Point, Rect }
 import ./region { Region }
 import ./scene { Scene, Seat, nobody }
+import ./upkeep { Upkeep }
 
 // Where all that's known of an open panel is kept, in each of several lists. It's used again once
 // that panel is closed. The desktop's is 0.
@@ -57,6 +58,7 @@ data Node {
   // out.
   visible: Region,
   changes_seen: Int,
+  upkeep: Upkeep = Upkeep(),
 }
 
 internal type Stack {
@@ -916,7 +918,7 @@ fn Stack.shown_by(self, family: Family) -> Region {
 
   proof layers_nest(@layers, @scene())
   proof layers_hide(@layers, @scene(), family.end)
-  @layers.uncovered(@layers.clip(family.start), family.end)
+  @layers.uncovered(@layers.clip(family.start), family.end).0
 }
 
 // Returns the pixels where a panel is the topmost one.
@@ -952,18 +954,39 @@ fn Stack.visible_in(edit self, slot: Slot, own_area: Rect) -> Region {
   doubtful = @changes.since(node.changes_seen, clip)
   proof only_changes_are_doubtful(self, slot, doubtful)
 
-  // Children can cut a region into a great many pieces, so it isn't worked out for the sake of a
-  // few.
-  if not area.covers(doubtful) and @layers.has_children(position) {
-    if not area.overlaps(doubtful) { return node.visible.within(area) }
-    return shown_in(area, @layers, position, proof_only(now))
+  // Other panels can cut a region into a great many pieces. So it's only worked out for the sake of
+  // a few if its upkeep allows, and never if the panel has children.
+  var upkeep = copy node.upkeep, is_known = true
+  if area.covers(doubtful) {
+    @update_visible(slot, doubtful)
+  } else if not @layers.has_children(position) and upkeep.allows(doubtful, clip) {
+    work = @update_visible(slot, doubtful)
+    upkeep.borrow(doubtful, work, @nodes[slot].visible.rects.size)
+  } else {
+    is_known = not area.overlaps(doubtful)
   }
 
-  @update_visible(slot, doubtful)
-  @nodes[slot].visible.within(area)
+  (view, work) = if is_known {
+    (@nodes[slot].visible.within(area), 0)
+  } else {
+    shown_in(area, @layers, position, proof_only(now))
+  }
+
+  upkeep.repay(area, work)
+  @set_upkeep(slot, upkeep)
+  view
 }
 
-inline fn Stack.update_visible(edit self, slot: Slot, doubtful: Rect) {
+inline fn Stack.set_upkeep(edit self, slot: Slot, upkeep: Upkeep) {
+  proved require @is_valid() and @scene().is_open(slot)
+  claim @is_valid() and @keeps_panels(old self) and @scene() == (old self).scene()
+
+  @nodes[slot].upkeep = upkeep
+  proof only_views_changed(@layers, @nodes, old @nodes, @positions)
+}
+
+// Returns how many layers that had to cut out, as `refresh` and `shown_in` do.
+inline fn Stack.update_visible(edit self, slot: Slot, doubtful: Rect) -> ignorable Int {
   proved require @is_arranged() and @is_cached() and @scene().is_open(slot)
   proved require is_right_outside(doubtful, @nodes[slot].visible, slot, @scene())
   claim @is_arranged()
@@ -974,10 +997,11 @@ inline fn Stack.update_visible(edit self, slot: Slot, doubtful: Rect) {
 
   spec now = @scene()
   edit node = @nodes[slot]
-  refresh(edit node.visible, @layers, @positions[slot], doubtful, proof_only(now))
+  work = refresh(edit node.visible, @layers, @positions[slot], doubtful, proof_only(now))
   node.changes_seen = @changes.count
   proof only_views_changed(@layers, @nodes, old @nodes, @positions)
   prove @nodes[slot].is_cached(slot, @changes, now)
+  work
 }
 
 // Works out the doubtful part of a layer's visible region again. If the layer's clip has changed,
@@ -988,28 +1012,38 @@ fn refresh(
   position: Int,
   doubtful: Rect,
   now: ProofOnly<Scene>,
-) {
+) -> ignorable Int {
   spec slot = order.at(position).slot
 
   proved require are_linked(order, now) and now.is_valid() and 0 <= position < order.count()
   proved require is_right_outside(doubtful, visible, slot, now)
   claim every p: Point { visible.has(p) == (now.owner(p) == slot) }
 
-  if doubtful == order.clip(position) {
-    visible = shown_in(doubtful, order, position, now)
-  } else if not doubtful.is_empty() {
+  is_whole = doubtful == order.clip(position)
+  if doubtful.is_empty() and not is_whole { return 0 }
+  (shown, work) = shown_in(doubtful, order, position, now)
+  if is_whole {
+    visible = shown
+  } else {
     visible.remove_rect(doubtful)
-    visible.add(shown_in(doubtful, order, position, now))
+    visible.add(shown)
   }
+
+  work
 }
 
 // Returns the pixels of an area that belong to a layer. The area is inside that layer's clip.
-inline fn shown_in(area: Rect, order: Layers, position: Int, now: ProofOnly<Scene>) -> Region {
+inline fn shown_in(
+  area: Rect,
+  order: Layers,
+  position: Int,
+  now: ProofOnly<Scene>,
+) -> (Region, Int) {
   proved require are_linked(order, now) and now.is_valid() and 0 <= position < order.count()
   proved require area == order.at(position).clip
     or (not area.is_empty() and order.at(position).clip.covers(area))
   claim every p: Point {
-    result.has(p) == (area.has(p) and now.owner(p) == order.at(position).slot)
+    result.0.has(p) == (area.has(p) and now.owner(p) == order.at(position).slot)
   }
 
   proof layers_nest(order, now)
