@@ -56,6 +56,9 @@ type Trial {
   // The colors that have been in sight ever since they were painted, and where each one is.
   painted: Map<u32, Int> = Map(),
   copied: Int = 0,
+  // The sheets that have had damage since the last repaint that succeeded, in the order to call
+  // them.
+  turns: List<Int> = [0],
   // The most that one repaint has had, so that a test can tell how far it reached.
   most_owners: Int = 0,
   most_strips: Int = 0,
@@ -103,6 +106,7 @@ fn Trial.take_step(edit self, step: Step, stretch: Int = 1) {
       @open(if pick < 128 { 0 } else { @pick(pick) }, place.area(stretch), levels[rank])
     :close(pick) => if @pick_movable(pick) is some(sheet) {
       @screen.close(@panels[sheet])
+      @give_up_turns(sheet)
       @desk.close(sheet)
     }
     :nudge(pick, dx, dy) => if @pick_movable(pick) is some(sheet) {
@@ -194,6 +198,23 @@ fn Trial.take_step(edit self, step: Step, stretch: Int = 1) {
   @check_visible_areas(spots)
   @check_copies(spots)
   @check_routing(spots)
+  @check_turns(spots)
+}
+
+// The last takes the turn of each sheet of a family that's closed, from back to front.
+fn Trial.give_up_turns(edit self, sheet: Int) {
+  if @turns.find(sheet) is some(turn) { _ = @turns.swap_remove(turn) }
+  for child in copy @desk.sheets[sheet].children { @give_up_turns(child) }
+}
+
+// A sheet gets the next turn when it first lacks a pixel that's in sight. Those that one step has
+// damaged may come in any order, which they then have to keep.
+fn Trial.check_turns(edit self, spots: [plain.Spot]) {
+  damaged = Set.of(spots.filter(spot => not @painted.has(spot.color)).map(spot => spot.sheet))
+  var twin = copy @screen, called = List<Int>()
+  twin.repaint((number, edit _) => called.push(number))
+  for sheet in called { @turns.push_unique(sheet) }
+  expect Set.of(called) == damaged and called == @turns.filter(sheet => damaged.has(sheet))
 }
 
 fn Trial.check_stacking(self) {
@@ -280,6 +301,8 @@ fn is_broken(sheet: Int, broken: Broken) -> Bool { ((broken >> (sheet % 8)) & 1)
 // already. It ends up as a full redraw would leave it, but for the pixels of those who failed.
 // Those aren't counted as painted, so the next repaint has to ask for them again.
 fn Trial.check_repaint(edit self, broken: Broken) {
+  spots = @desk.redraw()
+  @check_turns(spots)
   var asked = List<u32>(), owners = Set<Int>(), failure: Int? = none
   @screen.repaint((number, edit canvas) => {
     expect not owners.has(number) and not canvas.damage.is_empty()
@@ -296,8 +319,9 @@ fn Trial.check_repaint(edit self, broken: Broken) {
   }
 
   expect failure == owners.keys().first_where(number => is_broken(number, broken))
+  if failure is none { @turns.clear() }
   var missing = List<u32>()
-  for at, spot in @desk.redraw() {
+  for at, spot in spots {
     if not @painted.has(spot.color) {
       missing.push(spot.color)
       if not is_broken(spot.sheet, broken) { @painted[spot.color] = at }
