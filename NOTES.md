@@ -18,6 +18,7 @@
 12. A swap changes no other child's place among its parent's children.
 13. Swapping the same two panels twice in a row leaves the stack as it was.
 14. No radius, thickness or scale is so small that it crashes the program. A shape with one that's too small draws nothing.
+15. A panel that has had no damage since the last repaint that succeeded has no turn, and changes nobody else's.
 
 ## Other rules
 - The desktop can be drawn on, scrolled and grabbed, but not moved, resized, stacked, hidden, shown or closed. Its level is 0, and can't be set, even to 0.
@@ -32,7 +33,7 @@
 - Showing a panel doesn't raise it. Owners are asked for all that comes into sight, even if there was no repaint while it was hidden.
 - Any open panel, even the desktop, can be asked for its level, whether it's hidden itself, and its children from back to front, hidden ones included.
 - A panel's position and size each fit in a signed 32-bit number. It may be empty, or lie off the screen.
-- Owners are called in the order that their panels were first damaged since the last repaint that succeeded. If one of those panels is closed, the last takes its turn.
+- Owners are called in the order that their panels were first damaged since the last repaint that succeeded. A panel is damaged when a call leaves it with a pixel that's in sight and needs drawing, so opening one out of sight, or a resize that leaves it nothing to draw, gives it no turn. If one of those panels is closed, the last takes its turn.
 - A press doesn't grab the pointer or raise a panel by itself. That's up to the program.
 - Without a grab, an event that's off the screen goes to nobody.
 - Scrolling a panel doesn't move its children.

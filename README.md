@@ -136,7 +136,7 @@ The claims are in panes.stet, in the terms of scene.stet. proved.stet has a few 
 
 **Tested,** after each step of generated runs, against a plain version that stores every panel's picture and redraws them from back to front (tests/):
 - After a repaint, the screen matches the full redraw, but for the damage of owners that failed. The demo, where none fails, is tested that way at its full size too.
-- Visible areas, the order of children, routing, what owners are asked for and what's copied all match, and an owner that draws outside its visible area changes nothing there.
+- Visible areas, the order of children, routing, what owners are asked for, the order that they're called in and what's copied all match, and an owner that draws outside its visible area changes nothing there.
 - The runs include screens that are several blocks wide, boards of up to 1,200 lamps, hidden panels, levels at both ends of Int, and repaints in which any of the owners fail.
 
 Shapes and text are tested against small pictures, and against plain versions that decide one pixel at a time. That includes runs of calls whose numbers are at the ends of their ranges, with a background for each panel, and shapes that are too small to draw. `move` and `resize` are tested against `set_frame` with numbers from the whole of Int. Regions are tested against sets of pixels too, and `Region.area` is only tested. test/crowds.stet checks, on five crowded screens, that opening, closing, moving, resizing, scrolling, stacking, hiding or showing a panel takes at most 8 times as long as a redraw. test/backdrop.stet times small invalidations and scrolls behind a crowd. test/behind_windows.stet checks that lines, outlines, discs and texts take at most 4 times as long behind a hundred windows as with none.

@@ -73,6 +73,7 @@ inline fn Backlog.enter(edit self, slot: Slot) -> Int {
   index
 }
 
+// Only an area that has a pixel gives the panel a turn.
 internal fn Backlog.add(edit self, slot: Slot, area: Region) {
   claim every other: Int {
     every p: Point {
@@ -80,6 +81,7 @@ internal fn Backlog.add(edit self, slot: Slot, area: Region) {
     }
   }
 
+  if area.is_empty() { return }
   index = @enter(slot)
   @entries[index].damage.add(area)
 }
@@ -156,6 +158,25 @@ internal fn Backlog.forget(edit self, slot: Slot) {
   @entries[@size].damage.clear()
   @indexes[@entries[index].slot] = index
   @indexes[slot] = no_entry
+}
+
+internal fn Backlog.has_turn(self, slot: Slot) -> Bool { @indexes[slot] != no_entry }
+
+// Takes back a panel's turn if it has no damage, as if it had never been given one.
+internal fn Backlog.withdraw(edit self, slot: Slot) {
+  claim every other: Int {
+    every p: Point { @has(other, p) == (old self).has(other, p) }
+  }
+
+  index = @indexes[slot]
+  if index == no_entry or not @entries[index].damage.is_empty() { return }
+  for turn in index + 1..@size {
+    @entries.swap(turn - 1, turn)
+    @indexes[@entries[turn - 1].slot] = i32(turn - 1)
+    @indexes[slot] = i32(turn)
+  }
+
+  @forget(slot)
 }
 
 // Returns the panel that has a turn, unless its damage has since been covered or redrawn.

@@ -408,6 +408,7 @@ internal fn Stack.set_frame(edit self, slot: Slot, frame: Rect, resizing: Resizi
 
   before = @frame(slot)
   (dx, dy) = (frame.left - before.left, frame.top - before.top)
+  had_turn = @backlog.has_turn(slot)
   if before.width() != frame.width() or before.height() != frame.height() {
     [right_part, bottom_part] = spoiled_by_resizing(before, frame, resizing)
     @invalidate(slot, right_part)
@@ -436,7 +437,11 @@ internal fn Stack.set_frame(edit self, slot: Slot, frame: Rect, resizing: Resizi
   proof scene.only_one_family_trades(@scene(), slot, family.start, unmoved.scene())
   proof views_stay_cached(self, slot, unmoved)
   proof scene.moving_keeps_members(@scene(), slot, dx, dy, unmoved.scene())
-  @settle(family, family.start, shown_before, dx, dy, proof_only(unmoved.scene()))
+  kept = @settle(family, family.start, shown_before, dx, dy, proof_only(unmoved.scene()))
+
+  // What a resize spoiled may all have gone out of sight in the same step.
+  if not had_turn { @backlog.withdraw(slot) }
+  kept
 }
 
 // A family has moved, and has taken along the good pixels that it still shows.
@@ -749,7 +754,7 @@ internal fn Stack.invalidate(edit self, slot: Slot, area: Rect) {
   }
 
   changed = @visible_in(slot, area)
-  if not changed.is_empty() { @backlog.add(slot, changed) }
+  @backlog.add(slot, changed)
 }
 
 // Moves the picture inside an area of a panel, which is in the panel's own positions. Returns the
