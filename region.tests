@@ -9,6 +9,12 @@ test "a hole makes three bands, and filling it makes one again" {
   expect region == Region.of(Rect(0, 0, 9, 9))
 }
 
+test "a range that has no rows has no bands" {
+  region = Region.of(Rect(0, 0, 10, 10))
+  expect region.bands_in(5, 5).is_empty() and region.bands_in(7, 3).is_empty()
+  expect region.bands_in(5, 6) == [Rect(0, 0, 10, 10)]
+}
+
 test "a region can reach the ends of Int" {
   (low, high) = (Int.min_value(), Int.max_value())
   plane = Rect { left: low, top: low, right: high, bottom: high }
