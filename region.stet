@@ -122,6 +122,7 @@ pub fn Region.bounds(self) -> Rect {
 // Returns the rectangles of the bands that have a row in top..bottom.
 pub fn Region.bands_in(self, top: Int, bottom: Int) -> [Rect] {
   claim has_rows(result, @rects, top, bottom)
+  claim every each in result { max(each.top, top) < min(each.bottom, bottom) }
 
   start = @rects.partition_point(rect => rect.bottom <= top)
   end = start + @rects[start..].partition_point(rect => rect.top < bottom)
