@@ -123,7 +123,7 @@ That plays the demo's watch for 100,000 steps. It took 2.7 seconds on one core o
 - **Repainting.** The owner of each damaged panel is called exactly once, even if other owners fail. It gets that panel's content, and a canvas with the panel's size and exactly its damage. Afterward the panel still has all of that damage if its owner failed, and otherwise has none. A repaint changes no pixel outside the damage, and fails just when an owner did. The order of the calls, that no other owner is called, and that the failure is the first one are only tested.
 - **Routing.** With no grab, an event goes to the panel that's visible at its position, or to nobody if that's off the screen. While a panel holds the grab, every event goes to it. Either way, the position is measured from that panel's corner.
 - **Grabs.** Only `grab` starts one, and no other panel can take or release it. It ends when its holder releases it, or when the holder or a panel that it's nested in is closed, and no other call ends it.
-- **Regions.** Adding, removing, intersecting and shifting give exactly the right pixels, in sorted bands, with like bands merged.
+- **Regions.** Adding, removing, intersecting and shifting give exactly the right pixels, in sorted bands, with like bands merged. `bands_in` gives all of a region's pixels in a range of rows, and no band without a row there, so an empty or backward range gets none.
 - Calls that change, search or repaint the panels don't loop forever, unless an owner does.
 
 The claims are in panes.stet, in the terms of scene.stet. proved.stet has a few more, most of which use only the public calls.

@@ -124,6 +124,7 @@ pub fn Region.bands_in(self, top: Int, bottom: Int) -> [Rect] {
   claim has_rows(result, @rects, top, bottom)
   claim every each in result { max(each.top, top) < min(each.bottom, bottom) }
 
+  if top >= bottom { return @rects[..0] }
   start = @rects.partition_point(rect => rect.bottom <= top)
   end = start + @rects[start..].partition_point(rect => rect.top < bottom)
   proof slice_has_rows(@rects, start, end, top, bottom)
