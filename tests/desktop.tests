@@ -1,6 +1,6 @@
 // What a caller is told when a call is refused because it's the desktop.
 
-import panes { Problem, Screen }
+import panes { Problem, Rect, Screen }
 
 fn words_of(call: fn() fails Problem) -> Text {
   call() catch problem {
@@ -19,4 +19,40 @@ test "hiding, showing, leveling and closing the desktop are refused in the same 
   expect words_of(() => screen.show(desktop)) == words
   expect words_of(() => screen.set_level(desktop, 1)) == words
   expect words_of(() => screen.close(desktop)) == words
+}
+
+// Every call that refuses the desktop, and what it does to a panel.
+table Call    | deed: Str {
+  move        | "moved"
+  resize      | "resized"
+  set_frame   | "moved, resized"
+  raise       | "stacked"
+  lower       | "stacked"
+  place_above | "stacked"
+  swap        | "stacked"
+  set_level   | "given a level"
+  hide        | "hidden"
+  show        | "shown"
+  close       | "closed"
+}
+
+test "a refusal of the desktop names what was tried" {
+  var screen = Screen(60, 20, 0)
+  (desktop, frame, call) = (screen.desktop, Rect(0, 0, 9, 9), each(Call.all))
+  panel = screen.open(desktop, frame, 1)
+  words = words_of(() => match call {
+    :move => screen.move(desktop, 1, 1)
+    :resize => screen.resize(desktop, 1, 1)
+    :set_frame => screen.set_frame(desktop, frame)
+    :raise => screen.raise(desktop)
+    :lower => screen.lower(desktop)
+    :place_above => screen.place_above(panel, desktop)
+    :swap => screen.swap(desktop, panel)
+    :set_level => screen.set_level(desktop, 0)
+    :hide => screen.hide(desktop)
+    :show => screen.show(desktop)
+    :close => screen.close(desktop)
+  })
+
+  expect words.contains(call.deed)
 }
