@@ -21,7 +21,7 @@
 15. A panel that has had no damage since the last repaint that succeeded has no turn, and changes nobody else's.
 
 ## Other rules
-- The desktop can be drawn on, scrolled and grabbed, but not moved, resized, stacked, hidden, shown or closed. Its level is 0, and can't be set, even to 0.
+- The desktop can be drawn on, scrolled and grabbed, but not moved, resized, stacked, hidden, shown or closed. Its level is 0, and can't be set, even to 0. Each of those is refused with the words "the desktop can't be moved, resized, stacked, hidden, shown, closed or given a level".
 - A panel keeps its parent for life, and is stacked only among that parent's children.
 - A level is any Int. It's 0 unless one is given, whatever the parent's is, and it counts only among one parent's children.
 - Opening or raising a panel puts it at the front of its level, and lowering it at the back. A new level puts it at the front of that one, and the level that it already has changes nothing.

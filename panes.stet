@@ -51,7 +51,8 @@ Problem is Shown {
   fn text(self) -> Text {
     match self {
       :closed => "the panel has been closed"
-      :is_desktop => "the desktop can't be moved, resized, stacked or closed"
+      :is_desktop =>
+        "the desktop can't be moved, resized, stacked, hidden, shown, closed or given a level"
       :bad_frame =>
         "a panel's position and size must fit in 32 bits, and its size can't be negative"
       :not_sibling => "a panel can only be stacked on another that has the same parent"
