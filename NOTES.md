@@ -1,8 +1,5 @@
 # Notes
 
-## Open question
-- Should two siblings of different levels be able to swap? The ticket for swapping takes any two siblings and changes nothing but their places, which would put the higher level behind the lower, against rule 10. So that swap is refused with `:other_level`, and a gauge can't be traded with an alarm that covers it. The other way to keep rule 10 is to trade their levels too, but then the alarm could be buried.
-
 ## Rules that must always hold
 1. After any repaint, even one that fails, the screen looks just as if every panel that isn't hidden, or nested in a hidden one, had been redrawn from back to front, everywhere but in the damage of the panels whose owners failed in it.
 2. Visible areas never overlap. Each pixel belongs to the topmost panel over it, leaving out those that are hidden or nested in a hidden one.
@@ -25,7 +22,7 @@
 - A panel keeps its parent for life, and is stacked only among that parent's children.
 - A level is any Int. It's 0 unless one is given, whatever the parent's is, and it counts only among one parent's children.
 - Opening or raising a panel puts it at the front of its level, and lowering it at the back. A new level puts it at the front of that one, and the level that it already has changes nothing.
-- Placing a panel above a sibling of another level, or swapping the two, is refused with `:other_level`, if there's no other reason to refuse it.
+- Placing a panel above a sibling of another level, or swapping the two, is refused with `:other_level`, if there's no other reason to refuse it. That's so that an alarm is never buried.
 - A swap is refused for the same reasons as placing one panel above another. The first panel is checked for being closed or the desktop, then the second, and then that they're two siblings.
 - A swap trades only two siblings' places in the stack, each with all that's nested in it, even if it's hidden. It copies nothing, and damages just what comes into sight, which may belong to a panel between the two.
 - A panel is shown when it's opened, and remembers whether it was hidden itself, whatever is done to its parent. Hiding or showing it twice changes nothing.
