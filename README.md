@@ -139,7 +139,7 @@ The claims are in panes.stet, in the terms of scene.stet. proved.stet has a few 
 - Visible areas, the order of children, routing, what owners are asked for, the order that they're called in and what's copied all match, and an owner that draws outside its visible area changes nothing there.
 - The runs include screens that are several blocks wide, boards of up to 1,200 lamps, hidden panels, levels at both ends of Int, and repaints in which any of the owners fail.
 
-Shapes and text are tested against small pictures, and against plain versions that decide one pixel at a time. That includes runs of calls whose numbers are at the ends of their ranges, with a background for each panel, and shapes that are too small to draw. `move` and `resize` are tested against `set_frame` with numbers from the whole of Int. Regions are tested against sets of pixels too, and `Region.area` is only tested. test/crowds.stet checks, on five crowded screens, that opening, closing, moving, resizing, scrolling, stacking, hiding or showing a panel takes at most 8 times as long as a redraw. test/timed/backdrop.stet times small invalidations and scrolls behind a crowd. test/timed/behind_windows.stet checks that lines, outlines, discs and texts take at most 4 times as long behind a hundred windows as with none. test/timed.sh runs those two on optimized code.
+Shapes and text are tested against small pictures, and against plain versions that decide one pixel at a time. That includes runs of calls whose numbers are at the ends of their ranges, with a background for each panel, and shapes that are too small to draw. `move` and `resize` are tested against `set_frame` with numbers from the whole of Int. Regions are tested against sets of pixels too, and `Region.area` is only tested. test/crowds.stet checks, on five crowded screens, that opening, closing, moving, resizing, scrolling, stacking, hiding or showing a panel takes at most 8 times as long as a redraw. bench/backdrop.stet times small invalidations and scrolls behind a crowd. bench/behind_windows.stet checks that lines, outlines, discs and texts take at most 4 times as long behind a hundred windows as with none. test/timed.sh runs those two on optimized code.
 
 **Checked by the compiler:** an owner can't reach the framebuffer, widen its clipping, keep its canvas or trade it for another. The proof of clipping relies on that, and test/misuse.sh tries each.
 

@@ -1,9 +1,9 @@
 #!/bin/sh
-# Runs the programs in test/timed. Their limits are for optimized code, and a .stet script isn't.
+# Runs the benchmarks that have limits. Those are for optimized code, which a .stet script is not.
 set -e
 mkdir -p tmp/timed
 
 for name in backdrop behind_windows; do
-  stet build "test/timed/$name.stet" -o "tmp/timed/$name"
+  stet build "bench/$name.stet" -o "tmp/timed/$name"
   "tmp/timed/$name"
 done
