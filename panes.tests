@@ -1,20 +1,11 @@
+import ./tests/helpers { Jammed, press, strips }
+
 // Each panel is a digit, and shows it in every pixel. The desktop is 0.
 fn draw_digit(digit: Int, edit surface: Canvas) { surface.fill(surface.bounds, u32(digit)) }
 
 fn picture(edit screen: Screen<Int>) -> List<Text> {
   screen.repaint(draw_digit)
   screen.pixels().chunks(screen.bounds().width()).map(row => row.map(color => "{color}").join(""))
-}
-
-// Repaints, and returns the strips that each panel was asked to draw.
-fn requests(edit screen: Screen<Int>) -> List<(Int, Rect)> {
-  var strips = List<(Int, Rect)>()
-  screen.repaint((digit, edit surface) => {
-    for strip in surface.damage.rects { strips.push((digit, strip)) }
-    draw_digit(digit, edit surface)
-  })
-
-  strips.sorted_by(((digit, _)) => digit)
 }
 
 test "a new panel is in front, and a child is cut off at its parent's edge" {
@@ -32,8 +23,8 @@ test "closing a panel closes its children, and only what it uncovers is redrawn"
   child = screen.open(front, Rect(0, 0, 1, 1), 3)
   _ = picture(edit screen)
   screen.close(front)
-  expect requests(edit screen) == [(0, Rect(4, 1, 1, 2)), (1, Rect(2, 1, 1, 2))]
-  expect requests(edit screen).is_empty()
+  expect strips(edit screen, draw_digit) == [(0, Rect(4, 1, 1, 2)), (1, Rect(2, 1, 1, 2))]
+  expect strips(edit screen, draw_digit).is_empty()
   expect not screen.is_open(child) and screen.contents.count(content => content is not none) == 2
 }
 
@@ -44,10 +35,10 @@ test "a change that's hidden costs nothing" {
   _ = picture(edit screen)
   traffic = screen.traffic()
   screen.invalidate(back, Rect(2, 1, 2, 2))
-  expect requests(edit screen).is_empty() and screen.traffic() == traffic
+  expect strips(edit screen, draw_digit).is_empty() and screen.traffic() == traffic
   screen.content(back) = 7
   screen.invalidate(back)
-  expect requests(edit screen) == [(7, Rect(0, 0, 2, 4))]
+  expect strips(edit screen, draw_digit) == [(7, Rect(0, 0, 2, 4))]
 }
 
 test "what an owner leaves undrawn has its background, and not what was there before" {
@@ -69,18 +60,16 @@ test "a visible area is right however many changes have gone by since it was las
   _ = picture(edit screen)
   expect screen.visible(back) == Region.of(Rect(0, 0, 4, 1))
   screen.invalidate(back)
-  expect requests(edit screen) == [(1, Rect(0, 0, 4, 1))]
+  expect strips(edit screen, draw_digit) == [(1, Rect(0, 0, 4, 1))]
 }
-
-data Jammed {}
 
 test "a repaint that fails is finished by the next" {
   var screen = Screen(3, 1, 0)
   for digit in 1..=2 { _ = screen.open(screen.desktop, Rect(digit, 0, 1, 1), digit) }
   expect screen.repaint((digit, edit surface) => {
-    if digit == 1 { fail Jammed {} }
+    if digit == 1 { fail Jammed { owner: digit } }
     draw_digit(digit, edit surface)
-  }) fails Jammed {}
+  }) fails Jammed { owner: 1 }
 
   expect picture(edit screen) == ["012"]
 }
@@ -88,9 +77,12 @@ test "a repaint that fails is finished by the next" {
 test "a repaint that fails leaves the damage where it was on the screen" {
   var screen = Screen(5, 2, 0)
   panel = screen.open(screen.desktop, Rect(1, 1, 2, 1), 1)
-  expect screen.repaint((digit, edit _) => if digit == 1 { fail Jammed {} }) fails Jammed {}
+  expect screen.repaint((digit, edit _) => if digit == 1 {
+    fail Jammed { owner: digit }
+  }) fails Jammed { owner: 1 }
+
   screen.move(panel, 2, 1)
-  expect requests(edit screen) == [(0, Rect(1, 1, 1, 1)), (1, Rect(0, 0, 2, 1))]
+  expect strips(edit screen, draw_digit) == [(0, Rect(1, 1, 1, 1)), (1, Rect(0, 0, 2, 1))]
 }
 
 test "a closed panel isn't mistaken for a later one" {
@@ -143,7 +135,7 @@ test "a move or a resize that's out of range is refused, and changes nothing" {
 
   expect screen.frame(panel) == Rect(20, 0, 10, 10)
   expect screen.pixels() == before.pixels() and screen.traffic() == before.traffic()
-  expect requests(edit screen).is_empty()
+  expect strips(edit screen, draw_digit).is_empty()
   screen.move(panel, limit - 1, -limit)
   screen.resize(panel, 0, limit - 1)
   expect screen.frame(panel) == Rect(limit - 1, -limit, 0, limit - 1)
@@ -166,7 +158,7 @@ test "a move copies the panel and its children, and only the strip behind them i
   child = screen.open(panel, Rect(1, 1, 1, 1), 2)
   _ = picture(edit screen)
   screen.move(panel, 1, 0)
-  expect requests(edit screen) == [(0, Rect(0, 0, 1, 2))] and screen.traffic().copied == 6
+  expect strips(edit screen, draw_digit) == [(0, Rect(0, 0, 1, 2))] and screen.traffic().copied == 6
   expect picture(edit screen) == ["011100", "012100", "000000"]
   expect screen.frame(panel) == Rect(1, 0, 3, 2) and screen.frame(child) == Rect(1, 1, 1, 1)
 }
@@ -190,11 +182,11 @@ test "a resize redraws all of a panel, or just the edge that moved" {
   panel = screen.open(screen.desktop, Rect(1, 1, 4, 4), 1)
   _ = picture(edit screen)
   screen.resize(panel, 5, 4)
-  expect requests(edit screen) == [(1, Rect(0, 0, 5, 4))]
+  expect strips(edit screen, draw_digit) == [(1, Rect(0, 0, 5, 4))]
   screen.resize(panel, 7, 4, :keep_corner(1))
-  expect requests(edit screen) == [(1, Rect(4, 0, 3, 4))]
+  expect strips(edit screen, draw_digit) == [(1, Rect(4, 0, 3, 4))]
   screen.resize(panel, 7, 4)
-  expect requests(edit screen).is_empty()
+  expect strips(edit screen, draw_digit).is_empty()
 }
 
 test "stacking redraws only what it uncovers, and children go with their parent" {
@@ -205,7 +197,7 @@ test "stacking redraws only what it uncovers, and children go with their parent"
   child = screen.open(first, Rect(2, 0, 1, 1), 4)
   expect picture(edit screen) == ["12333"]
   screen.raise(first)
-  expect requests(edit screen) == [(1, Rect(1, 0, 1, 1)), (4, Rect(0, 0, 1, 1))]
+  expect strips(edit screen, draw_digit) == [(1, Rect(1, 0, 1, 1)), (4, Rect(0, 0, 1, 1))]
   screen.lower(third)
   expect picture(edit screen) == ["11423"]
   screen.place_above(first, third)
@@ -214,7 +206,7 @@ test "stacking redraws only what it uncovers, and children go with their parent"
   expect screen.place_above(second, second) fails :not_sibling
   expect screen.raise(screen.desktop) fails :is_desktop
   expect screen.lower(screen.desktop) fails :is_desktop
-  expect requests(edit screen).is_empty() and screen.traffic().copied == 0
+  expect strips(edit screen, draw_digit).is_empty() and screen.traffic().copied == 0
 }
 
 test "scrolling redraws what comes in at the edge, and what comes out from under another panel" {
@@ -223,15 +215,9 @@ test "scrolling redraws what comes in at the edge, and what comes out from under
   _ = screen.open(screen.desktop, Rect(2, 2, 2, 2), 2)
   _ = picture(edit screen)
   screen.scroll(log, Rect(0, 1, 4, 5), 0, -1)
-  expect requests(edit screen) == [(1, Rect(2, 1, 2, 1)), (1, Rect(0, 5, 4, 1))]
+  expect strips(edit screen, draw_digit) == [(1, Rect(2, 1, 2, 1)), (1, Rect(0, 5, 4, 1))]
   screen.scroll(log, rect.everywhere, -(1 << 31), (1 << 31) - 1)
-  expect requests(edit screen).sum(((_, strip)) => strip.area()) == 20
-}
-
-fn click_at(screen: Screen<Int>, x: Coordinate, y: Coordinate) -> (Int, Int, Int)? {
-  delivery = try screen.route(PointerEvent { x, y, action: :press(:primary) })
-  expect delivery.action == :press(:primary)
-  (screen.content(delivery.panel), delivery.x, delivery.y)
+  expect strips(edit screen, draw_digit).sum(((_, strip)) => strip.area()) == 20
 }
 
 test "a click goes to the topmost panel, in that panel's own positions" {
@@ -239,9 +225,9 @@ test "a click goes to the topmost panel, in that panel's own positions" {
   back = screen.open(screen.desktop, Rect(1, 1, 4, 4), 1)
   _ = screen.open(screen.desktop, Rect(4, 4, 9, 9), 2)
   _ = screen.open(back, Rect(2, 1, 9, 1), 3)
-  expect click_at(screen, 2, 4) == (1, 1, 3) and click_at(screen, 4, 4) == (2, 0, 0)
-  expect click_at(screen, 4, 2) == (3, 1, 0) and click_at(screen, 5, 2) == (0, 5, 2)
-  expect click_at(screen, 9, 5) is none
+  expect press(screen, 2, 4) == (1, 1, 3) and press(screen, 4, 4) == (2, 0, 0)
+  expect press(screen, 4, 2) == (3, 1, 0) and press(screen, 5, 2) == (0, 5, 2)
+  expect press(screen, 9, 5) is none
 }
 
 test "a grab gets every event, and only its holder can end it" {
@@ -251,10 +237,10 @@ test "a grab gets every event, and only its holder can end it" {
   alarm = screen.open(screen.desktop, Rect(0, 0, 9, 9), 2)
   expect screen.grab(alarm) fails :grab_held
   expect screen.release_grab(alarm) fails :grab_not_held
-  expect click_at(screen, 5, 5) == (1, 4, 4)
-  expect click_at(screen, -(1 << 31), 20) == (1, -(1 << 31) - 1, 19)
+  expect press(screen, 5, 5) == (1, 4, 4)
+  expect press(screen, -(1 << 31), 20) == (1, -(1 << 31) - 1, 19)
   screen.release_grab(valve)
-  expect click_at(screen, 5, 5) == (2, 5, 5)
+  expect press(screen, 5, 5) == (2, 5, 5)
 }
 
 test "a grab ends when its panel is closed along with its parent" {
@@ -263,7 +249,7 @@ test "a grab ends when its panel is closed along with its parent" {
   slider = screen.open(parent, Rect(1, 1, 2, 2), 2)
   screen.grab(slider)
   screen.close(parent)
-  expect click_at(screen, 2, 2) == (0, 2, 2)
+  expect press(screen, 2, 2) == (0, 2, 2)
   expect screen.grab(slider) fails :closed
 }
 
@@ -280,7 +266,7 @@ test "a screen with no pixels takes every call, and asks for no drawing" {
   screen.set_frame(panel, Rect(0, 0, 4, 4))
   screen.scroll(panel, rect.everywhere, 1, 1)
   screen.invalidate(screen.desktop)
-  expect requests(edit screen).is_empty() and screen.pixels().is_empty()
-  expect screen.visible(panel).is_empty() and click_at(screen, 0, 0) is none
+  expect strips(edit screen, draw_digit).is_empty() and screen.pixels().is_empty()
+  expect screen.visible(panel).is_empty() and press(screen, 0, 0) is none
   screen.close(panel)
 }

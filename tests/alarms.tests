@@ -1,6 +1,7 @@
 // Levels and hiding. Each case begins with a pump, and an alarm that's one level above it.
 
-import panes { Panel, PointerEvent, Rect, Screen }
+import panes { Panel, Rect, Screen }
+import ./helpers { Jammed, press, stacking, strips }
 
 type Owner = desktop | pump | alarm | gauge | knob
 
@@ -14,29 +15,11 @@ fn Deck.new() -> Deck {
   Deck { screen, pump, alarm }
 }
 
-// Repaints, and returns the strips that each owner was asked for.
-fn Deck.strips(edit self) -> List<(Owner, Rect)> {
-  var strips = List<(Owner, Rect)>()
-  @screen.repaint((owner, edit canvas) => {
-    expect not canvas.damage.is_empty()
-    for strip in canvas.damage.rects { strips.push((owner, strip)) }
-  })
-
-  strips.sorted_by(((owner, _)) => Int(owner))
-}
-
-// Repaints, and returns how many pixels each owner was asked for.
+// Repaints, and returns how many pixels each owner was asked for, sorted as `strips` are.
 fn Deck.areas(edit self) -> List<(Owner, Int)> {
   var areas = List<(Owner, Int)>()
   @screen.repaint((owner, edit canvas) => areas.push((owner, canvas.damage.area())))
-  areas.sorted_by(((owner, _)) => Int(owner))
-}
-
-fn Deck.order(self) -> List<Panel> { @screen.children(@screen.desktop) }
-
-fn Deck.press(self, x: Int, y: Int) -> (Panel, Int, Int)? {
-  delivery = try @screen.route(PointerEvent { x, y, action: :press(:primary) })
-  (delivery.panel, delivery.x, delivery.y)
+  areas.sorted_by(((owner, _)) => "{owner}")
 }
 
 fn Deck.open_gauge(edit self) -> Panel {
@@ -45,26 +28,26 @@ fn Deck.open_gauge(edit self) -> Panel {
 
 test "a new panel doesn't cover one of a higher level" {
   var deck = Deck()
-  gauge = deck.open_gauge()
-  expect deck.order() == [deck.pump, gauge, deck.alarm]
+  _ = deck.open_gauge()
+  expect stacking(deck.screen) == [:pump, :gauge, :alarm]
   expect deck.areas() == [(:gauge, 300)]
-  expect deck.press(25, 10) == (deck.alarm, 15, 5)
+  expect press(deck.screen, 25, 10) == (:alarm, 15, 5)
 }
 
 test "a panel is raised, lowered and moved within its own level" {
   var deck = Deck()
-  gauge = deck.open_gauge()
+  _ = deck.open_gauge()
   _ = deck.areas()
   deck.screen.raise(deck.pump)
   deck.screen.lower(deck.alarm)
-  expect deck.order() == [gauge, deck.pump, deck.alarm]
+  expect stacking(deck.screen) == [:gauge, :pump, :alarm]
   expect deck.areas().is_empty()
 
   deck.screen.move(deck.pump, 15, 0)
   expect deck.screen.traffic().copied == 200
   var twin = copy deck
   expect twin.areas() == [(:desktop, 250), (:pump, 50)]
-  expect deck.strips().last() == (:pump, Rect(15, 5, 5, 10))
+  expect strips(edit deck.screen).last() == (:pump, Rect(15, 5, 5, 10))
 }
 
 test "a new level puts a panel at the front of it, and the same level changes nothing" {
@@ -72,23 +55,23 @@ test "a new level puts a panel at the front of it, and the same level changes no
   gauge = deck.open_gauge()
   _ = deck.areas()
   deck.screen.set_level(gauge, 1)
-  expect deck.order() == [deck.pump, deck.alarm, gauge]
-  expect deck.strips() == [(:gauge, Rect(0, 5, 10, 10))]
+  expect stacking(deck.screen) == [:pump, :alarm, :gauge]
+  expect strips(edit deck.screen) == [(:gauge, Rect(0, 5, 10, 10))]
   deck.screen.set_level(deck.alarm, 1)
-  expect deck.order() == [deck.pump, deck.alarm, gauge]
+  expect stacking(deck.screen) == [:pump, :alarm, :gauge]
 
   deck.screen.set_level(gauge, Int.min_value())
-  expect deck.order() == [gauge, deck.pump, deck.alarm]
-  expect deck.strips() == [(:alarm, Rect(10, 0, 10, 10))]
+  expect stacking(deck.screen) == [:gauge, :pump, :alarm]
+  expect strips(edit deck.screen) == [(:alarm, Rect(10, 0, 10, 10))]
   deck.screen.raise(gauge)
-  expect deck.order() == [gauge, deck.pump, deck.alarm]
+  expect stacking(deck.screen) == [:gauge, :pump, :alarm]
 }
 
 test "a child's level doesn't lift it over what covers its parent" {
   var deck = Deck()
   knob = deck.screen.open(deck.pump, Rect(5, 5, 10, 10), :knob, level: Int.max_value())
-  expect deck.strips() == [(:knob, Rect(0, 0, 5, 10))]
-  expect deck.press(12, 10) == (deck.alarm, 2, 5)
+  expect strips(edit deck.screen) == [(:knob, Rect(0, 0, 5, 10))]
+  expect press(deck.screen, 12, 10) == (:alarm, 2, 5)
 
   expect deck.screen.place_above(deck.pump, deck.alarm) fails :other_level
   expect deck.screen.place_above(deck.alarm, deck.pump) fails :other_level
@@ -100,7 +83,7 @@ test "a child's level doesn't lift it over what covers its parent" {
 
   expect deck.screen.hide(deck.screen.desktop) fails :is_desktop
   expect deck.screen.show(deck.screen.desktop) fails :is_desktop
-  expect deck.order() == [deck.pump, deck.alarm]
+  expect stacking(deck.screen) == [:pump, :alarm]
   expect deck.areas().is_empty()
 
   deck.screen.close(deck.pump)
@@ -120,17 +103,17 @@ test "a panel's level is 0 unless one is given, whatever its parent's is" {
 test "a hidden panel uncovers what's behind it, takes calls without drawing, and comes back whole" {
   var deck = Deck()
   deck.screen.hide(deck.alarm)
-  expect deck.strips() == [(:desktop, Rect(20, 5, 10, 10)), (:pump, Rect(10, 5, 10, 10))]
-  expect deck.press(12, 10) == (deck.pump, 12, 10)
+  expect strips(edit deck.screen) == [(:desktop, Rect(20, 5, 10, 10)), (:pump, Rect(10, 5, 10, 10))]
+  expect press(deck.screen, 12, 10) == (:pump, 12, 10)
 
   deck.screen.move(deck.alarm, 40, 5)
   deck.screen.invalidate(deck.alarm)
   deck.screen.scroll(deck.alarm, Rect(0, 0, 20, 10), 1, 0)
   expect deck.screen.traffic().copied == 0 and deck.areas().is_empty()
-  expect deck.order() == [deck.pump, deck.alarm]
+  expect stacking(deck.screen) == [:pump, :alarm]
 
   deck.screen.show(deck.alarm)
-  expect deck.strips() == [(:alarm, Rect(0, 0, 20, 10))]
+  expect strips(edit deck.screen) == [(:alarm, Rect(0, 0, 20, 10))]
 }
 
 test "each panel remembers whether it was hidden itself" {
@@ -149,34 +132,32 @@ test "each panel remembers whether it was hidden itself" {
   expect not deck.screen.is_hidden(knob) and deck.screen.visible(knob).is_empty()
   expect deck.areas().is_empty()
   deck.screen.show(deck.pump)
-  expect deck.areas() == [(:pump, 275), (:knob, 25)]
+  expect deck.areas() == [(:knob, 25), (:pump, 275)]
 }
 
 test "a panel that's hidden and shown at once keeps its place, and is redrawn" {
   var deck = Deck()
   deck.screen.set_level(deck.alarm, 0)
-  expect deck.order() == [deck.pump, deck.alarm]
+  expect stacking(deck.screen) == [:pump, :alarm]
   deck.screen.hide(deck.pump)
   deck.screen.show(deck.pump)
-  expect deck.order() == [deck.pump, deck.alarm]
+  expect stacking(deck.screen) == [:pump, :alarm]
   expect deck.areas() == [(:pump, 300)]
   deck.screen.show(deck.pump)
   expect deck.areas().is_empty()
 }
-
-data Jammed {}
 
 test "hiding a panel drops its failed drawing, and leaves its grab" {
   var deck = Deck()
   deck.screen.grab(deck.alarm)
   deck.screen.invalidate(deck.alarm)
   expect deck.screen.repaint((owner, edit _) => if owner == :alarm {
-    fail Jammed {}
-  }) fails Jammed {}
+    fail Jammed { owner }
+  }) fails Jammed { owner: :alarm }
 
   deck.screen.hide(deck.alarm)
   expect deck.areas() == [(:desktop, 100), (:pump, 100)]
-  expect deck.press(0, 0) == (deck.alarm, -10, -5)
+  expect press(deck.screen, 0, 0) == (:alarm, -10, -5)
   deck.screen.release_grab(deck.alarm)
-  expect deck.press(0, 0) == (deck.pump, 0, 0)
+  expect press(deck.screen, 0, 0) == (:pump, 0, 0)
 }

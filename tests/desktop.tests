@@ -1,24 +1,17 @@
 // What a caller is told when a call is refused because it's the desktop.
 
 import panes { Problem, Rect, Screen }
-
-fn words_of(call: fn() fails Problem) -> Text {
-  call() catch problem {
-    expect problem == :is_desktop
-    return "{problem}"
-  }
-
-  panic("the call is refused")
-}
+import ./helpers { refusal }
 
 test "hiding, showing, leveling and closing the desktop are refused in the same words" {
   var screen = Screen(60, 20, 0)
   desktop = screen.desktop
-  words = "the desktop can't be moved, resized, stacked, hidden, shown, closed or given a level"
-  expect words_of(() => screen.hide(desktop)) == words
-  expect words_of(() => screen.show(desktop)) == words
-  expect words_of(() => screen.set_level(desktop, 1)) == words
-  expect words_of(() => screen.close(desktop)) == words
+  expect refusal(() => screen.hide(desktop)) == :is_desktop
+  expect refusal(() => screen.show(desktop)) == :is_desktop
+  expect refusal(() => screen.set_level(desktop, 1)) == :is_desktop
+  expect refusal(() => screen.close(desktop)) == :is_desktop
+  expect "{Problem.is_desktop}"
+    == "the desktop can't be moved, resized, stacked, hidden, shown, closed or given a level"
 }
 
 // Every call that refuses the desktop, and what it does to a panel.
@@ -40,7 +33,7 @@ test "a refusal of the desktop names what was tried" {
   var screen = Screen(60, 20, 0)
   (desktop, frame, call) = (screen.desktop, Rect(0, 0, 9, 9), each(Call.all))
   panel = screen.open(desktop, frame, 1)
-  words = words_of(() => match call {
+  problem = try refusal(() => match call {
     :move => screen.move(desktop, 1, 1)
     :resize => screen.resize(desktop, 1, 1)
     :set_frame => screen.set_frame(desktop, frame)
@@ -54,5 +47,5 @@ test "a refusal of the desktop names what was tried" {
     :close => screen.close(desktop)
   })
 
-  expect words.contains(call.deed)
+  expect problem == :is_desktop and "{problem}".contains(call.deed)
 }

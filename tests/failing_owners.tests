@@ -1,10 +1,9 @@
 // What a repaint does when owners fail. The cases begin with panels A, B and C, side by side.
 
 import panes { Canvas, Color, Panel, Rect, Screen }
+import ./helpers { Jammed }
 
 type Owner = desktop | a | b | c
-
-data Jammed { owner: Owner }
 
 // The panels are from back to front, and are all on the desktop.
 data Bridge { screen: Screen<Owner>, panels: List<(Owner, Panel)> }

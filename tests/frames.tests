@@ -1,6 +1,7 @@
 // Gives `move` and `resize` any numbers, and compares them with `set_frame`.
 
-import panes { Panel, Problem, Rect, Resizing, Screen }
+import panes { Panel, Rect, Resizing, Screen }
+import ./helpers { refusal }
 
 // Where a number stops fitting, in a frame or in an Int.
 const edges = [Int.min_value(), -(1 << 32), -(1 << 31), 0, 1 << 31, 1 << 32, Int.max_value()]
@@ -21,11 +22,6 @@ type Call = move | resize(Resizing)
 
 fn draw(number: Int, edit canvas: panes.Canvas) {
   canvas.shade(canvas.bounds, (x, y) => u32.wrap(number * 10_000 + y * 100 + x))
-}
-
-fn refusal(call: fn() fails Problem) -> Problem? {
-  call() catch problem { return problem }
-  none
 }
 
 // A frame whose far edge doesn't fit in an Int can't be written, so another bad one stands for it.

@@ -2,6 +2,7 @@
 
 import panes { Canvas, Length, Panel, PointerEvent, Rect, Screen }
 import random
+import ./helpers { Jammed }
 import ./plain { Area, Desk }
 
 // A pick chooses one of the open panels.
@@ -293,8 +294,6 @@ fn Trial.check_copies(edit self, spots: [plain.Spot]) {
   expect @screen.traffic().copied == @copied
 }
 
-data Jammed { sheet: Int }
-
 fn is_broken(sheet: Int, broken: Broken) -> Bool { ((broken >> (sheet % 8)) & 1) == 1 }
 
 // Whoever fails, owners are asked, once each, for just the pixels that weren't on the screen
@@ -312,10 +311,10 @@ fn Trial.check_repaint(edit self, broken: Broken) {
     draw_sheet(@desk.sheets[number], edit canvas, edit asked)
     if is_broken(number, broken) {
       canvas.fill(far_and_wide, scribble)
-      fail Jammed { sheet: number }
+      fail Jammed { owner: number }
     }
   }) catch jammed {
-    failure = jammed.sheet
+    failure = jammed.owner
   }
 
   expect failure == owners.keys().first_where(number => is_broken(number, broken))

@@ -1,6 +1,7 @@
 // Swapping. Each case begins with a pump, a gauge and a trend that overlap, from back to front.
 
-import panes { Canvas, Panel, PointerEvent, Rect, Screen }
+import panes { Canvas, Panel, Rect, Screen }
+import ./helpers { press, stacking, strips }
 
 type Owner = desktop | pump | gauge | trend | knob
 
@@ -20,97 +21,78 @@ fn draw(owner: Owner, edit canvas: Canvas) {
   canvas.shade(canvas.bounds, (x, y) => u32(Int(owner) * 10_000 + y * 100 + x))
 }
 
-// Repaints, and returns the strips that each owner was asked for.
-fn Pile.strips(edit self) -> List<(Owner, Rect)> {
-  var strips = List<(Owner, Rect)>()
-  @screen.repaint((owner, edit canvas) => {
-    expect not canvas.damage.is_empty()
-    for strip in canvas.damage.rects { strips.push((owner, strip)) }
-    draw(owner, edit canvas)
-  })
-
-  strips.sorted_by(((owner, _)) => Int(owner))
-}
-
-fn Pile.order(self) -> List<Owner> {
-  @screen.children(@screen.desktop).map(child => @screen.content(child))
-}
-
-fn Pile.press(self, x: Int, y: Int) -> (Panel, Int, Int)? {
-  delivery = try @screen.route(PointerEvent { x, y, action: :press(:primary) })
-  (delivery.panel, delivery.x, delivery.y)
-}
-
 test "two panels trade places around a third, and a second swap puts them back" {
   var pile = Pile()
   pixels = copy pile.screen.pixels()
   pile.screen.swap(pile.pump, pile.trend)
-  expect pile.order() == [:trend, :gauge, :pump]
+  expect stacking(pile.screen) == [:trend, :gauge, :pump]
   expect pile.screen.frame(pile.pump) == Rect(0, 0, 20, 20)
   expect pile.screen.frame(pile.gauge) == Rect(10, 0, 20, 20)
   expect pile.screen.frame(pile.trend) == Rect(15, 0, 20, 20)
   expect pile.screen.traffic().copied == 0
-  expect pile.strips() == [(:pump, Rect(10, 0, 10, 20)), (:gauge, Rect(10, 0, 10, 20))]
-  expect pile.press(25, 5) == (pile.gauge, 15, 5)
+  expect strips(edit pile.screen, draw)
+    == [(:gauge, Rect(10, 0, 10, 20)), (:pump, Rect(10, 0, 10, 20))]
+  expect press(pile.screen, 25, 5) == (:gauge, 15, 5)
 
   pile.screen.swap(pile.pump, pile.trend)
-  expect pile.order() == [:pump, :gauge, :trend]
-  expect pile.strips() == [(:gauge, Rect(0, 0, 5, 20)), (:trend, Rect(0, 0, 15, 20))]
+  expect stacking(pile.screen) == [:pump, :gauge, :trend]
+  expect strips(edit pile.screen, draw)
+    == [(:gauge, Rect(0, 0, 5, 20)), (:trend, Rect(0, 0, 15, 20))]
   expect pile.screen.pixels() == pixels
 }
 
 test "neighbors trade places" {
   var pile = Pile()
   pile.screen.swap(pile.gauge, pile.pump)
-  expect pile.order() == [:gauge, :pump, :trend]
-  expect pile.strips() == [(:pump, Rect(10, 0, 5, 20))]
+  expect stacking(pile.screen) == [:gauge, :pump, :trend]
+  expect strips(edit pile.screen, draw) == [(:pump, Rect(10, 0, 5, 20))]
   expect pile.screen.visible(pile.gauge).is_empty()
 }
 
 test "a swapped panel brings along what's nested in it" {
   var pile = Pile()
-  knob = pile.screen.open(pile.pump, Rect(8, 5, 10, 10), :knob)
-  _ = pile.strips()
+  _ = pile.screen.open(pile.pump, Rect(8, 5, 10, 10), :knob)
+  _ = strips(edit pile.screen, draw)
   pile.screen.swap(pile.trend, pile.pump)
-  strips = pile.strips()
-  expect strips.filter(((owner, _)) => owner != :pump)
+  asked = strips(edit pile.screen, draw)
+  expect asked.filter(((owner, _)) => owner != :pump)
     == [(:gauge, Rect(10, 0, 10, 20)), (:knob, Rect(2, 0, 8, 10))]
-  expect strips.sum(((owner, strip)) => if owner == :pump { strip.area() } else { 0 }) == 120
-  expect pile.press(16, 10) == (knob, 8, 5)
+  expect asked.sum(((owner, strip)) => if owner == :pump { strip.area() } else { 0 }) == 120
+  expect press(pile.screen, 16, 10) == (:knob, 8, 5)
 }
 
 test "a hidden panel trades places, and stays hidden" {
   var pile = Pile()
   pile.screen.hide(pile.pump)
-  _ = pile.strips()
+  _ = strips(edit pile.screen, draw)
   pile.screen.swap(pile.pump, pile.trend)
-  expect pile.order() == [:trend, :gauge, :pump] and pile.screen.is_hidden(pile.pump)
-  expect pile.strips() == [(:gauge, Rect(5, 0, 15, 20))]
+  expect stacking(pile.screen) == [:trend, :gauge, :pump] and pile.screen.is_hidden(pile.pump)
+  expect strips(edit pile.screen, draw) == [(:gauge, Rect(5, 0, 15, 20))]
   pile.screen.show(pile.pump)
-  expect pile.strips() == [(:pump, Rect(0, 0, 20, 20))]
+  expect strips(edit pile.screen, draw) == [(:pump, Rect(0, 0, 20, 20))]
 }
 
 test "a grab goes on through a swap" {
   var pile = Pile()
   pile.screen.grab(pile.trend)
   pile.screen.swap(pile.pump, pile.trend)
-  expect pile.press(16, 10) == (pile.trend, 1, 10)
+  expect press(pile.screen, 16, 10) == (:trend, 1, 10)
   pile.screen.release_grab(pile.trend)
-  expect pile.press(16, 10) == (pile.pump, 16, 10)
+  expect press(pile.screen, 16, 10) == (:pump, 16, 10)
 }
 
 test "only two open siblings can be swapped" {
   var pile = Pile()
   knob = pile.screen.open(pile.pump, Rect(0, 0, 5, 5), :knob)
   pile.screen.close(pile.gauge)
-  _ = pile.strips()
+  _ = strips(edit pile.screen, draw)
   expect pile.screen.swap(knob, pile.trend) fails :not_sibling
   expect pile.screen.swap(pile.pump, pile.pump) fails :not_sibling
   expect pile.screen.swap(pile.pump, pile.screen.desktop) fails :is_desktop
   expect pile.screen.swap(pile.screen.desktop, pile.gauge) fails :is_desktop
   expect pile.screen.swap(pile.pump, pile.gauge) fails :closed
   expect pile.screen.swap(pile.gauge, pile.screen.desktop) fails :closed
-  expect pile.order() == [:pump, :trend] and pile.strips().is_empty()
+  expect stacking(pile.screen) == [:pump, :trend] and strips(edit pile.screen, draw).is_empty()
 }
 
 test "a swap can't put a panel behind one of a lower level, even while it's hidden" {
@@ -118,11 +100,12 @@ test "a swap can't put a panel behind one of a lower level, even while it's hidd
   knob = pile.screen.open(pile.pump, Rect(0, 0, 5, 5), :knob)
   pile.screen.set_level(pile.trend, 1)
   if each(false, true) { pile.screen.hide(pile.trend) }
-  _ = pile.strips()
+  _ = strips(edit pile.screen, draw)
   expect pile.screen.swap(pile.pump, pile.trend) fails :other_level
   expect pile.screen.swap(pile.trend, pile.gauge) fails :other_level
   expect pile.screen.swap(knob, pile.trend) fails :not_sibling
-  expect pile.order() == [:pump, :gauge, :trend] and pile.strips().is_empty()
+  expect stacking(pile.screen) == [:pump, :gauge, :trend]
+    and strips(edit pile.screen, draw).is_empty()
   expect pile.screen.level(pile.pump) == 0 and pile.screen.level(pile.trend) == 1
 }
 
@@ -131,6 +114,6 @@ test "a swap keeps the damage that stays in sight, and drops what it covers" {
   pile.screen.invalidate(pile.gauge)
   pile.screen.invalidate(pile.trend)
   pile.screen.swap(pile.pump, pile.trend)
-  expect pile.strips()
-    == [(:pump, Rect(10, 0, 10, 20)), (:gauge, Rect(10, 0, 10, 20)), (:trend, Rect(15, 0, 5, 20))]
+  expect strips(edit pile.screen, draw)
+    == [(:gauge, Rect(10, 0, 10, 20)), (:pump, Rect(10, 0, 10, 20)), (:trend, Rect(15, 0, 5, 20))]
 }

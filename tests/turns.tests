@@ -1,10 +1,9 @@
 // The order in which owners are called. Each case begins with gauges G and H, and no damage.
 
 import panes { Panel, Rect, Screen }
+import ./helpers { Jammed }
 
 type Owner = desktop | g | h | a | other
-
-data Jammed { owner: Owner }
 
 data Desk { screen: Screen<Owner>, g: Panel, h: Panel }
 
