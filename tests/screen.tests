@@ -8,9 +8,9 @@ import ./plain { Area, Desk }
 // A pick chooses one of the open panels.
 type Pick = u8
 type Offset = Int where -4 <= it <= 11
-type Extent = Int where 0 <= it <= 9
+type Side = Int where 0 <= it <= 9
 
-data Place { x: Offset, y: Offset, width: Extent, height: Extent }
+data Place { x: Offset, y: Offset, width: Side, height: Side }
 
 fn Place.rect(self, stretch: Int) -> Rect { Rect(@x * stretch, @y, @width * stretch, @height) }
 
