@@ -112,17 +112,18 @@ test "a frame is refused unless it fits in 32 bits" {
   expect picture(edit screen) == ["330"]
 }
 
-// Returns a screen that has three panels side by side and no damage, and the middle panel.
-fn three_panels() -> (Screen<Int>, Panel) {
+// Returns a screen that has three panels side by side and no damage, and those panels.
+fn three_panels() -> (Screen<Int>, List<Panel>) {
   var screen = Screen(60, 20, 0)
   _ = picture(edit screen)
   panels = List.filled_by(3, at => screen.open(screen.desktop, Rect(at * 20, 0, 10, 10), at + 1))
   _ = picture(edit screen)
-  (screen, panels[1])
+  (screen, panels)
 }
 
 test "a move or a resize that's out of range is refused, and changes nothing" {
-  (before, panel) = three_panels()
+  (before, panels) = three_panels()
+  panel = panels[1]
   var screen = copy before
   (limit, largest, smallest) = (1 << 31, Int.max_value(), Int.min_value())
   if each(true, false) {
@@ -142,7 +143,8 @@ test "a move or a resize that's out of range is refused, and changes nothing" {
 }
 
 test "a closed panel or the desktop is refused as such, even with a bad frame" {
-  (before, closed) = three_panels()
+  (before, panels) = three_panels()
+  closed = panels[1]
   var screen = before
   screen.close(closed)
   (width, x) = each((-1, 1 << 31), (Int.max_value(), Int.max_value()))
@@ -220,6 +222,17 @@ test "scrolling redraws what comes in at the edge, and what comes out from under
   expect strips(edit screen, draw_digit).sum(((_, strip)) => strip.area()) == 20
 }
 
+test "scrolling leaves a child where it is, and redraws what comes out from under it" {
+  (before, panels) = three_panels()
+  var screen = before
+  knob = screen.open(panels[1], Rect(4, 2, 2, 2), 4)
+  _ = picture(edit screen)
+  screen.scroll(panels[1], Rect(0, 0, 10, 10), -2, 0)
+  expect screen.traffic().copied == 72 and screen.frame(knob) == Rect(4, 2, 2, 2)
+  asked = Region.of_all([Rect(8, 0, 2, 10), Rect(2, 2, 2, 2)])
+  expect asked.area() == 24 and strips(edit screen) == asked.rects.map(strip => (2, strip))
+}
+
 test "a click goes to the topmost panel, in that panel's own positions" {
   var screen = Screen(9, 9, 0)
   back = screen.open(screen.desktop, Rect(1, 1, 4, 4), 1)
@@ -241,6 +254,21 @@ test "a grab gets every event, and only its holder can end it" {
   expect press(screen, -(1 << 31), 20) == (1, -(1 << 31) - 1, 19)
   screen.release_grab(valve)
   expect press(screen, 5, 5) == (2, 5, 5)
+}
+
+test "the wheel is routed like any event, and one release ends a grab that was asked for twice" {
+  (before, panels) = three_panels()
+  var screen = before
+  turn = PointerEvent { x: 25, y: 5, action: :wheel(-3) }
+  to_middle = Delivery { panel: panels[1], x: 5, y: 5, action: :wheel(-3) }
+  expect screen.route(turn) == to_middle
+  for _ in 0..2 { screen.grab(screen.desktop) }
+  expect screen.route(turn) == Delivery { ..to_middle, panel: screen.desktop, x: 25 }
+  screen.release_grab(screen.desktop)
+  expect screen.route(turn) == to_middle
+  expect screen.release_grab(screen.desktop) fails :grab_not_held
+  screen.close(panels[0])
+  expect screen.release_grab(panels[0]) fails :grab_not_held
 }
 
 test "a grab ends when its panel is closed along with its parent" {

@@ -1,9 +1,9 @@
 // The order in which owners are called. Each case begins with gauges G and H, and no damage.
 
 import panes { Panel, Rect, Screen }
-import ./helpers { Jammed }
+import ./helpers { Jammed, requests }
 
-type Owner = desktop | g | h | a | other
+type Owner = desktop | g | h | k | a | other
 
 data Gauges { screen: Screen<Owner>, g: Panel, h: Panel }
 
@@ -24,6 +24,16 @@ fn Gauges.repaint(edit self) -> List<Owner> {
   var called = List<Owner>()
   @screen.repaint((owner, edit _) => called.push(owner))
   called
+}
+
+const whole = Rect(0, 0, 10, 10)
+
+// Adds a third gauge, K.
+fn three_gauges() -> (Gauges, Panel) {
+  var gauges = Gauges()
+  k = gauges.open(:k, 40)
+  _ = gauges.repaint()
+  (gauges, k)
 }
 
 test "a panel that's opened off the screen waits for those that were damaged before it" {
@@ -77,4 +87,37 @@ test "a resize that spoils a panel gives it a turn before those that it uncovers
   var gauges = Gauges()
   gauges.screen.resize(gauges.h, 5, 10)
   expect gauges.repaint() == [:h, :desktop]
+}
+
+test "the last takes the turn of a panel that's closed" {
+  (start, k) = three_gauges()
+  var gauges = start
+  for panel in [gauges.g, gauges.h, k] { gauges.screen.invalidate(panel) }
+  gauges.screen.close(gauges.g)
+  expect requests(edit gauges.screen) == [(:k, whole), (:h, whole), (:desktop, whole)]
+}
+
+test "a damaged panel keeps its turn while it's off the screen" {
+  var gauges = three_gauges().0
+  for panel in [gauges.g, gauges.h] { gauges.screen.invalidate(panel) }
+  gauges.screen.move(gauges.g, 100, 0)
+  gauges.screen.move(gauges.g, 0, 0)
+  expect gauges.screen.traffic().copied == 0
+  expect requests(edit gauges.screen) == [(:g, whole), (:h, whole)]
+}
+
+test "a panel that moves and grows, and keeps all of its picture, waits for those that it uncovers" {
+  var gauges = three_gauges().0
+  gauges.screen.set_frame(gauges.g, Rect(5, 5, 14, 10), :keep_corner(0))
+  expect gauges.screen.traffic().copied == 100
+  expect requests(edit gauges.screen)
+    == [(:desktop, Rect(0, 0, 10, 5)), (:desktop, Rect(0, 5, 5, 5)), (:g, Rect(10, 0, 4, 10))]
+}
+
+test "a panel that loses some of its picture, and has more to draw, goes before those that it uncovers" {
+  var gauges = Gauges()
+  gauges.screen.invalidate(gauges.g)
+  gauges.screen.resize(gauges.h, 5, 15, :keep_corner(0))
+  expect requests(edit gauges.screen)
+    == [(:g, whole), (:h, Rect(0, 10, 5, 5)), (:desktop, Rect(25, 0, 5, 10))]
 }

@@ -1,7 +1,18 @@
-// What a caller is told when a call is refused because it's the desktop.
+// What a caller is told when a call is refused.
 
 import panes { Problem, Rect, Screen }
 import ./helpers { refusal }
+
+test "each refusal of a panel has its words" {
+  expect "{Problem.closed}" == "the panel has been closed"
+  expect "{Problem.bad_frame}"
+    == "a panel's position and size must fit in 32 bits, and its size can't be negative"
+  expect "{Problem.not_sibling}"
+    == "a panel can only be stacked on another that has the same parent"
+  expect "{Problem.other_level}" == "a panel can only be stacked on another that has the same level"
+  expect "{Problem.grab_held}" == "another panel holds the grab"
+  expect "{Problem.grab_not_held}" == "the panel doesn't hold the grab"
+}
 
 test "hiding, showing, leveling and closing the desktop are refused in the same words" {
   var screen = Screen(60, 20, 0)
