@@ -1,9 +1,11 @@
-// Checks on the built code that changing a few pixels of a backdrop is quick behind a crowd,
-// whatever else is going on.
+// Checks that changing a few pixels of a backdrop is quick behind a crowd, whatever else is going
+// on.
+//
+// The limits are for optimized code, so test/timed.sh builds this with `stet build` and runs it.
 
-import panes { Panel, Problem, Rect, Screen }
+import panes { Panel, Rect, Screen }
+import ./timing
 
-// A busy machine can slow any one try.
 const tries = 3
 
 const whole = Rect(0, 0, 1920, 1080)
@@ -52,26 +54,9 @@ fn Board.step(edit self, number: Int) -> (Int, Int) {
   (@screen.traffic().copied - copied, asked)
 }
 
-// Gives up once it has taken longer than `limit`.
 fn Board.time_of(self, steps: Int, limit: Duration = 1m) -> Duration {
   var board = copy self
-  start = Clock.monotonic()
-  for number in 0..steps {
-    _ = board.step(number)
-    if Clock.monotonic() - start > limit { break }
-  }
-
-  Clock.monotonic() - start
-}
-
-// The limit is worked out again for each try, in case the machine has become busier.
-fn Board.is_within(self, steps: Int, find_limit: fn() -> Duration fails Problem) -> Bool {
-  for _ in 0..tries {
-    limit = find_limit()
-    if @time_of(steps, limit) <= limit { return true }
-  }
-
-  false
+  timing.time_of_steps(steps, limit, number => { _ = board.step(number) })
 }
 
 fn two_markers_take_seconds() -> Bool {
@@ -80,7 +65,7 @@ fn two_markers_take_seconds() -> Bool {
     if board.step(number) != (128, 156) { return false }
   }
 
-  board.is_within(10_000, () => 3s)
+  timing.is_within(tries, () => 3s, limit => board.time_of(10_000, limit))
 }
 
 // An empty child changes nothing on the screen, so it mustn't make much difference to the time.
@@ -89,18 +74,18 @@ fn is_as_quick_as_with_a_child(setup: Setup) -> Bool {
   var parent = copy board
   _ = parent.screen.open(parent.backdrop, Rect(0, 0, 0, 0), 5)
   steps = 20_000 / setup.markers
-  board.is_within(steps, () => parent.time_of(steps) * 4)
+  timing.is_within(tries, () => parent.time_of(steps) * 4, limit => board.time_of(steps, limit))
 }
 
 // While nothing moves, the crowd needn't be searched again for each change. That would take about
 // 20 times as long as working out the whole visible area once.
 fn a_still_crowd_is_searched_once() -> Bool {
   board = Board(Setup { markers: 0 })
-  board.is_within(50_000, () => {
-    start = Clock.monotonic()
-    _ = board.screen.visible(board.backdrop)
-    (Clock.monotonic() - start) * 5
-  })
+  timing.is_within(
+    tries,
+    () => timing.time_of(() => { _ = board.screen.visible(board.backdrop) }) * 5,
+    limit => board.time_of(50_000, limit),
+  )
 }
 
 fn main() -> u8 {
@@ -116,6 +101,5 @@ fn main() -> u8 {
     }
   }
 
-  for fault in faults { Log.line("{fault}") }
-  if faults.is_empty() { 0 } else { 1 }
+  timing.report(faults)
 }

@@ -1,11 +1,12 @@
-// Checks on the built code that no drawing is much slower behind a hundred windows than with none,
-// and that it looks the same between them.
+// Checks that no drawing is much slower behind a hundred windows than with none, and that it looks
+// the same between them.
+//
+// The limit is for optimized code, so test/timed.sh builds this with `stet build` and runs it.
 
 import panes { Canvas, Length, Rect, Screen }
+import ./timing
 
 const allowed_ratio = 4
-
-// A busy machine can slow any one try.
 const tries = 5
 
 const white = 0xffffff
@@ -58,13 +59,12 @@ fn with_windows(count: Int) -> Screen<Bool> {
 }
 
 fn Chart.time_on(self, edit screen: Screen<Bool>, repaints: Int) -> Duration {
-  start = Clock.monotonic()
-  for _ in 0..repaints {
-    screen.invalidate(screen.desktop)
-    screen.repaint((is_desktop, edit canvas) => if is_desktop { @draw(edit canvas) })
-  }
-
-  Clock.monotonic() - start
+  timing.time_of(() => {
+    for _ in 0..repaints {
+      screen.invalidate(screen.desktop)
+      screen.repaint((is_desktop, edit canvas) => if is_desktop { @draw(edit canvas) })
+    }
+  })
 }
 
 // The windows show their background, and the rest is just as it is with none.
@@ -76,22 +76,22 @@ fn looks_right(covered: Screen<Bool>, bare: Screen<Bool>) -> Bool {
 
 fn Chart.fault(self, repaints: Int) -> Text? {
   var covered = with_windows(100), bare = with_windows(0)
-  for _ in 0..tries {
-    if @time_on(edit covered, repaints) <= @time_on(edit bare, repaints) * allowed_ratio {
-      return if looks_right(covered, bare) { none } else { "looks different" }
-    }
-  }
+  is_quick = timing.is_within(
+    tries,
+    () => @time_on(edit bare, repaints) * allowed_ratio,
+    _ => @time_on(edit covered, repaints),
+  )
 
-  "takes over {allowed_ratio} times as long"
+  if not is_quick { return "takes over {allowed_ratio} times as long" }
+  if looks_right(covered, bare) { none } else { "looks different" }
 }
 
 fn main() -> u8 {
-  var status = u8(0)
+  var faults = List<Text>()
   for chart in all_charts() {
     fault = chart.fault(if chart == :bearings(1) { 200 } else { 4 }) else continue
-    Log.line("{chart} {fault} behind windows")
-    status = 1
+    faults.push("{chart} {fault} behind windows")
   }
 
-  status
+  timing.report(faults)
 }

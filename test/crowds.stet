@@ -1,13 +1,15 @@
-// Checks on the built code that no call is slow on a crowded screen. Each is timed against working
-// out the same crowd's visible area and repainting it all, so the machine's speed doesn't matter.
+// Checks that no call is slow on a crowded screen. Each is timed against working out the same
+// crowd's visible area and repainting it all, so the machine's speed doesn't matter.
+//
+// The limit is for code that isn't optimized, which is how `stet test --scripts` builds this.
 
 import panes { Canvas, Panel, Rect, Screen }
 import random
+import ../bench/timing
 
 // A call takes up to about 4 times as long as that, and a quadratic one takes 10 to 70.
 const allowed_ratio = 8
 
-// A busy machine can slow any one try.
 const tries = 5
 
 const whole = Rect(0, 0, 1920, 1080)
@@ -94,46 +96,41 @@ fn Crowd.make(edit self, call: Call) {
   }
 }
 
-fn time_of<E>(work: fn() fails E) -> Duration {
-  start = Clock.monotonic()
-  work()
-  Clock.monotonic() - start
-}
-
 fn Crowd.time_of_redraw(self) -> Duration {
   var screen = copy @screen
   screen.close(@cover)
-  time_of(() => {
+  timing.time_of(() => {
     _ = screen.visible(@board)
     screen.repaint(draw)
   })
 }
 
-// The redraw is timed again for each try, in case the machine has become busier.
 fn Crowd.is_quick(self, call: Call, untouched: Crowd) -> Bool {
-  for _ in 0..tries {
-    var tried = copy self
-    taken = time_of(() => tried.make(call))
-    if taken <= untouched.time_of_redraw() * allowed_ratio { return true }
-  }
-
-  false
+  timing.is_within(
+    tries,
+    () => untouched.time_of_redraw() * allowed_ratio,
+    _ => {
+      var tried = copy self
+      timing.time_of(() => tried.make(call))
+    },
+  )
 }
 
 fn main() -> u8 {
-  var status = u8(0)
+  var faults = List<Text>()
   for layout in Layout.all {
     untouched = Crowd(layout)
     var crowd = copy untouched
     for call in Call.all {
       if not crowd.is_quick(call, untouched) {
-        Log.line("{layout.name}: {call.name} takes over {allowed_ratio} times as long as a redraw")
-        status = 1
+        faults.push(
+          "{layout.name}: {call.name} takes over {allowed_ratio} times as long as a redraw"
+        )
       }
 
       crowd.make(call)
     }
   }
 
-  status
+  timing.report(faults)
 }
