@@ -303,15 +303,19 @@ inline fn last_lane(mask: u16) -> Int {
 // Above this many rectangles, a region is too large to sweep again for each layer that covers it.
 const few_pieces = 32
 
-// Returns the part of an area that no layer from `start` on covers, and how many layers were cut
-// out of it. The area is on the screen.
-internal fn Layers.uncovered(self, area: Rect, start: Int) -> (Region, Int) {
+// What a search cost, which goes by how many layers it cut out of its area.
+internal data Work { layers_cut: Int = 0 }
+
+internal data Search { found: Region, work: Work }
+
+// Finds the part of an area that no layer from `start` on covers. The area is on the screen.
+internal fn Layers.uncovered(self, area: Rect, start: Int) -> Search {
   proved require @is_nested() and area.left >= 0 and start >= 0
   claim every p: Point {
-    result.0.has(p) == (area.has(p) and not @hide(start, @count(), p))
+    result.found.has(p) == (area.has(p) and not @hide(start, @count(), p))
   }
 
-  var shown = Region.of(area), covers = List<Rect>(), next = start, count = 0
+  var shown = Region.of(area), covers = List<Rect>(), next = start, work = Work {}
   while next < @size() and not shown.is_empty() {
     invariant start <= next <= max(start, @count())
     invariant every p: Point {
@@ -321,7 +325,7 @@ internal fn Layers.uncovered(self, area: Rect, start: Int) -> (Region, Int) {
     decreases @size() - next
 
     cover = @first_overlapping(next, area) else break
-    count += 1
+    work.layers_cut += 1
     if shown.rects.size <= few_pieces {
       shown.remove_rect(@clip(cover))
     } else {
@@ -333,5 +337,5 @@ internal fn Layers.uncovered(self, area: Rect, start: Int) -> (Region, Int) {
   }
 
   if not covers.is_empty() { shown.remove(Region.of_all(covers)) }
-  (shown, count)
+  Search { found: shown, work }
 }

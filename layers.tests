@@ -45,7 +45,7 @@ test "what's uncovered is what no layer holds, however many pieces that makes" (
     expected.remove_rect(clip)
   }
 
-  expect layers.uncovered(Rect(1, 2, 20, 20), 1).0 == expected
+  expect layers.uncovered(Rect(1, 2, 20, 20), 1).found == expected
 }
 
 test "a rotation is the same as the library's" (size: u8, turn: u8) {

@@ -10,7 +10,7 @@ part proofs/storage
 import ./backlog { Backlog }
 import ./changes { Changes }
 import ./framebuffer { Color, Length }
-import ./layers { Family, Layer, Layers }
+import ./layers { Family, Layer, Layers, Search, Work }
 import ./rect { Point, Rect }
 import ./region { Region }
 import ./scene { Scene, Seat, nobody }
@@ -36,11 +36,7 @@ data Node {
   lineage: ProofOnly<List<Slot>>,
   // The whole panel, including what's cut off or covered.
   bounds: Rect,
-  // Where this panel was the topmost one after `changes_seen` changes, so its children are left
-  // out.
-  visible: Region,
-  changes_seen: Int,
-  upkeep: Upkeep = Upkeep(),
+  view: View,
 }
 
 internal type Stack {

@@ -4,10 +4,11 @@
 // wasted if the panels move again first. So an update is made on credit, and the next large one
 // waits until the panel's calls have paid for it.
 
+import ./layers { Work }
 import ./rect { Rect }
 
-// Work is counted in the layers that are cut out of an area.
 internal type Upkeep {
+  // This is counted in layers, as Work is.
   debt: Int = 0,
   // How thinly they were spread in the last update.
   pixels_per_layer: Int where it >= 1 = 1,
@@ -28,15 +29,15 @@ internal fn Upkeep.allows(self, doubtful: Rect, clip: Rect) -> Bool {
 }
 
 // Notes an update, which has left the region with this many rectangles.
-internal fn Upkeep.borrow(edit self, doubtful: Rect, work: Int, pieces: Int) {
-  @debt += work + pieces / moves_per_layer
-  @pixels_per_layer = max(doubtful.area() / max(work, 1), 1)
+internal fn Upkeep.borrow(edit self, doubtful: Rect, work: Work, pieces: Int) {
+  @debt += work.layers_cut + pieces / moves_per_layer
+  @pixels_per_layer = max(doubtful.area() / max(work.layers_cut, 1), 1)
 }
 
 // Notes a call. It pays for the work that it took, or else for what the region is likely to have
 // saved it.
-internal inline fn Upkeep.repay(edit self, area: Rect, work: Int) {
+internal inline fn Upkeep.repay(edit self, area: Rect, work: Work = Work {}) {
   if @debt > 0 {
-    @debt -= min(fee + max(work, area.area() / @pixels_per_layer), @debt)
+    @debt -= min(fee + max(work.layers_cut, area.area() / @pixels_per_layer), @debt)
   }
 }

@@ -96,16 +96,16 @@ spec fn has_numbered(start: Int, end: Int, order: Layers, positions: [i32], befo
 
 // A visible region is right wherever no change has touched it. It's inside the panel's clip too,
 // unless changes have touched all of that.
-spec fn Node.is_cached(self, slot: Slot, record: Changes, now: Scene) -> Bool {
+spec fn View.is_cached(self, slot: Slot, record: Changes, now: Scene) -> Bool {
   clip = now.at(slot).clip
   0 <= @changes_seen <= record.count
     and (every p: Point {
       if clip.has(p) and not record.touch(@changes_seen, p) {
-        @visible.has(p) == (now.owner(p) == slot)
+        @region.has(p) == (now.owner(p) == slot)
       }
     })
     and ((every p: Point {
-      if @visible.has(p) { clip.has(p) }
+      if @region.has(p) { clip.has(p) }
     })
       or every p: Point {
         if clip.has(p) { record.touch(@changes_seen, p) }
@@ -117,7 +117,7 @@ spec fn are_cached(nodes: [Node], record: Changes, now: Scene) -> Bool {
 
   every slot: Slot {
     if now.is_open(slot) {
-      nodes.get(slot) is some(node) and node.is_cached(slot, record, now)
+      nodes.get(slot) is some(node) and node.view.is_cached(slot, record, now)
     }
   }
 }
@@ -184,8 +184,8 @@ spec fn Stack.has_trimmed(
 spec fn Stack.keeps_views(self, before: Stack) -> Bool {
   every slot in 0..min(@nodes.size, before.nodes.size) {
     if @nodes[slot].is_open and before.nodes[slot].is_open {
-      @nodes[slot].visible == before.nodes[slot].visible
-        and @nodes[slot].changes_seen == before.nodes[slot].changes_seen
+      @nodes[slot].view.region == before.nodes[slot].view.region
+        and @nodes[slot].view.changes_seen == before.nodes[slot].view.changes_seen
     }
   }
 }
@@ -202,7 +202,7 @@ proof fn views_stay_cached(after: Stack, head: Slot, before: Stack) {
     if now.is_open(slot) {
       (now.is_within(slot, head) or now.keeps(slot, was))
         and (was.is_open(slot)
-          or after.nodes.get(slot) is some(node) and node.changes_seen == before.changes.count)
+          or after.nodes.get(slot) is some(node) and node.view.changes_seen == before.changes.count)
     }
   }
 
@@ -211,9 +211,9 @@ proof fn views_stay_cached(after: Stack, head: Slot, before: Stack) {
   scene.family_is_inside(now, head)
   scene.family_is_inside(was, head)
   prove every slot: Slot {
-    if now.is_open(slot) { after.nodes[slot].is_cached(slot, after.changes, now) }
+    if now.is_open(slot) { after.nodes[slot].view.is_cached(slot, after.changes, now) }
   } by {
-    prove if was.is_open(slot) { before.nodes[slot].is_cached(slot, before.changes, was) }
+    prove if was.is_open(slot) { before.nodes[slot].view.is_cached(slot, before.changes, was) }
     cases now.is_within(slot, head)
   }
 }
@@ -226,13 +226,19 @@ spec fn is_right_outside(doubtful: Rect, visible: Region, slot: Slot, now: Scene
       or every p: Point { doubtful.has(p) or visible.has(p) == (now.owner(p) == slot) })
 }
 
-proof fn only_changes_are_doubtful(stack: Stack, slot: Slot, doubtful: Rect) {
-  spec clip = stack.scene().at(slot).clip
+proof fn only_changes_are_doubtful(
+  view: View,
+  slot: Slot,
+  doubtful: Rect,
+  record: Changes,
+  now: Scene,
+) {
+  spec clip = now.at(slot).clip
 
-  require stack.is_arranged(), stack.is_cached(), stack.scene().is_open(slot)
-  require doubtful == stack.changes.since(stack.nodes[slot].changes_seen, clip)
+  require now.is_valid(), now.is_open(slot), view.is_cached(slot, record, now)
+  require doubtful == record.since(view.changes_seen, clip)
 
-  claim is_right_outside(doubtful, stack.nodes[slot].visible, slot, stack.scene())
+  claim is_right_outside(doubtful, view.region, slot, now)
 
   prove clip == rect.nowhere or not clip.is_empty()
   prove if not clip.is_empty() {

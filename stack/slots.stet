@@ -42,7 +42,7 @@ fn Stack.add_layer(
   proved require position == 0 or @scene().is_open(parent)
   claim @is_linked()
   claim @has_added(result, old self) and not (old self).scene().is_open(result)
-  claim @keeps_views(old self) and @nodes[result].changes_seen == old @changes.count
+  claim @keeps_views(old self) and @nodes[result].view.changes_seen == old @changes.count
   claim every other: Slot {
     every p: Point { @backlog.has(other, p) == (old @backlog).has(other, p) }
   }
@@ -83,8 +83,7 @@ fn Stack.add_layer(
     background,
     level,
     bounds,
-    visible: Region(),
-    changes_seen: @changes.count,
+    view: View { changes_seen: @changes.count },
   }
 
   if slot < @nodes.size {
@@ -181,7 +180,7 @@ inline fn Stack.remove_layers(edit self, family: Family) -> List<Slot> {
 
     edit node = @nodes[each]
     node.is_open = false
-    node.visible = Region()
+    node.view.region = Region()
     @backlog.forget(each)
 
     // A slot whose generations have run out is retired, so that no old Panel comes back to life.

@@ -3,6 +3,15 @@
 
 part of stack
 
+// What's kept of a panel's visible region.
+data View {
+  // Where the panel was the topmost one after `changes_seen` changes, so its children are left out.
+  // It's in doubt wherever there has been a change since.
+  region: Region = Region(),
+  changes_seen: Int,
+  upkeep: Upkeep = Upkeep(),
+}
+
 // Returns the pixels that belong to a family.
 fn Stack.shown_by(self, family: Family) -> Region {
   spec head = @layers.at(family.start).slot
@@ -12,7 +21,7 @@ fn Stack.shown_by(self, family: Family) -> Region {
 
   proof layers_nest(@layers, @scene())
   proof layers_hide(@layers, @scene(), family.end)
-  @layers.uncovered(@layers.clip(family.start), family.end).0
+  @layers.uncovered(@layers.clip(family.start), family.end).found
 }
 
 // Returns the pixels where a panel is the topmost one.
@@ -20,12 +29,11 @@ internal fn Stack.visible(self, slot: Slot) -> Region {
   proved require @is_valid() and @scene().is_open(slot)
   claim every p: Point { result.has(p) == (@scene().owner(p) == slot) }
 
-  (node, position) = (@nodes[slot], @positions[slot])
-  doubtful = @changes.since(node.changes_seen, @layers.clip(position))
-  proof only_changes_are_doubtful(self, slot, doubtful)
-  var visible = copy node.visible
-  refresh(edit visible, @layers, position, doubtful, proof_only(@scene()))
-  visible
+  var view = copy @nodes[slot].view
+  doubtful = @changes.since(view.changes_seen, @layers.clip(@positions[slot]))
+  proof only_changes_are_doubtful(view, slot, doubtful, @changes, @scene())
+  view.update(doubtful, @layers, @positions[slot], @changes, proof_only(@scene()))
+  view.region
 }
 
 // Returns the visible part of an area, which is in the panel's own positions.
@@ -37,107 +45,99 @@ fn Stack.visible_in(edit self, slot: Slot, own_area: Rect) -> Region {
   }
 
   spec now = @scene()
-  (node, position) = (@nodes[slot], @positions[slot])
-  clip = @layers.clip(position)
-  area = node.on_screen(own_area).intersection(clip)
+  clip = @layers.clip(@positions[slot])
+  area = @nodes[slot].on_screen(own_area).intersection(clip)
   prove every p: Point {
     area.has(p) == (clip.has(p) and own_area.has(now.own_position(slot, p)))
   }
 
   if area.is_empty() { return Region() }
-  doubtful = @changes.since(node.changes_seen, clip)
-  proof only_changes_are_doubtful(self, slot, doubtful)
-
-  // Other panels can cut a region into a great many pieces. So it's only worked out for the sake of
-  // a few if its upkeep allows, and never if the panel has children.
-  var upkeep = copy node.upkeep, is_known = true
-  if area.covers(doubtful) {
-    @update_visible(slot, doubtful)
-  } else if not @layers.has_children(position) and upkeep.allows(doubtful, clip) {
-    work = @update_visible(slot, doubtful)
-    upkeep.borrow(doubtful, work, @nodes[slot].visible.rects.size)
-  } else {
-    is_known = not area.overlaps(doubtful)
-  }
-
-  (view, work) = if is_known {
-    (@nodes[slot].visible.within(area), 0)
-  } else {
-    shown_in(area, @layers, position, proof_only(now))
-  }
-
-  upkeep.repay(area, work)
-  @set_upkeep(slot, upkeep)
-  view
-}
-
-inline fn Stack.set_upkeep(edit self, slot: Slot, upkeep: Upkeep) {
-  proved require @is_valid() and @scene().is_open(slot)
-  claim @is_valid() and @keeps_panels(old self) and @scene() == (old self).scene()
-
-  @nodes[slot].upkeep = upkeep
+  shown = @nodes[slot].view.look_up(area, @layers, @positions[slot], @changes, proof_only(now))
   proof only_views_changed(@layers, @nodes, old @nodes, @positions)
+  shown
 }
 
-// Returns how many layers that had to cut out, as `refresh` and `shown_in` do.
-inline fn Stack.update_visible(edit self, slot: Slot, doubtful: Rect) -> ignorable Int {
-  proved require @is_arranged() and @is_cached() and @scene().is_open(slot)
-  proved require is_right_outside(doubtful, @nodes[slot].visible, slot, @scene())
-  claim @is_arranged()
-    and @is_cached()
-    and @keeps_panels(old self)
-    and @scene() == (old self).scene()
-  claim every p: Point { @nodes[slot].visible.has(p) == (@scene().owner(p) == slot) }
-
-  spec now = @scene()
-  edit node = @nodes[slot]
-  work = refresh(edit node.visible, @layers, @positions[slot], doubtful, proof_only(now))
-  node.changes_seen = @changes.count
-  proof only_views_changed(@layers, @nodes, old @nodes, @positions)
-  prove @nodes[slot].is_cached(slot, @changes, now)
-  work
-}
-
-// Works out the doubtful part of a layer's visible region again. If the layer's clip has changed,
-// all of the new one is doubtful.
-fn refresh(
-  edit visible: Region,
-  order: Layers,
-  position: Int,
-  doubtful: Rect,
-  now: ProofOnly<Scene>,
-) -> ignorable Int {
-  spec slot = order.at(position).slot
-
-  proved require are_linked(order, now) and now.is_valid() and 0 <= position < order.count()
-  proved require is_right_outside(doubtful, visible, slot, now)
-  claim every p: Point { visible.has(p) == (now.owner(p) == slot) }
-
-  is_whole = doubtful == order.clip(position)
-  if doubtful.is_empty() and not is_whole { return 0 }
-  (shown, work) = shown_in(doubtful, order, position, now)
-  if is_whole {
-    visible = shown
-  } else {
-    visible.remove_rect(doubtful)
-    visible.add(shown)
-  }
-
-  work
-}
-
-// Returns the pixels of an area that belong to a layer. The area is inside that layer's clip.
-inline fn shown_in(
+// Returns the pixels of an area that belong to this view's layer. Other panels can cut the region
+// into a great many pieces, so it isn't always brought up to date for the sake of a few.
+inline fn View.look_up(
+  edit self,
   area: Rect,
   order: Layers,
   position: Int,
+  record: Changes,
   now: ProofOnly<Scene>,
-) -> (Region, Int) {
+) -> Region {
+  spec slot = order.at(position).slot
+
+  proved require are_linked(order, now) and now.is_valid() and 0 <= position < order.count()
+  proved require not area.is_empty() and order.at(position).clip.covers(area)
+  proved require @is_cached(slot, record, now)
+  claim @is_cached(slot, record, now)
+  claim every p: Point { result.has(p) == (area.has(p) and now.owner(p) == slot) }
+
+  clip = order.clip(position)
+  doubtful = record.since(@changes_seen, clip)
+  proof only_changes_are_doubtful(self, slot, doubtful, record, now)
+  if area.covers(doubtful) {
+    // The update searches no more than the caller has asked for.
+    @update(doubtful, order, position, record, now)
+  } else if can_borrow(order, position) and @upkeep.allows(doubtful, clip) {
+    work = @update(doubtful, order, position, record, now)
+    @upkeep.borrow(doubtful, work, @region.rects.size)
+  } else if area.overlaps(doubtful) {
+    // The region is no use here, and stays as it is.
+    search = search_layer(area, order, position, now)
+    @upkeep.repay(area, search.work)
+    return search.found
+  }
+
+  @upkeep.repay(area)
+  @region.within(area)
+}
+
+// Whether a layer's region may be updated on credit. A panel's own children cut up its region
+// wherever it goes, and each move or resize puts all of that in doubt again. So for a board of
+// lamps that's being dragged or resized, even the first update would be large, and would be wasted.
+fn can_borrow(order: Layers, position: Int) -> Bool { not order.has_children(position) }
+
+// Works out the doubtful part of the region again. If the layer's clip has changed, all of the new
+// one is doubtful.
+inline fn View.update(
+  edit self,
+  doubtful: Rect,
+  order: Layers,
+  position: Int,
+  record: Changes,
+  now: ProofOnly<Scene>,
+) -> ignorable Work {
+  spec slot = order.at(position).slot
+
+  proved require are_linked(order, now) and now.is_valid() and 0 <= position < order.count()
+  proved require is_right_outside(doubtful, @region, slot, now)
+  claim every p: Point { @region.has(p) == (now.owner(p) == slot) }
+  claim @is_cached(slot, record, now)
+
+  @changes_seen = record.count
+  is_whole = doubtful == order.clip(position)
+  if doubtful.is_empty() and not is_whole { return Work {} }
+  Search { found, work } = search_layer(doubtful, order, position, now)
+  if is_whole {
+    @region = found
+  } else {
+    @region.remove_rect(doubtful)
+    @region.add(found)
+  }
+
+  work
+}
+
+// Finds the pixels of an area that belong to a layer. The area is inside that layer's clip.
+inline fn search_layer(area: Rect, order: Layers, position: Int, now: ProofOnly<Scene>) -> Search {
   proved require are_linked(order, now) and now.is_valid() and 0 <= position < order.count()
   proved require area == order.at(position).clip
     or (not area.is_empty() and order.at(position).clip.covers(area))
   claim every p: Point {
-    result.0.has(p) == (area.has(p) and now.owner(p) == order.at(position).slot)
+    result.found.has(p) == (area.has(p) and now.owner(p) == order.at(position).slot)
   }
 
   proof layers_nest(order, now)
