@@ -4,8 +4,8 @@
 //
 // This file has the stack's data and the calls that only read it. Each other job has a part.
 
-part stack/slots, stack/stacking, stack/moving, stack/visible, stack/damage, stack/turns
-part proofs/storage
+part stack/slots, stack/stacking, stack/moving, stack/settling, stack/visible, stack/damage
+part stack/turns, proofs/storage
 
 import ./backlog { Backlog }
 import ./changes { Changes }

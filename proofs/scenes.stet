@@ -536,3 +536,8 @@ internal proof fn restacking_keeps_members(scene: Scene, head: Slot, before: Sce
 internal spec fn Scene.source(self, slot: Slot, p: Point, head: Slot, dx: Int, dy: Int) -> Point {
   if @is_within(slot, head) { p.shifted(-dx, -dy) } else { p }
 }
+
+internal spec fn Scene.distance_moved(self, slot: Slot, before: Scene) -> (Int, Int) {
+  (now, was) = (@at(slot).bounds, before.at(slot).bounds)
+  (now.left - was.left, now.top - was.top)
+}

@@ -190,6 +190,75 @@ spec fn Stack.keeps_views(self, before: Stack) -> Bool {
   }
 }
 
+spec fn Snapshot.is_valid(self) -> Bool {
+  was = @stack.scene()
+  @stack.is_valid()
+    and @head != 0
+    and @stack.is_family(@family, @head)
+    and @bounds == was.at(@head).bounds
+    and @clip == was.at(@head).clip
+    and every p: Point { @shown.has(p) == was.is_within(was.owner(p), @head) }
+}
+
+// Nothing has changed since a snapshot but the head's bounds, and whether it's hidden.
+spec fn Stack.has_changed_only_head(self, before: Snapshot) -> Bool {
+  was = before.stack
+  @is_linked()
+    and @keeps_panels(was)
+    and @keeps_views(was)
+    and identical(@changes, was.changes)
+    and identical(@backlog, was.backlog)
+    and every slot: Slot {
+      (now, seat) = (@scene().at(slot), was.scene().at(slot))
+      now
+        == if slot == before.head {
+          Seat { ..seat, is_hidden: now.is_hidden, bounds: now.bounds }
+        } else {
+          seat
+        }
+    }
+}
+
+// One family has been rearranged since a snapshot, and its damage has moved with it.
+spec fn Stack.is_ready_to_settle(self, before: Snapshot, heirs_end: Int) -> Bool {
+  (head, now, was) = (before.head, @scene(), before.stack.scene())
+  (dx, dy) = now.distance_moved(head, was)
+  before.is_valid()
+    and @is_arranged()
+    and @keeps_panels(before.stack)
+    and @keeps_views(before.stack)
+    and identical(@changes, before.stack.changes)
+    and heirs_end <= @layers.count()
+    and now.has_traded(head, heirs_end, was)
+    and now.keeps_members(head, dx, dy, was)
+    and (every slot: Slot { now.is_within(slot, head) or now.keeps(slot, was) })
+    and every slot: Slot {
+      every p: Point {
+        @backlog.has(slot, p) == before.stack.backlog.has(slot, now.source(slot, p, head, dx, dy))
+      }
+    }
+}
+
+// Just those pixels are good that a panel still shows, and that were good before a family moved.
+spec fn Stack.carries_good(self, head: Slot, before: Stack) -> Bool {
+  (dx, dy) = @scene().distance_moved(head, before.scene())
+  every slot: Slot {
+    every p: Point {
+      @is_good(slot, p)
+        == (@scene().owner(p) == slot
+          and before.is_good(slot, @scene().source(slot, p, head, dx, dy)))
+    }
+  }
+}
+
+// Whether a region is just the good pixels of a family.
+spec fn Stack.is_good_in(self, pixels: Region, head: Slot) -> Bool {
+  every p: Point {
+    pixels.has(p)
+      == (@scene().is_within(@scene().owner(p), head) and @is_good(@scene().owner(p), p))
+  }
+}
+
 // After a change to one family, it's enough to note its head's clip from before and after.
 proof fn views_stay_cached(after: Stack, head: Slot, before: Stack) {
   spec now = after.scene()

@@ -32,7 +32,6 @@ internal fn Stack.set_frame(edit self, slot: Slot, frame: Rect, resizing: Resizi
   }
 
   before = @frame(slot)
-  (dx, dy) = (frame.left - before.left, frame.top - before.top)
   had_turn = @backlog.has_turn(slot)
   if before.width() != frame.width() or before.height() != frame.height() {
     [right_part, bottom_part] = spoiled_by_resizing(before, frame, resizing)
@@ -54,19 +53,30 @@ internal fn Stack.set_frame(edit self, slot: Slot, frame: Rect, resizing: Resizi
     }
   }
 
-  family = @family(slot)
-  shown_before = @shown_by(family)
-  @changes.add(@layers.clip(family.start))
-  @shift_family(slot, family, frame, @is_hidden(slot), dx, dy)
-  @changes.add(@layers.clip(family.start))
-  proof scene.only_one_family_trades(@scene(), slot, family.start, unmoved.scene())
-  proof views_stay_cached(self, slot, unmoved)
-  proof scene.moving_keeps_members(@scene(), slot, dx, dy, unmoved.scene())
-  kept = @settle(family, family.start, shown_before, dx, dy, proof_only(unmoved.scene()))
+  kept = @reframe(slot, frame)
 
   // What a resize spoiled may all have gone out of sight in the same step.
   if not had_turn { @backlog.withdraw(slot) }
   kept
+}
+
+// Does that as if the panel's whole picture could be kept.
+inline fn Stack.reframe(edit self, slot: Slot, frame: Rect) -> Region {
+  spec was = (old self).scene()
+
+  proved require @is_valid() and @scene().is_open(slot) and slot != 0
+  claim @is_valid() and @keeps_panels(old self) and @scene().has_frame(slot, frame)
+  claim @carries_good(slot, old self) and @is_good_in(result, slot)
+  claim {
+    (dx, dy) = @scene().distance_moved(slot, was)
+    @scene().has_moved(slot, dx, dy, was)
+  }
+
+  before = @snapshot(slot, @family(slot))
+  corner = @bounds(@nodes[slot].parent)
+  @nodes[slot].bounds = frame.shifted(corner.left, corner.top)
+  @follow_head(before)
+  @settle(before, @positions[slot])
 }
 
 // A family has moved, and has taken along the good pixels that it still shows.
@@ -90,63 +100,34 @@ internal spec fn Stack.has_moved(
   }
 }
 
-// Hides a panel or shows it. That's a move by no distance, which empties its family's clips or
-// brings them back.
+// Hides a panel or shows it, which empties its family's clips or brings them back.
 internal fn Stack.set_hidden(edit self, slot: Slot, is_hidden: Bool) {
   proved require @is_valid() and @scene().is_open(slot) and slot != 0
   claim @is_valid() and @keeps_panels(old self) and @keeps_good(old self)
   claim @scene().has_set_hidden(slot, is_hidden, (old self).scene())
 
-  family = @family(slot)
-  shown_before = @shown_by(family)
-  @changes.add(@layers.clip(family.start))
-  @shift_family(slot, family, @bounds(slot), is_hidden, 0, 0)
-  @changes.add(@layers.clip(family.start))
-  proof scene.only_one_family_trades(@scene(), slot, family.start, (old self).scene())
-  proof views_stay_cached(self, slot, old self)
-  proof scene.moving_keeps_members(@scene(), slot, 0, 0, (old self).scene())
-  _ = @settle(family, family.start, shown_before, 0, 0, proof_only((old self).scene()))
+  before = @snapshot(slot, @family(slot))
+  @nodes[slot].is_hidden = is_hidden
+  @follow_head(before)
+  _ = @settle(before, @positions[slot])
 }
 
-// Gives a panel the size of `frame`, hides or shows it, and moves its family's bounds, clips and
-// damage.
-inline fn Stack.shift_family(
-  edit self,
-  slot: Slot,
-  family: Family,
-  frame: Rect,
-  is_hidden: Bool,
-  dx: Int,
-  dy: Int,
-) {
-  proved require @is_arranged() and slot != 0 and @is_family(family, slot)
-  claim @is_arranged()
-    and @keeps_panels(old self)
-    and @scene().has_shifted(slot, dx, dy, (old self).scene())
-    and @scene().at(slot).is_hidden == is_hidden
-  claim @keeps_views(old self)
-  claim every other: Slot {
-    every p: Point {
-      @backlog.has(other, p) == (old @backlog).has(other, @scene().source(other, p, slot, dx, dy))
-    }
+// Brings a family into line with its head, whose bounds or hiding has just been changed.
+inline fn Stack.follow_head(edit self, before: Snapshot) {
+  spec head = before.head
+  spec was = before.stack.scene()
+  spec changed = (old self).scene()
+
+  proved require before.is_valid() and @has_changed_only_head(before)
+  claim @is_ready_to_settle(before, before.family.start)
+  claim @scene().at(head) == Seat { ..changed.at(head), clip: @scene().at(head).clip }
+  claim {
+    (across, down) = @scene().distance_moved(head, was)
+    @scene().has_shifted(head, across, down, was)
   }
 
-  claim @nodes[slot].bounds.right - @nodes[slot].bounds.left == frame.right - frame.left
-  claim @nodes[slot].bounds.bottom - @nodes[slot].bounds.top == frame.bottom - frame.top
-
-  spec before = @scene()
-  @nodes[slot].is_hidden = is_hidden
-  edit bounds = @nodes[slot].bounds
-  bounds = Rect(bounds.left, bounds.top, frame.width(), frame.height())
-  spec resized = @scene()
-  prove every other: Slot {
-    resized.at(other)
-      == if other == slot {
-        Seat { ..before.at(slot), is_hidden, bounds: @nodes[slot].bounds }
-      } else {
-        before.at(other)
-      }
-  }
+  family = before.family
+  (dx, dy) = @moved_since(before)
 
   // A parent comes before its children, so its clip is ready when they need it.
   for position in family.start..family.end {
@@ -161,30 +142,37 @@ inline fn Stack.shift_family(
     }
 
     invariant every other: Slot {
-      (now, was) = (@scene().at(other), resized.at(other))
-      if was.is_open and family.start <= was.position < position {
-        now == Seat { ..was, bounds: now.bounds, clip: now.clip }
-          and scene.is_shifted(now.bounds, was.bounds, dx, dy)
+      (now, seat) = (@scene().at(other), changed.at(other))
+      if seat.is_open and family.start <= seat.position < position {
+        now == Seat { ..seat, bounds: now.bounds, clip: now.clip }
+          and (if other == head {
+            now.bounds == seat.bounds
+          } else {
+            scene.is_shifted(now.bounds, seat.bounds, dx, dy)
+          })
           and @scene().is_cut_by_parent(other)
       } else {
-        now == was
+        now == seat
       }
     }
 
     prove every other: Slot {
-      if before.is_within(other, slot) {
-        before.is_open(before.at(other).parent) and before.is_behind(before.at(other).parent, other)
+      if was.is_within(other, head) {
+        was.is_open(was.at(other).parent) and was.is_behind(was.at(other).parent, other)
       }
     }
 
-    prove before.is_within(@layers.at(position).slot, slot)
-    @shift_member(position, dx, dy)
+    prove was.is_within(@layers.at(position).slot, head)
+    @shift_member(position, before.head, dx, dy)
   }
 
-  proof scene.moving_is_valid(@scene(), slot, dx, dy, before)
+  proof scene.moving_is_valid(@scene(), head, dx, dy, was)
+  proof scene.only_one_family_trades(@scene(), head, family.start, was)
+  proof scene.moving_keeps_members(@scene(), head, dx, dy, was)
 }
 
-inline fn Stack.shift_member(edit self, position: Int, dx: Int, dy: Int) {
+// Moves one member as far as its head has moved, with its damage, and cuts its clip again.
+inline fn Stack.shift_member(edit self, position: Int, head: Slot, dx: Int, dy: Int) {
   spec shifted = (old @layers).at(position).slot
 
   proved require @is_linked() and 0 <= position < @layers.count()
@@ -204,7 +192,12 @@ inline fn Stack.shift_member(edit self, position: Int, dx: Int, dy: Int) {
         ..was,
         bounds: now.bounds,
         clip: now.cut_by((old self).scene().at(was.parent).clip),
-      } and scene.is_shifted(now.bounds, was.bounds, dx, dy)
+      }
+        and if slot == head {
+          now.bounds == was.bounds
+        } else {
+          scene.is_shifted(now.bounds, was.bounds, dx, dy)
+        }
     } else {
       now == was
     }
@@ -212,7 +205,7 @@ inline fn Stack.shift_member(edit self, position: Int, dx: Int, dy: Int) {
 
   member = @layers.slot(position)
   edit node = @nodes[member]
-  node.bounds = node.bounds.shifted(dx, dy)
+  if member != head { node.bounds = node.bounds.shifted(dx, dy) }
   clip = node.bounds.intersection(@layers.clip(@positions[node.parent]))
   @layers.set_clip(position, if node.is_hidden { rect.nowhere } else { clip })
   @backlog.shift(member, dx, dy)

@@ -80,8 +80,7 @@ fn Stack.restack(edit self, slot: Slot, gap: Int, level: Int) {
 
   family = @family(slot)
   if family.start <= gap <= family.end and level == @level(slot) { return }
-  shown_before = @shown_by(family)
-  @changes.add(@layers.clip(family.start))
+  before = @snapshot(slot, family)
   if gap <= family.start {
     @exchange(gap, family.start, family.end)
   } else {
@@ -92,16 +91,8 @@ fn Stack.restack(edit self, slot: Slot, gap: Int, level: Int) {
   @nodes[slot].level = level
   proof scene.restacking_is_valid(@scene(), slot, gap, level, (old self).scene())
   proof scene.only_one_family_trades(@scene(), slot, max(gap, family.end), (old self).scene())
-  proof views_stay_cached(self, slot, old self)
   proof scene.restacking_keeps_members(@scene(), slot, (old self).scene())
-  _ = @settle(
-    @family(slot),
-    max(gap, family.end),
-    shown_before,
-    0,
-    0,
-    proof_only((old self).scene()),
-  )
+  _ = @settle(before, max(gap, family.end))
 }
 
 // Swaps the layers start..middle with the layers middle..end.
