@@ -160,23 +160,34 @@ internal fn Backlog.forget(edit self, slot: Slot) {
   @indexes[slot] = no_entry
 }
 
-internal fn Backlog.has_turn(self, slot: Slot) -> Bool { @indexes[slot] != no_entry }
-
-// Takes back a panel's turn if it has no damage, as if it had never been given one.
-internal fn Backlog.withdraw(edit self, slot: Slot) {
+// If a panel's turn is later than this one, it takes this one, and those that it passes move back.
+internal fn Backlog.move_up(edit self, slot: Slot, turn: Size) {
   claim every other: Int {
     every p: Point { @has(other, p) == (old self).has(other, p) }
   }
 
-  index = @indexes[slot]
-  if index == no_entry or not @entries[index].damage.is_empty() { return }
-  for turn in index + 1..@size {
-    @entries.swap(turn - 1, turn)
-    @indexes[@entries[turn - 1].slot] = i32(turn - 1)
-    @indexes[slot] = i32(turn)
+  while @indexes[slot] > turn {
+    invariant every other: Int {
+      every p: Point { @has(other, p) == (old self).has(other, p) }
+    }
+
+    decreases @indexes[slot]
+
+    @overtake(@indexes[slot])
+  }
+}
+
+// Has the panel that has a turn trade it for the one before.
+inline fn Backlog.overtake(edit self, turn: i32) {
+  proved require 0 < turn < @size
+  claim @turn_of((old @entries)[turn].slot) == turn - 1
+  claim every other: Int {
+    every p: Point { @has(other, p) == (old self).has(other, p) }
   }
 
-  @forget(slot)
+  @entries.swap(turn - 1, turn)
+  @indexes[@entries[turn].slot] = turn
+  @indexes[@entries[turn - 1].slot] = turn - 1
 }
 
 // Returns the panel that has a turn, unless its damage has since been covered or redrawn.

@@ -26,57 +26,19 @@ internal fn Stack.set_frame(edit self, slot: Slot, frame: Rect, resizing: Resizi
   proved require @is_valid() and @scene().is_open(slot) and slot != 0
   claim @is_valid() and @keeps_panels(old self) and @scene().has_frame(slot, frame)
   claim @has_moved(slot, frame, resizing, old self)
-  claim every p: Point {
-    result.has(p)
-      == (@scene().is_within(@scene().owner(p), slot) and @is_good(@scene().owner(p), p))
-  }
+  claim @is_good_in(result, slot)
 
   before = @frame(slot)
-  had_turn = @backlog.has_turn(slot)
-  if before.width() != frame.width() or before.height() != frame.height() {
-    [right_part, bottom_part] = spoiled_by_resizing(before, frame, resizing)
-    @invalidate(slot, right_part)
-    @invalidate(slot, bottom_part)
-  }
-
-  spec unmoved = self
-  prove every other: Slot {
-    every p: Point {
-      unmoved.is_good(other, p)
-        == ((old self).is_good(other, p)
-          and not (other == slot
-            and resizing.spoils(
-              unmoved.scene().own_position(slot, p),
-              (old @nodes)[slot].bounds,
-              frame,
-            )))
-    }
-  }
-
+  var spoiled = @spoiled_by_resizing(slot, before, frame, resizing)
+  next_turn = @turns()
   kept = @reframe(slot, frame)
+  if spoiled.is_empty() { return kept }
 
-  // What a resize spoiled may all have gone out of sight in the same step.
-  if not had_turn { @backlog.withdraw(slot) }
-  kept
-}
-
-// Does that as if the panel's whole picture could be kept.
-inline fn Stack.reframe(edit self, slot: Slot, frame: Rect) -> Region {
-  spec was = (old self).scene()
-
-  proved require @is_valid() and @scene().is_open(slot) and slot != 0
-  claim @is_valid() and @keeps_panels(old self) and @scene().has_frame(slot, frame)
-  claim @carries_good(slot, old self) and @is_good_in(result, slot)
-  claim {
-    (dx, dy) = @scene().distance_moved(slot, was)
-    @scene().has_moved(slot, dx, dy, was)
-  }
-
-  before = @snapshot(slot, @family(slot))
-  corner = @bounds(@nodes[slot].parent)
-  @nodes[slot].bounds = frame.shifted(corner.left, corner.top)
-  @follow_head(before)
-  @settle(before, @positions[slot])
+  // A panel whose picture is spoiled is called ahead of those that it has just uncovered.
+  spoiled.shift(frame.left - before.left, frame.top - before.top)
+  @backlog.add(slot, kept.intersection(spoiled))
+  @backlog.move_up(slot, next_turn)
+  kept.without(spoiled)
 }
 
 // A family has moved, and has taken along the good pixels that it still shows.
@@ -98,6 +60,75 @@ internal spec fn Stack.has_moved(
         == (@scene().owner(p) == slot and before.is_good(slot, source) and not is_spoiled)
     }
   }
+}
+
+// Returns the pixels that a panel shows now, and that it can't keep if it's resized.
+inline fn Stack.spoiled_by_resizing(
+  edit self,
+  slot: Slot,
+  before: Rect,
+  after: Rect,
+  resizing: Resizing,
+) -> Region {
+  proved require @is_valid() and @scene().is_open(slot) and @scene().has_frame(slot, before)
+  claim @is_valid() and @keeps_panels(old self) and @scene() == (old self).scene()
+  claim every p: Point {
+    result.has(p)
+      == (@scene().owner(p) == slot
+        and resizing.spoils(@scene().own_position(slot, p), @scene().at(slot).bounds, after))
+  }
+
+  if before.width() == after.width() and before.height() == after.height() { return Region() }
+  [right_part, bottom_part] = spoiled_parts(before, after, resizing)
+  var spoiled = @visible_in(slot, right_part)
+  spoiled.add(@visible_in(slot, bottom_part))
+  spoiled
+}
+
+// Returns the two parts of a picture, in its own positions, that a resize can't keep.
+fn spoiled_parts(before: Rect, after: Rect, resizing: Resizing) -> [Rect; 2] {
+  claim every p: Point {
+    if 0 <= p.x < before.right - before.left
+        and 0 <= p.y < before.bottom - before.top
+        and (before.width() != after.width() or before.height() != after.height()) {
+      (result[0].has(p) or result[1].has(p)) == resizing.spoils(p, before, after)
+    }
+  }
+
+  var spoiled = [rect.nowhere; 2]
+  border = match resizing {
+    :redraw_all => max(before.width(), before.height())
+    :keep_corner(width) => width
+  }
+
+  if before.width() != after.width() {
+    spoiled[0] = Rect { ..rect.everywhere, left: min(before.width(), after.width()) - border }
+  }
+
+  if before.height() != after.height() {
+    spoiled[1] = Rect { ..rect.everywhere, top: min(before.height(), after.height()) - border }
+  }
+
+  spoiled
+}
+
+// Does what `set_frame` does, as if a resize spoiled nothing.
+inline fn Stack.reframe(edit self, slot: Slot, frame: Rect) -> Region {
+  spec was = (old self).scene()
+
+  proved require @is_valid() and @scene().is_open(slot) and slot != 0
+  claim @is_valid() and @keeps_panels(old self) and @scene().has_frame(slot, frame)
+  claim @carries_good(slot, old self) and @is_good_in(result, slot)
+  claim {
+    (dx, dy) = @scene().distance_moved(slot, was)
+    @scene().has_moved(slot, dx, dy, was)
+  }
+
+  before = @snapshot(slot, @family(slot))
+  corner = @bounds(@nodes[slot].parent)
+  @nodes[slot].bounds = frame.shifted(corner.left, corner.top)
+  @follow_head(before)
+  @settle(before, @positions[slot])
 }
 
 // Hides a panel or shows it, which empties its family's clips or brings them back.
@@ -209,31 +240,4 @@ inline fn Stack.shift_member(edit self, position: Int, head: Slot, dx: Int, dy: 
   clip = node.bounds.intersection(@layers.clip(@positions[node.parent]))
   @layers.set_clip(position, if node.is_hidden { rect.nowhere } else { clip })
   @backlog.shift(member, dx, dy)
-}
-
-// Returns the two parts of a picture, in its own positions, that a resize can't keep.
-fn spoiled_by_resizing(before: Rect, after: Rect, resizing: Resizing) -> [Rect; 2] {
-  claim every p: Point {
-    if 0 <= p.x < before.right - before.left
-        and 0 <= p.y < before.bottom - before.top
-        and (before.width() != after.width() or before.height() != after.height()) {
-      (result[0].has(p) or result[1].has(p)) == resizing.spoils(p, before, after)
-    }
-  }
-
-  var spoiled = [rect.nowhere; 2]
-  border = match resizing {
-    :redraw_all => max(before.width(), before.height())
-    :keep_corner(width) => width
-  }
-
-  if before.width() != after.width() {
-    spoiled[0] = Rect { ..rect.everywhere, left: min(before.width(), after.width()) - border }
-  }
-
-  if before.height() != after.height() {
-    spoiled[1] = Rect { ..rect.everywhere, top: min(before.height(), after.height()) - border }
-  }
-
-  spoiled
 }
