@@ -252,7 +252,7 @@ pub fn Screen.close(edit self, panel: Panel) fails Problem {
     @grabber == old @grabber
   }
 
-  _ = @parent_of(panel)
+  @check_movable(panel)
   for closed in @stack.close(panel.slot) { @contents[closed] = none }
   if @grabber is some(holder) and not @stack.has(holder) { @grabber = none }
 }
@@ -274,7 +274,7 @@ pub fn Screen.move(edit self, panel: Panel, x: Int, y: Int) fails Problem {
     }
   }
 
-  _ = @parent_of(panel)
+  @check_movable(panel)
   frame = @frame(panel)
   @set_frame(panel, checked_rect(x, y, frame.width(), frame.height()))
 }
@@ -302,7 +302,7 @@ pub fn Screen.resize(
     }
   }
 
-  _ = @parent_of(panel)
+  @check_movable(panel)
   frame = @frame(panel)
   @set_frame(panel, checked_rect(frame.left, frame.top, width, height), resizing)
 }
@@ -316,7 +316,7 @@ pub fn Screen.set_frame(edit self, panel: Panel, frame: Rect, resizing: Resizing
   claim if fails { identical(self, old self) }
   claim if succeeds { @has_set_frame(panel, frame, resizing, old self) }
 
-  _ = @parent_of(panel)
+  @check_movable(panel)
   check_frame(frame)
   before = @stack.frame(panel.slot)
   kept = @stack.set_frame(panel.slot, frame, resizing)
@@ -352,8 +352,8 @@ pub fn Screen.raise(edit self, panel: Panel) fails Problem {
     @scene().has_put_last(panel.slot, (old self).level_of(panel), (old self).scene())
   }
 
-  parent = @parent_of(panel)
-  @stack.place_last(panel.slot, parent, @stack.level(panel.slot))
+  @check_movable(panel)
+  @stack.place_last(panel.slot, @stack.level(panel.slot))
 }
 
 // Puts a panel at the back of its level.
@@ -363,7 +363,8 @@ pub fn Screen.lower(edit self, panel: Panel) fails Problem {
   claim if fails { identical(self, old self) }
   claim if succeeds { @scene().has_put_first(panel.slot, (old self).scene()) }
 
-  @stack.place_first(panel.slot, @parent_of(panel))
+  @check_movable(panel)
+  @stack.place_first(panel.slot)
 }
 
 // Puts a panel directly in front of another that has the same parent and the same level.
@@ -406,8 +407,8 @@ pub fn Screen.set_level(edit self, panel: Panel, level: Int) fails Problem {
     @scene().has_put_last(panel.slot, level, (old self).scene())
   }
 
-  parent = @parent_of(panel)
-  if level != @stack.level(panel.slot) { @stack.place_last(panel.slot, parent, level) }
+  @check_movable(panel)
+  if level != @stack.level(panel.slot) { @stack.place_last(panel.slot, level) }
 }
 
 // Takes a panel out of sight, with all that's nested in it. It stays open and keeps its place, and
@@ -422,7 +423,7 @@ pub fn Screen.hide(edit self, panel: Panel) fails Problem {
     @scene().has_set_hidden(panel.slot, true, (old self).scene())
   }
 
-  _ = @parent_of(panel)
+  @check_movable(panel)
   if not @stack.is_hidden(panel.slot) { @stack.set_hidden(panel.slot, true) }
 }
 
@@ -438,7 +439,7 @@ pub fn Screen.show(edit self, panel: Panel) fails Problem {
     @scene().has_set_hidden(panel.slot, false, (old self).scene())
   }
 
-  _ = @parent_of(panel)
+  @check_movable(panel)
   if @stack.is_hidden(panel.slot) { @stack.set_hidden(panel.slot, false) }
 }
 
@@ -822,13 +823,19 @@ fn Screen.check_open(self, panel: Panel) fails Problem {
   if not @is_open(panel) { fail :closed }
 }
 
-fn Screen.parent_of(self, panel: Panel) -> Slot fails Problem {
+// Refuses a closed panel, or the desktop.
+fn Screen.check_movable(self, panel: Panel) fails Problem {
   @check_open(panel)
-  @stack.parent(panel.slot) else fail :is_desktop
+  if panel == @desktop { fail :is_desktop }
 }
 
 fn Screen.check_stackable(self, panel: Panel, sibling: Panel) fails Problem {
-  if @parent_of(panel) != @parent_of(sibling) or panel == sibling { fail :not_sibling }
+  @check_movable(panel)
+  @check_movable(sibling)
+  if @stack.parent(panel.slot) != @stack.parent(sibling.slot) or panel == sibling {
+    fail :not_sibling
+  }
+
   if @stack.level(panel.slot) != @stack.level(sibling.slot) { fail :other_level }
 }
 

@@ -18,23 +18,24 @@ internal fn Stack.place_after(edit self, slot: Slot, behind: Slot) {
 }
 
 // Gives a panel a level, and puts its family at the front of that.
-internal fn Stack.place_last(edit self, slot: Slot, parent: Slot, level: Int) {
-  proved require @is_valid() and @scene().is_child(slot, parent)
+internal fn Stack.place_last(edit self, slot: Slot, level: Int) {
+  proved require @is_valid() and @scene().is_open(slot) and slot != 0
   claim @is_valid() and @keeps_panels(old self) and @keeps_good(old self)
   claim @scene().has_put_last(slot, level, (old self).scene())
 
+  parent = @nodes[slot].parent
   gap = @level_end(parent, level)
   proof scene.level_end_divides(@scene(), gap, parent, level)
   @restack(slot, gap, level)
 }
 
 // Puts a panel's family at the back of its level.
-internal fn Stack.place_first(edit self, slot: Slot, parent: Slot) {
-  proved require @is_valid() and @scene().is_child(slot, parent)
+internal fn Stack.place_first(edit self, slot: Slot) {
+  proved require @is_valid() and @scene().is_open(slot) and slot != 0
   claim @is_valid() and @keeps_panels(old self) and @keeps_good(old self)
   claim @scene().has_put_first(slot, (old self).scene())
 
-  level = @level(slot)
+  (parent, level) = (@nodes[slot].parent, @level(slot))
   gap = if level > @lowest_level { @level_end(parent, level - 1) } else { @positions[parent] + 1 }
   proof scene.level_end_divides(@scene(), gap, parent, level - 1)
   @restack(slot, gap, level)
