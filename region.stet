@@ -193,8 +193,8 @@ pub fn Region.remove_rect(edit self, area: Rect) {
 
   if not @overlaps(area) { return }
   (start, end) = @touching(area.top, area.bottom)
-  var outside = with_room(end - start + 3), unused = List<Rect>()
-  split(@rects[start..end], area, false, true, edit unused, edit outside)
+  var outside =
+    split(@rects[start..end], area, :outside, outside: with_room(end - start + 3)).outside
   proof sweep_fits(@rects, start, end, area.top, area.bottom, outside)
   proof splicing_keeps_edges(@rects, start, end, area.top, area.bottom, outside)
   @splice(start, end, edit outside)
@@ -209,7 +209,15 @@ internal fn Region.carve(edit self, area: Rect, edit share: Region, edit spare: 
   (start, end) = @touching(area.top, area.bottom)
   share.clear()
   spare.clear()
-  split(@rects[start..end], area, true, true, edit share.rects, edit spare.rects)
+  Halves { inside, outside } = split(
+    @rects[start..end],
+    area,
+    :both,
+    replace(edit share.rects, []),
+    replace(edit spare.rects, []),
+  )
+  share.rects = inside
+  spare.rects = outside
   proof sweep_fits(@rects, start, end, area.top, area.bottom, spare.rects)
   proof splicing_keeps_edges(@rects, start, end, area.top, area.bottom, spare.rects)
   @splice(start, end, edit spare.rects)
@@ -220,9 +228,7 @@ pub fn Region.without(self, other: Region) -> Region {
   claim every p: Point { result.has(p) == (@has(p) and not other.has(p)) }
 
   if other.rects is [area] {
-    var outside = List<Rect>(), unused = List<Rect>()
-    split(@rects, area, false, true, edit unused, edit outside)
-    return Region { rects: outside }
+    return Region { rects: split(@rects, area, :outside).outside }
   }
 
   Region { rects: sweep(@rects, other.bands_beside(self), :difference) }
@@ -240,9 +246,7 @@ pub fn Region.within(self, area: Rect) -> Region {
   claim every p: Point { result.has(p) == (@has(p) and area.has(p)) }
 
   if area.is_empty() { return Region() }
-  var inside = List<Rect>(), unused = List<Rect>()
-  split(@bands_near(area), area, true, false, edit inside, edit unused)
-  Region { rects: inside }
+  Region { rects: split(@bands_near(area), area, :inside).inside }
 }
 
 fn with_room(count: Int) -> List<Rect> {
@@ -313,24 +317,34 @@ inline fn Region.splice(edit self, start: Int, end: Int, edit swept: List<Rect>)
   proof splicing_keeps_bands(old @rects, @rects, start, end, swept)
 }
 
-// The sweep for when one side is a single rectangle, which can find what's inside it and what's
-// outside it in the same pass.
+// Says which sides of an area's edge a caller wants the pixels of.
+table Sides | has_inside: Bool | has_outside: Bool {
+  inside    | true             | false
+  outside   | false            | true
+  both      | true             | true
+}
+
+// A side that wasn't wanted is empty.
+data Halves { inside: List<Rect>, outside: List<Rect> }
+
+// The sweep for when one region is a single rectangle, which can find what's inside it and what's
+// outside it in the same pass. A caller can pass an empty list for a side, to have its memory used.
 inline fn split(
   rects: [Rect],
   area: Rect,
-  wants_inside: Bool,
-  wants_outside: Bool,
-  edit inside: List<Rect>,
-  edit outside: List<Rect>,
-) {
+  wanted: Sides,
+  take inside: List<Rect> = [],
+  take outside: List<Rect> = [],
+) -> Halves {
   proved require is_banded(rects) and inside.size == 0 and outside.size == 0
-  claim is_banded(inside) and is_banded(outside) and is_merged(inside) and is_merged(outside)
+  claim is_banded(result.inside) and is_banded(result.outside)
+  claim is_merged(result.inside) and is_merged(result.outside)
   claim every p: Point {
-    holds(inside, p) == (wants_inside and holds(rects, p) and area.has(p))
+    holds(result.inside, p) == (wanted.has_inside and holds(rects, p) and area.has(p))
   }
 
   claim every p: Point {
-    holds(outside, p) == (wants_outside and holds(rects, p) and not area.has(p))
+    holds(result.outside, p) == (wanted.has_outside and holds(rects, p) and not area.has(p))
   }
 
   var start = 0, last_inside = 0, last_outside = 0
@@ -340,12 +354,12 @@ inline fn split(
       and every i in start..rects.size { y <= rects[i].top }
     invariant is_built(inside, last_inside, y) and is_built(outside, last_outside, y)
     invariant every p: Point {
-      holds(inside, p) == (wants_inside and p.y < y and holds(rects, p) and area.has(p))
+      holds(inside, p) == (wanted.has_inside and p.y < y and holds(rects, p) and area.has(p))
     }
 
     // Above y, each pixel has gone to the list for its side of the area's edge.
     invariant every p: Point {
-      holds(outside, p) == (wants_outside and p.y < y and holds(rects, p) and not area.has(p))
+      holds(outside, p) == (wanted.has_outside and p.y < y and holds(rects, p) and not area.has(p))
     }
 
     decreases rects.size - start
@@ -356,7 +370,7 @@ inline fn split(
     band = rects[start..end]
     start = end
     if not is_cut {
-      if wants_outside {
+      if wanted.has_outside {
         last_outside = add_band(edit outside, last_outside, band, first.top, first.bottom)
       }
 
@@ -364,24 +378,25 @@ inline fn split(
     }
 
     (top, bottom) = (max(first.top, area.top), min(first.bottom, area.bottom))
-    if wants_outside and first.top < top {
+    if wanted.has_outside and first.top < top {
       last_outside = add_band(edit outside, last_outside, band, first.top, top)
     }
 
     (last_inside, last_outside) = cut_band(
       band,
       Rect { ..area, top, bottom },
-      wants_inside,
-      wants_outside,
+      wanted,
       edit inside,
       edit outside,
       last_inside,
       last_outside,
     )
-    if wants_outside and bottom < first.bottom {
+    if wanted.has_outside and bottom < first.bottom {
       last_outside = add_band(edit outside, last_outside, band, bottom, first.bottom)
     }
   }
+
+  Halves { inside, outside }
 }
 
 // Returns where the band at `start` ends, and whether it has a pixel in the area.
@@ -409,13 +424,12 @@ inline fn scan_band(rects: [Rect], start: Int, area: Rect) -> (Int, Bool) {
   (end, is_cut)
 }
 
-// Appends a band to each list, with the area's rows, and the columns that are inside it or outside
-// it. Returns where their last bands now start.
+// Appends a band to the list for each side that's wanted, with the area's rows, and the columns
+// that are inside it or outside it. Returns where the lists' last bands now start.
 inline fn cut_band(
   columns: [Rect],
   area: Rect,
-  wants_inside: Bool,
-  wants_outside: Bool,
+  wanted: Sides,
   edit inside: List<Rect>,
   edit outside: List<Rect>,
   last_inside: Int,
@@ -427,13 +441,13 @@ inline fn cut_band(
   claim is_built(inside, result.0, area.bottom) and is_built(outside, result.1, area.bottom)
   claim every p: Point {
     holds(inside, p)
-      == (holds(old inside, p) or (wants_inside and spans(columns, p.x) and area.has(p)))
+      == (holds(old inside, p) or (wanted.has_inside and spans(columns, p.x) and area.has(p)))
   }
 
   claim every p: Point {
     holds(outside, p)
       == (holds(old outside, p)
-        or (wants_outside
+        or (wanted.has_outside
           and area.top <= p.y < area.bottom
           and spans(columns, p.x)
           and not area.has(p)))
@@ -444,27 +458,31 @@ inline fn cut_band(
   for at, each in columns {
     invariant extends(inside, old inside) and has_new_band(inside, inside_band, top, bottom)
     invariant extends(outside, old outside) and has_new_band(outside, outside_band, top, bottom)
-    invariant (wants_inside or inside.size == inside_band)
-      and (wants_outside or outside.size == outside_band)
+    invariant (wanted.has_inside or inside.size == inside_band)
+      and (wanted.has_outside or outside.size == outside_band)
     invariant at == columns.size or ends_before(inside, inside_band, columns[at].left)
     invariant at == columns.size or ends_before(outside, outside_band, columns[at].left)
     invariant every p: Point {
       holds(inside, p)
-        == (holds(old inside, p) or (wants_inside and spans(columns[..at], p.x) and area.has(p)))
+        == (holds(old inside, p)
+          or (wanted.has_inside and spans(columns[..at], p.x) and area.has(p)))
     }
 
     invariant every p: Point {
       holds(outside, p)
         == (holds(old outside, p)
-          or (wants_outside
+          or (wanted.has_outside
             and top <= p.y < bottom
             and spans(columns[..at], p.x)
             and not area.has(p)))
     }
 
     (left, right) = (max(each.left, area.left), min(each.right, area.right))
-    if wants_inside and left < right { add_piece(edit inside, Rect { left, top, right, bottom }) }
-    if wants_outside and each.left < area.left {
+    if wanted.has_inside and left < right {
+      add_piece(edit inside, Rect { left, top, right, bottom })
+    }
+
+    if wanted.has_outside and each.left < area.left {
       add_piece(edit outside, Rect {
         left: each.left,
         top,
@@ -473,7 +491,7 @@ inline fn cut_band(
       })
     }
 
-    if wants_outside and each.right > area.right {
+    if wanted.has_outside and each.right > area.right {
       add_piece(edit outside, Rect {
         left: max(each.left, area.right),
         top,
@@ -484,8 +502,12 @@ inline fn cut_band(
   }
 
   (
-    if wants_inside { finish_band(edit inside, last_inside, inside_band) } else { last_inside },
-    if wants_outside {
+    if wanted.has_inside {
+      finish_band(edit inside, last_inside, inside_band)
+    } else {
+      last_inside
+    },
+    if wanted.has_outside {
       finish_band(edit outside, last_outside, outside_band)
     } else {
       last_outside
