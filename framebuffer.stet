@@ -185,28 +185,10 @@ pub inline fn Framebuffer.fill_inline(edit self, area: Rect, color: Color) {
   require @holds(area)
   claim @differs_only_in(area, old self)
 
-  stride = @width
   @traffic.drawn += area.width() * area.height()
-  if area.width() <= 2 {
-    (start, last) = (@address(area.left, area.top), area.width() - 1)
-    edit column = @cells[start..start + (area.height() - 1) * stride + area.width()]
-    var at = 0
-    spec var y = area.top
-    while at < column.size {
-      invariant y >= area.top and at == (y - area.top) * stride
-      invariant same_outside(area, stride, @cells, old @cells)
-      decreases column.size - at
+  if area.width() <= 2 { return @fill_column(area, color) }
 
-      proof rows_are_apart(stride, y)
-      column[at] = color
-      column[at + last] = color
-      spec y += 1
-      at += stride
-    }
-
-    return
-  }
-
+  stride = @width
   blocks = Blocks.of(area)
   colors = [color; 16]
   var at = @address(blocks.first, area.top)
@@ -228,6 +210,30 @@ pub inline fn Framebuffer.fill_inline(edit self, area: Rect, color: Color) {
     invariant at == address_of(Point { x: blocks.first, y }, stride)
 
     fill_row(edit cells, at, blocks, colors, stride)
+    at += stride
+  }
+}
+
+// Fills an area that's one or two pixels wide, such as the side of an outline. Storing the first
+// and last pixel of a row then fills it, and is quicker than reading, blending and writing a block.
+inline fn Framebuffer.fill_column(edit self, area: Rect, color: Color) {
+  proved require @holds(area) and area.width() <= 2
+  claim @differs_only_in(area, old self)
+
+  stride = @width
+  (start, last) = (@address(area.left, area.top), area.width() - 1)
+  edit column = @cells[start..start + (area.height() - 1) * stride + area.width()]
+  var at = 0
+  spec var y = area.top
+  while at < column.size {
+    invariant y >= area.top and at == (y - area.top) * stride
+    invariant same_outside(area, stride, @cells, old @cells)
+    decreases column.size - at
+
+    proof rows_are_apart(stride, y)
+    column[at] = color
+    column[at + last] = color
+    spec y += 1
     at += stride
   }
 }

@@ -7,6 +7,9 @@ part of canvas
 // size of a panel, which can shrink to nothing. A shape whose extent is too small isn't drawn.
 pub type Extent = Int where it < 1 << 31
 
+// Another name for Extent, used for how many pixels wide and high each dot of the font is.
+pub type Scale = Extent
+
 // Draws a border just inside the area's edges.
 pub fn Canvas.outline(edit self, area: Rect, color: Color, thickness: Extent = 1) {
   if thickness < 0 or not @reach.overlaps(area) { return }
@@ -61,9 +64,6 @@ pub fn Canvas.image(edit self, area: Rect, pixels: [Color]) {
   (dx, dy) = (@screen_x, @screen_y)
   @each_piece(area, (edit frame, piece) => frame.image(piece, area.shifted(dx, dy), pixels))
 }
-
-// How many pixels wide and high each dot of the font is.
-pub type Scale = Extent
 
 // Returns the area that `Canvas.text` would draw in.
 pub fn text_area(x: Int, y: Int, text: Str, scale: Scale = 1) -> Rect {
