@@ -286,6 +286,22 @@ internal proof fn swapping_leaves_gap(
   prove before.suits_level(start, parent, before.at(front).level)
 }
 
+// Restacking changes no panel's family, and those of two siblings share no member.
+proof fn families_stay_apart(scene: Scene, a: Slot, b: Slot, before: Scene) {
+  require before.is_valid(), a != b
+  require before.is_child(a, before.at(b).parent), before.is_child(b, before.at(a).parent)
+  require every slot: Slot { scene.keeps(slot, before) }
+  claim every inner: Slot {
+    every outer: Slot {
+      scene.is_within(inner, outer) == before.is_within(inner, outer)
+    }
+  }
+
+  claim every slot: Slot {
+    not (before.is_within(slot, a) and before.is_within(slot, b))
+  }
+}
+
 internal proof fn two_restacks_swap(
   scene: Scene,
   halfway: Scene,
@@ -299,42 +315,12 @@ internal proof fn two_restacks_swap(
   require scene.has_restacked(front, before.at(back).position, before.at(front).level, halfway)
   claim scene.has_swapped(back, front, before) and scene.has_swapped(front, back, before)
 
-  prove every inner: Slot {
-    every outer: Slot {
-      halfway.is_within(inner, outer) == before.is_within(inner, outer)
-    }
-  }
-
-  prove every slot: Slot {
-    not (before.is_within(slot, back) and before.is_within(slot, front))
-  }
-}
-
-// No pixel changes hands in both halves of a swap.
-internal proof fn swapping_trades_once(
-  scene: Scene,
-  halfway: Scene,
-  back: Slot,
-  front: Slot,
-  end: Int,
-  before: Scene,
-) {
-  require before.is_valid(), halfway.has_overtaken(back, front, end, before)
-  require scene.has_no_ties(), halfway.has_no_ties()
-  require scene.has_restacked(front, before.at(back).position, before.at(front).level, halfway)
+  // No pixel changes hands in both halves of the swap.
   claim every p: Point {
     halfway.owner(p) == before.owner(p) or halfway.owner(p) == scene.owner(p)
   }
 
-  prove every inner: Slot {
-    every outer: Slot {
-      halfway.is_within(inner, outer) == before.is_within(inner, outer)
-    }
-  }
-
-  prove every slot: Slot {
-    not (before.is_within(slot, back) and before.is_within(slot, front))
-  }
+  families_stay_apart(halfway, back, front, before)
 }
 
 internal spec fn partner(slot: Slot, a: Slot, b: Slot) -> Slot {
@@ -382,15 +368,7 @@ internal proof fn swapping_twice_keeps_order(
     every y: Slot { scene.keeps_order(x, y, before) }
   }
 
-  prove every inner: Slot {
-    every outer: Slot {
-      swapped.is_within(inner, outer) == before.is_within(inner, outer)
-    }
-  }
-
-  prove every slot: Slot {
-    not (before.is_within(slot, a) and before.is_within(slot, b))
-  }
+  families_stay_apart(swapped, a, b, before)
 }
 
 internal proof fn moving_is_valid(scene: Scene, slot: Slot, dx: Int, dy: Int, before: Scene) {

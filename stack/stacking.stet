@@ -61,7 +61,6 @@ internal fn Stack.swap(edit self, a: Slot, b: Slot) {
   proof scene.swapping_leaves_gap(halfway, back, front, end, was)
   @restack(front, start, @level(front))
   proof scene.two_restacks_swap(@scene(), halfway, back, front, end, was)
-  proof scene.swapping_trades_once(@scene(), halfway, back, front, end, was)
 }
 
 // Moves a panel's family to just before the layer that's now at `gap`, and gives the panel a level
