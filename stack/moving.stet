@@ -124,11 +124,12 @@ inline fn Stack.reframe(edit self, slot: Slot, frame: Rect) -> Region {
     @scene().has_moved(slot, dx, dy, was)
   }
 
-  before = @snapshot(slot, @family(slot))
+  family = @family(slot)
+  before = @snapshot(slot, family)
   corner = @bounds(@nodes[slot].parent)
   @nodes[slot].bounds = frame.shifted(corner.left, corner.top)
   @follow_head(before)
-  @settle(before, @positions[slot])
+  @settle(before, family, family.start)
 }
 
 // Hides a panel or shows it, which empties its family's clips or brings them back.
@@ -137,10 +138,11 @@ internal fn Stack.set_hidden(edit self, slot: Slot, is_hidden: Bool) {
   claim @is_valid() and @keeps_panels(old self) and @keeps_good(old self)
   claim @scene().has_set_hidden(slot, is_hidden, (old self).scene())
 
-  before = @snapshot(slot, @family(slot))
+  family = @family(slot)
+  before = @snapshot(slot, family)
   @nodes[slot].is_hidden = is_hidden
   @follow_head(before)
-  _ = @settle(before, @positions[slot])
+  _ = @settle(before, family, family.start)
 }
 
 // Brings a family into line with its head, whose bounds or hiding has just been changed.
@@ -159,9 +161,11 @@ inline fn Stack.follow_head(edit self, before: Snapshot) {
 
   family = before.family
   (dx, dy) = @moved_since(before)
+  @cut_clip(family.start)
+  @backlog.shift(before.head, dx, dy)
 
   // A parent comes before its children, so its clip is ready when they need it.
-  for position in family.start..family.end {
+  for position in family.start + 1..family.end {
     invariant @is_linked() and @keeps_panels(old self) and @keeps_views(old self)
     invariant every other: Slot {
       every p: Point {
@@ -194,7 +198,7 @@ inline fn Stack.follow_head(edit self, before: Snapshot) {
     }
 
     prove was.is_within(@layers.at(position).slot, head)
-    @shift_member(position, before.head, dx, dy)
+    @shift_member(position, dx, dy)
   }
 
   proof scene.moving_is_valid(@scene(), head, dx, dy, was)
@@ -202,8 +206,8 @@ inline fn Stack.follow_head(edit self, before: Snapshot) {
   proof scene.moving_keeps_members(@scene(), head, dx, dy, was)
 }
 
-// Moves one member as far as its head has moved, with its damage, and cuts its clip again.
-inline fn Stack.shift_member(edit self, position: Int, head: Slot, dx: Int, dy: Int) {
+// Moves a layer's bounds and its damage, and cuts its clip again.
+inline fn Stack.shift_member(edit self, position: Int, dx: Int, dy: Int) {
   spec shifted = (old @layers).at(position).slot
 
   proved require @is_linked() and 0 <= position < @layers.count()
@@ -223,21 +227,21 @@ inline fn Stack.shift_member(edit self, position: Int, head: Slot, dx: Int, dy: 
         ..was,
         bounds: now.bounds,
         clip: now.cut_by((old self).scene().at(was.parent).clip),
-      }
-        and if slot == head {
-          now.bounds == was.bounds
-        } else {
-          scene.is_shifted(now.bounds, was.bounds, dx, dy)
-        }
+      } and scene.is_shifted(now.bounds, was.bounds, dx, dy)
     } else {
       now == was
     }
   }
 
   member = @layers.slot(position)
-  edit node = @nodes[member]
-  if member != head { node.bounds = node.bounds.shifted(dx, dy) }
+  @nodes[member].bounds = @nodes[member].bounds.shifted(dx, dy)
+  @cut_clip(position)
+  @backlog.shift(member, dx, dy)
+}
+
+// Works out a layer's clip again, from its parent's.
+inline fn Stack.cut_clip(edit self, position: Int) {
+  node = @nodes[@layers.slot(position)]
   clip = node.bounds.intersection(@layers.clip(@positions[node.parent]))
   @layers.set_clip(position, if node.is_hidden { rect.nowhere } else { clip })
-  @backlog.shift(member, dx, dy)
 }

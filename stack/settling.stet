@@ -38,16 +38,15 @@ inline fn Stack.moved_since(self, before: Snapshot) -> (Int, Int) {
 
 // Finishes a change to a family. What it has lost goes to the layers before `heirs_end`. Returns
 // its pixels that are still good once they've been copied from where they were.
-inline fn Stack.settle(edit self, take before: Snapshot, heirs_end: Int) -> Region {
+inline fn Stack.settle(edit self, take before: Snapshot, family: Family, heirs_end: Int) -> Region {
   spec head = (old before).head
   spec was = (old before).stack
 
-  proved require @is_ready_to_settle(before, heirs_end)
+  proved require @is_ready_to_settle(before, heirs_end) and @is_family(family, head)
   claim @is_valid() and @keeps_panels(was) and @scene() == (old self).scene()
   claim @carries_good(head, was) and @is_good_in(result, head)
 
   (dx, dy) = @moved_since(before)
-  family = @family(before.head)
   clip = @layers.clip(family.start)
   @changes.add(before.clip)
   if clip != before.clip { @changes.add(clip) }

@@ -92,7 +92,7 @@ fn Stack.restack(edit self, slot: Slot, gap: Int, level: Int) {
   proof scene.restacking_is_valid(@scene(), slot, gap, level, (old self).scene())
   proof scene.only_one_family_trades(@scene(), slot, max(gap, family.end), (old self).scene())
   proof scene.restacking_keeps_members(@scene(), slot, (old self).scene())
-  _ = @settle(before, max(gap, family.end))
+  _ = @settle(before, @family(slot), max(gap, family.end))
 }
 
 // Swaps the layers start..middle with the layers middle..end.
