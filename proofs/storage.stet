@@ -206,6 +206,7 @@ spec fn Stack.has_changed_only_head(self, before: Snapshot) -> Bool {
   @is_linked()
     and @keeps_panels(was)
     and @keeps_views(was)
+    and identical(@layers, was.layers)
     and identical(@changes, was.changes)
     and identical(@backlog, was.backlog)
     and every slot: Slot {
@@ -216,6 +217,35 @@ spec fn Stack.has_changed_only_head(self, before: Snapshot) -> Bool {
         } else {
           seat
         }
+    }
+}
+
+// The layers start..end have moved with their damage, and are cut off by their parents again.
+spec fn Stack.has_shifted_layers(
+  self,
+  start: Int,
+  end: Int,
+  dx: Int,
+  dy: Int,
+  before: Stack,
+) -> Bool {
+  (every slot: Slot {
+    every p: Point {
+      @backlog.has(slot, p) == before.backlog.has(
+        slot,
+        if before.is_among(slot, start, end) { p.shifted(-dx, -dy) } else { p },
+      )
+    }
+  })
+    and every slot: Slot {
+      (now, was) = (@scene().at(slot), before.scene().at(slot))
+      if before.is_among(slot, start, end) {
+        now == Seat { ..was, bounds: now.bounds, clip: now.clip }
+          and scene.is_shifted(now.bounds, was.bounds, dx, dy)
+          and @scene().is_cut_by_parent(slot)
+      } else {
+        now == was
+      }
     }
 }
 

@@ -36,6 +36,10 @@ internal fn Stack.set_frame(edit self, slot: Slot, frame: Rect, resizing: Resizi
 
   // A panel whose picture is spoiled is called ahead of those that it has just uncovered.
   spoiled.shift(frame.left - before.left, frame.top - before.top)
+  prove every p: Point {
+    if kept.has(p) and spoiled.has(p) { @scene().owner(p) == slot }
+  }
+
   @backlog.add(slot, kept.intersection(spoiled))
   @backlog.move_up(slot, next_turn)
   kept.without(spoiled)
@@ -79,6 +83,10 @@ inline fn Stack.spoiled_by_resizing(
   }
 
   if before.width() == after.width() and before.height() == after.height() { return Region() }
+  prove every p: Point {
+    if @scene().owner(p) == slot { @scene().at(slot).bounds.has(p) }
+  }
+
   [right_part, bottom_part] = spoiled_parts(before, after, resizing)
   var spoiled = @visible_in(slot, right_part)
   spoiled.add(@visible_in(slot, bottom_part))
@@ -161,49 +169,52 @@ inline fn Stack.follow_head(edit self, before: Snapshot) {
 
   family = before.family
   (dx, dy) = @moved_since(before)
+  prove every other: Slot {
+    (old self).is_among(other, family.start, family.end) == was.is_within(other, head)
+  }
+
+  prove @layers.at(family.start).slot == head and changed.is_open(changed.at(head).parent)
   @cut_clip(family.start)
   @backlog.shift(before.head, dx, dy)
+  @shift_layers(family.start + 1, family.end, dx, dy)
+  prove @scene().has_shifted(head, dx, dy, was)
+  prove every other: Slot {
+    @scene().is_within(other, head) == was.is_within(other, head)
+  }
 
-  // A parent comes before its children, so its clip is ready when they need it.
-  for position in family.start + 1..family.end {
-    invariant @is_linked() and @keeps_panels(old self) and @keeps_views(old self)
-    invariant every other: Slot {
-      every p: Point {
-        @backlog.has(other, p) == (old @backlog).has(
-          other,
-          if (old self).is_among(other, family.start, position) { p.shifted(-dx, -dy) } else { p },
-        )
-      }
+  prove every other: Slot {
+    every p: Point {
+      @backlog.has(other, p) == (old @backlog).has(other, @scene().source(other, p, head, dx, dy))
     }
-
-    invariant every other: Slot {
-      (now, seat) = (@scene().at(other), changed.at(other))
-      if seat.is_open and family.start <= seat.position < position {
-        now == Seat { ..seat, bounds: now.bounds, clip: now.clip }
-          and (if other == head {
-            now.bounds == seat.bounds
-          } else {
-            scene.is_shifted(now.bounds, seat.bounds, dx, dy)
-          })
-          and @scene().is_cut_by_parent(other)
-      } else {
-        now == seat
-      }
-    }
-
-    prove every other: Slot {
-      if was.is_within(other, head) {
-        was.is_open(was.at(other).parent) and was.is_behind(was.at(other).parent, other)
-      }
-    }
-
-    prove was.is_within(@layers.at(position).slot, head)
-    @shift_member(position, dx, dy)
   }
 
   proof scene.moving_is_valid(@scene(), head, dx, dy, was)
   proof scene.only_one_family_trades(@scene(), head, family.start, was)
   proof scene.moving_keeps_members(@scene(), head, dx, dy, was)
+}
+
+// Does `shift_member` to the layers start..end. A parent comes before its children, so its clip is
+// ready when they need it.
+inline fn Stack.shift_layers(edit self, start: Int, end: Int, dx: Int, dy: Int) {
+  spec was = (old self).scene()
+
+  proved require @is_linked() and 0 <= start <= end <= @layers.count()
+  proved require every slot: Slot {
+    if @is_among(slot, start, end) {
+      was.is_open(was.at(slot).parent) and was.is_behind(was.at(slot).parent, slot)
+    }
+  }
+
+  claim @is_linked() and @keeps_panels(old self) and @keeps_views(old self)
+  claim @has_shifted_layers(start, end, dx, dy, old self)
+
+  for position in start..end {
+    invariant @is_linked() and @keeps_panels(old self) and @keeps_views(old self)
+    invariant @has_shifted_layers(start, position, dx, dy, old self)
+
+    prove (old self).is_among(@layers.at(position).slot, start, end)
+    @shift_member(position, dx, dy)
+  }
 }
 
 // Moves a layer's bounds and its damage, and cuts its clip again.
@@ -241,6 +252,21 @@ inline fn Stack.shift_member(edit self, position: Int, dx: Int, dy: Int) {
 
 // Works out a layer's clip again, from its parent's.
 inline fn Stack.cut_clip(edit self, position: Int) {
+  spec member = (old @layers).at(position).slot
+
+  proved require @is_linked() and 0 <= position < @layers.count()
+  proved require @scene().is_open(@scene().at(member).parent)
+  claim @is_linked()
+  claim every slot: Slot {
+    was = (old self).scene().at(slot)
+    @scene().at(slot)
+      == if slot == member {
+        Seat { ..was, clip: was.cut_by((old self).scene().at(was.parent).clip) }
+      } else {
+        was
+      }
+  }
+
   node = @nodes[@layers.slot(position)]
   clip = node.bounds.intersection(@layers.clip(@positions[node.parent]))
   @layers.set_clip(position, if node.is_hidden { rect.nowhere } else { clip })
