@@ -167,10 +167,6 @@ internal fn Backlog.move_up(edit self, slot: Slot, turn: Size) {
   }
 
   while @indexes[slot] > turn {
-    invariant every other: Int {
-      every p: Point { @has(other, p) == (old self).has(other, p) }
-    }
-
     decreases @indexes[slot]
 
     @overtake(@indexes[slot])

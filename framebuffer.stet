@@ -227,7 +227,6 @@ inline fn Framebuffer.fill_column(edit self, area: Rect, color: Color) {
   spec var y = area.top
   while at < column.size {
     invariant y >= area.top and at == (y - area.top) * stride
-    invariant same_outside(area, stride, @cells, old @cells)
     decreases column.size - at
 
     proof rows_are_apart(stride, y)

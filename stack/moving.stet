@@ -209,7 +209,6 @@ inline fn Stack.shift_layers(edit self, start: Int, end: Int, dx: Int, dy: Int) 
   claim @has_shifted_layers(start, end, dx, dy, old self)
 
   for position in start..end {
-    invariant @is_linked() and @keeps_panels(old self) and @keeps_views(old self)
     invariant @has_shifted_layers(start, position, dx, dy, old self)
 
     prove (old self).is_among(@layers.at(position).slot, start, end)
