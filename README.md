@@ -48,7 +48,7 @@ It prints `pump on, 9600 pixels copied`.
 
 ## The calls
 
-These are methods of `Screen`, but for the last two rows.
+All but the last two rows belong to `Screen`.
 
 | To | Call |
 |-|-|

@@ -106,7 +106,7 @@ test "a damaged panel keeps its turn while it's off the screen" {
   expect requests(edit gauges.screen) == [(:g, whole), (:h, whole)]
 }
 
-test "a panel that moves and grows, and keeps all of its picture, waits for those that it uncovers" {
+test "a panel that grows and keeps its whole picture waits for those that it uncovers" {
   var gauges = three_gauges().0
   gauges.screen.set_frame(gauges.g, Rect(5, 5, 14, 10), :keep_corner(0))
   expect gauges.screen.traffic().copied == 100
@@ -114,7 +114,7 @@ test "a panel that moves and grows, and keeps all of its picture, waits for thos
     == [(:desktop, Rect(0, 0, 10, 5)), (:desktop, Rect(0, 5, 5, 5)), (:g, Rect(10, 0, 4, 10))]
 }
 
-test "a panel that loses some of its picture, and has more to draw, goes before those that it uncovers" {
+test "a panel that shrinks one way and grows the other goes before those that it uncovers" {
   var gauges = Gauges()
   gauges.screen.invalidate(gauges.g)
   gauges.screen.resize(gauges.h, 5, 15, :keep_corner(0))
