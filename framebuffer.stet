@@ -215,7 +215,8 @@ pub inline fn Framebuffer.fill_inline(edit self, area: Rect, color: Color) {
 }
 
 // Fills an area that's one or two pixels wide, such as the side of an outline. Storing the first
-// and last pixel of a row then fills it, and is quicker than reading, blending and writing a block.
+// and last pixel of a row then fills it, with no mask to work out and no block to read. That saves
+// the most on a short area, since a tall one mostly waits for memory.
 inline fn Framebuffer.fill_column(edit self, area: Rect, color: Color) {
   proved require @holds(area) and area.width() <= 2
   claim @differs_only_in(area, old self)
